@@ -1,0 +1,23 @@
+# Notes
+
+## Open questions
+- **What if a board fits one move, but could also be a pause?** A rook resting halfway along a slide
+  looks like a shorter move. A capture onto the captured piece's square looks like a piece held in
+  the air. Accepting either would let slowness cost a turn, so the board asks first. The price is
+  one more touch for those moves.
+- **How does a player answer a prompt,** on a board that only senses pieces? By lifting the blinking
+  piece and putting it back. Where that can't tell the moves apart, as with a choice of promotions,
+  the program needs a button or a menu.
+- **What if a bump happens to make a legal move?** No scan can tell it from a real one, so it's
+  accepted, and putting the pieces back takes it back. That also lets a player take back a real
+  move until the next one is made. A setting turns it off.
+
+## Rules that must always hold
+1. A move counts only when the board has settled and fits exactly one legal move, or a player has
+   said which of the fitting moves they meant.
+2. When the board isn't sure, it asks. It never guesses.
+3. Taking a long time never costs me my turn, whether I'm thinking, holding a piece or halfway
+   through a move.
+4. If I bump the board and put the pieces back, it's the same game.
+5. If I do what a repair hint shows, the board is right again.
+6. The board runs in a few hundred bytes, and no scan can crash it.
