@@ -1,0 +1,51 @@
+// Moves as bitboards, and what each one looks like to a board that only senses occupied squares.
+
+// A set of squares, with one bit for each. Which bit is which square is up to the caller.
+pub type Squares = u64
+
+// One row of the table of legal moves. A move may have several pieces, as castling does.
+pub data Move {
+  // The squares that the player's pieces leave. It's empty if a new piece is put on the board.
+  from: Squares = 0,
+  // The squares that pieces land on.
+  to: Squares = 0,
+  // The squares whose pieces are taken off the board. One of them may be landed on.
+  captured: Squares = 0,
+  // The empty squares where a piece may pause on its way, as in a slide or a chain of jumps.
+  via: Squares = 0,
+}
+
+// Whether the move only lifts pieces that are there, and only lands where there's then room.
+pub fn Move.is_playable(self, position: Squares) -> Bool {
+  emptied = @from | @captured
+  ((emptied & ~position) | (@to & position & ~emptied)) == 0
+}
+
+// Returns the squares that are occupied once the move has been made.
+pub fn Move.after(self, position: Squares) -> Squares { (position & ~(@from | @captured)) | @to }
+
+// Whether the board shows the finished move. A square that's emptied and filled again looks
+// untouched, so it also has to be among those that were seen to be `lifted`.
+pub fn Move.fits(self, position: Squares, board: Squares, lifted: Squares) -> Bool {
+  @after(position) == board and (@to & position & ~lifted) == 0
+}
+
+// Whether the board could be at any stage of the move, with its pieces handled in any order.
+pub fn Move.explains(self, position: Squares, board: Squares) -> Bool {
+  gone = position & ~board
+  arrived = board & ~position
+  if ((gone & ~(@from | @captured)) | (arrived & ~(@to | @via))) != 0 { return false }
+  if @after(position) == board { return true }
+
+  // A piece can't arrive before it has left, unless the move brings new ones onto the board.
+  new_pieces = max(@to.count_ones() - @from.count_ones(), 0)
+  arrived.count_ones() <= (gone & @from).count_ones() + new_pieces
+}
+
+// Returns the square with a name from "a1" to "h8", for callers that number an 8 by 8 board by
+// rows: a1 is bit 0, h1 is bit 7 and h8 is bit 63.
+pub fn square_named(name: Str) -> Squares? {
+  [column, row] = name.bytes else return none
+  if column is not 'a'..='h' or row is not '1'..='8' { return none }
+  u64(1) << (8 * Int(row - '1') + Int(column - 'a'))
+}
