@@ -1,0 +1,49 @@
+// Narrows the table of legal moves to those that agree with the board.
+//
+// Nothing is kept for each move. One pass folds the table into a few bitboards, so the table can be
+// any size, and a move that was ruled out is possible again as soon as a piece is put back.
+import ./moves { Move, Squares }
+
+// What the sensors have shown of the current turn.
+pub data Evidence {
+  // The squares that were occupied when the turn began.
+  position: Squares,
+  // The squares that are occupied now.
+  board: Squares,
+  // The position's squares that have been seen empty.
+  lifted: Squares,
+}
+
+pub data Survey {
+  // How many moves the board could be a stage of, including those that it fits.
+  possible: Int = 0,
+  // How many moves the board fits, and the index of the last of them.
+  fitting: Int = 0,
+  index: Int = 0,
+  // What the possible moves still need: pieces to lift, and empty squares to fill.
+  lift: Squares = 0,
+  place: Squares = 0,
+}
+
+pub fn survey(table: [Move], seen: Evidence) -> Survey {
+  var found = Survey {}
+  for index, move in table {
+    if not move.explains(seen.position, seen.board) { continue }
+    found.possible += 1
+    if move.fits(seen.position, seen.board, seen.lifted) {
+      found.fitting += 1
+      found.index = index
+    } else {
+      refilled = move.to & seen.lifted
+      found.lift |= (move.from | move.captured) & seen.board & ~refilled
+      found.place |= move.to & ~seen.board
+    }
+  }
+
+  found
+}
+
+// Returns the index of the first move that can't be played in the position.
+pub fn find_unplayable(table: [Move], position: Squares) -> Int? {
+  table.find_where(move => not move.is_playable(position))
+}
