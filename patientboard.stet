@@ -6,9 +6,62 @@ pub module
 must not panic
 
 import ./moves
+import ./referee { Referee }
+import ./sensor { Sensor }
+import ./survey { find_unplayable }
 
 pub type Squares = moves.Squares
 pub type Move = moves.Move
+pub type Span = sensor.Span
+pub type Event = referee.Event
+pub type Prompt = referee.Prompt
+pub type PromptKind = referee.PromptKind
+
+pub data Settings {
+  // How long the board has to be still before the prompt follows it.
+  notice_time: Span = 150ms,
+  // How long the board has to be still before anything is decided.
+  settle_time: Span = 1s,
+} where notice_time <= settle_time
+
+// What one scan led to.
+pub data Report { event: Event?, prompt: Prompt }
+
+// The move at this index of the table lifts from an empty square, or lands on a piece that stays.
+// That usually means that the table is left over from an earlier turn.
+pub data UnplayableMove { index: Int }
+
+UnplayableMove is Shown {
+  fn text(self) -> Text {
+    "move {@index} of the table can't be played in this position"
+  }
+}
+
+// All of the live state. The table of legal moves stays with the caller.
+pub type Board { settings: Settings, sensor: Sensor, referee: Referee }
+
+// Starts a game whose pieces belong on the squares of `position`.
+pub fn Board.new(position: Squares, settings: Settings = Settings {}) -> Board {
+  Board { settings, sensor: Sensor.new(position), referee: Referee.new(position) }
+}
+
+// Returns the squares that the game has pieces on, whatever the sensors show.
+pub fn Board.position(self) -> Squares { @referee.position }
+
+// Takes a scan of the occupied squares, the time since the last scan, and the moves that are legal
+// now. After an event that changes the game, the next call needs the new turn's table.
+pub fn Board.step(edit self, scan: Squares, elapsed: Span, table: [Move]) -> Report
+    fails UnplayableMove {
+  if find_unplayable(table, @position()) is some(index) { fail UnplayableMove { index } }
+
+  @sensor.read(scan, elapsed)
+  @referee.glimpse(scan)
+  is_noticed = @sensor.still_for >= @settings.notice_time
+  event = if is_noticed { @referee.look(table, scan, @is_settled()) } else { none }
+  Report { event, prompt: @referee.prompt }
+}
+
+fn Board.is_settled(self) -> Bool { @sensor.still_for >= @settings.settle_time }
 
 // Returns the square with a name from "a1" to "h8". a1 is bit 0, h1 is bit 7 and h8 is bit 63.
 pub fn square_named(name: Str) -> Squares? { moves.square_named(name) }
