@@ -30,6 +30,8 @@ pub fn Move.fits(self, position: Squares, board: Squares, lifted: Squares) -> Bo
   @after(position) == board and (@to & position & ~lifted) == 0
 }
 
+pub fn Move.lands_on(self, squares: Squares) -> Bool { (squares & ~@to) == 0 }
+
 // Whether the board could be at any stage of the move, with its pieces handled in any order.
 pub fn Move.explains(self, position: Squares, board: Squares) -> Bool {
   gone = position & ~board

@@ -10,9 +10,18 @@ pub type PromptKind =
   | ready
   // A move is under way. The prompt has the ways to go on.
   | moving
+  // The board fits one move, which may not be what was meant. Lifting one of the prompt's pieces
+  // and putting it back, which is called a tap, says that it is.
+  | confirm
+  // The board fits several moves. A tap on one of the prompt's pieces picks the move that lands
+  // there. Moves that land on the same squares need a menu or a button.
+  | choose
 
 // What the players are being shown: pieces to lift, and squares to put one on.
 pub data Prompt { kind: PromptKind, lift: Squares = 0, place: Squares = 0 }
+
+// A question about a settled board. Tapping one of `taps` answers it.
+type Question { board: Squares, taps: Squares, tapped: Squares = 0 }
 
 pub type Referee {
   // The squares that the game has pieces on, as of the last accepted move.
@@ -20,6 +29,7 @@ pub type Referee {
   pub readonly prompt: Prompt = Prompt { kind: :ready },
   // The position's squares that have been seen empty since the board last showed the position.
   lifted: Squares = 0,
+  question: Question? = none,
 }
 
 pub fn Referee.new(position: Squares) -> Referee { Referee { position } }
@@ -30,17 +40,20 @@ pub fn Referee.glimpse(edit self, scan: Squares) { @lifted |= @position & ~scan 
 // Looks at a board that has been still for long enough to notice. It only changes the prompt, until
 // the board has also settled.
 pub fn Referee.look(edit self, table: [Move], board: Squares, is_settled: Bool) -> Event? {
+  @question = @question_after(board)
   if board == @position {
     @lifted = 0
     @prompt = ready_prompt(table)
     return none
   }
 
-  found = survey(table, Evidence { position: @position, board, lifted: @lifted })
-  if is_settled and @is_certain(found, board) {
-    @begin_turn(board)
-    return :accepted(found.index)
-  }
+  // The question stays up for as long as a tap takes.
+  if @question is some(asked) and not (is_settled and board == asked.board) { return none }
+
+  seen = Evidence { position: @position, board, lifted: @lifted, tapped: @question?.tapped else 0 }
+  found = survey(table, seen)
+  @question = none
+  if is_settled and found.fitting > 0 { return @accept_or_ask(found, seen) }
 
   if found.possible > 0 {
     @prompt = Prompt { kind: :moving, lift: found.lift, place: found.place }
@@ -49,13 +62,41 @@ pub fn Referee.look(edit self, table: [Move], board: Squares, is_settled: Bool) 
   none
 }
 
+// A question is dropped as soon as the board changes by anything but a tap.
+fn Referee.question_after(self, board: Squares) -> Question? {
+  asked = try @question
+  changed = board ^ asked.board
+  if changed == 0 { return asked }
+  if changed.is_power_of_two() and (changed & asked.taps) != 0 {
+    Question { ..asked, tapped: changed }
+  } else {
+    none
+  }
+}
+
+fn Referee.accept_or_ask(edit self, found: Survey, seen: Evidence) -> Event? {
+  if found.picked == 1 and (seen.tapped != 0 or @is_certain(found, seen.board)) {
+    @accept(seen.board)
+    return :accepted(found.index)
+  }
+
+  // Besides a tap, the prompt shows where else the piece can go, and the way back.
+  taps = found.landings & ~found.shared_landings
+  places = found.landings | found.place | (@position & ~seen.board)
+  kind: PromptKind = if found.fitting == 1 { :confirm } else { :choose }
+  @question = Question { board: seen.board, taps }
+  @prompt = Prompt { kind, lift: taps, place: places & ~taps }
+  none
+}
+
 // Whether the board can only mean one finished move. If no empty square has been filled, then the
 // missing pieces may just be in someone's hand.
 fn Referee.is_certain(self, found: Survey, board: Squares) -> Bool {
-  found.fitting == 1 and found.possible == 1 and (board & ~@position) != 0
+  found.possible == 1 and (board & ~@position) != 0
 }
 
-fn Referee.begin_turn(edit self, position: Squares) { self = Referee { position } }
+// Begins the next turn, from the board that a move has left.
+pub fn Referee.accept(edit self, board: Squares) { self = Referee { position: board } }
 
 fn ready_prompt(table: [Move]) -> Prompt {
   var lift: Squares = 0, place: Squares = 0

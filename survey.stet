@@ -12,14 +12,21 @@ pub data Evidence {
   board: Squares,
   // The position's squares that have been seen empty.
   lifted: Squares,
+  // The square whose piece was lifted and put back to answer a question, or no squares.
+  tapped: Squares = 0,
 }
 
 pub data Survey {
   // How many moves the board could be a stage of, including those that it fits.
   possible: Int = 0,
-  // How many moves the board fits, and the index of the last of them.
+  // How many moves the board fits.
   fitting: Int = 0,
+  // How many of those land on the tapped square, if there is one, and the index of the last.
+  picked: Int = 0,
   index: Int = 0,
+  // The squares that a fitting move lands on, and those that more than one does.
+  landings: Squares = 0,
+  shared_landings: Squares = 0,
   // What the possible moves still need: pieces to lift, and empty squares to fill.
   lift: Squares = 0,
   place: Squares = 0,
@@ -32,7 +39,12 @@ pub fn survey(table: [Move], seen: Evidence) -> Survey {
     found.possible += 1
     if move.fits(seen.position, seen.board, seen.lifted) {
       found.fitting += 1
-      found.index = index
+      found.shared_landings |= found.landings & move.to
+      found.landings |= move.to
+      if move.lands_on(seen.tapped) {
+        found.picked += 1
+        found.index = index
+      }
     } else {
       refilled = move.to & seen.lifted
       found.lift |= (move.from | move.captured) & seen.board & ~refilled

@@ -1,0 +1,136 @@
+// Boards that could mean more than one thing.
+import ../helpers { at, move }
+import ./rig { Rig, prompt }
+
+fn rook() -> Rig {
+  Rig("a1 h8", [move("a1", "a2"), move("a1", "a3", via: "a2"), move("a1", "a4", via: "a2 a3")])
+}
+
+fn fork() -> Rig {
+  Rig("b1 a3 c3", [
+    move("b1", "a3", captured: "a3"),
+    move("b1", "c3", captured: "c3"),
+    move("b1", "d2"),
+  ])
+}
+
+test "a slide can rest for an hour on each square of its way" {
+  var rig = rook()
+  rig.flip_each("a1 a2")
+  rig.scan(1h)
+  expect rig.report.prompt == prompt(:confirm, lift: "a2", place: "a1 a3 a4")
+  rig.flip_each("a2 a3")
+  rig.scan(1h)
+  expect rig.events.is_empty()
+  rig.flip_each("a3 a4")
+  expect rig.events == [:accepted(2)]
+}
+
+test "a tap confirms the move, however slow it is" {
+  var rig = rook()
+  rig.flip_each("a1 a3")
+  rig.flip("a3", each(150ms, 2s, 1m))
+  expect rig.events.is_empty() and rig.report.prompt.kind == :confirm
+  rig.flip("a3")
+  expect rig.events == [:accepted(1)]
+}
+
+test "a bounce isn't a tap" {
+  var rig = rook()
+  rig.flip_each("a1 a3")
+  rig.flip("a3", 100ms)
+  rig.flip("a3")
+  expect rig.events.is_empty() and rig.report.prompt.kind == :confirm
+}
+
+test "a wobble before the question isn't a tap" {
+  var rig = rook()
+  rig.flip_each("a1 a3 a3", 500ms)
+  rig.flip("a3")
+  expect rig.events.is_empty() and rig.report.prompt.kind == :confirm
+}
+
+test "going to another square and back isn't a tap" {
+  var rig = rook()
+  rig.flip_each("a1 a3")
+  rig.flip_each("a3 a2 a2", 200ms)
+  rig.flip("a3")
+  expect rig.events.is_empty() and rig.report.prompt.kind == :confirm
+}
+
+test "lifting another piece isn't a tap" {
+  var rig = rook()
+  rig.flip_each("a1 a3")
+  rig.flip(each("h8", "h8 a3"))
+  rig.pieces = at("a3 h8")
+  rig.wait(2s)
+  expect rig.events.is_empty() and rig.report.prompt.kind == :confirm
+}
+
+test "castling can begin with the rook" {
+  var rig = Rig("e1 h1", [move("h1", "f1", via: "g1"), move("e1 h1", "f1 g1")])
+  rig.flip_each("h1 f1 e1")
+  expect rig.events.is_empty()
+  rig.flip("g1")
+  expect rig.events == [:accepted(1)]
+}
+
+test "a held piece isn't taken for a capture" {
+  var rig = fork()
+  rig.flip("b1")
+  rig.scan(24h)
+  expect rig.events.is_empty() and rig.report.prompt == prompt(:moving, lift: "a3 c3", place: "d2")
+}
+
+test "a capture is confirmed by a tap, whichever piece is lifted first" {
+  var rig = fork()
+  rig.flip_each(each("b1 c3 c3", "c3 b1 c3"))
+  expect rig.events.is_empty() and rig.report.prompt == prompt(:confirm, lift: "c3", place: "b1 d2")
+  rig.flip_each("c3 c3")
+  expect rig.events == [:accepted(1)] and rig.board.position() == at("a3 c3")
+}
+
+test "one empty scan is enough to show which piece was captured" {
+  var rig = fork()
+  rig.flip("b1")
+  rig.flip("a3", 0s)
+  rig.flip("a3")
+  expect rig.report.prompt == prompt(:confirm, lift: "a3", place: "b1 d2")
+}
+
+test "a piece that was lifted before the board was put right isn't taken for a captured one" {
+  var rig = fork()
+  rig.flip_each("a3 a3 b1")
+  expect rig.report.prompt.kind == :moving
+}
+
+test "a tap picks between two captures" {
+  var rig = fork()
+  rig.flip_each("b1 a3 a3")
+  rig.flip_each("c3 c3")
+  expect rig.report.prompt == prompt(:choose, lift: "a3 c3", place: "b1 d2")
+  (square, index) = each(("a3", 0), ("c3", 1))
+  rig.flip_each("{square} {square}")
+  expect rig.events == [:accepted(index)]
+}
+
+test "a slow tap isn't interrupted by a question about the lifted piece" {
+  var rig = Rig("a1 a4", [move("a1", "a2"), move("a1", "a4", captured: "a4", via: "a2 a3")])
+  rig.flip_each("a1 a4 a4 a2")
+  rig.flip_each("a2 a2", 10s)
+  expect rig.events == [:accepted(0)]
+}
+
+test "a new piece can be tapped, though lifting it shows the old position" {
+  var rig = Rig("", [move("", "a1"), move("", "a1 b1")])
+  rig.flip_each("a1 a1")
+  expect rig.events.is_empty() and rig.report.prompt.kind == :ready
+  rig.flip("a1")
+  expect rig.events == [:accepted(0)]
+}
+
+test "no tap can pick between promotions" {
+  var rig = Rig("a7", [move("a7", "a8"), move("a7", "a8")])
+  rig.flip_each("a7 a8 a8 a8")
+  expect rig.events.is_empty() and rig.report.prompt == prompt(:choose, place: "a7 a8")
+}
