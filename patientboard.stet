@@ -37,6 +37,19 @@ UnplayableMove is Shown {
   }
 }
 
+// Why `choose` refused a move.
+pub type ChoiceError = no_such_move | not_settled | does_not_fit
+
+ChoiceError is Shown {
+  fn text(self) -> Text {
+    match self {
+      :no_such_move => "the table has no move at that index"
+      :not_settled => "the board hasn't settled"
+      :does_not_fit => "the board doesn't show that move"
+    }
+  }
+}
+
 // All of the live state. The table of legal moves stays with the caller.
 pub type Board { settings: Settings, sensor: Sensor, referee: Referee }
 
@@ -59,6 +72,22 @@ pub fn Board.step(edit self, scan: Squares, elapsed: Span, table: [Move]) -> Rep
   is_noticed = @sensor.still_for >= @settings.notice_time
   event = if is_noticed { @referee.look(table, scan, @is_settled()) } else { none }
   Report { event, prompt: @referee.prompt }
+}
+
+// Whether a move is one that the settled board fits. Use it to list the answers to a question.
+pub fn Board.fits(self, move: Move) -> Bool { @is_settled() and @referee.fits(move, @sensor.scan) }
+
+// Accepts the move at an index of the table, as the answer from a menu or a button. The settled
+// board has to show the move's result. This is also how to play a move that leaves the same squares
+// occupied, such as a pass.
+pub fn Board.choose(edit self, table: [Move], index: Int) fails ChoiceError {
+  move = table.get(index) else fail :no_such_move
+  if not @is_settled() { fail :not_settled }
+  if not move.is_playable(@position()) or move.after(@position()) != @sensor.scan {
+    fail :does_not_fit
+  }
+
+  @referee.accept(@sensor.scan)
 }
 
 fn Board.is_settled(self) -> Bool { @sensor.still_for >= @settings.settle_time }

@@ -37,6 +37,10 @@ pub fn Referee.new(position: Squares) -> Referee { Referee { position } }
 // Takes note of any scan, however brief, since one piece can replace another very quickly.
 pub fn Referee.glimpse(edit self, scan: Squares) { @lifted |= @position & ~scan }
 
+pub fn Referee.fits(self, move: Move, board: Squares) -> Bool {
+  move.fits(@position, board, @lifted)
+}
+
 // Looks at a board that has been still for long enough to notice. It only changes the prompt, until
 // the board has also settled.
 pub fn Referee.look(edit self, table: [Move], board: Squares, is_settled: Bool) -> Event? {
