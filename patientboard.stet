@@ -53,7 +53,8 @@ ChoiceError is Shown {
 // All of the live state. The table of legal moves stays with the caller.
 pub type Board { settings: Settings, sensor: Sensor, referee: Referee }
 
-// Starts a game whose pieces belong on the squares of `position`.
+// Starts a game whose pieces belong on the squares of `position`. The prompts guide them there, so
+// this is also how to load a saved game, or go back to an earlier turn.
 pub fn Board.new(position: Squares, settings: Settings = Settings {}) -> Board {
   Board { settings, sensor: Sensor.new(position), referee: Referee.new(position) }
 }

@@ -2,8 +2,11 @@
 import ./moves { Move, Squares }
 import ./survey { Evidence, Survey, survey }
 
-// A change to the game. An accepted move is given by its index in the table.
-pub type Event = accepted(Int)
+pub type Event =
+  // The move at this index of the table was made.
+  | accepted(Int)
+  // The pieces have been set up, or put back after a repair prompt. The game hasn't changed.
+  | restored
 
 pub type PromptKind =
   // The board shows the position. The prompt has the squares where a move can begin.
@@ -16,6 +19,8 @@ pub type PromptKind =
   // The board fits several moves. A tap on one of the prompt's pieces picks the move that lands
   // there. Moves that land on the same squares need a menu or a button.
   | choose
+  // The board is out of order. The prompt has what it takes to get back to the position.
+  | repair
 
 // What the players are being shown: pieces to lift, and squares to put one on.
 pub data Prompt { kind: PromptKind, lift: Squares = 0, place: Squares = 0 }
@@ -30,9 +35,13 @@ pub type Referee {
   // The position's squares that have been seen empty since the board last showed the position.
   lifted: Squares = 0,
   question: Question? = none,
+  // Whether the board has been out of order since it last showed the position. Pieces that are
+  // being put back can make a legal move by chance, so until then every move has to be confirmed.
+  is_disturbed: Bool = false,
 }
 
-pub fn Referee.new(position: Squares) -> Referee { Referee { position } }
+// Setting up the pieces is treated as a repair.
+pub fn Referee.new(position: Squares) -> Referee { Referee { position, is_disturbed: true } }
 
 // Takes note of any scan, however brief, since one piece can replace another very quickly.
 pub fn Referee.glimpse(edit self, scan: Squares) { @lifted |= @position & ~scan }
@@ -48,7 +57,7 @@ pub fn Referee.look(edit self, table: [Move], board: Squares, is_settled: Bool) 
   if board == @position {
     @lifted = 0
     @prompt = ready_prompt(table)
-    return none
+    return if replace(edit @is_disturbed, false) { :restored } else { none }
   }
 
   // The question stays up for as long as a tap takes.
@@ -58,8 +67,12 @@ pub fn Referee.look(edit self, table: [Move], board: Squares, is_settled: Bool) 
   found = survey(table, seen)
   @question = none
   if is_settled and found.fitting > 0 { return @accept_or_ask(found, seen) }
+  if is_settled and found.possible == 0 { @is_disturbed = true }
 
-  if found.possible > 0 {
+  // A piece that's only passing over a wrong square leaves the prompt as it was.
+  if @is_disturbed {
+    @prompt = Prompt { kind: :repair, lift: board & ~@position, place: @position & ~board }
+  } else if found.possible > 0 {
     @prompt = Prompt { kind: :moving, lift: found.lift, place: found.place }
   }
 
@@ -96,7 +109,7 @@ fn Referee.accept_or_ask(edit self, found: Survey, seen: Evidence) -> Event? {
 // Whether the board can only mean one finished move. If no empty square has been filled, then the
 // missing pieces may just be in someone's hand.
 fn Referee.is_certain(self, found: Survey, board: Squares) -> Bool {
-  found.possible == 1 and (board & ~@position) != 0
+  found.possible == 1 and (board & ~@position) != 0 and not @is_disturbed
 }
 
 // Begins the next turn, from the board that a move has left.

@@ -18,6 +18,7 @@ pub fn Rig.new(position: Str, table: [Move], settings: Settings = Settings {}) -
   pieces = at(position)
   var board = Board.new(pieces, settings)
   report = board.step(pieces, settings.settle_time, table)
+  expect report.event == :restored
   Rig { board, pieces, table: copy table, report }
 }
 
