@@ -22,6 +22,9 @@ pub data Settings {
   notice_time: Span = 150ms,
   // How long the board has to be still before anything is decided.
   settle_time: Span = 1s,
+  // Whether putting the pieces back undoes the last move. It's the only cure for a bump that
+  // happens to make a legal move.
+  allows_take_back: Bool = true,
 } where notice_time <= settle_time
 
 // What one scan led to.
@@ -56,7 +59,11 @@ pub type Board { settings: Settings, sensor: Sensor, referee: Referee }
 // Starts a game whose pieces belong on the squares of `position`. The prompts guide them there, so
 // this is also how to load a saved game, or go back to an earlier turn.
 pub fn Board.new(position: Squares, settings: Settings = Settings {}) -> Board {
-  Board { settings, sensor: Sensor.new(position), referee: Referee.new(position) }
+  Board {
+    settings,
+    sensor: Sensor.new(position),
+    referee: Referee.new(position, settings.allows_take_back),
+  }
 }
 
 // Returns the squares that the game has pieces on, whatever the sensors show.

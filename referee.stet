@@ -5,6 +5,8 @@ import ./survey { Evidence, Survey, survey }
 pub type Event =
   // The move at this index of the table was made.
   | accepted(Int)
+  // The pieces were put back as they were before the last accepted move, so undo that move.
+  | taken_back
   // The pieces have been set up, or put back after a repair prompt. The game hasn't changed.
   | restored
 
@@ -38,10 +40,15 @@ pub type Referee {
   // Whether the board has been out of order since it last showed the position. Pieces that are
   // being put back can make a legal move by chance, so until then every move has to be confirmed.
   is_disturbed: Bool = false,
+  allows_take_back: Bool,
+  // The position before the last accepted move, while that move can be taken back.
+  previous: Squares? = none,
 }
 
 // Setting up the pieces is treated as a repair.
-pub fn Referee.new(position: Squares) -> Referee { Referee { position, is_disturbed: true } }
+pub fn Referee.new(position: Squares, allows_take_back: Bool) -> Referee {
+  Referee { position, is_disturbed: true, allows_take_back }
+}
 
 // Takes note of any scan, however brief, since one piece can replace another very quickly.
 pub fn Referee.glimpse(edit self, scan: Squares) { @lifted |= @position & ~scan }
@@ -67,7 +74,14 @@ pub fn Referee.look(edit self, table: [Move], board: Squares, is_settled: Bool) 
   found = survey(table, seen)
   @question = none
   if is_settled and found.fitting > 0 { return @accept_or_ask(found, seen) }
-  if is_settled and found.possible == 0 { @is_disturbed = true }
+  if is_settled and found.possible == 0 {
+    if @previous == board and @has_landing(board) {
+      @begin_turn(board, none)
+      return :taken_back
+    }
+
+    @is_disturbed = true
+  }
 
   // A piece that's only passing over a wrong square leaves the prompt as it was.
   if @is_disturbed {
@@ -106,14 +120,23 @@ fn Referee.accept_or_ask(edit self, found: Survey, seen: Evidence) -> Event? {
   none
 }
 
-// Whether the board can only mean one finished move. If no empty square has been filled, then the
-// missing pieces may just be in someone's hand.
+// Whether the board can only mean one finished move, and not a pause or the undoing of a bump.
 fn Referee.is_certain(self, found: Survey, board: Squares) -> Bool {
-  found.possible == 1 and (board & ~@position) != 0 and not @is_disturbed
+  found.possible == 1 and @has_landing(board) and not @is_disturbed and @previous != board
 }
 
+// Whether an empty square has been filled. If not, the missing pieces may just be in someone's hand
+// or on the floor.
+fn Referee.has_landing(self, board: Squares) -> Bool { (board & ~@position) != 0 }
+
 // Begins the next turn, from the board that a move has left.
-pub fn Referee.accept(edit self, board: Squares) { self = Referee { position: board } }
+pub fn Referee.accept(edit self, board: Squares) {
+  @begin_turn(board, if @allows_take_back { @position } else { none })
+}
+
+fn Referee.begin_turn(edit self, position: Squares, previous: Squares?) {
+  self = Referee { position, previous, allows_take_back: @allows_take_back }
+}
 
 fn ready_prompt(table: [Move]) -> Prompt {
   var lift: Squares = 0, place: Squares = 0

@@ -1,0 +1,68 @@
+// Bumps that look just like a legal move.
+import patientboard { Settings }
+import ../helpers { at, move }
+import ./rig { Rig, prompt }
+
+// A bump has pushed a pawn from e3 to e4, and now it's the other player's turn.
+fn bumped(settings: Settings = Settings {}) -> Rig {
+  var rig = Rig("e3 d5", [move("e3", "e4")], settings)
+  rig.flip("e3 e4")
+  expect rig.events == [:accepted(0)]
+  rig.table = [move("d5", "d4"), move("d5", "e4", captured: "e4")]
+  rig
+}
+
+test "putting the piece back takes the move back" {
+  var rig = bumped()
+  rig.flip_each("e4 e3", each(1s, 1m))
+  expect rig.events == [:accepted(0), :taken_back] and rig.board.position() == at("e3 d5")
+}
+
+test "a move can be taken back after a further muddle" {
+  var rig = bumped()
+  rig.flip_each("d5 h1 e4 h1 d5 e3")
+  expect rig.events == [:accepted(0), :taken_back]
+}
+
+test "passing over the old square doesn't take it back" {
+  var rig = bumped()
+  rig.flip_each("e4 e3 e3 e4", 500ms)
+  expect rig.events == [:accepted(0)]
+}
+
+test "only the last move can be taken back" {
+  var rig = bumped()
+  rig.flip_each("d5 d4 d4 d5 e4 e3")
+  expect rig.events == [:accepted(0), :accepted(0), :taken_back]
+  expect rig.report.prompt == prompt(:repair, lift: "e3", place: "e4")
+}
+
+test "a capture can be taken back" {
+  var rig = bumped()
+  rig.flip_each("e4 d5 e4 e4 e4")
+  rig.flip_each("e4 d5 e4")
+  expect rig.events == [:accepted(0), :accepted(1), :taken_back]
+  expect rig.board.position() == at("e4 d5")
+}
+
+test "with the setting off, an accepted move stands" {
+  var rig = bumped(Settings { allows_take_back: false })
+  rig.flip_each("e4 e3")
+  expect rig.events == [:accepted(0)]
+  expect rig.report.prompt == prompt(:repair, lift: "e3", place: "e4")
+}
+
+test "knocking off a piece that was just added doesn't take it back" {
+  var rig = Rig("", [move("", "a1")])
+  rig.flip_each("a1 a1")
+  expect rig.report.prompt == prompt(:repair, place: "a1")
+  rig.flip("a1")
+  expect rig.events == [:accepted(0), :restored]
+}
+
+test "if the way back is also a legal move, the board asks" {
+  var rig = bumped()
+  rig.table = [move("e4", "e3")]
+  rig.flip_each("e4 e3")
+  expect rig.events == [:accepted(0)] and rig.report.prompt.kind == :confirm
+}
