@@ -5,6 +5,7 @@ pub module
 
 must not panic
 
+import ./cues { Cues }
 import ./moves
 import ./referee { Referee }
 import ./sensor { Sensor }
@@ -28,7 +29,14 @@ pub data Settings {
 } where notice_time <= settle_time
 
 // What one scan led to.
-pub data Report { event: Event?, prompt: Prompt }
+pub data Report {
+  event: Event?,
+  prompt: Prompt,
+  // The squares to light until the next scan.
+  lights: Squares,
+  // The pitch to sound until the next scan, in hertz, or none for silence.
+  tone: u16?,
+}
 
 // The move at this index of the table lifts from an empty square, or lands on a piece that stays.
 // That usually means that the table is left over from an earlier turn.
@@ -54,7 +62,7 @@ ChoiceError is Shown {
 }
 
 // All of the live state. The table of legal moves stays with the caller.
-pub type Board { settings: Settings, sensor: Sensor, referee: Referee }
+pub type Board { settings: Settings, sensor: Sensor, referee: Referee, cues: Cues }
 
 // Starts a game whose pieces belong on the squares of `position`. The prompts guide them there, so
 // this is also how to load a saved game, or go back to an earlier turn.
@@ -63,6 +71,7 @@ pub fn Board.new(position: Squares, settings: Settings = Settings {}) -> Board {
     settings,
     sensor: Sensor.new(position),
     referee: Referee.new(position, settings.allows_take_back),
+    cues: Cues.new(),
   }
 }
 
@@ -79,7 +88,10 @@ pub fn Board.step(edit self, scan: Squares, elapsed: Span, table: [Move]) -> Rep
   @referee.glimpse(scan)
   is_noticed = @sensor.still_for >= @settings.notice_time
   event = if is_noticed { @referee.look(table, scan, @is_settled()) } else { none }
-  Report { event, prompt: @referee.prompt }
+  prompt = @referee.prompt
+  if event is some(happened) { @cues.announce(happened) }
+  @cues.step(prompt.kind, elapsed)
+  Report { event, prompt, lights: @cues.lights(prompt), tone: @cues.tone() }
 }
 
 // Whether a move is one that the settled board fits. Use it to list the answers to a question.
@@ -96,6 +108,7 @@ pub fn Board.choose(edit self, table: [Move], index: Int) fails ChoiceError {
   }
 
   @referee.accept(@sensor.scan)
+  @cues.announce(:accepted(index))
 }
 
 fn Board.is_settled(self) -> Bool { @sensor.still_for >= @settings.settle_time }

@@ -39,22 +39,24 @@ test "a repair that passes through a legal move doesn't play it" {
   rig.flip("b1 d2 h7 h8 g5")
   expect rig.report.prompt == prompt(:repair, lift: "d2 g5", place: "b1 h7 h8")
   rig.flip_each("g5 h7 h8 d2 b1", 1m)
-  expect rig.events == [:restored] and rig.board == game_after_waiting(1m)
+  expect rig.events == [:restored] and plays_on_as_usual(rig)
 }
 
-// The same game, on a board that nobody has touched.
-fn game_after_waiting(time: Duration) -> Board {
-  var rig = game()
-  rig.flip("a8", 0s)
-  rig.flip("a8", time)
-  rig.board
+// Whether the board will treat the next moves as it would have if nothing had been touched.
+fn plays_on_as_usual(rig: Rig) -> Bool {
+  var holding = copy rig, moving = copy rig
+  holding.flip("b1")
+  moving.flip_each("b1 a3")
+  rig.report.prompt == game().report.prompt
+    and holding.report.prompt.kind == :moving
+    and moving.events == rig.events + [:accepted(0)]
 }
 
 test "knocking off both pieces of a capture and putting them back doesn't play it" {
   var rig = game()
   rig.flip("b1 c3")
   rig.flip_each(each("b1 c3", "c3 b1"), 1m)
-  expect rig.events.is_empty() and rig.board == game_after_waiting(1m)
+  expect rig.events.is_empty() and plays_on_as_usual(rig)
 }
 
 test "a bump in the middle of a move doesn't lose the move" {

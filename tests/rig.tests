@@ -10,6 +10,8 @@ pub data Rig {
   // An event that changes the game empties this, as if the next turn had no moves.
   table: List<Move>,
   events: List<Event> = [],
+  // Each note that has begun to sound.
+  notes: List<u16> = [],
   report: Report,
 }
 
@@ -17,14 +19,16 @@ pub data Rig {
 pub fn Rig.new(position: Str, table: [Move], settings: Settings = Settings {}) -> Rig {
   pieces = at(position)
   var board = Board.new(pieces, settings)
-  report = board.step(pieces, settings.settle_time, table)
-  expect report.event == :restored
+  expect board.step(pieces, settings.settle_time, table).event == :restored
+  report = board.step(pieces, 1s, table)  // By now the chime is over.
   Rig { board, pieces, table: copy table, report }
 }
 
 pub fn Rig.scan(edit self, elapsed: Duration) {
   position = @board.position()
+  last_tone = @report.tone
   @report = @board.step(@pieces, elapsed, @table)
+  if @report.tone is some(note) and last_tone != note { @notes.push(note) }
   if @report.event is some(event) { @events.push(event) }
   if @board.position() != position { @table.clear() }
 }

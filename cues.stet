@@ -1,0 +1,70 @@
+// Turns prompts and events into lights and chimes. Each chime plays once, and nothing gets faster
+// or louder as time passes, so a player is never hurried.
+import ./moves { Squares }
+import ./referee { Event, Prompt, PromptKind }
+import ./sensor { Span }
+
+// One flash a second is well under the three that can trouble photosensitive players.
+const blink_period = 1s
+const blink_on_time = 600ms
+const note_time = 200ms
+
+// Each chime's notes, in hertz. A mistake gets a low falling pair, and not a buzz.
+pub table Chime | notes: [u16] {
+  accepted      | [523, 659, 784]
+  taken_back    | [784, 659, 523]
+  restored      | [392, 523]
+  question      | [587, 784]
+  repair        | [392, 330]
+}
+
+type Playing { chime: Chime, time: Duration = 0s }
+
+pub type Cues {
+  // The kind of prompt that was last shown.
+  shown: PromptKind = :ready,
+  // This keeps running when the prompt changes, so that a change never speeds up the blinking.
+  blink_time: Duration = 0s,
+  // A chime begins at the step after it's queued, so its first note is never skipped.
+  queued: Chime? = none,
+  playing: Playing? = none,
+}
+
+pub fn Cues.new() -> Cues { Cues {} }
+
+pub fn Cues.announce(edit self, event: Event) {
+  @queued = match event {
+    :accepted(_) => :accepted
+    :taken_back => :taken_back
+    :restored => :restored
+  }
+}
+
+pub fn Cues.step(edit self, kind: PromptKind, elapsed: Span) {
+  @blink_time = (@blink_time + elapsed % blink_period) % blink_period
+  introduction = if kind != @shown { chime_for(kind) } else { none }
+  @shown = kind
+  if (@queued.take() else introduction) is some(chime) {
+    @playing = Playing { chime }
+  } else if edit @playing is some(playing) {
+    playing.time += elapsed
+  }
+}
+
+table chime_for(kind: PromptKind) -> Chime? {
+  :ready or :moving   => none
+  :confirm or :choose => :question
+  :repair             => :repair
+}
+
+// Pieces to lift blink, and squares to fill are steady. Nothing blinks while a player is thinking.
+pub fn Cues.lights(self, prompt: Prompt) -> Squares {
+  shows_lifts = prompt.kind == :ready or @blink_time < blink_on_time
+  if shows_lifts { prompt.lift | prompt.place } else { prompt.place }
+}
+
+// Returns the pitch that should be sounding, in hertz, or none for silence.
+pub fn Cues.tone(self) -> u16? {
+  playing = try @playing
+  playing.chime.notes.get(playing.time / note_time)
+}

@@ -1,0 +1,60 @@
+// What the players see and hear.
+import patientboard { Squares }
+import ../helpers { at, move }
+import ./rig { Rig }
+
+fn game() -> Rig {
+  Rig("e2 h8", [move("e2", "e3"), move("e2", "e4", via: "e3")])
+}
+
+// Returns the lights at each of the next second's scans.
+fn lights_for_a_second(edit rig: Rig) -> List<Squares> {
+  var frames = List<Squares>()
+  for _ in 0..20 {
+    rig.wait(50ms)
+    frames.push(rig.report.lights)
+  }
+
+  frames
+}
+
+test "a thinking player gets steady lights and silence" {
+  var rig = game()
+  rig.wait(1m)
+  expect lights_for_a_second(edit rig) == List.filled(20, at("e2"))
+  rig.flip("e2", 1m)
+  expect lights_for_a_second(edit rig) == List.filled(20, at("e3 e4"))
+  expect rig.notes.is_empty()
+}
+
+test "a piece to lift blinks once a second, and a square to fill stays lit" {
+  var rig = game()
+  rig.flip("e2 a5")
+  frames = lights_for_a_second(edit rig)
+  expect frames.count(lit => lit == at("e2 a5")) == 12 and frames.count(lit => lit == at("e2")) == 8
+  expect frames.chunks_by(lit => lit).size <= 3
+  expect lights_for_a_second(edit rig) == frames
+}
+
+test "each chime plays once, however long the player takes" {
+  (touches, notes) = each(
+    ("e2 e4", List<u16>() + [523, 659, 784]),
+    ("e2 e3", List<u16>() + [587, 784]),
+    ("h8", List<u16>() + [392, 330]),
+    ("h8 a5 a5 h8", List<u16>() + [392, 330, 392, 523]),
+    ("e2 e4 e4 e2", List<u16>() + [523, 659, 784, 392, 330, 784, 659, 523]),
+  )
+
+  var rig = game()
+  rig.flip_each(touches, 1m)
+  expect rig.notes == notes and rig.report.tone is none
+}
+
+test "a chosen move chimes, even if the next scan is late" {
+  var rig = game()
+  rig.flip_each("e2 e3")
+  rig.board.choose(rig.table, 0)
+  rig.table.clear()
+  rig.scan(1h)
+  expect rig.report.tone == 523
+}
