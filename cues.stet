@@ -52,9 +52,9 @@ pub fn Cues.step(edit self, kind: PromptKind, elapsed: Span) {
 }
 
 table chime_for(kind: PromptKind) -> Chime? {
-  :ready or :moving   => none
-  :confirm or :choose => :question
-  :repair             => :repair
+  :ready or :moving    => none
+  :confirm or :choose  => :question
+  :repair or :wobbling => :repair
 }
 
 // Pieces to lift blink, and squares to fill are steady. Nothing blinks while a player is thinking.

@@ -62,14 +62,14 @@ ChoiceError is Shown {
 }
 
 // All of the live state. The table of legal moves stays with the caller.
-pub type Board { settings: Settings, sensor: Sensor, referee: Referee, cues: Cues }
+pub type Board { notice_time: Span, sensor: Sensor, referee: Referee, cues: Cues }
 
 // Starts a game whose pieces belong on the squares of `position`. The prompts guide them there, so
 // this is also how to load a saved game, or go back to an earlier turn.
 pub fn Board.new(position: Squares, settings: Settings = Settings {}) -> Board {
   Board {
-    settings,
-    sensor: Sensor.new(position),
+    notice_time: settings.notice_time,
+    sensor: Sensor.new(position, settings.settle_time),
     referee: Referee.new(position, settings.allows_take_back),
     cues: Cues.new(),
   }
@@ -86,23 +86,30 @@ pub fn Board.step(edit self, scan: Squares, elapsed: Span, table: [Move]) -> Rep
 
   @sensor.read(scan, elapsed)
   @referee.glimpse(scan)
-  is_noticed = @sensor.still_for >= @settings.notice_time
-  event = if is_noticed { @referee.look(table, scan, @is_settled()) } else { none }
-  prompt = @referee.prompt
+  is_noticed = @sensor.still_for >= @notice_time
+  event = if is_noticed { @referee.look(table, scan, @sensor.is_settled()) } else { none }
+  prompt = @prompt()
   if event is some(happened) { @cues.announce(happened) }
   @cues.step(prompt.kind, elapsed)
   Report { event, prompt, lights: @cues.lights(prompt), tone: @cues.tone() }
 }
 
+fn Board.prompt(self) -> Prompt {
+  flickering = @sensor.flickering()
+  if flickering == 0 { @referee.prompt } else { Prompt { kind: :wobbling, lift: flickering } }
+}
+
 // Whether a move is one that the settled board fits. Use it to list the answers to a question.
-pub fn Board.fits(self, move: Move) -> Bool { @is_settled() and @referee.fits(move, @sensor.scan) }
+pub fn Board.fits(self, move: Move) -> Bool {
+  @sensor.is_settled() and @referee.fits(move, @sensor.scan)
+}
 
 // Accepts the move at an index of the table, as the answer from a menu or a button. The settled
 // board has to show the move's result. This is also how to play a move that leaves the same squares
 // occupied, such as a pass.
 pub fn Board.choose(edit self, table: [Move], index: Int) fails ChoiceError {
   move = table.get(index) else fail :no_such_move
-  if not @is_settled() { fail :not_settled }
+  if not @sensor.is_settled() { fail :not_settled }
   if not move.is_playable(@position()) or move.after(@position()) != @sensor.scan {
     fail :does_not_fit
   }
@@ -110,8 +117,6 @@ pub fn Board.choose(edit self, table: [Move], index: Int) fails ChoiceError {
   @referee.accept(@sensor.scan)
   @cues.announce(:accepted(index))
 }
-
-fn Board.is_settled(self) -> Bool { @sensor.still_for >= @settings.settle_time }
 
 // Returns the square with a name from "a1" to "h8". a1 is bit 0, h1 is bit 7 and h8 is bit 63.
 pub fn square_named(name: Str) -> Squares? { moves.square_named(name) }

@@ -23,6 +23,8 @@ pub type PromptKind =
   | choose
   // The board is out of order. The prompt has what it takes to get back to the position.
   | repair
+  // Some squares keep flickering, so the board can't settle. Their pieces need to be centered.
+  | wobbling
 
 // What the players are being shown: pieces to lift, and squares to put one on.
 pub data Prompt { kind: PromptKind, lift: Squares = 0, place: Squares = 0 }

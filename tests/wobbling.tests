@@ -1,0 +1,29 @@
+// Pieces on the edge of a sensor.
+import ../helpers { at, move }
+import ./rig { Rig, prompt }
+
+fn game() -> Rig { Rig("b1 g8 h8", [move("b1", "a3")]) }
+
+test "a flickering piece is pointed out, and the move is accepted once it's steady" {
+  var rig = game()
+  rig.flip_each("b1 a3", 200ms)
+  pause = each(0s, 400ms)
+  for _ in 0..50 { rig.flip_each("h8 h8", pause) }
+  expect rig.events.is_empty() and rig.report.prompt == prompt(:wobbling, lift: "h8")
+  expect rig.notes == [392, 330]
+  rig.wait(1s)
+  expect rig.events == [:accepted(0)] and rig.report.prompt.kind == :ready
+}
+
+test "two pieces that flicker in turn are both pointed out" {
+  var rig = game()
+  for _ in 0..50 { rig.flip_each("g8 h8", 0s) }
+  expect rig.report.prompt == prompt(:wobbling, lift: "g8 h8")
+}
+
+test "a brief rattle, or a long slide, isn't a wobble" {
+  var rig = game()
+  for _ in 0..20 { rig.flip_each("h8 h8", 0s) }
+  rig.flip_each("b1 b2 b2 b3 b3 b4 b4 b5 b5 b6 b6 a6 a6 a5 a5 a4 a4", 500ms)
+  expect rig.notes.is_empty() and rig.report.prompt == prompt(:moving, place: "a3")
+}
