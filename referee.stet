@@ -45,6 +45,8 @@ pub type Referee {
   allows_take_back: Bool,
   // The position before the last accepted move, while that move can be taken back.
   previous: Squares? = none,
+  // The board that the turn's move had left, if that move was taken back.
+  undone: Squares? = none,
 }
 
 // Setting up the pieces is treated as a repair.
@@ -56,7 +58,13 @@ pub fn Referee.new(position: Squares, allows_take_back: Bool) -> Referee {
 pub fn Referee.glimpse(edit self, scan: Squares) { @lifted |= @position & ~scan }
 
 pub fn Referee.fits(self, move: Move, board: Squares) -> Bool {
-  move.fits(@position, board, @lifted)
+  move.fits(@position, board, @lifted_for(board))
+}
+
+// A bump can look like a take-back too. Putting that right shouldn't mean acting out a capture
+// again, so the board that was undone needs no new evidence.
+fn Referee.lifted_for(self, board: Squares) -> Squares {
+  if @undone == board { @position } else { @lifted }
 }
 
 // Looks at a board that has been still for long enough to notice. It only changes the prompt, until
@@ -72,13 +80,14 @@ pub fn Referee.look(edit self, table: [Move], board: Squares, is_settled: Bool) 
   // The question stays up for as long as a tap takes.
   if @question is some(asked) and not (is_settled and board == asked.board) { return none }
 
-  seen = Evidence { position: @position, board, lifted: @lifted, tapped: @question?.tapped else 0 }
+  tapped = @question?.tapped else 0
+  seen = Evidence { position: @position, board, lifted: @lifted_for(board), tapped }
   found = survey(table, seen)
   @question = none
   if is_settled and found.fitting > 0 { return @accept_or_ask(found, seen) }
   if is_settled and found.possible == 0 {
     if @previous == board and @has_landing(board) {
-      @begin_turn(board, none)
+      self = Referee { position: board, undone: @position, allows_take_back: @allows_take_back }
       return :taken_back
     }
 
@@ -133,11 +142,8 @@ fn Referee.has_landing(self, board: Squares) -> Bool { (board & ~@position) != 0
 
 // Begins the next turn, from the board that a move has left.
 pub fn Referee.accept(edit self, board: Squares) {
-  @begin_turn(board, if @allows_take_back { @position } else { none })
-}
-
-fn Referee.begin_turn(edit self, position: Squares, previous: Squares?) {
-  self = Referee { position, previous, allows_take_back: @allows_take_back }
+  previous = if @allows_take_back { some(@position) } else { none }
+  self = Referee { position: board, previous, allows_take_back: @allows_take_back }
 }
 
 fn ready_prompt(table: [Move]) -> Prompt {

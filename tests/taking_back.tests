@@ -45,6 +45,18 @@ test "a capture can be taken back" {
   expect rig.board.position() == at("e4 d5")
 }
 
+test "if a stray piece takes a capture back, removing it offers the capture again" {
+  var rig = bumped()
+  table = rig.table
+  rig.flip_each("e4 d5 e4 e4 e4 d5")
+  rig.table = table
+  rig.wait(2s)
+  rig.flip("d5")
+  expect rig.report.prompt == prompt(:confirm, lift: "e4", place: "d4 d5")
+  rig.flip_each("e4 e4")
+  expect rig.events == [:accepted(0), :accepted(1), :taken_back, :accepted(1)]
+}
+
 test "with the setting off, an accepted move stands" {
   var rig = bumped(Settings { allows_take_back: false })
   rig.flip_each("e4 e3")
