@@ -1,0 +1,182 @@
+// Compares the package with a plain version that works on Sets of squares and keeps its whole
+// history. It calls nothing of the package's.
+import patientboard { Board, Event, Move, PromptKind, Settings, Squares }
+import random
+
+type Pieces = Set<Int>
+
+fn set_of(squares: Squares) -> Pieces {
+  var pieces = Set<Int>()
+  for square in 0..squares.bit_width() {
+    if (squares >> square) % 2 == 1 { pieces.add(square) }
+  }
+
+  pieces
+}
+
+fn result_of(move: Move, position: Pieces) -> Pieces {
+  position.difference(set_of(move.from)).difference(set_of(move.captured)).union(set_of(move.to))
+}
+
+fn is_stage_of(move: Move, position: Pieces, board: Pieces) -> Bool {
+  from = set_of(move.from)
+  to = set_of(move.to)
+  gone = position.difference(board)
+  arrived = board.difference(position)
+  in_hand = gone.intersection(from).size + max(to.size - from.size, 0)
+  from.union(set_of(move.captured)).has_all(gone)
+    and to.union(set_of(move.via)).has_all(arrived)
+    and arrived.size <= in_hand
+}
+
+type Model {
+  position: Pieces,
+  previous: Pieces? = none,
+  undone: Pieces? = none,
+  // Every scan since the board last showed the position.
+  scans: List<Pieces> = [],
+  is_disturbed: Bool = true,
+  // The board that was asked about, followed by each different one that has been noticed since.
+  since_question: List<Pieces> = [],
+  taps: Pieces = Set(),
+  kind: PromptKind = :ready,
+}
+
+fn Model.fitting(self, table: [Move], board: Pieces) -> List<Int> {
+  List.filled_by(table.size, index => index).filter(index => {
+    refilled = set_of(table[index].to).intersection(@position)
+    result_of(table[index], @position) == board
+      and (@undone == board or refilled.all(square => @scans.any(scan => not scan.has(square))))
+  })
+}
+
+fn Model.follow_question(edit self, board: Pieces) {
+  asked = @since_question.first() else return
+  missing = asked.difference(board)
+  if asked.has_all(board) and missing.size <= 1 and @taps.has_all(missing) {
+    if @since_question.last() != board { @since_question.push(board) }
+  } else {
+    @since_question.clear()
+  }
+}
+
+fn Model.decide(edit self, table: [Move], board: Pieces, tapped: Pieces) -> Event? {
+  fitting = @fitting(table, board)
+  picked = fitting.filter(index => set_of(table[index].to).has_all(tapped))
+  is_clear = table.count(move => is_stage_of(move, @position, board)) == 1
+    and not @position.has_all(board)
+    and not @is_disturbed
+    and @previous != board
+
+  if picked.size == 1 and (is_clear or not tapped.is_empty()) {
+    self = Model { position: board, previous: @position, is_disturbed: false }
+    return :accepted(picked[0])
+  }
+
+  @since_question = [board]
+  @taps = board.filter(square => fitting.count(index => set_of(table[index].to).has(square)) == 1)
+  @kind = if fitting.size == 1 { :confirm } else { :choose }
+  none
+}
+
+fn Model.look(edit self, table: [Move], board: Pieces, is_settled: Bool) -> Event? {
+  @follow_question(board)
+  if board == @position {
+    event: Event? = if @is_disturbed { :restored } else { none }
+    @scans.clear()
+    @is_disturbed = false
+    @kind = :ready
+    return event
+  }
+
+  if @since_question.first() is some(asked) and (asked != board or not is_settled) { return none }
+  tapped = board.difference(@since_question.last_where(seen => seen != board) else board)
+  @since_question.clear()
+  if is_settled and not @fitting(table, board).is_empty() { return @decide(table, board, tapped) }
+
+  is_stage = table.any(move => is_stage_of(move, @position, board))
+  if is_settled and not is_stage {
+    if @previous == board and not @position.has_all(board) {
+      self = Model { position: board, undone: @position, is_disturbed: false }
+      return :taken_back
+    }
+
+    @is_disturbed = true
+  }
+
+  if @is_disturbed { @kind = :repair } else if is_stage { @kind = :moving }
+  none
+}
+
+// The world has five squares, so that moves often overlap and random touches often make one.
+
+fn few_squares(edit rng: random.Rng) -> Squares { u64(rng.below(32) & rng.below(32)) }
+
+fn random_table(edit rng: random.Rng, position: Squares) -> List<Move> {
+  List.filled_by(rng.below(5), _ => {
+    from = u64(rng.below(32)) & position
+    captured = few_squares(edit rng) & position & ~from
+    to = few_squares(edit rng) & (~position | from | captured)
+    Move { from, to, captured, via: few_squares(edit rng) & ~position }
+  })
+}
+
+// Going back to a recent board makes taps, repairs and take-backs common.
+fn next_board(
+  edit rng: random.Rng,
+  visited: [Squares],
+  position: Squares,
+  table: [Move],
+) -> Squares {
+  match rng.below(8) {
+    0 => u64(rng.below(32))
+    1 => position
+    2 | 3 if not table.is_empty() => {
+      move = table[rng.below(table.size)]
+      (position & ~move.from & ~move.captured) | move.to
+    }
+    4 | 5 => visited.last_items(2 + rng.below(2))[0]
+    else => visited[visited.size - 1] ^ (u64(1) << rng.below(5))
+  }
+}
+
+// Plays at random, and returns the events.
+fn compare(seed: u64, touches: Int) -> List<Event> {
+  var rng = random.new(seed), events = List<Event>()
+  var scan = u64(rng.below(32)), visited: List<Squares> = [scan]
+  var board = Board.new(scan, Settings { notice_time: 100ms, settle_time: 300ms })
+  var model = Model { position: set_of(scan) }, table = random_table(edit rng, scan)
+  for _ in 0..touches {
+    next = next_board(edit rng, visited, board.position(), table)
+    if next == scan { continue }
+    scan = next
+    visited.push(scan)
+    for count in 0..1 + rng.below(7) {
+      position = board.position()
+      report = board.step(scan, 100ms, table)
+      model.scans.push(set_of(scan))
+      expected = if count >= 1 { model.look(table, set_of(scan), count >= 3) } else { none }
+      expect report.event == expected and set_of(board.position()) == model.position
+      expect report.prompt.kind == model.kind or report.prompt.kind == :wobbling
+      if report.prompt.kind is :confirm | :choose {
+        expect set_of(report.prompt.lift) == model.taps
+      }
+
+      if report.event is some(event) { events.push(event) }
+      if board.position() != position or rng.below(50) == 0 {
+        table = random_table(edit rng, board.position())
+      }
+    }
+  }
+
+  events
+}
+
+test "it agrees with the plain version" (seed: u64) { _ = compare(seed, 60) }
+
+test "a long run reaches every kind of event" {
+  events = compare(1, 20_000)
+  expect events.count(event => event is :accepted(_)) > 50
+  expect events.count(event => event is :taken_back) > 20
+  expect events.count(event => event is :restored) > 20
+}
