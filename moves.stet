@@ -17,16 +17,36 @@ pub data Move {
 
 // Whether the move only lifts pieces that are there, and only lands where there's then room.
 pub fn Move.is_playable(self, position: Squares) -> Bool {
+  claim result == every i in 0..64 {
+    if has(@from, i) or has(@captured, i) {
+      has(position, i)
+    } else {
+      not (has(@to, i) and has(position, i))
+    }
+  } by bits
+
   emptied = @from | @captured
   ((emptied & ~position) | (@to & position & ~emptied)) == 0
 }
 
 // Returns the squares that are occupied once the move has been made.
-pub fn Move.after(self, position: Squares) -> Squares { (position & ~(@from | @captured)) | @to }
+pub fn Move.after(self, position: Squares) -> Squares {
+  claim every i in 0..64 {
+    has(result, i)
+      == (has(@to, i) or (has(position, i) and not has(@from, i) and not has(@captured, i)))
+  } by bits
+
+  (position & ~(@from | @captured)) | @to
+}
 
 // Whether the board shows the finished move. A square that's emptied and filled again looks
 // untouched, so it also has to be among those that were seen to be `lifted`.
 pub fn Move.fits(self, position: Squares, board: Squares, lifted: Squares) -> Bool {
+  claim result
+    == (@after(position) == board and every i in 0..64 {
+      if has(@to, i) and has(position, i) { has(lifted, i) }
+    }) by bits
+
   @after(position) == board and (@to & position & ~lifted) == 0
 }
 
@@ -34,6 +54,12 @@ pub fn Move.lands_on(self, squares: Squares) -> Bool { (squares & ~@to) == 0 }
 
 // Whether the board could be at any stage of the move, with its pieces handled in any order.
 pub fn Move.explains(self, position: Squares, board: Squares) -> Bool {
+  claim if @after(position) == board { result } by bits
+
+  // A move of one piece is explained wherever it pauses: with that piece in the hand or on a square
+  // of its way, and with any of the captured pieces off the board.
+  claim if @is_pause(position, board) { result } by bits
+
   gone = position & ~board
   arrived = board & ~position
   if ((gone & ~(@from | @captured)) | (arrived & ~(@to | @via))) != 0 { return false }
@@ -50,4 +76,18 @@ pub fn square_named(name: Str) -> Squares? {
   [column, row] = name.bytes else return none
   if column is not 'a'..='h' or row is not '1'..='8' { return none }
   u64(1) << (8 * Int(row - '1') + Int(column - 'a'))
+}
+
+pub spec fn has(squares: Squares, square: Int) -> Bool {
+  0 <= square < 64 and (squares >> square) & 1 == 1
+}
+
+pub spec fn Move.is_pause(self, position: Squares, board: Squares) -> Bool {
+  others = position & ~@from
+  resting_on = board & ~others
+  @from.count_ones() == 1
+    and (@from & ~position) == 0
+    and (others & ~board & ~@captured) == 0
+    and resting_on.count_ones() <= 1
+    and (resting_on & ~(@from | @via | @to)) == 0
 }

@@ -16,6 +16,12 @@ pub data Evidence {
   tapped: Squares = 0,
 }
 
+pub spec fn Evidence.fits(self, move: Move) -> Bool { move.fits(@position, @board, @lifted) }
+
+pub spec fn Evidence.picks(self, move: Move) -> Bool {
+  @fits(move) and (@tapped & move.to) == @tapped
+}
+
 pub data Survey {
   // How many moves the board could be a stage of, including those that it fits.
   possible: Int = 0,
@@ -33,8 +39,21 @@ pub data Survey {
 }
 
 pub fn survey(table: [Move], seen: Evidence) -> Survey {
+  claim result.possible == table.count(move => move.explains(seen.position, seen.board))
+  claim result.fitting == table.count(move => seen.fits(move))
+  claim result.picked == table.count(move => seen.picks(move))
+  claim if result.picked > 0 {
+    0 <= result.index < table.size and seen.picks(table[result.index])
+  }
+
   var found = Survey {}
   for index, move in table {
+    invariant found.possible
+      == table[..index].count(done => done.explains(seen.position, seen.board))
+    invariant found.fitting == table[..index].count(done => seen.fits(done))
+    invariant found.picked == table[..index].count(done => seen.picks(done))
+    invariant if found.picked > 0 { 0 <= found.index < index and seen.picks(table[found.index]) }
+
     if not move.explains(seen.position, seen.board) { continue }
     found.possible += 1
     if move.fits(seen.position, seen.board, seen.lifted) {
