@@ -60,6 +60,11 @@ pub fn Move.explains(self, position: Squares, board: Squares) -> Bool {
   // of its way, and with any of the captured pieces off the board.
   claim if @is_pause(position, board) { result } by bits
 
+  // It explains no change to a square that it has nothing to do with.
+  claim if result {
+    ((position ^ board) & ~(@from | @to | @captured | @via)) == 0
+  } by bits
+
   gone = position & ~board
   arrived = board & ~position
   if ((gone & ~(@from | @captured)) | (arrived & ~(@to | @via))) != 0 { return false }

@@ -63,6 +63,7 @@ ChoiceError is Shown {
 
 // All of the live state. The table of legal moves stays with the caller.
 pub type Board { notice_time: Span, sensor: Sensor, referee: Referee, cues: Cues }
+  claim @notice_time <= @sensor.settle_time
 
 // Starts a game whose pieces belong on the squares of `position`. The prompts guide them there, so
 // this is also how to load a saved game, or go back to an earlier turn.
@@ -82,6 +83,30 @@ pub fn Board.position(self) -> Squares { @referee.position }
 // now. After an event that changes the game, the next call needs the new turn's table.
 pub fn Board.step(edit self, scan: Squares, elapsed: Span, table: [Move]) -> Report
     fails UnplayableMove {
+  claim never allocates
+  claim terminates
+  claim fails == table.any(move => not move.is_playable((old self).position()))
+  claim if fails { identical(self, old self) }
+
+  // The board has settled once its scans have been the same for the settle time.
+  claim if succeeds {
+    @sensor.scan == scan
+      and @sensor.settle_time == old @sensor.settle_time
+      and @sensor.still_for
+        == if scan == old @sensor.scan { old @sensor.still_for + elapsed } else { 0s }
+  }
+
+  // The game only changes with an event that says so, and to what the settled board shows.
+  claim if succeeds and changes_game(result.event) {
+    @has_settled() and @position() == scan
+  } else {
+    @position() == (old self).position()
+  }
+
+  claim if succeeds and result.event is some(:accepted(index)) {
+    0 <= index < table.size and table[index].after((old self).position()) == scan
+  }
+
   if find_unplayable(table, @position()) is some(index) { fail UnplayableMove { index } }
 
   @sensor.read(scan, elapsed)
@@ -108,6 +133,22 @@ pub fn Board.fits(self, move: Move) -> Bool {
 // board has to show the move's result. This is also how to play a move that leaves the same squares
 // occupied, such as a pass.
 pub fn Board.choose(edit self, table: [Move], index: Int) fails ChoiceError {
+  spec position = (old self).position()
+
+  claim never allocates
+  claim succeeds
+    == ((old self).has_settled()
+      and 0 <= index < table.size
+      and table[index].is_playable(position)
+      and table[index].after(position) == old @sensor.scan)
+  claim if succeeds {
+    @position() == @sensor.scan and @sensor == old @sensor
+  } else {
+    identical(self, old self)
+  }
+
+  claim if succeeds and (old self).allows_take_back() { @previous() == position }
+
   move = table.get(index) else fail :no_such_move
   if not @sensor.is_settled() { fail :not_settled }
   if not move.is_playable(@position()) or move.after(@position()) != @sensor.scan {
@@ -120,3 +161,29 @@ pub fn Board.choose(edit self, table: [Move], index: Int) fails ChoiceError {
 
 // Returns the square with a name from "a1" to "h8". a1 is bit 0, h1 is bit 7 and h8 is bit 63.
 pub fn square_named(name: Str) -> Squares? { moves.square_named(name) }
+
+// The rest of this file is the vocabulary of the claims here and in proved.stet. It's never
+// compiled.
+
+pub spec fn changes_game(event: Event?) -> Bool { event is some(:accepted(_)) | some(:taken_back) }
+
+pub spec fn Board.has_noticed(self) -> Bool { @sensor.still_for >= @notice_time }
+
+pub spec fn Board.has_settled(self) -> Bool { @sensor.still_for >= @sensor.settle_time }
+
+pub spec fn Board.is_disturbed(self) -> Bool { @referee.is_disturbed }
+
+pub spec fn Board.allows_take_back(self) -> Bool { @referee.allows_take_back }
+
+// The position that putting the pieces back would return to.
+pub spec fn Board.previous(self) -> Squares? { @referee.previous }
+
+// The scan that the open question is about, and the square that has been lifted to answer it.
+pub spec fn Board.asked_about(self) -> Squares? { @referee.question?.board }
+
+pub spec fn Board.tapped(self) -> Squares { @referee.question?.tapped else 0 }
+
+// Whether the move would fit, if the board settled on this scan.
+pub spec fn Board.would_fit(self, move: Move, scan: Squares) -> Bool {
+  @referee.evidence_after(scan).fits(move)
+}

@@ -30,7 +30,7 @@ pub type PromptKind =
 pub data Prompt { kind: PromptKind, lift: Squares = 0, place: Squares = 0 }
 
 // A question about a settled board. Tapping one of `taps` answers it.
-type Question { board: Squares, taps: Squares, tapped: Squares = 0 }
+pub data Question { board: Squares, taps: Squares, tapped: Squares = 0 }
 
 pub type Referee {
   // The squares that the game has pieces on, as of the last accepted move.
@@ -38,16 +38,18 @@ pub type Referee {
   pub readonly prompt: Prompt = Prompt { kind: :ready },
   // The position's squares that have been seen empty since the board last showed the position.
   lifted: Squares = 0,
-  question: Question? = none,
+  pub readonly question: Question? = none,
   // Whether the board has been out of order since it last showed the position. Pieces that are
   // being put back can make a legal move by chance, so until then every move has to be confirmed.
-  is_disturbed: Bool = false,
-  allows_take_back: Bool,
+  pub readonly is_disturbed: Bool = false,
+  pub readonly allows_take_back: Bool,
   // The position before the last accepted move, while that move can be taken back.
-  previous: Squares? = none,
+  pub readonly previous: Squares? = none,
   // The board that the turn's move had left, if that move was taken back.
   undone: Squares? = none,
 }
+  claim if @prompt.kind == :repair { @is_disturbed and @question is none }
+  claim if @question is some(asked) { (asked.taps & ~asked.board) == 0 }
 
 // Setting up the pieces is treated as a repair.
 pub fn Referee.new(position: Squares, allows_take_back: Bool) -> Referee {
@@ -83,8 +85,9 @@ pub fn Referee.look(edit self, table: [Move], board: Squares, is_settled: Bool) 
   tapped = @question?.tapped else 0
   seen = Evidence { position: @position, board, lifted: @lifted_for(board), tapped }
   found = survey(table, seen)
-  @question = none
   if is_settled and found.fitting > 0 { return @accept_or_ask(found, seen) }
+
+  @question = none
   if is_settled and found.possible == 0 {
     if @previous == board and @has_landing(board) {
       self = Referee { position: board, undone: @position, allows_take_back: @allows_take_back }
@@ -106,6 +109,10 @@ pub fn Referee.look(edit self, table: [Move], board: Squares, is_settled: Bool) 
 
 // A question is dropped as soon as the board changes by anything but a tap.
 fn Referee.question_after(self, board: Squares) -> Question? {
+  claim if result is some(kept) and kept.board != board {
+    (kept.tapped & kept.board) != 0 and kept.board == board ^ kept.tapped
+  } by bits
+
   asked = try @question
   changed = board ^ asked.board
   if changed == 0 { return asked }
@@ -117,7 +124,11 @@ fn Referee.question_after(self, board: Squares) -> Question? {
 }
 
 fn Referee.accept_or_ask(edit self, found: Survey, seen: Evidence) -> Event? {
-  if found.picked == 1 and (seen.tapped != 0 or @is_certain(found, seen.board)) {
+  proved require (found.landings & ~seen.board) == 0
+
+  // Once a question has been asked, only an answer will do, even if the table has changed since.
+  is_meant = if @question is none { @is_certain(found, seen.board) } else { seen.tapped != 0 }
+  if found.picked == 1 and is_meant {
     @accept(seen.board)
     return :accepted(found.index)
   }
@@ -154,4 +165,10 @@ fn ready_prompt(table: [Move]) -> Prompt {
   }
 
   Prompt { kind: :ready, lift, place }
+}
+
+// What `look` would go by, once the scan has been glimpsed.
+pub spec fn Referee.evidence_after(self, scan: Squares) -> Evidence {
+  lifted = if @undone == scan { @position } else { @lifted | (@position & ~scan) }
+  Evidence { position: @position, board: scan, lifted, tapped: @question?.tapped else 0 }
 }

@@ -21,7 +21,7 @@ pub type Sensor {
   pub readonly settle_time: Span,
   pub readonly scan: Squares,
   // The time from the first of the latest run of equal scans to the last of them.
-  pub readonly still_for: Duration = 0s,
+  pub readonly still_for: Span = 0s,
   unrest: Unrest = Unrest {},
 }
 

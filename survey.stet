@@ -46,6 +46,21 @@ pub fn survey(table: [Move], seen: Evidence) -> Survey {
     0 <= result.index < table.size and seen.picks(table[result.index])
   }
 
+  claim (result.landings & ~seen.board) == 0
+  claim result.picked <= result.fitting <= result.possible
+  claim (result.fitting > 0) == table.any(move => seen.fits(move))
+  claim (result.possible > 0) == table.any(move => move.explains(seen.position, seen.board))
+  claim if seen.tapped == 0 { result.picked == result.fitting }
+  claim if result.picked == 1 and result.possible == 1 {
+    every i in 0..table.size {
+      table[i].explains(seen.position, seen.board) == (i == result.index)
+    }
+  }
+
+  claim if result.picked == 1 {
+    every i in 0..table.size { seen.picks(table[i]) == (i == result.index) }
+  }
+
   var found = Survey {}
   for index, move in table {
     invariant found.possible
@@ -53,6 +68,7 @@ pub fn survey(table: [Move], seen: Evidence) -> Survey {
     invariant found.fitting == table[..index].count(done => seen.fits(done))
     invariant found.picked == table[..index].count(done => seen.picks(done))
     invariant if found.picked > 0 { 0 <= found.index < index and seen.picks(table[found.index]) }
+    invariant (found.landings & ~seen.board) == 0
 
     if not move.explains(seen.position, seen.board) { continue }
     found.possible += 1

@@ -134,3 +134,11 @@ test "no tap can pick between promotions" {
   rig.flip_each("a7 a8 a8 a8")
   expect rig.events.is_empty() and rig.report.prompt == prompt(:choose, place: "a7 a8")
 }
+
+test "a question still needs its answer if the table shrinks" {
+  var rig = rook()
+  rig.flip_each("a1 a2")
+  rig.table.truncate(1)
+  rig.wait(1m)
+  expect rig.events.is_empty() and rig.report.prompt == prompt(:confirm, lift: "a2", place: "a1")
+}

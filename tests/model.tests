@@ -67,6 +67,7 @@ fn Model.decide(edit self, table: [Move], board: Pieces, tapped: Pieces) -> Even
     and not @position.has_all(board)
     and not @is_disturbed
     and @previous != board
+    and @since_question.is_empty()
 
   if picked.size == 1 and (is_clear or not tapped.is_empty()) {
     self = Model { position: board, previous: @position, is_disturbed: false }
@@ -91,9 +92,9 @@ fn Model.look(edit self, table: [Move], board: Pieces, is_settled: Bool) -> Even
 
   if @since_question.first() is some(asked) and (asked != board or not is_settled) { return none }
   tapped = board.difference(@since_question.last_where(seen => seen != board) else board)
-  @since_question.clear()
   if is_settled and not @fitting(table, board).is_empty() { return @decide(table, board, tapped) }
 
+  @since_question.clear()
   is_stage = table.any(move => is_stage_of(move, @position, board))
   if is_settled and not is_stage {
     if @previous == board and not @position.has_all(board) {

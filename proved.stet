@@ -1,0 +1,150 @@
+// The rules of NOTES.md, as laws about the real `step`. Each holds for every state of the Board,
+// every scan and every table. This file is only here for its proofs, and users can't import it.
+import ./moves { has }
+import ./patientboard { Board, Move, Report, Span, Squares, changes_game }
+
+// Whether some piece stands on a square that the position leaves empty.
+spec fn has_landing(position: Squares, scan: Squares) -> Bool { (scan & ~position) != 0 }
+
+// A question stays up while a piece is lifted to answer it, so some laws leave that time out.
+spec fn may_be_tapping(board: Board, scan: Squares) -> Bool {
+  board.asked_about() is some(asked)
+    and (asked ^ scan).is_power_of_two()
+    and ((asked ^ scan) & asked) != 0
+}
+
+spec fn is_answer(board: Board, scan: Squares) -> Bool {
+  board.asked_about() == scan and board.tapped() != 0
+}
+
+pub fn never_guesses(edit board: Board, scan: Squares, elapsed: Span, table: [Move]) -> Report {
+  spec before = old board
+  spec position = before.position()
+
+  // A move is only accepted unasked if no other move gives that board, or could be pausing on it.
+  // `explains` claims to cover both of those.
+  claim if succeeds and result.event is some(:accepted(index)) and not is_answer(before, scan) {
+    not before.is_disturbed() and every other in 0..table.size {
+      other == index or not table[other].explains(position, scan)
+    }
+  }
+
+  // An answer picks the only fitting move that lands on the tapped square.
+  claim if succeeds and result.event is some(:accepted(index)) and is_answer(before, scan) {
+    every each in 0..table.size {
+      (each == index)
+        == (before.would_fit(table[each], scan)
+          and (table[each].to & before.tapped()) == before.tapped())
+    }
+  }
+
+  // A tap is only made by lifting one piece from the board that was asked about.
+  claim if succeeds and board.tapped() != 0 and board.tapped() != before.tapped() {
+    board.has_noticed()
+      and may_be_tapping(before, scan)
+      and before.asked_about() == scan ^ board.tapped()
+  }
+
+  // Pieces that are in a hand or on the floor don't change the game.
+  claim if succeeds and changes_game(result.event) {
+    has_landing(position, scan) or is_answer(before, scan)
+  }
+
+  board.step(scan, elapsed, table)
+}
+
+pub fn always_responds(edit board: Board, scan: Squares, elapsed: Span, table: [Move]) -> Report {
+  spec before = old board
+  spec position = before.position()
+  spec is_new_board = scan != position and not may_be_tapping(before, scan)
+
+  // A plain move, on a board that's in order, needs no question.
+  claim if succeeds
+      and board.has_settled()
+      and has_landing(position, scan)
+      and before.asked_about() is none
+      and not before.is_disturbed()
+      and before.previous() != scan
+      and table.count(move => move.explains(position, scan)) == 1
+      and table.any(move => before.would_fit(move, scan)) {
+    result.event is some(:accepted(_))
+  }
+
+  // A board that fits a move is accepted or asked about.
+  claim if succeeds
+      and board.has_settled()
+      and is_new_board
+      and table.any(move => before.would_fit(move, scan)) {
+    result.event is some(:accepted(_)) or result.prompt.kind is :confirm | :choose
+  }
+
+  // A board that no move explains is a take-back, or gets a repair prompt.
+  claim if succeeds
+      and board.has_settled()
+      and is_new_board
+      and table.all(move => not move.explains(position, scan)) {
+    if before.previous() == scan and has_landing(position, scan) {
+      result.event == :taken_back
+    } else {
+      result.prompt.kind == :repair
+    }
+  }
+
+  board.step(scan, elapsed, table)
+}
+
+// If a settled board didn't change the game, then neither does the next scan of it, however late.
+// That scan is settled too, so the same goes for every later one.
+pub fn waiting_is_free(
+  edit board: Board,
+  scan: Squares,
+  elapsed: Span,
+  wait: Span,
+  table: [Move],
+) -> ProofOnly<Bool> {
+  claim if succeeds { result }
+
+  first = board.step(scan, elapsed, table)
+  spec is_waiting = board.has_settled() and not changes_game(first.event)
+  second = board.step(scan, wait, table)
+  proof_only(not is_waiting or (board.has_settled() and not changes_game(second.event)))
+}
+
+pub fn putting_back_restores(
+  edit board: Board,
+  scan: Squares,
+  elapsed: Span,
+  table: [Move],
+) -> Report {
+  spec before = old board
+  spec position = before.position()
+
+  claim if succeeds and board.has_settled() and scan == position {
+    not changes_game(result.event) and result.prompt.kind == :ready and not board.is_disturbed()
+  }
+
+  // A repair prompt names exactly the squares that are wrong.
+  claim if succeeds and board.has_noticed() and result.prompt.kind == :repair {
+    board.is_disturbed() and every i in 0..64 {
+      has(result.prompt.lift, i) == (has(scan, i) and not has(position, i))
+        and has(result.prompt.place, i) == (has(position, i) and not has(scan, i))
+    }
+  }
+
+  // The board stays wary until it's back in order, or the game has changed.
+  claim if succeeds and before.is_disturbed() and not board.is_disturbed() {
+    scan == position or changes_game(result.event)
+  }
+
+  // The way back from an accepted move is remembered until the game next changes.
+  claim if succeeds {
+    match result.event {
+      some(:accepted(_)) => board.previous()
+        == if before.allows_take_back() { some(position) } else { none }
+      some(:taken_back) => before.previous() == scan and board.previous() is none
+      else => board.previous() == before.previous()
+    }
+  }
+
+  board.step(scan, elapsed, table)
+}
