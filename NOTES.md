@@ -21,3 +21,19 @@
 4. If I bump the board and put the pieces back, it's the same game.
 5. If I do what a repair hint shows, the board is right again.
 6. The board runs in a few hundred bytes, and no scan can crash it.
+
+## Other rules
+- A capture onto the captured piece's square only fits once a scan has shown that square empty. One
+  scan is enough. If the swap was too quick for that, lifting the piece again brings the question.
+- After a repair prompt, every move needs a tap, until the board has been back in the position.
+- A tap only counts after the question, and the piece has to be off for the notice time. Any other
+  change that lasts that long drops the question. Narrowing the table doesn't answer it.
+- A take-back has to fill an empty square, so knocking off a newly added piece brings a repair
+  prompt, and doesn't undo the move.
+- If the way back is also a legal move, it's asked about as that move, and isn't a take-back.
+- If a bump takes back a real move, putting it right makes the move again, with a tap if it needed
+  one before.
+- A move that's made before its table arrives brings a repair prompt, and then a question.
+- Each chime plays once, with no reminders. Lights blink once a second.
+- A square is called wobbling once it has flickered for three seconds more than the settle time.
+- `step` refuses a table with a move that lifts from an empty square or lands on a piece that stays.
