@@ -25,6 +25,8 @@
 ## Other rules
 - A capture onto the captured piece's square only fits once a scan has shown that square empty. One
   scan is enough. If the swap was too quick for that, lifting the piece again brings the question.
+- `choose` accepts just the moves that `fits` offers. A pass or a swap is offered whenever the board
+  has settled on the position, since a finished swap looks like a bump that's been put right.
 - After a repair prompt, every move needs a tap, until the board has been back in the position.
 - A tap only counts after the question, and the piece has to be off for the notice time. Any other
   change that lasts that long drops the question. Narrowing the table doesn't answer it.

@@ -64,6 +64,8 @@ ChoiceError is Shown {
 // All of the live state. The table of legal moves stays with the caller.
 pub type Board { notice_time: Span, sensor: Sensor, referee: Referee, cues: Cues }
   claim @notice_time <= @sensor.settle_time
+  // Every scan is glimpsed.
+  claim (@referee.position & ~@sensor.scan & ~@referee.lifted) == 0
 
 // Starts a game whose pieces belong on the squares of `position`. The prompts guide them there, so
 // this is also how to load a saved game, or go back to an earlier turn.
@@ -124,25 +126,30 @@ fn Board.prompt(self) -> Prompt {
   if flickering == 0 { @referee.prompt } else { Prompt { kind: :wobbling, lift: flickering } }
 }
 
-// Whether a move is one that the settled board fits. Use it to list the answers to a question.
+// Whether a move is one that the settled board fits. These are the moves that `choose` accepts, so
+// use it to list the answers to a question.
 pub fn Board.fits(self, move: Move) -> Bool {
+  claim result
+    == (@has_settled()
+      and move.is_playable(@position())
+      and move.after(@position()) == @scan()
+      and (@scan() == @position() or @would_fit(move, @scan())))
+
   @sensor.is_settled() and @referee.fits(move, @sensor.scan)
 }
 
 // Accepts the move at an index of the table, as the answer from a menu or a button. The settled
-// board has to show the move's result. This is also how to play a move that leaves the same squares
-// occupied, such as a pass.
+// board has to fit the move. This is also how to play a move that leaves the same squares occupied,
+// such as a pass or a swap.
 pub fn Board.choose(edit self, table: [Move], index: Int) fails ChoiceError {
   spec position = (old self).position()
 
   claim never allocates
-  claim succeeds
-    == ((old self).has_settled()
-      and 0 <= index < table.size
-      and table[index].is_playable(position)
-      and table[index].after(position) == old @sensor.scan)
+  claim succeeds == (0 <= index < table.size and (old self).fits(table[index]))
   claim if succeeds {
-    @position() == @sensor.scan and @sensor == old @sensor
+    @position() == table[index].after(position)
+      and @position() == @sensor.scan
+      and @sensor == old @sensor
   } else {
     identical(self, old self)
   }
@@ -151,9 +158,7 @@ pub fn Board.choose(edit self, table: [Move], index: Int) fails ChoiceError {
 
   move = table.get(index) else fail :no_such_move
   if not @sensor.is_settled() { fail :not_settled }
-  if not move.is_playable(@position()) or move.after(@position()) != @sensor.scan {
-    fail :does_not_fit
-  }
+  if not @fits(move) { fail :does_not_fit }
 
   @referee.accept(@sensor.scan)
   @cues.announce(:accepted(index))
@@ -167,6 +172,8 @@ pub fn square_named(name: Str) -> Squares? { moves.square_named(name) }
 
 pub spec fn changes_game(event: Event?) -> Bool { event is some(:accepted(_)) | some(:taken_back) }
 
+pub spec fn Board.scan(self) -> Squares { @sensor.scan }
+
 pub spec fn Board.has_noticed(self) -> Bool { @sensor.still_for >= @notice_time }
 
 pub spec fn Board.has_settled(self) -> Bool { @sensor.still_for >= @sensor.settle_time }
@@ -177,6 +184,12 @@ pub spec fn Board.allows_take_back(self) -> Bool { @referee.allows_take_back }
 
 // The position that putting the pieces back would return to.
 pub spec fn Board.previous(self) -> Squares? { @referee.previous }
+
+// The board that the turn's move had left, if that move was taken back.
+pub spec fn Board.undone(self) -> Squares? { @referee.undone }
+
+// The position's squares that have been seen empty since the board last showed the position.
+pub spec fn Board.lifted(self) -> Squares { @referee.lifted }
 
 // The scan that the open question is about, and the square that has been lifted to answer it.
 pub spec fn Board.asked_about(self) -> Squares? { @referee.question?.board }

@@ -148,3 +148,36 @@ pub fn putting_back_restores(
 
   board.step(scan, elapsed, table)
 }
+
+// `would_fit` goes by `lifted` and `undone`, so this says just what those two hold.
+pub fn keeps_the_evidence(
+  edit board: Board,
+  scan: Squares,
+  elapsed: Span,
+  table: [Move],
+) -> Report {
+  spec before = old board
+  spec position = before.position()
+
+  // One scan is enough to show a square empty. That's remembered until the game changes, or the
+  // board is noticed to show the position.
+  claim if succeeds {
+    board.lifted()
+      == if changes_game(result.event) or (scan == position and board.has_noticed()) {
+        0
+      } else {
+        before.lifted() | (position & ~scan)
+      }
+  }
+
+  // A move that's taken back is remembered until the next is accepted.
+  claim if succeeds {
+    match result.event {
+      some(:accepted(_)) => board.undone() is none
+      some(:taken_back) => board.undone() == position
+      else => board.undone() == before.undone()
+    }
+  }
+
+  board.step(scan, elapsed, table)
+}

@@ -37,7 +37,7 @@ pub type Referee {
   pub readonly position: Squares,
   pub readonly prompt: Prompt = Prompt { kind: :ready },
   // The position's squares that have been seen empty since the board last showed the position.
-  lifted: Squares = 0,
+  pub readonly lifted: Squares = 0,
   pub readonly question: Question? = none,
   // Whether the board has been out of order since it last showed the position. Pieces that are
   // being put back can make a legal move by chance, so until then every move has to be confirmed.
@@ -46,7 +46,7 @@ pub type Referee {
   // The position before the last accepted move, while that move can be taken back.
   pub readonly previous: Squares? = none,
   // The board that the turn's move had left, if that move was taken back.
-  undone: Squares? = none,
+  pub readonly undone: Squares? = none,
 }
   claim if @prompt.kind == :repair { @is_disturbed and @question is none }
   claim if @question is some(asked) { (asked.taps & ~asked.board) == 0 }
@@ -59,8 +59,11 @@ pub fn Referee.new(position: Squares, allows_take_back: Bool) -> Referee {
 // Takes note of any scan, however brief, since one piece can replace another very quickly.
 pub fn Referee.glimpse(edit self, scan: Squares) { @lifted |= @position & ~scan }
 
+// A swap leaves the same squares occupied, just as a bump that's been put right does, and that's
+// forgotten. So a move that gives the position again needs no evidence. Only `choose` can play one.
 pub fn Referee.fits(self, move: Move, board: Squares) -> Bool {
-  move.fits(@position, board, @lifted_for(board))
+  lifted = if board == @position { @position } else { @lifted_for(board) }
+  move.is_playable(@position) and move.fits(@position, board, lifted)
 }
 
 // A bump can look like a take-back too. Putting that right shouldn't mean acting out a capture

@@ -43,3 +43,58 @@ test "a move that only takes a piece off has to be chosen" {
   rig.board.choose(rig.table, 0)
   expect rig.board.position() == at("b1")
 }
+
+// Returns the indexes that a menu would offer, having checked that `choose` takes just those.
+fn menu(rig: Rig) -> List<Int> {
+  var offered = List<Int>()
+  for index, each_move in rig.table {
+    var board = copy rig.board
+    if board.fits(each_move) {
+      expect board.choose(rig.table, index) succeeds
+      offered.push(index)
+    } else {
+      expect board.choose(rig.table, index) fails :does_not_fit
+    }
+  }
+
+  offered
+}
+
+fn fork() -> Rig {
+  Rig("b1 a3 c3", [move("b1", "a3", captured: "a3"), move("b1", "c3", captured: "c3")])
+}
+
+test "a swap is on the menu whenever the board shows the position" {
+  var rig = Rig("a1 b1", [move("a1", "a2"), move("a1 b1", "a1 b1")])
+  expect menu(rig) == [1]
+  rig.flip("a1 b1")
+  expect menu(rig) == []
+  rig.flip_each("a1 b1")
+  expect menu(rig) == [1] and rig.events.is_empty()
+}
+
+test "a capture is only on the menu once its square has been seen empty" {
+  var rig = fork()
+  rig.flip("b1")
+  expect menu(rig) == []
+  rig.flip("c3", 0s)
+  rig.flip("c3")
+  expect menu(rig) == [1]
+}
+
+test "a capture that a stray piece took back is on the menu again" {
+  var rig = fork()
+  table = rig.table
+  rig.flip_each("b1 c3 c3 c3 c3 b1")
+  expect rig.events == [:accepted(1), :taken_back]
+  rig.table = table
+  rig.flip("b1")
+  expect menu(rig) == [0, 1]
+}
+
+test "a move that can't be played isn't on the menu, though the board shows its result" {
+  var rig = promotions()
+  rig.flip_each("a7 a8")
+  rig.table = [move("a6 a7", "a8")]
+  expect menu(rig) == []
+}

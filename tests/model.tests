@@ -50,6 +50,14 @@ fn Model.fitting(self, table: [Move], board: Pieces) -> List<Int> {
   })
 }
 
+// The moves that a button can play on a settled board.
+fn Model.menu(self, table: [Move], board: Pieces) -> List<Int> {
+  if board != @position { return @fitting(table, board) }
+  List
+    .filled_by(table.size, index => index)
+    .filter(index => result_of(table[index], board) == board)
+}
+
 fn Model.follow_question(edit self, board: Pieces) {
   asked = @since_question.first() else return
   missing = asked.difference(board)
@@ -167,6 +175,9 @@ fn compare(seed: u64, touches: Int) -> List<Event> {
       if board.position() != position or rng.below(50) == 0 {
         table = random_table(edit rng, board.position())
       }
+
+      menu = if count >= 3 { model.menu(table, set_of(scan)) } else { [] }
+      for index, move in table { expect board.fits(move) == menu.has(index) }
     }
   }
 
