@@ -4,7 +4,7 @@ each scan and a table of the legal moves. It works out which move was made, asks
 sure, and guides the players back after a mistake or a bump, with lights and chimes. It's made for
 slow hands and sliding pieces, and has no timeouts.
 
-It knows no game's rules, and suits any board of up to 64 squares. A `Board` is 224 bytes, and never
+It knows no game's rules, and suits any board of up to 64 squares. A `Board` is 240 bytes, and never
 allocates.
 
 ## Using it

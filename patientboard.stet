@@ -196,6 +196,9 @@ pub spec fn Board.asked_about(self) -> Squares? { @referee.question?.board }
 
 pub spec fn Board.tapped(self) -> Squares { @referee.question?.tapped else 0 }
 
+// The squares that counted as lifted when the open question was asked.
+pub spec fn Board.asked_on(self) -> Squares { @referee.question?.lifted else 0 }
+
 // Whether the move would fit, if the board settled on this scan.
 pub spec fn Board.would_fit(self, move: Move, scan: Squares) -> Bool {
   @referee.evidence_after(scan).fits(move)

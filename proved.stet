@@ -149,7 +149,7 @@ pub fn putting_back_restores(
   board.step(scan, elapsed, table)
 }
 
-// `would_fit` goes by `lifted` and `undone`, so this says just what those two hold.
+// `would_fit` goes by `lifted`, `asked_on` and `undone`, so this says just what those hold.
 pub fn keeps_the_evidence(
   edit board: Board,
   scan: Squares,
@@ -168,6 +168,13 @@ pub fn keeps_the_evidence(
       } else {
         before.lifted() | (position & ~scan)
       }
+  }
+
+  // A question keeps the evidence that it was asked on, and makes none up.
+  claim if succeeds and board.asked_about() is some(asked) and board.undone() != asked {
+    kept = if before.asked_about() == asked { before.asked_on() } else { 0 }
+    board.asked_on()
+      == if scan == asked and board.has_settled() { kept | board.lifted() } else { kept }
   }
 
   // A move that's taken back is remembered until the next is accepted.

@@ -30,7 +30,14 @@ pub type PromptKind =
 pub data Prompt { kind: PromptKind, lift: Squares = 0, place: Squares = 0 }
 
 // A question about a settled board. Tapping one of `taps` answers it.
-pub data Question { board: Squares, taps: Squares, tapped: Squares = 0 }
+pub data Question {
+  board: Squares,
+  taps: Squares,
+  // The evidence that it was asked on. Tapping a new piece shows the position, which clears the
+  // referee's own.
+  lifted: Squares,
+  tapped: Squares = 0,
+}
 
 pub type Referee {
   // The squares that the game has pieces on, as of the last accepted move.
@@ -69,7 +76,8 @@ pub fn Referee.fits(self, move: Move, board: Squares) -> Bool {
 // A bump can look like a take-back too. Putting that right shouldn't mean acting out a capture
 // again, so the board that was undone needs no new evidence.
 fn Referee.lifted_for(self, board: Squares) -> Squares {
-  if @undone == board { @position } else { @lifted }
+  if @undone == board { return @position }
+  if @question is some(asked) and asked.board == board { @lifted | asked.lifted } else { @lifted }
 }
 
 // Looks at a board that has been still for long enough to notice. It only changes the prompt, until
@@ -140,7 +148,7 @@ fn Referee.accept_or_ask(edit self, found: Survey, seen: Evidence) -> Event? {
   taps = found.landings & ~found.shared_landings
   places = found.landings | found.place | (@position & ~seen.board)
   kind: PromptKind = if found.fitting == 1 { :confirm } else { :choose }
-  @question = Question { board: seen.board, taps }
+  @question = Question { board: seen.board, taps, lifted: seen.lifted }
   @prompt = Prompt { kind, lift: taps, place: places & ~taps }
   none
 }
@@ -172,6 +180,7 @@ fn ready_prompt(table: [Move]) -> Prompt {
 
 // What `look` would go by, once the scan has been glimpsed.
 pub spec fn Referee.evidence_after(self, scan: Squares) -> Evidence {
-  lifted = if @undone == scan { @position } else { @lifted | (@position & ~scan) }
+  kept = if @question is some(asked) and asked.board == scan { asked.lifted } else { 0 }
+  lifted = if @undone == scan { @position } else { @lifted | kept | (@position & ~scan) }
   Evidence { position: @position, board: scan, lifted, tapped: @question?.tapped else 0 }
 }

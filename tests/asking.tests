@@ -142,3 +142,18 @@ test "a question still needs its answer if the table shrinks" {
   rig.wait(1m)
   expect rig.events.is_empty() and rig.report.prompt == prompt(:confirm, lift: "a2", place: "a1")
 }
+
+test "a new piece that turns others over can be tapped, though lifting it shows the old position" {
+  var rig = Rig("a1 b1 c1", [move("", "b1 c1 d1", captured: "b1 c1")])
+  rig.flip_each("h8 d1 h8 b1 b1 c1 c1")
+  expect rig.report.prompt == prompt(:confirm, lift: "b1 c1 d1")
+  square = each("b1", "d1")
+  rig.flip_each("{square} {square}")
+  expect rig.events.last() == :accepted(0)
+}
+
+test "pieces that were turned over for a move that was given up don't count toward another" {
+  var rig = Rig("b1", [move("", "b1 c1", captured: "b1"), move("", "a1 b1", captured: "b1")])
+  rig.flip_each("h8 c1 h8 b1 b1 c1 a1")
+  expect rig.events == [:restored] and rig.report.prompt == prompt(:moving, lift: "b1")
+}

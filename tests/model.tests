@@ -39,14 +39,20 @@ type Model {
   // The board that was asked about, followed by each different one that has been noticed since.
   since_question: List<Pieces> = [],
   taps: Pieces = Set(),
+  scans_when_asked: List<Pieces> = [],
   kind: PromptKind = :ready,
 }
 
+fn Model.scans_for(self, board: Pieces) -> List<Pieces> {
+  if @since_question.first() == board { @scans_when_asked + @scans } else { @scans }
+}
+
 fn Model.fitting(self, table: [Move], board: Pieces) -> List<Int> {
+  scans = @scans_for(board)
   List.filled_by(table.size, index => index).filter(index => {
     refilled = set_of(table[index].to).intersection(@position)
     result_of(table[index], @position) == board
-      and (@undone == board or refilled.all(square => @scans.any(scan => not scan.has(square))))
+      and (@undone == board or refilled.all(square => scans.any(scan => not scan.has(square))))
   })
 }
 
@@ -82,6 +88,7 @@ fn Model.decide(edit self, table: [Move], board: Pieces, tapped: Pieces) -> Even
     return :accepted(picked[0])
   }
 
+  @scans_when_asked = @scans_for(board)
   @since_question = [board]
   @taps = board.filter(square => fitting.count(index => set_of(table[index].to).has(square)) == 1)
   @kind = if fitting.size == 1 { :confirm } else { :choose }
