@@ -196,8 +196,15 @@ pub spec fn Board.asked_about(self) -> Squares? { @referee.question?.board }
 
 pub spec fn Board.tapped(self) -> Squares { @referee.question?.tapped else 0 }
 
+pub spec fn Board.taps(self) -> Squares { @referee.question?.taps else 0 }
+
 // The squares that counted as lifted when the open question was asked.
 pub spec fn Board.asked_on(self) -> Squares { @referee.question?.lifted else 0 }
+
+// The squares that would count as lifted, if the board settled on this scan.
+pub spec fn Board.lifted_for(self, scan: Squares) -> Squares {
+  @referee.evidence_after(scan).lifted
+}
 
 // Whether the move would fit, if the board settled on this scan.
 pub spec fn Board.would_fit(self, move: Move, scan: Squares) -> Bool {

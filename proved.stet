@@ -1,7 +1,11 @@
 // The rules of NOTES.md, as laws about the real `step`. Each holds for every state of the Board,
 // every scan and every table. This file is only here for its proofs, and users can't import it.
 import ./moves { has }
-import ./patientboard { Board, Move, Report, Span, Squares, changes_game }
+import ./patientboard { Board, Event, Move, Prompt, Report, Span, Squares, changes_game }
+import ./survey { Evidence }
+
+// The laws here are about one scan or two. Those in laws/ follow a player through any number.
+part laws/taps
 
 // Whether some piece stands on a square that the position leaves empty.
 spec fn has_landing(position: Squares, scan: Squares) -> Bool { (scan & ~position) != 0 }
@@ -15,6 +19,10 @@ spec fn may_be_tapping(board: Board, scan: Squares) -> Bool {
 
 spec fn is_answer(board: Board, scan: Squares) -> Bool {
   board.asked_about() == scan and board.tapped() != 0
+}
+
+spec fn evidence(board: Board, scan: Squares) -> Evidence {
+  Evidence { position: board.position(), board: scan, lifted: board.lifted_for(scan) }
 }
 
 pub fn never_guesses(edit board: Board, scan: Squares, elapsed: Span, table: [Move]) -> Report {

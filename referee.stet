@@ -83,6 +83,36 @@ fn Referee.lifted_for(self, board: Squares) -> Squares {
 // Looks at a board that has been still for long enough to notice. It only changes the prompt, until
 // the board has also settled.
 pub fn Referee.look(edit self, table: [Move], board: Squares, is_settled: Bool) -> Event? {
+  spec evidence = Evidence {
+    position: old @position,
+    board,
+    lifted: (old self).lifted_for(board),
+    tapped: (old self).question?.tapped else 0,
+  }
+
+  spec is_asked = old @question is some(asked) and asked.board == board
+
+  // A question about this board blinks the pieces that a tap could pick a move by.
+  claim if is_settled
+      and board != old @position
+      and @question is some(asked)
+      and asked.board == board {
+    result is none
+      and @prompt.lift == asked.taps
+      and asked.lifted == evidence.lifted
+      and asked.tapped == 0
+      and Evidence { ..evidence, tapped: 0 }.has_taps(table, asked.taps)
+  }
+
+  // A tap that picks one move is accepted.
+  claim if is_settled
+      and board != old @position
+      and is_asked
+      and evidence.tapped != 0
+      and evidence.landing_on(table, evidence.tapped) == 1 {
+    result is some(:accepted(index)) and evidence.picks(table[index])
+  }
+
   @question = @question_after(board)
   if board == @position {
     @lifted = 0

@@ -22,6 +22,18 @@ pub spec fn Evidence.picks(self, move: Move) -> Bool {
   @fits(move) and (@tapped & move.to) == @tapped
 }
 
+// How many of the moves that fit land on the square.
+pub spec fn Evidence.landing_on(self, table: [Move], square: Squares) -> Int {
+  table.count(move => @fits(move) and (square & move.to) == square)
+}
+
+// Whether these are the squares that just one of the fitting moves lands on.
+pub spec fn Evidence.has_taps(self, table: [Move], taps: Squares) -> Bool {
+  every square: Squares {
+    if square.is_power_of_two() { ((taps & square) != 0) == (@landing_on(table, square) == 1) }
+  }
+}
+
 pub data Survey {
   // How many moves the board could be a stage of, including those that it fits.
   possible: Int = 0,
@@ -61,6 +73,8 @@ pub fn survey(table: [Move], seen: Evidence) -> Survey {
     every i in 0..table.size { seen.picks(table[i]) == (i == result.index) }
   }
 
+  claim seen.has_taps(table, result.landings & ~result.shared_landings)
+
   var found = Survey {}
   for index, move in table {
     invariant found.possible
@@ -69,10 +83,17 @@ pub fn survey(table: [Move], seen: Evidence) -> Survey {
     invariant found.picked == table[..index].count(done => seen.picks(done))
     invariant if found.picked > 0 { 0 <= found.index < index and seen.picks(table[found.index]) }
     invariant (found.landings & ~seen.board) == 0
+    invariant every square: Squares {
+      if square.is_power_of_two() {
+        found.tallies(square, seen.landing_on(table[..index], square))
+      }
+    }
 
     if not move.explains(seen.position, seen.board) { continue }
     found.possible += 1
     if move.fits(seen.position, seen.board, seen.lifted) {
+      proof square_by_square(found.landings, move.to)
+      proof square_by_square(found.shared_landings, found.landings & move.to)
       found.fitting += 1
       found.shared_landings |= found.landings & move.to
       found.landings |= move.to
@@ -87,10 +108,37 @@ pub fn survey(table: [Move], seen: Evidence) -> Survey {
     }
   }
 
+  proof square_by_square(found.landings, found.shared_landings)
   found
 }
 
 // Returns the index of the first move that can't be played in the position.
 pub fn find_unplayable(table: [Move], position: Squares) -> Int? {
   table.find_where(move => not move.is_playable(position))
+}
+
+// Whether the landings are right about a square that this many fitting moves land on.
+spec fn Survey.tallies(self, square: Squares, moves: Int) -> Bool {
+  ((@landings & square) != 0) == (moves >= 1) and ((@shared_landings & square) != 0) == (moves >= 2)
+}
+
+spec fn combines(a: Squares, b: Squares, square: Squares) -> Bool {
+  in_a = (a & square) != 0
+  in_b = (b & square) != 0
+  ((square & b) == square) == in_b
+    and (((a | b) & square) != 0) == (in_a or in_b)
+    and ((a & b & square) != 0) == (in_a and in_b)
+    and ((a & ~b & square) != 0) == (in_a and not in_b)
+}
+
+proof fn square_by_square(a: Squares, b: Squares) {
+  claim every square: Squares {
+    if square.is_power_of_two() { combines(a, b, square) }
+  } by {
+    one_square(a, b, square)
+  }
+}
+
+proof fn one_square(a: Squares, b: Squares, square: Squares) {
+  claim if square.is_power_of_two() { combines(a, b, square) } by bits
 }

@@ -1,0 +1,248 @@
+// A question can be answered by a tap, however slow the tap is.
+part of proved
+
+// A settled board brings a question. Any of the blinking pieces is then lifted for long enough to
+// notice, and put back. `held` and `rested` are the times between the scans of each half.
+pub fn a_tap_is_accepted(
+  edit board: Board,
+  table: [Move],
+  scan: Squares,
+  elapsed: Span,
+  square: Squares,
+  held: [Span],
+  rested: [Span],
+) -> ProofOnly<Bool> {
+  claim if succeeds { result }
+
+  spec seen = evidence(old board, scan)
+  prompt = asks_for_taps(edit board, table, scan, elapsed).prompt
+  spec is_invited = is_asking(old board, scan, board, prompt)
+    and square.is_power_of_two()
+    and (prompt.lift & square) != 0
+  proof landing_was_lifted(seen, table, square)
+  prove if is_invited { awaits_tap(board, table, scan, square) }
+
+  while_held = lift(edit board, table, scan, square, held)
+  spec was_noticed = board.scan() == scan ^ square and board.has_noticed()
+  proof tap_bits(0, 0, 0, scan, square)
+  prove if is_invited and was_noticed { board.tapped() == square and board.scan() != scan }
+  outcome = put_back(edit board, table, scan, rested)
+  spec has_settled = board.scan() == scan and board.has_settled()
+
+  // Nothing happens early, and then a move that fits and lands on the tapped square is accepted.
+  proof_only(
+    if is_invited {
+      while_held is none
+        and if was_noticed and has_settled {
+          outcome is some(:accepted(index))
+            and 0 <= index < table.size
+            and seen.fits(table[index])
+            and (square & table[index].to) == square
+        }
+    }
+  )
+}
+
+pub fn asks_for_taps(edit board: Board, table: [Move], scan: Squares, elapsed: Span) -> Report {
+  spec before = old board
+  spec seen = evidence(before, scan)
+
+  // A piece blinks if just one of the fitting moves lands on its square, and not otherwise.
+  claim if succeeds and is_asking(before, scan, board, result.prompt) {
+    seen.has_taps(table, result.prompt.lift)
+  }
+
+  claim if succeeds and is_asking(before, scan, board, result.prompt) {
+    board.asked_about() == scan
+      and board.taps() == result.prompt.lift
+      and board.asked_on() == seen.lifted
+      and evidence(board, scan) == seen
+      and scan != board.position()
+  }
+
+  report = board.step(scan, elapsed, table)
+  spec asks = is_asking(before, scan, board, report.prompt)
+  prove if asks {
+    board.asked_about() == scan and scan != before.position() and report.event is none
+  }
+
+  prove if asks {
+    board.position() == before.position() and board.taps() == report.prompt.lift
+  }
+
+  proof evidence_bits(before.position() & ~scan, before.lifted(), before.asked_on())
+  prove if asks { board.asked_on() == seen.lifted }
+  prove if asks { board.lifted_for(scan) == seen.lifted }
+  report
+}
+
+// Whether a scan has brought a question about itself.
+spec fn is_asking(before: Board, scan: Squares, after: Board, prompt: Prompt) -> Bool {
+  prompt.kind is :confirm | :choose and after.has_settled() and not may_be_tapping(before, scan)
+}
+
+// The rest of this file is the proof.
+
+// Whether a tap on the square would pick one move, as the answer to a question about `asked`.
+spec fn awaits_tap(board: Board, table: [Move], asked: Squares, square: Squares) -> Bool {
+  seen = Evidence { position: board.position(), board: asked, lifted: board.asked_on() }
+  board.asked_about() == asked
+    and asked != board.position()
+    and square.is_power_of_two()
+    and (board.taps() & square) != 0
+    and board.lifted_for(asked) == seen.lifted
+    and (square & seen.position & ~seen.lifted) == 0
+    and seen.landing_on(table, square) == 1
+}
+
+spec fn is_same_question(before: Board, board: Board, asked: Squares) -> Bool {
+  board.position() == before.position()
+    and board.asked_about() == asked
+    and board.taps() == before.taps()
+    and board.asked_on() == before.asked_on()
+    and board.lifted_for(asked) == before.asked_on()
+}
+
+// Scans the board with the piece lifted, and returns the first event that changes the game.
+fn lift(
+  edit board: Board,
+  table: [Move],
+  asked: Squares,
+  square: Squares,
+  times: [Span],
+) -> Event? {
+  spec before = old board
+  spec is_invited = awaits_tap(before, table, asked, square) and before.scan() == asked
+
+  claim if succeeds and is_invited { result is none and is_lifting(before, board, asked, square) }
+
+  for elapsed in times {
+    invariant if is_invited { is_lifting(before, board, asked, square) }
+
+    event = lift_once(edit board, table, asked, square, elapsed)
+    if event is some(:accepted(_) | :taken_back) { return event }
+  }
+
+  none
+}
+
+spec fn is_lifting(before: Board, board: Board, asked: Squares, square: Squares) -> Bool {
+  is_same_question(before, board, asked)
+    and if board.scan() != asked and board.has_noticed() { board.tapped() == square }
+}
+
+fn lift_once(
+  edit board: Board,
+  table: [Move],
+  asked: Squares,
+  square: Squares,
+  elapsed: Span,
+) -> Event? {
+  spec before = old board
+
+  claim if succeeds and awaits_tap(before, table, asked, square) {
+    not changes_game(result) and is_lifting(before, board, asked, square)
+  }
+
+  proof tap_bits(before.position(), before.lifted(), before.asked_on(), asked, square)
+  board.step(asked ^ square, elapsed, table).event
+}
+
+// Scans the board with the piece back on it, and returns the first event.
+fn put_back(edit board: Board, table: [Move], asked: Squares, times: [Span]) -> Event? {
+  spec before = old board
+  spec is_tapped = awaits_tap(before, table, asked, before.tapped()) and before.scan() != asked
+
+  claim if succeeds and is_tapped and board.scan() == asked and board.has_settled() {
+    answers_tap(result, before, table, asked)
+  }
+
+  for elapsed in times {
+    invariant if is_tapped {
+      is_same_question(before, board, asked)
+        and board.tapped() == before.tapped()
+        and not (board.scan() == asked and board.has_settled())
+    }
+
+    if rest_once(edit board, table, asked, elapsed) is some(event) { return event }
+  }
+
+  none
+}
+
+spec fn answers_tap(event: Event?, board: Board, table: [Move], asked: Squares) -> Bool {
+  event is some(:accepted(index))
+    and 0 <= index < table.size
+    and table[index].fits(board.position(), asked, board.asked_on())
+    and (board.tapped() & table[index].to) == board.tapped()
+}
+
+fn rest_once(edit board: Board, table: [Move], asked: Squares, elapsed: Span) -> Event? {
+  spec before = old board
+
+  claim if succeeds and awaits_tap(before, table, asked, before.tapped()) {
+    if board.has_settled() {
+      answers_tap(result, before, table, asked)
+    } else {
+      result is none
+        and is_same_question(before, board, asked)
+        and board.tapped() == before.tapped()
+    }
+  }
+
+  proof tap_bits(before.position(), before.lifted(), before.asked_on(), asked, before.tapped())
+  event = board.step(asked, elapsed, table).event
+  spec is_tapped = awaits_tap(before, table, asked, before.tapped())
+  prove if is_tapped and board.has_settled() { event is some(:accepted(_)) }
+  prove if is_tapped and not board.has_settled() {
+    event is none and board.tapped() == before.tapped()
+  }
+
+  event
+}
+
+// If a fitting move lands on one of the position's squares, that square has been seen empty.
+proof fn landing_was_lifted(seen: Evidence, table: [Move], square: Squares) {
+  claim if seen.landing_on(table, square) > 0 { (square & seen.position & ~seen.lifted) == 0 }
+
+  prove every move in table {
+    if seen.fits(move) and (square & move.to) == square {
+      (square & seen.position & ~seen.lifted) == 0
+    }
+  } by {
+    landing_bits(move.to, square, seen.position, seen.lifted)
+  }
+}
+
+proof fn landing_bits(to: Squares, square: Squares, position: Squares, lifted: Squares) {
+  claim if (to & position & ~lifted) == 0 and (square & to) == square {
+    (square & position & ~lifted) == 0
+  } by bits
+}
+
+// So lifting it again adds no evidence.
+proof fn tap_bits(
+  position: Squares,
+  lifted: Squares,
+  kept: Squares,
+  asked: Squares,
+  square: Squares,
+) {
+  spec held = asked ^ square
+  spec missing = position & ~asked
+
+  claim held ^ asked == square and (held == asked) == (square == 0) by bits
+  claim if lifted | kept | missing == kept and (square & position & ~kept) == 0 {
+    (lifted | (position & ~held)) | kept | missing == kept
+      and 0 | kept | missing == kept
+      and (lifted | missing) | kept | missing == kept
+      and (lifted | missing) | kept == kept
+  } by bits
+}
+
+proof fn evidence_bits(missing: Squares, lifted: Squares, kept: Squares) {
+  claim (lifted | missing) | kept == lifted | kept | missing
+    and lifted | 0 | missing == lifted | missing
+    and (lifted | missing) | (lifted | kept | missing) | missing == lifted | kept | missing
+    and (lifted | missing) | (lifted | missing) | missing == lifted | missing by bits
+}
