@@ -25,6 +25,8 @@ pub fn Move.is_playable(self, position: Squares) -> Bool {
     }
   } by bits
 
+  claim if result { (@from & ~position) == 0 } by bits
+
   emptied = @from | @captured
   ((emptied & ~position) | (@to & position & ~emptied)) == 0
 }
@@ -56,15 +58,15 @@ pub fn Move.lands_on(self, squares: Squares) -> Bool { (squares & ~@to) == 0 }
 pub fn Move.explains(self, position: Squares, board: Squares) -> Bool {
   claim if @after(position) == board { result } by bits
 
-  // A move of one piece is explained wherever it pauses: with that piece in the hand or on a square
-  // of its way, and with any of the captured pieces off the board.
-  claim if @is_pause(position, board) { result } by bits
+  // It explains each board that the move could pause on, and no other.
+  claim if (@from & ~position) == 0 { result == @is_stage(position, board) }
 
   // It explains no change to a square that it has nothing to do with.
   claim if result {
     ((position ^ board) & ~(@from | @to | @captured | @via)) == 0
   } by bits
 
+  proof count_pieces(self, position, board)
   gone = position & ~board
   arrived = board & ~position
   if ((gone & ~(@from | @captured)) | (arrived & ~(@to | @via))) != 0 { return false }
@@ -87,12 +89,34 @@ pub spec fn has(squares: Squares, square: Int) -> Bool {
   0 <= square < 64 and (squares >> square) & 1 == 1
 }
 
-pub spec fn Move.is_pause(self, position: Squares, board: Squares) -> Bool {
+// Whether a player could pause here. Each of the move's pieces is in a hand or on a square of its
+// way, any of the captured pieces may be off the board, and nothing else has been touched.
+pub spec fn Move.is_stage(self, position: Squares, board: Squares) -> Bool {
   others = position & ~@from
   resting_on = board & ~others
-  @from.count_ones() == 1
-    and (@from & ~position) == 0
-    and (others & ~board & ~@captured) == 0
-    and resting_on.count_ones() <= 1
+  (others & ~board & ~@captured) == 0
     and (resting_on & ~(@from | @via | @to)) == 0
+    and resting_on.count_ones() <= max(@from.count_ones(), @to.count_ones())
+}
+
+// Each of a move's own pieces that's on the board has either arrived somewhere or not yet left.
+proof fn count_pieces(move: Move, position: Squares, board: Squares) {
+  spec resting_on = board & ~(position & ~move.from)
+  spec gone = position & ~board
+  spec arrived = board & ~position
+
+  claim if (move.from & ~position) == 0 {
+    resting_on.count_ones() == arrived.count_ones() + (board & move.from).count_ones()
+  } by bits
+
+  claim if (move.from & ~position) == 0 {
+    move.from.count_ones() == (gone & move.from).count_ones() + (board & move.from).count_ones()
+  } by bits
+
+  claim if move.after(position) == board { resting_on.count_ones() <= move.to.count_ones() } by bits
+  claim if (move.from & ~position) == 0 {
+    (((gone & ~(move.from | move.captured)) | (arrived & ~(move.to | move.via))) == 0)
+      == ((position & ~move.from & ~board & ~move.captured) == 0
+        and (resting_on & ~(move.from | move.via | move.to)) == 0)
+  } by bits
 }

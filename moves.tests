@@ -42,3 +42,8 @@ test "a slide explains one piece on its way, and nothing else" {
 test "a new piece may arrive before anything is lifted" {
   expect move("", "c3", captured: "a1").explains(at("a1"), at("a1 c3"))
 }
+
+test "castling explains no more pieces than it has" {
+  castle = move("e1 h1", "f1 g1")
+  expect not castle.explains(at("e1 h1"), at(each("e1 f1 h1", "f1 g1 h1", "e1 f1 g1", "d1 h1")))
+}

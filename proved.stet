@@ -101,6 +101,36 @@ pub fn always_responds(edit board: Board, scan: Squares, elapsed: Span, table: [
   board.step(scan, elapsed, table)
 }
 
+// A player who means to make one move may pause at any stage of it, for any time. The move may have
+// any number of pieces.
+pub fn pausing_is_free(
+  edit board: Board,
+  scan: Squares,
+  elapsed: Span,
+  table: [Move],
+  meant: Int,
+) -> Report {
+  spec before = old board
+  spec is_pause = 0 <= meant < table.size and table[meant].is_stage(before.position(), scan)
+
+  // Unless they tap a piece, the only thing that can happen to the game is that move.
+  claim if succeeds and is_pause and changes_game(result.event) {
+    result.event == :accepted(meant)
+      or (result.event is some(:accepted(_)) and is_answer(before, scan))
+  }
+
+  // Nor are they told that they've made a mistake.
+  claim if succeeds and is_pause and not before.is_disturbed() {
+    not board.is_disturbed() and result.prompt.kind != :repair
+  }
+
+  report = board.step(scan, elapsed, table)
+  prove if is_pause { table[meant].is_playable(before.position()) }
+  prove if is_pause { table[meant].explains(before.position(), scan) }
+  prove if is_pause { table.any(move => move.explains(before.position(), scan)) }
+  report
+}
+
 // If a settled board didn't change the game, then neither does the next scan of it, however late.
 // That scan is settled too, so the same goes for every later one.
 pub fn waiting_is_free(

@@ -113,6 +113,11 @@ pub fn Referee.look(edit self, table: [Move], board: Squares, is_settled: Bool) 
     result is some(:accepted(index)) and evidence.picks(table[index])
   }
 
+  // A board that some move explains isn't out of order.
+  claim if table.any(move => move.explains(old @position, board)) {
+    result != :taken_back and (old @is_disturbed or not @is_disturbed)
+  }
+
   @question = @question_after(board)
   if board == @position {
     @lifted = 0

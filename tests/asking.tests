@@ -157,3 +157,23 @@ test "pieces that were turned over for a move that was given up don't count towa
   rig.flip_each("h8 c1 h8 b1 b1 c1 a1")
   expect rig.events == [:restored] and rig.report.prompt == prompt(:moving, lift: "b1")
 }
+
+test "castling can pause for an hour at every touch, whichever piece slides first" {
+  var rig = Rig("e1 h1", [
+    move("e1", "f1"),
+    move("h1", "g1"),
+    move("h1", "f1", via: "g1"),
+    move("e1 h1", "f1 g1"),
+  ])
+
+  touches = each("e1 f1 f1 g1 h1", "h1 g1 g1 f1 e1", "e1 h1 g1", "h1 e1 f1")
+  for name in touches.words() {
+    rig.flip(name)
+    rig.scan(1h)
+    expect rig.events.is_empty() and rig.report.prompt.kind != :repair
+  }
+
+  rig.pieces = at("f1 g1")
+  rig.wait(2s)
+  expect rig.events == [:accepted(3)]
+}
