@@ -32,9 +32,12 @@
   change that lasts that long drops the question. Narrowing the table doesn't answer it.
 - A take-back has to fill an empty square, so knocking off a newly added piece brings a repair
   prompt, and doesn't undo the move.
-- If the way back is also a legal move, it's asked about as that move, and isn't a take-back.
-- If a bump takes back a real move, putting it right makes the move again, with a tap if it needed
-  one before.
+- If the way back is also a legal move, or a stage of one, it's treated as that and isn't a
+  take-back.
+- A move needs a tap if it could be part of the way back to the position before the last move, or to
+  a move that was taken back. A new piece on the square that was just left is an example.
+- If a bump takes back a real move, putting it right makes the move again. It's asked about if it
+  was before, or if a repair prompt came on the way.
 - A move that's made before its table arrives brings a repair prompt, and then a question.
 - Each chime plays once, with no reminders. Lights blink once a second.
 - A square is called wobbling once it has flickered for three seconds more than the settle time.

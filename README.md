@@ -97,7 +97,7 @@ These hold for every scan, timing and table (patientboard.stet and proved.stet).
 - Unless a tap is under way, a board that has changed and settled is accepted or asked about if it
   fits a move, and is a take-back or gets a repair prompt if no move explains it.
 - A move that fills an empty square needs no question if no other move explains the board, the board
-  was in order with no question open, and it doesn't reverse the last move.
+  was in order with no question open, and it isn't on the way back from the last move or take-back.
 - If a board has settled without changing the game, waiting never changes it while the table stays
   the same.
 - A board that settles on the position again is ready to play on from there. A repair prompt names

@@ -77,6 +77,15 @@ pub fn Move.explains(self, position: Squares, board: Squares) -> Bool {
   arrived.count_ones() <= (gone & @from).count_ones() + new_pieces
 }
 
+// Whether changing some, all or none of the squares where `start` and `end` differ gives the board.
+pub fn is_between(board: Squares, start: Squares, end: Squares) -> Bool {
+  claim result == every i in 0..64 {
+    has(board, i) == has(start, i) or has(board, i) == has(end, i)
+  } by bits
+
+  ((board ^ start) & (board ^ end)) == 0
+}
+
 // Returns the square with a name from "a1" to "h8", for callers that number an 8 by 8 board by
 // rows: a1 is bit 0, h1 is bit 7 and h8 is bit 63.
 pub fn square_named(name: Str) -> Squares? {

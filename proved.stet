@@ -1,6 +1,6 @@
 // The rules of NOTES.md, as laws about the real `step`. Each holds for every state of the Board,
 // every scan and every table. This file is only here for its proofs, and users can't import it.
-import ./moves { has }
+import ./moves { has, is_between }
 import ./patientboard { Board, Event, Move, Prompt, Report, Span, Squares, changes_game }
 import ./survey { Evidence }
 
@@ -66,13 +66,15 @@ pub fn always_responds(edit board: Board, scan: Squares, elapsed: Span, table: [
   spec position = before.position()
   spec is_new_board = scan != position and not may_be_tapping(before, scan)
 
-  // A plain move, on a board that's in order, needs no question.
+  // A plain move, on a board that's in order, needs no question, unless it could be part of putting
+  // a bump right.
   claim if succeeds
       and board.has_settled()
       and has_landing(position, scan)
       and before.asked_about() is none
       and not before.is_disturbed()
-      and before.previous() != scan
+      and not (before.previous() is some(home) and is_between(scan, position, home))
+      and not (before.undone() is some(home) and scan != home and is_between(scan, position, home))
       and table.count(move => move.explains(position, scan)) == 1
       and table.any(move => before.would_fit(move, scan)) {
     result.event is some(:accepted(_))

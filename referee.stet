@@ -1,5 +1,5 @@
 // Decides what a still board means, and what to show the players.
-import ./moves { Move, Squares }
+import ./moves { Move, Squares, is_between }
 import ./survey { Evidence, Survey, survey }
 
 pub type Event =
@@ -190,7 +190,14 @@ fn Referee.accept_or_ask(edit self, found: Survey, seen: Evidence) -> Event? {
 
 // Whether the board can only mean one finished move, and not a pause or the undoing of a bump.
 fn Referee.is_certain(self, found: Survey, board: Squares) -> Bool {
-  found.possible == 1 and @has_landing(board) and not @is_disturbed and @previous != board
+  found.possible == 1 and @has_landing(board) and not @is_disturbed and not @is_going_back(board)
+}
+
+// Whether the pieces could be on their way back from a bump that made a move, or took one back.
+// Accepting another move there would forget where they were going.
+fn Referee.is_going_back(self, board: Squares) -> Bool {
+  if @previous is some(home) and is_between(board, @position, home) { return true }
+  @undone is some(home) and board != home and is_between(board, @position, home)
 }
 
 // Whether an empty square has been filled. If not, the missing pieces may just be in someone's hand

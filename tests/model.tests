@@ -29,6 +29,12 @@ fn is_stage_of(move: Move, position: Pieces, board: Pieces) -> Bool {
     and arrived.size <= in_hand
 }
 
+fn is_on_the_way(board: Pieces, position: Pieces, goal: Pieces?) -> Bool {
+  goal is some(home)
+    and board.has_all(position.intersection(home))
+    and position.union(home).has_all(board)
+}
+
 type Model {
   position: Pieces,
   previous: Pieces? = none,
@@ -80,7 +86,8 @@ fn Model.decide(edit self, table: [Move], board: Pieces, tapped: Pieces) -> Even
   is_clear = table.count(move => is_stage_of(move, @position, board)) == 1
     and not @position.has_all(board)
     and not @is_disturbed
-    and @previous != board
+    and not is_on_the_way(board, @position, @previous)
+    and (@undone == board or not is_on_the_way(board, @position, @undone))
     and @since_question.is_empty()
 
   if picked.size == 1 and (is_clear or not tapped.is_empty()) {

@@ -78,3 +78,32 @@ test "if the way back is also a legal move, the board asks" {
   rig.flip_each("e4 e3")
   expect rig.events == [:accepted(0)] and rig.report.prompt.kind == :confirm
 }
+
+test "putting right a bump that took a move back doesn't add a new piece on the way" {
+  table = [move("e2", "e3"), move("", "e3")]
+  var rig = Rig("e2", table)
+  rig.flip("e2 e3")
+  rig.flip("e2 e3")
+  rig.table = copy table
+  rig.flip("e3", 1m)
+  expect rig.events == [:accepted(0), :taken_back] and rig.report.prompt.kind == :confirm
+  rig.flip("e2")
+  expect rig.events == [:accepted(0), :taken_back, :accepted(0)]
+}
+
+test "putting right a bump that made a move doesn't add a new piece on the way" {
+  var rig = bumped()
+  rig.table = [move("", "e3")]
+  rig.flip("e3", 1m)
+  expect rig.events == [:accepted(0)] and rig.report.prompt.kind == :confirm
+  rig.flip("e4")
+  expect rig.events == [:accepted(0), :taken_back]
+}
+
+test "a new piece on the square that was just left needs a tap, and one elsewhere doesn't" {
+  var rig = bumped()
+  rig.table = [move("", "e3"), move("", "a1")]
+  (touches, index) = each(("e3 e3 e3", 0), ("a1", 1))
+  rig.flip_each(touches)
+  expect rig.events == [:accepted(0), :accepted(index)] and rig.report.prompt.kind == :ready
+}
