@@ -5,7 +5,7 @@ import ./patientboard { Board, Event, Move, Prompt, Report, Span, Squares, chang
 import ./survey { Evidence }
 
 // The laws here are about one scan or two. Those in laws/ follow a player through any number.
-part laws/taps
+part laws/bumps, laws/one_scan, laws/taps
 
 // Whether some piece stands on a square that the position leaves empty.
 spec fn has_landing(position: Squares, scan: Squares) -> Bool { (scan & ~position) != 0 }
@@ -19,6 +19,13 @@ spec fn may_be_tapping(board: Board, scan: Squares) -> Bool {
 
 spec fn is_answer(board: Board, scan: Squares) -> Bool {
   board.asked_about() == scan and board.tapped() != 0
+}
+
+// Whether the scan is on the way to the position before the last move, or to a move that was taken
+// back.
+spec fn may_be_going_back(board: Board, scan: Squares) -> Bool {
+  (board.previous() is some(home) and is_between(scan, board.position(), home))
+    or (board.undone() is some(home) and scan != home and is_between(scan, board.position(), home))
 }
 
 spec fn evidence(board: Board, scan: Squares) -> Evidence {
@@ -53,6 +60,11 @@ pub fn never_guesses(edit board: Board, scan: Squares, elapsed: Span, table: [Mo
       and before.asked_about() == scan ^ board.tapped()
   }
 
+  // No question is asked until the board has settled.
+  claim if succeeds and before.asked_about() is none and not board.has_settled() {
+    board.asked_about() is none
+  }
+
   // Pieces that are in a hand or on the floor don't change the game.
   claim if succeeds and changes_game(result.event) {
     has_landing(position, scan) or is_answer(before, scan)
@@ -73,8 +85,7 @@ pub fn always_responds(edit board: Board, scan: Squares, elapsed: Span, table: [
       and has_landing(position, scan)
       and before.asked_about() is none
       and not before.is_disturbed()
-      and not (before.previous() is some(home) and is_between(scan, position, home))
-      and not (before.undone() is some(home) and scan != home and is_between(scan, position, home))
+      and not may_be_going_back(before, scan)
       and table.count(move => move.explains(position, scan)) == 1
       and table.any(move => before.would_fit(move, scan)) {
     result.event is some(:accepted(_))
@@ -145,9 +156,34 @@ pub fn waiting_is_free(
   claim if succeeds { result }
 
   first = board.step(scan, elapsed, table)
+  spec waiting = board
   spec is_waiting = board.has_settled() and not changes_game(first.event)
+  spec is_unasked = is_waiting and scan != board.position() and board.asked_about() is none
+  prove if is_unasked { not table.any(move => (old board).would_fit(move, scan)) }
+  prove every move in table {
+    if is_unasked and waiting.would_fit(move, scan) { (old board).would_fit(move, scan) }
+  } by {
+    no_new_evidence(
+      move.to & waiting.position(),
+      (old board).lifted(),
+      waiting.position() & ~scan,
+      (old board).asked_on(),
+    )
+  }
+
+  prove if is_unasked { not table.any(move => waiting.would_fit(move, scan)) }
+
   second = board.step(scan, wait, table)
+  prove if is_waiting { second.event is not some(:accepted(_)) }
+  prove if is_waiting { second.event != :taken_back }
   proof_only(not is_waiting or (board.has_settled() and not changes_game(second.event)))
+}
+
+// Seeing the same squares empty again shows nothing new.
+proof fn no_new_evidence(refilled: Squares, lifted: Squares, missing: Squares, kept: Squares) {
+  claim if (refilled & ~(lifted | missing | missing)) == 0 {
+    (refilled & ~(lifted | missing)) == 0 and (refilled & ~(lifted | missing | kept)) == 0
+  } by bits
 }
 
 pub fn putting_back_restores(

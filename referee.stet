@@ -57,6 +57,7 @@ pub type Referee {
 }
   claim if @prompt.kind == :repair { @is_disturbed and @question is none }
   claim if @question is some(asked) { (asked.taps & ~asked.board) == 0 }
+  claim if @question is some(asked) { (asked.taps & @position & ~asked.lifted) == 0 }
 
 // Setting up the pieces is treated as a repair.
 pub fn Referee.new(position: Squares, allows_take_back: Bool) -> Referee {
@@ -83,39 +84,43 @@ fn Referee.lifted_for(self, board: Squares) -> Squares {
 // Looks at a board that has been still for long enough to notice. It only changes the prompt, until
 // the board has also settled.
 pub fn Referee.look(edit self, table: [Move], board: Squares, is_settled: Bool) -> Event? {
-  spec evidence = Evidence {
-    position: old @position,
-    board,
-    lifted: (old self).lifted_for(board),
-    tapped: (old self).question?.tapped else 0,
+  spec before = old self
+  spec evidence = Evidence { position: before.position, board, lifted: before.lifted_for(board) }
+  spec decides = is_settled and board != before.position
+  spec is_explained = table.any(move => move.explains(before.position, board))
+
+  // A question about this board blinks the pieces that a tap could pick a move by. One about
+  // another board stays up only for a tap.
+  claim if @question is some(asked) {
+    result is none | some(:restored)
+      and if decides and asked.board == board {
+        asked.lifted == evidence.lifted
+          and asked.tapped == 0
+          and @prompt.lift == asked.taps
+          and evidence.has_taps(table, asked.taps)
+      } else {
+        @question == before.question_after(board)
+      }
   }
 
-  spec is_asked = old @question is some(asked) and asked.board == board
-
-  // A question about this board blinks the pieces that a tap could pick a move by.
-  claim if is_settled
-      and board != old @position
-      and @question is some(asked)
-      and asked.board == board {
-    result is none
-      and @prompt.lift == asked.taps
-      and asked.lifted == evidence.lifted
-      and asked.tapped == 0
-      and Evidence { ..evidence, tapped: 0 }.has_taps(table, asked.taps)
+  // With no question, nothing that fits is left unaccepted.
+  claim if decides and @question is none and result is not some(:accepted(_)) {
+    not table.any(move => evidence.fits(move)) and @prompt.kind is not :confirm | :choose
   }
 
   // A tap that picks one move is accepted.
-  claim if is_settled
-      and board != old @position
-      and is_asked
-      and evidence.tapped != 0
-      and evidence.landing_on(table, evidence.tapped) == 1 {
-    result is some(:accepted(index)) and evidence.picks(table[index])
+  claim if decides
+      and before.question is some(asked)
+      and asked.board == board
+      and asked.tapped != 0
+      and evidence.landing_on(table, asked.tapped) == 1 {
+    result is some(:accepted(index))
+      and Evidence { ..evidence, tapped: asked.tapped }.picks(table[index])
   }
 
   // A board that some move explains isn't out of order.
-  claim if table.any(move => move.explains(old @position, board)) {
-    result != :taken_back and (old @is_disturbed or not @is_disturbed)
+  claim if is_explained {
+    result != :taken_back and (before.is_disturbed or not @is_disturbed)
   }
 
   @question = @question_after(board)
@@ -171,6 +176,7 @@ fn Referee.question_after(self, board: Squares) -> Question? {
 
 fn Referee.accept_or_ask(edit self, found: Survey, seen: Evidence) -> Event? {
   proved require (found.landings & ~seen.board) == 0
+  proved require (found.landings & @position & ~seen.lifted) == 0
 
   // Once a question has been asked, only an answer will do, even if the table has changed since.
   is_meant = if @question is none { @is_certain(found, seen.board) } else { seen.tapped != 0 }
@@ -222,7 +228,8 @@ fn ready_prompt(table: [Move]) -> Prompt {
 
 // What `look` would go by, once the scan has been glimpsed.
 pub spec fn Referee.evidence_after(self, scan: Squares) -> Evidence {
-  kept = if @question is some(asked) and asked.board == scan { asked.lifted } else { 0 }
-  lifted = if @undone == scan { @position } else { @lifted | kept | (@position & ~scan) }
+  var lifted = @lifted | (@position & ~scan)
+  if @question is some(asked) and asked.board == scan { lifted |= asked.lifted }
+  if @undone == scan { lifted = @position }
   Evidence { position: @position, board: scan, lifted, tapped: @question?.tapped else 0 }
 }

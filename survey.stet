@@ -59,6 +59,7 @@ pub fn survey(table: [Move], seen: Evidence) -> Survey {
   }
 
   claim (result.landings & ~seen.board) == 0
+  claim (result.landings & seen.position & ~seen.lifted) == 0
   claim result.picked <= result.fitting <= result.possible
   claim (result.fitting > 0) == table.any(move => seen.fits(move))
   claim (result.possible > 0) == table.any(move => move.explains(seen.position, seen.board))
@@ -83,6 +84,7 @@ pub fn survey(table: [Move], seen: Evidence) -> Survey {
     invariant found.picked == table[..index].count(done => seen.picks(done))
     invariant if found.picked > 0 { 0 <= found.index < index and seen.picks(table[found.index]) }
     invariant (found.landings & ~seen.board) == 0
+    invariant (found.landings & seen.position & ~seen.lifted) == 0
     invariant every square: Squares {
       if square.is_power_of_two() {
         found.tallies(square, seen.landing_on(table[..index], square))

@@ -232,17 +232,16 @@ proof fn tap_bits(
   spec missing = position & ~asked
 
   claim held ^ asked == square and (held == asked) == (square == 0) by bits
-  claim if lifted | kept | missing == kept and (square & position & ~kept) == 0 {
-    (lifted | (position & ~held)) | kept | missing == kept
-      and 0 | kept | missing == kept
-      and (lifted | missing) | kept | missing == kept
-      and (lifted | missing) | kept == kept
+  claim if lifted | missing | kept == kept and (square & position & ~kept) == 0 {
+    lifted | (position & ~held) | missing | kept == kept
+      and 0 | missing | kept == kept
+      and lifted | missing | missing | kept == kept
   } by bits
 }
 
+// The evidence that a question is asked on already has all that the referee has seen.
 proof fn evidence_bits(missing: Squares, lifted: Squares, kept: Squares) {
-  claim (lifted | missing) | kept == lifted | kept | missing
-    and lifted | 0 | missing == lifted | missing
-    and (lifted | missing) | (lifted | kept | missing) | missing == lifted | kept | missing
-    and (lifted | missing) | (lifted | missing) | missing == lifted | missing by bits
+  spec seen = lifted | missing
+
+  claim seen | missing | seen == seen and seen | missing | (seen | kept) == seen | kept by bits
 }

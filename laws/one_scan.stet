@@ -1,0 +1,96 @@
+// What one scan does to a Board, in the form that the proofs about many scans need.
+part of proved
+
+// Each case of `is_step` has its own claim, since they're quicker to prove apart.
+fn scan_once(edit board: Board, scan: Squares, elapsed: Span, table: [Move]) -> Event? {
+  claim if succeeds {
+    board.scan() == scan and board.allows_take_back() == (old board).allows_take_back()
+  }
+
+  claim if succeeds { table.all(move => move.is_playable((old board).position())) }
+  claim if succeeds and result is some(:accepted(index)) {
+    is_accepting(old board, board, table, index)
+  }
+
+  claim if succeeds and result == :taken_back { is_taking_back(old board, board) }
+  claim if succeeds and not changes_game(result) { is_waiting(old board, board) }
+  claim if succeeds and not changes_game(result) { follows_question(old board, board) }
+  claim if succeeds and not changes_game(result) and board.has_settled() {
+    has_responded(old board, board, table)
+  }
+
+  board.step(scan, elapsed, table).event
+}
+
+spec fn is_step(before: Board, board: Board, event: Event?, table: [Move]) -> Bool {
+  board.allows_take_back() == before.allows_take_back()
+    and table.all(move => move.is_playable(before.position()))
+    and match event {
+      some(:accepted(index)) => is_accepting(before, board, table, index)
+      some(:taken_back) => is_taking_back(before, board)
+      some(:restored) | none => is_waiting(before, board)
+        and follows_question(before, board)
+        and if board.has_settled() { has_responded(before, board, table) }
+    }
+}
+
+spec fn begins_turn(before: Board, board: Board) -> Bool {
+  board.position() == board.scan()
+    and board.scan() != before.position()
+    and board.lifted() == 0
+    and board.asked_about() is none
+    and not board.is_disturbed()
+}
+
+spec fn is_accepting(before: Board, board: Board, table: [Move], index: Int) -> Bool {
+  begins_turn(before, board)
+    and 0 <= index < table.size
+    and table[index].after(before.position()) == board.scan()
+    and board.undone() is none
+    and (if before.allows_take_back() { board.previous() == before.position() })
+    and (is_answer(before, board.scan())
+      or (not may_be_going_back(before, board.scan()) and every other in 0..table.size {
+        other == index or not table[other].explains(before.position(), board.scan())
+      }))
+}
+
+spec fn is_taking_back(before: Board, board: Board) -> Bool {
+  begins_turn(before, board)
+    and before.previous() == board.scan()
+    and board.previous() is none
+    and board.undone() == before.position()
+}
+
+spec fn is_waiting(before: Board, board: Board) -> Bool {
+  board.position() == before.position()
+    and board.previous() == before.previous()
+    and board.undone() == before.undone()
+    and (board.lifted() == 0
+      or board.lifted() == before.lifted() | (before.position() & ~board.scan()))
+}
+
+spec fn follows_question(before: Board, board: Board) -> Bool {
+  scan = board.scan()
+  asked = board.asked_about() else return true
+  if asked == scan and board.has_settled() and scan != board.position() {
+    board.tapped() == 0
+      and board.asked_on() == before.lifted_for(scan)
+      and (board.taps() & board.position() & ~board.asked_on()) == 0
+  } else {
+    before.asked_about() == asked
+      and board.taps() == before.taps()
+      and board.asked_on() == before.asked_on()
+      and (board.tapped() == before.tapped() or scan != asked)
+      and if scan != asked and board.has_settled() { ((scan ^ asked) & board.taps()) != 0 }
+  }
+}
+
+spec fn has_responded(before: Board, board: Board, table: [Move]) -> Bool {
+  scan = board.scan()
+  position = before.position()
+  if scan == position { return not board.is_disturbed() }
+  is_tapping = board.asked_about() is some(asked) and asked != scan
+  is_way_back = before.previous() == scan and has_landing(position, scan) and not is_tapping
+  (board.asked_about() is not none or not table.any(move => before.would_fit(move, scan)))
+    and (not is_way_back or table.any(move => move.explains(position, scan)))
+}
