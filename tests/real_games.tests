@@ -1,0 +1,206 @@
+// Slow and clumsy players play the games of games.tests, using both hands.
+import patientboard { Board, Event, Move, Prompt, Squares }
+import random
+import ./games { Game, Kind, Play, Rules, bit }
+
+type Players {
+  rng: random.Rng,
+  board: Board,
+  pieces: Squares,
+  // The caller's side: each game so far, and the latest one's table.
+  games: List<Game>,
+  table: List<Move>,
+  // The accepted and taken-back moves.
+  events: List<Event> = [],
+}
+
+fn Players.game(self) -> Game { @games[@games.size - 1] }
+
+fn Players.follow(edit self, event: Event) {
+  match event {
+    :accepted(index) => @games.push(@game().after(@game().plays()[index]))
+    :taken_back => _ = @games.pop()
+    :restored => return
+  }
+
+  @events.push(event)
+  @table = @game().plays().map(play => play.move())
+}
+
+// Scans once for the change, and once after the pause.
+fn Players.touch(edit self, squares: Squares, pause: Duration) -> Prompt {
+  @pieces ^= squares
+  for elapsed in [10ms, pause] {
+    if @board.step(@pieces, elapsed, @table).event is some(event) { @follow(event) }
+  }
+
+  @board.step(@pieces, 0s, @table).prompt
+}
+
+fn Players.any_pause(edit self) -> Duration { [20ms, 300ms, 2s, 1h][@rng.below(4)] }
+
+fn Players.any_of(edit self, squares: Squares) -> Squares {
+  choices = List.filled_by(64, square => bit(square)).filter(square => (square & squares) != 0)
+  choices[@rng.below(choices.size)]
+}
+
+type Touch = lift(Squares) | rest(Squares) | land(Squares)
+
+// Returns what happens to each piece of the play, in order.
+fn Players.plan(edit self, play: Play) -> List<List<Touch>> {
+  var tasks = List<List<Touch>>()
+  for square in play.captured { tasks.push([:lift(bit(square))]) }
+  for route in play.routes {
+    var task = List<Touch>()
+    if route.from is some(from) { task.push(:lift(bit(from))) }
+    for square in route.via {
+      if @rng.below(2) == 0 { task.extend([:rest(bit(square)), :lift(bit(square))]) }
+    }
+
+    task.push(:land(bit(route.to)))
+    tasks.push(task)
+  }
+
+  tasks
+}
+
+// Handles the pieces in any order, and may pause for any time after each touch but the last.
+fn Players.act_out(edit self, play: Play) {
+  finished = @game().after(play).occupied()
+  var tasks = @plan(play)
+  while not tasks.is_empty() {
+    at = @rng.below(tasks.size)
+    square = match tasks[at][0] {
+      :land(square) if (@pieces & square) != 0 => continue
+
+      // A king and a rook on each other's squares can't be told from castling, as README.md says.
+      :rest(square) if (@pieces & square) != 0 or (@pieces | square) == finished => {
+        tasks[at].remove_range(0, 2)
+        continue
+      }
+      :lift(square) | :rest(square) | :land(square) => square
+    }
+
+    tasks[at].remove(0)
+    tasks.retain(task => not task.is_empty())
+    prompt = @touch(square, if tasks.is_empty() { 0s } else { @any_pause() })
+    expect @events.is_empty() and prompt.kind != :repair
+  }
+}
+
+fn Players.tap(edit self, square: Squares) -> Prompt {
+  _ = @touch(square, max(@any_pause(), 300ms))
+  @touch(square, 2s)
+}
+
+// Lets the board settle on a finished move, and answers any question about it.
+fn Players.finish(edit self, index: Int) {
+  move = @table[index]
+  kind = @game().plays()[index].kind
+  var prompt = @touch(0, 2s)
+  if prompt.kind == :ready { return }
+
+  // After a pause in a slide, a very quick capture looks like half of a tap (NOTES.md).
+  if (prompt.lift & ~@pieces) != 0 {
+    expect kind == :capture and (prompt.lift & ~move.via) == 0
+    prompt = @tap(move.to)
+  }
+
+  expect prompt.kind is :confirm | :choose
+  if (prompt.lift & move.to) != 0 {
+    _ = @tap(@any_of(prompt.lift & move.to))
+  } else {
+    expect kind == :promotion and @board.fits(move)
+    @board.choose(@table, index)
+    @follow(:accepted(index))
+  }
+}
+
+// Most bumps are built on a move or a take-back, since a random one is seldom either.
+fn Players.any_bump(edit self) -> Squares {
+  var scattered = @pieces ^ match @rng.below(3) {
+    0 => @games[max(@games.size - 2, 0)].occupied()
+    1 => @game().after(@any_play().1).occupied()
+    else => @pieces
+  }
+
+  for _ in 0..@rng.below(3) { scattered |= bit(@rng.below(64)) }
+  scattered
+}
+
+// Puts each square right after a bump, in any order and at any pace.
+fn Players.bump_and_mend(edit self, last_index: Int) {
+  home = @pieces
+  turns = @games.size
+  _ = @touch(@any_bump(), @any_pause())
+  while @pieces != home { _ = @touch(@any_of(@pieces ^ home), @any_pause()) }
+  _ = @touch(0, 2s)
+  if @games.size < turns { @finish(last_index) }
+  expect @touch(0, 2s).kind == :ready
+}
+
+// Picks a kind of move first, so that the rare kinds are played when they can be.
+fn Players.any_play(edit self) -> (Int, Play) {
+  plays = @game().plays()
+  kinds = Kind.all.filter(kind => plays.any(play => play.kind == kind))
+  kind = kinds[@rng.below(kinds.size)]
+  indexes = List.filled_by(plays.size, index => index).filter(index => plays[index].kind == kind)
+  index = indexes[@rng.below(indexes.size)]
+  (index, plays[index])
+}
+
+data Tally { played: List<Kind> = [], bumps_that_took_back: Int = 0, bumps_that_moved: Int = 0 }
+
+fn play_a_game(rules: Rules, seed: u64, edit tally: Tally) {
+  // Some pieces are left in the box and some start further on, so that rare moves come up sooner.
+  var rng = random.new(seed), start = Game.new(rules)
+  for _ in 0..rng.below(64) { start.cells[rng.below(64)] = none }
+  for _ in 0..rng.below(32) { start.cells.swap(8 + rng.below(48), 8 + rng.below(48)) }
+  var players = Players {
+    rng,
+    board: Board.new(start.occupied()),
+    pieces: start.occupied(),
+    games: [start],
+    table: start.plays().map(play => play.move()),
+  }
+
+  _ = players.touch(0, 2s)
+  var last_index = 0
+  while not players.table.is_empty() and players.games.size <= 60 {
+    game = players.game()
+    players.events.clear()
+    players.bump_and_mend(last_index)
+    expect players.game() == game
+    if players.events.first() is some(event) {
+      if event == :taken_back {
+        tally.bumps_that_took_back += 1
+      } else {
+        tally.bumps_that_moved += 1
+      }
+    }
+
+    (index, play) = players.any_play()
+    players.events.clear()
+    players.act_out(play)
+    players.finish(index)
+    expect players.events == [:accepted(index)] and players.game() == game.after(play)
+    expect players.board.position() == players.game().occupied()
+    tally.played.push(play.kind)
+    last_index = index
+  }
+}
+
+test "every move is read as it was meant, and no bump changes the game" (rules: Rules, seed: u64) {
+  var tally = Tally {}
+  play_a_game(rules, seed, edit tally)
+}
+
+test "the first games have every kind of move and of bump" {
+  var tally = Tally {}
+  for rules in Rules.all {
+    for seed in 0..400 { play_a_game(rules, u64(seed), edit tally) }
+  }
+
+  for kind in Kind.all { expect tally.played.count(played => played == kind) >= 10 }
+  expect tally.bumps_that_took_back > 100 and tally.bumps_that_moved > 100
+}
