@@ -25,11 +25,15 @@
 ## Other rules
 - A capture onto the captured piece's square only fits once a scan has shown that square empty. One
   scan is enough. If the swap was too quick for that, lifting the piece again brings the question.
+- A piece that's turned over while the rest of the board shows the position is forgotten, like a
+  bump that's been put right. The prompt asks for it again once the new piece is placed.
 - `choose` accepts just the moves that `fits` offers. A pass or a swap is offered whenever the board
   has settled on the position, since a finished swap looks like a bump that's been put right.
 - After a repair prompt, every move needs a tap, until the board has been back in the position.
 - A tap only counts after the question, and the piece has to be off for the notice time. Any other
   change that lasts that long drops the question. Narrowing the table doesn't answer it.
+- A tap has no time limit. So a slide that's asked about, and then ends in a capture that's too quick
+  to notice, keeps its question until the capturing piece is lifted again.
 - A take-back has to fill an empty square, so knocking off a newly added piece brings a repair
   prompt, and doesn't undo the move.
 - If the way back is also a legal move, or a stage of one, it's treated as that and isn't a

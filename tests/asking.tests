@@ -177,3 +177,15 @@ test "castling can pause for an hour at every touch, whichever piece slides firs
   rig.wait(2s)
   expect rig.events == [:accepted(3)]
 }
+
+test "a quick capture after a pause in the slide is asked about once its piece is lifted again" {
+  var rig = Rig("a1 a3", [move("a1", "a2"), move("a1", "a3", captured: "a3", via: "a2")])
+  rig.flip_each("a1 a2 a2")
+  rig.flip("a3", 0s)
+  rig.flip("a3")
+  expect rig.report.prompt == prompt(:confirm, lift: "a2", place: "a1")
+  rig.flip_each("a3 a3")
+  expect rig.events.is_empty() and rig.report.prompt == prompt(:confirm, lift: "a3", place: "a1 a2")
+  rig.flip_each("a3 a3")
+  expect rig.events == [:accepted(1)]
+}

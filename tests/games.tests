@@ -1,17 +1,34 @@
 // The rules of some real games, for simulated players. They know nothing of the board's sensors.
 import patientboard { Move, Squares }
 
-pub type Man = pawn | knight | bishop | rook | queen | king
+pub type Man = pawn | knight | bishop | rook | queen | king | disc
 pub data Piece { man: Man, is_white: Bool }
 
 // Where one piece goes in a move. A new piece comes from no square.
 pub data Route { piece: Piece, from: Int?, via: List<Int> = [], to: Int }
 
-pub type Kind = plain | capture | double_step | castling | en_passant | promotion
+pub type Kind =
+  | plain
+  | capture
+  | double_step
+  | castling
+  | en_passant
+  | promotion
+  | jump
+  | chain
+  | new_piece
+  | turning
+
 pub data Play { kind: Kind, routes: List<Route>, captured: List<Int> = [] }
 
-// Chess has no check here, so a king can be captured. It can castle whenever it's at home.
-pub type Rules = chess
+pub type Rules =
+  // There's no check, so a king can be captured. It can castle whenever it's at home.
+  | chess
+  // A player who has fewer pieces than they began with may also put a knight on any empty square.
+  | chess_with_drops
+  // There are no kings, and a chain of jumps may stop early, which is the harder case to read.
+  | checkers
+  | reversi
 
 pub data Game {
   rules: Rules,
@@ -40,7 +57,13 @@ pub fn Play.move(self) -> Move {
 }
 
 pub fn Game.new(rules: Rules) -> Game {
-  Game { rules, cells: List.filled_by(64, square => chess_piece(square)) }
+  cells = List.filled_by(64, square => match rules {
+    :chess | :chess_with_drops => chess_piece(square)
+    :checkers => checker(square)
+    :reversi => reversi_disc(square)
+  })
+
+  Game { rules, cells }
 }
 
 pub fn Game.occupied(self) -> Squares {
@@ -62,7 +85,12 @@ pub fn Game.after(self, play: Play) -> Game {
 }
 
 pub fn Game.plays(self) -> List<Play> {
-  List.filled_by(64, square => square).flat_map(square => @chess_plays(square))
+  List.filled_by(64, square => square).flat_map(square => match @rules {
+    :chess => @chess_plays(square)
+    :chess_with_drops => @chess_plays(square) + @drops(square)
+    :checkers => @checkers_plays(square)
+    :reversi => @reversi_plays(square)
+  })
 }
 
 fn shifted(square: Int, columns: Int, rows: Int) -> Int? {
@@ -114,6 +142,7 @@ fn Game.chess_plays(self, from: Int) -> List<Play> {
     :bishop => @slides(piece, from, diagonal, 7)
     :rook => @slides(piece, from, straight, 7)
     :queen => @slides(piece, from, straight + diagonal, 7)
+    :disc => panic("chess has no discs")
     :king => @slides(piece, from, straight + diagonal, 1) + @castlings(piece, from)
   }
 }
@@ -181,4 +210,72 @@ fn Game.castlings(self, king: Piece, from: Int) -> List<Play> {
   }
 
   plays
+}
+
+fn Game.drops(self, to: Int) -> List<Play> {
+  if not @is_empty(to) or @cells.count(cell => cell?.is_white == @is_whites_turn) >= 16 {
+    return []
+  }
+
+  piece = Piece { man: :knight, is_white: @is_whites_turn }
+  [Play { kind: :new_piece, routes: [Route { piece, from: none, to }] }]
+}
+
+fn checker(square: Int) -> Piece? {
+  row = square / 8
+  if row is 3 | 4 or (row + square) % 2 == 1 {
+    none
+  } else {
+    Piece { man: :disc, is_white: row < 3 }
+  }
+}
+
+fn Game.checkers_plays(self, from: Int) -> List<Play> {
+  piece = @own_piece(from) else return []
+  var plays =
+    @slides(piece, from, [(-1, @forward()), (1, @forward())], 1).filter(play => play.kind == :plain)
+
+  // Each chain has the squares that it has landed on, and those that it has jumped over.
+  var chains: List<(List<Int>, List<Int>)> = [([], [])]
+  while chains.pop() is some((via, jumped)) {
+    for columns in [-1, 1] {
+      over = shifted(via.last() else from, columns, @forward()) else continue
+      to = shifted(over, columns, @forward()) else continue
+      if not @is_enemy(over) or not @is_empty(to) { continue }
+      kind: Kind = if via.is_empty() { :jump } else { :chain }
+      plays.push(Play { kind, routes: [Route { piece, from, via, to }], captured: jumped + [over] })
+      chains.push((via + [to], jumped + [over]))
+    }
+  }
+
+  plays
+}
+
+fn reversi_disc(square: Int) -> Piece? {
+  if square is 27 | 28 | 35 | 36 { Piece { man: :disc, is_white: square is 28 | 35 } } else { none }
+}
+
+// Turning a disc over is a capture, and a new piece on the same square.
+fn Game.reversi_plays(self, placed: Int) -> List<Play> {
+  if not @is_empty(placed) { return [] }
+  var captured = List<Int>()
+  for (columns, rows) in straight + diagonal {
+    var line = List<Int>()
+    for distance in 1..8 {
+      square = shifted(placed, columns * distance, rows * distance) else break
+      if @own_piece(square) is not none { captured.extend(line) }
+      if not @is_enemy(square) { break }
+      line.push(square)
+    }
+  }
+
+  if captured.is_empty() { return [] }
+  piece = Piece { man: :disc, is_white: @is_whites_turn }
+  [
+    Play {
+      kind: :turning,
+      routes: (captured + [placed]).map(to => Route { piece, from: none, to }),
+      captured,
+    },
+  ]
 }

@@ -88,3 +88,11 @@ test "last turn's table is refused, and nothing changes" {
   expect rig.board.step(0, 1s, stale) fails UnplayableMove { index: 2 }
   expect rig.board == before
 }
+
+test "a piece that's turned over before the new one is placed has to be lifted again" {
+  var rig = Rig("a1 b1", [move("", "b1 c1", captured: "b1")])
+  rig.flip_each("b1 b1 c1")
+  expect rig.events.is_empty() and rig.report.prompt == prompt(:moving, lift: "b1")
+  rig.flip_each("b1 b1")
+  expect rig.events == [:accepted(0)]
+}

@@ -83,8 +83,15 @@ fn Players.act_out(edit self, play: Play) {
 
     tasks[at].remove(0)
     tasks.retain(task => not task.is_empty())
-    prompt = @touch(square, if tasks.is_empty() { 0s } else { @any_pause() })
+    pause = if tasks.is_empty() { 0s } else { @any_pause() }
+    prompt = @touch(square, pause)
     expect @events.is_empty() and prompt.kind != :repair
+
+    // Turning a disc over before placing the new one looks like a bump that's been put right.
+    if @pieces == @board.position() and pause >= 300ms {
+      expect play.kind == :turning and prompt.kind == :ready
+      tasks = @plan(play)
+    }
   }
 }
 
@@ -136,6 +143,15 @@ fn Players.bump_and_mend(edit self, last_index: Int) {
   while @pieces != home { _ = @touch(@any_of(@pieces ^ home), @any_pause()) }
   _ = @touch(0, 2s)
   if @games.size < turns { @finish(last_index) }
+
+  // A stray piece can make a move that only adds to the board, and that stands (NOTES.md). The
+  // caller has to go back itself.
+  if @games.size > turns {
+    expect @events.size == 1 and (home & ~@board.position()) == 0
+    @follow(:taken_back)
+    @board = Board.new(home)
+  }
+
   expect @touch(0, 2s).kind == :ready
 }
 
@@ -198,7 +214,9 @@ test "every move is read as it was meant, and no bump changes the game" (rules: 
 test "the first games have every kind of move and of bump" {
   var tally = Tally {}
   for rules in Rules.all {
-    for seed in 0..400 { play_a_game(rules, u64(seed), edit tally) }
+    for seed in 0..if rules == :chess { 400 } else { 50 } {
+      play_a_game(rules, u64(seed), edit tally)
+    }
   }
 
   for kind in Kind.all { expect tally.played.count(played => played == kind) >= 10 }
