@@ -174,9 +174,15 @@ pub spec fn changes_game(event: Event?) -> Bool { event is some(:accepted(_)) | 
 
 pub spec fn Board.scan(self) -> Squares { @sensor.scan }
 
+pub spec fn Board.settle_time(self) -> Span { @sensor.settle_time }
+
 pub spec fn Board.has_noticed(self) -> Bool { @sensor.still_for >= @notice_time }
 
 pub spec fn Board.has_settled(self) -> Bool { @sensor.still_for >= @sensor.settle_time }
+
+pub spec fn Board.has_unrest(self, changed: Squares, time: Duration, repeated: Squares) -> Bool {
+  @sensor.has_unrest(changed, time, repeated)
+}
 
 pub spec fn Board.is_disturbed(self) -> Bool { @referee.is_disturbed }
 

@@ -5,7 +5,9 @@ import ./patientboard { Board, Event, Move, Prompt, Report, Span, Squares, chang
 import ./survey { Evidence }
 
 // The laws here are about one scan or two. Those in laws/ follow a player through any number.
-part laws/bumps, laws/one_scan, laws/taps
+part laws/bumps, laws/one_scan, laws/taps, laws/wobbles
+
+pub data Scan { squares: Squares, elapsed: Span }
 
 // Whether some piece stands on a square that the position leaves empty.
 spec fn has_landing(position: Squares, scan: Squares) -> Bool { (scan & ~position) != 0 }

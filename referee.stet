@@ -55,6 +55,7 @@ pub type Referee {
   // The board that the turn's move had left, if that move was taken back.
   pub readonly undone: Squares? = none,
 }
+  claim @prompt.kind != :wobbling
   claim if @prompt.kind == :repair { @is_disturbed and @question is none }
   claim if @question is some(asked) { (asked.taps & ~asked.board) == 0 }
   claim if @question is some(asked) { (asked.taps & @position & ~asked.lifted) == 0 }

@@ -47,3 +47,7 @@ fn Unrest.after(self, changed: Squares, elapsed: Span) -> Unrest {
   if (changed & ~@changed) != 0 { return Unrest { changed: @changed | changed } }
   Unrest { ..self, time: @time + elapsed, repeated: @repeated | changed }
 }
+
+pub spec fn Sensor.has_unrest(self, changed: Squares, time: Duration, repeated: Squares) -> Bool {
+  @unrest == Unrest { changed, time, repeated }
+}

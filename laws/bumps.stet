@@ -1,8 +1,6 @@
 // A whole bump and its putting back end in the same game, even if it changed on the way.
 part of proved
 
-pub data Scan { squares: Squares, elapsed: Span }
-
 // The tables of the turn before the bumped one, of that turn, and of the turn after whichever move
 // the bump may make. `earlier[last]` is the last real move.
 pub data Turns { earlier: List<Move>, last: Int, current: List<Move>, later: List<Move> }

@@ -1,4 +1,5 @@
 // Pieces on the edge of a sensor.
+import patientboard { Settings }
 import ../helpers { at, move }
 import ./rig { Rig, prompt }
 
@@ -26,4 +27,23 @@ test "a brief rattle, or a long slide, isn't a wobble" {
   for _ in 0..20 { rig.flip_each("h8 h8", 0s) }
   rig.flip_each("b1 b2 b2 b3 b3 b4 b4 b5 b5 b6 b6 a6 a6 a5 a5 a4 a4", 500ms)
   expect rig.notes.is_empty() and rig.report.prompt == prompt(:moving, place: "a3")
+}
+
+test "a square is called wobbling three seconds after the settle time, whatever that is" {
+  settle_time = each(200ms, 1s, 10s)
+  var rig = Rig("b1 h8", [move("b1", "a3")], Settings { settle_time })
+  rig.flip("h8", 0s)
+  for _ in 1..(settle_time + 3s) / 50ms { rig.flip("h8", 0s) }
+  expect rig.report.prompt.kind == :ready
+  rig.flip("h8", 0s)
+  expect rig.report.prompt == prompt(:wobbling, lift: "h8")
+}
+
+test "rattles don't add up if the board settles between them" {
+  var rig = game()
+  for _ in 0..5 {
+    for _ in 0..30 { rig.flip_each("h8 h8", 0s) }
+    expect rig.report.prompt.kind == :ready
+    rig.wait(1s)
+  }
 }

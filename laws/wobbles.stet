@@ -1,0 +1,109 @@
+// A piece that keeps the board from settling is pointed out at the right time.
+part of proved
+
+// The board has settled on `steady`. Then some squares change, and go on changing back and forth
+// in `scans`, so that it never settles again.
+pub fn a_wobble_is_pointed_out(
+  edit board: Board,
+  table: [Move],
+  steady: Squares,
+  squares: Squares,
+  elapsed: Span,
+  scans: [Scan],
+) -> ProofOnly<Bool> {
+  claim if succeeds { result }
+
+  _ = board.step(steady, elapsed, table)
+  spec patience = board.settle_time() + 3s
+  spec var is_flickering = board.has_settled() and squares != 0
+  prove if is_flickering { board.scan() == steady and board.has_unrest(0, 0s, 0) }
+  proof flicker_bits(steady, squares)
+  var prompt = board.step(steady ^ squares, elapsed, table).prompt
+  spec is_flickering = is_flickering and not board.has_settled()
+
+  spec var has_come_back = false
+  var time = 0s
+  prove if is_flickering { board.has_unrest(squares, 0s, 0) }
+  prove if is_flickering { prompt.kind != :wobbling }
+  for scan in scans {
+    invariant if is_flickering {
+      squares != 0
+        and (board.scan() == steady ^ squares or (has_come_back and board.scan() == steady))
+        and board.settle_time() == (old board).settle_time()
+        and board.has_unrest(squares, time, if has_come_back { squares } else { 0 })
+        and shows_wobble(prompt, squares, has_come_back and time >= patience)
+    }
+
+    spec repeated = if has_come_back { squares } else { 0 }
+    spec now_repeated = repeated | (scan.squares ^ board.scan())
+    prompt = flicker_once(edit board, table, scan, proof_only(squares), time, proof_only(repeated))
+    time += scan.elapsed
+    spec has_come_back = has_come_back or scan.squares == steady
+    spec is_flickering = is_flickering
+      and (scan.squares == steady or scan.squares == steady ^ squares)
+      and not board.has_settled()
+    prove if is_flickering {
+      now_repeated == if has_come_back { squares } else { 0 }
+    }
+
+    prove if is_flickering {
+      shows_wobble(prompt, now_repeated, has_come_back and time >= patience)
+    }
+  }
+
+  proof_only(
+    if is_flickering {
+      shows_wobble(prompt, squares, has_come_back and time >= patience)
+    }
+  )
+}
+
+spec fn shows_wobble(prompt: Prompt, squares: Squares, is_due: Bool) -> Bool {
+  if is_due {
+    prompt == Prompt { kind: :wobbling, lift: squares }
+  } else {
+    prompt.kind != :wobbling
+  }
+}
+
+// The rest of this file is the proof.
+
+fn flicker_once(
+  edit board: Board,
+  table: [Move],
+  scan: Scan,
+  squares: ProofOnly<Squares>,
+  time: Duration,
+  repeated: ProofOnly<Squares>,
+) -> Prompt {
+  spec before = old board
+  spec changed = scan.squares ^ before.scan()
+  spec now_repeated = repeated | changed
+  spec is_same_unrest = before.has_unrest(squares, time, repeated) and (changed & ~squares) == 0
+
+  claim if succeeds and is_same_unrest and not board.has_settled() {
+    board.has_unrest(squares, time + scan.elapsed, now_repeated)
+  }
+
+  claim if succeeds and is_same_unrest and not board.has_settled() {
+    shows_wobble(
+      result,
+      now_repeated,
+      now_repeated != 0 and time + scan.elapsed >= board.settle_time() + 3s,
+    )
+  }
+
+  claim if succeeds {
+    board.scan() == scan.squares and board.settle_time() == before.settle_time()
+  }
+
+  board.step(scan.squares, scan.elapsed, table).prompt
+}
+
+proof fn flicker_bits(steady: Squares, squares: Squares) {
+  claim (steady ^ squares) ^ steady == squares and steady ^ (steady ^ squares) == squares by bits
+  claim squares & ~u64(0) == squares and 0 | squares == squares and squares & ~squares == 0 by bits
+  claim steady ^ steady == 0
+    and (steady ^ squares) ^ (steady ^ squares) == 0
+    and squares | squares == squares by bits
+}
