@@ -24,7 +24,7 @@ pub type Cues {
   // The kind of prompt that was last shown.
   shown: PromptKind = :ready,
   // This keeps running when the prompt changes, so that a change never speeds up the blinking.
-  blink_time: Duration = 0s,
+  pub readonly blink_time: Duration = 0s,
   // A chime begins at the step after it's queued, so its first note is never skipped.
   queued: Chime? = none,
   playing: Playing? = none,

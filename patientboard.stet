@@ -184,6 +184,8 @@ pub spec fn Board.has_unrest(self, changed: Squares, time: Duration, repeated: S
   @sensor.has_unrest(changed, time, repeated)
 }
 
+pub spec fn Board.blink_time(self) -> Duration { @cues.blink_time }
+
 pub spec fn Board.is_disturbed(self) -> Bool { @referee.is_disturbed }
 
 pub spec fn Board.allows_take_back(self) -> Bool { @referee.allows_take_back }

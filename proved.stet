@@ -266,3 +266,26 @@ pub fn keeps_the_evidence(
 
   board.step(scan, elapsed, table)
 }
+
+// A prompt only helps if the lights show it.
+pub fn lights_show_the_prompt(
+  edit board: Board,
+  scan: Squares,
+  elapsed: Span,
+  table: [Move],
+) -> Report {
+  // Squares to fill are steady. Pieces to lift are lit for 600 ms of each second, or all of the
+  // time while a player is thinking.
+  claim if succeeds {
+    is_lit = result.prompt.kind == :ready or board.blink_time() < 600ms
+    result.lights
+      == if is_lit { result.prompt.lift | result.prompt.place } else { result.prompt.place }
+  }
+
+  // Nothing but time moves the blinking on, so no change of prompt can make it flash faster.
+  claim if succeeds {
+    board.blink_time() == ((old board).blink_time() + elapsed % 1s) % 1s
+  }
+
+  board.step(scan, elapsed, table)
+}

@@ -1,5 +1,5 @@
 // What the players see and hear.
-import patientboard { Squares }
+import patientboard { Settings, Squares }
 import ../helpers { at, move }
 import ./rig { Rig }
 
@@ -57,4 +57,47 @@ test "a chosen move chimes, even if the next scan is late" {
   rig.table.clear()
   rig.scan(1h)
   expect rig.report.tone == 523
+}
+
+test "pieces to lift blink in every prompt but the first" {
+  (touches, blinking, steady) =
+    each(("e2", "d3", "e3 e4"), ("e2 e3", "e3", "e2 e4"), ("e2 d3 d3 f3 f3", "d3 f3", "e2 e3 e4"))
+
+  var rig = Rig("e2 d3 f3", [
+    move("e2", "e3"),
+    move("e2", "e4", via: "e3"),
+    move("e2", "d3", captured: "d3"),
+  ])
+
+  if blinking.contains("f3") { rig.table.push(move("e2", "f3", captured: "f3")) }
+  rig.flip_each(touches)
+  frames = lights_for_a_second(edit rig)
+  expect frames.count(lit => lit == at(blinking) | at(steady)) == 12
+  expect frames.count(lit => lit == at(steady)) == 8
+}
+
+test "a choice of moves gets the question's chime" {
+  var rig = Rig("a7", [move("a7", "a8"), move("a7", "a8")])
+  rig.flip_each("a7 a8")
+  expect rig.report.prompt.kind == :choose and rig.notes == [587, 784]
+}
+
+test "each note lasts for 200 ms" {
+  var rig = game()
+  rig.flip("e2 e4", 1s)
+  var tones = List<u16?>()
+  for _ in 0..14 {
+    tones.push(rig.report.tone)
+    rig.wait(50ms)
+  }
+
+  expect tones.chunks_by(tone => tone).map(run => (run[0], run.size))
+    == [(some(523), 4), (some(659), 4), (some(784), 4), (none, 2)]
+}
+
+test "an event's chime comes before a new prompt's" {
+  var rig = Rig("e2 h8", [move("e2", "e3")], Settings { notice_time: 0s, settle_time: 0s })
+  rig.board.choose([move("", "")], 0)
+  rig.flip("h8", 0s)
+  expect rig.report.prompt.kind == :repair and rig.report.tone == 523
 }
