@@ -176,6 +176,8 @@ pub fn waiting_is_free(
   prove if is_unasked { not table.any(move => waiting.would_fit(move, scan)) }
 
   second = board.step(scan, wait, table)
+  prove if is_unasked { second.event is not some(:accepted(_)) }
+  prove if is_waiting and scan != waiting.position() { not is_answer(waiting, scan) }
   prove if is_waiting { second.event is not some(:accepted(_)) }
   prove if is_waiting { second.event != :taken_back }
   proof_only(not is_waiting or (board.has_settled() and not changes_game(second.event)))

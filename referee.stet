@@ -98,6 +98,7 @@ pub fn Referee.look(edit self, table: [Move], board: Squares, is_settled: Bool) 
         asked.lifted == evidence.lifted
           and asked.tapped == 0
           and @prompt.lift == asked.taps
+          and (@prompt.kind == :confirm) == (table.count(move => evidence.fits(move)) == 1)
           and evidence.has_taps(table, asked.taps)
       } else {
         @question == before.question_after(board)

@@ -53,6 +53,10 @@ pub fn asks_for_taps(edit board: Board, table: [Move], scan: Squares, elapsed: S
   }
 
   claim if succeeds and is_asking(before, scan, board, result.prompt) {
+    (result.prompt.kind == :confirm) == (table.count(move => seen.fits(move)) == 1)
+  }
+
+  claim if succeeds and is_asking(before, scan, board, result.prompt) {
     board.asked_about() == scan
       and board.taps() == result.prompt.lift
       and board.asked_on() == seen.lifted
@@ -62,9 +66,9 @@ pub fn asks_for_taps(edit board: Board, table: [Move], scan: Squares, elapsed: S
 
   report = board.step(scan, elapsed, table)
   spec asks = is_asking(before, scan, board, report.prompt)
-  prove if asks {
-    board.asked_about() == scan and scan != before.position() and report.event is none
-  }
+  prove if asks { scan != before.position() and not changes_game(report.event) }
+  prove if asks { board.asked_about() is not none }
+  prove if asks { board.asked_about() == scan }
 
   prove if asks {
     board.position() == before.position() and board.taps() == report.prompt.lift

@@ -47,18 +47,60 @@ type Model {
   taps: Pieces = Set(),
   scans_when_asked: List<Pieces> = [],
   kind: PromptKind = :ready,
+  lift: Pieces = Set(),
+  place: Pieces = Set(),
+}
+
+fn Model.show(edit self, kind: PromptKind, take lift: Pieces, take place: Pieces) {
+  @kind = kind
+  @lift = lift
+  @place = place
+}
+
+// A move begins with the player's own piece, or else with a new one, or else with a captured one.
+fn Model.show_beginnings(edit self, table: [Move]) {
+  var lift = Set<Int>(), place = Set<Int>()
+  for move in table {
+    if move.from != 0 {
+      lift.add_all(set_of(move.from))
+    } else if move.to != 0 {
+      place.add_all(set_of(move.to).difference(set_of(move.captured)))
+    } else {
+      lift.add_all(set_of(move.captured))
+    }
+  }
+
+  @show(:ready, lift, place)
+}
+
+// Returns the pieces that the unfinished moves still have to lift, and the squares to fill.
+fn Model.ways_on(self, table: [Move], board: Pieces) -> (Pieces, Pieces) {
+  var lift = Set<Int>(), place = Set<Int>()
+  fitting = @fitting(table, board)
+  for index, move in table {
+    if fitting.has(index) or not is_stage_of(move, @position, board) { continue }
+    to = set_of(move.to)
+    leaving = set_of(move.from).union(set_of(move.captured)).intersection(board)
+    lift.add_all(leaving.filter(square => not (to.has(square) and @was_lifted(square, board))))
+    place.add_all(to.difference(board))
+  }
+
+  (lift, place)
 }
 
 fn Model.scans_for(self, board: Pieces) -> List<Pieces> {
   if @since_question.first() == board { @scans_when_asked + @scans } else { @scans }
 }
 
+fn Model.was_lifted(self, square: Int, board: Pieces) -> Bool {
+  @undone == board or @scans_for(board).any(scan => not scan.has(square))
+}
+
 fn Model.fitting(self, table: [Move], board: Pieces) -> List<Int> {
-  scans = @scans_for(board)
   List.filled_by(table.size, index => index).filter(index => {
     refilled = set_of(table[index].to).intersection(@position)
     result_of(table[index], @position) == board
-      and (@undone == board or refilled.all(square => scans.any(scan => not scan.has(square))))
+      and refilled.all(square => @was_lifted(square, board))
   })
 }
 
@@ -98,7 +140,9 @@ fn Model.decide(edit self, table: [Move], board: Pieces, tapped: Pieces) -> Even
   @scans_when_asked = @scans_for(board)
   @since_question = [board]
   @taps = board.filter(square => fitting.count(index => set_of(table[index].to).has(square)) == 1)
-  @kind = if fitting.size == 1 { :confirm } else { :choose }
+  var place = @ways_on(table, board).1.union(@position.difference(board))
+  for index in fitting { place.add_all(set_of(table[index].to)) }
+  @show(if fitting.size == 1 { :confirm } else { :choose }, @taps, place.difference(@taps))
   none
 }
 
@@ -108,7 +152,7 @@ fn Model.look(edit self, table: [Move], board: Pieces, is_settled: Bool) -> Even
     event: Event? = if @is_disturbed { :restored } else { none }
     @scans.clear()
     @is_disturbed = false
-    @kind = :ready
+    @show_beginnings(table)
     return event
   }
 
@@ -116,6 +160,7 @@ fn Model.look(edit self, table: [Move], board: Pieces, is_settled: Bool) -> Even
   tapped = board.difference(@since_question.last_where(seen => seen != board) else board)
   if is_settled and not @fitting(table, board).is_empty() { return @decide(table, board, tapped) }
 
+  (lift, place) = @ways_on(table, board)
   @since_question.clear()
   is_stage = table.any(move => is_stage_of(move, @position, board))
   if is_settled and not is_stage {
@@ -127,7 +172,12 @@ fn Model.look(edit self, table: [Move], board: Pieces, is_settled: Bool) -> Even
     @is_disturbed = true
   }
 
-  if @is_disturbed { @kind = :repair } else if is_stage { @kind = :moving }
+  if @is_disturbed {
+    @show(:repair, board.difference(@position), @position.difference(board))
+  } else if is_stage {
+    @show(:moving, lift, place)
+  }
+
   none
 }
 
@@ -180,9 +230,10 @@ fn compare(seed: u64, touches: Int) -> List<Event> {
       model.scans.push(set_of(scan))
       expected = if count >= 1 { model.look(table, set_of(scan), count >= 3) } else { none }
       expect report.event == expected and set_of(board.position()) == model.position
-      expect report.prompt.kind == model.kind or report.prompt.kind == :wobbling
-      if report.prompt.kind is :confirm | :choose {
-        expect set_of(report.prompt.lift) == model.taps
+      if report.prompt.kind != :wobbling {
+        expect report.prompt.kind == model.kind
+        expect set_of(report.prompt.lift) == model.lift
+          and set_of(report.prompt.place) == model.place
       }
 
       if report.event is some(event) { events.push(event) }
@@ -206,3 +257,7 @@ test "a long run reaches every kind of event" {
   expect events.count(event => event is :taken_back) > 20
   expect events.count(event => event is :restored) > 20
 }
+
+// A new piece is tapped, and the table changes meanwhile. The scan that drops the question still
+// goes by the question's evidence.
+test "a run in which a question outlives its move" { _ = compare(8_544_558_534_823_003_239, 60) }
