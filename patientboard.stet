@@ -70,6 +70,9 @@ pub type Board { notice_time: Span, sensor: Sensor, referee: Referee, cues: Cues
 // Starts a game whose pieces belong on the squares of `position`. The prompts guide them there, so
 // this is also how to load a saved game, or go back to an earlier turn.
 pub fn Board.new(position: Squares, settings: Settings = Settings {}) -> Board {
+  claim result.position() == position and result.settings() == settings
+  claim result.is_disturbed() and result.previous() is none and result.is_new_turn()
+
   Board {
     notice_time: settings.notice_time,
     sensor: Sensor.new(position, settings.settle_time),
@@ -86,14 +89,15 @@ pub fn Board.position(self) -> Squares { @referee.position }
 pub fn Board.step(edit self, scan: Squares, elapsed: Span, table: [Move]) -> Report
     fails UnplayableMove {
   claim never allocates
+  claim never panics
   claim terminates
   claim fails == table.any(move => not move.is_playable((old self).position()))
   claim if fails { identical(self, old self) }
+  claim @settings() == (old self).settings()
 
   // The board has settled once its scans have been the same for the settle time.
   claim if succeeds {
     @sensor.scan == scan
-      and @sensor.settle_time == old @sensor.settle_time
       and @sensor.still_for
         == if scan == old @sensor.scan { old @sensor.still_for + elapsed } else { 0s }
   }
@@ -145,6 +149,7 @@ pub fn Board.choose(edit self, table: [Move], index: Int) fails ChoiceError {
   spec position = (old self).position()
 
   claim never allocates
+  claim never panics
   claim succeeds == (0 <= index < table.size and (old self).fits(table[index]))
   claim if succeeds {
     @position() == table[index].after(position)
@@ -154,7 +159,12 @@ pub fn Board.choose(edit self, table: [Move], index: Int) fails ChoiceError {
     identical(self, old self)
   }
 
-  claim if succeeds and (old self).allows_take_back() { @previous() == position }
+  claim @settings() == (old self).settings()
+  claim if succeeds {
+    @is_new_turn()
+      and not @is_disturbed()
+      and @previous() == if @allows_take_back() { some(position) } else { none }
+  }
 
   move = table.get(index) else fail :no_such_move
   if not @sensor.is_settled() { fail :not_settled }
@@ -174,7 +184,20 @@ pub spec fn changes_game(event: Event?) -> Bool { event is some(:accepted(_)) | 
 
 pub spec fn Board.scan(self) -> Squares { @sensor.scan }
 
+pub spec fn Board.settings(self) -> Settings {
+  Settings {
+    notice_time: @notice_time,
+    settle_time: @sensor.settle_time,
+    allows_take_back: @referee.allows_take_back,
+  }
+}
+
 pub spec fn Board.settle_time(self) -> Span { @sensor.settle_time }
+
+// Whether nothing has been lifted, asked or taken back in this turn.
+pub spec fn Board.is_new_turn(self) -> Bool {
+  @lifted() == 0 and @asked_about() is none and @undone() is none
+}
 
 pub spec fn Board.has_noticed(self) -> Bool { @sensor.still_for >= @notice_time }
 

@@ -38,6 +38,15 @@ test "a bounce doesn't change the prompt" {
   expect rig.report.prompt == prompt(:ready, lift: "b1 g1")
 }
 
+test "the prompt follows the board once the notice time is up" {
+  notice_time = each(50ms, 800ms)
+  var rig = knights(Settings { notice_time })
+  rig.flip("b1", notice_time - 50ms)
+  expect rig.report.prompt.kind == :ready
+  rig.wait(50ms)
+  expect rig.report.prompt.kind == :moving
+}
+
 test "a player can hold a piece for a day, put it back and move another" {
   var rig = knights()
   rig.flip("b1")
