@@ -110,6 +110,14 @@ pub fn Referee.look(edit self, table: [Move], board: Squares, is_settled: Bool) 
     not table.any(move => evidence.fits(move)) and @prompt.kind is not :confirm | :choose
   }
 
+  // A move that's certain needs no question.
+  claim if decides
+      and before.question is none
+      and table.any(move => evidence.fits(move))
+      and before.is_certain(survey(table, evidence), board) {
+    result is some(:accepted(_))
+  }
+
   // A tap that picks one move is accepted.
   claim if decides
       and before.question is some(asked)

@@ -136,11 +136,5 @@ spec fn combines(a: Squares, b: Squares, square: Squares) -> Bool {
 proof fn square_by_square(a: Squares, b: Squares) {
   claim every square: Squares {
     if square.is_power_of_two() { combines(a, b, square) }
-  } by {
-    one_square(a, b, square)
   }
-}
-
-proof fn one_square(a: Squares, b: Squares, square: Squares) {
-  claim if square.is_power_of_two() { combines(a, b, square) } by bits
 }

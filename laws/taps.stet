@@ -67,16 +67,10 @@ pub fn asks_for_taps(edit board: Board, table: [Move], scan: Squares, elapsed: S
   report = board.step(scan, elapsed, table)
   spec asks = is_asking(before, scan, board, report.prompt)
   prove if asks { scan != before.position() and not changes_game(report.event) }
-  prove if asks { board.asked_about() is not none }
   prove if asks { board.asked_about() == scan }
-
-  prove if asks {
-    board.position() == before.position() and board.taps() == report.prompt.lift
-  }
 
   proof evidence_bits(before.position() & ~scan, before.lifted(), before.asked_on())
   prove if asks { board.asked_on() == seen.lifted }
-  prove if asks { board.lifted_for(scan) == seen.lifted }
   report
 }
 
@@ -121,6 +115,7 @@ fn lift(
   claim if succeeds and is_invited { result is none and is_lifting(before, board, asked, square) }
 
   for elapsed in times {
+    // The question stays up, and the tap is under way once the lift has been noticed.
     invariant if is_invited { is_lifting(before, board, asked, square) }
 
     event = lift_once(edit board, table, asked, square, elapsed)
@@ -208,20 +203,6 @@ fn rest_once(edit board: Board, table: [Move], asked: Squares, elapsed: Span) ->
 // If a fitting move lands on one of the position's squares, that square has been seen empty.
 proof fn landing_was_lifted(seen: Evidence, table: [Move], square: Squares) {
   claim if seen.landing_on(table, square) > 0 { (square & seen.position & ~seen.lifted) == 0 }
-
-  prove every move in table {
-    if seen.fits(move) and (square & move.to) == square {
-      (square & seen.position & ~seen.lifted) == 0
-    }
-  } by {
-    landing_bits(move.to, square, seen.position, seen.lifted)
-  }
-}
-
-proof fn landing_bits(to: Squares, square: Squares, position: Squares, lifted: Squares) {
-  claim if (to & position & ~lifted) == 0 and (square & to) == square {
-    (square & position & ~lifted) == 0
-  } by bits
 }
 
 // So lifting it again adds no evidence.

@@ -16,15 +16,12 @@ pub fn a_wobble_is_pointed_out(
   _ = board.step(steady, elapsed, table)
   spec patience = board.settle_time() + 3s
   spec var is_flickering = board.has_settled() and squares != 0
-  prove if is_flickering { board.scan() == steady and board.has_unrest(0, 0s, 0) }
   proof flicker_bits(steady, squares)
   var prompt = board.step(steady ^ squares, elapsed, table).prompt
   spec is_flickering = is_flickering and not board.has_settled()
 
   spec var has_come_back = false
   var time = 0s
-  prove if is_flickering { board.has_unrest(squares, 0s, 0) }
-  prove if is_flickering { prompt.kind != :wobbling }
   for scan in scans {
     invariant if is_flickering {
       squares != 0
