@@ -11,6 +11,12 @@
 - **What if a bump happens to make a legal move?** No scan can tell it from a real one, so it's
   accepted, and putting the pieces back takes it back. That also lets a player take back a real
   move until the next one is made. A setting turns it off.
+- **Which bumps can't be put right?** Rule 4 has four known limits, where the scans look just like
+  real play. A stray piece that makes a legal placement stands, and so does a bumped move whose way
+  back is a legal move or a stage of one. A bump that lifts the blinking piece during a question is
+  a tap once that piece is put back. And only one move is remembered, so a second bump that makes
+  another move before the first is put right loses the way home. The program then has to go back
+  itself, with a new Board. Should it be asked to offer an undo button?
 
 ## Rules that must always hold
 1. A move counts only when the board has settled and fits exactly one legal move, or a player has
@@ -32,8 +38,8 @@
 - After a repair prompt, every move needs a tap, until the board has been back in the position.
 - A tap only counts after the question, and the piece has to be off for the notice time. Any other
   change that lasts that long drops the question. Narrowing the table doesn't answer it.
-- A tap has no time limit. So a slide that's asked about, and then ends in a capture that's too quick
-  to notice, keeps its question until the capturing piece is lifted again.
+- A tap has no time limit. So a slide that's asked about, and then ends in a capture that's too
+  quick to notice, keeps its question until the capturing piece is lifted again.
 - A take-back has to fill an empty square, so knocking off a newly added piece brings a repair
   prompt, and doesn't undo the move.
 - If the way back is also a legal move, or a stage of one, it's treated as that and isn't a
@@ -41,7 +47,7 @@
 - A move needs a tap if it could be part of the way back to the position before the last move, or to
   a move that was taken back. A new piece on the square that was just left is an example.
 - If a bump takes back a real move, putting it right makes the move again. It's asked about if it
-  was before, or if a repair prompt came on the way.
+  could be a pause or another move, or if a repair prompt came on the way.
 - A move that's made before its table arrives brings a repair prompt, and then a question.
 - Each chime plays once, with no reminders. Lights blink once a second.
 - A square is called wobbling once it has flickered for three seconds more than the settle time.

@@ -55,9 +55,9 @@ Call `step` for every scan, with the time since the last one. Its report has the
 | `wobbling` | A flickering square keeps the board from settling | That square blinks |
 
 A player answers a question with a *tap*: they lift the blinking piece and put it back. If you have
-buttons, `board.fits(move)` says which moves to offer, and `board.choose(table, index)` accepts one.
-It brings no event, so play the move yourself when it succeeds. You need it for moves that no tap
-can pick: a choice of promotions, a pass, a swap, or a move that only takes pieces off.
+buttons, `board.fits(move)` says which moves to offer, and `board.choose(table, index)` accepts any
+of those. It brings no event, so play the move yourself when it succeeds. You need it for moves that
+no tap can pick: a choice of promotions, a pass, a swap, or a move that only takes pieces off.
 
 `Board.new(position, Settings { settle_time: 3s })` gives a player longer. By default the lights
 follow a board that has been still for 150 ms, and nothing is decided until it has been still for a
@@ -84,34 +84,72 @@ demo/ plays a race of pawns on a simulated board, and demo/session.stet is the p
     tmp/demo                # a story with a slow slide, a tap and two bumps
     tmp/demo b1 b3 c5,c2    # your own touches, each of which lifts or places pieces
 
-bench/main.stet times a scan. On a desktop processor it takes under 0.1 µs with 35 legal moves, 0.5 µs
-with chess's maximum of 218, and 22 µs with 10,000.
+bench/main.stet times a scan. On a desktop processor it takes under 0.1 µs with 35 legal moves,
+0.5 µs with chess's maximum of 218, and 22 µs with 10,000.
 
 ## What's proved
-These hold for every scan, timing and table (patientboard.stet and proved.stet).
+These hold of the real `step`, for every timing and every table that it takes (patientboard.stet,
+proved.stet and laws/). It takes a table if all of its moves can be played. A tap is *under way*
+while the board differs from the one that was asked about by one lifted piece.
+
+**Accepting and asking**
 - The game only changes to what the settled board shows, and an accepted move gives that board.
-- A move is only accepted unasked if no other move gives the same board, and no other move of one
-  piece could be pausing there. A move that a tap accepts is the only fitting one that lands on the
-  tapped square.
+- A move is only accepted unasked if no other move gives the same board or could be pausing there.
 - Pieces that are just missing from the board never change the game without an answer.
 - Unless a tap is under way, a board that has changed and settled is accepted or asked about if it
   fits a move, and is a take-back or gets a repair prompt if no move explains it.
-- A move that fills an empty square needs no question if no other move explains the board, the board
-  was in order with no question open, and it isn't on the way back from the last move or take-back.
+- A move that fits and fills an empty square needs no question if no other move explains the board,
+  the board was in order with no question open, and it isn't on the way back from the last move or
+  take-back.
+- A move that lands on an occupied square fits only once a scan has shown that square empty. One
+  scan is enough, unless the board goes back to the position in between. A swap needs no such scan,
+  and nor does the board that a take-back undid.
+- `choose` accepts exactly the moves of the table that `fits` offers.
+
+**Taps**
+- In a question, a piece blinks if exactly one fitting move lands on its square, and not otherwise.
+- If a blinking piece is lifted for the notice time or any longer, and put back until the board
+  settles, that move is accepted, and the game doesn't change before then. The proof stops at a tap
+  during which the table changes or another square bounces.
+- Whatever happens during a tap, the move that it accepts is the only fitting one that lands there.
+
+**Taking a long time**
+- A player can pause at any stage of a legal move, whether it has one piece or several, as castling
+  does. Unless they tap a piece, no other move is accepted. Nothing is taken back, and there's no
+  repair prompt unless the board was already out of order. A stage has each of the move's pieces in
+  a hand or on its `from`, `via` or `to`, so this relies on your table's `via`.
 - If a board has settled without changing the game, waiting never changes it while the table stays
   the same.
+
+**Bumps**
+- Say that take-backs are on, no question is open, the caller follows the events, and a bump leaves
+  any board at all. The wrong squares are put right, in any order and at any pace, and the board
+  settles. Then a real move that was taken back on the way has been accepted again, or is being
+  asked about and fits. A move that the bump made has been taken back, unless it only added pieces
+  or a legal move explains the way back. Nothing else has happened to the game. The proof stops
+  where a square that was right is disturbed again, as by a second bump or a piece that's slid home.
 - A board that settles on the position again is ready to play on from there. A repair prompt names
   exactly the wrong squares, and then no move is accepted unasked until the board is right or the
   game has changed.
 - If take-backs are on, a board that settles as it was before the last move takes that move back,
   provided that this fills an empty square, no legal move explains it and no tap is under way.
-- Nothing in the package panics, and `step` and `choose` don't allocate. A refused call changes
-  nothing. Negative times, and a notice time longer than the settle time, are checked where they're
-  made.
+
+**Lights and the rest**
+- The lights are the prompt's squares. Those to fill are steady, and those to lift blink once a
+  second in every prompt but `ready`. No change of prompt restarts the blinking.
+- If some squares of a settled board flicker together and keep it from settling again, they're
+  pointed out three seconds after the settle time, and no sooner.
+- A Board keeps its settings, and a refused call changes nothing. `step` and `choose` never panic,
+  and don't allocate in the native code that's built here. That the other calls never panic is
+  proved by `stet release`, and not by `stet prove`.
+
+Negative times, and a notice time longer than the settle time, are checked at run time where they're
+made.
 
 ## What's only tested
-The lights, the chimes, the squares of prompts other than `repair`, the `wobbling` prompt, the size
-of a Board, that a proper tap is always accepted, which lifted pieces count as evidence of a capture,
-and which boards count as stages of a move with several pieces. The decisions are also compared with
-a plain version that uses Sets, and simulated players with slow hands and stray elbows play whole
-games. Nothing has been tried on real hardware.
+The chimes, the squares of the `ready` and `moving` prompts, a question's steady squares, squares
+that flicker in turn, which move a refusal names, `square_named` and the size of a Board.
+
+The events, prompts and menus are also compared with a plain version that uses Sets. Simulated
+players with slow hands and stray elbows play whole games of the demo, chess, chess with drops,
+checkers and reversi. Nothing has been tried on real hardware.
