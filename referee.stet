@@ -128,6 +128,9 @@ pub fn Referee.look(edit self, table: [Move], board: Squares, is_settled: Bool) 
       and Evidence { ..evidence, tapped: asked.tapped }.picks(table[index])
   }
 
+  // A square that's empty now stays among those that have been seen empty.
+  claim if (before.position & ~board & ~before.lifted) == 0 { (@position & ~board & ~@lifted) == 0 }
+
   // A board that some move explains isn't out of order.
   claim if is_explained {
     result != :taken_back and (before.is_disturbed or not @is_disturbed)
