@@ -90,6 +90,8 @@ pub fn Referee.look(edit self, table: [Move], board: Squares, is_settled: Bool) 
   spec decides = is_settled and board != before.position
   spec is_explained = table.any(move => move.explains(before.position, board))
 
+  claim if board == before.position { @prompt.kind == :ready }
+
   // A question about this board blinks the pieces that a tap could pick a move by. One about
   // another board stays up only for a tap.
   claim if @question is some(asked) {
