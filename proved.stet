@@ -226,7 +226,14 @@ pub fn putting_back_restores(
     }
   }
 
-  board.step(scan, elapsed, table)
+  report = board.step(scan, elapsed, table)
+
+  // With the prompt known as whole bitboards, the proof for each square is quick.
+  prove if board.has_noticed() and report.prompt.kind == :repair {
+    report.prompt.lift == scan & ~position and report.prompt.place == position & ~scan
+  }
+
+  report
 }
 
 // `would_fit` goes by `lifted`, `asked_on` and `undone`, so this says just what those hold.
