@@ -47,3 +47,31 @@ test "rattles don't add up if the board settles between them" {
     rig.wait(1s)
   }
 }
+
+test "a repair hint stays up while the pieces are put back without a pause" {
+  var rig = Rig("a1 b1 c1 d1 e1 f1 g1 h1", [move("a1", "a2")])
+  rig.flip("h8")
+  rig.flip("a1 b1 c1 d1 e1 f1 g1 h1 h8", 800ms)
+  rig.flip_each("a1 b1 c1 d1 e1 f1", 800ms)
+  expect rig.report.prompt == prompt(:repair, place: "g1 h1")
+}
+
+test "a slide there and back isn't a wobble" {
+  var rig = Rig("a1", [move("a1", "a4", via: "a2 a3")])
+  rig.flip_each("a1 a2 a2 a3 a3 a4 a4 a3 a3 a2 a2 a1", 800ms)
+  expect rig.notes.is_empty() and rig.report.prompt.kind == :ready
+}
+
+test "a slow tap isn't a wobble, though the settle time is long" {
+  var rig = Rig("a1", [move("a1", "a2"), move("a1", "a3", via: "a2")], Settings { settle_time: 5s })
+  rig.flip("a1 a2", 6s)
+  rig.flip_each("a2 a2", 4.5s)
+  expect rig.notes == [587, 784] and rig.report.prompt.kind == :confirm
+}
+
+test "a piece that was lifted and put back isn't blamed for another's flicker" {
+  var rig = game()
+  rig.flip_each("h8 b1 b1", 0s)
+  for _ in 0..100 { rig.flip("h8", 0s) }
+  expect rig.report.prompt == prompt(:wobbling, lift: "h8")
+}
