@@ -1,4 +1,4 @@
-// A piece that keeps the board from settling is pointed out at the right time.
+// A piece that keeps the board from settling is pointed out at the right time, and no other is.
 part of proved
 
 // The board has settled on `steady`. Then some squares change, and go on changing back and forth
@@ -61,6 +61,33 @@ spec fn shows_wobble(prompt: Prompt, squares: Squares, is_due: Bool) -> Bool {
   } else {
     prompt.kind != :wobbling
   }
+}
+
+// The board has settled on `steady`, and then anything at all happens. Lifting a piece and putting
+// it back is two changes, and so is a bump and its repair. It takes four to be called wobbling.
+pub fn only_flicker_is_blamed(
+  edit board: Board,
+  table: [Move],
+  steady: Squares,
+  elapsed: Span,
+  scans: [Scan],
+  square: Squares,
+) -> ProofOnly<Bool> {
+  claim if succeeds { result }
+
+  var prompt = board.step(steady, elapsed, table).prompt
+  spec applies = board.has_settled() and square.is_power_of_two()
+  spec var changes = 0
+  for scan in scans {
+    spec changes += if ((scan.squares ^ board.scan()) & square) != 0 { 1 } else { 0 }
+    prompt = board.step(scan.squares, scan.elapsed, table).prompt
+  }
+
+  proof_only(if applies and is_blamed(prompt, square) { changes >= 4 })
+}
+
+spec fn is_blamed(prompt: Prompt, square: Squares) -> Bool {
+  prompt.kind == :wobbling and (prompt.lift & square) != 0
 }
 
 // The rest of this file is the proof.

@@ -1,5 +1,6 @@
 // Pieces on the edge of a sensor.
-import patientboard { Settings }
+import patientboard { Settings, Squares }
+import random
 import ../helpers { at, move }
 import ./rig { Rig, prompt }
 
@@ -74,4 +75,31 @@ test "a piece that was lifted and put back isn't blamed for another's flicker" {
   rig.flip_each("h8 b1 b1", 0s)
   for _ in 0..100 { rig.flip("h8", 0s) }
   expect rig.report.prompt == prompt(:wobbling, lift: "h8")
+}
+
+// Changes the squares, which may bounce for up to 300 ms first.
+fn Rig.rattle(edit self, squares: Squares, edit rng: random.Rng) {
+  for _ in 0..1 + 2 * rng.below(4) {
+    @pieces ^= squares
+    @scan(50ms)
+    expect @report.prompt.kind != :wobbling
+  }
+}
+
+test "no bump or repair is a wobble, at any pace and though the pieces bounce" (seed: u64) {
+  var rng = random.new(seed)
+  settle_time = [500ms, 1s, 3s, 10s][rng.below(4)]
+  var rig = Rig("a1 b1 c1 d1 e1 f1 g1 h1", [], Settings { settle_time })
+  var squares = List.filled_by(16, square => u64(1) << square)
+  rng.shuffle(edit squares)
+  squares.truncate(1 + rng.below(16))
+  rig.rattle(squares.sum(), edit rng)
+  for square in squares {
+    rig.wait(settle_time * rng.below(12) / 10)
+    expect rig.report.prompt.kind != :wobbling
+    rig.rattle(square, edit rng)
+  }
+
+  rig.wait(settle_time)
+  expect rig.report.prompt.kind == :ready
 }
