@@ -4,7 +4,7 @@ each scan and a table of the legal moves. It works out which move was made, asks
 sure, and guides the players back after a mistake or a bump, with lights and chimes. It's made for
 slow hands and sliding pieces, and has no timeouts.
 
-It knows no game's rules, and suits any board of up to 64 squares. A `Board` is 240 bytes, and never
+It knows no game's rules, and suits any board of up to 64 squares. A `Board` is 256 bytes, and never
 allocates.
 
 ## Using it
@@ -138,7 +138,9 @@ while the board differs from the one that was asked about by one lifted piece.
 - The lights are the prompt's squares. Those to fill are steady, and those to lift blink once a
   second in every prompt but `ready`. No change of prompt restarts the blinking.
 - If some squares of a settled board flicker together and keep it from settling again, they're
-  pointed out three seconds after the settle time, and no sooner.
+  pointed out three seconds after the settle time, or once they've changed in four different
+  seconds if that's later.
+- A square is never called wobbling unless it has changed four times since the board last settled.
 - A Board keeps its settings, and a refused call changes nothing. `step` and `choose` never panic,
   and don't allocate in the native code that's built here. That the other calls never panic is
   proved by `stet release`, and not by `stet prove`.

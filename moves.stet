@@ -129,3 +129,18 @@ proof fn count_pieces(move: Move, position: Squares, board: Squares) {
         and (resting_on & ~(move.from | move.via | move.to)) == 0)
   } by bits
 }
+
+spec fn combines(a: Squares, b: Squares, square: Squares) -> Bool {
+  in_a = (a & square) != 0
+  in_b = (b & square) != 0
+  ((square & b) == square) == in_b
+    and (((a | b) & square) != 0) == (in_a or in_b)
+    and ((a & b & square) != 0) == (in_a and in_b)
+    and ((a & ~b & square) != 0) == (in_a and not in_b)
+}
+
+pub proof fn square_by_square(a: Squares, b: Squares) {
+  claim every square: Squares {
+    if square.is_power_of_two() { combines(a, b, square) }
+  }
+}

@@ -203,9 +203,17 @@ pub spec fn Board.has_noticed(self) -> Bool { @sensor.still_for >= @notice_time 
 
 pub spec fn Board.has_settled(self) -> Bool { @sensor.still_for >= @sensor.settle_time }
 
-pub spec fn Board.has_unrest(self, changed: Squares, time: Duration, repeated: Squares) -> Bool {
-  @sensor.has_unrest(changed, time, repeated)
+pub spec fn Board.has_unrest(
+  self,
+  squares: Squares,
+  time: Duration,
+  seconds: Int,
+  is_counted: Bool,
+) -> Bool {
+  @sensor.has_unrest(squares, time, seconds, is_counted)
 }
+
+pub spec fn Board.fewest_changes(self, square: Squares) -> Int { @sensor.fewest_changes(square) }
 
 pub spec fn Board.blink_time(self) -> Duration { @cues.blink_time }
 

@@ -2,7 +2,7 @@
 //
 // Nothing is kept for each move. One pass folds the table into a few bitboards, so the table can be
 // any size, and a move that was ruled out is possible again as soon as a piece is put back.
-import ./moves { Move, Squares }
+import ./moves { Move, Squares, square_by_square }
 
 // What the sensors have shown of the current turn.
 pub data Evidence {
@@ -122,19 +122,4 @@ pub fn find_unplayable(table: [Move], position: Squares) -> Int? {
 // Whether the landings are right about a square that this many fitting moves land on.
 spec fn Survey.tallies(self, square: Squares, moves: Int) -> Bool {
   ((@landings & square) != 0) == (moves >= 1) and ((@shared_landings & square) != 0) == (moves >= 2)
-}
-
-spec fn combines(a: Squares, b: Squares, square: Squares) -> Bool {
-  in_a = (a & square) != 0
-  in_b = (b & square) != 0
-  ((square & b) == square) == in_b
-    and (((a | b) & square) != 0) == (in_a or in_b)
-    and ((a & b & square) != 0) == (in_a and in_b)
-    and ((a & ~b & square) != 0) == (in_a and not in_b)
-}
-
-proof fn square_by_square(a: Squares, b: Squares) {
-  claim every square: Squares {
-    if square.is_power_of_two() { combines(a, b, square) }
-  }
 }

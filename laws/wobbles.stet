@@ -2,7 +2,8 @@
 part of proved
 
 // The board has settled on `steady`. Then some squares change, and go on changing back and forth
-// in `scans`, so that it never settles again.
+// in `scans`, so that it never settles again. They're pointed out once they've done so for long
+// enough, and in four different seconds.
 pub fn a_wobble_is_pointed_out(
   edit board: Board,
   table: [Move],
@@ -20,37 +21,41 @@ pub fn a_wobble_is_pointed_out(
   var prompt = board.step(steady ^ squares, elapsed, table).prompt
   spec is_flickering = is_flickering and not board.has_settled()
 
-  spec var has_come_back = false
+  // The later seconds in which they've changed, and the last of those.
+  spec var seconds = 0, last = 0
   var time = 0s
   for scan in scans {
+    invariant 0 <= seconds and time >= 0s and last <= time / 1s
     invariant if is_flickering {
       squares != 0
-        and (board.scan() == steady ^ squares or (has_come_back and board.scan() == steady))
+        and (board.scan() == steady ^ squares or board.scan() == steady)
         and board.settle_time() == (old board).settle_time()
-        and board.has_unrest(squares, time, if has_come_back { squares } else { 0 })
-        and shows_wobble(prompt, squares, has_come_back and time >= patience)
+        and board.has_unrest(squares, time, seconds, last == time / 1s)
+        and shows_wobble(prompt, squares, seconds >= 3 and time >= patience)
     }
 
-    spec repeated = if has_come_back { squares } else { 0 }
-    spec now_repeated = repeated | (scan.squares ^ board.scan())
-    prompt = flicker_once(edit board, table, scan, proof_only(squares), time, proof_only(repeated))
+    spec changed = scan.squares ^ board.scan()
+    prompt = flicker_once(
+      edit board,
+      table,
+      scan,
+      proof_only(squares),
+      time,
+      proof_only(seconds),
+      proof_only(last),
+    )
     time += scan.elapsed
-    spec has_come_back = has_come_back or scan.squares == steady
+    spec seconds += if changed != 0 and last != time / 1s { 1 } else { 0 }
+    spec last = if changed != 0 { time / 1s } else { last }
     spec is_flickering = is_flickering
       and (scan.squares == steady or scan.squares == steady ^ squares)
       and not board.has_settled()
-    prove if is_flickering {
-      now_repeated == if has_come_back { squares } else { 0 }
-    }
-
-    prove if is_flickering {
-      shows_wobble(prompt, now_repeated, has_come_back and time >= patience)
-    }
+    prove if is_flickering { changed == 0 or changed == squares }
   }
 
   proof_only(
     if is_flickering {
-      shows_wobble(prompt, squares, has_come_back and time >= patience)
+      shows_wobble(prompt, squares, seconds >= 3 and time >= patience)
     }
   )
 }
@@ -79,6 +84,10 @@ pub fn only_flicker_is_blamed(
   spec applies = board.has_settled() and square.is_power_of_two()
   spec var changes = 0
   for scan in scans {
+    invariant if applies {
+      board.fewest_changes(square) <= changes and if is_blamed(prompt, square) { changes >= 4 }
+    }
+
     spec changes += if ((scan.squares ^ board.scan()) & square) != 0 { 1 } else { 0 }
     prompt = board.step(scan.squares, scan.elapsed, table).prompt
   }
@@ -98,30 +107,42 @@ fn flicker_once(
   scan: Scan,
   squares: ProofOnly<Squares>,
   time: Duration,
-  repeated: ProofOnly<Squares>,
+  seconds: ProofOnly<Int>,
+  last: ProofOnly<Int>,
 ) -> Prompt {
   spec before = old board
   spec changed = scan.squares ^ before.scan()
-  spec now_repeated = repeated | changed
-  spec is_same_unrest = before.has_unrest(squares, time, repeated) and (changed & ~squares) == 0
+  spec now = time + scan.elapsed
+  spec now_seconds = seconds + if changed != 0 and last != now / 1s { 1 } else { 0 }
+  spec applies = before.has_unrest(squares, time, seconds, last == time / 1s)
+    and 0 <= seconds
+    and time >= 0s
+    and last <= time / 1s
+    and squares != 0
+    and (changed == 0 or changed == squares)
 
-  claim if succeeds and is_same_unrest and not board.has_settled() {
-    board.has_unrest(squares, time + scan.elapsed, now_repeated)
+  claim if succeeds and applies and not board.has_settled() {
+    board.has_unrest(squares, now, now_seconds, changed != 0 or last == now / 1s)
   }
 
-  claim if succeeds and is_same_unrest and not board.has_settled() {
-    shows_wobble(
-      result,
-      now_repeated,
-      now_repeated != 0 and time + scan.elapsed >= board.settle_time() + 3s,
-    )
+  claim if succeeds and applies and not board.has_settled() {
+    shows_wobble(result, squares, now_seconds >= 3 and now >= board.settle_time() + 3s)
   }
 
   claim if succeeds {
     board.scan() == scan.squares and board.settle_time() == before.settle_time()
   }
 
+  proof tally_bits(squares)
+  prove if applies { time / 1s <= now / 1s }
   board.step(scan.squares, scan.elapsed, table).prompt
+}
+
+proof fn tally_bits(squares: Squares) {
+  claim squares & ~u64(0) == squares
+    and squares & ~squares == 0
+    and squares & squares == squares by bits
+  claim squares | squares == squares and squares ^ squares == 0 by bits
 }
 
 proof fn flicker_bits(steady: Squares, squares: Squares) {

@@ -103,3 +103,17 @@ test "no bump or repair is a wobble, at any pace and though the pieces bounce" (
   rig.wait(settle_time)
   expect rig.report.prompt.kind == :ready
 }
+
+test "a slow flicker is pointed out once it has changed in four different seconds" {
+  var rig = Rig("b1 h8", [move("b1", "a3")], Settings { settle_time: 10s })
+  rig.flip_each("h8 h8 h8", 9s)
+  expect rig.report.prompt.kind != :wobbling
+  rig.flip("h8", 0s)
+  expect rig.report.prompt == prompt(:wobbling, lift: "h8")
+}
+
+test "slow flickers that only keep the board from settling between them are pointed out" {
+  var rig = game()
+  for _ in 0..5 { rig.flip_each("g8 h8", 800ms) }
+  expect rig.report.prompt == prompt(:wobbling, lift: "g8 h8")
+}
