@@ -189,3 +189,26 @@ test "a quick capture after a pause in the slide is asked about once its piece i
   rig.flip_each("a3 a3")
   expect rig.events == [:accepted(1)]
 }
+
+test "a piece that wobbles during a pause hasn't been tapped" {
+  var rig = rook()
+  rig.flip_each("a1 a2")
+  for _ in 0..10 { rig.flip_each("a2 a2", 300ms) }
+  expect rig.report.prompt == prompt(:wobbling, lift: "a2")
+  rig.wait(2s)
+  expect rig.events.is_empty() and rig.report.prompt.kind == :confirm
+  rig.flip_each("a2 a2")
+  expect rig.events == [:accepted(0)]
+}
+
+test "lifting a wobbling piece to center it isn't a tap" {
+  var rig = rook()
+  rig.flip_each("a1 a2")
+  for _ in 0..50 { rig.flip_each("a2 a2", 0s) }
+  expect rig.report.prompt == prompt(:wobbling, lift: "a2")
+  rig.flip("a2", each(300ms, 1m))
+  rig.flip("a2")
+  expect rig.events.is_empty() and rig.report.prompt.kind == :confirm
+  rig.flip_each("a2 a4")
+  expect rig.events == [:accepted(2)]
+}
