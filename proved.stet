@@ -62,6 +62,13 @@ pub fn never_guesses(edit board: Board, scan: Squares, elapsed: Span, table: [Mo
       and before.asked_about() == scan ^ board.tapped()
   }
 
+  // A question can only be answered while the players are being shown it. The exception is one
+  // about a single new piece, since lifting that shows the position and brings the ready prompt.
+  claim if succeeds and board.asked_about() is some(asked) {
+    result.prompt.kind is :confirm | :choose
+      or (result.prompt.kind == :ready and (asked ^ position).is_power_of_two())
+  }
+
   // No question is asked until the board has settled.
   claim if succeeds and before.asked_about() is none and not board.has_settled() {
     board.asked_about() is none

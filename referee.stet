@@ -57,6 +57,11 @@ pub type Referee {
 }
   claim @prompt.kind != :wobbling
   claim if @prompt.kind == :repair { @is_disturbed and @question is none }
+  claim if @question is some(asked) {
+    @prompt.kind is :confirm | :choose
+      or (@prompt.kind == :ready and (asked.board ^ @position).is_power_of_two())
+  }
+  claim @question?.board != @position
   claim if @question is some(asked) { (asked.taps & ~asked.board) == 0 }
   claim if @question is some(asked) { (asked.taps & @position & ~asked.lifted) == 0 }
 
@@ -190,6 +195,7 @@ fn Referee.question_after(self, board: Squares) -> Question? {
 }
 
 fn Referee.accept_or_ask(edit self, found: Survey, seen: Evidence) -> Event? {
+  proved require seen.board != @position
   proved require (found.landings & ~seen.board) == 0
   proved require (found.landings & @position & ~seen.lifted) == 0
 
