@@ -38,6 +38,7 @@
 - After a repair prompt, every move needs a tap, until the board has been back in the position.
 - A tap only counts after the question, and the piece has to be off for the notice time. Any other
   change that lasts that long drops the question. Narrowing the table doesn't answer it.
+- A wobbling prompt drops the question too, with any tap. It's asked again once the board settles.
 - A tap has no time limit. So a slide that's asked about, and then ends in a capture that's too
   quick to notice, keeps its question until the capturing piece is lifted again.
 - A take-back has to fill an empty square, so knocking off a newly added piece brings a repair

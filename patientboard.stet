@@ -117,6 +117,9 @@ pub fn Board.step(edit self, scan: Squares, elapsed: Span, table: [Move]) -> Rep
 
   @sensor.read(scan, elapsed)
   @referee.glimpse(scan)
+
+  // A wobbling piece looks as if it's being tapped, and so does one that's lifted to center it.
+  if @sensor.flickering() != 0 { @referee.drop_question() }
   is_noticed = @sensor.still_for >= @notice_time
   event = if is_noticed { @referee.look(table, scan, @sensor.is_settled()) } else { none }
   prompt = @prompt()
@@ -214,6 +217,8 @@ pub spec fn Board.has_unrest(
 }
 
 pub spec fn Board.fewest_changes(self, square: Squares) -> Int { @sensor.fewest_changes(square) }
+
+pub spec fn Board.most_busy_seconds(self) -> Int { @sensor.most_busy_seconds() }
 
 pub spec fn Board.blink_time(self) -> Duration { @cues.blink_time }
 

@@ -73,6 +73,9 @@ pub fn Referee.new(position: Squares, allows_take_back: Bool) -> Referee {
 // Takes note of any scan, however brief, since one piece can replace another very quickly.
 pub fn Referee.glimpse(edit self, scan: Squares) { @lifted |= @position & ~scan }
 
+// The question is asked again if the board settles as it was.
+pub fn Referee.drop_question(edit self) { @question = none }
+
 // A swap leaves the same squares occupied, just as a bump that's been put right does, and that's
 // forgotten. So a move that gives the position again needs no evidence. Only `choose` can play one.
 pub fn Referee.fits(self, move: Move, board: Squares) -> Bool {

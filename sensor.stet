@@ -34,6 +34,8 @@ fn Tally.plus(self, squares: Squares) -> Tally {
     }
   }
 
+  claim result.highest() <= @highest() + 1 by bits
+
   room = squares & ~@full()
   Tally { ones: @ones ^ room, twos: @twos | (@ones & room) }
 }
@@ -50,6 +52,9 @@ pub fn Sensor.new(scan: Squares, settle_time: Span) -> Sensor { Sensor { settle_
 
 // Takes a scan, and the time since the one before it.
 pub fn Sensor.read(edit self, scan: Squares, elapsed: Span) {
+  claim @most_busy_seconds()
+    <= (old self).most_busy_seconds() + if scan != old @scan { 1 } else { 0 }
+
   changed = scan ^ @scan
   @scan = scan
 
@@ -61,6 +66,7 @@ pub fn Sensor.read(edit self, scan: Squares, elapsed: Span) {
 pub fn Sensor.is_settled(self) -> Bool { @still_for >= @settle_time }
 
 pub fn Sensor.flickering(self) -> Squares {
+  claim if @most_busy_seconds() < 3 { result == 0 }
   claim every square: Squares {
     if square.is_power_of_two() and (result & square) != 0 { @fewest_changes(square) >= 4 }
   }
@@ -75,6 +81,8 @@ fn Unrest.after(self, changed: Squares, elapsed: Span) -> Unrest {
         <= @fewest_changes(square) + if (changed & square) != 0 { 1 } else { 0 }
     }
   }
+
+  claim result.busy_seconds.highest() <= @busy_seconds.highest() + if changed != 0 { 1 } else { 0 }
 
   proof square_by_square(@changed, changed)
   touched = @changed | changed
@@ -92,6 +100,12 @@ fn Unrest.after(self, changed: Squares, elapsed: Span) -> Unrest {
 spec fn Tally.of(self, square: Squares) -> Int {
   (if (@ones & square) != 0 { 1 } else { 0 }) + (if (@twos & square) != 0 { 2 } else { 0 })
 }
+
+spec fn Tally.highest(self) -> Int {
+  if (@ones & @twos) != 0 { 3 } else if @twos != 0 { 2 } else if @ones != 0 { 1 } else { 0 }
+}
+
+pub spec fn Sensor.most_busy_seconds(self) -> Int { @unrest.busy_seconds.highest() }
 
 // The fewest times that the square can have changed since the board was last settled.
 pub spec fn Sensor.fewest_changes(self, square: Squares) -> Int { @unrest.fewest_changes(square) }

@@ -20,7 +20,9 @@ pub fn a_tap_is_accepted(
     and square.is_power_of_two()
     and (prompt.lift & square) != 0
   proof landing_was_lifted(seen, table, square)
-  prove if is_invited { awaits_tap(board, table, scan, square) }
+  prove if is_invited {
+    awaits_tap(board, table, scan, square) and is_calm_lift(board, scan)
+  }
 
   while_held = lift(edit board, table, scan, square, held)
   spec was_noticed = board.scan() == scan ^ square and board.has_noticed()
@@ -93,6 +95,16 @@ spec fn awaits_tap(board: Board, table: [Move], asked: Squares, square: Squares)
     and seen.landing_on(table, square) == 1
 }
 
+// A tap is two changes, which is too few for a wobble. These count them, before and after the piece
+// is put back.
+spec fn is_calm_lift(board: Board, asked: Squares) -> Bool {
+  board.most_busy_seconds() <= if board.scan() == asked { 0 } else { 1 }
+}
+
+spec fn is_calm_rest(board: Board, asked: Squares) -> Bool {
+  board.most_busy_seconds() <= if board.scan() == asked { 2 } else { 1 }
+}
+
 spec fn is_same_question(before: Board, board: Board, asked: Squares) -> Bool {
   board.position() == before.position()
     and board.asked_about() == asked
@@ -110,7 +122,9 @@ fn lift(
   times: [Span],
 ) -> Event? {
   spec before = old board
-  spec is_invited = awaits_tap(before, table, asked, square) and before.scan() == asked
+  spec is_invited = awaits_tap(before, table, asked, square)
+    and before.scan() == asked
+    and is_calm_lift(before, asked)
 
   claim if succeeds and is_invited { result is none and is_lifting(before, board, asked, square) }
 
@@ -127,6 +141,8 @@ fn lift(
 
 spec fn is_lifting(before: Board, board: Board, asked: Squares, square: Squares) -> Bool {
   is_same_question(before, board, asked)
+    and (board.scan() == asked or board.scan() == asked ^ square)
+    and is_calm_lift(board, asked)
     and if board.scan() != asked and board.has_noticed() { board.tapped() == square }
 }
 
@@ -138,19 +154,27 @@ fn lift_once(
   elapsed: Span,
 ) -> Event? {
   spec before = old board
+  spec is_invited = awaits_tap(before, table, asked, square)
+    and (before.scan() == asked or before.scan() == asked ^ square)
+    and is_calm_lift(before, asked)
 
-  claim if succeeds and awaits_tap(before, table, asked, square) {
+  claim if succeeds and is_invited {
     not changes_game(result) and is_lifting(before, board, asked, square)
   }
 
   proof tap_bits(before.position(), before.lifted(), before.asked_on(), asked, square)
-  board.step(asked ^ square, elapsed, table).event
+  event = board.step(asked ^ square, elapsed, table).event
+  prove if is_invited { board.scan() != asked and board.most_busy_seconds() <= 1 }
+  prove if is_invited { not changes_game(event) and board.asked_about() == asked }
+  event
 }
 
 // Scans the board with the piece back on it, and returns the first event.
 fn put_back(edit board: Board, table: [Move], asked: Squares, times: [Span]) -> Event? {
   spec before = old board
-  spec is_tapped = awaits_tap(before, table, asked, before.tapped()) and before.scan() != asked
+  spec is_tapped = awaits_tap(before, table, asked, before.tapped())
+    and before.scan() != asked
+    and is_calm_lift(before, asked)
 
   claim if succeeds and is_tapped and board.scan() == asked and board.has_settled() {
     answers_tap(result, before, table, asked)
@@ -160,6 +184,7 @@ fn put_back(edit board: Board, table: [Move], asked: Squares, times: [Span]) -> 
     invariant if is_tapped {
       is_same_question(before, board, asked)
         and board.tapped() == before.tapped()
+        and is_calm_rest(board, asked)
         and not (board.scan() == asked and board.has_settled())
     }
 
@@ -178,20 +203,21 @@ spec fn answers_tap(event: Event?, board: Board, table: [Move], asked: Squares) 
 
 fn rest_once(edit board: Board, table: [Move], asked: Squares, elapsed: Span) -> Event? {
   spec before = old board
+  spec is_tapped = awaits_tap(before, table, asked, before.tapped()) and is_calm_rest(before, asked)
 
-  claim if succeeds and awaits_tap(before, table, asked, before.tapped()) {
+  claim if succeeds and is_tapped {
     if board.has_settled() {
       answers_tap(result, before, table, asked)
     } else {
       result is none
         and is_same_question(before, board, asked)
         and board.tapped() == before.tapped()
+        and is_calm_rest(board, asked)
     }
   }
 
   proof tap_bits(before.position(), before.lifted(), before.asked_on(), asked, before.tapped())
   event = board.step(asked, elapsed, table).event
-  spec is_tapped = awaits_tap(before, table, asked, before.tapped())
   prove if is_tapped and board.has_settled() { event is some(:accepted(_)) }
   prove if is_tapped and not board.has_settled() {
     event is none and board.tapped() == before.tapped()
