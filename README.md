@@ -154,6 +154,6 @@ made.
 The chimes, the squares of the `ready` and `moving` prompts, a question's steady squares, squares
 that flicker in turn, which move a refusal names, `square_named` and the size of a Board.
 
-The events, prompts and menus are also compared with a plain version that uses Sets. Simulated
+The events, prompts, wobbles and menus are also compared with a plain version that uses Sets. Simulated
 players with slow hands and stray elbows play whole games of the demo, chess, chess with drops,
 checkers and reversi. Nothing has been tried on real hardware.

@@ -181,6 +181,21 @@ fn Model.look(edit self, table: [Move], board: Pieces, is_settled: Bool) -> Even
   none
 }
 
+// Takes the squares that changed at each scan since the board was last settled, ten to a second.
+fn wobbling_squares(changes: [Pieces]) -> Pieces {
+  var touched = Set<Int>(), start = 0
+  for index, changed in changes {
+    if not touched.has_all(changed) { start = index }
+    touched.add_all(changed)
+  }
+
+  if changes.size - 1 - start < 33 { return Set() }
+  later_seconds = changes[start + 10..]
+  touched.filter(square => {
+    later_seconds.chunks(10).filter(second => second.any(changed => changed.has(square))).size >= 3
+  })
+}
+
 // The world has five squares, so that moves often overlap and random touches often make one.
 
 fn few_squares(edit rng: random.Rng) -> Squares { u64(rng.below(32) & rng.below(32)) }
@@ -213,30 +228,61 @@ fn next_board(
   }
 }
 
-// Plays at random, and returns the events.
-fn compare(seed: u64, touches: Int) -> List<Event> {
-  var rng = random.new(seed), events = List<Event>()
+// Most of the changes are to one square, which is one that can be tapped if there is any.
+fn random_flickers(edit rng: random.Rng, taps: Pieces) -> List<Squares> {
+  usual = taps.keys().first() else rng.below(5)
+  List.filled_by(rng.below(40), _ => u64(1) << if rng.below(12) > 0 { usual } else { rng.below(5) })
+}
+
+data Run { events: List<Event> = [], wobbles_during_questions: Int = 0 }
+
+// Plays at random. On a restless board, squares sometimes flicker too fast for it to settle.
+fn compare(seed: u64, touches: Int, is_restless: Bool = false) -> Run {
+  var rng = random.new(seed), run = Run {}, changes = List<Pieces>(), flickers = List<Squares>()
   var scan = u64(rng.below(32)), visited: List<Squares> = [scan]
   var board = Board.new(scan, Settings { notice_time: 100ms, settle_time: 300ms })
   var model = Model { position: set_of(scan) }, table = random_table(edit rng, scan)
   for _ in 0..touches {
-    next = next_board(edit rng, visited, board.position(), table)
+    if is_restless and flickers.is_empty() and rng.below(6) == 0 {
+      flickers = random_flickers(edit rng, model.taps)
+    }
+
+    flicker = flickers.pop()
+    next = if flicker is some(squares) {
+      scan ^ squares
+    } else {
+      next_board(edit rng, visited, board.position(), table)
+    }
+
     if next == scan { continue }
+    changed = set_of(scan ^ next)
     scan = next
     visited.push(scan)
-    for count in 0..1 + rng.below(7) {
+    most_scans = if flicker is none { 7 } else { 3 }
+    for count in 0..1 + rng.below(most_scans) {
       position = board.position()
       report = board.step(scan, 100ms, table)
       model.scans.push(set_of(scan))
+      changes.push(if count == 0 { changed } else { Set() })
+      if count >= 3 { changes.clear() }
+      wobbling = wobbling_squares(changes)
+      if not wobbling.is_empty() and not model.since_question.is_empty() {
+        model.since_question.clear()
+        run.wobbles_during_questions += 1
+      }
+
       expected = if count >= 1 { model.look(table, set_of(scan), count >= 3) } else { none }
       expect report.event == expected and set_of(board.position()) == model.position
-      if report.prompt.kind != :wobbling {
+      if not wobbling.is_empty() {
+        expect report.prompt.kind == :wobbling
+        expect set_of(report.prompt.lift) == wobbling and report.prompt.place == 0
+      } else {
         expect report.prompt.kind == model.kind
         expect set_of(report.prompt.lift) == model.lift
           and set_of(report.prompt.place) == model.place
       }
 
-      if report.event is some(event) { events.push(event) }
+      if report.event is some(event) { run.events.push(event) }
       if board.position() != position or rng.below(50) == 0 {
         table = random_table(edit rng, board.position())
       }
@@ -246,16 +292,24 @@ fn compare(seed: u64, touches: Int) -> List<Event> {
     }
   }
 
-  events
+  run
 }
 
 test "it agrees with the plain version" (seed: u64) { _ = compare(seed, 60) }
 
+test "it agrees with the plain version while pieces wobble" (seed: u64) {
+  _ = compare(seed, 120, is_restless: true)
+}
+
 test "a long run reaches every kind of event" {
-  events = compare(1, 20_000)
+  events = compare(1, 20_000).events
   expect events.count(event => event is :accepted(_)) > 50
   expect events.count(event => event is :taken_back) > 20
   expect events.count(event => event is :restored) > 20
+}
+
+test "a long restless run has wobbles during questions" {
+  expect compare(1, 100_000, is_restless: true).wobbles_during_questions > 10
 }
 
 // A new piece is tapped, and the table changes meanwhile. The scan that drops the question still
