@@ -178,13 +178,15 @@ test "castling can pause for an hour at every touch, whichever piece slides firs
   expect rig.events == [:accepted(3)]
 }
 
-test "a quick capture after a pause in the slide is asked about once its piece is lifted again" {
-  var rig = Rig("a1 a3", [move("a1", "a2"), move("a1", "a3", captured: "a3", via: "a2")])
+fn slide_or_capture() -> Rig {
+  Rig("a1 a3", [move("a1", "a2"), move("a1", "a3", captured: "a3", via: "a2")])
+}
+
+test "a quick capture after a pause in the slide is asked about" {
+  var rig = slide_or_capture()
   rig.flip_each("a1 a2 a2")
   rig.flip("a3", 0s)
   rig.flip("a3")
-  expect rig.report.prompt == prompt(:confirm, lift: "a2", place: "a1")
-  rig.flip_each("a3 a3")
   expect rig.events.is_empty() and rig.report.prompt == prompt(:confirm, lift: "a3", place: "a1 a2")
   rig.flip_each("a3 a3")
   expect rig.events == [:accepted(1)]
