@@ -104,16 +104,10 @@ fn Players.tap(edit self, square: Squares) -> Prompt {
 fn Players.finish(edit self, index: Int) {
   move = @table[index]
   kind = @game().plays()[index].kind
-  var prompt = @touch(0, 2s)
+  prompt = @touch(0, 2s)
   if prompt.kind == :ready { return }
 
-  // After a pause in a slide, a very quick capture looks like half of a tap (NOTES.md).
-  if (prompt.lift & ~@pieces) != 0 {
-    expect kind == :capture and (prompt.lift & ~move.via) == 0
-    prompt = @tap(move.to)
-  }
-
-  expect prompt.kind is :confirm | :choose
+  expect prompt.kind is :confirm | :choose and (prompt.lift & ~@pieces) == 0
   if (prompt.lift & move.to) != 0 {
     _ = @tap(@any_of(prompt.lift & move.to))
   } else {
