@@ -39,8 +39,10 @@
 - A tap only counts after the question, and the piece has to be off for the notice time. Any other
   change that lasts that long drops the question. Narrowing the table doesn't answer it.
 - A wobbling prompt drops the question too, with any tap. It's asked again once the board settles.
-- A tap has no time limit. So a slide that's asked about, and then ends in a capture that's too
-  quick to notice, keeps its question until the capturing piece is lifted again.
+- A tap has no time limit. But if a slide that's asked about goes on to a capture, the board asks
+  about that once it settles. It can only tell if the captured square is first seen empty after the
+  question, and otherwise the capturing piece has to be lifted again. So a bounce of that square
+  spoils one tap at most.
 - A take-back has to fill an empty square, so knocking off a newly added piece brings a repair
   prompt, and doesn't undo the move.
 - If the way back is also a legal move, or a stage of one, it's treated as that and isn't a

@@ -97,7 +97,8 @@ while the board differs from the one that was asked about by one lifted piece.
 - A move is only accepted unasked if no other move gives the same board or could be pausing there.
 - Pieces that are just missing from the board never change the game without an answer.
 - Unless a tap is under way, a board that has changed and settled is accepted or asked about if it
-  fits a move, and is a take-back or gets a repair prompt if no move explains it.
+  fits a move, and is a take-back or gets a repair prompt if no move explains it. A capture isn't
+  taken for half of a tap if its square was first seen empty after the question.
 - A move that fits and fills an empty square needs no question if no other move explains the board,
   the board was in order with no question open, and it isn't on the way back from the last move or
   take-back.

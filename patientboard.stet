@@ -118,8 +118,12 @@ pub fn Board.step(edit self, scan: Squares, elapsed: Span, table: [Move]) -> Rep
   @sensor.read(scan, elapsed)
   @referee.glimpse(scan)
 
-  // A wobbling piece looks as if it's being tapped, and so does one that's lifted to center it.
-  if @sensor.flickering() != 0 { @referee.drop_question() }
+  // These can look like a tap, and aren't one: a piece that wobbles or is lifted to center it, and
+  // a slide that has gone on to a capture.
+  is_wobbling = @sensor.flickering() != 0
+  has_captured = @sensor.is_settled() and @referee.has_captured_since_question(table, scan)
+  if is_wobbling or has_captured { @referee.drop_question() }
+
   is_noticed = @sensor.still_for >= @notice_time
   event = if is_noticed { @referee.look(table, scan, @sensor.is_settled()) } else { none }
   prompt = @prompt()
@@ -248,6 +252,10 @@ pub spec fn Board.asked_on(self) -> Squares { @referee.question?.lifted else 0 }
 // The squares that would count as lifted, if the board settled on this scan.
 pub spec fn Board.lifted_for(self, scan: Squares) -> Squares {
   @referee.evidence_after(scan).lifted
+}
+
+pub spec fn Board.has_captured_since_question(self, table: [Move]) -> Bool {
+  @referee.has_captured_since_question(table, @scan())
 }
 
 // Whether the move would fit, if the board settled on this scan.

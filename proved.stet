@@ -194,7 +194,12 @@ pub fn waiting_is_free(
 
   prove if is_unasked { not table.any(move => waiting.would_fit(move, scan)) }
 
+  spec is_tapping = is_waiting and board.asked_about() is some(asked) and asked != scan
+  prove if is_tapping { not waiting.has_captured_since_question(table) }
+  prove waiting.lifted() | (waiting.position() & ~scan) == waiting.lifted()
+
   second = board.step(scan, wait, table)
+  prove if is_tapping { not changes_game(second.event) }
   prove if is_unasked { second.event is not some(:accepted(_)) }
   prove if is_waiting and scan != waiting.position() { not is_answer(waiting, scan) }
   prove if is_waiting { second.event is not some(:accepted(_)) }

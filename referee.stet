@@ -56,6 +56,7 @@ pub type Referee {
   pub readonly undone: Squares? = none,
 }
   claim @prompt.kind != :wobbling
+  claim (@lifted & ~@position) == 0
   claim if @prompt.kind == :repair { @is_disturbed and @question is none }
   claim if @question is some(asked) {
     @prompt.kind is :confirm | :choose
@@ -97,6 +98,7 @@ pub fn Referee.look(edit self, table: [Move], board: Squares, is_settled: Bool) 
   spec evidence = Evidence { position: before.position, board, lifted: before.lifted_for(board) }
   spec decides = is_settled and board != before.position
   spec is_explained = table.any(move => move.explains(before.position, board))
+  spec is_tapping = before.question_after(board) is some(kept) and kept.board != board
 
   claim if board == before.position { @prompt.kind == :ready }
 
@@ -113,6 +115,24 @@ pub fn Referee.look(edit self, table: [Move], board: Squares, is_settled: Bool) 
       } else {
         @question == before.question_after(board)
       }
+  }
+
+  // Nothing is decided during a tap. Otherwise a settled board always gets a response.
+  claim if is_tapping {
+    result is none | some(:restored) and @question == before.question_after(board)
+  }
+
+  claim if decides and not is_tapping and table.any(move => evidence.fits(move)) {
+    result is some(:accepted(_))
+      or (@question?.board == board and @prompt.kind is :confirm | :choose)
+  }
+
+  claim if decides and not is_tapping and not is_explained {
+    if before.previous == board and before.has_landing(board) {
+      result == :taken_back
+    } else {
+      @prompt.kind == :repair
+    }
   }
 
   // With no question, nothing that fits is left unaccepted.
@@ -195,6 +215,18 @@ fn Referee.question_after(self, board: Squares) -> Question? {
   } else {
     none
   }
+}
+
+// A slide that goes on to a capture leaves the same board as lifting its piece for a tap. If the
+// captured piece is replaced too quickly to notice, only a glimpse of its square tells them apart.
+pub fn Referee.has_captured_since_question(self, table: [Move], board: Squares) -> Bool {
+  claim if result { @question is some(asked) and (@lifted & ~asked.lifted) != 0 }
+
+  asked = @question else return false
+  glimpsed = @lifted & ~asked.lifted
+  lifted = @lifted_for(board)
+  board != asked.board
+    and table.any(move => (move.to & glimpsed) != 0 and move.fits(@position, board, lifted))
 }
 
 fn Referee.accept_or_ask(edit self, found: Survey, seen: Evidence) -> Event? {

@@ -163,10 +163,48 @@ fn lift_once(
   }
 
   proof tap_bits(before.position(), before.lifted(), before.asked_on(), asked, square)
-  event = board.step(asked ^ square, elapsed, table).event
+  prove if is_invited { is_half_a_tap(before, asked, asked ^ square) }
+  event = hold_once(edit board, table, asked, asked ^ square, elapsed)
   prove if is_invited { board.scan() != asked and board.most_busy_seconds() <= 1 }
-  prove if is_invited { not changes_game(event) and board.asked_about() == asked }
   event
+}
+
+// Whether the scan lacks just a blinking piece, and shows nothing that the question didn't know.
+spec fn is_half_a_tap(board: Board, asked: Squares, scan: Squares) -> Bool {
+  board.asked_about() == asked
+    and (scan ^ asked).is_power_of_two()
+    and ((scan ^ asked) & board.taps()) != 0
+    and ((board.lifted() | (board.position() & ~scan)) & ~board.asked_on()) == 0
+    and board.most_busy_seconds() <= 1
+}
+
+fn hold_once(
+  edit board: Board,
+  table: [Move],
+  asked: Squares,
+  scan: Squares,
+  elapsed: Span,
+) -> Event? {
+  spec before = old board
+
+  claim if succeeds {
+    board.scan() == scan
+      and board.most_busy_seconds()
+        <= before.most_busy_seconds() + if scan != before.scan() { 1 } else { 0 }
+  }
+
+  claim if succeeds and is_half_a_tap(before, asked, scan) {
+    not changes_game(result)
+      and board.position() == before.position()
+      and board.undone() == before.undone()
+      and board.asked_about() == asked
+      and board.taps() == before.taps()
+      and board.asked_on() == before.asked_on()
+      and (board.lifted() == 0 or board.lifted() == before.lifted() | (before.position() & ~scan))
+      and if board.has_noticed() { board.tapped() == scan ^ asked }
+  }
+
+  board.step(scan, elapsed, table).event
 }
 
 // Scans the board with the piece back on it, and returns the first event.
@@ -243,10 +281,12 @@ proof fn tap_bits(
   spec missing = position & ~asked
 
   claim held ^ asked == square and (held == asked) == (square == 0) by bits
+  claim if (lifted & ~position) == 0 { (lifted | (position & ~held)) & ~position == 0 } by bits
   claim if lifted | missing | kept == kept and (square & position & ~kept) == 0 {
     lifted | (position & ~held) | missing | kept == kept
       and 0 | missing | kept == kept
       and lifted | missing | missing | kept == kept
+      and (lifted | (position & ~held)) & ~kept == 0
   } by bits
 }
 

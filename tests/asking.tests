@@ -192,6 +192,37 @@ test "a quick capture after a pause in the slide is asked about" {
   expect rig.events == [:accepted(1)]
 }
 
+test "a bounce that looks like a capture only spoils the first tap" {
+  var rig = slide_or_capture()
+  rig.flip_each("a1 a2")
+  for _ in 0..2 {
+    expect rig.events.is_empty() and rig.report.prompt == prompt(:confirm, lift: "a2", place: "a1")
+    rig.flip("a2")
+    rig.flip("a3", 0s)
+    rig.flip_each("a3 a2")
+  }
+
+  expect rig.events == [:accepted(0)]
+}
+
+test "a bounce that makes no move fit doesn't spoil a tap" {
+  var rig = rook()
+  rig.flip_each("a1 a2 a2")
+  rig.flip("h8", 0s)
+  rig.flip_each("h8 a2")
+  expect rig.events == [:accepted(0)]
+}
+
+test "a slow tap isn't taken for a capture that was taken back" {
+  var rig = slide_or_capture()
+  table = rig.table
+  rig.flip_each("a1 a3 a3 a3 a3 a1")
+  rig.table = table
+  rig.flip("a1 a2")
+  rig.flip_each("a2 a2", 1m)
+  expect rig.events == [:accepted(1), :taken_back, :accepted(0)]
+}
+
 test "a piece that wobbles during a pause hasn't been tapped" {
   var rig = rook()
   rig.flip_each("a1 a2")

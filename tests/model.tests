@@ -122,6 +122,18 @@ fn Model.follow_question(edit self, board: Pieces) {
   }
 }
 
+// Whether a move fits that lands on a square which was first seen empty after the question.
+fn Model.has_new_capture(self, table: [Move], board: Pieces) -> Bool {
+  asked = @since_question.first() else return false
+  asked != board and @fitting(table, board).any(index => {
+    set_of(table[index].to).intersection(@position).any(square => {
+      @scans.any(scan => not scan.has(square))
+        and @undone != asked
+        and @scans_when_asked.all(scan => scan.has(square))
+    })
+  })
+}
+
 fn Model.decide(edit self, table: [Move], board: Pieces, tapped: Pieces) -> Event? {
   fitting = @fitting(table, board)
   picked = fitting.filter(index => set_of(table[index].to).has_all(tapped))
@@ -156,6 +168,7 @@ fn Model.look(edit self, table: [Move], board: Pieces, is_settled: Bool) -> Even
     return event
   }
 
+  if is_settled and @has_new_capture(table, board) { @since_question.clear() }
   if @since_question.first() is some(asked) and (asked != board or not is_settled) { return none }
   tapped = board.difference(@since_question.last_where(seen => seen != board) else board)
   if is_settled and not @fitting(table, board).is_empty() { return @decide(table, board, tapped) }
