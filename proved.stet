@@ -66,7 +66,9 @@ pub fn never_guesses(edit board: Board, scan: Squares, elapsed: Span, table: [Mo
   // about a single new piece, since lifting that shows the position and brings the ready prompt.
   claim if succeeds and board.asked_about() is some(asked) {
     result.prompt.kind is :confirm | :choose
-      or (result.prompt.kind == :ready and (asked ^ position).is_power_of_two())
+      or (result.prompt.kind == :ready
+        and (asked ^ position).is_power_of_two()
+        and has_landing(position, asked))
   }
 
   // No question is asked until the board has settled.

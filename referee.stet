@@ -60,7 +60,9 @@ pub type Referee {
   claim if @prompt.kind == :repair { @is_disturbed and @question is none }
   claim if @question is some(asked) {
     @prompt.kind is :confirm | :choose
-      or (@prompt.kind == :ready and (asked.board ^ @position).is_power_of_two())
+      or (@prompt.kind == :ready
+        and (asked.board ^ @position).is_power_of_two()
+        and (asked.board & ~@position) != 0)
   }
   claim @question?.board != @position
   claim if @question is some(asked) { (asked.taps & ~asked.board) == 0 }
