@@ -11,12 +11,27 @@
 - **What if a bump happens to make a legal move?** No scan can tell it from a real one, so it's
   accepted, and putting the pieces back takes it back. That also lets a player take back a real
   move until the next one is made. A setting turns it off.
-- **Which bumps can't be put right?** Rule 4 has four known limits, where the scans look just like
+- **Which bumps can't be put right?** Rule 4 has five known limits, where the scans look just like
   real play. A stray piece that makes a legal placement stands, and so does a bumped move whose way
   back is a legal move or a stage of one. A bump that lifts the blinking piece during a question is
   a tap once that piece is put back. And only one move is remembered, so a second bump that makes
-  another move before the first is put right loses the way home. The program then has to go back
+  another move before the first is put right loses the way home. So can a bump that pushes one piece
+  onto another's square, if putting those back makes a second move. The program then has to go back
   itself, with a new Board. Should it be asked to offer an undo button?
+- **Is a tap too easy to make by accident?** A player who lifts the blinking piece to slide it on,
+  and sets it down again, has said yes. So has a piece that drops off its sensor for the notice
+  time, if it's steady again before it's called wobbling. Either can end a slide early. Two taps or
+  a button would be safer, and harder for some players.
+- **Should a question about a new piece end when that piece is taken away?** It doesn't, since that
+  looks like a slow tap, though the lights say `ready`. The next piece on that square answers it,
+  however much later, even as the start of a longer move. Ending it would leave a slow player unable
+  to answer without a button.
+- **What if a capture pushes the captured piece to a square where the capturer could have gone?** If
+  it rests there, that move is accepted, as e4-e5 for a pawn that took d5. The board could ask
+  whenever a piece that could be captured has been disturbed, at the price of more taps.
+- **Should the lights be held to a safe rate?** They blink once a second, but also follow the board.
+  A piece that flickers just slower than the notice time flashes them about three times a second,
+  until it's called wobbling. A longer notice time slows that.
 
 ## Rules that must always hold
 1. A move counts only when the board has settled and fits exactly one legal move, or a player has

@@ -130,10 +130,11 @@ while the board differs from the one that was asked about by one lifted piece.
   settles. Then a real move that was taken back on the way has been accepted again, or is being
   asked about and fits. A move that the bump made has been taken back, unless it only added pieces
   or a legal move explains the way back. Nothing else has happened to the game. The proof stops
-  where a square that was right is disturbed again, as by a second bump or a piece that's slid home.
-- A board that settles on the position again is ready to play on from there. A repair prompt names
-  exactly the wrong squares, and then no move is accepted unasked until the board is right or the
-  game has changed.
+  where a square that was right is disturbed again, as by a bounce, a second bump or a piece that's
+  slid home. NOTES.md lists the bumps that can't be put right.
+- A board that settles on the position again shows `ready`, with the game unchanged. A repair prompt
+  names exactly the wrong squares, and then no move is accepted unasked until the board is right or
+  the game has changed.
 - If take-backs are on, a board that settles as it was before the last move takes that move back,
   provided that this fills an empty square, no legal move explains it and no tap is under way.
 
@@ -152,8 +153,9 @@ Negative times, and a notice time longer than the settle time, are checked at ru
 made.
 
 ## What's only tested
-The chimes, the squares of the `ready` and `moving` prompts, a question's steady squares, squares
-that flicker in turn, which move a refusal names, `square_named` and the size of a Board.
+The chimes, the `restored` event, the squares of the `ready` and `moving` prompts, a question's
+steady squares, squares that flicker in turn, that a piece's bounces aren't a wobble, which move a
+refusal names, `square_named` and the size of a Board.
 
 The events, prompts, wobbles and menus are also compared with a plain version that uses Sets. Simulated
 players with slow hands and stray elbows play whole games of the demo, chess, chess with drops,
