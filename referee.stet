@@ -142,6 +142,15 @@ pub fn Referee.look(edit self, table: [Move], board: Squares, is_settled: Bool) 
     not table.any(move => evidence.fits(move)) and @prompt.kind is not :confirm | :choose
   }
 
+  // A board that's still changing has no event, and one that's out of order needs a tap.
+  claim if not is_settled and board != before.position {
+    result is none and @question == before.question_after(board)
+  }
+
+  claim if result is some(:accepted(_)) and before.is_disturbed {
+    before.question is some(asked) and asked.board == board and asked.tapped != 0
+  }
+
   // A move that's certain needs no question.
   claim if decides
       and before.question is none

@@ -26,7 +26,6 @@ pub fn a_tap_is_accepted(
 
   while_held = lift(edit board, table, scan, square, held)
   spec was_noticed = board.scan() == scan ^ square and board.has_noticed()
-  proof tap_bits(0, 0, 0, scan, square)
   prove if is_invited and was_noticed { board.tapped() == square and board.scan() != scan }
   outcome = put_back(edit board, table, scan, rested)
   spec has_settled = board.scan() == scan and board.has_settled()
@@ -163,10 +162,7 @@ fn lift_once(
   }
 
   proof tap_bits(before.position(), before.lifted(), before.asked_on(), asked, square)
-  prove if is_invited { is_half_a_tap(before, asked, asked ^ square) }
-  event = hold_once(edit board, table, asked, asked ^ square, elapsed)
-  prove if is_invited { board.scan() != asked and board.most_busy_seconds() <= 1 }
-  event
+  hold_once(edit board, table, asked, asked ^ square, elapsed)
 }
 
 // Whether the scan lacks just a blinking piece, and shows nothing that the question didn't know.
