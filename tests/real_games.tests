@@ -216,3 +216,9 @@ test "the first games have every kind of move and of bump" {
   for kind in Kind.all { expect tally.played.count(played => played == kind) >= 10 }
   expect tally.bumps_that_took_back > 100 and tally.bumps_that_moved > 100
 }
+
+// A stray disc lands on a legal square while the disc that it would turn over is knocked off.
+test "a game of reversi in which a bump looks like the next move" {
+  var tally = Tally {}
+  play_a_game(:reversi, 14_956_499_513_094_588_153, edit tally)
+}

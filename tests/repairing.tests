@@ -90,3 +90,12 @@ test "every square can be missing, or taken" {
   rig.wait(2s)
   expect rig.report.prompt.lift == rig.pieces and rig.report.prompt.place == at("b1 c3 h7 h8")
 }
+
+test "a piece that a bump knocked off and that was put back hasn't been turned over" {
+  var rig = Rig("a1 b1", [move("", "b1 c1", captured: "b1")])
+  rig.flip("b1 c1 h8")
+  rig.flip_each("b1 h8 c1")
+  expect rig.events == [:restored] and rig.report.prompt.kind == :ready
+  rig.flip("c1")
+  expect rig.events == [:restored] and rig.report.prompt == prompt(:moving, lift: "b1")
+}
