@@ -229,6 +229,15 @@ pub fn putting_back_restores(
     not changes_game(result.event) and result.prompt.kind == :ready and not board.is_disturbed()
   }
 
+  // No question outlasts that, unless its only answer is a new piece on an empty square. So a move
+  // that also turns pieces over has to be made afresh.
+  claim if succeeds
+      and board.has_noticed()
+      and scan == position
+      and board.asked_about() is some(asked) {
+    board.taps() == asked & ~position
+  }
+
   // A repair prompt names exactly the squares that are wrong.
   claim if succeeds and board.has_noticed() and result.prompt.kind == :repair {
     board.is_disturbed() and every i in 0..64 {
