@@ -48,6 +48,8 @@
   scan is enough. If the swap was too quick for that, lifting the piece again brings the question.
 - A piece that's turned over while the rest of the board shows the position is forgotten, like a
   bump that's been put right. The prompt asks for it again once the new piece is placed.
+- A question about a new piece that turns others over is answered by a tap on one of those. Taking
+  the new piece away drops it.
 - `choose` accepts just the moves that `fits` offers. A pass or a swap is offered whenever the board
   has settled on the position, since a finished swap looks like a bump that's been put right.
 - After a repair prompt, every move needs a tap, until the board has been back in the position.

@@ -109,11 +109,13 @@ while the board differs from the one that was asked about by one lifted piece.
 
 **Taps**
 - In a question, a piece blinks if exactly one fitting move lands on its square, and not otherwise.
+  But a new piece that turns others over only blinks if none of those do.
 - If a blinking piece is lifted for the notice time or any longer, and put back until the board
   settles, that move is accepted, and the game doesn't change before then. The proof stops at a tap
   during which the table changes or another square bounces.
 - A question can only be answered while it's showing, and never during a wobbling prompt. The
-  exception is one about a new piece, which stays open behind `ready` once that piece is lifted.
+  exception is one in which a new piece blinks alone, which stays open behind `ready` once that
+  piece is lifted.
 - Whatever happens during a tap, the move that it accepts is the only fitting one that lands there.
 
 **Taking a long time**

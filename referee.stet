@@ -33,8 +33,7 @@ pub data Prompt { kind: PromptKind, lift: Squares = 0, place: Squares = 0 }
 pub data Question {
   board: Squares,
   taps: Squares,
-  // The evidence that it was asked on. Tapping a new piece shows the position, which clears the
-  // referee's own.
+  // The evidence that it was asked on.
   lifted: Squares,
   tapped: Squares = 0,
 }
@@ -65,6 +64,9 @@ pub type Referee {
         and (asked.board & ~@position) != 0)
   }
   claim @question?.board != @position
+  claim if @question is some(asked) and (asked.board ^ @position).is_power_of_two() {
+    (asked.taps & (asked.board ^ @position)) == 0 or asked.taps == asked.board ^ @position
+  }
   claim if @question is some(asked) { (asked.taps & ~asked.board) == 0 }
   claim if @question is some(asked) { (asked.taps & @position & ~asked.lifted) == 0 }
 
@@ -253,12 +255,27 @@ fn Referee.accept_or_ask(edit self, found: Survey, seen: Evidence) -> Event? {
   }
 
   // Besides a tap, the prompt shows where else the piece can go, and the way back.
-  taps = found.landings & ~found.shared_landings
+  taps = taps_among(found.landings & ~found.shared_landings, seen.board ^ @position)
   places = found.landings | found.place | (@position & ~seen.board)
   kind: PromptKind = if found.fitting == 1 { :confirm } else { :choose }
   @question = Question { board: seen.board, taps, lifted: seen.lifted }
   @prompt = Prompt { kind, lift: taps, place: places & ~taps }
   none
+}
+
+// Lifting a lone new piece shows the position, so a bump that's put right looks like half of a tap
+// on it. It's only offered if there's nothing else to tap.
+fn taps_among(landings: Squares, changed: Squares) -> Squares {
+  claim (result & ~landings) == 0 by bits
+  claim if changed.is_power_of_two() and (result & changed) != 0 { result == changed } by bits
+  claim every square: Squares {
+    if square.is_power_of_two() {
+      ((result & square) != 0)
+        == ((landings & square) != 0 and not (square == changed and (result & ~changed) != 0))
+    }
+  }
+
+  if changed.is_power_of_two() and landings != changed { landings & ~changed } else { landings }
 }
 
 // Whether the board can only mean one finished move, and not a pause or the undoing of a bump.

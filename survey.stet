@@ -28,9 +28,22 @@ pub spec fn Evidence.landing_on(self, table: [Move], square: Squares) -> Int {
 }
 
 // Whether these are the squares that just one of the fitting moves lands on.
-pub spec fn Evidence.has_taps(self, table: [Move], taps: Squares) -> Bool {
+pub spec fn Evidence.has_sole_landings(self, table: [Move], squares: Squares) -> Bool {
   every square: Squares {
-    if square.is_power_of_two() { ((taps & square) != 0) == (@landing_on(table, square) == 1) }
+    if square.is_power_of_two() {
+      ((squares & square) != 0) == (@landing_on(table, square) == 1)
+    }
+  }
+}
+
+// The same, but without a lone new piece if there's another to tap.
+pub spec fn Evidence.has_taps(self, table: [Move], taps: Squares) -> Bool {
+  changed = @board ^ @position
+  every square: Squares {
+    if square.is_power_of_two() {
+      ((taps & square) != 0)
+        == (@landing_on(table, square) == 1 and not (square == changed and (taps & ~changed) != 0))
+    }
   }
 }
 
@@ -74,7 +87,7 @@ pub fn survey(table: [Move], seen: Evidence) -> Survey {
     every i in 0..table.size { seen.picks(table[i]) == (i == result.index) }
   }
 
-  claim seen.has_taps(table, result.landings & ~result.shared_landings)
+  claim seen.has_sole_landings(table, result.landings & ~result.shared_landings)
 
   var found = Survey {}
   for index, move in table {

@@ -48,7 +48,8 @@ pub fn asks_for_taps(edit board: Board, table: [Move], scan: Squares, elapsed: S
   spec before = old board
   spec seen = evidence(before, scan)
 
-  // A piece blinks if just one of the fitting moves lands on its square, and not otherwise.
+  // A piece blinks if just one of the fitting moves lands on its square, and not otherwise. A lone
+  // new piece only blinks if no other does.
   claim if succeeds and is_asking(before, scan, board, result.prompt) {
     seen.has_taps(table, result.prompt.lift)
   }

@@ -143,11 +143,11 @@ test "a question still needs its answer if the table shrinks" {
   expect rig.events.is_empty() and rig.report.prompt == prompt(:confirm, lift: "a2", place: "a1")
 }
 
-test "a new piece that turns others over can be tapped, though lifting it shows the old position" {
+test "a new piece that turns others over is confirmed by a tap on one of those" {
   var rig = Rig("a1 b1 c1", [move("", "b1 c1 d1", captured: "b1 c1")])
   rig.flip_each("h8 d1 h8 b1 b1 c1 c1")
-  expect rig.report.prompt == prompt(:confirm, lift: "b1 c1 d1")
-  square = each("b1", "d1")
+  expect rig.report.prompt == prompt(:confirm, lift: "b1 c1", place: "d1")
+  square = each("b1", "c1")
   rig.flip_each("{square} {square}")
   expect rig.events.last() == :accepted(0)
 }

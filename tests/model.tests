@@ -152,6 +152,11 @@ fn Model.decide(edit self, table: [Move], board: Pieces, tapped: Pieces) -> Even
   @scans_when_asked = @scans_for(board)
   @since_question = [board]
   @taps = board.filter(square => fitting.count(index => set_of(table[index].to).has(square)) == 1)
+  added = board.difference(@position)
+  if added.size == 1 and board.has_all(@position) and @taps.size > 1 {
+    @taps = @taps.difference(added)
+  }
+
   var place = @ways_on(table, board).1.union(@position.difference(board))
   for index in fitting { place.add_all(set_of(table[index].to)) }
   @show(if fitting.size == 1 { :confirm } else { :choose }, @taps, place.difference(@taps))
