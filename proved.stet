@@ -308,7 +308,16 @@ pub fn keeps_the_evidence(
     }
   }
 
-  board.step(scan, elapsed, table)
+  report = board.step(scan, elapsed, table)
+
+  // The question's evidence is quicker to prove in two cases.
+  spec is_asked_now = board.asked_about() == scan and board.has_settled()
+  prove if board.asked_about() is not none and not is_asked_now {
+    board.asked_about() == before.asked_about() and board.asked_on() == before.asked_on()
+  }
+
+  prove if is_asked_now { board.asked_on() == before.lifted_for(scan) }
+  report
 }
 
 // A prompt only helps if the lights show it.

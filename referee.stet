@@ -144,13 +144,19 @@ pub fn Referee.look(edit self, table: [Move], board: Squares, is_settled: Bool) 
     not table.any(move => evidence.fits(move)) and @prompt.kind is not :confirm | :choose
   }
 
-  // A board that's still changing has no event, and one that's out of order needs a tap.
+  // A board that's still changing has no event.
   claim if not is_settled and board != before.position {
     result is none and @question == before.question_after(board)
   }
 
-  claim if result is some(:accepted(_)) and before.is_disturbed {
-    before.question is some(asked) and asked.board == board and asked.tapped != 0
+  // A move is accepted by a tap, or because it's the only one that explains the board.
+  claim if result is some(:accepted(index)) {
+    (before.question is some(asked) and asked.board == board and asked.tapped != 0)
+      or (not before.is_disturbed
+        and not before.is_going_back(board)
+        and every other in 0..table.size {
+          other == index or not table[other].explains(before.position, board)
+        })
   }
 
   // A move that's certain needs no question.

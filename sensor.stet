@@ -55,6 +55,14 @@ pub fn Sensor.read(edit self, scan: Squares, elapsed: Span) {
   claim @most_busy_seconds()
     <= (old self).most_busy_seconds() + if scan != old @scan { 1 } else { 0 }
 
+  claim every square: Squares {
+    if square.is_power_of_two() {
+      @fewest_changes(square)
+        <= (old self).fewest_changes(square)
+          + if ((scan ^ old @scan) & square) != 0 { 1 } else { 0 }
+    }
+  }
+
   changed = scan ^ @scan
   @scan = scan
 
