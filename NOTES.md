@@ -70,6 +70,6 @@
   could be a pause or another move, or if a repair prompt came on the way.
 - A move that's made before its table arrives brings a repair prompt, and then a question.
 - Each chime plays once, with no reminders. Lights blink once a second.
-- A square is called wobbling once the board has gone three seconds more than the settle time without
-  settling or a new square changing, and that square has changed in four different seconds.
+- A square is called wobbling once the board has gone three seconds more than the settle time
+  without settling or a new square changing, and that square has changed in four different seconds.
 - `step` refuses a table with a move that lifts from an empty square or lands on a piece that stays.

@@ -159,6 +159,6 @@ The chimes, the `restored` event, the squares of the `ready` and `moving` prompt
 steady squares, squares that flicker in turn, that a piece's bounces aren't a wobble, which move a
 refusal names, `square_named` and the size of a Board.
 
-The events, prompts, wobbles and menus are also compared with a plain version that uses Sets. Simulated
-players with slow hands and stray elbows play whole games of the demo, chess, chess with drops,
-checkers and reversi. Nothing has been tried on real hardware.
+The events, prompts, wobbles and menus are also compared with a plain version that uses Sets.
+Simulated players with slow hands and stray elbows play whole games of the demo, chess, chess with
+drops, checkers and reversi. Nothing has been tried on real hardware.

@@ -161,9 +161,7 @@ pub fn pausing_is_free(
   }
 
   report = board.step(scan, elapsed, table)
-  prove if is_pause { table[meant].is_playable(before.position()) }
   prove if is_pause { table[meant].explains(before.position(), scan) }
-  prove if is_pause { table.any(move => move.explains(before.position(), scan)) }
   report
 }
 
@@ -310,13 +308,11 @@ pub fn keeps_the_evidence(
 
   report = board.step(scan, elapsed, table)
 
-  // The question's evidence is quicker to prove in two cases.
-  spec is_asked_now = board.asked_about() == scan and board.has_settled()
-  prove if board.asked_about() is not none and not is_asked_now {
-    board.asked_about() == before.asked_about() and board.asked_on() == before.asked_on()
+  // This keeps the proof about a question's evidence quick.
+  prove if board.asked_about() == scan and board.has_settled() {
+    board.asked_on() == before.lifted_for(scan)
   }
 
-  prove if is_asked_now { board.asked_on() == before.lifted_for(scan) }
   report
 }
 

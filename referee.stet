@@ -105,6 +105,9 @@ pub fn Referee.look(edit self, table: [Move], board: Squares, is_settled: Bool) 
   spec is_tapping = before.question_after(board) is some(kept) and kept.board != board
 
   claim if board == before.position { @prompt.kind == :ready }
+  claim if board == before.position and @question is some(asked) {
+    asked.taps == asked.board & ~board
+  }
 
   // A question about this board blinks the pieces that a tap could pick a move by. One about
   // another board stays up only for a tap.
