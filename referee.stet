@@ -152,6 +152,10 @@ pub fn Referee.look(edit self, table: [Move], board: Squares, is_settled: Bool) 
     result is none and @question == before.question_after(board)
   }
 
+  claim if result is some(:accepted(index)) {
+    decides and 0 <= index < table.size and table[index].after(before.position) == board
+  }
+
   // A move is accepted by a tap, or because it's the only one that explains the board.
   claim if result is some(:accepted(index)) {
     (before.question is some(asked) and asked.board == board and asked.tapped != 0)
