@@ -17,7 +17,10 @@ pub data Rig {
 
 // Returns a board that has been set up, and is ready for a move.
 pub fn Rig.new(position: Str, table: [Move], settings: Settings = Settings {}) -> Rig {
-  pieces = at(position)
+  Rig.of(at(position), table, settings)
+}
+
+pub fn Rig.of(pieces: Squares, table: [Move], settings: Settings = Settings {}) -> Rig {
   var board = Board.new(pieces, settings)
   expect board.step(pieces, settings.settle_time, table).event == :restored
   report = board.step(pieces, 1s, table)  // By now the chime is over.
