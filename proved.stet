@@ -5,7 +5,7 @@ import ./patientboard { Board, Event, Move, Prompt, Report, Span, Squares, chang
 import ./survey { Evidence }
 
 // The laws here are about one scan or two. Those in laws/ follow a player through any number.
-part laws/bumps, laws/one_scan, laws/taps, laws/wobbles
+part laws/bumps, laws/lights, laws/one_scan, laws/taps, laws/wobbles
 
 pub data Scan { squares: Squares, elapsed: Span }
 

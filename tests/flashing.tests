@@ -1,6 +1,7 @@
 // The lights have to be safe for photosensitive players, whatever the pieces do.
-import patientboard { Settings }
-import ../helpers { at }
+import patientboard { Board, Settings, Squares }
+import random
+import ../helpers { at, move }
 import ./games { Game }
 import ./rig { Rig, prompt }
 
@@ -28,4 +29,27 @@ test "a flickering knight doesn't make the lights strobe" {
   rig.wait(1s)
   expect rig.report.prompt == ready.prompt
   expect rig.report.lights == at("b1 g1 a2 b2 c2 d2 e2 f2 g2 h2")
+}
+
+test "the lights hold for 250 ms, and then show what's called for" (seed: u64) {
+  var rng = random.new(seed)
+  notice_time = [0s, 20ms, 150ms][rng.below(3)]
+  settle_time = notice_time + [0s, 100ms, 1s][rng.below(3)]
+  var board = Board.new(at("a1 c1"), Settings { notice_time, settle_time })
+  table = [move("a1", "b1"), move("a1", "c1", captured: "c1", via: "b1"), move("", "d1")]
+  var scan = at("a1 c1"), lights: Squares = 0, now = 0s, held_until = 0s
+  for _ in 0..200 {
+    if rng.below(3) == 0 { scan ^= u64(1) << rng.below(4) }
+    elapsed = [0s, 1ms, 10ms, 50ms, 249ms, 250ms, 1s][rng.below(7)]
+    now += elapsed
+    report = board.step(scan, elapsed, table.filter(row => row.is_playable(board.position())))
+    shows_lifts = report.prompt.kind == :ready or now % 1s < 600ms
+    called_for = report.prompt.place | if shows_lifts { report.prompt.lift } else { 0 }
+    if called_for != lights and now >= held_until {
+      lights = called_for
+      held_until = now + 250ms
+    }
+
+    expect report.lights == lights
+  }
 }
