@@ -29,9 +29,6 @@
 - **What if a capture pushes the captured piece to a square where the capturer could have gone?** If
   it rests there, that move is accepted, as e4-e5 for a pawn that took d5. The board could ask
   whenever a piece that could be captured has been disturbed, at the price of more taps.
-- **Should the lights be held to a safe rate?** They blink once a second, but also follow the board.
-  A piece that flickers just slower than the notice time flashes them about three times a second,
-  until it's called wobbling. A longer notice time slows that.
 
 ## Rules that must always hold
 1. A move counts only when the board has settled and fits exactly one legal move, or a player has
@@ -42,6 +39,7 @@
 4. If I bump the board and put the pieces back, it's the same game.
 5. If I do what a repair hint shows, the board is right again.
 6. The board runs in a few hundred bytes, and no scan can crash it.
+7. No light comes on twice within half a second, whatever the scans and settings.
 
 ## Other rules
 - A capture onto the captured piece's square only fits once a scan has shown that square empty. One
@@ -70,6 +68,8 @@
   could be a pause or another move, or if a repair prompt came on the way.
 - A move that's made before its table arrives brings a repair prompt, and then a question.
 - Each chime plays once, with no reminders. Lights blink once a second.
+- Once the lights have changed, they hold for 250 ms of the time that `step` is given, and then show
+  what's called for at that time. Prompts, events and chimes don't wait for them.
 - A square is called wobbling once the board has gone three seconds more than the settle time
   without settling or a new square changing, and that square has changed in four different seconds.
 - `step` refuses a table with a move that lifts from an empty square or lands on a piece that stays.

@@ -4,7 +4,7 @@ each scan and a table of the legal moves. It works out which move was made, asks
 sure, and guides the players back after a mistake or a bump, with lights and chimes. It's made for
 slow hands and sliding pieces, and has no timeouts.
 
-It knows no game's rules, and suits any board of up to 64 squares. A `Board` is 256 bytes, and never
+It knows no game's rules, and suits any board of up to 64 squares. A `Board` is under 320 bytes, and never
 allocates.
 
 ## Using it
@@ -142,7 +142,9 @@ while the board differs from the one that was asked about by one lifted piece.
 
 **Lights and the rest**
 - The lights are the prompt's squares. Those to fill are steady, and those to lift blink once a
-  second in every prompt but `ready`. No change of prompt restarts the blinking.
+  second in every prompt but `ready`. No change of prompt restarts the blinking. Each change of the
+  lights is held for 250 ms, and they then show what's called for at that time.
+- None of a Board's lights comes on twice within half a second, whatever the scans and settings.
 - If some squares of a settled board flicker together and keep it from settling again, they're
   pointed out three seconds after the settle time, or once they've changed in four different
   seconds if that's later.

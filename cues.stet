@@ -7,6 +7,10 @@ import ./sensor { Span }
 // One flash a second is well under the three that can trouble photosensitive players.
 const blink_period = 1s
 const blink_on_time = 600ms
+
+// The lights also follow the board, which can change at any rate. Holding each change for this long
+// keeps them to two flashes a second.
+const hold_time = 250ms
 const note_time = 200ms
 
 // Each chime's notes, in hertz. A mistake gets a low falling pair, and not a buzz.
@@ -25,6 +29,9 @@ pub type Cues {
   shown: PromptKind = :ready,
   // This keeps running when the prompt changes, so that a change never speeds up the blinking.
   pub readonly blink_time: Duration = 0s,
+  pub readonly lights: Squares = 0,
+  // How much longer the lights have to stay as they are.
+  pub readonly hold_left: Span = 0s,
   // A chime begins at the step after it's queued, so its first note is never skipped.
   queued: Chime? = none,
   playing: Playing? = none,
@@ -40,10 +47,17 @@ pub fn Cues.announce(edit self, event: Event) {
   }
 }
 
-pub fn Cues.step(edit self, kind: PromptKind, elapsed: Span) {
+pub fn Cues.step(edit self, prompt: Prompt, elapsed: Span) {
   @blink_time = (@blink_time + elapsed % blink_period) % blink_period
-  introduction = if kind != @shown { chime_for(kind) } else { none }
-  @shown = kind
+  @hold_left = max(@hold_left - elapsed, 0s)
+  lights = @lights_for(prompt)
+  if lights != @lights and @hold_left == 0s {
+    @lights = lights
+    @hold_left = hold_time
+  }
+
+  introduction = if prompt.kind != @shown { chime_for(prompt.kind) } else { none }
+  @shown = prompt.kind
   if (@queued.take() else introduction) is some(chime) {
     @playing = Playing { chime }
   } else if edit @playing is some(playing) {
@@ -58,7 +72,7 @@ table chime_for(kind: PromptKind) -> Chime? {
 }
 
 // Pieces to lift blink, and squares to fill are steady. Nothing blinks while a player is thinking.
-pub fn Cues.lights(self, prompt: Prompt) -> Squares {
+fn Cues.lights_for(self, prompt: Prompt) -> Squares {
   shows_lifts = prompt.kind == :ready or @blink_time < blink_on_time
   if shows_lifts { prompt.lift | prompt.place } else { prompt.place }
 }

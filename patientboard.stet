@@ -72,6 +72,7 @@ pub type Board { notice_time: Span, sensor: Sensor, referee: Referee, cues: Cues
 pub fn Board.new(position: Squares, settings: Settings = Settings {}) -> Board {
   claim result.position() == position and result.settings() == settings
   claim result.is_disturbed() and result.previous() is none and result.is_new_turn()
+  claim result.lights() == 0 and result.hold_left() == 0s
 
   Board {
     notice_time: settings.notice_time,
@@ -128,8 +129,8 @@ pub fn Board.step(edit self, scan: Squares, elapsed: Span, table: [Move]) -> Rep
   event = if is_noticed { @referee.look(table, scan, @sensor.is_settled()) } else { none }
   prompt = @prompt()
   if event is some(happened) { @cues.announce(happened) }
-  @cues.step(prompt.kind, elapsed)
-  Report { event, prompt, lights: @cues.lights(prompt), tone: @cues.tone() }
+  @cues.step(prompt, elapsed)
+  Report { event, prompt, lights: @cues.lights, tone: @cues.tone() }
 }
 
 fn Board.prompt(self) -> Prompt {
@@ -167,6 +168,7 @@ pub fn Board.choose(edit self, table: [Move], index: Int) fails ChoiceError {
   }
 
   claim @settings() == (old self).settings()
+  claim @lights() == (old self).lights() and @hold_left() == (old self).hold_left()
   claim if succeeds {
     @is_new_turn()
       and not @is_disturbed()
@@ -225,6 +227,11 @@ pub spec fn Board.fewest_changes(self, square: Squares) -> Int { @sensor.fewest_
 pub spec fn Board.most_busy_seconds(self) -> Int { @sensor.most_busy_seconds() }
 
 pub spec fn Board.blink_time(self) -> Duration { @cues.blink_time }
+
+// The lights of the last report, and how much longer they have to stay as they are.
+pub spec fn Board.lights(self) -> Squares { @cues.lights }
+
+pub spec fn Board.hold_left(self) -> Duration { @cues.hold_left }
 
 pub spec fn Board.is_disturbed(self) -> Bool { @referee.is_disturbed }
 

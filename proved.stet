@@ -323,12 +323,27 @@ pub fn lights_show_the_prompt(
   elapsed: Span,
   table: [Move],
 ) -> Report {
+  spec before = old board
+  spec is_held = elapsed < before.hold_left()
+
   // Squares to fill are steady. Pieces to lift are lit for 600 ms of each second, or all of the
   // time while a player is thinking.
-  claim if succeeds {
+  claim if succeeds and not is_held {
     is_lit = result.prompt.kind == :ready or board.blink_time() < 600ms
     result.lights
       == if is_lit { result.prompt.lift | result.prompt.place } else { result.prompt.place }
+  }
+
+  // But each change is held for 250 ms, and no longer.
+  claim if succeeds and is_held { result.lights == before.lights() }
+  claim if succeeds {
+    board.lights() == result.lights
+      and board.hold_left()
+        == if result.lights != before.lights() {
+          250ms
+        } else {
+          max(before.hold_left() - elapsed, 0s)
+        }
   }
 
   // Nothing but time moves the blinking on, so no change of prompt can make it flash faster.

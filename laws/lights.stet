@@ -15,7 +15,12 @@ pub fn no_light_strobes(edit board: Board, calls: [Call], square: Squares) -> Pr
   spec var since_on: Duration? = none
   spec var is_safe = true
   for call in calls[1..] {
-    invariant is_safe
+    invariant is_safe and lights == board.lights()
+
+    // A light that's on has yet to go off, and that will be held too.
+    invariant if since_on is some(time) {
+      time + board.hold_left() >= if (lights & square) != 0 { 250ms } else { 500ms }
+    }
 
     spec was_on = (lights & square) != 0
     lights = board.step(call.scan, call.elapsed, call.table).lights
