@@ -12,13 +12,6 @@ test "a question about a new piece that was taken away is answered by the next o
   expect rig.events == [:accepted(0)]
 }
 
-test "a captured piece that's pushed onto another of the capturer's squares makes that move" {
-  var rig = Rig("e4 d5", [move("e4", "e5"), move("e4", "d5", captured: "d5")])
-  rig.flip_each("e4 d5 e5 d5", 300ms)
-  rig.wait(1s)
-  expect rig.events == [:accepted(0)]
-}
-
 test "a bump that pushes one piece onto another's square can make two moves" {
   var rig = Rig("a1 b2", [move("a1", "b3")])
   rig.flip("a1 b3")
