@@ -30,6 +30,13 @@ spec fn may_be_going_back(board: Board, scan: Squares) -> Bool {
     or (board.undone() is some(home) and scan != home and is_between(scan, board.position(), home))
 }
 
+// Whether the move's piece could have captured instead, by landing on a square that has been seen
+// empty. It may then have pushed the captured piece to where the move ends.
+spec fn may_be_pushed(board: Board, scan: Squares, table: [Move], move: Move) -> Bool {
+  seen_empty = board.lifted() | (board.position() & ~scan)
+  table.any(other => (other.from & move.from) != 0 and (other.to & other.captured & seen_empty) != 0)
+}
+
 spec fn evidence(board: Board, scan: Squares) -> Evidence {
   Evidence { position: board.position(), board: scan, lifted: board.lifted_for(scan) }
 }
@@ -44,6 +51,11 @@ pub fn never_guesses(edit board: Board, scan: Squares, elapsed: Span, table: [Mo
     not before.is_disturbed() and every other in 0..table.size {
       other == index or not table[other].explains(position, scan)
     }
+  }
+
+  // Nor if its piece may have pushed another off a square to capture it.
+  claim if succeeds and result.event is some(:accepted(index)) and not is_answer(before, scan) {
+    not may_be_pushed(before, scan, table, table[index])
   }
 
   // An answer picks the only fitting move that lands on the tapped square.

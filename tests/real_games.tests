@@ -14,6 +14,19 @@ type Players {
   events: List<Event> = [],
 }
 
+fn Players.new(take start: Game, take rng: random.Rng) -> Players {
+  var players = Players {
+    rng,
+    board: Board.new(start.occupied()),
+    pieces: start.occupied(),
+    games: [start],
+    table: start.plays().map(play => play.move()),
+  }
+
+  _ = players.touch(0, 2s)
+  players
+}
+
 fn Players.game(self) -> Game { @games[@games.size - 1] }
 
 fn Players.follow(edit self, event: Event) {
@@ -166,16 +179,7 @@ fn play_a_game(rules: Rules, seed: u64, edit tally: Tally) {
   var rng = random.new(seed), start = Game.new(rules)
   for _ in 0..rng.below(64) { start.cells[rng.below(64)] = none }
   for _ in 0..rng.below(32) { start.cells.swap(8 + rng.below(48), 8 + rng.below(48)) }
-  var players = Players {
-    rng,
-    board: Board.new(start.occupied()),
-    pieces: start.occupied(),
-    games: [start],
-    table: start.plays().map(play => play.move()),
-  }
-
-  _ = players.touch(0, 2s)
-  var last_index = 0
+  var players = Players.new(start, rng), last_index = 0
   while not players.table.is_empty() and players.games.size <= 60 {
     game = players.game()
     players.events.clear()
@@ -221,4 +225,41 @@ test "the first games have every kind of move and of bump" {
 test "a game of reversi in which a bump looks like the next move" {
   var tally = Tally {}
   play_a_game(:reversi, 14_956_499_513_094_588_153, edit tally)
+}
+
+// Captures by sliding onto the square, which pushes the captured piece onto an empty one.
+fn Players.push(edit self, move: Move, onto: Squares) -> Prompt {
+  for square in [move.from, move.captured, onto] {
+    _ = @touch(square, [20ms, 300ms][@rng.below(2)])
+  }
+
+  @touch(move.to, 2s)
+}
+
+// Tries each capture of a random game, with the captured piece pushed onto each empty square that
+// the capturer could have gone to. Returns how many pushes that was.
+fn try_every_push(seed: u64) -> Int {
+  var players = Players.new(Game.new(:chess), random.new(seed)), pushes = 0
+  for _ in 0..40 {
+    if players.table.is_empty() { break }
+    for capture in players.table.filter(move => (move.to & move.captured) != 0) {
+      for other in players.table.filter(move => move.from == capture.from and move.captured == 0) {
+        var pusher = copy players
+        prompt = pusher.push(capture, other.to)
+        expect pusher.events.is_empty() and prompt.kind is :confirm | :choose
+        pushes += 1
+      }
+    }
+
+    play = players.any_play().1
+    players = Players.new(players.game().after(play), players.rng)
+  }
+
+  pushes
+}
+
+test "no pushed capture is played as another move" (seed: u64) { _ = try_every_push(seed) }
+
+test "the first games have many pushes" {
+  expect List.filled_by(30, seed => try_every_push(u64(seed))).sum() > 500
 }
