@@ -26,9 +26,6 @@
   looks like a slow tap, though the lights say `ready`. The next piece on that square answers it,
   however much later, even as the start of a longer move. Ending it would leave a slow player unable
   to answer without a button.
-- **What if a capture pushes the captured piece to a square where the capturer could have gone?** If
-  it rests there, that move is accepted, as e4-e5 for a pawn that took d5. The board could ask
-  whenever a piece that could be captured has been disturbed, at the price of more taps.
 
 ## Rules that must always hold
 1. A move counts only when the board has settled and fits exactly one legal move, or a player has
@@ -40,10 +37,14 @@
 5. If I do what a repair hint shows, the board is right again.
 6. The board runs in a few hundred bytes, and no scan can crash it.
 7. No light comes on twice within half a second, whatever the scans and settings.
+8. If I'm seen pushing a piece off to capture it, my piece's other moves aren't accepted unasked.
 
 ## Other rules
 - A capture onto the captured piece's square only fits once a scan has shown that square empty. One
   scan is enough. If the swap was too quick for that, lifting the piece again brings the question.
+- A move needs a tap if the same piece could have captured by landing on a square that has been seen
+  empty since the board last showed the position. Two moves have the same piece if their `from`
+  squares overlap, so castling counts as a move of the king and of the rook.
 - A piece that's turned over while the rest of the board shows the position is forgotten, like a
   bump that's been put right. The prompt asks for it again once the new piece is placed.
 - A question about a new piece that turns others over is answered by a tap on one of those. Taking

@@ -95,13 +95,16 @@ while the board differs from the one that was asked about by one lifted piece.
 **Accepting and asking**
 - The game only changes to what the settled board shows, and an accepted move gives that board.
 - A move is only accepted unasked if no other move gives the same board or could be pausing there.
+- Nor is it if the same piece could have captured by landing on a square that has been seen empty
+  since the board last showed the position. So a capture that pushes its victim aside isn't played
+  as that piece's other move. A new piece has no `from`, and is never the same piece.
 - Pieces that are just missing from the board never change the game without an answer.
 - Unless a tap is under way, a board that has changed and settled is accepted or asked about if it
   fits a move, and is a take-back or gets a repair prompt if no move explains it. A capture isn't
   taken for half of a tap if its square was first seen empty after the question.
 - A move that fits and fills an empty square needs no question if no other move explains the board,
-  the board was in order with no question open, and it isn't on the way back from the last move or
-  take-back.
+  the board was in order with no question open, it can't be such a push, and it isn't on the way
+  back from the last move or take-back.
 - A move that lands on an occupied square fits only once a scan has shown that square empty. One
   scan is enough, unless the board goes back to the position in between. A swap needs no such scan,
   and nor does the board that a take-back undid.

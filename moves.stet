@@ -54,6 +54,9 @@ pub fn Move.fits(self, position: Squares, board: Squares, lifted: Squares) -> Bo
 
 pub fn Move.lands_on(self, squares: Squares) -> Bool { (squares & ~@to) == 0 }
 
+// Returns the squares where the move captures a piece by landing on it.
+pub fn Move.replaced(self) -> Squares { @to & @captured }
+
 // Whether the board could be at any stage of the move, with its pieces handled in any order.
 pub fn Move.explains(self, position: Squares, board: Squares) -> Bool {
   claim if @after(position) == board { result } by bits

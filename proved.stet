@@ -34,7 +34,9 @@ spec fn may_be_going_back(board: Board, scan: Squares) -> Bool {
 // empty. It may then have pushed the captured piece to where the move ends.
 spec fn may_be_pushed(board: Board, scan: Squares, table: [Move], move: Move) -> Bool {
   seen_empty = board.lifted() | (board.position() & ~scan)
-  table.any(other => (other.from & move.from) != 0 and (other.to & other.captured & seen_empty) != 0)
+  table.any(
+    other => (other.from & move.from) != 0 and (other.to & other.captured & seen_empty) != 0
+  )
 }
 
 spec fn evidence(board: Board, scan: Squares) -> Evidence {
@@ -102,7 +104,7 @@ pub fn always_responds(edit board: Board, scan: Squares, elapsed: Span, table: [
   spec is_new_board = scan != position and not may_be_tapping(before, scan)
 
   // A plain move, on a board that's in order, needs no question, unless it could be part of putting
-  // a bump right.
+  // a bump right, or a capture that has pushed a piece.
   claim if succeeds
       and board.has_settled()
       and has_landing(position, scan)
@@ -110,7 +112,9 @@ pub fn always_responds(edit board: Board, scan: Squares, elapsed: Span, table: [
       and not before.is_disturbed()
       and not may_be_going_back(before, scan)
       and table.count(move => move.explains(position, scan)) == 1
-      and table.any(move => before.would_fit(move, scan)) {
+      and table.any(
+        move => before.would_fit(move, scan) and not may_be_pushed(before, scan, table, move)
+      ) {
     result.event is some(:accepted(_))
   }
 

@@ -161,6 +161,7 @@ pub fn Referee.look(edit self, table: [Move], board: Squares, is_settled: Bool) 
     (before.question is some(asked) and asked.board == board and asked.tapped != 0)
       or (not before.is_disturbed
         and not before.is_going_back(board)
+        and not before.may_have_pushed(table, table[index])
         and every other in 0..table.size {
           other == index or not table[other].explains(before.position, board)
         })
@@ -170,7 +171,8 @@ pub fn Referee.look(edit self, table: [Move], board: Squares, is_settled: Bool) 
   claim if decides
       and before.question is none
       and table.any(move => evidence.fits(move))
-      and before.is_certain(survey(table, evidence), board) {
+      and before.is_certain(survey(table, evidence), board)
+      and not before.may_have_pushed(table, table[survey(table, evidence).index]) {
     result is some(:accepted(_))
   }
 
@@ -205,7 +207,7 @@ pub fn Referee.look(edit self, table: [Move], board: Squares, is_settled: Bool) 
   tapped = @question?.tapped else 0
   seen = Evidence { position: @position, board, lifted: @lifted_for(board), tapped }
   found = survey(table, seen)
-  if is_settled and found.fitting > 0 { return @accept_or_ask(found, seen) }
+  if is_settled and found.fitting > 0 { return @accept_or_ask(table, found, seen) }
 
   @question = none
   if is_settled and found.possible == 0 {
@@ -255,14 +257,21 @@ pub fn Referee.has_captured_since_question(self, table: [Move], board: Squares) 
     and table.any(move => (move.to & glimpsed) != 0 and move.fits(@position, board, lifted))
 }
 
-fn Referee.accept_or_ask(edit self, found: Survey, seen: Evidence) -> Event? {
+fn Referee.accept_or_ask(edit self, table: [Move], found: Survey, seen: Evidence) -> Event? {
   proved require seen.board != @position
+  proved require if found.picked > 0 { 0 <= found.index < table.size }
   proved require (found.landings & ~seen.board) == 0
   proved require (found.landings & @position & ~seen.lifted) == 0
 
   // Once a question has been asked, only an answer will do, even if the table has changed since.
-  is_meant = if @question is none { @is_certain(found, seen.board) } else { seen.tapped != 0 }
-  if found.picked == 1 and is_meant {
+  is_meant = found.picked == 1
+    and if @question is none {
+      @is_certain(found, seen.board) and not @may_have_pushed(table, table[found.index])
+    } else {
+      seen.tapped != 0
+    }
+
+  if is_meant {
     @accept(seen.board)
     return :accepted(found.index)
   }
@@ -294,6 +303,12 @@ fn taps_among(landings: Squares, changed: Squares) -> Squares {
 // Whether the board can only mean one finished move, and not a pause or the undoing of a bump.
 fn Referee.is_certain(self, found: Survey, board: Squares) -> Bool {
   found.possible == 1 and @has_landing(board) and not @is_disturbed and not @is_going_back(board)
+}
+
+// Whether the move's piece may really have made a capture, and pushed the captured piece to where
+// this move ends. Only squares that a scan has shown empty count, even on a board that was undone.
+fn Referee.may_have_pushed(self, table: [Move], move: Move) -> Bool {
+  table.any(other => (other.from & move.from) != 0 and (other.replaced() & @lifted) != 0)
 }
 
 // Whether the pieces could be on their way back from a bump that made a move, or took one back.

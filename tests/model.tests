@@ -18,6 +18,8 @@ fn result_of(move: Move, position: Pieces) -> Pieces {
   position.difference(set_of(move.from)).difference(set_of(move.captured)).union(set_of(move.to))
 }
 
+fn captured_landings(move: Move) -> Pieces { set_of(move.to).intersection(set_of(move.captured)) }
+
 fn is_stage_of(move: Move, position: Pieces, board: Pieces) -> Bool {
   from = set_of(move.from)
   to = set_of(move.to)
@@ -134,6 +136,14 @@ fn Model.has_new_capture(self, table: [Move], board: Pieces) -> Bool {
   })
 }
 
+// Whether the move's piece could have captured by landing on a square that has been seen empty.
+fn Model.could_have_captured(self, table: [Move], move: Move) -> Bool {
+  table.any(other => {
+    set_of(other.from).has_any(set_of(move.from))
+      and captured_landings(other).any(square => @scans.any(scan => not scan.has(square)))
+  })
+}
+
 fn Model.decide(edit self, table: [Move], board: Pieces, tapped: Pieces) -> Event? {
   fitting = @fitting(table, board)
   picked = fitting.filter(index => set_of(table[index].to).has_all(tapped))
@@ -142,6 +152,7 @@ fn Model.decide(edit self, table: [Move], board: Pieces, tapped: Pieces) -> Even
     and not @is_disturbed
     and not is_on_the_way(board, @position, @previous)
     and (@undone == board or not is_on_the_way(board, @position, @undone))
+    and not fitting.any(index => @could_have_captured(table, table[index]))
     and @since_question.is_empty()
 
   if picked.size == 1 and (is_clear or not tapped.is_empty()) {

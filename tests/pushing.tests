@@ -33,3 +33,26 @@ test "the other move needs no tap if the piece that it could capture was left al
   rig.flip_each("e4 e5")
   expect rig.events == [:accepted(0)]
 }
+
+test "a piece that only another could capture brings no question" {
+  var rig = Rig("e4 c4 b5", [move("e4", "e5"), move("c4", "b5", captured: "b5")])
+  rig.flip_each("e4 b5 b5 e5", 250ms)
+  rig.wait(1s)
+  expect rig.events == [:accepted(0)]
+}
+
+test "a piece that's captured without landing on it can't have been pushed" {
+  var rig = Rig("e5 d5", [move("e5", "e6"), move("e5", "d6", captured: "d5")])
+  rig.flip_each("e5 d5 d5 e6")
+  expect rig.events == [:accepted(0)]
+}
+
+test "a move that a bump took back is made again unasked, though its piece could capture" {
+  var rig = pawns()
+  table = rig.table
+  rig.flip_each("e4 e5")
+  rig.flip("e4 e5")
+  rig.table = table
+  rig.flip("e4 e5")
+  expect rig.events == [:accepted(0), :taken_back, :accepted(0)]
+}
