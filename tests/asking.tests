@@ -192,6 +192,20 @@ test "a quick capture after a pause in the slide is asked about" {
   expect rig.events == [:accepted(1)]
 }
 
+test "a quick capture is asked about, though its square had bounced before the pause" {
+  var rig = slide_or_capture()
+  rig.flip("a1")
+  rig.bounce("a3")
+  rig.flip("a2")
+  expect rig.report.prompt == prompt(:confirm, lift: "a2", place: "a1")
+  rig.flip("a2", 0s)
+  rig.bounce("a3")
+  rig.wait(2s)
+  expect rig.events.is_empty() and rig.report.prompt == prompt(:confirm, lift: "a3", place: "a1 a2")
+  rig.flip_each("a3 a3")
+  expect rig.events == [:accepted(1)]
+}
+
 test "a bounce that looks like a capture only spoils the first tap" {
   var rig = slide_or_capture()
   rig.flip_each("a1 a2")

@@ -27,6 +27,26 @@ test "a tap says that it was the other move after all" {
   expect rig.events == [:accepted(0)]
 }
 
+test "taking the pushed piece off brings the question about the capture" {
+  var rig = pushed()
+  rig.flip("e5")
+  expect rig.events.is_empty() and rig.report.prompt == prompt(:confirm, lift: "d5", place: "e4 e5")
+  rig.flip_each("d5 d5")
+  expect rig.events == [:accepted(1)]
+}
+
+test "a slow tap looks like that, so it takes a second one" {
+  var rig = pushed()
+  rig.flip("e5", 1m)
+  expect rig.report.prompt == prompt(:confirm, lift: "d5", place: "e4 e5")
+  rig.flip("e5")
+  expect rig.events.is_empty() and rig.report.prompt == prompt(:confirm, lift: "e5", place: "e4")
+  rig.flip("e5", 1m)
+  expect rig.events.is_empty() and rig.report.prompt == prompt(:confirm, lift: "e5", place: "e4")
+  rig.flip("e5")
+  expect rig.events == [:accepted(0)]
+}
+
 test "the other move needs no tap if the piece that it could capture was left alone" {
   var rig = pawns()
   rig.flip_each(each("", "d5 d5"))

@@ -53,6 +53,14 @@ pub fn Rig.flip_each(edit self, names: Str, pause: Duration = 2s) {
   for name in names.words() { @flip(name, pause) }
 }
 
+// Empties the squares for 20 ms.
+pub fn Rig.bounce(edit self, names: Str) {
+  for elapsed in [0s, 20ms] {
+    @pieces ^= at(names)
+    @scan(elapsed)
+  }
+}
+
 pub fn prompt(kind: PromptKind, lift: Str = "", place: Str = "") -> Prompt {
   Prompt { kind, lift: at(lift), place: at(place) }
 }
