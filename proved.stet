@@ -126,8 +126,15 @@ pub fn always_responds(edit board: Board, scan: Squares, elapsed: Span, table: [
     result.event is some(:accepted(_)) or result.prompt.kind is :confirm | :choose
   }
 
-  // So is one that looks like half of a tap, if the move lands on a square that has only been seen
-  // empty since the question.
+  // So is one that looks like half of a tap, if it fits a capture that lands on an occupied square.
+  claim if succeeds
+      and board.has_settled()
+      and scan != position
+      and table.any(move => before.would_fit(move, scan) and (move.to & move.captured) != 0) {
+    result.event is some(:accepted(_)) or board.asked_about() == scan
+  }
+
+  // Or if it fits any move that lands on a square that has only been seen empty since the question.
   claim if succeeds
       and board.has_settled()
       and scan != position

@@ -237,16 +237,20 @@ fn Players.push(edit self, move: Move, onto: Squares) -> Prompt {
 }
 
 // Tries each capture of a random game, with the captured piece pushed onto each empty square that
-// the capturer could have gone to. Returns how many pushes that was.
+// the capturer could have gone to, and then taken off. Returns how many pushes that was.
 fn try_every_push(seed: u64) -> Int {
   var players = Players.new(Game.new(:chess), random.new(seed)), pushes = 0
   for _ in 0..40 {
     if players.table.is_empty() { break }
-    for capture in players.table.filter(move => (move.to & move.captured) != 0) {
+    for index, capture in players.table {
+      if (capture.to & capture.captured) == 0 { continue }
       for other in players.table.filter(move => move.from == capture.from and move.captured == 0) {
         var pusher = copy players
         prompt = pusher.push(capture, other.to)
         expect pusher.events.is_empty() and prompt.kind is :confirm | :choose
+        _ = pusher.touch(other.to, 2s)
+        pusher.finish(index)
+        expect pusher.events == [:accepted(index)]
         pushes += 1
       }
     }
