@@ -55,10 +55,13 @@
 - A tap only counts after the question, and the piece has to be off for the notice time. Any other
   change that lasts that long drops the question. Narrowing the table doesn't answer it.
 - A wobbling prompt drops the question too, with any tap. It's asked again once the board settles.
-- A tap has no time limit. But if a slide that's asked about goes on to a capture, the board asks
-  about that once it settles. It can only tell if the captured square is first seen empty after the
-  question, and otherwise the capturing piece has to be lifted again. So a bounce of that square
-  spoils one tap at most.
+- A question ends if the board settles with the tapped piece off, and fits a capture that lands on
+  an occupied square. That board is treated afresh. A capture that was taken back fits too.
+- If the next change that lasts for the notice time is that piece being put back, that board is also
+  treated afresh. If it brings a question, that's a *repeat*, which a tap of any length answers. A
+  repeat only ends early if the board settles on a move that lands on a square that was first seen
+  empty during the tap. So a bounce of a square spoils one tap at most.
+- Every other tap has no time limit.
 - A take-back has to fill an empty square, so knocking off a newly added piece brings a repair
   prompt, and doesn't undo the move.
 - If the way back is also a legal move, or a stage of one, it's treated as that and isn't a

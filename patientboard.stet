@@ -119,11 +119,11 @@ pub fn Board.step(edit self, scan: Squares, elapsed: Span, table: [Move]) -> Rep
   @sensor.read(scan, elapsed)
   @referee.glimpse(scan)
 
-  // These can look like a tap, and aren't one: a piece that wobbles or is lifted to center it, and
-  // a slide that has gone on to a capture.
-  is_wobbling = @sensor.flickering() != 0
-  has_captured = @sensor.is_settled() and @referee.has_captured_since_question(table, scan)
-  if is_wobbling or has_captured { @referee.drop_question() }
+  // A piece that wobbles, or is lifted to center it, can look like a tap and isn't one.
+  if @sensor.flickering() != 0 { @referee.drop_question() }
+  if @sensor.is_settled() and @referee.is_more_than_a_tap(table, scan) {
+    @referee.end_question(scan)
+  }
 
   is_noticed = @sensor.still_for >= @notice_time
   event = if is_noticed { @referee.look(table, scan, @sensor.is_settled()) } else { none }
@@ -253,6 +253,9 @@ pub spec fn Board.tapped(self) -> Squares { @referee.question?.tapped else 0 }
 
 pub spec fn Board.taps(self) -> Squares { @referee.question?.taps else 0 }
 
+// Whether the open question is being asked again because a slow tap ended it.
+pub spec fn Board.is_repeat(self) -> Bool { @referee.question?.is_repeat == true }
+
 // The squares that counted as lifted when the open question was asked.
 pub spec fn Board.asked_on(self) -> Squares { @referee.question?.lifted else 0 }
 
@@ -261,8 +264,8 @@ pub spec fn Board.lifted_for(self, scan: Squares) -> Squares {
   @referee.evidence_after(scan).lifted
 }
 
-pub spec fn Board.has_captured_since_question(self, table: [Move]) -> Bool {
-  @referee.has_captured_since_question(table, @scan())
+pub spec fn Board.is_more_than_a_tap(self, table: [Move]) -> Bool {
+  @referee.is_more_than_a_tap(table, @scan())
 }
 
 // Whether the move would fit, if the board settled on this scan.

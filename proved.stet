@@ -126,10 +126,12 @@ pub fn always_responds(edit board: Board, scan: Squares, elapsed: Span, table: [
     result.event is some(:accepted(_)) or result.prompt.kind is :confirm | :choose
   }
 
-  // So is one that looks like half of a tap, if it fits a capture that lands on an occupied square.
+  // So is one that looks like half of a tap, if it fits a capture that lands on an occupied square
+  // and the question isn't a repeat.
   claim if succeeds
       and board.has_settled()
       and scan != position
+      and not before.is_repeat()
       and table.any(move => before.would_fit(move, scan) and (move.to & move.captured) != 0) {
     result.event is some(:accepted(_)) or board.asked_about() == scan
   }
@@ -218,7 +220,7 @@ pub fn waiting_is_free(
   prove if is_unasked { not table.any(move => waiting.would_fit(move, scan)) }
 
   spec is_tapping = is_waiting and board.asked_about() is some(asked) and asked != scan
-  prove if is_tapping { not waiting.has_captured_since_question(table) }
+  prove if is_tapping { not waiting.is_more_than_a_tap(table) }
   prove waiting.lifted() | (waiting.position() & ~scan) == waiting.lifted()
 
   second = board.step(scan, wait, table)

@@ -36,6 +36,15 @@ pub data Question {
   // The evidence that it was asked on.
   lifted: Squares,
   tapped: Squares = 0,
+  // Whether it's being asked again because a slow tap ended it. The next tap can take any time.
+  is_repeat: Bool,
+}
+
+// A question that ended when the board settled with its tapped piece off.
+pub data EndedQuestion {
+  board: Squares,
+  // The tapped piece's square, or no squares once that piece has been put back.
+  missing: Squares,
 }
 
 pub type Referee {
@@ -45,6 +54,8 @@ pub type Referee {
   // The position's squares that have been seen empty since the board last showed the position.
   pub readonly lifted: Squares = 0,
   pub readonly question: Question? = none,
+  // This is kept until anything happens but the tapped piece being put back.
+  pub readonly ended: EndedQuestion? = none,
   // Whether the board has been out of order since it last showed the position. Pieces that are
   // being put back can make a legal move by chance, so until then every move has to be confirmed.
   pub readonly is_disturbed: Bool = false,
@@ -78,8 +89,17 @@ pub fn Referee.new(position: Squares, allows_take_back: Bool) -> Referee {
 // Takes note of any scan, however brief, since one piece can replace another very quickly.
 pub fn Referee.glimpse(edit self, scan: Squares) { @lifted |= @position & ~scan }
 
-// The question is asked again if the board settles as it was.
-pub fn Referee.drop_question(edit self) { @question = none }
+// The question is asked afresh if the board settles as it was.
+pub fn Referee.drop_question(edit self) {
+  @question = none
+  @ended = none
+}
+
+// Ends the question in the middle of a tap, which the player may yet finish.
+pub fn Referee.end_question(edit self, board: Squares) {
+  asked = @question.take() else return
+  @ended = EndedQuestion { board: asked.board, missing: asked.board ^ board }
+}
 
 // A swap leaves the same squares occupied, just as a bump that's been put right does, and that's
 // forgotten. So a move that gives the position again needs no evidence. Only `choose` can play one.
@@ -195,13 +215,14 @@ pub fn Referee.look(edit self, table: [Move], board: Squares, is_settled: Bool) 
   }
 
   @question = @question_after(board)
+  @ended = @ended_after(board)
   if board == @position {
     @lifted = 0
     @prompt = ready_prompt(table)
     return if replace(edit @is_disturbed, false) { :restored } else { none }
   }
 
-  // The question stays up for as long as a tap takes.
+  // The question stays up during a tap.
   if @question is some(asked) and not (is_settled and board == asked.board) { return none }
 
   tapped = @question?.tapped else 0
@@ -245,16 +266,25 @@ fn Referee.question_after(self, board: Squares) -> Question? {
   }
 }
 
-// A slide that goes on to a capture leaves the same board as lifting its piece for a tap. If the
-// captured piece is replaced too quickly to notice, only a glimpse of its square tells them apart.
-pub fn Referee.has_captured_since_question(self, table: [Move], board: Squares) -> Bool {
-  claim if result { @question is some(asked) and (@lifted & ~asked.lifted) != 0 }
+fn Referee.ended_after(self, board: Squares) -> EndedQuestion? {
+  ended = try @ended
+  missing = board ^ ended.board
+  if missing == 0 or missing == ended.missing { EndedQuestion { ..ended, missing } } else { none }
+}
 
-  asked = @question else return false
+// Whether a board that has settled with the tapped piece off may not be a tap at all. The piece may
+// have slid on to a capture, or be the one that a capture pushed aside.
+pub fn Referee.is_more_than_a_tap(self, table: [Move], board: Squares) -> Bool {
+  asked = @question_after(board) else return false
+  if board == asked.board { return false }
+
+  // A slow player has to be able to answer, so only new evidence ends a repeated question.
   glimpsed = @lifted & ~asked.lifted
   lifted = @lifted_for(board)
-  board != asked.board
-    and table.any(move => (move.to & glimpsed) != 0 and move.fits(@position, board, lifted))
+  table.any(move => {
+    is_telling = (move.to & glimpsed) != 0 or (not asked.is_repeat and move.replaced() != 0)
+    is_telling and move.fits(@position, board, lifted)
+  })
 }
 
 fn Referee.accept_or_ask(edit self, table: [Move], found: Survey, seen: Evidence) -> Event? {
@@ -280,7 +310,8 @@ fn Referee.accept_or_ask(edit self, table: [Move], found: Survey, seen: Evidence
   taps = taps_among(found.landings & ~found.shared_landings, seen.board ^ @position)
   places = found.landings | found.place | (@position & ~seen.board)
   kind: PromptKind = if found.fitting == 1 { :confirm } else { :choose }
-  @question = Question { board: seen.board, taps, lifted: seen.lifted }
+  is_repeat = @question?.is_repeat == true or @ended?.board == seen.board
+  @question = Question { board: seen.board, taps, lifted: seen.lifted, is_repeat }
   @prompt = Prompt { kind, lift: taps, place: places & ~taps }
   none
 }

@@ -114,9 +114,13 @@ test "a tap picks between two captures" {
   expect rig.events == [:accepted(index)]
 }
 
-test "a slow tap isn't interrupted by a question about the lifted piece" {
+test "only the first slow tap is interrupted by a question about the lifted piece" {
   var rig = Rig("a1 a4", [move("a1", "a2"), move("a1", "a4", captured: "a4", via: "a2 a3")])
   rig.flip_each("a1 a4 a4 a2")
+  rig.flip("a2", 10s)
+  expect rig.report.prompt == prompt(:confirm, lift: "a4", place: "a1 a2")
+  rig.flip("a2")
+  expect rig.events.is_empty()
   rig.flip_each("a2 a2", 10s)
   expect rig.events == [:accepted(0)]
 }
@@ -227,12 +231,16 @@ test "a bounce that makes no move fit doesn't spoil a tap" {
   expect rig.events == [:accepted(0)]
 }
 
-test "a slow tap isn't taken for a capture that was taken back" {
+test "only the first slow tap is taken for a capture that was taken back" {
   var rig = slide_or_capture()
   table = rig.table
   rig.flip_each("a1 a3 a3 a3 a3 a1")
   rig.table = table
   rig.flip("a1 a2")
+  rig.flip("a2", 1m)
+  expect rig.report.prompt == prompt(:confirm, lift: "a3", place: "a1 a2")
+  rig.flip("a2")
+  expect rig.events == [:accepted(1), :taken_back]
   rig.flip_each("a2 a2", 1m)
   expect rig.events == [:accepted(1), :taken_back, :accepted(0)]
 }

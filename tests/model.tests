@@ -48,6 +48,10 @@ type Model {
   since_question: List<Pieces> = [],
   taps: Pieces = Set(),
   scans_when_asked: List<Pieces> = [],
+  is_repeat: Bool = false,
+  // The board of the last question that a slow tap ended, followed by the board that ended it and
+  // each different one that has been noticed since.
+  since_ending: List<Pieces> = [],
   kind: PromptKind = :ready,
   lift: Pieces = Set(),
   place: Pieces = Set(),
@@ -136,6 +140,13 @@ fn Model.has_new_capture(self, table: [Move], board: Pieces) -> Bool {
   })
 }
 
+// Takes a settled board.
+fn Model.ends_question(self, table: [Move], board: Pieces) -> Bool {
+  asked = @since_question.first() else return false
+  is_capture = @fitting(table, board).any(index => not captured_landings(table[index]).is_empty())
+  asked != board and ((is_capture and not @is_repeat) or @has_new_capture(table, board))
+}
+
 // Whether the move's piece could have captured by landing on a square that has been seen empty.
 fn Model.could_have_captured(self, table: [Move], move: Move) -> Bool {
   table.any(other => {
@@ -160,6 +171,10 @@ fn Model.decide(edit self, table: [Move], board: Pieces, tapped: Pieces) -> Even
     return :accepted(picked[0])
   }
 
+  if @since_question.is_empty() {
+    @is_repeat = @since_ending is [ended, _, put_back] and ended == board and put_back == board
+  }
+
   @scans_when_asked = @scans_for(board)
   @since_question = [board]
   @taps = board.filter(square => fitting.count(index => set_of(table[index].to).has(square)) == 1)
@@ -176,6 +191,12 @@ fn Model.decide(edit self, table: [Move], board: Pieces, tapped: Pieces) -> Even
 
 fn Model.look(edit self, table: [Move], board: Pieces, is_settled: Bool) -> Event? {
   @follow_question(board)
+  if @since_ending.last() is some(last) and last != board { @since_ending.push(board) }
+  if is_settled and @ends_question(table, board) {
+    @since_ending = [@since_question[0], board]
+    @since_question.clear()
+  }
+
   if board == @position {
     event: Event? = if @is_disturbed { :restored } else { none }
     @scans.clear()
@@ -184,7 +205,6 @@ fn Model.look(edit self, table: [Move], board: Pieces, is_settled: Bool) -> Even
     return event
   }
 
-  if is_settled and @has_new_capture(table, board) { @since_question.clear() }
   if @since_question.first() is some(asked) and (asked != board or not is_settled) { return none }
   tapped = board.difference(@since_question.last_where(seen => seen != board) else board)
   if is_settled and not @fitting(table, board).is_empty() { return @decide(table, board, tapped) }
@@ -295,6 +315,7 @@ fn compare(seed: u64, touches: Int, is_restless: Bool = false) -> Run {
       changes.push(if count == 0 { changed } else { Set() })
       if count >= 3 { changes.clear() }
       wobbling = wobbling_squares(changes)
+      if not wobbling.is_empty() { model.since_ending.clear() }
       if not wobbling.is_empty() and not model.since_question.is_empty() {
         model.since_question.clear()
         run.wobbles_during_questions += 1

@@ -47,6 +47,22 @@ test "a slow tap looks like that, so it takes a second one" {
   expect rig.events == [:accepted(0)]
 }
 
+test "the question isn't a repeat if anything else happened before the piece was put back" {
+  var rig = pushed()
+  rig.flip("e5")
+  rig.flip_each(each("h8 h8", "e5 e5", "d5 e4 e4 d5"), 200ms)
+  rig.flip_each("e5 e5")
+  expect rig.events.is_empty() and rig.report.prompt == prompt(:confirm, lift: "d5", place: "e4 e5")
+}
+
+test "a bounce before the piece is put back doesn't cost a third tap" {
+  var rig = pushed()
+  rig.flip("e5")
+  rig.bounce("d5")
+  rig.flip_each("e5 e5 e5")
+  expect rig.events == [:accepted(0)]
+}
+
 test "the other move needs no tap if the piece that it could capture was left alone" {
   var rig = pawns()
   rig.flip_each(each("", "d5 d5"))
