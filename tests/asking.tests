@@ -125,12 +125,28 @@ test "only the first slow tap is interrupted by a question about the lifted piec
   expect rig.events == [:accepted(0)]
 }
 
+fn one_or_two_new_pieces() -> Rig { Rig("", [move("", "a1"), move("", "a1 b1")]) }
+
 test "a new piece can be tapped, though lifting it shows the old position" {
-  var rig = Rig("", [move("", "a1"), move("", "a1 b1")])
-  rig.flip_each("a1 a1")
+  var rig = one_or_two_new_pieces()
+  rig.flip("a1")
+  rig.flip("a1", each(150ms, 950ms))
   expect rig.events.is_empty() and rig.report.prompt.kind == :ready
   rig.flip("a1")
   expect rig.events == [:accepted(0)]
+}
+
+test "a new piece that was taken away doesn't make the next one an answer" {
+  var rig = one_or_two_new_pieces()
+  rig.flip("a1")
+  expect rig.report.prompt == prompt(:confirm, lift: "a1", place: "b1")
+  rig.flip("a1", 1m)
+  expect rig.report.prompt.kind == :ready
+  rig.flip("a1")
+  expect rig.events.is_empty() and rig.report.prompt == prompt(:confirm, lift: "a1", place: "b1")
+  (touches, index) = each(("b1", 1), ("a1 a1", 0))
+  rig.flip_each(touches, 1m)
+  expect rig.events == [:accepted(index)]
 }
 
 test "no tap can pick between promotions" {

@@ -2,16 +2,6 @@
 import ../helpers { at, move }
 import ./rig { Rig, prompt }
 
-test "a question about a new piece that was taken away is answered by the next one on its square" {
-  var rig = Rig("", [move("", "a1"), move("", "a1 b1")])
-  rig.flip_each("a1 a1", 1m)
-  expect rig.events.is_empty() and rig.report.prompt.kind == :ready
-
-  // The player means to go on to b1.
-  rig.flip("a1")
-  expect rig.events == [:accepted(0)]
-}
-
 test "a bump that pushes one piece onto another's square can make two moves" {
   var rig = Rig("a1 b2", [move("a1", "b3")])
   rig.flip("a1 b3")
