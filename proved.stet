@@ -78,11 +78,13 @@ pub fn never_guesses(edit board: Board, scan: Squares, elapsed: Span, table: [Mo
 
   // A question can only be answered while the players are being shown it. The exception is one
   // about a single new piece, since lifting that shows the position and brings the ready prompt.
+  // That only lasts until the board settles, unless the question is a repeat.
   claim if succeeds and board.asked_about() is some(asked) {
     result.prompt.kind is :confirm | :choose
       or (result.prompt.kind == :ready
         and (asked ^ position).is_power_of_two()
-        and has_landing(position, asked))
+        and has_landing(position, asked)
+        and (board.is_repeat() or not board.has_settled()))
   }
 
   // No question is asked until the board has settled.
@@ -252,8 +254,13 @@ pub fn putting_back_restores(
     not changes_game(result.event) and result.prompt.kind == :ready and not board.is_disturbed()
   }
 
-  // No question outlasts that, unless its only answer is a new piece on an empty square. So a move
-  // that also turns pieces over has to be made afresh.
+  // No question outlasts that, unless it's a repeat, which a slow player has to be able to answer.
+  claim if succeeds and board.has_settled() and scan == position and not before.is_repeat() {
+    board.asked_about() is none
+  }
+
+  // None stays open once the position has been noticed, unless its only answer is a new piece on an
+  // empty square. So a move that also turns pieces over has to be made afresh.
   claim if succeeds
       and board.has_noticed()
       and scan == position
