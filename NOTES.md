@@ -22,10 +22,6 @@
   and sets it down again, has said yes. So has a piece that drops off its sensor for the notice
   time, if it's steady again before it's called wobbling. Either can end a slide early. Two taps or
   a button would be safer, and harder for some players.
-- **Should a question about a new piece end when that piece is taken away?** It doesn't, since that
-  looks like a slow tap, though the lights say `ready`. The next piece on that square answers it,
-  however much later, even as the start of a longer move. Ending it would leave a slow player unable
-  to answer without a button.
 
 ## Rules that must always hold
 1. A move counts only when the board has settled and fits exactly one legal move, or a player has
@@ -38,6 +34,7 @@
 6. The board runs in a few hundred bytes, and no scan can crash it.
 7. No light comes on twice within half a second, whatever the scans and settings.
 8. If I'm seen pushing a piece off to capture it, my piece's other moves aren't accepted unasked.
+9. However slow I am, two clean taps on a blinking piece are enough.
 
 ## Other rules
 - A capture onto the captured piece's square only fits once a scan has shown that square empty. One
@@ -55,8 +52,8 @@
 - A tap only counts after the question, and the piece has to be off for the notice time. Any other
   change that lasts that long drops the question. Narrowing the table doesn't answer it.
 - A wobbling prompt drops the question too, with any tap. It's asked again once the board settles.
-- A question ends if the board settles with the tapped piece off, and fits a capture that lands on
-  an occupied square. That board is treated afresh. A capture that was taken back fits too.
+- A question ends if the board settles with the tapped piece off, and shows the position or fits a
+  capture that lands on an occupied square. That board is treated afresh.
 - If the next change that lasts for the notice time is that piece being put back, that board is also
   treated afresh. If it brings a question, that's a *repeat*, which a tap of any length answers. A
   repeat only ends early if the board settles on a move that lands on a square that was first seen

@@ -273,12 +273,13 @@ fn Referee.ended_after(self, board: Squares) -> EndedQuestion? {
 }
 
 // Whether a board that has settled with the tapped piece off may not be a tap at all. The piece may
-// have slid on to a capture, or be the one that a capture pushed aside.
+// have slid on to a capture, be the one that a capture pushed aside, or have been taken away.
 pub fn Referee.is_more_than_a_tap(self, table: [Move], board: Squares) -> Bool {
   asked = @question_after(board) else return false
   if board == asked.board { return false }
 
-  // A slow player has to be able to answer, so only new evidence ends a repeated question.
+  // A slow player has to be able to answer, so only new evidence ends a repeat.
+  if board == @position and not asked.is_repeat { return true }
   glimpsed = @lifted & ~asked.lifted
   lifted = @lifted_for(board)
   table.any(move => {

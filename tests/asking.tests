@@ -149,6 +149,14 @@ test "a new piece that was taken away doesn't make the next one an answer" {
   expect rig.events == [:accepted(index)]
 }
 
+test "a slow tap on a new piece plays it, if it's no longer in doubt once it's put back" {
+  var rig = Rig("", [move("", "a1")])
+  rig.flip_each("h8 a1 h8")
+  expect rig.report.prompt == prompt(:confirm, lift: "a1")
+  rig.flip_each("a1 a1", 1m)
+  expect rig.events == [:restored, :accepted(0)]
+}
+
 test "no tap can pick between promotions" {
   var rig = Rig("a7", [move("a7", "a8"), move("a7", "a8")])
   rig.flip_each("a7 a8 a8 a8")

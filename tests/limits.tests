@@ -1,6 +1,28 @@
-// Where the board goes wrong today. Each of these is an open question for the owner, in NOTES.md.
+// Where the board can go wrong. The owner has accepted each of these, and README.md lists them.
 import ../helpers { at, move }
 import ./rig { Rig, prompt }
+
+test "a new piece that's taken away from a repeat is answered by the next one on its square" {
+  var rig = Rig("", [move("", "a1"), move("", "a1 b1")])
+  rig.flip_each("a1 a1 a1 a1", 1m)
+  expect rig.events.is_empty() and rig.report.prompt.kind == :ready
+
+  // The player means to go on to b1.
+  rig.flip("a1")
+  expect rig.events == [:accepted(0)]
+}
+
+test "a pushed piece that's taken off during a repeat doesn't bring the capture's question" {
+  var rig = Rig("e4 d5", [move("e4", "e5"), move("e4", "d5", captured: "d5")])
+  rig.flip_each("e4 d5 e5 d5", 250ms)
+  rig.wait(1s)
+  rig.flip_each("e5 e5 e5", 1m)
+  expect rig.events.is_empty() and rig.report.prompt == prompt(:confirm, lift: "e5", place: "e4")
+
+  // Lifting the capturing piece and putting it back does.
+  rig.flip_each("d5 d5")
+  expect rig.events.is_empty() and rig.report.prompt == prompt(:confirm, lift: "d5", place: "e4 e5")
+}
 
 test "a bump that pushes one piece onto another's square can make two moves" {
   var rig = Rig("a1 b2", [move("a1", "b3")])

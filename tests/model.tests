@@ -144,7 +144,8 @@ fn Model.has_new_capture(self, table: [Move], board: Pieces) -> Bool {
 fn Model.ends_question(self, table: [Move], board: Pieces) -> Bool {
   asked = @since_question.first() else return false
   is_capture = @fitting(table, board).any(index => not captured_landings(table[index]).is_empty())
-  asked != board and ((is_capture and not @is_repeat) or @has_new_capture(table, board))
+  has_meaning = is_capture or board == @position
+  asked != board and ((has_meaning and not @is_repeat) or @has_new_capture(table, board))
 }
 
 // Whether the move's piece could have captured by landing on a square that has been seen empty.

@@ -108,8 +108,8 @@ fn Players.act_out(edit self, play: Play) {
   }
 }
 
-fn Players.tap(edit self, square: Squares) -> Prompt {
-  _ = @touch(square, max(@any_pause(), 300ms))
+fn Players.tap(edit self, square: Squares, pause: Duration) -> Prompt {
+  _ = @touch(square, pause)
   @touch(square, 2s)
 }
 
@@ -122,7 +122,14 @@ fn Players.finish(edit self, index: Int) {
 
   expect prompt.kind is :confirm | :choose and (prompt.lift & ~@pieces) == 0
   if (prompt.lift & move.to) != 0 {
-    _ = @tap(@any_of(prompt.lift & move.to))
+    square = @any_of(prompt.lift & move.to)
+    pause = max(@any_pause(), 300ms)
+    next = @tap(square, pause)
+
+    // A slow tap on a new piece looks like taking it away, so the question may be repeated.
+    if kind == :new_piece and pause >= 1s and next == prompt {
+      _ = @tap(square, max(@any_pause(), 300ms))
+    }
   } else {
     expect kind == :promotion and @board.fits(move)
     @board.choose(@table, index)

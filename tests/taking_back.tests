@@ -103,7 +103,9 @@ test "putting right a bump that made a move doesn't add a new piece on the way" 
 test "a new piece on the square that was just left needs a tap, and one elsewhere doesn't" {
   var rig = bumped()
   rig.table = [move("", "e3"), move("", "a1")]
-  (touches, index) = each(("e3 e3 e3", 0), ("a1", 1))
-  rig.flip_each(touches)
+  (square, tap, index) = each(("e3", "e3 e3", 0), ("a1", "", 1))
+  rig.flip(square)
+  rig.flip_each(tap, 500ms)
+  rig.wait(1s)
   expect rig.events == [:accepted(0), :accepted(index)] and rig.report.prompt.kind == :ready
 }
