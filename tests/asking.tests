@@ -255,6 +255,47 @@ test "a bounce that makes no move fit doesn't spoil a tap" {
   expect rig.events == [:accepted(0)]
 }
 
+test "a bounce of the captured square doesn't spoil a tap that's over before the board settles" {
+  var rig = slide_or_capture()
+  rig.flip_each("a1 a2")
+  rig.flip("a2", 200ms)
+  rig.bounce("a3")
+  rig.wait(200ms)
+  rig.flip("a2")
+  expect rig.events == [:accepted(0)]
+}
+
+test "a bounce doesn't spoil a tap if it's another piece that could capture there" {
+  var rig = Rig("a1 h1 h3", [
+    move("a1", "a2"),
+    move("a1", "a3", via: "a2"),
+    move("h1", "h3", captured: "h3", via: "h2"),
+  ])
+
+  rig.flip_each("a1 a2")
+  rig.flip("a2", 0s)
+  rig.bounce("h3")
+  rig.wait(5s)
+  expect rig.report.prompt == prompt(:confirm, lift: "a2", place: "a1 a3")
+  rig.flip("a2")
+  expect rig.events == [:accepted(0)]
+}
+
+test "a capture whose square is first seen empty during a repeat is still asked about" {
+  var rig = Rig("e4 d5 f5", [
+    move("e4", "e5"),
+    move("e4", "d5", captured: "d5"),
+    move("e4", "f5", captured: "f5"),
+  ])
+
+  rig.flip_each("d5 e4 d5 e5 e5 e5 e5")
+  expect rig.report.prompt == prompt(:confirm, lift: "e5", place: "e4")
+  rig.bounce("f5")
+  rig.wait(2s)
+  expect rig.events.is_empty()
+  expect rig.report.prompt == prompt(:choose, lift: "d5 f5", place: "e4 e5")
+}
+
 test "only the first slow tap is taken for a capture that was taken back" {
   var rig = slide_or_capture()
   table = rig.table
