@@ -100,8 +100,7 @@ while the board differs from the one that was asked about by one lifted piece.
   as that piece's other move. A new piece has no `from`, and is never the same piece.
 - Pieces that are just missing from the board never change the game without an answer.
 - Unless a tap is under way, a board that has changed and settled is accepted or asked about if it
-  fits a move, and is a take-back or gets a repair prompt if no move explains it. A capture isn't
-  taken for half of a tap if its square was first seen empty after the question.
+  fits a move, and is a take-back or gets a repair prompt if no move explains it.
 - A move that fits and fills an empty square needs no question if no other move explains the board,
   the board was in order with no question open, it can't be such a push, and it isn't on the way
   back from the last move or take-back.
@@ -113,12 +112,20 @@ while the board differs from the one that was asked about by one lifted piece.
 **Taps**
 - In a question, a piece blinks if exactly one fitting move lands on its square, and not otherwise.
   But a new piece that turns others over only blinks if none of those do.
+- A question ends if the board settles with the tapped piece off, and shows the position or fits a
+  capture that lands on an occupied square. The capture is then asked about or accepted. That
+  doesn't end a repeat, unless the square was first seen empty after it was asked.
+- A tap that's under way is only spoiled by that, by a wobble, or by the board settling on another
+  move that lands on a square first seen empty after the question.
+- A question is only a repeat if one about that board ended in that way, and the next change that
+  was noticed put the piece back.
 - If a blinking piece is lifted for the notice time or any longer, and put back until the board
-  settles, that move is accepted, and the game doesn't change before then. The proof stops at a tap
-  during which the table changes or another square bounces.
+  settles, that move is accepted, unless the question ended as above. The game doesn't change while
+  the piece is off. The proof stops at a tap during which the table changes or another square
+  bounces.
 - A question can only be answered while it's showing, and never during a wobbling prompt. The
   exception is one in which a new piece blinks alone, which stays open behind `ready` once that
-  piece is lifted.
+  piece is lifted. That lasts until the board settles, or for any time if it's a repeat.
 - Whatever happens during a tap, the move that it accepts is the only fitting one that lands there.
 
 **Taking a long time**

@@ -7,7 +7,7 @@ must not panic
 
 import ./cues { Cues }
 import ./moves
-import ./referee { Referee }
+import ./referee { Referee, changes_game }
 import ./sensor { Sensor }
 import ./survey { find_unplayable }
 
@@ -120,8 +120,9 @@ pub fn Board.step(edit self, scan: Squares, elapsed: Span, table: [Move]) -> Rep
   @referee.glimpse(scan)
 
   // A piece that wobbles, or is lifted to center it, can look like a tap and isn't one.
-  if @sensor.flickering() != 0 { @referee.drop_question() }
-  if @sensor.is_settled() and @referee.is_more_than_a_tap(table, scan) {
+  if @sensor.flickering() != 0 {
+    @referee.drop_question()
+  } else if @sensor.is_settled() and @referee.is_more_than_a_tap(table, scan) {
     @referee.end_question(scan)
   }
 
@@ -189,8 +190,6 @@ pub fn square_named(name: Str) -> Squares? { moves.square_named(name) }
 // The rest of this file is the vocabulary of the claims here and in proved.stet. It's never
 // compiled.
 
-pub spec fn changes_game(event: Event?) -> Bool { event is some(:accepted(_)) | some(:taken_back) }
-
 pub spec fn Board.scan(self) -> Squares { @sensor.scan }
 
 pub spec fn Board.settings(self) -> Settings {
@@ -255,6 +254,11 @@ pub spec fn Board.taps(self) -> Squares { @referee.question?.taps else 0 }
 
 // Whether the open question is being asked again because a slow tap ended it.
 pub spec fn Board.is_repeat(self) -> Bool { @referee.question?.is_repeat == true }
+
+// The board of a question that a slow tap has just ended, and the piece that's yet to be put back.
+pub spec fn Board.ended_about(self) -> Squares? { @referee.ended?.board }
+
+pub spec fn Board.missing(self) -> Squares { @referee.ended?.missing else 0 }
 
 // The squares that counted as lifted when the open question was asked.
 pub spec fn Board.asked_on(self) -> Squares { @referee.question?.lifted else 0 }

@@ -1,7 +1,8 @@
 // The rules of NOTES.md, as laws about the real `step`. Each holds for every state of the Board,
 // every scan and every table. This file is only here for its proofs, and users can't import it.
 import ./moves { has, is_between }
-import ./patientboard { Board, Event, Move, Prompt, Report, Span, Squares, changes_game }
+import ./patientboard { Board, Event, Move, Prompt, Report, Span, Squares }
+import ./referee { changes_game }
 import ./survey { Evidence }
 
 // The laws here are about one scan or two. Those in laws/ follow a player through any number.
@@ -164,6 +165,47 @@ pub fn always_responds(edit board: Board, scan: Squares, elapsed: Span, table: [
   board.step(scan, elapsed, table)
 }
 
+// When a question ends in the middle of a tap, and when it's repeated.
+pub fn ends_few_questions(
+  edit board: Board,
+  scan: Squares,
+  elapsed: Span,
+  table: [Move],
+) -> Report {
+  spec before = old board
+  spec seen = evidence(before, scan)
+  spec missing = scan ^ (before.asked_about() else scan)
+  spec is_tapping = missing.is_power_of_two() and (missing & before.taps()) != 0
+  spec glimpsed = (before.lifted() | (before.position() & ~scan)) & ~before.asked_on()
+  spec would_end = is_tapping
+    and ((seen.has_own_meaning(table) and not before.is_repeat())
+      or seen.lands_among(table, glimpsed))
+
+  // Short of a wobble, no other wait or bounce spoils a tap.
+  claim if succeeds and is_tapping and result.prompt.kind != :wobbling {
+    (board.asked_about() != before.asked_about()) == (would_end and board.has_settled())
+  }
+
+  // An ended question is only remembered until something happens other than its piece going back.
+  claim if succeeds and board.ended_about() is some(ended) {
+    if would_end and board.has_settled() {
+      before.asked_about() == ended and board.missing() == missing
+    } else {
+      before.ended_about() == ended
+        and board.missing() == (if board.has_noticed() { scan ^ ended } else { before.missing() })
+        and (board.missing() == 0 or board.missing() == before.missing())
+    }
+  }
+
+  // Only that question is asked as a repeat.
+  claim if succeeds and board.is_repeat() {
+    (before.is_repeat() and board.asked_about() == before.asked_about())
+      or (board.asked_about() == scan and before.ended_about() == scan)
+  }
+
+  board.step(scan, elapsed, table)
+}
+
 // A player who means to make one move may pause at any stage of it, for any time. The move may have
 // any number of pieces.
 pub fn pausing_is_free(
@@ -231,7 +273,9 @@ pub fn waiting_is_free(
   prove if is_waiting and scan != waiting.position() { not is_answer(waiting, scan) }
   prove if is_waiting { second.event is not some(:accepted(_)) }
   prove if is_waiting { second.event != :taken_back }
-  proof_only(not is_waiting or (board.has_settled() and not changes_game(second.event)))
+  spec is_settled = board.has_settled()
+  spec is_unchanged = not changes_game(second.event)
+  proof_only(not is_waiting or (is_settled and is_unchanged))
 }
 
 // Seeing the same squares empty again shows nothing new.

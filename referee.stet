@@ -10,6 +10,8 @@ pub type Event =
   // The pieces have been set up, or put back after a repair prompt. The game hasn't changed.
   | restored
 
+pub spec fn changes_game(event: Event?) -> Bool { event is some(:accepted(_)) | some(:taken_back) }
+
 pub type PromptKind =
   // The board shows the position. The prompt has the squares where a move can begin.
   | ready
@@ -72,7 +74,8 @@ pub type Referee {
     @prompt.kind is :confirm | :choose
       or (@prompt.kind == :ready
         and (asked.board ^ @position).is_power_of_two()
-        and (asked.board & ~@position) != 0)
+        and (asked.board & ~@position) != 0
+        and asked.taps == asked.board ^ @position)
   }
   claim @question?.board != @position
   claim if @question is some(asked) and (asked.board ^ @position).is_power_of_two() {
@@ -98,7 +101,7 @@ pub fn Referee.drop_question(edit self) {
 // Ends the question in the middle of a tap, which the player may yet finish.
 pub fn Referee.end_question(edit self, board: Squares) {
   asked = @question.take() else return
-  @ended = EndedQuestion { board: asked.board, missing: asked.board ^ board }
+  @ended = EndedQuestion { board: asked.board, missing: board ^ asked.board }
 }
 
 // A swap leaves the same squares occupied, just as a bump that's been put right does, and that's
@@ -129,6 +132,8 @@ pub fn Referee.look(edit self, table: [Move], board: Squares, is_settled: Bool) 
     asked.taps == asked.board & ~board
   }
 
+  claim if decides and @question is not none { @prompt.kind != :ready }
+
   // A question about this board blinks the pieces that a tap could pick a move by. One about
   // another board stays up only for a tap.
   claim if @question is some(asked) {
@@ -142,6 +147,13 @@ pub fn Referee.look(edit self, table: [Move], board: Squares, is_settled: Bool) 
       } else {
         @question == before.question_after(board)
       }
+  }
+
+  // A question is a repeat if it already was, or if its board has just been put back.
+  claim if not changes_game(result) { @ended == before.ended_after(board) }
+  claim if changes_game(result) { @ended is none and @question is none }
+  claim if @question is some(asked) and decides and asked.board == board {
+    asked.is_repeat == (before.question_after(board)?.is_repeat == true or @ended?.board == board)
   }
 
   // Nothing is decided during a tap. Otherwise a settled board always gets a response.
@@ -256,6 +268,10 @@ fn Referee.question_after(self, board: Squares) -> Question? {
     (kept.tapped & kept.board) != 0 and kept.board == board ^ kept.tapped
   } by bits
 
+  claim if result is some(kept) and kept.board != board and @prompt.kind == :ready {
+    board == @position
+  }
+
   asked = try @question
   changed = board ^ asked.board
   if changed == 0 { return asked }
@@ -275,6 +291,14 @@ fn Referee.ended_after(self, board: Squares) -> EndedQuestion? {
 // Whether a board that has settled with the tapped piece off may not be a tap at all. The piece may
 // have slid on to a capture, be the one that a capture pushed aside, or have been taken away.
 pub fn Referee.is_more_than_a_tap(self, table: [Move], board: Squares) -> Bool {
+  spec seen = Evidence { position: @position, board, lifted: @lifted_for(board) }
+
+  claim result
+    == (@question_after(board) is some(asked)
+      and asked.board != board
+      and ((seen.has_own_meaning(table) and not asked.is_repeat)
+        or seen.lands_among(table, @lifted & ~asked.lifted)))
+
   asked = @question_after(board) else return false
   if board == asked.board { return false }
 

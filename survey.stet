@@ -22,6 +22,16 @@ pub spec fn Evidence.picks(self, move: Move) -> Bool {
   @fits(move) and (@tapped & move.to) == @tapped
 }
 
+// Whether a move that fits lands on any of the squares.
+pub spec fn Evidence.lands_among(self, table: [Move], squares: Squares) -> Bool {
+  table.any(move => @fits(move) and (move.to & squares) != 0)
+}
+
+// Whether the board shows the position, or fits a capture that lands on an occupied square.
+pub spec fn Evidence.has_own_meaning(self, table: [Move]) -> Bool {
+  @board == @position or table.any(move => @fits(move) and (move.to & move.captured) != 0)
+}
+
 // How many of the moves that fit land on the square.
 pub spec fn Evidence.landing_on(self, table: [Move], square: Squares) -> Int {
   table.count(move => @fits(move) and (square & move.to) == square)

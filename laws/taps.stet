@@ -1,4 +1,4 @@
-// A question can be answered by a tap, however slow the tap is.
+// A question can be answered by tapping, however slow the player is.
 part of proved
 
 // A settled board brings a question. Any of the blinking pieces is then lifted for long enough to
@@ -24,9 +24,15 @@ pub fn a_tap_is_accepted(
     awaits_tap(board, table, scan, square) and is_calm_lift(board, scan)
   }
 
+  // The only time limit is the settle time, on a first question whose tap could be something else.
+  spec has_limit = may_end(board, table, scan ^ square)
   while_held = lift(edit board, table, scan, square, held)
   spec was_noticed = board.scan() == scan ^ square and board.has_noticed()
-  prove if is_invited and was_noticed { board.tapped() == square and board.scan() != scan }
+  spec is_in_time = not (has_limit and board.has_settled())
+  prove if is_invited and was_noticed and is_in_time {
+    board.tapped() == square and board.scan() != scan
+  }
+
   outcome = put_back(edit board, table, scan, rested)
   spec has_settled = board.scan() == scan and board.has_settled()
 
@@ -34,7 +40,7 @@ pub fn a_tap_is_accepted(
   proof_only(
     if is_invited {
       while_held is none
-        and if was_noticed and has_settled {
+        and if was_noticed and is_in_time and has_settled {
           outcome is some(:accepted(index))
             and 0 <= index < table.size
             and seen.fits(table[index])
@@ -81,6 +87,11 @@ spec fn is_asking(before: Board, scan: Squares, after: Board, prompt: Prompt) ->
   prompt.kind is :confirm | :choose and after.has_settled() and not may_be_tapping(before, scan)
 }
 
+// Whether the question would end if the board settled with a piece off, as `held` shows.
+spec fn may_end(board: Board, table: [Move], held: Squares) -> Bool {
+  not board.is_repeat() and evidence(board, held).has_own_meaning(table)
+}
+
 // The rest of this file is the proof.
 
 // Whether a tap on the square would pick one move, as the answer to a question about `asked`.
@@ -109,6 +120,7 @@ spec fn is_same_question(before: Board, board: Board, asked: Squares) -> Bool {
   board.position() == before.position()
     and board.asked_about() == asked
     and board.taps() == before.taps()
+    and board.is_repeat() == before.is_repeat()
     and board.asked_on() == before.asked_on()
     and board.lifted_for(asked) == before.asked_on()
 }
@@ -126,44 +138,82 @@ fn lift(
     and before.scan() == asked
     and is_calm_lift(before, asked)
 
-  claim if succeeds and is_invited { result is none and is_lifting(before, board, asked, square) }
+  claim if succeeds and is_invited {
+    result is none and is_lifting(before, board, table, asked, square)
+  }
 
+  proof tap_bits(before.position(), before.lifted(), before.asked_on(), asked, square)
   for elapsed in times {
-    // The question stays up, and the tap is under way once the lift has been noticed.
-    invariant if is_invited { is_lifting(before, board, asked, square) }
+    invariant if is_invited { is_lifting(before, board, table, asked, square) }
 
-    event = lift_once(edit board, table, asked, square, elapsed)
+    spec last = board
+    event = scan_for_taps(edit board, asked ^ square, elapsed, table)
+    proof keeps_lifting(before, last, board, event, table, asked, square)
     if event is some(:accepted(_) | :taken_back) { return event }
   }
 
   none
 }
 
-spec fn is_lifting(before: Board, board: Board, asked: Squares, square: Squares) -> Bool {
-  is_same_question(before, board, asked)
-    and (board.scan() == asked or board.scan() == asked ^ square)
-    and is_calm_lift(board, asked)
-    and if board.scan() != asked and board.has_noticed() { board.tapped() == square }
-}
-
-fn lift_once(
-  edit board: Board,
+// The tap is under way once the lift has been noticed, until the question ends, if it does.
+spec fn is_lifting(
+  before: Board,
+  board: Board,
   table: [Move],
   asked: Squares,
   square: Squares,
-  elapsed: Span,
-) -> Event? {
-  spec before = old board
-  spec is_invited = awaits_tap(before, table, asked, square)
-    and (before.scan() == asked or before.scan() == asked ^ square)
-    and is_calm_lift(before, asked)
+) -> Bool {
+  held = asked ^ square
+  board.position() == before.position()
+    and board.undone() == before.undone()
+    and (board.scan() == asked or board.scan() == held)
+    and is_calm_lift(board, asked)
+    and has_same_evidence(before, board, held)
+    and if board.scan() == held and board.has_settled() and may_end(before, table, held) {
+      has_ended(board, asked)
+    } else {
+      is_same_question(before, board, asked)
+        and if board.scan() == held and board.has_noticed() { board.tapped() == square }
+    }
+}
 
-  claim if succeeds and is_invited {
-    not changes_game(result) and is_lifting(before, board, asked, square)
+// Lifting the piece shows its square empty. It only loses evidence if that gives the position.
+spec fn has_same_evidence(before: Board, board: Board, held: Squares) -> Bool {
+  board.lifted() == before.lifted()
+    or board.lifted() == before.lifted() | (before.position() & ~held)
+    or (held == before.position() and board.lifted() == 0)
+}
+
+proof fn keeps_lifting(
+  before: Board,
+  last: Board,
+  board: Board,
+  event: Event?,
+  table: [Move],
+  asked: Squares,
+  square: Squares,
+) {
+  spec held = asked ^ square
+  spec position = before.position()
+  spec applies = awaits_tap(before, table, asked, square)
+    and is_lifting(before, last, table, asked, square)
+    and board.scan() == held
+    and is_tap_step(last, board, event, table)
+
+  claim if applies {
+    not changes_game(event) and is_lifting(before, board, table, asked, square)
   }
 
-  proof tap_bits(before.position(), before.lifted(), before.asked_on(), asked, square)
-  hold_once(edit board, table, asked, asked ^ square, elapsed)
+  tap_bits(position, before.lifted(), before.asked_on(), asked, square)
+  tap_bits(position, last.lifted(), before.asked_on(), asked, square)
+  repeat_bits(before.lifted(), position & ~held)
+  half_tap_is_a_stage(Evidence { position, board: asked, lifted: before.asked_on() }, table, square)
+  prove if applies { held != asked and is_unfinished(table, position, held) }
+  prove if applies { not changes_game(event) }
+  prove if applies { has_same_evidence(before, board, held) }
+  prove if applies and last.asked_about() == asked {
+    is_half_a_tap(last, asked, held) and may_end(last, table, held) == may_end(before, table, held)
+  }
 }
 
 // Whether the scan lacks just a blinking piece, and shows nothing that the question didn't know.
@@ -175,33 +225,99 @@ spec fn is_half_a_tap(board: Board, asked: Squares, scan: Squares) -> Bool {
     and board.most_busy_seconds() <= 1
 }
 
-fn hold_once(
-  edit board: Board,
-  table: [Move],
-  asked: Squares,
-  scan: Squares,
-  elapsed: Span,
-) -> Event? {
-  spec before = old board
+spec fn is_unfinished(table: [Move], position: Squares, scan: Squares) -> Bool {
+  table.any(move => move.explains(position, scan) and move.after(position) != scan)
+}
 
-  claim if succeeds {
-    board.scan() == scan
-      and board.most_busy_seconds()
-        <= before.most_busy_seconds() + if scan != before.scan() { 1 } else { 0 }
+// Each part of `is_tap_step` has its own claim, since they're quicker to prove apart.
+fn scan_for_taps(edit board: Board, scan: Squares, elapsed: Span, table: [Move]) -> Event? {
+  claim if succeeds { board.scan() == scan and follows_sensor(old board, board) }
+  claim if succeeds { table.all(move => move.is_playable((old board).position())) }
+  claim if succeeds { waits_for_move(old board, board, result, table) }
+  claim if succeeds { follows_half_a_tap(old board, board, table) }
+  claim if succeeds { stays_ended(old board, board, result) }
+
+  spec before = board
+  spec asked = before.asked_about() else 0
+  spec is_tapping = is_half_a_tap(before, asked, scan)
+  spec glimpsed = (before.lifted() | (before.position() & ~scan)) & ~before.asked_on()
+  prove if is_tapping { not evidence(before, scan).lands_among(table, glimpsed) }
+  report = ends_few_questions(edit board, scan, elapsed, table)
+  prove if is_tapping { report.prompt.kind != :wobbling }
+  spec ends = board.has_settled() and may_end(before, table, scan)
+  prove if is_tapping { (board.asked_about() != asked) == ends }
+  prove if is_tapping and ends and not changes_game(report.event) {
+    board.ended_about() == asked and board.missing() == scan ^ asked
   }
 
-  claim if succeeds and is_half_a_tap(before, asked, scan) {
-    not changes_game(result)
-      and board.position() == before.position()
-      and board.undone() == before.undone()
-      and board.asked_about() == asked
+  prove if board.asked_about() == scan and board.has_settled() { board.tapped() == 0 }
+  report.event
+}
+
+spec fn is_tap_step(before: Board, board: Board, event: Event?, table: [Move]) -> Bool {
+  follows_sensor(before, board)
+    and table.all(move => move.is_playable(before.position()))
+    and waits_for_move(before, board, event, table)
+    and follows_half_a_tap(before, board, table)
+    and stays_ended(before, board, event)
+}
+
+spec fn follows_sensor(before: Board, board: Board) -> Bool {
+  is_same = board.scan() == before.scan()
+  board.most_busy_seconds() <= before.most_busy_seconds() + (if is_same { 0 } else { 1 })
+    and (if is_same and before.has_settled() { board.has_settled() })
+    and if board.has_settled() { board.has_noticed() }
+}
+
+spec fn waits_for_move(before: Board, board: Board, event: Event?, table: [Move]) -> Bool {
+  scan = board.scan()
+  position = before.position()
+  (if is_unfinished(table, position, scan) and not is_answer(before, scan) {
+    not changes_game(event)
+  })
+    and if not changes_game(event) {
+      board.position() == position
+        and board.undone() == before.undone()
+        and board.lifted()
+          == if scan == position and board.has_noticed() {
+            0
+          } else {
+            before.lifted() | (position & ~scan)
+          }
+    }
+}
+
+spec fn follows_half_a_tap(before: Board, board: Board, table: [Move]) -> Bool {
+  scan = board.scan()
+  asked = before.asked_about() else return true
+  if not is_half_a_tap(before, asked, scan) { return true }
+  if board.has_settled() and may_end(before, table, scan) {
+    board.position() != before.position() or has_ended(board, asked)
+  } else {
+    board.asked_about() == asked
       and board.taps() == before.taps()
+      and board.is_repeat() == before.is_repeat()
       and board.asked_on() == before.asked_on()
-      and (board.lifted() == 0 or board.lifted() == before.lifted() | (before.position() & ~scan))
       and if board.has_noticed() { board.tapped() == scan ^ asked }
   }
+}
 
-  board.step(scan, elapsed, table).event
+// Whether a question has ended on the latest scan, about which there may be a new one.
+spec fn has_ended(board: Board, asked: Squares) -> Bool {
+  board.ended_about() == asked
+    and board.missing() == board.scan() ^ asked
+    and (board.asked_about() is none
+      or (board.asked_about() == board.scan() and board.tapped() == 0))
+}
+
+spec fn stays_ended(before: Board, board: Board, event: Event?) -> Bool {
+  if before.ended_about() is some(asked)
+      and has_ended(before, asked)
+      and board.scan() == before.scan()
+      and board.has_settled()
+      and not changes_game(event) {
+    has_ended(board, asked)
+  }
 }
 
 // Scans the board with the piece back on it, and returns the first event.
@@ -292,4 +408,37 @@ proof fn evidence_bits(missing: Squares, lifted: Squares, kept: Squares) {
   spec seen = lifted | missing
 
   claim seen | missing | seen == seen and seen | missing | (seen | kept) == seen | kept by bits
+}
+
+proof fn repeat_bits(lifted: Squares, missing: Squares) {
+  claim lifted | missing | missing == lifted | missing by bits
+}
+
+// With its piece lifted, a move that fits is only unfinished.
+proof fn half_tap_is_a_stage(seen: Evidence, table: [Move], square: Squares) {
+  claim if square.is_power_of_two()
+      and seen.landing_on(table, square) > 0
+      and table.all(move => move.is_playable(seen.position)) {
+    is_unfinished(table, seen.position, seen.board ^ square)
+  }
+
+  prove every move in table {
+    if square.is_power_of_two()
+        and seen.fits(move)
+        and (square & move.to) == square
+        and move.is_playable(seen.position) {
+      move.explains(seen.position, seen.board ^ square)
+        and move.after(seen.position) != seen.board ^ square
+    }
+  } by {
+    stage_bits(move, seen.position, square)
+  }
+}
+
+proof fn stage_bits(move: Move, position: Squares, square: Squares) {
+  spec held = move.after(position) ^ square
+
+  claim if move.is_playable(position) and square != 0 and (square & move.to) == square {
+    move.is_stage(position, held) and held != move.after(position)
+  } by bits
 }
