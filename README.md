@@ -123,6 +123,9 @@ while the board differs from the one that was asked about by one lifted piece.
   settles, that move is accepted, unless the question ended as above. The game doesn't change while
   the piece is off. The proof stops at a tap during which the table changes or another square
   bounces.
+- However slow they are, two such taps on a blinking piece accept its move. If the first doesn't,
+  that piece is still the one to tap. This also leaves out a question that has outlasted a tap on a
+  new piece because the table changed.
 - A question can only be answered while it's showing, and never during a wobbling prompt. The
   exception is one in which a new piece blinks alone, which stays open behind `ready` once that
   piece is lifted. That lasts until the board settles, or for any time if it's a repeat.

@@ -6,7 +6,7 @@ import ./referee { changes_game }
 import ./survey { Evidence }
 
 // The laws here are about one scan or two. Those in laws/ follow a player through any number.
-part laws/bumps, laws/lights, laws/one_scan, laws/taps, laws/wobbles
+part laws/bumps, laws/lights, laws/one_scan, laws/taps, laws/two_taps, laws/wobbles
 
 pub data Scan { squares: Squares, elapsed: Span }
 
@@ -387,6 +387,10 @@ pub fn keeps_the_evidence(
   // This keeps the proof about a question's evidence quick.
   prove if board.asked_about() == scan and board.has_settled() {
     board.asked_on() == before.lifted_for(scan)
+  }
+
+  prove if board.asked_about() is some(asked) and not (asked == scan and board.has_settled()) {
+    before.asked_about() == asked and board.asked_on() == before.asked_on()
   }
 
   report

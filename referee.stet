@@ -283,6 +283,8 @@ fn Referee.question_after(self, board: Squares) -> Question? {
 }
 
 fn Referee.ended_after(self, board: Squares) -> EndedQuestion? {
+  claim if @ended?.board == board { result?.board == board }
+
   ended = try @ended
   missing = board ^ ended.board
   if missing == 0 or missing == ended.missing { EndedQuestion { ..ended, missing } } else { none }

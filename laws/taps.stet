@@ -33,21 +33,24 @@ pub fn a_tap_is_accepted(
     board.tapped() == square and board.scan() != scan
   }
 
-  outcome = put_back(edit board, table, scan, rested)
+  outcome = put_back(edit board, table, scan, square, rested)
   spec has_settled = board.scan() == scan and board.has_settled()
 
   // Nothing happens early, and then a move that fits and lands on the tapped square is accepted.
   proof_only(
     if is_invited {
       while_held is none
-        and if was_noticed and is_in_time and has_settled {
-          outcome is some(:accepted(index))
-            and 0 <= index < table.size
-            and seen.fits(table[index])
-            and (square & table[index].to) == square
-        }
+        and if was_noticed and is_in_time and has_settled { plays(outcome, seen, table, square) }
     }
   )
+}
+
+// Whether the event accepts a move that fits, and lands on the square.
+spec fn plays(event: Event?, seen: Evidence, table: [Move], square: Squares) -> Bool {
+  event is some(:accepted(index))
+    and 0 <= index < table.size
+    and seen.fits(table[index])
+    and (square & table[index].to) == square
 }
 
 pub fn asks_for_taps(edit board: Board, table: [Move], scan: Squares, elapsed: Span) -> Report {
@@ -250,7 +253,15 @@ fn scan_for_taps(edit board: Board, scan: Squares, elapsed: Span, table: [Move])
     board.ended_about() == asked and board.missing() == scan ^ asked
   }
 
+  prove if is_tapping and not ends {
+    board.taps() == before.taps()
+      and board.is_repeat() == before.is_repeat()
+      and board.asked_on() == before.asked_on()
+  }
+
+  prove if is_tapping and not ends and board.has_noticed() { board.tapped() == scan ^ asked }
   prove if board.asked_about() == scan and board.has_settled() { board.tapped() == 0 }
+  prove if is_tapping and ends { board.asked_about() is none or board.asked_about() == scan }
   report.event
 }
 
@@ -266,7 +277,7 @@ spec fn follows_sensor(before: Board, board: Board) -> Bool {
   is_same = board.scan() == before.scan()
   board.most_busy_seconds() <= before.most_busy_seconds() + (if is_same { 0 } else { 1 })
     and (if is_same and before.has_settled() { board.has_settled() })
-    and if board.has_settled() { board.has_noticed() }
+    and if board.has_settled() { board.has_noticed() and board.most_busy_seconds() == 0 }
 }
 
 spec fn waits_for_move(before: Board, board: Board, event: Event?, table: [Move]) -> Bool {
@@ -321,14 +332,26 @@ spec fn stays_ended(before: Board, board: Board, event: Event?) -> Bool {
 }
 
 // Scans the board with the piece back on it, and returns the first event.
-fn put_back(edit board: Board, table: [Move], asked: Squares, times: [Span]) -> Event? {
+fn put_back(
+  edit board: Board,
+  table: [Move],
+  asked: Squares,
+  square: Squares,
+  times: [Span],
+) -> Event? {
   spec before = old board
   spec is_tapped = awaits_tap(before, table, asked, before.tapped())
     and before.scan() != asked
     and is_calm_lift(before, asked)
+  spec afresh = evidence(before, asked)
+  spec is_ended = awaits_return(before, table, asked, square) and before.scan() != asked
 
   claim if succeeds and is_tapped and board.scan() == asked and board.has_settled() {
     answers_tap(result, before, table, asked)
+  }
+
+  claim if succeeds and is_ended and board.scan() == asked {
+    has_returned(board, result, afresh, table, square)
   }
 
   for elapsed in times {
@@ -339,7 +362,18 @@ fn put_back(edit board: Board, table: [Move], asked: Squares, times: [Span]) -> 
         and not (board.scan() == asked and board.has_settled())
     }
 
-    if rest_once(edit board, table, asked, elapsed) is some(event) { return event }
+    invariant if is_ended {
+      if board.scan() == asked {
+        has_returned(board, none, afresh, table, square)
+      } else {
+        identical(board, before)
+      }
+    }
+
+    spec last = board
+    event = rest_once(edit board, table, asked, elapsed)
+    proof keeps_returning(last, board, event, table, square)
+    if event is not none { return event }
   }
 
   none
@@ -367,12 +401,26 @@ fn rest_once(edit board: Board, table: [Move], asked: Squares, elapsed: Span) ->
     }
   }
 
+  // Each part of `is_return_step` has its own claim too.
+  claim if succeeds { board.scan() == asked and follows_sensor(before, board) }
+  claim if succeeds { waits_for_move(before, board, result, table) }
+  claim if succeeds { waits_afresh(before, board, result) }
+  claim if succeeds { accepts_afresh(before, board, result, table) }
+  claim if succeeds { asks_afresh(before, board, result, table) }
+  claim if succeeds { repeats_afresh(before, board) }
+
   proof tap_bits(before.position(), before.lifted(), before.asked_on(), asked, before.tapped())
   event = board.step(asked, elapsed, table).event
   prove if is_tapped and board.has_settled() { event is some(:accepted(_)) }
   prove if is_tapped and not board.has_settled() {
     event is none and board.tapped() == before.tapped()
   }
+
+  spec is_asked = is_afresh(before, board) and board.has_settled() and board.asked_about() == asked
+  prove if is_asked { not changes_game(event) }
+  prove if is_asked and before.ended_about() == asked { board.ended_about() == asked }
+  prove if is_asked and board.ended_about() == asked { board.is_repeat() }
+  prove if is_asked and before.asked_about() == asked and before.is_repeat() { board.is_repeat() }
 
   event
 }

@@ -366,3 +366,64 @@ test "a long restless run has wobbles during questions" {
 // A new piece is tapped, and the table changes meanwhile. The scan that drops the question still
 // goes by the question's evidence.
 test "a run in which a question outlives its move" { _ = compare(8_544_558_534_823_003_239, 60) }
+
+// Returns how many taps on the square it takes to answer the open question, with pauses of any
+// length.
+fn count_taps(
+  take board: Board,
+  table: [Move],
+  scan: Squares,
+  square: Squares,
+  edit rng: random.Rng,
+) -> Int {
+  for taps in 1..=2 {
+    for elapsed in [10ms, [150ms, 999ms, 1s, 1h][rng.below(4)]] {
+      expect board.step(scan ^ square, elapsed, table).event is none | some(:restored)
+    }
+
+    _ = board.step(scan, 10ms, table)
+    report = board.step(scan, 1s, table)
+    if report.event is some(:accepted(index)) {
+      expect (table[index].to & square) != 0
+      return taps
+    }
+
+    expect report.prompt.kind is :confirm | :choose and (report.prompt.lift & square) != 0
+  }
+
+  panic("two taps weren't enough")
+}
+
+// Plays at random, and tries each blinking piece of each question. Returns the taps that each took.
+fn answer_every_question(seed: u64, touches: Int) -> List<Int> {
+  var rng = random.new(seed), counts = List<Int>()
+  var board = Board.new(u64(rng.below(32))), visited: List<Squares> = [board.position()]
+  var table = random_table(edit rng, board.position())
+  for _ in 0..touches {
+    position = board.position()
+    scan = next_board(edit rng, visited, position, table)
+    visited.push(scan)
+    _ = board.step(scan, 10ms, table)
+    if board.position() == position {
+      prompt = board.step(scan, [0s, 200ms, 1s][rng.below(3)], table).prompt
+      if prompt.kind is :confirm | :choose
+          and table.any(move => board.fits(move))
+          and (prompt.lift & ~scan) == 0 {
+        for square in set_of(prompt.lift) {
+          counts.push(count_taps(board, table, scan, u64(1) << square, edit rng))
+        }
+      }
+    }
+
+    if board.position() != position { table = random_table(edit rng, board.position()) }
+  }
+
+  counts
+}
+
+test "two taps answer any question" (seed: u64) { _ = answer_every_question(seed, 100) }
+
+test "many questions take a second tap" {
+  counts = List.filled_by(2000, seed => answer_every_question(u64(seed), 100)).flat_map(run => run)
+  expect counts.count(taps => taps == 2) > 100
+}
