@@ -1,27 +1,11 @@
 # Notes
 
 ## Open questions
-- **What if a board fits one move, but could also be a pause?** A rook resting halfway along a slide
-  looks like a shorter move. A capture onto the captured piece's square looks like a piece held in
-  the air. Accepting either would let slowness cost a turn, so the board asks first. The price is
-  one more touch for those moves.
-- **How does a player answer a prompt,** on a board that only senses pieces? By lifting the blinking
-  piece and putting it back. Where that can't tell the moves apart, as with a choice of promotions,
-  the program needs a button or a menu.
-- **What if a bump happens to make a legal move?** No scan can tell it from a real one, so it's
-  accepted, and putting the pieces back takes it back. That also lets a player take back a real
-  move until the next one is made. A setting turns it off.
-- **Which bumps can't be put right?** Rule 4 has five known limits, where the scans look just like
-  real play. A stray piece that makes a legal placement stands, and so does a bumped move whose way
-  back is a legal move or a stage of one. A bump that lifts the blinking piece during a question is
-  a tap once that piece is put back. And only one move is remembered, so a second bump that makes
-  another move before the first is put right loses the way home. So can a bump that pushes one piece
-  onto another's square, if putting those back makes a second move. The program then has to go back
-  itself, with a new Board. Should it be asked to offer an undo button?
-- **Is a tap too easy to make by accident?** A player who lifts the blinking piece to slide it on,
-  and sets it down again, has said yes. So has a piece that drops off its sensor for the notice
-  time, if it's steady again before it's called wobbling. Either can end a slide early. Two taps or
-  a button would be safer, and harder for some players.
+- **Can a new piece push another?** A move with no `from` is never the same piece as another, or
+  reversi would ask about most moves. So in a game where a new piece can replace one on the board,
+  pushing that one onto a legal square is accepted as a placement there.
+- **Does a capture that was just taken back end a slow tap?** It does, since its board fits without
+  its square being seen empty again. That can cost a second tap.
 
 ## Rules that must always hold
 1. A move counts only when the board has settled and fits exactly one legal move, or a player has
@@ -37,6 +21,17 @@
 9. However slow I am, two clean taps on a blinking piece are enough.
 
 ## Other rules
+The owner has decided these:
+- If a board fits one move but could also be a pause, it's asked about. That costs one more touch
+  for a short slide, or a capture that lands on the captured piece's square.
+- A tap is one lift and return, though it can be made by accident. Where no tap can tell the moves
+  apart, the program needs a button or a menu.
+- A bump that happens to make a legal move is accepted, and putting the pieces back takes it back.
+  So a real move can be taken back too, until the next one is made. A setting turns that off.
+- The five bumps that README.md lists stay as limits of rule 4, and programs should offer an undo
+  button.
+
+The rest are:
 - A capture onto the captured piece's square only fits once a scan has shown that square empty. One
   scan is enough. If the swap was too quick for that, lifting the piece again brings the question.
 - A move needs a tap if the same piece could have captured by landing on a square that has been seen

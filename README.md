@@ -2,7 +2,7 @@
 Follows a board game on an electronic board that only senses which squares are occupied. You give it
 each scan and a table of the legal moves. It works out which move was made, asks when it can't be
 sure, and guides the players back after a mistake or a bump, with lights and chimes. It's made for
-slow hands and sliding pieces, and has no timeouts.
+slow hands and sliding pieces, and never hurries a player.
 
 It knows no game's rules, and suits any board of up to 64 squares. A `Board` is under 320 bytes, and never
 allocates.
@@ -54,10 +54,20 @@ Call `step` for every scan, with the time since the last one. Its report has the
 | `repair` | No move explains the board | Stray pieces blink, and empty homes are steady |
 | `wobbling` | A flickering square keeps the board from settling | That square blinks |
 
-A player answers a question with a *tap*: they lift the blinking piece and put it back. If you have
-buttons, `board.fits(move)` says which moves to offer, and `board.choose(table, index)` accepts any
-of those. It brings no event, so play the move yourself when it succeeds. You need it for moves that
-no tap can pick: a choice of promotions, a pass, a swap, or a move that only takes pieces off.
+A player answers a question with a *tap*: they lift the blinking piece and put it back. One lift and
+return is enough, so a tap can be made by accident, as by a hesitation or a piece that drops off its
+sensor. Putting the piece back where it started takes the move back. Anything that it captured has
+to go back too, take-backs have to be on, and the limits under "Offer an undo button" apply.
+
+A slow tap can look like something else. If the board settles with the piece off, and shows the
+position or fits a capture that lands on an occupied square, the question ends and that board is
+treated afresh. If the piece is put back next, the question may be asked again. That's a *repeat*,
+and a tap of any length answers it.
+
+If you have buttons, `board.fits(move)` says which moves to offer, and `board.choose(table, index)`
+accepts any of those. It brings no event, so play the move yourself when it succeeds. You need it
+for moves that no tap can pick: a choice of promotions, a pass, a swap, or a move that only takes
+pieces off.
 
 `Board.new(position, Settings { settle_time: 3s })` gives a player longer. By default the lights
 follow a board that has been still for 150 ms, and nothing is decided until it has been still for a
@@ -76,6 +86,37 @@ second. To load a game or go back several turns, make a new Board, which guides 
 a2 may not have finished. `square_named("a2")` returns a square of an 8 by 8 board.
 
 The sensors can't tell pieces apart, so two that are put back in each other's places go unnoticed.
+
+### Offer an undo button
+Five kinds of bump can't be put right by putting the pieces back, since their scans look just like
+real play:
+1. A stray piece that makes a legal placement stands.
+2. So does a bumped move whose way back is a legal move, or a stage of one.
+3. A bump that lifts the blinking piece during a question is a tap once that piece is put back.
+4. Only one move is remembered, so a second bump that makes another move before the first is put
+   right loses the way home.
+5. So can a bump that pushes one piece onto another's square, if putting those back makes a second
+   move.
+
+So your program should offer an undo button. Keep your game as it was before each move, and go back
+with a new Board, whose prompts guide the pieces there:
+
+```stet
+fn undo(edit game: Game, edit history: List<Game>, edit board: Board, settings: Settings) {
+  game = history.pop() else return
+  board = Board.new(game.occupied(), settings)
+}
+```
+
+Pass that turn's table from then on. A new Board doesn't know when the lights last changed, so turn
+them off and wait half a second before its first `step`. Otherwise quick presses could flash them.
+
+### The limit of a repeat
+A repeat waits for its piece for any time, so it can't tell that the piece has been taken away for
+good. If that was a new piece, the board shows `ready`, but the next piece on that square answers
+the question, even as the start of a longer move. If it was a piece that a capture pushed aside, its
+empty square keeps blinking, and the capture isn't asked about. In both cases, lifting any other
+piece and putting it back drops the question.
 
 ## The demo
 demo/ plays a race of pawns on a simulated board, and demo/session.stet is the part to copy.
@@ -115,8 +156,8 @@ while the board differs from the one that was asked about by one lifted piece.
 - A question ends if the board settles with the tapped piece off, and shows the position or fits a
   capture that lands on an occupied square. The capture is then asked about or accepted. That
   doesn't end a repeat, unless the square was first seen empty after it was asked.
-- A tap that's under way is only spoiled by that, by a wobble, or by the board settling on another
-  move that lands on a square first seen empty after the question.
+- While just a blinking piece is off, its question is only ended by that, by a wobble, or by the
+  board settling on another move that lands on a square first seen empty after the question.
 - A question is only a repeat if one about that board ended in that way, and the next change that
   was noticed put the piece back.
 - If a blinking piece is lifted for the notice time or any longer, and put back until the board
@@ -146,7 +187,7 @@ while the board differs from the one that was asked about by one lifted piece.
   asked about and fits. A move that the bump made has been taken back, unless it only added pieces
   or a legal move explains the way back. Nothing else has happened to the game. The proof stops
   where a square that was right is disturbed again, as by a bounce, a second bump or a piece that's
-  slid home. NOTES.md lists the bumps that can't be put right.
+  slid home. The bumps that can't be put right are listed above.
 - A board that settles on the position again shows `ready`, with the game unchanged. A repair prompt
   names exactly the wrong squares, and then no move is accepted unasked until the board is right or
   the game has changed.
@@ -176,4 +217,5 @@ refusal names, `square_named` and the size of a Board.
 
 The events, prompts, wobbles and menus are also compared with a plain version that uses Sets.
 Simulated players with slow hands and stray elbows play whole games of the demo, chess, chess with
-drops, checkers and reversi. Nothing has been tried on real hardware.
+drops, checkers and reversi. In random games of chess, they also push each captured piece onto every
+empty square that its capturer could have gone to. Nothing has been tried on real hardware.

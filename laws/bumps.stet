@@ -73,7 +73,7 @@ spec fn is_mended(board: Board, game: Game, turns: Turns, home: Squares) -> Bool
       and 0 <= turns.last < turns.earlier.size
       and board.fits(turns.earlier[turns.last])
 
-    // A move that the bump made only stands in the cases that NOTES.md lists.
+    // A move that the bump made only stands in the cases that README.md lists.
     :one_ahead => not has_landing(board.position(), home)
       or turns.later.any(move => move.explains(board.position(), home))
 

@@ -35,6 +35,13 @@ test "a tap confirms the move, however slow it is" {
   expect rig.events == [:accepted(1)]
 }
 
+test "a move that was tapped by accident is taken back by putting the piece where it started" {
+  var rig = rook()
+  rig.flip_each("a1 a2 a2 a2")
+  rig.flip_each("a2 a1")
+  expect rig.events == [:accepted(0), :taken_back]
+}
+
 test "a bounce isn't a tap" {
   var rig = rook()
   rig.flip_each("a1 a3")

@@ -1,4 +1,5 @@
 // Where the board can go wrong. The owner has accepted each of these, and README.md lists them.
+import patientboard { Board }
 import ../helpers { at, move }
 import ./rig { Rig, prompt }
 
@@ -10,6 +11,13 @@ test "a new piece that's taken away from a repeat is answered by the next one on
   // The player means to go on to b1.
   rig.flip("a1")
   expect rig.events == [:accepted(0)]
+}
+
+test "lifting another piece drops that hidden question" {
+  var rig = Rig("h8", [move("", "a1"), move("", "a1 b1")])
+  rig.flip_each("a1 a1 a1 a1 h8 h8 a1")
+  expect rig.events == [:restored]
+    and rig.report.prompt == prompt(:confirm, lift: "a1", place: "b1")
 }
 
 test "a pushed piece that's taken off during a repeat doesn't bring the capture's question" {
@@ -31,4 +39,11 @@ test "a bump that pushes one piece onto another's square can make two moves" {
   rig.flip_each("b2 a1 b3 b2")
   expect rig.events == [:accepted(0), :accepted(0)] and rig.pieces == at("a1 b2")
   expect rig.report.prompt == prompt(:repair, lift: "b2", place: "b3")
+
+  // The undo button goes back with a new Board.
+  rig.board = Board.new(at("a1 b2"))
+  rig.table = [move("a1", "b3")]
+  rig.events.clear()
+  rig.wait(1s)
+  expect rig.events == [:restored] and rig.report.prompt == prompt(:ready, lift: "a1")
 }

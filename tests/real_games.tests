@@ -158,7 +158,7 @@ fn Players.bump_and_mend(edit self, last_index: Int) {
   _ = @touch(0, 2s)
   if @games.size < turns { @finish(last_index) }
 
-  // A stray piece can make a move that only adds to the board, and that stands (NOTES.md). The
+  // A stray piece can make a move that only adds to the board, and that stands (README.md). The
   // caller has to go back itself.
   if @games.size > turns {
     expect @events.size == 1 and (home & ~@board.position()) == 0
