@@ -4,7 +4,7 @@ each scan and a table of the legal moves. It works out which move was made, asks
 sure, and guides the players back after a mistake or a bump, with lights and chimes. It's made for
 slow hands and sliding pieces, and never hurries a player.
 
-It knows no game's rules, and suits any board of up to 64 squares. A `Board` is under 320 bytes, and never
+It knows no game's rules, and suits any board of up to 64 squares. A `Board` is 320 bytes, and never
 allocates.
 
 ## Using it
