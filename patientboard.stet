@@ -268,10 +268,6 @@ pub spec fn Board.lifted_for(self, scan: Squares) -> Squares {
   @referee.evidence_after(scan).lifted
 }
 
-pub spec fn Board.is_more_than_a_tap(self, table: [Move]) -> Bool {
-  @referee.is_more_than_a_tap(table, @scan())
-}
-
 // Whether the move would fit, if the board settled on this scan.
 pub spec fn Board.would_fit(self, move: Move, scan: Squares) -> Bool {
   @referee.evidence_after(scan).fits(move)

@@ -252,37 +252,15 @@ pub fn waiting_is_free(
   prove if is_unasked { not table.any(move => (old board).would_fit(move, scan)) }
   prove every move in table {
     if is_unasked and waiting.would_fit(move, scan) { (old board).would_fit(move, scan) }
-  } by {
-    no_new_evidence(
-      move.to & waiting.position(),
-      (old board).lifted(),
-      waiting.position() & ~scan,
-      (old board).asked_on(),
-    )
   }
 
-  prove if is_unasked { not table.any(move => waiting.would_fit(move, scan)) }
-
-  spec is_tapping = is_waiting and board.asked_about() is some(asked) and asked != scan
-  prove if is_tapping { not waiting.is_more_than_a_tap(table) }
   prove waiting.lifted() | (waiting.position() & ~scan) == waiting.lifted()
 
   second = board.step(scan, wait, table)
-  prove if is_tapping { not changes_game(second.event) }
   prove if is_unasked { second.event is not some(:accepted(_)) }
-  prove if is_waiting and scan != waiting.position() { not is_answer(waiting, scan) }
-  prove if is_waiting { second.event is not some(:accepted(_)) }
-  prove if is_waiting { second.event != :taken_back }
   spec is_settled = board.has_settled()
   spec is_unchanged = not changes_game(second.event)
   proof_only(not is_waiting or (is_settled and is_unchanged))
-}
-
-// Seeing the same squares empty again shows nothing new.
-proof fn no_new_evidence(refilled: Squares, lifted: Squares, missing: Squares, kept: Squares) {
-  claim if (refilled & ~(lifted | missing | missing)) == 0 {
-    (refilled & ~(lifted | missing)) == 0 and (refilled & ~(lifted | missing | kept)) == 0
-  } by bits
 }
 
 pub fn putting_back_restores(
@@ -387,10 +365,6 @@ pub fn keeps_the_evidence(
   // This keeps the proof about a question's evidence quick.
   prove if board.asked_about() == scan and board.has_settled() {
     board.asked_on() == before.lifted_for(scan)
-  }
-
-  prove if board.asked_about() is some(asked) and not (asked == scan and board.has_settled()) {
-    before.asked_about() == asked and board.asked_on() == before.asked_on()
   }
 
   report

@@ -179,6 +179,8 @@ pub fn Referee.look(edit self, table: [Move], board: Squares, is_settled: Bool) 
     not table.any(move => evidence.fits(move)) and @prompt.kind is not :confirm | :choose
   }
 
+  claim @position == if changes_game(result) { board } else { before.position }
+
   // A board that's still changing has no event.
   claim if not is_settled and board != before.position {
     result is none and @question == before.question_after(board)

@@ -19,7 +19,17 @@ fn scan_once(edit board: Board, scan: Squares, elapsed: Span, table: [Move]) -> 
     has_responded(old board, board, table)
   }
 
-  board.step(scan, elapsed, table).event
+  event = board.step(scan, elapsed, table).event
+
+  // These keep the proofs about a new turn and about the question quick.
+  prove if changes_game(event) { begins_turn(old board, board) }
+  prove if board.asked_about() is some(asked) and not (asked == scan and board.has_settled()) {
+    (old board).asked_about() == asked
+      and board.taps() == (old board).taps()
+      and board.asked_on() == (old board).asked_on()
+  }
+
+  event
 }
 
 spec fn is_step(before: Board, board: Board, event: Event?, table: [Move]) -> Bool {

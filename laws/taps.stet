@@ -145,7 +145,6 @@ fn lift(
     result is none and is_lifting(before, board, table, asked, square)
   }
 
-  proof tap_bits(before.position(), before.lifted(), before.asked_on(), asked, square)
   for elapsed in times {
     invariant if is_invited { is_lifting(before, board, table, asked, square) }
 
@@ -246,7 +245,6 @@ fn scan_for_taps(edit board: Board, scan: Squares, elapsed: Span, table: [Move])
   spec glimpsed = (before.lifted() | (before.position() & ~scan)) & ~before.asked_on()
   prove if is_tapping { not evidence(before, scan).lands_among(table, glimpsed) }
   report = ends_few_questions(edit board, scan, elapsed, table)
-  prove if is_tapping { report.prompt.kind != :wobbling }
   spec ends = board.has_settled() and may_end(before, table, scan)
   prove if is_tapping { (board.asked_about() != asked) == ends }
   prove if is_tapping and ends and not changes_game(report.event) {
@@ -414,6 +412,13 @@ fn rest_once(edit board: Board, table: [Move], asked: Squares, elapsed: Span) ->
   prove if is_tapped and board.has_settled() { event is some(:accepted(_)) }
   prove if is_tapped and not board.has_settled() {
     event is none and board.tapped() == before.tapped()
+  }
+
+  // This keeps the proof that it's the same question quick.
+  prove if is_tapped and not board.has_settled() {
+    board.asked_about() == asked
+      and board.asked_on() == before.asked_on()
+      and board.lifted() == before.lifted() | (before.position() & ~asked)
   }
 
   spec is_asked = is_afresh(before, board) and board.has_settled() and board.asked_about() == asked

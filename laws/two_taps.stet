@@ -214,7 +214,6 @@ proof fn keeps_returning(
   prove if applies { table.any(move => before.would_fit(move, asked)) }
   prove if applies { table.any(move => move.explains(before.position(), asked)) }
   prove if applies and event is not none { plays(event, seen, table, square) }
-  prove if applies and event is none { board.lifted_for(asked) == seen.lifted }
 }
 
 // The move that the square picks still fits once the question has ended, and no other has begun to.
@@ -294,12 +293,6 @@ proof fn evidence_is_idle(seen: Evidence, afresh: Evidence, table: [Move], squar
       and (square & seen.position) == 0
       and lands_alone(seen, table, square) {
     every move in table { afresh.fits(move) == seen.fits(move) }
-  }
-
-  prove every move in table {
-    if (afresh.lifted & ~seen.lifted) == 0 and (move.to & seen.position & ~afresh.lifted) == 0 {
-      (move.to & seen.position & ~seen.lifted) == 0
-    }
   }
 }
 

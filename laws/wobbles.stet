@@ -25,7 +25,6 @@ pub fn a_wobble_is_pointed_out(
   spec var seconds = 0, last = 0
   var time = 0s
   for scan in scans {
-    invariant 0 <= seconds and time >= 0s and last <= time / 1s
     invariant if is_flickering {
       squares != 0
         and (board.scan() == steady ^ squares or board.scan() == steady)
@@ -50,7 +49,6 @@ pub fn a_wobble_is_pointed_out(
     spec is_flickering = is_flickering
       and (scan.squares == steady or scan.squares == steady ^ squares)
       and not board.has_settled()
-    prove if is_flickering { changed == 0 or changed == squares }
   }
 
   proof_only(
