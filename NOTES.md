@@ -1,15 +1,21 @@
 # Notes
 
 ## Open questions
-- **Can a new piece push another?** A move with no `from` is never the same piece as another, or
-  reversi would ask about most moves. So in a game where a new piece can replace one on the board,
-  pushing that one onto a legal square is accepted as a placement there.
-- **Does a capture that was just taken back end a slow tap?** It does, since its board fits without
-  its square being seen empty again. That can cost a second tap.
+- **May a bump that undoes a capturing reply be put right without acting the capture out?** By the
+  ticket only squares seen empty since the pending move's board count, so a stray piece on the
+  capturer's old square would cost two moves. Rule 4 outranks that, so the reply is asked about. That
+  needs the reply to have been accepted, and its piece not to have been seen off its square since.
+- **What if half of a tap on a reply means something to the mover?** Rule 9 outranks the ticket
+  there. The question stays up even if that board fits one of the mover's moves, and a piece doesn't
+  blink if lifting it would show the position. Neither can happen in chess.
+- **Can the move before an answered move still be taken back, once that one has been?** It can, "as
+  if it had never been accepted". So a program that gives replies may get three take-backs in a row.
+- **Should a button answer a question about a reply?** Buttons only offer the mover's moves. So if
+  no tap can pick the reply, as with a promotion, it has to be put back and the first move answered.
 
 ## Rules that must always hold
 1. A move counts only when the board has settled and fits exactly one legal move, or a player has
-   said which of the fitting moves they meant.
+   said which of the fitting moves they meant. A pending move did so when it was asked about.
 2. When the board isn't sure, it asks. It never guesses.
 3. Taking a long time never costs me my turn, whether I'm thinking, holding a piece or halfway
    through a move.
@@ -19,6 +25,11 @@
 7. No light comes on twice within half a second, whatever the scans and settings.
 8. If I'm seen pushing a piece off to capture it, my piece's other moves aren't accepted unasked.
 9. However slow I am, two clean taps on a blinking piece are enough.
+10. Only a tap, a button or a finished reply accepts my pending move, however long either of us
+    takes.
+11. No pause in my own move is accepted unasked as my opponent's reply.
+12. If my opponent replies too soon, or a bump does, putting that back gives me my turn again,
+    within the limits on take-backs.
 
 ## Other rules
 The owner has decided these:
@@ -30,6 +41,31 @@ The owner has decided these:
   So a real move can be taken back too, until the next one is made. A setting turns that off.
 - The five bumps that README.md lists stay as limits of rule 4, and programs should offer an undo
   button.
+- A move with no `from` is never the same piece as another. So where a new piece can replace one on
+  the board, pushing that one onto a legal square is accepted as a placement there.
+- A capture that was just taken back fits without its square being seen empty again, so it ends a
+  slow tap. That can cost a second tap.
+- Going dark before a new Board is the program's job.
+
+And these, about replies:
+- A move becomes *pending* when the board asks to confirm it, unless take-backs are off, or its piece
+  could have captured by landing on another square that was seen empty. That's judged afresh whenever
+  the mover's moves are asked about. It ends when the game changes or the board shows the position.
+- Replies are ignored while nothing is pending. An unplayable one is refused. One that puts no piece
+  down, or leaves no occupied square empty, is ignored.
+- Taps, buttons, take-backs and a board that fits one of the mover's moves come before any reply.
+- Replies are followed from the pending move's board by the usual rules, and only squares seen empty
+  since that board last showed count for them. A stage of one brings their moving prompt, unless a
+  repair is under way or one of the mover's moves explains the board too.
+- A settled board that fits a reply accepts the pending move, whose board becomes the position. From
+  the next scan the reply is treated like any move, and is asked about if it was made in a repair.
+- If that board could also be a stage of one of the mover's moves, or on the way back from a bump,
+  the reply is asked about instead. A tap on its piece accepts both moves, a scan apart.
+- While a move is pending and has replies, repair prompts lead to the board that was last asked
+  about. Its question is asked again there, with no restored event.
+- If the board settles on the answered move's board again, before any move after the reply is
+  accepted, the answered move is taken back and asked about. An accepted reply is taken back one scan
+  earlier. Only the latest answered move is remembered.
 
 The rest are:
 - A capture onto the captured piece's square only fits once a scan has shown that square empty. One
@@ -69,3 +105,13 @@ The rest are:
 - A square is called wobbling once the board has gone three seconds more than the settle time
   without settling or a new square changing, and that square has changed in four different seconds.
 - `step` refuses a table with a move that lifts from an empty square or lands on a piece that stays.
+- Replies that are all ignored are the same as none, and so are those to a move that has left the
+  table. Rule 10 then gives way to the old rules in one case: if the table is narrowed and the
+  question is dropped, the move may be accepted unasked.
+- A repair ends for the replies once the board that it leads to is noticed, and a reply there needn't
+  be acted out again. The mover's own moves still need a tap.
+- The way back from a bump includes the way from the pending move's board to the position.
+- An answered move that's taken back is judged on every square seen empty since its turn's position
+  last showed. So it isn't pending again if its piece could have captured the piece that replied.
+- A slow tap on a new piece shows the position, but doesn't take an answered move back.
+- A chime cuts off the one before it, so two events that are a scan apart sound like one.
