@@ -85,6 +85,10 @@ pub fn Board.new(position: Squares, settings: Settings = Settings {}) -> Board {
 // Returns the squares that the game has pieces on, whatever the sensors show.
 pub fn Board.position(self) -> Squares { @referee.position }
 
+// Returns the move that the opponent's reply would accept, if there is one. It's a row of the table
+// and not an index, since the table may have changed since it was asked about.
+pub fn Board.pending(self) -> Move? { @referee.pending?.move }
+
 // Takes a scan of the occupied squares, the time since the last scan, and the moves that are legal
 // now. After an event that changes the game, the next call needs the new turn's table.
 pub fn Board.step(edit self, scan: Squares, elapsed: Span, table: [Move]) -> Report

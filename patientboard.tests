@@ -1,8 +1,8 @@
 import bytes
 
-test "the live state fits in 320 bytes" {
+test "the live state fits in 512 bytes" {
   size = bytes.memory_size(Board.new(0)) else panic("a Board can be measured")
-  expect size <= 320
+  expect size <= 512
 }
 
 test "the default settings are those that README.md gives" {

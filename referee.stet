@@ -2,6 +2,8 @@
 import ./moves { Move, Squares, is_between }
 import ./survey { Evidence, Survey, survey }
 
+part replies
+
 pub type Event =
   // The move at this index of the table was made.
   | accepted(Int)
@@ -66,6 +68,7 @@ pub type Referee {
   pub readonly previous: Squares? = none,
   // The board that the turn's move had left, if that move was taken back.
   pub readonly undone: Squares? = none,
+  pub readonly pending: Pending? = none,
 }
   claim @prompt.kind != :wobbling
   claim (@lifted & ~@position) == 0
@@ -232,6 +235,7 @@ pub fn Referee.look(edit self, table: [Move], board: Squares, is_settled: Bool) 
   @ended = @ended_after(board)
   if board == @position {
     @lifted = 0
+    @pending = none
     @prompt = ready_prompt(table)
     return if replace(edit @is_disturbed, false) { :restored } else { none }
   }
@@ -342,6 +346,7 @@ fn Referee.accept_or_ask(edit self, table: [Move], found: Survey, seen: Evidence
   is_repeat = @question?.is_repeat == true or @ended?.board == seen.board
   @question = Question { board: seen.board, taps, lifted: seen.lifted, is_repeat }
   @prompt = Prompt { kind, lift: taps, place: places & ~taps }
+  @pending = if kind == :confirm { @pending_for(table, found.last_fit) } else { none }
   none
 }
 
@@ -368,7 +373,12 @@ fn Referee.is_certain(self, found: Survey, board: Squares) -> Bool {
 // Whether the move's piece may really have made a capture, and pushed the captured piece to where
 // this move ends. Only squares that a scan has shown empty count, even on a board that was undone.
 fn Referee.may_have_pushed(self, table: [Move], move: Move) -> Bool {
-  table.any(other => (other.from & move.from) != 0 and (other.replaced() & @lifted) != 0)
+  could_capture_on(table, move, @lifted)
+}
+
+// Whether the move's piece has a capture that lands on one of the squares.
+fn could_capture_on(table: [Move], move: Move, squares: Squares) -> Bool {
+  table.any(other => (other.from & move.from) != 0 and (other.replaced() & squares) != 0)
 }
 
 // Whether the pieces could be on their way back from a bump that made a move, or took one back.

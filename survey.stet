@@ -60,8 +60,9 @@ pub spec fn Evidence.has_taps(self, table: [Move], taps: Squares) -> Bool {
 pub data Survey {
   // How many moves the board could be a stage of, including those that it fits.
   possible: Int = 0,
-  // How many moves the board fits.
+  // How many moves the board fits, and the last of them.
   fitting: Int = 0,
+  last_fit: Move = Move {},
   // How many of those land on the tapped square, if there is one, and the index of the last.
   picked: Int = 0,
   index: Int = 0,
@@ -120,6 +121,7 @@ pub fn survey(table: [Move], seen: Evidence) -> Survey {
       proof square_by_square(found.landings, move.to)
       proof square_by_square(found.shared_landings, found.landings & move.to)
       found.fitting += 1
+      found.last_fit = move
       found.shared_landings |= found.landings & move.to
       found.landings |= move.to
       if move.lands_on(seen.tapped) {

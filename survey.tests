@@ -21,8 +21,15 @@ test "lifting the captured piece first narrows it to the capture" {
 }
 
 test "a board can fit one move and be on the way to another" {
-  expect survey_of("b1 c3 e3", "e2")
-    == Survey { possible: 2, fitting: 1, picked: 1, index: 2, landings: at("e3"), place: at("e4") }
+  expect survey_of("b1 c3 e3", "e2") == Survey {
+    possible: 2,
+    fitting: 1,
+    last_fit: move("e2", "e3"),
+    picked: 1,
+    index: 2,
+    landings: at("e3"),
+    place: at("e4"),
+  }
 }
 
 test "no move explains two lifted pieces" { expect survey_of("c3", "b1 e2") == Survey {} }
