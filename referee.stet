@@ -260,15 +260,14 @@ pub fn Referee.look(edit self, table: [Move], board: Squares, is_settled: Bool) 
 
   // A piece that's only passing over a wrong square leaves the prompt as it was.
   if @is_disturbed {
-    @prompt = Prompt { kind: :repair, lift: board & ~@position, place: @position & ~board }
+    @prompt = repair_prompt(board, @position)
   } else if found.possible > 0 {
-    @prompt = Prompt { kind: :moving, lift: found.lift, place: found.place }
+    @prompt = moving_prompt(found)
   }
 
   none
 }
 
-// A question is dropped as soon as the board changes by anything but a tap.
 fn Referee.question_after(self, board: Squares) -> Question? {
   claim if result is some(kept) and kept.board != board {
     (kept.tapped & kept.board) != 0 and kept.board == board ^ kept.tapped
@@ -279,10 +278,15 @@ fn Referee.question_after(self, board: Squares) -> Question? {
   }
 
   asked = try @question
-  changed = board ^ asked.board
-  if changed == 0 { return asked }
-  if changed.is_power_of_two() and (changed & asked.taps) != 0 {
-    Question { ..asked, tapped: changed }
+  asked.after(board)
+}
+
+// A question is dropped as soon as the board changes by anything but a tap.
+fn Question.after(self, board: Squares) -> Question? {
+  changed = board ^ @board
+  if changed == 0 { return self }
+  if changed.is_power_of_two() and (changed & @taps) != 0 {
+    Question { ..self, tapped: changed }
   } else {
     none
   }
@@ -339,15 +343,19 @@ fn Referee.accept_or_ask(edit self, table: [Move], found: Survey, seen: Evidence
     return :accepted(found.index)
   }
 
-  // Besides a tap, the prompt shows where else the piece can go, and the way back.
-  taps = taps_among(found.landings & ~found.shared_landings, seen.board ^ @position)
-  places = found.landings | found.place | (@position & ~seen.board)
-  kind: PromptKind = if found.fitting == 1 { :confirm } else { :choose }
+  taps = taps_among(found.sole_landings(), seen.board ^ @position)
   is_repeat = @question?.is_repeat == true or @ended?.board == seen.board
   @question = Question { board: seen.board, taps, lifted: seen.lifted, is_repeat }
-  @prompt = Prompt { kind, lift: taps, place: places & ~taps }
-  @pending = if kind == :confirm { @pending_for(table, found.last_fit) } else { none }
+  @prompt = question_prompt(found, seen, taps)
+  @pending = if found.fitting == 1 { @pending_for(table, found.last_fit) } else { none }
   none
+}
+
+// Besides a tap, the prompt shows where else the piece can go, and the way back.
+fn question_prompt(found: Survey, seen: Evidence, taps: Squares) -> Prompt {
+  places = found.landings | found.place | (seen.position & ~seen.board)
+  kind: PromptKind = if found.fitting == 1 { :confirm } else { :choose }
+  Prompt { kind, lift: taps, place: places & ~taps }
 }
 
 // Lifting a lone new piece shows the position, so a bump that's put right looks like half of a tap
@@ -406,6 +414,14 @@ fn ready_prompt(table: [Move]) -> Prompt {
   }
 
   Prompt { kind: :ready, lift, place }
+}
+
+fn moving_prompt(found: Survey) -> Prompt {
+  Prompt { kind: :moving, lift: found.lift, place: found.place }
+}
+
+fn repair_prompt(board: Squares, home: Squares) -> Prompt {
+  Prompt { kind: :repair, lift: board & ~home, place: home & ~board }
 }
 
 // What `look` would go by, once the scan has been glimpsed.

@@ -115,29 +115,36 @@ pub fn survey(table: [Move], seen: Evidence) -> Survey {
       }
     }
 
-    if not move.explains(seen.position, seen.board) { continue }
-    found.possible += 1
-    if move.fits(seen.position, seen.board, seen.lifted) {
-      proof square_by_square(found.landings, move.to)
-      proof square_by_square(found.shared_landings, found.landings & move.to)
-      found.fitting += 1
-      found.last_fit = move
-      found.shared_landings |= found.landings & move.to
-      found.landings |= move.to
-      if move.lands_on(seen.tapped) {
-        found.picked += 1
-        found.index = index
-      }
-    } else {
-      refilled = move.to & seen.lifted
-      found.lift |= (move.from | move.captured) & seen.board & ~refilled
-      found.place |= move.to & ~seen.board
-    }
+    proof square_by_square(found.landings, move.to)
+    proof square_by_square(found.shared_landings, found.landings & move.to)
+    found.add(index, move, seen)
   }
 
   proof square_by_square(found.landings, found.shared_landings)
   found
 }
+
+inline fn Survey.add(edit self, index: Int, move: Move, seen: Evidence) {
+  if not move.explains(seen.position, seen.board) { return }
+  @possible += 1
+  if move.fits(seen.position, seen.board, seen.lifted) {
+    @fitting += 1
+    @last_fit = move
+    @shared_landings |= @landings & move.to
+    @landings |= move.to
+    if move.lands_on(seen.tapped) {
+      @picked += 1
+      @index = index
+    }
+  } else {
+    refilled = move.to & seen.lifted
+    @lift |= (move.from | move.captured) & seen.board & ~refilled
+    @place |= move.to & ~seen.board
+  }
+}
+
+// Returns the squares that just one of the fitting moves lands on.
+pub fn Survey.sole_landings(self) -> Squares { @landings & ~@shared_landings }
 
 // Returns the index of the first move that can't be played in the position.
 pub fn find_unplayable(table: [Move], position: Squares) -> Int? {
