@@ -57,6 +57,12 @@ pub fn Move.lands_on(self, squares: Squares) -> Bool { (squares & ~@to) == 0 }
 // Returns the squares where the move captures a piece by landing on it.
 pub fn Move.replaced(self) -> Squares { @to & @captured }
 
+// Whether the move is followed as a reply. One that only adds pieces or only takes them off is too
+// like a stray piece, or one that has been knocked off.
+pub fn Move.can_answer(self, position: Squares) -> Bool {
+  @to != 0 and (position & ~@after(position)) != 0
+}
+
 // Whether the board could be at any stage of the move, with its pieces handled in any order.
 pub fn Move.explains(self, position: Squares, board: Squares) -> Bool {
   claim if @after(position) == board { result } by bits

@@ -48,6 +48,13 @@ UnplayableMove is Shown {
   }
 }
 
+// The reply at this index can't be played on the pending move's board.
+pub data UnplayableReply { index: Int }
+
+UnplayableReply is Shown {
+  fn text(self) -> Text { "reply {@index} can't be played after the pending move" }
+}
+
 // Why `choose` refused a move.
 pub type ChoiceError = no_such_move | not_settled | does_not_fit
 
@@ -119,7 +126,38 @@ pub fn Board.step(edit self, scan: Squares, elapsed: Span, table: [Move]) -> Rep
   }
 
   if find_unplayable(table, @position()) is some(index) { fail UnplayableMove { index } }
+  @advance(scan, elapsed, table, [])
+}
 
+// Like `step`, but the opponent's reply can answer a question. `replies` is the table that would
+// follow the `pending` move, and is ignored while there's none.
+pub fn Board.step_with_replies(
+  edit self,
+  scan: Squares,
+  elapsed: Span,
+  table: [Move],
+  replies: [Move],
+) -> Report fails UnplayableMove | UnplayableReply {
+  claim never allocates
+  claim never panics
+  claim terminates
+  claim if fails { identical(self, old self) }
+
+  if find_unplayable(table, @position()) is some(index) { fail UnplayableMove { index } }
+  if @referee.pending is some(pending) and find_unplayable(replies, pending.board) is some(index) {
+    fail UnplayableReply { index }
+  }
+
+  @advance(scan, elapsed, table, replies)
+}
+
+fn Board.advance(
+  edit self,
+  scan: Squares,
+  elapsed: Span,
+  table: [Move],
+  replies: [Move],
+) -> Report {
   @sensor.read(scan, elapsed)
   @referee.glimpse(scan)
 
@@ -131,7 +169,12 @@ pub fn Board.step(edit self, scan: Squares, elapsed: Span, table: [Move]) -> Rep
   }
 
   is_noticed = @sensor.still_for >= @notice_time
-  event = if is_noticed { @referee.look(table, scan, @sensor.is_settled()) } else { none }
+  event = if is_noticed {
+    @referee.follow(table, replies, scan, @sensor.is_settled())
+  } else {
+    none
+  }
+
   prompt = @prompt()
   if event is some(happened) { @cues.announce(happened) }
   @cues.step(prompt, elapsed)

@@ -1,6 +1,6 @@
 // Decides what a still board means, and what to show the players.
 import ./moves { Move, Squares, is_between }
-import ./survey { Evidence, Survey, survey }
+import ./survey { Evidence, Survey, survey, survey_replies }
 
 part replies
 
@@ -25,7 +25,8 @@ pub type PromptKind =
   // The board fits several moves. A tap on one of the prompt's pieces picks the move that lands
   // there. Moves that land on the same squares need a menu or a button.
   | choose
-  // The board is out of order. The prompt has what it takes to get back to the position.
+  // The board is out of order. The prompt has what it takes to get back to the position, or to the
+  // board that was last asked about if a move is pending and has replies.
   | repair
   // Some squares keep flickering, so the board can't settle. Their pieces need to be centered.
   | wobbling
@@ -93,7 +94,10 @@ pub fn Referee.new(position: Squares, allows_take_back: Bool) -> Referee {
 }
 
 // Takes note of any scan, however brief, since one piece can replace another very quickly.
-pub fn Referee.glimpse(edit self, scan: Squares) { @lifted |= @position & ~scan }
+pub fn Referee.glimpse(edit self, scan: Squares) {
+  @lifted |= @position & ~scan
+  if edit @pending is some(pending) { pending.lifted |= pending.board & ~scan }
+}
 
 // The question is asked afresh if the board settles as it was.
 pub fn Referee.drop_question(edit self) {
@@ -250,7 +254,7 @@ pub fn Referee.look(edit self, table: [Move], board: Squares, is_settled: Bool) 
 
   @question = none
   if is_settled and found.possible == 0 {
-    if @previous == board and @has_landing(board) {
+    if @is_way_back(board) {
       self = Referee { position: board, undone: @position, allows_take_back: @allows_take_back }
       return :taken_back
     }
@@ -395,6 +399,9 @@ fn Referee.is_going_back(self, board: Squares) -> Bool {
   if @previous is some(home) and is_between(board, @position, home) { return true }
   @undone is some(home) and board != home and is_between(board, @position, home)
 }
+
+// Whether the board takes the last move back, if no legal move explains it.
+fn Referee.is_way_back(self, board: Squares) -> Bool { @previous == board and @has_landing(board) }
 
 // Whether an empty square has been filled. If not, the missing pieces may just be in someone's hand
 // or on the floor.

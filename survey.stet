@@ -124,6 +124,16 @@ pub fn survey(table: [Move], seen: Evidence) -> Survey {
   found
 }
 
+// Leaves out the replies that are ignored. The evidence begins from the pending move's board.
+pub fn survey_replies(replies: [Move], seen: Evidence) -> Survey {
+  var found = Survey {}
+  for index, reply in replies {
+    if reply.can_answer(seen.position) { found.add(index, reply, seen) }
+  }
+
+  found
+}
+
 inline fn Survey.add(edit self, index: Int, move: Move, seen: Evidence) {
   if not move.explains(seen.position, seen.board) { return }
   @possible += 1

@@ -1,0 +1,124 @@
+// A program that follows the events and gives the pending move's replies, with pieces on its board.
+import patientboard { Board, Event, Move, Prompt, PromptKind, Settings, Squares }
+import ../helpers { at }
+import ./games { Game }
+
+const scan_period = 50ms
+
+// A script has a table for each turn, whichever moves came before it.
+pub type Rules = chess | script(List<List<Move>>)
+
+fn Rules.table_after(self, played: [Move]) -> List<Move> {
+  if self is :script(tables) { return tables.get(played.size) else [] }
+  var game = Game.new(:chess)
+  for move in played {
+    play = game.plays().first_where(each => each.move() == move) else panic("the move is legal")
+    game = game.after(play)
+  }
+
+  game.plays().map(play => play.move())
+}
+
+pub data Program {
+  rules: Rules,
+  board: Board,
+  pieces: Squares,
+  played: List<Move> = [],
+  gives_replies: Bool = true,
+  // Each event, as a word such as "e2-e4", "back" or "restored".
+  events: List<Text> = [],
+  prompt: Prompt = Prompt { kind: :ready },
+  kinds_shown: Set<PromptKind> = Set(),
+}
+
+pub fn Program.chess(settings: Settings = Settings {}) -> Program {
+  set_up(:chess, Game.new(:chess).occupied(), settings)
+}
+
+pub fn Program.scripted(position: Str, take tables: List<List<Move>>) -> Program {
+  set_up(:script(tables), at(position), Settings {})
+}
+
+fn set_up(take rules: Rules, pieces: Squares, settings: Settings) -> Program {
+  var program = Program { rules, board: Board.new(pieces, settings), pieces }
+  program.wait(2s)
+  expect program.news() == "restored"
+  program
+}
+
+pub fn Program.table(self) -> List<Move> { @rules.table_after(@played) }
+
+pub fn Program.scan(edit self, elapsed: Duration = scan_period) {
+  table = @table()
+  replies: List<Move> = if @gives_replies and @board.pending() is some(move) {
+    @rules.table_after(@played + [move])
+  } else {
+    []
+  }
+
+  report = @board.step_with_replies(@pieces, elapsed, table, replies)
+  @prompt = report.prompt
+  @kinds_shown.add(report.prompt.kind)
+  if report.event is some(event) { @follow(event, table) }
+}
+
+pub fn Program.follow(edit self, event: Event, table: [Move]) {
+  match event {
+    :accepted(index) => {
+      @played.push(table[index])
+      @events.push(name_of(table[index]))
+    }
+    :taken_back => {
+      expect @played.pop() is not none
+      @events.push("back")
+    }
+    :restored => @events.push("restored")
+  }
+}
+
+pub fn Program.wait(edit self, time: Duration) {
+  for _ in 0..time / scan_period { @scan() }
+}
+
+// Changes the squares all at once, and scans just once.
+pub fn Program.change(edit self, names: Str) {
+  @pieces ^= at(names)
+  @scan()
+}
+
+// Makes each touch in turn, with a pause after each lift and each placing. "e2" lifts a piece or
+// places one, "e2-e4" is a move, and "e4xd5" is a capture that lifts the captured piece first.
+pub fn Program.play(edit self, touches: Str, pause: Duration = 1200ms) {
+  for touch in touches.words() {
+    (_, captured) = touch.cut('x')
+    for name in "{captured else ""} {touch.replace("x", " ").replace("-", " ")}".words() {
+      @change(name)
+      @wait(pause)
+    }
+  }
+}
+
+// Returns the events since this was last called.
+pub fn Program.news(edit self) -> Text { replace(edit @events, []).join(" ") }
+
+pub fn Program.pending(self) -> Text {
+  if @board.pending() is some(move) { name_of(move) } else { "" }
+}
+
+// Castling is named by the king's move.
+fn name_of(move: Move) -> Text {
+  if move.from.count_ones() == 2 and (move.from & at("e1 e8")) != 0 {
+    return name_of(Move { from: move.from & at("e1 e8"), to: move.to & at("c1 g1 c8 g8") })
+  }
+
+  "{names_of(move.from)}{if move.captured == 0 { "-" } else { "x" }}{names_of(move.to)}"
+}
+
+fn names_of(squares: Squares) -> Text {
+  var names = ""
+  for square in 0..64 {
+    if (squares >> square) % 2 == 1 { names.add("{Char("abcdefgh"[square % 8])}{square / 8 + 1}") }
+  }
+
+  names
+}
