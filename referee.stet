@@ -126,8 +126,14 @@ fn Referee.lifted_for(self, board: Squares) -> Squares {
 }
 
 // Looks at a board that has been still for long enough to notice. It only changes the prompt, until
-// the board has also settled.
-pub fn Referee.look(edit self, table: [Move], board: Squares, is_settled: Bool) -> Event? {
+// the board has also settled. A board that `needs_answer` is never accepted unasked.
+fn Referee.look(
+  edit self,
+  table: [Move],
+  board: Squares,
+  is_settled: Bool,
+  needs_answer: Bool,
+) -> Event? {
   spec before = old self
   spec evidence = Evidence { position: before.position, board, lifted: before.lifted_for(board) }
   spec decides = is_settled and board != before.position
@@ -211,6 +217,7 @@ pub fn Referee.look(edit self, table: [Move], board: Squares, is_settled: Bool) 
   // A move that's certain needs no question.
   claim if decides
       and before.question is none
+      and not needs_answer
       and table.any(move => evidence.fits(move))
       and before.is_certain(survey(table, evidence), board)
       and not before.may_have_pushed(table, table[survey(table, evidence).index]) {
@@ -250,7 +257,7 @@ pub fn Referee.look(edit self, table: [Move], board: Squares, is_settled: Bool) 
   tapped = @question?.tapped else 0
   seen = Evidence { position: @position, board, lifted: @lifted_for(board), tapped }
   found = survey(table, seen)
-  if is_settled and found.fitting > 0 { return @accept_or_ask(table, found, seen) }
+  if is_settled and found.fitting > 0 { return @accept_or_ask(table, found, seen, needs_answer) }
 
   @question = none
   if is_settled and found.possible == 0 {
@@ -328,7 +335,13 @@ pub fn Referee.is_more_than_a_tap(self, table: [Move], board: Squares) -> Bool {
   })
 }
 
-fn Referee.accept_or_ask(edit self, table: [Move], found: Survey, seen: Evidence) -> Event? {
+fn Referee.accept_or_ask(
+  edit self,
+  table: [Move],
+  found: Survey,
+  seen: Evidence,
+  needs_answer: Bool,
+) -> Event? {
   proved require seen.board != @position
   proved require if found.picked > 0 { 0 <= found.index < table.size }
   proved require (found.landings & ~seen.board) == 0
@@ -336,7 +349,7 @@ fn Referee.accept_or_ask(edit self, table: [Move], found: Survey, seen: Evidence
 
   // Once a question has been asked, only an answer will do, even if the table has changed since.
   is_meant = found.picked == 1
-    and if @question is none {
+    and if @question is none and not needs_answer {
       @is_certain(found, seen.board) and not @may_have_pushed(table, table[found.index])
     } else {
       seen.tapped != 0

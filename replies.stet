@@ -29,14 +29,15 @@ pub fn Referee.follow(
   is_settled: Bool,
 ) -> Event? {
   if edit @pending is some(pending) { pending.notice(board) }
-  if @pending is some(pending)
-      and replies.any(reply => reply.can_answer(pending.board))
+  answerable = @answerable(replies)
+  if answerable is some(pending)
+      and table.find(pending.move) is some(index)
       and not @is_for_mover(table, board, is_settled) {
-    @look_for_reply(table, replies, pending, board, is_settled)
-    return none
+    is_answered = @look_for_reply(table, replies, pending, board, is_settled)
+    return if is_answered { :accepted(index) } else { none }
   }
 
-  event = @look(table, board, is_settled)
+  event = @look(table, board, is_settled, needs_answer: answerable?.board == board)
 
   // The replies may only begin to arrive in the middle of a repair.
   if edit @pending is some(pending) {
@@ -44,6 +45,12 @@ pub fn Referee.follow(
   }
 
   event
+}
+
+// Returns the pending move, unless it has no replies to follow.
+fn Referee.answerable(self, replies: [Move]) -> Pending? {
+  pending = try @pending
+  if replies.any(reply => reply.can_answer(pending.board)) { pending } else { none }
 }
 
 fn Pending.notice(edit self, board: Squares) {
@@ -63,6 +70,7 @@ fn Referee.is_for_mover(self, table: [Move], board: Squares, is_settled: Bool) -
     or (@is_way_back(board) and not table.any(move => move.explains(@position, board)))
 }
 
+// Returns whether the pending move was accepted.
 fn Referee.look_for_reply(
   edit self,
   table: [Move],
@@ -70,12 +78,17 @@ fn Referee.look_for_reply(
   take pending: Pending,
   board: Squares,
   is_settled: Bool,
-) {
+) -> Bool {
   @question = none
   @ended = @ended_after(board)
   own = survey(table, Evidence { position: @position, board, lifted: @lifted_for(board) })
   found =
     survey_replies(replies, Evidence { position: pending.board, board, lifted: pending.lifted })
+  if is_settled and found.fitting > 0 and @is_certain_reply(pending, own, board) {
+    @answer(pending)
+    return true
+  }
+
   if is_settled and own.possible == 0 and found.possible == 0 {
     @is_disturbed = true
     pending.phase = :repairing
@@ -90,4 +103,24 @@ fn Referee.look_for_reply(
   }
 
   @pending = pending
+  false
+}
+
+// Whether a board that fits a reply can't be the mover's pause, or the undoing of a bump. The
+// pending move may be such a bump itself.
+fn Referee.is_certain_reply(self, pending: Pending, own: Survey, board: Squares) -> Bool {
+  own.possible == 0
+    and not @is_going_back(board)
+    and not is_between(board, pending.board, @position)
+}
+
+// Accepts the pending move. The next turn begins with what has been seen of the reply.
+fn Referee.answer(edit self, pending: Pending) {
+  self = Referee {
+    position: pending.board,
+    lifted: pending.lifted,
+    is_disturbed: pending.phase == :repairing,
+    allows_take_back: @allows_take_back,
+    previous: @position,
+  }
 }

@@ -5,22 +5,12 @@ import ./games { Game }
 
 const scan_period = 50ms
 
-// A script has a table for each turn, whichever moves came before it.
+// A script lists the moves of each turn, which are legal if they can be played.
 pub type Rules = chess | script(List<List<Move>>)
-
-fn Rules.table_after(self, played: [Move]) -> List<Move> {
-  if self is :script(tables) { return tables.get(played.size) else [] }
-  var game = Game.new(:chess)
-  for move in played {
-    play = game.plays().first_where(each => each.move() == move) else panic("the move is legal")
-    game = game.after(play)
-  }
-
-  game.plays().map(play => play.move())
-}
 
 pub data Program {
   rules: Rules,
+  start: Squares,
   board: Board,
   pieces: Squares,
   played: List<Move> = [],
@@ -40,18 +30,36 @@ pub fn Program.scripted(position: Str, take tables: List<List<Move>>) -> Program
 }
 
 fn set_up(take rules: Rules, pieces: Squares, settings: Settings) -> Program {
-  var program = Program { rules, board: Board.new(pieces, settings), pieces }
+  var program = Program { rules, start: pieces, board: Board.new(pieces, settings), pieces }
   program.wait(2s)
   expect program.news() == "restored"
   program
 }
 
-pub fn Program.table(self) -> List<Move> { @rules.table_after(@played) }
+pub fn Program.table(self) -> List<Move> { @table_after(@played) }
+
+fn Program.table_after(self, played: [Move]) -> List<Move> {
+  :script(turns) = @rules else return chess_table_after(played)
+  var position = @start
+  for move in played { position = move.after(position) }
+  moves = turns.get(played.size) else return []
+  moves.filter(move => move.is_playable(position))
+}
+
+fn chess_table_after(played: [Move]) -> List<Move> {
+  var game = Game.new(:chess)
+  for move in played {
+    play = game.plays().first_where(each => each.move() == move) else panic("the move is legal")
+    game = game.after(play)
+  }
+
+  game.plays().map(play => play.move())
+}
 
 pub fn Program.scan(edit self, elapsed: Duration = scan_period) {
   table = @table()
   replies: List<Move> = if @gives_replies and @board.pending() is some(move) {
-    @rules.table_after(@played + [move])
+    @table_after(@played + [move])
   } else {
     []
   }
