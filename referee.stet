@@ -103,12 +103,17 @@ pub fn Referee.glimpse(edit self, scan: Squares) {
 pub fn Referee.drop_question(edit self) {
   @question = none
   @ended = none
+  if edit @pending is some(pending) { pending.drop_question() }
 }
 
 // Ends the question in the middle of a tap, which the player may yet finish.
 pub fn Referee.end_question(edit self, board: Squares) {
   asked = @question.take() else return
-  @ended = EndedQuestion { board: asked.board, missing: board ^ asked.board }
+  @ended = asked.ended_on(board)
+}
+
+fn Question.ended_on(self, board: Squares) -> EndedQuestion {
+  EndedQuestion { board: @board, missing: board ^ @board }
 }
 
 // A swap leaves the same squares occupied, just as a bump that's been put right does, and that's
@@ -325,14 +330,16 @@ pub fn Referee.is_more_than_a_tap(self, table: [Move], board: Squares) -> Bool {
   asked = @question_after(board) else return false
   if board == asked.board { return false }
 
-  // A slow player has to be able to answer, so only new evidence ends a repeat.
   if board == @position and not asked.is_repeat { return true }
-  glimpsed = @lifted & ~asked.lifted
   lifted = @lifted_for(board)
-  table.any(move => {
-    is_telling = (move.to & glimpsed) != 0 or (not asked.is_repeat and move.replaced() != 0)
-    is_telling and move.fits(@position, board, lifted)
-  })
+  table.any(move => asked.is_ended_by(move, @lifted) and move.fits(@position, board, lifted))
+}
+
+// Whether half of a tap ends the question if it fits this move. A slow player has to be able to
+// answer, so only new evidence ends a repeat.
+fn Question.is_ended_by(self, move: Move, lifted: Squares) -> Bool {
+  glimpsed = lifted & ~@lifted
+  (move.to & glimpsed) != 0 or (not @is_repeat and move.replaced() != 0)
 }
 
 fn Referee.accept_or_ask(

@@ -1,18 +1,24 @@
 // Lets the opponent's reply answer a question about a move.
 part of referee
 
-// A move that has been asked about, and that a reply would accept.
+// A move that has been asked about, and what has been seen of a reply to it.
 pub data Pending {
   move: Move,
   // The board that the move leaves.
   board: Squares,
   // That board's squares that have been seen empty since it last showed.
   lifted: Squares = 0,
+  // The latest question, if it was about a reply. It's kept after it's dropped, for a repair.
+  last_question: Question? = none,
   phase: Phase = :waiting,
 }
 
-// The mover's `is_disturbed` lasts until the board shows the position, but a repair is over sooner.
-pub type Phase = waiting | repairing
+pub type Phase =
+  | waiting
+  // The question about a reply is open.
+  | asking
+  // This ends at the board that was last asked about, though the mover's `is_disturbed` doesn't.
+  | repairing
 
 // A reply is only answer enough if it can be taken back. Nor can it say whether a piece was pushed.
 fn Referee.pending_for(self, table: [Move], move: Move) -> Pending? {
@@ -32,7 +38,9 @@ pub fn Referee.follow(
   answerable = @answerable(replies)
   if answerable is some(pending)
       and table.find(pending.move) is some(index)
-      and not @is_for_mover(table, board, is_settled) {
+      and board != @position
+      and @question_after(board) is none
+      and (pending.is_tapping(replies, board) or not (is_settled and @is_for_mover(table, board))) {
     is_answered = @look_for_reply(table, replies, pending, board, is_settled)
     return if is_answered { :accepted(index) } else { none }
   }
@@ -53,18 +61,8 @@ fn Referee.answerable(self, replies: [Move]) -> Pending? {
   if replies.any(reply => reply.can_answer(pending.board)) { pending } else { none }
 }
 
-fn Pending.notice(edit self, board: Squares) {
-  if board == @board {
-    @lifted = 0
-    @phase = :waiting
-  }
-}
-
-// Whether the board is the position, a tap, a finished move or a take-back. Replies change none of
-// those.
-fn Referee.is_for_mover(self, table: [Move], board: Squares, is_settled: Bool) -> Bool {
-  if board == @position or @question_after(board) is not none { return true }
-  if not is_settled { return false }
+// Whether a settled board fits one of the mover's moves, or is a take-back.
+fn Referee.is_for_mover(self, table: [Move], board: Squares) -> Bool {
   lifted = @lifted_for(board)
   table.any(move => move.fits(@position, board, lifted))
     or (@is_way_back(board) and not table.any(move => move.explains(@position, board)))
@@ -81,21 +79,31 @@ fn Referee.look_for_reply(
 ) -> Bool {
   @question = none
   @ended = @ended_after(board)
-  own = survey(table, Evidence { position: @position, board, lifted: @lifted_for(board) })
-  found =
-    survey_replies(replies, Evidence { position: pending.board, board, lifted: pending.lifted })
-  if is_settled and found.fitting > 0 and @is_certain_reply(pending, own, board) {
-    @answer(pending)
-    return true
+
+  // The question stays up during a tap. Going by the mover's moves then could end the pending one,
+  // and with it any hope of a repeat.
+  if pending.question() is some(asked) and not (is_settled and board == asked.board) {
+    ends = is_settled
+      and pending.is_more_than_a_tap(asked, replies, board)
+      and not @is_for_mover(table, board)
+    if not ends { return false }
+    pending.drop_question()
+    @ended = asked.ended_on(board)
   }
 
+  seen = pending.evidence(board)
+  found = survey_replies(replies, seen)
+  own = survey(table, Evidence { position: @position, board, lifted: @lifted_for(board) })
+  if is_settled and found.fitting > 0 { return @answer_or_ask(pending, own, found, seen) }
+
+  pending.drop_question()
   if is_settled and own.possible == 0 and found.possible == 0 {
     @is_disturbed = true
-    pending.phase = :repairing
+    pending.begin_repair(board)
   }
 
   if pending.phase == :repairing {
-    @prompt = repair_prompt(board, pending.board)
+    @prompt = repair_prompt(board, pending.home())
   } else if own.possible > 0 {
     @prompt = moving_prompt(own)
   } else if found.possible > 0 {
@@ -103,6 +111,35 @@ fn Referee.look_for_reply(
   }
 
   @pending = pending
+  false
+}
+
+fn Referee.answer_or_ask(
+  edit self,
+  pending: Pending,
+  own: Survey,
+  found: Survey,
+  seen: Evidence,
+) -> Bool {
+  // Once a reply has been asked about, only a tap will do.
+  is_meant = if pending.home() == seen.board {
+    seen.tapped != 0 and found.picked == 1
+  } else {
+    @is_certain_reply(pending, own, seen.board)
+  }
+
+  if is_meant {
+    @answer(pending)
+    return true
+  }
+
+  // A tap that showed the position would end the pending move, so it isn't offered.
+  changed = seen.board ^ @position
+  taps = found.sole_landings() & ~(if changed.is_power_of_two() { changed } else { 0 })
+  is_repeat = pending.question()?.is_repeat == true or @ended?.board == seen.board
+  last_question = Question { board: seen.board, taps, lifted: seen.lifted, is_repeat }
+  @pending = Pending { ..pending, last_question, phase: :asking }
+  @prompt = question_prompt(found, seen, taps)
   false
 }
 
@@ -114,13 +151,64 @@ fn Referee.is_certain_reply(self, pending: Pending, own: Survey, board: Squares)
     and not is_between(board, pending.board, @position)
 }
 
-// Accepts the pending move. The next turn begins with what has been seen of the reply.
+// Accepts the pending move. The next turn begins with what has been seen of the reply, and any tap.
 fn Referee.answer(edit self, pending: Pending) {
   self = Referee {
     position: pending.board,
+    prompt: if pending.phase == :asking { @prompt } else { Prompt { kind: :ready } },
     lifted: pending.lifted,
+    question: pending.question(),
+    ended: @ended,
     is_disturbed: pending.phase == :repairing,
     allows_take_back: @allows_take_back,
     previous: @position,
   }
+}
+
+// Returns the open question about a reply.
+fn Pending.question(self) -> Question? {
+  if @phase == :asking { @last_question } else { none }
+}
+
+// Returns the board that was last asked about.
+fn Pending.home(self) -> Squares { @last_question?.board else @board }
+
+fn Pending.evidence(self, board: Squares) -> Evidence {
+  Evidence { position: @board, board, lifted: @lifted, tapped: @question()?.tapped else 0 }
+}
+
+fn Pending.notice(edit self, board: Squares) {
+  if board == @board { @lifted = 0 }
+  if @question() is some(asked) {
+    if asked.after(board) is some(kept) { @last_question = kept } else { @drop_question() }
+  } else if @phase == :repairing and board == @home() {
+    // Doing what the repair prompt showed has to be enough to bring its question back.
+    @lifted |= @last_question?.lifted else 0
+    @phase = :waiting
+  }
+}
+
+fn Pending.drop_question(edit self) {
+  if @phase == :asking { @phase = :waiting }
+}
+
+// If the tables have changed, the reply that was asked about may be what's out of order.
+fn Pending.begin_repair(edit self, board: Squares) {
+  if board == @home() { @last_question = none }
+  @phase = :repairing
+}
+
+// Whether the board is half of a tap on a reply, or the end of one that picks a reply.
+fn Pending.is_tapping(self, replies: [Move], board: Squares) -> Bool {
+  asked = @question() else return false
+  asked.board != board
+    or (asked.tapped != 0 and survey_replies(replies, @evidence(board)).picked == 1)
+}
+
+fn Pending.is_more_than_a_tap(self, asked: Question, replies: [Move], board: Squares) -> Bool {
+  replies.any(reply => {
+    reply.can_answer(@board)
+      and asked.is_ended_by(reply, @lifted)
+      and reply.fits(@board, board, @lifted)
+  })
 }
