@@ -7,7 +7,7 @@ part replies
 pub type Event =
   // The move at this index of the table was made.
   | accepted(Int)
-  // The pieces were put back as they were before the last accepted move, so undo that move.
+  // Undo the last accepted move. It has been put back, or the reply that answered it has.
   | taken_back
   // The pieces have been set up, or put back after a repair prompt. The game hasn't changed.
   | restored
@@ -70,6 +70,7 @@ pub type Referee {
   // The board that the turn's move had left, if that move was taken back.
   pub readonly undone: Squares? = none,
   pub readonly pending: Pending? = none,
+  pub readonly answered: Answered? = none,
 }
   claim @prompt.kind != :wobbling
   claim (@lifted & ~@position) == 0
@@ -97,6 +98,7 @@ pub fn Referee.new(position: Squares, allows_take_back: Bool) -> Referee {
 pub fn Referee.glimpse(edit self, scan: Squares) {
   @lifted |= @position & ~scan
   if edit @pending is some(pending) { pending.lifted |= pending.board & ~scan }
+  if edit @answered is some(answered) { answered.lifted |= answered.position & ~scan }
 }
 
 // The question is asked afresh if the board settles as it was.
@@ -267,7 +269,7 @@ fn Referee.look(
   @question = none
   if is_settled and found.possible == 0 {
     if @is_way_back(board) {
-      self = Referee { position: board, undone: @position, allows_take_back: @allows_take_back }
+      @take_back(board)
       return :taken_back
     }
 
@@ -430,7 +432,19 @@ fn Referee.has_landing(self, board: Squares) -> Bool { (board & ~@position) != 0
 // Begins the next turn, from the board that a move has left.
 pub fn Referee.accept(edit self, board: Squares) {
   previous = if @allows_take_back { some(@position) } else { none }
-  self = Referee { position: board, previous, allows_take_back: @allows_take_back }
+
+  // A pass or a swap can't be put back, so nor can the move before it.
+  answered = if board == @position { none } else { @answered_on(@position) }
+  self = Referee { position: board, previous, answered, allows_take_back: @allows_take_back }
+}
+
+fn Referee.take_back(edit self, board: Squares) {
+  self = Referee {
+    position: board,
+    undone: @position,
+    answered: @answered_on(board),
+    allows_take_back: @allows_take_back,
+  }
 }
 
 fn ready_prompt(table: [Move]) -> Prompt {

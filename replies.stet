@@ -20,6 +20,19 @@ pub type Phase =
   // This ends at the board that was last asked about, though the mover's `is_disturbed` doesn't.
   | repairing
 
+// The latest move that a reply accepted. It's forgotten once a move after the reply is accepted.
+pub data Answered {
+  // The board that the move left.
+  board: Squares,
+  // Its turn, as the Referee would have it if the move had never been accepted.
+  position: Squares,
+  lifted: Squares,
+  previous: Squares?,
+  undone: Squares?,
+  is_disturbed: Bool,
+  is_taken_back: Bool = false,
+}
+
 // A reply is only answer enough if it can be taken back. Nor can it say whether a piece was pushed.
 fn Referee.pending_for(self, table: [Move], move: Move) -> Pending? {
   if not @allows_take_back or could_capture_on(table, move, @lifted & ~move.to) { return none }
@@ -34,6 +47,12 @@ pub fn Referee.follow(
   board: Squares,
   is_settled: Bool,
 ) -> Event? {
+  if is_settled and @is_left_in_position(board) and @answered_on(board) is some(answered) {
+    @reopen(answered)
+    return :taken_back
+  }
+
+  if board == @position and @reopened() is not none { @answered = none }
   if edit @pending is some(pending) { pending.notice(board) }
   answerable = @answerable(replies)
   if answerable is some(pending)
@@ -45,7 +64,9 @@ pub fn Referee.follow(
     return if is_answered { :accepted(index) } else { none }
   }
 
-  event = @look(table, board, is_settled, needs_answer: answerable?.board == board)
+  // A move that has been asked about is asked about again, even if the table has been narrowed.
+  needs_answer = answerable?.board == board or @reopened()?.board == board
+  event = @look(table, board, is_settled, needs_answer)
 
   // The replies may only begin to arrive in the middle of a repair.
   if edit @pending is some(pending) {
@@ -162,7 +183,44 @@ fn Referee.answer(edit self, pending: Pending) {
     is_disturbed: pending.phase == :repairing,
     allows_take_back: @allows_take_back,
     previous: @position,
+    answered: Answered {
+      board: pending.board,
+      position: @position,
+      lifted: @lifted,
+      previous: @previous,
+      undone: @undone,
+      is_disturbed: @is_disturbed,
+    },
   }
+}
+
+// Takes the answered move back. The next scan asks about it, once its table is passed again.
+fn Referee.reopen(edit self, answered: Answered) {
+  self = Referee {
+    position: answered.position,
+    lifted: answered.lifted,
+    is_disturbed: answered.is_disturbed,
+    allows_take_back: @allows_take_back,
+    previous: answered.previous,
+    undone: answered.undone,
+    answered: Answered { ..answered, is_taken_back: true },
+  }
+}
+
+// Returns the answered move, if it left this board and still stands.
+fn Referee.answered_on(self, board: Squares) -> Answered? {
+  answered = try @answered
+  if answered.board == board and not answered.is_taken_back { answered } else { none }
+}
+
+// Returns the answered move, if it has been taken back since the board last showed the position.
+fn Referee.reopened(self) -> Answered? {
+  if @answered?.is_taken_back == true { @answered } else { none }
+}
+
+// Whether the board shows the position, and not just as half of a tap on a new piece.
+fn Referee.is_left_in_position(self, board: Squares) -> Bool {
+  board == @position and @question_after(board) is none and @ended_after(board) is none
 }
 
 // Returns the open question about a reply.
