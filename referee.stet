@@ -434,15 +434,18 @@ pub fn Referee.accept(edit self, board: Squares) {
   previous = if @allows_take_back { some(@position) } else { none }
 
   // A pass or a swap can't be put back, so nor can the move before it.
-  answered = if board == @position { none } else { @answered_on(@position) }
+  kept = if board == @position { none } else { @answered_on(@position) }
+  answered = kept.map(move => Answered { ..move, reply_board: board, refilled: @lifted & board })
   self = Referee { position: board, previous, answered, allows_take_back: @allows_take_back }
 }
 
 fn Referee.take_back(edit self, board: Squares) {
+  answered =
+    @answered_on(board).map(move => Answered { ..move, refilled: move.refilled & ~@lifted })
   self = Referee {
     position: board,
     undone: @position,
-    answered: @answered_on(board),
+    answered,
     allows_take_back: @allows_take_back,
   }
 }

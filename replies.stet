@@ -31,6 +31,10 @@ pub data Answered {
   undone: Squares?,
   is_disturbed: Bool,
   is_taken_back: Bool = false,
+  // The board that an accepted reply left, and the squares that it emptied and filled again. Those
+  // that are emptied on the way back are dropped, since the reply has really been put back there.
+  reply_board: Squares = 0,
+  refilled: Squares = 0,
 }
 
 // A reply is only answer enough if it can be taken back. Nor can it say whether a piece was pushed.
@@ -59,7 +63,8 @@ pub fn Referee.follow(
       and table.find(pending.move) is some(index)
       and board != @position
       and @question_after(board) is none
-      and (pending.is_tapping(replies, board) or not (is_settled and @is_for_mover(table, board))) {
+      and (@is_tapping_reply(pending, replies, board)
+        or not (is_settled and @is_for_mover(table, board))) {
     is_answered = @look_for_reply(table, replies, pending, board, is_settled)
     return if is_answered { :accepted(index) } else { none }
   }
@@ -89,6 +94,24 @@ fn Referee.is_for_mover(self, table: [Move], board: Squares) -> Bool {
     or (@is_way_back(board) and not table.any(move => move.explains(@position, board)))
 }
 
+// Whether the board is half of a tap on a reply, or the end of one that picks a reply.
+fn Referee.is_tapping_reply(self, pending: Pending, replies: [Move], board: Squares) -> Bool {
+  asked = pending.question() else return false
+  asked.board != board
+    or (asked.tapped != 0 and survey_replies(replies, @reply_evidence(pending, board)).picked == 1)
+}
+
+// A stray piece can take back a capture and the move that it answered. Putting that right shouldn't
+// mean acting out the capture again, so it's asked about on its old evidence.
+fn Referee.reply_evidence(self, pending: Pending, board: Squares) -> Evidence {
+  var lifted = pending.lifted
+  if @reopened() is some(move) and move.board == pending.board and move.reply_board == board {
+    lifted |= move.refilled
+  }
+
+  Evidence { position: pending.board, board, lifted, tapped: pending.question()?.tapped else 0 }
+}
+
 // Returns whether the pending move was accepted.
 fn Referee.look_for_reply(
   edit self,
@@ -112,7 +135,7 @@ fn Referee.look_for_reply(
     @ended = asked.ended_on(board)
   }
 
-  seen = pending.evidence(board)
+  seen = @reply_evidence(pending, board)
   found = survey_replies(replies, seen)
   own = survey(table, Evidence { position: @position, board, lifted: @lifted_for(board) })
   if is_settled and found.fitting > 0 { return @answer_or_ask(pending, own, found, seen) }
@@ -146,7 +169,7 @@ fn Referee.answer_or_ask(
   is_meant = if pending.home() == seen.board {
     seen.tapped != 0 and found.picked == 1
   } else {
-    @is_certain_reply(pending, own, seen.board)
+    @is_certain_reply(pending, own, found, seen.board)
   }
 
   if is_meant {
@@ -166,10 +189,17 @@ fn Referee.answer_or_ask(
 
 // Whether a board that fits a reply can't be the mover's pause, or the undoing of a bump. The
 // pending move may be such a bump itself.
-fn Referee.is_certain_reply(self, pending: Pending, own: Survey, board: Squares) -> Bool {
+fn Referee.is_certain_reply(
+  self,
+  pending: Pending,
+  own: Survey,
+  found: Survey,
+  board: Squares,
+) -> Bool {
   own.possible == 0
     and not @is_going_back(board)
     and not is_between(board, pending.board, @position)
+    and (found.landings & pending.board & ~pending.lifted) == 0
 }
 
 // Accepts the pending move. The next turn begins with what has been seen of the reply, and any tap.
@@ -231,10 +261,6 @@ fn Pending.question(self) -> Question? {
 // Returns the board that was last asked about.
 fn Pending.home(self) -> Squares { @last_question?.board else @board }
 
-fn Pending.evidence(self, board: Squares) -> Evidence {
-  Evidence { position: @board, board, lifted: @lifted, tapped: @question()?.tapped else 0 }
-}
-
 fn Pending.notice(edit self, board: Squares) {
   if board == @board { @lifted = 0 }
   if @question() is some(asked) {
@@ -254,13 +280,6 @@ fn Pending.drop_question(edit self) {
 fn Pending.begin_repair(edit self, board: Squares) {
   if board == @home() { @last_question = none }
   @phase = :repairing
-}
-
-// Whether the board is half of a tap on a reply, or the end of one that picks a reply.
-fn Pending.is_tapping(self, replies: [Move], board: Squares) -> Bool {
-  asked = @question() else return false
-  asked.board != board
-    or (asked.tapped != 0 and survey_replies(replies, @evidence(board)).picked == 1)
 }
 
 fn Pending.is_more_than_a_tap(self, asked: Question, replies: [Move], board: Squares) -> Bool {

@@ -135,3 +135,38 @@ test "narrowing the table doesn't accept the move that was taken back" {
   game.play("h7-h8")
   expect game.news() == "back" and game.pending() == "a1-a2"
 }
+
+test "a bump that replies is put right like any other" {
+  var game = Program.chess()
+  game.play("e2-e3")
+  for _ in 0..2 {
+    game.change("g8 f6")
+    game.wait(2s)
+  }
+
+  expect game.news() == "e2-e3 g8-f6 back back" and game.pending() == "e2-e3"
+}
+
+fn recaptured() -> Program {
+  var game = Program.chess()
+  game.play("e2-e4 d7-d5 e4xd5 d8xd5 d5 d5")
+  expect game.news() == "e2-e4 d7-d5 e4xd5 d8xd5"
+  game
+}
+
+test "if a stray piece takes back a recapture, removing it offers both moves again" {
+  var game = recaptured()
+  game.play("d8 d8")
+  game.scan(1h)
+  expect game.news() == "back back"
+    and game.prompt == prompt(:confirm, lift: "d5", place: "d6 d7 d8")
+  game.play("d5 d5")
+  expect game.news() == "e4xd5 d8xd5"
+}
+
+test "a recapture that's really put back has to be acted out again" {
+  var game = recaptured()
+  game.play("d5-d8 d5 d8")
+  game.scan(1h)
+  expect game.news() == "back back" and game.prompt == prompt(:moving, lift: "d5", place: "d6 d7")
+}
