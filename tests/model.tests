@@ -3,9 +3,9 @@
 import patientboard { Board, Event, Move, PromptKind, Settings, Squares }
 import random
 
-type Pieces = Set<Int>
+pub type Pieces = Set<Int>
 
-fn set_of(squares: Squares) -> Pieces {
+pub fn set_of(squares: Squares) -> Pieces {
   var pieces = Set<Int>()
   for square in 0..squares.bit_width() {
     if (squares >> square) % 2 == 1 { pieces.add(square) }
@@ -14,13 +14,15 @@ fn set_of(squares: Squares) -> Pieces {
   pieces
 }
 
-fn result_of(move: Move, position: Pieces) -> Pieces {
+pub fn result_of(move: Move, position: Pieces) -> Pieces {
   position.difference(set_of(move.from)).difference(set_of(move.captured)).union(set_of(move.to))
 }
 
-fn captured_landings(move: Move) -> Pieces { set_of(move.to).intersection(set_of(move.captured)) }
+pub fn captured_landings(move: Move) -> Pieces {
+  set_of(move.to).intersection(set_of(move.captured))
+}
 
-fn is_stage_of(move: Move, position: Pieces, board: Pieces) -> Bool {
+pub fn is_stage_of(move: Move, position: Pieces, board: Pieces) -> Bool {
   from = set_of(move.from)
   to = set_of(move.to)
   gone = position.difference(board)
@@ -31,13 +33,13 @@ fn is_stage_of(move: Move, position: Pieces, board: Pieces) -> Bool {
     and arrived.size <= in_hand
 }
 
-fn is_on_the_way(board: Pieces, position: Pieces, goal: Pieces?) -> Bool {
+pub fn is_on_the_way(board: Pieces, position: Pieces, goal: Pieces?) -> Bool {
   goal is some(home)
     and board.has_all(position.intersection(home))
     and position.union(home).has_all(board)
 }
 
-type Model {
+pub data Model {
   position: Pieces,
   previous: Pieces? = none,
   undone: Pieces? = none,
@@ -49,6 +51,7 @@ type Model {
   taps: Pieces = Set(),
   scans_when_asked: List<Pieces> = [],
   is_repeat: Bool = false,
+  must_ask: Bool = false,
   // The board of the last question that a slow tap ended, followed by the board that ended it and
   // each different one that has been noticed since.
   since_ending: List<Pieces> = [],
@@ -57,7 +60,7 @@ type Model {
   place: Pieces = Set(),
 }
 
-fn Model.show(edit self, kind: PromptKind, take lift: Pieces, take place: Pieces) {
+pub fn Model.show(edit self, kind: PromptKind, take lift: Pieces, take place: Pieces) {
   @kind = kind
   @lift = lift
   @place = place
@@ -80,7 +83,7 @@ fn Model.show_beginnings(edit self, table: [Move]) {
 }
 
 // Returns the pieces that the unfinished moves still have to lift, and the squares to fill.
-fn Model.ways_on(self, table: [Move], board: Pieces) -> (Pieces, Pieces) {
+pub fn Model.ways_on(self, table: [Move], board: Pieces) -> (Pieces, Pieces) {
   var lift = Set<Int>(), place = Set<Int>()
   fitting = @fitting(table, board)
   for index, move in table {
@@ -102,7 +105,7 @@ fn Model.was_lifted(self, square: Int, board: Pieces) -> Bool {
   @undone == board or @scans_for(board).any(scan => not scan.has(square))
 }
 
-fn Model.fitting(self, table: [Move], board: Pieces) -> List<Int> {
+pub fn Model.fitting(self, table: [Move], board: Pieces) -> List<Int> {
   List.filled_by(table.size, index => index).filter(index => {
     refilled = set_of(table[index].to).intersection(@position)
     result_of(table[index], @position) == board
@@ -111,14 +114,14 @@ fn Model.fitting(self, table: [Move], board: Pieces) -> List<Int> {
 }
 
 // The moves that a button can play on a settled board.
-fn Model.menu(self, table: [Move], board: Pieces) -> List<Int> {
+pub fn Model.menu(self, table: [Move], board: Pieces) -> List<Int> {
   if board != @position { return @fitting(table, board) }
   List
     .filled_by(table.size, index => index)
     .filter(index => result_of(table[index], board) == board)
 }
 
-fn Model.follow_question(edit self, board: Pieces) {
+pub fn Model.follow_question(edit self, board: Pieces) {
   asked = @since_question.first() else return
   missing = asked.difference(board)
   if asked.has_all(board) and missing.size <= 1 and @taps.has_all(missing) {
@@ -141,7 +144,7 @@ fn Model.has_new_capture(self, table: [Move], board: Pieces) -> Bool {
 }
 
 // Takes a settled board.
-fn Model.ends_question(self, table: [Move], board: Pieces) -> Bool {
+pub fn Model.ends_question(self, table: [Move], board: Pieces) -> Bool {
   asked = @since_question.first() else return false
   is_capture = @fitting(table, board).any(index => not captured_landings(table[index]).is_empty())
   has_meaning = is_capture or board == @position
@@ -156,14 +159,19 @@ fn Model.could_have_captured(self, table: [Move], move: Move) -> Bool {
   })
 }
 
+pub fn Model.is_going_back(self, board: Pieces) -> Bool {
+  is_on_the_way(board, @position, @previous)
+    or (@undone != board and is_on_the_way(board, @position, @undone))
+}
+
 fn Model.decide(edit self, table: [Move], board: Pieces, tapped: Pieces) -> Event? {
   fitting = @fitting(table, board)
   picked = fitting.filter(index => set_of(table[index].to).has_all(tapped))
   is_clear = table.count(move => is_stage_of(move, @position, board)) == 1
     and not @position.has_all(board)
     and not @is_disturbed
-    and not is_on_the_way(board, @position, @previous)
-    and (@undone == board or not is_on_the_way(board, @position, @undone))
+    and not @is_going_back(board)
+    and not @must_ask
     and not fitting.any(index => @could_have_captured(table, table[index]))
     and @since_question.is_empty()
 
@@ -172,6 +180,12 @@ fn Model.decide(edit self, table: [Move], board: Pieces, tapped: Pieces) -> Even
     return :accepted(picked[0])
   }
 
+  @ask(table, board)
+  none
+}
+
+pub fn Model.ask(edit self, table: [Move], board: Pieces) {
+  fitting = @fitting(table, board)
   if @since_question.is_empty() {
     @is_repeat = @since_ending is [ended, _, put_back] and ended == board and put_back == board
   }
@@ -187,10 +201,9 @@ fn Model.decide(edit self, table: [Move], board: Pieces, tapped: Pieces) -> Even
   var place = @ways_on(table, board).1.union(@position.difference(board))
   for index in fitting { place.add_all(set_of(table[index].to)) }
   @show(if fitting.size == 1 { :confirm } else { :choose }, @taps, place.difference(@taps))
-  none
 }
 
-fn Model.look(edit self, table: [Move], board: Pieces, is_settled: Bool) -> Event? {
+pub fn Model.look(edit self, table: [Move], board: Pieces, is_settled: Bool) -> Event? {
   @follow_question(board)
   if @since_ending.last() is some(last) and last != board { @since_ending.push(board) }
   if is_settled and @ends_question(table, board) {
@@ -250,7 +263,7 @@ fn wobbling_squares(changes: [Pieces]) -> Pieces {
 
 fn few_squares(edit rng: random.Rng) -> Squares { u64(rng.below(32) & rng.below(32)) }
 
-fn random_table(edit rng: random.Rng, position: Squares) -> List<Move> {
+pub fn random_table(edit rng: random.Rng, position: Squares) -> List<Move> {
   List.filled_by(rng.below(5), _ => {
     from = u64(rng.below(32)) & position
     captured = few_squares(edit rng) & position & ~from
@@ -260,7 +273,7 @@ fn random_table(edit rng: random.Rng, position: Squares) -> List<Move> {
 }
 
 // Going back to a recent board makes taps, repairs and take-backs common.
-fn next_board(
+pub fn next_board(
   edit rng: random.Rng,
   visited: [Squares],
   position: Squares,

@@ -1,0 +1,334 @@
+// Adds replies to the plain version. A reply is followed by a second Model, and an answered move
+// keeps a whole copy of the first.
+import patientboard { Board, Event, Move, Settings, Squares }
+import random
+import ./model {
+  Model, Pieces, captured_landings, is_on_the_way, is_stage_of, next_board, random_table, result_of,
+  set_of,
+}
+
+data Waiting { move: Move, opponent: Model, last_asked: Pieces }
+
+data Remembered {
+  board: Pieces,
+  mover: Model,
+  // How many moves have been accepted since, less those that were taken back.
+  later_moves: Int = 0,
+  // What an accepted reply left, and the pieces of its own that it stood on occupied squares.
+  after_reply: Pieces = Set(),
+  capturers: Pieces = Set(),
+}
+
+data Turns {
+  mover: Model,
+  pending: Waiting? = none,
+  answered: Remembered? = none,
+  reopened: Remembered? = none,
+}
+
+fn was_seen_empty(model: Model, square: Int) -> Bool {
+  model.scans.any(scan => not scan.has(square))
+}
+
+fn has_stage(table: [Move], model: Model, board: Pieces) -> Bool {
+  table.any(move => is_stage_of(move, model.position, board))
+}
+
+fn Turns.glimpse(edit self, scan: Pieces) {
+  @mover.scans.push(scan)
+  if edit @pending is some(pending) { pending.opponent.scans.push(scan) }
+  if edit @answered is some(answered) { answered.mover.scans.push(scan) }
+}
+
+fn Turns.look(edit self, table: [Move], given: [Move], board: Pieces, is_settled: Bool) -> Event? {
+  @mover.must_ask = @reopened?.board == board
+  var pending = copy (@pending else return @look_as_before(table, board, is_settled))
+  start = pending.opponent.position
+  replies = given.filter(reply => reply.to != 0 and not result_of(reply, start).has_all(start))
+  pending.notice(board)
+  @pending = pending
+  if replies.is_empty() { return @look_as_before(table, board, is_settled) }
+
+  if board == start { @mover.must_ask = true }
+  @mover.follow_question(board)
+  is_take_back = @mover.previous == board
+    and not @mover.position.has_all(board)
+    and not has_stage(table, @mover, board)
+  is_movers = is_settled and (is_take_back or not @mover.fitting(table, board).is_empty())
+  is_lifted = pending.opponent.since_question.first() is some(asked) and asked != board
+  is_tapped = is_settled and not is_lifted and @is_tapped(pending.opponent, replies, board)
+  if board == @mover.position
+      or not @mover.since_question.is_empty()
+      or not table.has(pending.move)
+      or (is_movers and not is_lifted and not is_tapped) {
+    return @look_as_before(table, board, is_settled)
+  }
+
+  if @mover.since_ending.last() is some(last) and last != board { @mover.since_ending.push(board) }
+  if is_tapped { return @answer(table, pending) }
+  if is_settled and not is_movers and pending.opponent.ends_question(replies, board) {
+    @mover.since_ending = [pending.last_asked, board]
+    pending.opponent.since_question.clear()
+  } else if is_lifted or (not is_settled and not pending.opponent.since_question.is_empty()) {
+    return none
+  }
+
+  @look_at_reply(table, replies, pending, board, is_settled)
+}
+
+fn Waiting.notice(edit self, board: Pieces) {
+  if board == @opponent.position { @opponent.scans.clear() }
+  @opponent.follow_question(board)
+  if @opponent.is_disturbed and board == @last_asked {
+    @opponent.is_disturbed = false
+    @opponent.scans.extend(@opponent.scans_when_asked)
+  }
+}
+
+// Returns the opponent's side, with any captures that a bump undid counted as seen.
+fn Turns.recalling(self, take opponent: Model, board: Pieces) -> Model {
+  if @reopened is some(move) and move.board == opponent.position and move.after_reply == board {
+    opponent.scans.push(board.difference(move.capturers))
+  }
+
+  opponent
+}
+
+fn Turns.is_tapped(self, opponent: Model, replies: [Move], board: Pieces) -> Bool {
+  held = opponent.since_question.last_where(seen => seen != board) else return false
+  fitting = @recalling(opponent, board).fitting(replies, board)
+  fitting.count(index => set_of(replies[index].to).has_all(board.difference(held))) == 1
+}
+
+fn Turns.look_at_reply(
+  edit self,
+  table: [Move],
+  replies: [Move],
+  take pending: Waiting,
+  board: Pieces,
+  is_settled: Bool,
+) -> Event? {
+  var opponent = @recalling(pending.opponent, board)
+  is_pause = has_stage(table, @mover, board)
+  fitting = opponent.fitting(replies, board)
+  if is_settled and not fitting.is_empty() {
+    is_doubtful = is_pause
+      or @mover.is_going_back(board)
+      or opponent.is_going_back(board)
+      or board == pending.last_asked
+      or fitting != pending.opponent.fitting(replies, board)
+    if not is_doubtful { return @answer(table, pending) }
+
+    opponent.since_ending = @mover.since_ending
+    opponent.ask(replies, board)
+    taps = opponent.taps.filter(square => board.difference(Set.of([square])) != @mover.position)
+    @mover.show(opponent.kind, taps, opponent.place.union(opponent.taps.difference(taps)))
+    pending.opponent = Model {
+      ..opponent,
+      taps,
+      scans: pending.opponent.scans,
+      is_disturbed: false,
+    }
+
+    @pending = Waiting { ..pending, last_asked: board }
+    return none
+  }
+
+  is_stage = has_stage(replies, opponent, board)
+  (lift, place) = if is_pause {
+    @mover.ways_on(table, board)
+  } else {
+    opponent.ways_on(replies, board)
+  }
+
+  pending.opponent.since_question.clear()
+  if is_settled and not is_pause and not is_stage {
+    @mover.is_disturbed = true
+    pending.opponent.is_disturbed = true
+    if board == pending.last_asked {
+      pending.last_asked = opponent.position
+      pending.opponent.scans_when_asked.clear()
+    }
+  }
+
+  if pending.opponent.is_disturbed {
+    @mover.show(:repair, board.difference(pending.last_asked), pending.last_asked.difference(board))
+  } else if is_pause or is_stage {
+    @mover.show(:moving, lift, place)
+  }
+
+  @pending = pending
+  none
+}
+
+fn Turns.answer(edit self, table: [Move], pending: Waiting) -> Event? {
+  var next = Model { ..pending.opponent, since_ending: @mover.since_ending }
+  next.show(@mover.kind, @mover.lift, @mover.place)
+  if next.since_question.is_empty() { next.show(:ready, Set(), Set()) }
+  self = Turns { answered: Remembered { board: next.position, mover: @mover }, mover: next }
+  :accepted(try table.find(pending.move))
+}
+
+fn Turns.look_as_before(edit self, table: [Move], board: Pieces, is_settled: Bool) -> Event? {
+  before = @mover
+  event = @mover.look(table, board, is_settled)
+  if event is some(:accepted(_) | :taken_back) {
+    self = Turns { mover: @mover, answered: @remembered_after(before, board, event == :taken_back) }
+    return event
+  }
+
+  is_asking = not @mover.since_question.is_empty()
+  if board == @mover.position {
+    self = Turns { mover: @mover, answered: @answered }
+    is_tapping = is_asking or @mover.since_ending.size == 2
+    if is_settled and not is_tapping and @answered is some(move) and move.later_moves == 0 {
+      self = Turns { mover: move.mover, reopened: move }
+      @mover.since_ending.clear()
+      @mover.show(:ready, Set(), Set())
+      return :taken_back
+    }
+  } else if is_settled and @mover.since_question == [board] {
+    @pending = @judge(table, board)
+  } else if edit @pending is some(pending) {
+    pending.opponent.since_question.clear()
+    pending.opponent.is_disturbed = @mover.kind == :repair
+  }
+
+  event
+}
+
+fn Turns.remembered_after(self, before: Model, board: Pieces, is_take_back: Bool) -> Remembered? {
+  move = try @answered
+  if move.later_moves == 0 and not is_take_back {
+    capturers =
+      before.position.filter(square => board.has(square) and was_seen_empty(before, square))
+    Remembered { ..move, later_moves: 1, after_reply: board, capturers }
+  } else if move.later_moves == 1 and is_take_back {
+    capturers = move.capturers.filter(square => not was_seen_empty(before, square))
+    Remembered { ..move, later_moves: 0, capturers }
+  } else {
+    none
+  }
+}
+
+fn Turns.judge(self, table: [Move], board: Pieces) -> Waiting? {
+  [index] = @mover.fitting(table, board) else return none
+  move = table[index]
+  for other in table.filter(each => set_of(each.from).has_any(set_of(move.from))) {
+    elsewhere = captured_landings(other).difference(set_of(move.to))
+    if elsewhere.any(square => was_seen_empty(@mover, square)) { return none }
+  }
+
+  opponent = Model { position: board, previous: @mover.position, is_disturbed: false }
+  Waiting { move, opponent, last_asked: board }
+}
+
+// A game on five squares, in which each position keeps its table until a teacher changes it.
+data World { rng: random.Rng, tables: Map<Squares, List<Move>> = Map(), board: Board }
+
+fn World.table_for(edit self, position: Squares) -> List<Move> {
+  if not @tables.has(position) {
+    @tables[position] = random_table(edit @rng, position) + random_table(edit @rng, position)
+  }
+
+  @tables[position]
+}
+
+// Returns the position that replies begin from, or the mover's if nothing is pending.
+fn World.latest(self) -> Squares { (@board.pending() else Move {}).after(@board.position()) }
+
+fn lowest_of(squares: Pieces) -> Squares {
+  if squares.keys().min() is some(square) { u64(1) << square } else { 0 }
+}
+
+fn World.hold(edit self, scan: Squares, pause: Duration) {
+  for elapsed in [10ms, pause, 0s, 0s] {
+    table = @table_for(@board.position())
+    replies = @table_for(@latest())
+    _ = @board.step_with_replies(scan, elapsed, table, replies)
+  }
+}
+
+// Whether two taps of any length are enough to bring the game to the board that's asked about.
+fn is_answered_by_taps(take world: World, asked: Squares, square: Squares) -> Bool {
+  for _ in 0..2 {
+    world.hold(asked ^ square, [100ms, 1h][world.rng.below(2)])
+    world.hold(asked, 1s)
+    if world.board.position() == asked { return true }
+  }
+
+  false
+}
+
+data Run { answers: Int = 0, tapped_answers: Int = 0, put_back: Int = 0 }
+
+fn compare(seed: u64, touches: Int, edit run: Run) {
+  var rng = random.new(seed), scan = u64(rng.below(32)), visited: List<Squares> = [scan]
+  settings = Settings { notice_time: 100ms, settle_time: 300ms }
+  var world = World { rng, board: Board.new(scan, settings) }
+  var turns = Turns { mover: Model { position: set_of(scan) } }
+  for _ in 0..touches {
+    start = if world.rng.below(4) == 0 { world.board.position() } else { world.latest() }
+    moves = world.table_for(start)
+    next = if turns.pending?.opponent.since_question is some(boards)
+        and not boards.is_empty()
+        and world.rng.below(3) > 0 {
+      // Questions about replies are rare, so most of them are tapped.
+      if boards[0] == set_of(scan) {
+        scan ^ lowest_of(turns.mover.lift)
+      } else {
+        visited[visited.size - 2]
+      }
+    } else {
+      next_board(edit world.rng, visited, start, moves)
+    }
+
+    if next == scan { continue }
+    scan = next
+    visited.push(scan)
+    for count in 0..1 + world.rng.below(9) {
+      if world.rng.below(100) == 0 { _ = world.tables.swap_remove(start) }
+      table = world.table_for(world.board.position())
+      replies: List<Move> = if world.rng.below(50) == 0 {
+        []
+      } else {
+        world.table_for(world.latest())
+      }
+
+      report = world.board.step_with_replies(scan, 100ms, table, replies)
+      turns.glimpse(set_of(scan))
+      expected = if count >= 1 {
+        turns.look(table, replies, set_of(scan), count >= 3)
+      } else {
+        none
+      }
+
+      expect report.event == expected and set_of(world.board.position()) == turns.mover.position
+      expect report.prompt.kind == turns.mover.kind and world.board.pending() == turns.pending?.move
+      expect set_of(report.prompt.lift) == turns.mover.lift
+      expect set_of(report.prompt.place) == turns.mover.place
+      if count >= 3 and turns.pending?.opponent.since_question == [set_of(scan)] {
+        for square in turns.mover.lift { expect is_answered_by_taps(world, scan, u64(1) << square) }
+      }
+
+      if expected is none {
+        menu = if count >= 3 { turns.mover.menu(table, set_of(scan)) } else { [] }
+        for index, move in table { expect world.board.fits(move) == menu.has(index) }
+      } else if world.board.position() != scan {
+        if expected == :taken_back { run.put_back += 1 } else { run.answers += 1 }
+        if report.prompt.kind != :ready { run.tapped_answers += 1 }
+      }
+    }
+  }
+}
+
+test "it agrees with the plain version" (seed: u64) {
+  var run = Run {}
+  compare(seed, 100, edit run)
+}
+
+test "the first runs have many replies that are accepted, tapped and put back" {
+  var run = Run {}
+  for seed in 0..400 { compare(u64(seed), 100, edit run) }
+  expect run.answers > 200 and run.tapped_answers > 50 and run.put_back > 50
+}
