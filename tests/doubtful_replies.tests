@@ -1,5 +1,4 @@
 // A reply that could be something else is asked about.
-import patientboard { Move }
 import ../helpers { at, move }
 import ./program { Program }
 import ./rig { prompt }
@@ -126,15 +125,6 @@ test "so is one that could be the way back from the pending move" {
 }
 
 // The rest are games in which both players move the same pieces.
-
-test "a take-back isn't a reply" {
-  turns: List<List<Move>> = [[move("a1", "a2")], [move("", "a1")], [move("a2", "a1", "a1")]]
-  var game = Program.scripted("a1", turns)
-  game.play("a1-a2 a1")
-  game.play("a2 a1 a1", 200ms)
-  game.wait(2s)
-  expect game.news() == "a1-a2 back"
-}
 
 test "a slow tap accepts both moves even if its first half fits one of the mover's" {
   table = [move("a1", "a2"), move("a1", "a4", captured: "a4", via: "a2 a3")]

@@ -1,6 +1,7 @@
 // Where the board can go wrong. The owner has accepted each of these, and README.md lists them.
-import patientboard { Board }
+import patientboard { Board, Move }
 import ../helpers { at, move }
+import ./program { Program }
 import ./rig { Rig, prompt }
 
 test "a new piece that's taken away from a repeat is answered by the next one on its square" {
@@ -46,4 +47,29 @@ test "a bump that pushes one piece onto another's square can make two moves" {
   rig.events.clear()
   rig.wait(1s)
   expect rig.events == [:restored] and rig.report.prompt == prompt(:ready, lift: "a1")
+}
+
+test "a reply that leaves the board as it was before the last move is a take-back" {
+  turns: List<List<Move>> = [
+    [move("h8", "h7")],
+    [move("", "h8")],
+    [move("h7", "h8", captured: "h8")],
+  ]
+  var game = Program.scripted("h8", turns)
+  game.play("h8-h7 h8")
+  game.play("h7 h8 h8", 300ms)
+  game.wait(2s)
+  expect game.news() == "h8-h7 back"
+}
+
+test "so is a pause in a reply on that board" {
+  var game = Program.scripted("f1", [[move("f1", "h2")], [move("", "f1")], [move("h2", "g4")]])
+  game.play("f1-h2 f1 h2")
+  expect game.news() == "f1-h2 back"
+}
+
+test "lifting a pending new piece to capture it shows the position" {
+  var game = Program.scripted("h8", [[move("", "h7"), move("", "h7 h6")], [move("h8", "h7", "h7")]])
+  game.play("h7 h7")
+  expect game.news() == "" and game.pending() == "" and game.prompt.kind == :ready
 }

@@ -10,6 +10,7 @@ type Players {
   // The caller's side: each game so far, and the latest one's table.
   games: List<Game>,
   table: List<Move>,
+  gives_replies: Bool = false,
   // The accepted and taken-back moves.
   events: List<Event> = [],
 }
@@ -43,11 +44,24 @@ fn Players.follow(edit self, event: Event) {
 // Scans once for the change, and once after the pause.
 fn Players.touch(edit self, squares: Squares, pause: Duration) -> Prompt {
   @pieces ^= squares
-  for elapsed in [10ms, pause] {
-    if @board.step(@pieces, elapsed, @table).event is some(event) { @follow(event) }
+  for elapsed in [10ms, pause] { _ = @scan(elapsed) }
+
+  // A reply is accepted or taken back a scan apart from the move that it answers.
+  if @gives_replies { _ = @scan(0s) }
+  @scan(0s)
+}
+
+fn Players.scan(edit self, elapsed: Duration) -> Prompt {
+  report = if @gives_replies and @board.pending() is some(move) {
+    index = @table.find(move) else panic("the pending move is legal")
+    replies = @game().after(@game().plays()[index]).plays().map(play => play.move())
+    @board.step_with_replies(@pieces, elapsed, @table, replies)
+  } else {
+    @board.step(@pieces, elapsed, @table)
   }
 
-  @board.step(@pieces, 0s, @table).prompt
+  if report.event is some(event) { @follow(event) }
+  report.prompt
 }
 
 fn Players.any_pause(edit self) -> Duration { [20ms, 300ms, 2s, 1h][@rng.below(4)] }
@@ -79,7 +93,8 @@ fn Players.plan(edit self, play: Play) -> List<List<Touch>> {
 
 // Handles the pieces in any order, and may pause for any time after each touch but the last.
 fn Players.act_out(edit self, play: Play) {
-  finished = @game().after(play).occupied()
+  finished = play.move().after(@pieces)
+  is_reply = @board.pending() is not none
   var tasks = @plan(play)
   while not tasks.is_empty() {
     at = @rng.below(tasks.size)
@@ -98,7 +113,10 @@ fn Players.act_out(edit self, play: Play) {
     tasks.retain(task => not task.is_empty())
     pause = if tasks.is_empty() { 0s } else { @any_pause() }
     prompt = @touch(square, pause)
-    expect @events.is_empty() and prompt.kind != :repair
+
+    // A reply that pauses where another would end has already answered the pending move.
+    expect prompt.kind != :repair
+    expect @events.is_empty() or (is_reply and @events is [:accepted(_)])
 
     // Turning a disc over before placing the new one looks like a bump that's been put right.
     if @pieces == @board.position() and pause >= 300ms {
@@ -170,8 +188,9 @@ fn Players.bump_and_mend(edit self, last_index: Int) {
 }
 
 // Picks a kind of move first, so that the rare kinds are played when they can be.
-fn Players.any_play(edit self) -> (Int, Play) {
-  plays = @game().plays()
+fn Players.any_play(edit self) -> (Int, Play) { @any_play_of(@game().plays()) }
+
+fn Players.any_play_of(edit self, plays: [Play]) -> (Int, Play) {
   kinds = Kind.all.filter(kind => plays.any(play => play.kind == kind))
   kind = kinds[@rng.below(kinds.size)]
   indexes = List.filled_by(plays.size, index => index).filter(index => plays[index].kind == kind)
@@ -181,12 +200,16 @@ fn Players.any_play(edit self) -> (Int, Play) {
 
 data Tally { played: List<Kind> = [], bumps_that_took_back: Int = 0, bumps_that_moved: Int = 0 }
 
-fn play_a_game(rules: Rules, seed: u64, edit tally: Tally) {
-  // Some pieces are left in the box and some start further on, so that rare moves come up sooner.
+// Some pieces are left in the box and some start further on, so that rare moves come up sooner.
+fn Players.shuffled(rules: Rules, seed: u64, gives_replies: Bool) -> Players {
   var rng = random.new(seed), start = Game.new(rules)
   for _ in 0..rng.below(64) { start.cells[rng.below(64)] = none }
   for _ in 0..rng.below(32) { start.cells.swap(8 + rng.below(48), 8 + rng.below(48)) }
-  var players = Players.new(start, rng), last_index = 0
+  Players { ..Players.new(start, rng), gives_replies }
+}
+
+fn play_a_game(rules: Rules, seed: u64, edit tally: Tally, gives_replies: Bool = false) {
+  var players = Players.shuffled(rules, seed, gives_replies), last_index = 0
   while not players.table.is_empty() and players.games.size <= 60 {
     game = players.game()
     players.events.clear()
@@ -232,6 +255,81 @@ test "the first games have every kind of move and of bump" {
 test "a game of reversi in which a bump looks like the next move" {
   var tally = Tally {}
   play_a_game(:reversi, 14_956_499_513_094_588_153, edit tally)
+}
+
+test "replies change none of that for players who tap" (rules: Rules, seed: u64) {
+  var tally = Tally {}
+  play_a_game(rules, seed, edit tally, gives_replies: true)
+}
+
+// README.md lists the replies that can't answer: a new piece, a promotion that's asked about, and
+// one with a stage that looks like the position or a take-back.
+fn Players.can_reply(self, play: Play) -> Bool {
+  @board.pending() is not none
+    and play.kind is not :new_piece | :turning | :promotion
+    and not @games.last_items(2).any(game => play.move().explains(@pieces, game.occupied()))
+}
+
+// Replies to the pending move, and taps only if neither move has been accepted by then.
+fn Players.reply(edit self, play: Play) {
+  turns = @games.size
+  @act_out(play)
+  prompt = @touch(0, 2s)
+  if @games.size == turns {
+    expect prompt.kind is :confirm | :choose
+    _ = @tap(@any_of(prompt.lift & play.move().to), max(@any_pause(), 300ms))
+  }
+}
+
+// The players reply whenever they can, and sometimes put a reply back. Returns how often they did
+// each.
+fn play_a_hasty_game(rules: Rules, seed: u64) -> (Int, Int) {
+  var players = Players.shuffled(rules, seed, gives_replies: true), replies = 0, put_back = 0
+  var meant = players.games, last_index = 0
+  for _ in 0..40 {
+    game = meant[meant.size - 1]
+    if game.plays().is_empty() { break }
+    (index, play) = players.any_play_of(game.plays())
+    is_reply = players.can_reply(play)
+
+    // A reply that was put back has been seen lifted, so a slow tap may look like capturing it.
+    for _ in 0..2 {
+      if not is_reply and players.games.size < meant.size { players.finish(last_index) }
+    }
+
+    players.events.clear()
+    if is_reply {
+      players.reply(play)
+      replies += 1
+    } else {
+      players.act_out(play)
+      _ = players.touch(0, 2s)
+    }
+
+    expect players.games == meant or players.games == meant + [game.after(play)]
+
+    // With drops, the way back from a capture is a legal move, so it stands (README.md).
+    can_go_back = rules != :chess_with_drops or play.kind != :capture
+    if is_reply and can_go_back and players.rng.below(3) == 0 {
+      expect players.touch(players.pieces ^ game.occupied(), 2s).kind is :confirm | :choose
+      expect players.games + [game] == meant and players.board.fits(players.table[last_index])
+      put_back += 1
+    } else {
+      meant.push(game.after(play))
+      last_index = index
+    }
+  }
+
+  (replies, put_back)
+}
+
+test "every reply is read as it was meant, and can be put back" (rules: Rules, seed: u64) {
+  _ = play_a_hasty_game(rules, seed)
+}
+
+test "the first hasty games have many replies" {
+  games = List.filled_by(90, seed => play_a_hasty_game(Rules.all[seed % 3], u64(seed)))
+  expect games.sum(game => game.0) > 500 and games.sum(game => game.1) > 100
 }
 
 // Captures by sliding onto the square, which pushes the captured piece onto an empty one.
