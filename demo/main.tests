@@ -20,6 +20,12 @@ test "a game with a capture can be played to its end" {
   expect output.contains("The game is over, and black has lost.")
 }
 
+test "a reply answers a question, until it's put back" {
+  (code, output) = run_main("b1,b2 d5,d3 d3,d5")
+  expect code == 0 and output.count("is accepted") == 2 and output.count("is taken back") == 2
+  expect output.count("To white: Is that your move?") == 2
+}
+
 test "a square that's off the board is refused" {
   expect run_main(each("e1", "a6", "a1,", "x")).0 == 2
 }

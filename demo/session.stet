@@ -6,22 +6,24 @@ import ./pawns { Game }
 pub type Session {
   pub readonly game: Game,
   pub readonly table: List<Move>,
-  // The game before the last move, which is as far back as the board can take it.
-  earlier: Game,
+  // A teacher can turn this off for a child whose opponent replies too soon.
+  pub gives_replies: Bool = true,
+  // The game before each move. Putting a reply back takes back more than one.
+  history: List<Game> = [],
   board: Board,
 }
 
 pub fn Session.new() -> Session {
   game = Game.new()
-  Session { game, table: game.legal_moves(), earlier: game, board: Board.new(game.occupied()) }
+  Session { game, table: game.legal_moves(), board: Board.new(game.occupied()) }
 }
 
 pub fn Session.scan(edit self, occupied: Squares, elapsed: Span) -> Report {
-  report = @board.step(occupied, elapsed, @table)
+  report = @board.step_with_replies(occupied, elapsed, @table, @replies())
   if report.event is some(event) {
     match event {
-      :accepted(index) => @earlier = replace(edit @game, @game.after(@table[index]))
-      :taken_back => @game = @earlier
+      :accepted(index) => @history.push(replace(edit @game, @game.after(@table[index])))
+      :taken_back => @game = @history.pop() else panic("only an accepted move is taken back")
       :restored => {}
     }
 
@@ -29,4 +31,9 @@ pub fn Session.scan(edit self, occupied: Squares, elapsed: Span) -> Report {
   }
 
   report
+}
+
+fn Session.replies(self) -> List<Move> {
+  move = @board.pending() else return []
+  if @gives_replies { @game.after(move).legal_moves() } else { [] }
 }
