@@ -2,7 +2,9 @@
 import patientboard { Board, Move, Squares }
 import extra/timing
 
-const position: Squares = 0xffff_0000_0000_ffff
+const position: Squares = 0x1fff_0000_0000_ffff
+const short_slide = Move { from: 1 << 61, to: 1 << 62 }
+const long_slide = Move { from: 1 << 61, to: 1 << 63, via: 1 << 62 }
 
 // Returns moves from the first two rows, of which about one in eight is a capture.
 fn table_of(size: Size) -> List<Move> {
@@ -31,6 +33,21 @@ fn main() {
           time => board.step(scan, time, table).lights,
         )
       }
+
+      // A slide is pending, and the opponent holds a piece. The table serves for the replies too.
+      moves = table + [short_slide, long_slide]
+      start = position | short_slide.from
+      var board = Board.new(start)
+      for scan in [start, short_slide.after(start), short_slide.after(start)] {
+        _ = board.step(scan, 1s, moves)
+      }
+
+      held = short_slide.after(start) ^ 1
+      bench.time(
+        "replying, {table.size} moves",
+        elapsed,
+        time => board.step_with_replies(held, time, moves, table).lights,
+      )
     }
   })
 
