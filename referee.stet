@@ -105,7 +105,7 @@ pub fn Referee.glimpse(edit self, scan: Squares) {
 pub fn Referee.drop_question(edit self) {
   @question = none
   @ended = none
-  if edit @pending is some(pending) { pending.drop_question() }
+  if edit @pending is some(pending) { pending.is_asking = false }
 }
 
 // Ends the question in the middle of a tap, which the player may yet finish.

@@ -10,15 +10,8 @@ pub data Pending {
   lifted: Squares = 0,
   // The latest question, if it was about a reply. It's kept after it's dropped, for a repair.
   last_question: Question? = none,
-  phase: Phase = :waiting,
+  is_asking: Bool = false,
 }
-
-pub type Phase =
-  | waiting
-  // The question about a reply is open.
-  | asking
-  // This ends at the board that was last asked about, though the mover's `is_disturbed` doesn't.
-  | repairing
 
 // The latest move that a reply accepted. It's forgotten once a move after the reply is accepted.
 pub data Answered {
@@ -57,7 +50,8 @@ pub fn Referee.follow(
   }
 
   if board == @position and @reopened() is not none { @answered = none }
-  if edit @pending is some(pending) { pending.notice(board) }
+  is_repairing = @is_repairing()
+  if edit @pending is some(pending) { pending.notice(board, is_repairing) }
   answerable = @answerable(replies)
   if answerable is some(pending)
       and table.find(pending.move) is some(index)
@@ -71,15 +65,12 @@ pub fn Referee.follow(
 
   // A move that has been asked about is asked about again, even if the table has been narrowed.
   needs_answer = answerable?.board == board or @reopened()?.board == board
-  event = @look(table, board, is_settled, needs_answer)
-
-  // The replies may only begin to arrive in the middle of a repair.
-  if edit @pending is some(pending) {
-    pending.phase = if @prompt.kind == :repair { :repairing } else { :waiting }
-  }
-
-  event
+  if edit @pending is some(pending) { pending.is_asking = false }
+  @look(table, board, is_settled, needs_answer)
 }
+
+// For replies a repair ends at the board that was last asked about, though `is_disturbed` doesn't.
+fn Referee.is_repairing(self) -> Bool { @prompt.kind == :repair }
 
 // Returns the pending move, unless it has no replies to follow.
 fn Referee.answerable(self, replies: [Move]) -> Pending? {
@@ -131,7 +122,7 @@ fn Referee.look_for_reply(
       and pending.is_more_than_a_tap(asked, replies, board)
       and not @is_for_mover(table, board)
     if not ends { return false }
-    pending.drop_question()
+    pending.is_asking = false
     @ended = asked.ended_on(board)
   }
 
@@ -140,13 +131,13 @@ fn Referee.look_for_reply(
   own = survey(table, Evidence { position: @position, board, lifted: @lifted_for(board) })
   if is_settled and found.fitting > 0 { return @answer_or_ask(pending, own, found, seen) }
 
-  pending.drop_question()
-  if is_settled and own.possible == 0 and found.possible == 0 {
-    @is_disturbed = true
-    pending.begin_repair(board)
-  }
+  pending.is_asking = false
+  is_explained = own.possible > 0 or found.possible > 0
 
-  if pending.phase == :repairing {
+  // If the tables have changed, the reply that was asked about may be what's out of order.
+  if board == pending.home() and not is_explained { pending.last_question = none }
+  if (is_settled and not is_explained) or (@is_repairing() and board != pending.home()) {
+    @is_disturbed = true
     @prompt = repair_prompt(board, pending.home())
   } else if own.possible > 0 {
     @prompt = moving_prompt(own)
@@ -182,7 +173,7 @@ fn Referee.answer_or_ask(
   taps = found.sole_landings() & ~(if changed.is_power_of_two() { changed } else { 0 })
   is_repeat = pending.question()?.is_repeat == true or @ended?.board == seen.board
   last_question = Question { board: seen.board, taps, lifted: seen.lifted, is_repeat }
-  @pending = Pending { ..pending, last_question, phase: :asking }
+  @pending = Pending { ..pending, last_question, is_asking: true }
   @prompt = question_prompt(found, seen, taps)
   false
 }
@@ -206,11 +197,11 @@ fn Referee.is_certain_reply(
 fn Referee.answer(edit self, pending: Pending) {
   self = Referee {
     position: pending.board,
-    prompt: if pending.phase == :asking { @prompt } else { Prompt { kind: :ready } },
+    prompt: if pending.is_asking { @prompt } else { Prompt { kind: :ready } },
     lifted: pending.lifted,
     question: pending.question(),
     ended: @ended,
-    is_disturbed: pending.phase == :repairing,
+    is_disturbed: @is_repairing(),
     allows_take_back: @allows_take_back,
     previous: @position,
     answered: Answered {
@@ -255,31 +246,22 @@ fn Referee.is_left_in_position(self, board: Squares) -> Bool {
 
 // Returns the open question about a reply.
 fn Pending.question(self) -> Question? {
-  if @phase == :asking { @last_question } else { none }
+  if @is_asking { @last_question } else { none }
 }
 
 // Returns the board that was last asked about.
 fn Pending.home(self) -> Squares { @last_question?.board else @board }
 
-fn Pending.notice(edit self, board: Squares) {
+fn Pending.notice(edit self, board: Squares, is_repairing: Bool) {
   if board == @board { @lifted = 0 }
   if @question() is some(asked) {
-    if asked.after(board) is some(kept) { @last_question = kept } else { @drop_question() }
-  } else if @phase == :repairing and board == @home() {
-    // Doing what the repair prompt showed has to be enough to bring its question back.
-    @lifted |= @last_question?.lifted else 0
-    @phase = :waiting
+    if asked.after(board) is some(kept) { @last_question = kept } else { @is_asking = false }
   }
-}
 
-fn Pending.drop_question(edit self) {
-  if @phase == :asking { @phase = :waiting }
-}
-
-// If the tables have changed, the reply that was asked about may be what's out of order.
-fn Pending.begin_repair(edit self, board: Squares) {
-  if board == @home() { @last_question = none }
-  @phase = :repairing
+  // Doing what the repair prompt showed has to be enough to bring its question back.
+  if is_repairing and @last_question is some(asked) and asked.board == board {
+    @lifted |= asked.lifted
+  }
 }
 
 fn Pending.is_more_than_a_tap(self, asked: Question, replies: [Move], board: Squares) -> Bool {

@@ -70,6 +70,16 @@ test "the question goes if the replies do" {
   expect game.prompt.kind == :confirm and game.news() == ""
 }
 
+test "a repair doesn't lead to a reply that's no longer legal" {
+  table = [move("a1", "a2"), move("a1", "a4", captured: "a4", via: "a2 a3")]
+  var game = Program.scripted("a1 a4", [table, [move("a4", "a2", captured: "a2")]])
+  game.play("a1-a2 a4xa2")
+  expect game.prompt == prompt(:confirm, lift: "a2", place: "a4")
+  game.rules = :script([[move("a1", "a2")], [move("a2", "b2")]])
+  game.scan()
+  expect game.prompt == prompt(:repair, place: "a4")
+}
+
 test "the opera game takes one tap" {
   opening = "e2-e4 e7-e5 g1-f3 d7-d6 d2-d4 c8-g4 d4xe5 g4xf3 d1xf3 d6xe5"
   middle = "f1-c4 g8-f6 f3-b3 d8-e7 b1-c3 c7-c6 c1-g5 b7-b5 c3xb5 c6xb5 c4xb5 b8-d7"

@@ -145,10 +145,13 @@ fn Turns.look_at_reply(
   if is_settled and not is_pause and not is_stage {
     @mover.is_disturbed = true
     pending.opponent.is_disturbed = true
-    if board == pending.last_asked {
-      pending.last_asked = opponent.position
-      pending.opponent.scans_when_asked.clear()
-    }
+  }
+
+  // A repair can't end at a reply that has left its table.
+  if board == pending.last_asked and not is_pause and not is_stage {
+    pending.last_asked = opponent.position
+    pending.opponent.scans_when_asked.clear()
+    if @mover.kind == :repair { pending.opponent.is_disturbed = true }
   }
 
   if pending.opponent.is_disturbed {
