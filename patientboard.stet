@@ -72,7 +72,7 @@ ChoiceError is Shown {
 pub type Board { notice_time: Span, sensor: Sensor, referee: Referee, cues: Cues }
   claim @notice_time <= @sensor.settle_time
   // Every scan is glimpsed.
-  claim (@referee.position & ~@sensor.scan & ~@referee.lifted) == 0
+  claim @referee.has_glimpsed(@sensor.scan)
 
 // Starts a game whose pieces belong on the squares of `position`. The prompts guide them there, so
 // this is also how to load a saved game, or go back to an earlier turn.
@@ -114,9 +114,10 @@ pub fn Board.step(edit self, scan: Squares, elapsed: Span, table: [Move]) -> Rep
         == if scan == old @sensor.scan { old @sensor.still_for + elapsed } else { 0s }
   }
 
-  // The game only changes with an event that says so, and to what the settled board shows.
+  // The game only changes with an event that says so, and to what the settled board shows, unless
+  // a reply has been put back.
   claim if succeeds and changes_game(result.event) {
-    @has_settled() and @position() == scan
+    @has_settled() and (@position() == scan or (old self).shows_answered_move(scan))
   } else {
     @position() == (old self).position()
   }
@@ -141,7 +142,22 @@ pub fn Board.step_with_replies(
   claim never allocates
   claim never panics
   claim terminates
+  claim fails
+    == (table.any(move => not move.is_playable((old self).position()))
+      or ((old self).pending() is some(move)
+        and replies.any(reply => not reply.is_playable(move.after((old self).position())))))
   claim if fails { identical(self, old self) }
+  claim @settings() == (old self).settings()
+  claim if succeeds { @scan() == scan }
+  claim if succeeds and changes_game(result.event) {
+    @has_settled()
+  } else {
+    @position() == (old self).position()
+  }
+
+  claim if succeeds and result.event is some(:accepted(index)) {
+    0 <= index < table.size and table[index].after((old self).position()) == @position()
+  }
 
   if find_unplayable(table, @position()) is some(index) { fail UnplayableMove { index } }
   if @referee.pending is some(pending) and find_unplayable(replies, pending.board) is some(index) {
@@ -151,7 +167,7 @@ pub fn Board.step_with_replies(
   @advance(scan, elapsed, table, replies)
 }
 
-fn Board.advance(
+inline fn Board.advance(
   edit self,
   scan: Squares,
   elapsed: Span,
@@ -168,6 +184,7 @@ fn Board.advance(
     @referee.end_question(scan)
   }
 
+  prove @referee.has_glimpsed(scan)
   is_noticed = @sensor.still_for >= @notice_time
   event = if is_noticed {
     @referee.follow(table, replies, scan, @sensor.is_settled())
@@ -319,3 +336,37 @@ pub spec fn Board.lifted_for(self, scan: Squares) -> Squares {
 pub spec fn Board.would_fit(self, move: Move, scan: Squares) -> Bool {
   @referee.evidence_after(scan).fits(move)
 }
+
+// The board that the pending move leaves, and its squares that count as lifted for the replies.
+pub spec fn Board.pending_board(self) -> Squares? { @referee.pending?.board }
+
+pub spec fn Board.reply_lifted(self) -> Squares { @referee.pending?.lifted else 0 }
+
+// The scan that the open question about a reply is about, its blinking pieces, and the one that has
+// been lifted. The words above are only about questions to the mover.
+pub spec fn Board.reply_asked_about(self) -> Squares? { @referee.pending?.question()?.board }
+
+pub spec fn Board.reply_taps(self) -> Squares { @referee.pending?.question()?.taps else 0 }
+
+pub spec fn Board.reply_tapped(self) -> Squares { @referee.pending?.question()?.tapped else 0 }
+
+// The board that was last asked about, while a move is pending.
+pub spec fn Board.last_asked(self) -> Squares? { @referee.pending?.home() }
+
+pub spec fn Board.is_repairing(self) -> Bool { @referee.is_repairing() }
+
+// The board of the move that a reply accepted, while that can still be taken back.
+pub spec fn Board.answered(self) -> Squares? {
+  move = try @referee.answered
+  if move.is_taken_back { none } else { move.board }
+}
+
+pub spec fn Board.shows_answered_move(self, scan: Squares) -> Bool {
+  scan == @position() and @answered() == scan
+}
+
+// The position that the answered move was made in.
+pub spec fn Board.answered_from(self) -> Squares? { @referee.answered?.position }
+
+// The answered move's board, if it has been taken back since the board last showed the position.
+pub spec fn Board.reopened(self) -> Squares? { @referee.reopened()?.board }

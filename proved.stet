@@ -1,12 +1,13 @@
-// The rules of NOTES.md, as laws about the real `step`. Each holds for every state of the Board,
-// every scan and every table. This file is only here for its proofs, and users can't import it.
+// The rules of NOTES.md, as laws about the real `step` and `step_with_replies`. Each holds for
+// every state of the Board, every scan and every table. This file is only here for its proofs, and
+// users can't import it.
 import ./moves { has, is_between }
 import ./patientboard { Board, Event, Move, Prompt, Report, Span, Squares }
 import ./referee { changes_game }
 import ./survey { Evidence }
 
 // The laws here are about one scan or two. Those in laws/ follow a player through any number.
-part laws/bumps, laws/lights, laws/one_scan, laws/taps, laws/two_taps, laws/wobbles
+part laws/bumps, laws/lights, laws/one_scan, laws/replies, laws/taps, laws/two_taps, laws/wobbles
 
 pub data Scan { squares: Squares, elapsed: Span }
 
@@ -22,6 +23,31 @@ spec fn may_be_tapping(board: Board, scan: Squares) -> Bool {
 
 spec fn is_answer(board: Board, scan: Squares) -> Bool {
   board.asked_about() == scan and board.tapped() != 0
+}
+
+// Whether the scan is either half of a tap on a reply that's being asked about.
+spec fn is_tapping_reply(board: Board, scan: Squares) -> Bool {
+  asked = board.reply_asked_about() else return false
+  is_reply_answer(board, scan)
+    or ((asked ^ scan).is_power_of_two() and ((asked ^ scan) & board.reply_taps()) != 0)
+}
+
+spec fn is_reply_answer(board: Board, scan: Squares) -> Bool {
+  board.reply_asked_about() == scan and board.reply_tapped() != 0
+}
+
+// Whether a move is pending, and has replies that aren't ignored.
+spec fn has_replies(board: Board, replies: [Move]) -> Bool {
+  board.pending_board() is some(start) and replies.any(reply => reply.can_answer(start))
+}
+
+spec fn follows_replies(board: Board, table: [Move], replies: [Move]) -> Bool {
+  has_replies(board, replies) and board.pending() is some(move) and table.has(move)
+}
+
+spec fn is_stage_of_reply(board: Board, scan: Squares, replies: [Move]) -> Bool {
+  board.pending_board() is some(start)
+    and replies.any(reply => reply.can_answer(start) and reply.explains(start, scan))
 }
 
 // Whether the scan is on the way to the position before the last move, or to a move that was taken
@@ -40,29 +66,51 @@ spec fn may_be_pushed(board: Board, scan: Squares, table: [Move], move: Move) ->
   )
 }
 
+// Whether the game has changed to something that the board doesn't show, as it does when a reply is
+// made or put back.
+spec fn is_by_reply(event: Event?, after: Board) -> Bool {
+  changes_game(event) and after.position() != after.scan()
+}
+
 spec fn evidence(board: Board, scan: Squares) -> Evidence {
   Evidence { position: board.position(), board: scan, lifted: board.lifted_for(scan) }
 }
 
-pub fn never_guesses(edit board: Board, scan: Squares, elapsed: Span, table: [Move]) -> Report {
+pub fn never_guesses(
+  edit board: Board,
+  scan: Squares,
+  elapsed: Span,
+  table: [Move],
+  replies: [Move],
+) -> Report {
   spec before = old board
   spec position = before.position()
 
   // A move is only accepted unasked if no other move gives that board, or could be pausing on it.
-  // `explains` claims to cover both of those.
-  claim if succeeds and result.event is some(:accepted(index)) and not is_answer(before, scan) {
+  // `explains` claims to cover both of those. laws/replies.stet covers a move that's accepted while
+  // the board shows something else.
+  claim if succeeds
+      and result.event is some(:accepted(index))
+      and board.position() == scan
+      and not is_answer(before, scan) {
     not before.is_disturbed() and every other in 0..table.size {
       other == index or not table[other].explains(position, scan)
     }
   }
 
   // Nor if its piece may have pushed another off a square to capture it.
-  claim if succeeds and result.event is some(:accepted(index)) and not is_answer(before, scan) {
+  claim if succeeds
+      and result.event is some(:accepted(index))
+      and board.position() == scan
+      and not is_answer(before, scan) {
     not may_be_pushed(before, scan, table, table[index])
   }
 
   // An answer picks the only fitting move that lands on the tapped square.
-  claim if succeeds and result.event is some(:accepted(index)) and is_answer(before, scan) {
+  claim if succeeds
+      and result.event is some(:accepted(index))
+      and board.position() == scan
+      and is_answer(before, scan) {
     every each in 0..table.size {
       (each == index)
         == (before.would_fit(table[each], scan)
@@ -73,8 +121,11 @@ pub fn never_guesses(edit board: Board, scan: Squares, elapsed: Span, table: [Mo
   // A tap is only made by lifting one piece from the board that was asked about.
   claim if succeeds and board.tapped() != 0 and board.tapped() != before.tapped() {
     board.has_noticed()
-      and may_be_tapping(before, scan)
-      and before.asked_about() == scan ^ board.tapped()
+      and if changes_game(result.event) {
+        before.reply_asked_about() == scan and board.tapped() == before.reply_tapped()
+      } else {
+        may_be_tapping(before, scan) and before.asked_about() == scan ^ board.tapped()
+      }
   }
 
   // A question can only be answered while the players are being shown it. The exception is one
@@ -94,24 +145,35 @@ pub fn never_guesses(edit board: Board, scan: Squares, elapsed: Span, table: [Mo
   }
 
   // Pieces that are in a hand or on the floor don't change the game.
-  claim if succeeds and changes_game(result.event) {
+  claim if succeeds and changes_game(result.event) and board.position() == scan {
     has_landing(position, scan) or is_answer(before, scan)
   }
 
-  board.step(scan, elapsed, table)
+  board.step_with_replies(scan, elapsed, table, replies)
 }
 
-pub fn always_responds(edit board: Board, scan: Squares, elapsed: Span, table: [Move]) -> Report {
+pub fn always_responds(
+  edit board: Board,
+  scan: Squares,
+  elapsed: Span,
+  table: [Move],
+  replies: [Move],
+) -> Report {
   spec before = old board
   spec position = before.position()
-  spec is_new_board = scan != position and not may_be_tapping(before, scan)
+  spec is_new_board =
+    scan != position and not may_be_tapping(before, scan) and not is_tapping_reply(before, scan)
 
   // A plain move, on a board that's in order, needs no question, unless it could be part of putting
-  // a bump right, or a capture that has pushed a piece.
+  // a bump right, or a capture that has pushed a piece. A move that's pending or was answered has
+  // had its question already.
   claim if succeeds
       and board.has_settled()
       and has_landing(position, scan)
       and before.asked_about() is none
+      and not is_tapping_reply(before, scan)
+      and not (has_replies(before, replies) and before.pending_board() == scan)
+      and before.reopened() != scan
       and not before.is_disturbed()
       and not may_be_going_back(before, scan)
       and table.count(move => move.explains(position, scan)) == 1
@@ -134,6 +196,7 @@ pub fn always_responds(edit board: Board, scan: Squares, elapsed: Span, table: [
   claim if succeeds
       and board.has_settled()
       and scan != position
+      and not is_tapping_reply(before, scan)
       and not before.is_repeat()
       and table.any(move => before.would_fit(move, scan) and (move.to & move.captured) != 0) {
     result.event is some(:accepted(_)) or board.asked_about() == scan
@@ -143,6 +206,7 @@ pub fn always_responds(edit board: Board, scan: Squares, elapsed: Span, table: [
   claim if succeeds
       and board.has_settled()
       and scan != position
+      and not is_tapping_reply(before, scan)
       and table.any(
         move => before.would_fit(move, scan)
           and (move.to & before.lifted() & ~before.asked_on()) != 0
@@ -150,7 +214,8 @@ pub fn always_responds(edit board: Board, scan: Squares, elapsed: Span, table: [
     result.event is some(:accepted(_)) or board.asked_about() == scan
   }
 
-  // A board that no move explains is a take-back, or gets a repair prompt.
+  // A board that no move explains is a take-back, or gets a repair prompt unless a reply explains
+  // it.
   claim if succeeds
       and board.has_settled()
       and is_new_board
@@ -158,11 +223,11 @@ pub fn always_responds(edit board: Board, scan: Squares, elapsed: Span, table: [
     if before.previous() == scan and has_landing(position, scan) {
       result.event == :taken_back
     } else {
-      result.prompt.kind == :repair
+      result.prompt.kind == :repair or is_stage_of_reply(before, scan, replies)
     }
   }
 
-  board.step(scan, elapsed, table)
+  board.step_with_replies(scan, elapsed, table, replies)
 }
 
 // When a question ends in the middle of a tap, and when it's repeated.
@@ -171,6 +236,7 @@ pub fn ends_few_questions(
   scan: Squares,
   elapsed: Span,
   table: [Move],
+  replies: [Move],
 ) -> Report {
   spec before = old board
   spec seen = evidence(before, scan)
@@ -190,6 +256,10 @@ pub fn ends_few_questions(
   claim if succeeds and board.ended_about() is some(ended) {
     if would_end and board.has_settled() {
       before.asked_about() == ended and board.missing() == missing
+    } else if before.reply_asked_about() == ended
+        and is_tapping_reply(before, scan)
+        and board.has_settled() {
+      board.missing() == scan ^ ended
     } else {
       before.ended_about() == ended
         and board.missing() == (if board.has_noticed() { scan ^ ended } else { before.missing() })
@@ -197,31 +267,35 @@ pub fn ends_few_questions(
     }
   }
 
-  // Only that question is asked as a repeat.
-  claim if succeeds and board.is_repeat() {
+  // Only that question is asked as a repeat. A tapped reply takes its question into its own turn.
+  claim if succeeds and board.is_repeat() and not is_reply_answer(before, scan) {
     (before.is_repeat() and board.asked_about() == before.asked_about())
       or (board.asked_about() == scan and before.ended_about() == scan)
   }
 
-  board.step(scan, elapsed, table)
+  board.step_with_replies(scan, elapsed, table, replies)
 }
 
 // A player who means to make one move may pause at any stage of it, for any time. The move may have
-// any number of pieces.
+// any number of pieces. Putting a reply all the way back isn't a pause.
 pub fn pausing_is_free(
   edit board: Board,
   scan: Squares,
   elapsed: Span,
   table: [Move],
+  replies: [Move],
   meant: Int,
 ) -> Report {
   spec before = old board
-  spec is_pause = 0 <= meant < table.size and table[meant].is_stage(before.position(), scan)
+  spec is_pause = 0 <= meant < table.size
+    and table[meant].is_stage(before.position(), scan)
+    and not before.shows_answered_move(scan)
 
   // Unless they tap a piece, the only thing that can happen to the game is that move.
   claim if succeeds and is_pause and changes_game(result.event) {
     result.event == :accepted(meant)
-      or (result.event is some(:accepted(_)) and is_answer(before, scan))
+      or (result.event is some(:accepted(_))
+        and (is_answer(before, scan) or is_reply_answer(before, scan)))
   }
 
   // Nor are they told that they've made a mistake.
@@ -229,7 +303,7 @@ pub fn pausing_is_free(
     not board.is_disturbed() and result.prompt.kind != :repair
   }
 
-  report = board.step(scan, elapsed, table)
+  report = board.step_with_replies(scan, elapsed, table, replies)
   prove if is_pause { table[meant].explains(before.position(), scan) }
   report
 }
@@ -242,13 +316,17 @@ pub fn waiting_is_free(
   elapsed: Span,
   wait: Span,
   table: [Move],
+  replies: [Move],
 ) -> ProofOnly<Bool> {
   claim if succeeds { result }
 
-  first = board.step(scan, elapsed, table)
+  first = board.step_with_replies(scan, elapsed, table, replies)
   spec waiting = board
   spec is_waiting = board.has_settled() and not changes_game(first.event)
-  spec is_unasked = is_waiting and scan != board.position() and board.asked_about() is none
+  spec is_unasked = is_waiting
+    and scan != board.position()
+    and board.asked_about() is none
+    and not is_tapping_reply(board, scan)
   prove if is_unasked { not table.any(move => (old board).would_fit(move, scan)) }
   prove every move in table {
     if is_unasked and waiting.would_fit(move, scan) { (old board).would_fit(move, scan) }
@@ -256,11 +334,19 @@ pub fn waiting_is_free(
 
   prove waiting.lifted() | (waiting.position() & ~scan) == waiting.lifted()
 
-  second = board.step(scan, wait, table)
+  second = board.step_with_replies(scan, wait, table, replies)
   prove if is_unasked { second.event is not some(:accepted(_)) }
   spec is_settled = board.has_settled()
   spec is_unchanged = not changes_game(second.event)
   proof_only(not is_waiting or (is_settled and is_unchanged))
+}
+
+spec fn repair_goal(board: Board, table: [Move], replies: [Move]) -> Squares {
+  if follows_replies(board, table, replies) and board.last_asked() is some(asked) {
+    asked
+  } else {
+    board.position()
+  }
 }
 
 pub fn putting_back_restores(
@@ -268,11 +354,12 @@ pub fn putting_back_restores(
   scan: Squares,
   elapsed: Span,
   table: [Move],
+  replies: [Move],
 ) -> Report {
   spec before = old board
   spec position = before.position()
 
-  claim if succeeds and board.has_settled() and scan == position {
+  claim if succeeds and board.has_settled() and scan == position and before.answered() != scan {
     not changes_game(result.event) and result.prompt.kind == :ready and not board.is_disturbed()
   }
 
@@ -292,9 +379,10 @@ pub fn putting_back_restores(
 
   // A repair prompt names exactly the squares that are wrong.
   claim if succeeds and board.has_noticed() and result.prompt.kind == :repair {
+    home = repair_goal(board, table, replies)
     board.is_disturbed() and every i in 0..64 {
-      has(result.prompt.lift, i) == (has(scan, i) and not has(position, i))
-        and has(result.prompt.place, i) == (has(position, i) and not has(scan, i))
+      has(result.prompt.lift, i) == (has(scan, i) and not has(home, i))
+        and has(result.prompt.place, i) == (has(home, i) and not has(scan, i))
     }
   }
 
@@ -308,16 +396,18 @@ pub fn putting_back_restores(
     match result.event {
       some(:accepted(_)) => board.previous()
         == if before.allows_take_back() { some(position) } else { none }
+      some(:taken_back) if scan == position => before.answered() == scan
       some(:taken_back) => before.previous() == scan and board.previous() is none
       else => board.previous() == before.previous()
     }
   }
 
-  report = board.step(scan, elapsed, table)
+  report = board.step_with_replies(scan, elapsed, table, replies)
 
   // With the prompt known as whole bitboards, the proof for each square is quick.
   prove if board.has_noticed() and report.prompt.kind == :repair {
-    report.prompt.lift == scan & ~position and report.prompt.place == position & ~scan
+    home = repair_goal(board, table, replies)
+    report.prompt.lift == scan & ~home and report.prompt.place == home & ~scan
   }
 
   report
@@ -329,13 +419,14 @@ pub fn keeps_the_evidence(
   scan: Squares,
   elapsed: Span,
   table: [Move],
+  replies: [Move],
 ) -> Report {
   spec before = old board
   spec position = before.position()
 
   // One scan is enough to show a square empty. That's remembered until the game changes, or the
-  // board is noticed to show the position.
-  claim if succeeds {
+  // board is noticed to show the position. laws/replies.stet has what a reply hands on.
+  claim if succeeds and not is_by_reply(result.event, board) {
     board.lifted()
       == if changes_game(result.event) or (scan == position and board.has_noticed()) {
         0
@@ -345,7 +436,10 @@ pub fn keeps_the_evidence(
   }
 
   // A question keeps the evidence that it was asked on, and makes none up.
-  claim if succeeds and board.asked_about() is some(asked) and board.undone() != asked {
+  claim if succeeds
+      and board.asked_about() is some(asked)
+      and board.undone() != asked
+      and not is_by_reply(result.event, board) {
     kept = if before.asked_about() == asked { before.asked_on() } else { 0 }
     board.asked_on()
       == if scan == asked and board.has_settled() { kept | board.lifted() } else { kept }
@@ -355,15 +449,15 @@ pub fn keeps_the_evidence(
   claim if succeeds {
     match result.event {
       some(:accepted(_)) => board.undone() is none
-      some(:taken_back) => board.undone() == position
+      some(:taken_back) => board.undone() == position or before.shows_answered_move(scan)
       else => board.undone() == before.undone()
     }
   }
 
-  report = board.step(scan, elapsed, table)
+  report = board.step_with_replies(scan, elapsed, table, replies)
 
   // This keeps the proof about a question's evidence quick.
-  prove if board.asked_about() == scan and board.has_settled() {
+  prove if board.asked_about() == scan and board.has_settled() and not changes_game(report.event) {
     board.asked_on() == before.lifted_for(scan)
   }
 
@@ -376,6 +470,7 @@ pub fn lights_show_the_prompt(
   scan: Squares,
   elapsed: Span,
   table: [Move],
+  replies: [Move],
 ) -> Report {
   spec before = old board
   spec is_held = elapsed < before.hold_left()
@@ -405,5 +500,5 @@ pub fn lights_show_the_prompt(
     board.blink_time() == ((old board).blink_time() + elapsed % 1s) % 1s
   }
 
-  board.step(scan, elapsed, table)
+  board.step_with_replies(scan, elapsed, table, replies)
 }

@@ -88,6 +88,8 @@ pub type Referee {
   }
   claim if @question is some(asked) { (asked.taps & ~asked.board) == 0 }
   claim if @question is some(asked) { (asked.taps & @position & ~asked.lifted) == 0 }
+  claim if @pending is some(pending) { @may_have(pending) }
+  claim if @answered is some(answered) { @allows_take_back and answered.is_sound() }
 
 // Setting up the pieces is treated as a repair.
 pub fn Referee.new(position: Squares, allows_take_back: Bool) -> Referee {
@@ -96,6 +98,8 @@ pub fn Referee.new(position: Squares, allows_take_back: Bool) -> Referee {
 
 // Takes note of any scan, however brief, since one piece can replace another very quickly.
 pub fn Referee.glimpse(edit self, scan: Squares) {
+  claim @has_glimpsed(scan)
+
   @lifted |= @position & ~scan
   if edit @pending is some(pending) { pending.lifted |= pending.board & ~scan }
   if edit @answered is some(answered) { answered.lifted |= answered.position & ~scan }
@@ -146,6 +150,8 @@ fn Referee.look(
   spec decides = is_settled and board != before.position
   spec is_explained = table.any(move => move.explains(before.position, board))
   spec is_tapping = before.question_after(board) is some(kept) and kept.board != board
+
+  proved require @pending?.is_asking != true
 
   claim if board == before.position { @prompt.kind == :ready }
   claim if board == before.position and @question is some(asked) {
@@ -201,6 +207,40 @@ fn Referee.look(
 
   claim @position == if changes_game(result) { board } else { before.position }
 
+  claim @allows_take_back == before.allows_take_back
+  claim if changes_game(result) {
+    @lifted == 0 and not @is_disturbed and @prompt.kind == :ready
+  }
+
+  claim if result is some(:accepted(_)) {
+    @previous == (if @allows_take_back { some(before.position) } else { none })
+      and @undone is none
+      and @keeps_answered(before, before.position)
+  }
+
+  claim if result == :taken_back {
+    decides
+      and before.is_way_back(board)
+      and @previous is none
+      and @undone == before.position
+      and @keeps_answered(before, board)
+  }
+
+  claim if not changes_game(result) {
+    @previous == before.previous
+      and @undone == before.undone
+      and @answered == before.answered
+      and if board == before.position {
+        @lifted == 0 and not @is_disturbed
+      } else {
+        result is none
+          and @lifted == before.lifted
+          and @is_disturbed == (before.is_disturbed or @is_repairing())
+      }
+  }
+
+  claim if @is_repairing() { @prompt == repair_prompt(board, @position) }
+
   // A board that's still changing has no event.
   claim if not is_settled and board != before.position {
     result is none and @question == before.question_after(board)
@@ -214,11 +254,21 @@ fn Referee.look(
   claim if result is some(:accepted(index)) {
     (before.question is some(asked) and asked.board == board and asked.tapped != 0)
       or (not before.is_disturbed
+        and not needs_answer
+        and before.has_landing(board)
         and not before.is_going_back(board)
         and not before.may_have_pushed(table, table[index])
         and every other in 0..table.size {
           other == index or not table[other].explains(before.position, board)
         })
+  }
+
+  claim if result is some(:accepted(index))
+      and before.question is some(asked)
+      and asked.board == board {
+    every each in 0..table.size {
+      (each == index) == Evidence { ..evidence, tapped: asked.tapped }.picks(table[each])
+    }
   }
 
   // A move that's certain needs no question.
@@ -243,6 +293,26 @@ fn Referee.look(
 
   // A square that's empty now stays among those that have been seen empty.
   claim if (before.position & ~board & ~before.lifted) == 0 { (@position & ~board & ~@lifted) == 0 }
+  claim if before.has_glimpsed(board) { @has_glimpsed(board) }
+
+  // Each question makes its move pending afresh, if it can be.
+  claim if changes_game(result) or board == before.position {
+    @pending is none
+  } else if is_settled and @question?.board == board {
+    if @pending is some(pending) {
+      pending == Pending { move: pending.move, board }
+        and @prompt.kind == :confirm
+        and table.has(pending.move)
+        and evidence.fits(pending.move)
+        and not could_capture_on(table, pending.move, before.lifted & ~pending.move.to)
+    } else if @prompt.kind == :confirm and @allows_take_back {
+      table.any(
+        move => evidence.fits(move) and could_capture_on(table, move, before.lifted & ~move.to)
+      )
+    }
+  } else {
+    @pending == before.pending
+  }
 
   // A board that some move explains isn't out of order.
   claim if is_explained {
@@ -353,6 +423,7 @@ fn Referee.accept_or_ask(
 ) -> Event? {
   proved require seen.board != @position
   proved require if found.picked > 0 { 0 <= found.index < table.size }
+  proved require if found.fitting > 0 { found.last_fit.fits(@position, seen.board, seen.lifted) }
   proved require (found.landings & ~seen.board) == 0
   proved require (found.landings & @position & ~seen.lifted) == 0
 
@@ -371,9 +442,10 @@ fn Referee.accept_or_ask(
 
   taps = taps_among(found.sole_landings(), seen.board ^ @position)
   is_repeat = @question?.is_repeat == true or @ended?.board == seen.board
+  pending = if found.fitting == 1 { @pending_for(table, found.last_fit) } else { none }
   @question = Question { board: seen.board, taps, lifted: seen.lifted, is_repeat }
   @prompt = question_prompt(found, seen, taps)
-  @pending = if found.fitting == 1 { @pending_for(table, found.last_fit) } else { none }
+  @pending = pending
   none
 }
 

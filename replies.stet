@@ -37,13 +37,18 @@ fn Referee.pending_for(self, table: [Move], move: Move) -> Pending? {
 }
 
 // Looks at a board as `look` does, but also follows the replies to a pending move.
-pub fn Referee.follow(
+pub inline fn Referee.follow(
   edit self,
   table: [Move],
   replies: [Move],
   board: Squares,
   is_settled: Bool,
 ) -> Event? {
+  claim if (old self).has_glimpsed(board) { @has_glimpsed(board) }
+  claim if result is some(:accepted(index)) {
+    0 <= index < table.size and table[index].after(old @position) == @position
+  }
+
   if is_settled and @is_left_in_position(board) and @answered_on(board) is some(answered) {
     @reopen(answered)
     return :taken_back
@@ -59,6 +64,7 @@ pub fn Referee.follow(
       and @question_after(board) is none
       and (@is_tapping_reply(pending, replies, board)
         or not (is_settled and @is_for_mover(table, board))) {
+    prove table[index] == pending.move
     is_answered = @look_for_reply(table, replies, pending, board, is_settled)
     return if is_answered { :accepted(index) } else { none }
   }
@@ -70,7 +76,7 @@ pub fn Referee.follow(
 }
 
 // For replies a repair ends at the board that was last asked about, though `is_disturbed` doesn't.
-fn Referee.is_repairing(self) -> Bool { @prompt.kind == :repair }
+pub fn Referee.is_repairing(self) -> Bool { @prompt.kind == :repair }
 
 // Returns the pending move, unless it has no replies to follow.
 fn Referee.answerable(self, replies: [Move]) -> Pending? {
@@ -112,6 +118,33 @@ fn Referee.look_for_reply(
   board: Squares,
   is_settled: Bool,
 ) -> Bool {
+  spec before = old self
+  spec was = old pending
+
+  proved require @pending == pending
+
+  claim if before.has_glimpsed(board) { @has_glimpsed(board) }
+  claim @allows_take_back
+  claim if result { is_settled and @has_answered(before, was, board) }
+  claim if result
+      and not (was.question() is some(asked) and asked.board == board and asked.tapped != 0) {
+    @question is none
+      and replies.any(
+        reply => Evidence { position: was.board, board, lifted: was.lifted }.fits_reply(reply)
+      )
+      and not table.any(move => move.explains(before.position, board))
+      and not before.is_going_back(board)
+      and not is_between(board, was.board, before.position)
+      and board != was.home()
+  }
+
+  claim if not result { @has_waited(before, was) }
+  claim @ended == before.ended_after(board)
+    or (is_settled
+      and was.question() is some(asked)
+      and asked.board != board
+      and @ended == asked.ended_on(board))
+
   @question = none
   @ended = @ended_after(board)
 
@@ -156,6 +189,11 @@ fn Referee.answer_or_ask(
   found: Survey,
   seen: Evidence,
 ) -> Bool {
+  proved require @question is none and @may_have(pending)
+  proved require (pending.board & ~seen.board) != 0 and (seen.lifted & ~pending.board) == 0
+  proved require (found.landings & ~seen.board) == 0
+  proved require (found.landings & pending.board & ~seen.lifted) == 0
+
   // Once a reply has been asked about, only a tap will do.
   is_meant = if pending.home() == seen.board {
     seen.tapped != 0 and found.picked == 1
@@ -195,6 +233,8 @@ fn Referee.is_certain_reply(
 
 // Accepts the pending move. The next turn begins with what has been seen of the reply, and any tap.
 fn Referee.answer(edit self, pending: Pending) {
+  proved require @may_have(pending)
+
   self = Referee {
     position: pending.board,
     prompt: if pending.is_asking { @prompt } else { Prompt { kind: :ready } },
@@ -217,6 +257,8 @@ fn Referee.answer(edit self, pending: Pending) {
 
 // Takes the answered move back. The next scan asks about it, once its table is passed again.
 fn Referee.reopen(edit self, answered: Answered) {
+  proved require @answered == answered
+
   self = Referee {
     position: answered.position,
     lifted: answered.lifted,
@@ -235,22 +277,24 @@ fn Referee.answered_on(self, board: Squares) -> Answered? {
 }
 
 // Returns the answered move, if it has been taken back since the board last showed the position.
-fn Referee.reopened(self) -> Answered? {
+pub fn Referee.reopened(self) -> Answered? {
   if @answered?.is_taken_back == true { @answered } else { none }
 }
 
 // Whether the board shows the position, and not just as half of a tap on a new piece.
 fn Referee.is_left_in_position(self, board: Squares) -> Bool {
-  board == @position and @question_after(board) is none and @ended_after(board) is none
+  board == @position
+    and @question_after(board) is none
+    and (@ended_after(board)?.missing else 0) == 0
 }
 
 // Returns the open question about a reply.
-fn Pending.question(self) -> Question? {
+pub fn Pending.question(self) -> Question? {
   if @is_asking { @last_question } else { none }
 }
 
 // Returns the board that was last asked about.
-fn Pending.home(self) -> Squares { @last_question?.board else @board }
+pub fn Pending.home(self) -> Squares { @last_question?.board else @board }
 
 fn Pending.notice(edit self, board: Squares, is_repairing: Bool) {
   if board == @board { @lifted = 0 }
@@ -270,4 +314,71 @@ fn Pending.is_more_than_a_tap(self, asked: Question, replies: [Move], board: Squ
       and asked.is_ended_by(reply, @lifted)
       and reply.fits(@board, board, @lifted)
   })
+}
+
+// The rest of this file is the vocabulary of the Referee's claims.
+
+spec fn Referee.may_have(self, pending: Pending) -> Bool {
+  @allows_take_back
+    and pending.board == pending.move.after(@position)
+    and pending.board != @position
+    and (pending.lifted & ~pending.board) == 0
+    and (if @question is some(asked) {
+      pending.move.fits(@position, asked.board, asked.lifted) and not pending.is_asking
+    })
+    and (if pending.is_asking {
+      pending.last_question is not none and @prompt.kind is :confirm | :choose
+    })
+    and if pending.last_question is some(asked) {
+      (pending.board & ~asked.board) != 0
+        and (asked.lifted & ~pending.board) == 0
+        and (asked.taps & ~asked.board) == 0
+        and (asked.taps & pending.board & ~asked.lifted) == 0
+    }
+}
+
+spec fn Answered.is_sound(self) -> Bool {
+  @board != @position and (@lifted & ~@position) == 0 and (@refilled & ~@board) == 0
+}
+
+// Whether the scan's empty squares are among those that have been seen empty.
+pub spec fn Referee.has_glimpsed(self, scan: Squares) -> Bool {
+  (@position & ~scan & ~@lifted) == 0
+    and (if @pending is some(move) { (move.board & ~scan & ~move.lifted) == 0 })
+    and if @answered is some(move) { (move.position & ~scan & ~move.lifted) == 0 }
+}
+
+// Whether the pending move has just been accepted by a reply on this board.
+spec fn Referee.has_answered(self, before: Referee, pending: Pending, board: Squares) -> Bool {
+  @position == pending.board
+    and board != pending.board
+    and @lifted == pending.lifted
+    and @is_disturbed == before.is_repairing()
+    and @previous == before.position
+    and @undone is none
+    and @pending is none
+    and (@question is none or (@question == pending.question() and @question?.board == board))
+    and @prompt.kind != :repair
+    and @answered_on(pending.board)?.position == before.position
+}
+
+// Whether nothing of the mover's has changed, but that any question is dropped and a repair noted.
+spec fn Referee.has_waited(self, before: Referee, pending: Pending) -> Bool {
+  @position == before.position
+    and @lifted == before.lifted
+    and @question is none
+    and @is_disturbed == (before.is_disturbed or @is_repairing())
+    and @previous == before.previous
+    and @undone == before.undone
+    and @answered == before.answered
+    and @pending is some(kept)
+    and kept.move == pending.move
+    and kept.board == pending.board
+    and kept.lifted == pending.lifted
+}
+
+// Whether an answered move is still remembered if it left this board, and not otherwise.
+spec fn Referee.keeps_answered(self, before: Referee, board: Squares) -> Bool {
+  kept = before.answered_on(board) else return @answered is none
+  @answered_on(board)?.position == kept.position
 }

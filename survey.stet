@@ -22,6 +22,18 @@ pub spec fn Evidence.picks(self, move: Move) -> Bool {
   @fits(move) and (@tapped & move.to) == @tapped
 }
 
+pub spec fn Evidence.fits_reply(self, reply: Move) -> Bool {
+  reply.can_answer(@position) and @fits(reply)
+}
+
+pub spec fn Evidence.picks_reply(self, reply: Move) -> Bool {
+  reply.can_answer(@position) and @picks(reply)
+}
+
+pub spec fn Evidence.is_stage_of_reply(self, reply: Move) -> Bool {
+  reply.can_answer(@position) and reply.explains(@position, @board)
+}
+
 // Whether a move that fits lands on any of the squares.
 pub spec fn Evidence.lands_among(self, table: [Move], squares: Squares) -> Bool {
   table.any(move => @fits(move) and (move.to & squares) != 0)
@@ -82,6 +94,7 @@ pub fn survey(table: [Move], seen: Evidence) -> Survey {
     0 <= result.index < table.size and seen.picks(table[result.index])
   }
 
+  claim if result.fitting > 0 { table.has(result.last_fit) and seen.fits(result.last_fit) }
   claim (result.landings & ~seen.board) == 0
   claim (result.landings & seen.position & ~seen.lifted) == 0
   claim result.picked <= result.fitting <= result.possible
@@ -107,6 +120,7 @@ pub fn survey(table: [Move], seen: Evidence) -> Survey {
     invariant found.fitting == table[..index].count(done => seen.fits(done))
     invariant found.picked == table[..index].count(done => seen.picks(done))
     invariant if found.picked > 0 { 0 <= found.index < index and seen.picks(table[found.index]) }
+    invariant if found.fitting > 0 { table.has(found.last_fit) and seen.fits(found.last_fit) }
     invariant (found.landings & ~seen.board) == 0
     invariant (found.landings & seen.position & ~seen.lifted) == 0
     invariant every square: Squares {
@@ -126,8 +140,20 @@ pub fn survey(table: [Move], seen: Evidence) -> Survey {
 
 // Leaves out the replies that are ignored. The evidence begins from the pending move's board.
 pub fn survey_replies(replies: [Move], seen: Evidence) -> Survey {
+  claim result.possible == replies.count(reply => seen.is_stage_of_reply(reply))
+  claim result.fitting == replies.count(reply => seen.fits_reply(reply))
+  claim result.picked == replies.count(reply => seen.picks_reply(reply))
+  claim (result.possible > 0) == replies.any(reply => seen.is_stage_of_reply(reply))
+  claim (result.fitting > 0) == replies.any(reply => seen.fits_reply(reply))
+  claim result.is_of_replies(replies, seen)
+
   var found = Survey {}
   for index, reply in replies {
+    invariant found.possible == replies[..index].count(done => seen.is_stage_of_reply(done))
+    invariant found.fitting == replies[..index].count(done => seen.fits_reply(done))
+    invariant found.picked == replies[..index].count(done => seen.picks_reply(done))
+    invariant found.is_of_replies(replies[..index], seen)
+
     if reply.can_answer(seen.position) { found.add(index, reply, seen) }
   }
 
@@ -164,4 +190,14 @@ pub fn find_unplayable(table: [Move], position: Squares) -> Int? {
 // Whether the landings are right about a square that this many fitting moves land on.
 spec fn Survey.tallies(self, square: Squares, moves: Int) -> Bool {
   ((@landings & square) != 0) == (moves >= 1) and ((@shared_landings & square) != 0) == (moves >= 2)
+}
+
+spec fn Survey.is_of_replies(self, replies: [Move], seen: Evidence) -> Bool {
+  @picked <= @fitting <= @possible
+    and (@landings & ~seen.board) == 0
+    and (@landings & seen.position & ~seen.lifted) == 0
+    and (@fitting == 0 or (seen.position & ~seen.board) != 0)
+    and every reply in replies {
+      if seen.fits_reply(reply) { (reply.to & ~@landings) == 0 }
+    }
 }

@@ -81,9 +81,13 @@ spec fn is_mended(board: Board, game: Game, turns: Turns, home: Squares) -> Bool
   }
 }
 
-// Take-backs are on, no question is open, and the board and the caller agree on the last move.
+// Take-backs are on, no question is open, no answered move can be taken back, and the board and the
+// caller agree on the last move.
 spec fn is_in_play(board: Board, turns: Turns) -> Bool {
-  board.allows_take_back() and board.asked_about() is none and remembers_last_move(board, turns)
+  board.allows_take_back()
+    and board.asked_about() is none
+    and board.answered() is none
+    and remembers_last_move(board, turns)
 }
 
 spec fn remembers_last_move(board: Board, turns: Turns) -> Bool {
@@ -97,15 +101,18 @@ spec fn is_last_move(turns: Turns, previous: Squares, home: Squares) -> Bool {
 // The rest of this file is the proof.
 
 spec fn is_on_track(board: Board, game: Game, turns: Turns, home: Squares) -> Bool {
-  board.allows_take_back() and is_untapped(board, home) and match game {
-    :same => board.position() == home and remembers_last_move(board, turns)
-    :one_back => is_away(board, home)
-      and board.undone() == home
-      and board.previous() is none
-      and is_last_move(turns, board.position(), home)
-    :one_ahead => is_away(board, home) and board.undone() is none and board.previous() == home
-    :lost => false
-  }
+  board.allows_take_back()
+    and board.answered() is none
+    and is_untapped(board, home)
+    and match game {
+      :same => board.position() == home and remembers_last_move(board, turns)
+      :one_back => is_away(board, home)
+        and board.undone() == home
+        and board.previous() is none
+        and is_last_move(turns, board.position(), home)
+      :one_ahead => is_away(board, home) and board.undone() is none and board.previous() == home
+      :lost => false
+    }
 }
 
 // A board that's only being put right never comes back to one that was asked about.

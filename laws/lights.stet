@@ -1,8 +1,8 @@
 // The lights never flash fast enough to trouble a photosensitive player.
 part of proved
 
-// The arguments of one call of `step`.
-pub data Call { scan: Squares, elapsed: Span, table: List<Move> }
+// The arguments of one call of `step_with_replies`.
+pub data Call { scan: Squares, elapsed: Span, table: List<Move>, replies: List<Move> }
 
 // Whatever the scans, tables and settings, no light comes on twice within half a second.
 pub fn no_light_strobes(edit board: Board, calls: [Call], square: Squares) -> ProofOnly<Bool> {
@@ -22,7 +22,7 @@ pub fn no_light_strobes(edit board: Board, calls: [Call], square: Squares) -> Pr
       time + board.hold_left() >= if (lights & square) != 0 { 250ms } else { 500ms }
     }
 
-    report = board.step(call.scan, call.elapsed, call.table)
+    report = board.step_with_replies(call.scan, call.elapsed, call.table, call.replies)
     spec comes_on = (lights & square) == 0 and (report.lights & square) != 0
     spec lights = report.lights
     spec gap: Duration? = if since_on is some(time) { time + call.elapsed } else { none }

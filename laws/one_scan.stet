@@ -12,7 +12,11 @@ fn scan_once(edit board: Board, scan: Squares, elapsed: Span, table: [Move]) -> 
     is_accepting(old board, board, table, index)
   }
 
-  claim if succeeds and result == :taken_back { is_taking_back(old board, board) }
+  claim if succeeds and (old board).answered() is none { board.answered() is none }
+  claim if succeeds and result == :taken_back and (old board).answered() is none {
+    is_taking_back(old board, board)
+  }
+
   claim if succeeds and not changes_game(result) { is_waiting(old board, board) }
   claim if succeeds and not changes_game(result) { follows_question(old board, board) }
   claim if succeeds and not changes_game(result) and board.has_settled() {
@@ -33,7 +37,9 @@ fn scan_once(edit board: Board, scan: Squares, elapsed: Span, table: [Move]) -> 
 }
 
 spec fn is_step(before: Board, board: Board, event: Event?, table: [Move]) -> Bool {
+  if before.answered() is not none { return true }
   board.allows_take_back() == before.allows_take_back()
+    and board.answered() is none
     and table.all(move => move.is_playable(before.position()))
     and match event {
       some(:accepted(index)) => is_accepting(before, board, table, index)

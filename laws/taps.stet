@@ -244,7 +244,7 @@ fn scan_for_taps(edit board: Board, scan: Squares, elapsed: Span, table: [Move])
   spec is_tapping = is_half_a_tap(before, asked, scan)
   spec glimpsed = (before.lifted() | (before.position() & ~scan)) & ~before.asked_on()
   prove if is_tapping { not evidence(before, scan).lands_among(table, glimpsed) }
-  report = ends_few_questions(edit board, scan, elapsed, table)
+  report = ends_few_questions(edit board, scan, elapsed, table, [])
   spec ends = board.has_settled() and may_end(before, table, scan)
   prove if is_tapping { (board.asked_about() != asked) == ends }
   prove if is_tapping and ends and not changes_game(report.event) {
@@ -281,7 +281,9 @@ spec fn follows_sensor(before: Board, board: Board) -> Bool {
 spec fn waits_for_move(before: Board, board: Board, event: Event?, table: [Move]) -> Bool {
   scan = board.scan()
   position = before.position()
-  (if is_unfinished(table, position, scan) and not is_answer(before, scan) {
+  (if is_unfinished(table, position, scan)
+      and not is_answer(before, scan)
+      and (scan != position or is_held(before, scan)) {
     not changes_game(event)
   })
     and if not changes_game(event) {
@@ -294,6 +296,14 @@ spec fn waits_for_move(before: Board, board: Board, event: Event?, table: [Move]
             before.lifted() | (position & ~scan)
           }
     }
+}
+
+// Whether the scan is half of a tap, whose question may have ended.
+spec fn is_held(board: Board, scan: Squares) -> Bool {
+  (board.asked_about() is some(asked) and is_half_a_tap(board, asked, scan))
+    or (board.ended_about() is some(ended)
+      and board.missing() == scan ^ ended
+      and board.most_busy_seconds() <= 1)
 }
 
 spec fn follows_half_a_tap(before: Board, board: Board, table: [Move]) -> Bool {

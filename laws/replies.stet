@@ -1,0 +1,216 @@
+// A reply answers a question, and putting it back gives the mover their turn again.
+part of proved
+
+// So each law about `step_with_replies` holds of `step` too.
+pub fn step_has_no_replies(
+  edit board: Board,
+  scan: Squares,
+  elapsed: Span,
+  table: [Move],
+) -> ProofOnly<Bool> {
+  claim if succeeds { result }
+
+  var other = copy board
+  report = board.step(scan, elapsed, table)
+  other_report = other.step_with_replies(scan, elapsed, table, [])
+  proof_only(report == other_report and identical(board, other))
+}
+
+spec fn shows_position(board: Board) -> Bool {
+  board.scan() == board.position() and board.has_noticed()
+}
+
+spec fn is_asked(board: Board) -> Bool {
+  board.asked_about() == board.scan() and board.has_settled()
+}
+
+pub fn tracks_the_pending_move(
+  edit board: Board,
+  scan: Squares,
+  elapsed: Span,
+  table: [Move],
+  replies: [Move],
+) -> Report {
+  spec before = old board
+  spec seen_empty = before.lifted() | (before.position() & ~scan)
+
+  claim if succeeds and (changes_game(result.event) or shows_position(board)) {
+    board.pending() is none
+  }
+
+  claim if succeeds
+      and not changes_game(result.event)
+      and not shows_position(board)
+      and not is_asked(board) {
+    board.pending() == before.pending()
+  }
+
+  // It's judged afresh at each question.
+  claim if succeeds and is_asked(board) and board.pending() is some(move) {
+    result.prompt.kind == :confirm
+      and before.allows_take_back()
+      and table.has(move)
+      and before.would_fit(move, scan)
+      and not captures_among(table, move, seen_empty & ~move.to)
+  }
+
+  claim if succeeds
+      and is_asked(board)
+      and result.event is none
+      and result.prompt.kind == :confirm
+      and before.allows_take_back()
+      and board.pending() is none {
+    table.any(
+      move => before.would_fit(move, scan) and captures_among(table, move, seen_empty & ~move.to)
+    )
+  }
+
+  board.step_with_replies(scan, elapsed, table, replies)
+}
+
+// Whether the move's piece could capture by landing on one of the squares.
+spec fn captures_among(table: [Move], move: Move, squares: Squares) -> Bool {
+  table.any(other => (other.from & move.from) != 0 and (other.to & other.captured & squares) != 0)
+}
+
+// Whether the scan shows a finished reply, whose captured pieces have been seen lifted.
+spec fn shows_reply(board: Board, scan: Squares, replies: [Move]) -> Bool {
+  start = board.pending_board() else return false
+  seen = Evidence { position: start, board: scan, lifted: board.reply_lifted() | (start & ~scan) }
+  replies.any(reply => seen.fits_reply(reply))
+}
+
+spec fn may_be_undoing(board: Board, scan: Squares) -> Bool {
+  may_be_going_back(board, scan)
+    or (board.pending_board() is some(start) and is_between(scan, start, board.position()))
+}
+
+pub fn only_a_reply_answers(
+  edit board: Board,
+  scan: Squares,
+  elapsed: Span,
+  table: [Move],
+  replies: [Move],
+) -> Report {
+  spec before = old board
+
+  // The game only changes to something that the board doesn't show in these two ways.
+  claim if succeeds and is_by_reply(result.event, board) {
+    if result.event is some(:accepted(index)) {
+      before.pending() == table[index] and has_replies(before, replies)
+    } else {
+      before.shows_answered_move(scan)
+    }
+  }
+
+  // No wait accepts a pending move, and nor does a piece that's only being held.
+  claim if succeeds
+      and has_replies(before, replies)
+      and result.event is some(:accepted(index))
+      and before.pending() == table[index] {
+    is_answer(before, scan) or is_reply_answer(before, scan) or shows_reply(before, scan, replies)
+  }
+
+  // Neither the mover's pause nor a bump that's being put right is taken for a reply unasked.
+  claim if succeeds
+      and result.event is some(:accepted(_))
+      and board.position() != scan
+      and not is_reply_answer(before, scan) {
+    not table.any(move => move.explains(before.position(), scan))
+      and not may_be_undoing(before, scan)
+  }
+
+  board.step_with_replies(scan, elapsed, table, replies)
+}
+
+pub fn a_reply_is_answer_enough(
+  edit board: Board,
+  scan: Squares,
+  elapsed: Span,
+  table: [Move],
+  replies: [Move],
+) -> Report {
+  spec before = old board
+  spec start = before.pending_board() else 0
+  spec is_reply = follows_replies(before, table, replies) and shows_reply(before, scan, replies)
+
+  // A reply that can be nothing else accepts the pending move, if it hasn't been in doubt before.
+  claim if succeeds
+      and board.has_settled()
+      and is_reply
+      and not table.any(move => move.explains(before.position(), scan))
+      and not may_be_undoing(before, scan)
+      and not may_be_tapping(before, scan)
+      and before.last_asked() == start
+      and before.reopened() is none {
+    result.event is some(:accepted(_)) and board.position() == start
+  }
+
+  // The next turn has the reply's evidence, and is wary if there was a repair.
+  claim if succeeds and result.event is some(:accepted(_)) and board.position() != scan {
+    board.lifted() == before.reply_lifted() | (start & ~scan)
+      and board.is_disturbed() == before.is_repairing()
+  }
+
+  // That evidence is the squares that have been seen empty since the pending move's board showed.
+  // But a repair that ends at a reply brings back what that reply was asked on.
+  claim if succeeds
+      and board.pending_board() is some(pending)
+      and not (before.is_repairing() and before.last_asked() == scan and scan != start) {
+    board.reply_lifted()
+      == if scan == pending and board.has_noticed() {
+        0
+      } else {
+        before.reply_lifted() | (start & ~scan)
+      }
+  }
+
+  board.step_with_replies(scan, elapsed, table, replies)
+}
+
+pub fn remembers_the_answered_move(
+  edit board: Board,
+  scan: Squares,
+  elapsed: Span,
+  table: [Move],
+  replies: [Move],
+) -> Report {
+  spec before = old board
+
+  claim if succeeds and result.event is some(:accepted(_)) and board.position() != scan {
+    board.answered() == board.position() and board.answered_from() == before.position()
+  }
+
+  // It's kept while the reply is accepted or taken back, but not through any other move.
+  claim if succeeds and not is_by_reply(result.event, board) {
+    is_kept = match result.event {
+      some(:accepted(_)) => before.answered() == before.position()
+      some(:taken_back) => before.answered() == scan
+      else => true
+    }
+
+    board.answered() == (if is_kept { before.answered() } else { none })
+      and if board.answered() is not none { board.answered_from() == before.answered_from() }
+  }
+
+  // Settling on its board takes it back, unless that's half of a tap on a new piece.
+  claim if succeeds
+      and board.has_settled()
+      and before.shows_answered_move(scan)
+      and not may_be_tapping(before, scan)
+      and before.ended_about() != scan ^ before.missing() {
+    result.event == :taken_back
+      and before.answered_from() == board.position()
+      and board.reopened() == scan
+  }
+
+  // It then needs a tap, whatever the table.
+  claim if succeeds
+      and before.reopened() == scan
+      and result.event is some(:accepted(_))
+      and board.position() == scan {
+    is_answer(before, scan)
+  }
+
+  board.step_with_replies(scan, elapsed, table, replies)
+}
