@@ -175,23 +175,11 @@ inline fn Board.advance(
   replies: [Move],
 ) -> Report {
   @sensor.read(scan, elapsed)
-  @referee.glimpse(scan)
-
-  // A piece that wobbles, or is lifted to center it, can look like a tap and isn't one.
-  if @sensor.flickering() != 0 {
-    @referee.drop_question()
-  } else if @sensor.is_settled() and @referee.is_more_than_a_tap(table, scan) {
-    @referee.end_question(scan)
-  }
+  @referee.prepare(table, scan, @sensor.is_settled(), @sensor.flickering() != 0)
+  is_noticed = @sensor.still_for >= @notice_time
+  event = if is_noticed { @referee.look(table, replies, scan, @sensor.is_settled()) } else { none }
 
   prove @referee.has_glimpsed(scan)
-  is_noticed = @sensor.still_for >= @notice_time
-  event = if is_noticed {
-    @referee.follow(table, replies, scan, @sensor.is_settled())
-  } else {
-    none
-  }
-
   prompt = @prompt()
   if event is some(happened) { @cues.announce(happened) }
   @cues.step(prompt, elapsed)
@@ -370,3 +358,8 @@ pub spec fn Board.answered_from(self) -> Squares? { @referee.answered?.position 
 
 // The answered move's board, if it has been taken back since the board last showed the position.
 pub spec fn Board.reopened(self) -> Squares? { @referee.reopened()?.board }
+
+// Whether there's nothing more to make of the latest scan.
+pub spec fn Board.is_at_rest(self, table: [Move], replies: [Move]) -> Bool {
+  @has_settled() and @referee.is_at_rest(table, replies, @scan())
+}

@@ -227,6 +227,13 @@ pub fn always_responds(
     }
   }
 
+  spec glimpsed = (before.lifted() | (position & ~scan)) & ~before.asked_on()
+  prove if table.any(
+    move => before.would_fit(move, scan) and (move.to & before.lifted() & ~before.asked_on()) != 0
+  ) {
+    evidence(before, scan).lands_among(table, glimpsed)
+  }
+
   board.step_with_replies(scan, elapsed, table, replies)
 }
 
@@ -321,24 +328,26 @@ pub fn waiting_is_free(
   claim if succeeds { result }
 
   first = board.step_with_replies(scan, elapsed, table, replies)
-  spec waiting = board
   spec is_waiting = board.has_settled() and not changes_game(first.event)
-  spec is_unasked = is_waiting
-    and scan != board.position()
-    and board.asked_about() is none
-    and not is_tapping_reply(board, scan)
-  prove if is_unasked { not table.any(move => (old board).would_fit(move, scan)) }
-  prove every move in table {
-    if is_unasked and waiting.would_fit(move, scan) { (old board).would_fit(move, scan) }
-  }
-
-  prove waiting.lifted() | (waiting.position() & ~scan) == waiting.lifted()
-
-  second = board.step_with_replies(scan, wait, table, replies)
-  prove if is_unasked { second.event is not some(:accepted(_)) }
+  prove if is_waiting { board.is_at_rest(table, replies) }
+  second = wait_once(edit board, scan, wait, table, replies)
   spec is_settled = board.has_settled()
   spec is_unchanged = not changes_game(second.event)
   proof_only(not is_waiting or (is_settled and is_unchanged))
+}
+
+fn wait_once(
+  edit board: Board,
+  scan: Squares,
+  wait: Span,
+  table: [Move],
+  replies: [Move],
+) -> Report {
+  claim if succeeds and (old board).scan() == scan and (old board).is_at_rest(table, replies) {
+    board.has_settled() and not changes_game(result.event)
+  }
+
+  board.step_with_replies(scan, wait, table, replies)
 }
 
 spec fn repair_goal(board: Board, table: [Move], replies: [Move]) -> Squares {

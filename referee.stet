@@ -2,7 +2,7 @@
 import ./moves { Move, Squares, is_between }
 import ./survey { Evidence, Survey, survey, survey_replies }
 
-part replies
+part looks, replies
 
 pub type Event =
   // The move at this index of the table was made.
@@ -96,8 +96,65 @@ pub fn Referee.new(position: Squares, allows_take_back: Bool) -> Referee {
   Referee { position, is_disturbed: true, allows_take_back }
 }
 
-// Takes note of any scan, however brief, since one piece can replace another very quickly.
-pub fn Referee.glimpse(edit self, scan: Squares) {
+// Takes note of every scan, before any `look` at it.
+pub fn Referee.prepare(
+  edit self,
+  table: [Move],
+  scan: Squares,
+  is_settled: Bool,
+  is_wobbling: Bool,
+) {
+  spec before = old self
+
+  claim @has_glimpsed(scan) and @lifted == before.lifted | (before.position & ~scan)
+  claim identical(self, Referee {
+    ..before,
+    lifted: @lifted,
+    question: @question,
+    ended: @ended,
+    pending: @pending,
+    answered: @answered,
+  })
+
+  claim if before.has_glimpsed(scan)
+      and not before.is_more_than_a_tap(table, scan)
+      and not is_wobbling {
+    identical(self, before)
+  }
+
+  claim if is_settled { not @is_more_than_a_tap(table, scan) }
+  claim if not is_wobbling { @lifted_for(scan) == before.evidence_after(scan).lifted }
+  claim if is_wobbling {
+    @question is none and @ended is none
+  } else if is_settled and before.would_end(table, scan) and before.question is some(asked) {
+    @question is none and @ended == asked.ended_on(scan)
+  } else {
+    @question == before.question and @ended == before.ended
+  }
+
+  claim @pending == before.pending.map(move => Pending {
+    ..move,
+    lifted: move.lifted | (move.board & ~scan),
+    is_asking: move.is_asking and not is_wobbling,
+  })
+
+  claim @answered == before.answered.map(move => Answered {
+    ..move,
+    lifted: move.lifted | (move.position & ~scan),
+  })
+
+  @glimpse(scan)
+
+  // A piece that wobbles, or is lifted to center it, can look like a tap and isn't one.
+  if is_wobbling {
+    @drop_question()
+  } else if is_settled and @is_more_than_a_tap(table, scan) {
+    @end_question(scan)
+  }
+}
+
+// Any scan counts, however brief, since one piece can replace another very quickly.
+fn Referee.glimpse(edit self, scan: Squares) {
   claim @has_glimpsed(scan)
 
   @lifted |= @position & ~scan
@@ -106,14 +163,14 @@ pub fn Referee.glimpse(edit self, scan: Squares) {
 }
 
 // The question is asked afresh if the board settles as it was.
-pub fn Referee.drop_question(edit self) {
+fn Referee.drop_question(edit self) {
   @question = none
   @ended = none
   if edit @pending is some(pending) { pending.is_asking = false }
 }
 
 // Ends the question in the middle of a tap, which the player may yet finish.
-pub fn Referee.end_question(edit self, board: Squares) {
+fn Referee.end_question(edit self, board: Squares) {
   asked = @question.take() else return
   @ended = asked.ended_on(board)
 }
@@ -137,8 +194,190 @@ fn Referee.lifted_for(self, board: Squares) -> Squares {
 }
 
 // Looks at a board that has been still for long enough to notice. It only changes the prompt, until
-// the board has also settled. A board that `needs_answer` is never accepted unasked.
-fn Referee.look(
+// the board has also settled.
+pub fn Referee.look(
+  edit self,
+  table: [Move],
+  replies: [Move],
+  board: Squares,
+  is_settled: Bool,
+) -> Event? {
+  spec before = old self
+  spec decides = is_settled and board != before.position and not before.is_half_a_tap(board)
+  spec follows = before.follows(table, replies)
+  spec taps_reply = follows and before.pending?.is_tapped(board) == true
+  spec was_asked = (before.has_replies(replies) and before.pending?.board == board)
+    or before.reopened()?.board == board
+  spec reopens =
+    is_settled and before.is_left_in_position(board) and before.answered_on(board) is not none
+
+  proved require @has_glimpsed(board)
+
+  claim @has_glimpsed(board) and @allows_take_back == before.allows_take_back
+  claim @prompts_for(before, board, is_settled)
+  claim reopens or @follows_question(before, result, board, is_settled)
+  claim if decides and not changes_game(result) and @question is not none {
+    @has_asked(before, table, board)
+  }
+
+  claim if decides and not changes_game(result) and @question is not none {
+    @has_judged(before, table, board)
+  }
+
+  claim if decides and not taps_reply { @has_responded(before, result, table, board) }
+  claim if result is some(:accepted(index)) {
+    0 <= index < table.size and table[index].after(before.position) == @position
+  }
+
+  // A move is accepted by a tap, or because it's the only one that explains the board.
+  claim if result is some(:accepted(index)) and @position == board {
+    if before.question?.board == board {
+      before.is_picked(table, board, index)
+    } else {
+      not was_asked and before.is_plain(table, board, index)
+    }
+  }
+
+  claim if decides
+      and (before.has_tapped_move(table, board)
+        or (before.has_plain_move(table, board) and not was_asked and not taps_reply)) {
+    result is some(:accepted(_)) and @position == board
+  }
+
+  // The game changes to what the board shows, unless a reply has been made or put back.
+  claim if reopens and before.answered is some(answered) {
+    result == :taken_back and @has_reopened(answered)
+  } else if result is some(:accepted(index)) and @position != board {
+    follows
+      and before.question_after(board) is none
+      and before.pending is some(pending)
+      and table.get(index) == pending.move
+      and @has_answered(before, pending, board)
+  } else if changes_game(result) {
+    @begins_turn(before, result, board)
+  } else {
+    @keeps_turn(before, result, board)
+      and @answered
+        == if board == before.position and before.reopened() is not none {
+          none
+        } else {
+          before.answered
+        }
+  }
+
+  // A reply that could be something else has to be tapped.
+  claim if result is some(:accepted(_)) and @position != board and before.pending is some(pending) {
+    pending.is_end_of_tap(board)
+      or (@question is none
+        and pending.is_answered_by(replies, board)
+        and not before.doubts_reply(table, pending, board))
+  }
+
+  claim if decides
+      and follows
+      and not taps_reply
+      and before.question_after(board) is none
+      and not before.is_for_mover(table, board)
+      and before.pending is some(pending)
+      and pending.home() != board
+      and pending.is_answered_by(replies, board) {
+    @has_responded_to_reply(before, result is some(:accepted(_)), table, pending, board)
+  }
+
+  claim if is_settled and not changes_game(result) and not before.is_more_than_a_tap(table, board) {
+    @is_at_rest(table, replies, board)
+  }
+
+  claim if before.is_at_rest(table, replies, board) { not changes_game(result) }
+
+  claim if not changes_game(result)
+      and board != before.position
+      and not (decides and @question is not none) {
+    @keeps_pending(before, board)
+  }
+
+  claim if not changes_game(result) or (result != :taken_back and @position != board) {
+    @ended == before.ended_after(board)
+      or (is_settled
+        and taps_reply
+        and before.pending?.question() is some(asked)
+        and asked.board != board
+        and @ended == asked.ended_on(board))
+  }
+
+  // Only a board that nothing explains is out of order.
+  claim if before.is_explained(table, board) and not reopens {
+    result != :taken_back and (before.is_disturbed or not @is_disturbed)
+  } else if decides and not taps_reply and not before.is_way_back(board) {
+    @is_repairing() or (follows and before.pending?.has_stage(replies, board) == true)
+  }
+
+  claim if @is_repairing() {
+    @prompt == repair_prompt(
+      board,
+      if follows and @pending is some(kept) { kept.home() } else { @position },
+    )
+  }
+
+  if is_settled and @is_left_in_position(board) and @answered_on(board) is some(answered) {
+    @reopen(answered)
+    return :taken_back
+  }
+
+  @notice(board)
+  answerable = @answerable(replies)
+  if answerable is some(pending)
+      and table.find(pending.move) is some(index)
+      and board != @position
+      and @question_after(board) is none
+      and (@is_tapping_reply(pending, replies, board)
+        or not (is_settled and @is_for_mover(table, board))) {
+    prove table[index] == pending.move
+    prove taps_reply
+      == (pending.question() is some(asked) and (asked.board != board or asked.tapped != 0))
+    prove if decides and not taps_reply { not @is_for_mover(table, board) }
+    prove @lifted_for(board) == before.lifted_for(board)
+    prove if board == pending.board { not pending.is_answered_by(replies, board) }
+    prove if pending.home() != board and before.pending is some(earlier) {
+      earlier.is_answered_by(replies, board) == pending.is_answered_by(replies, board)
+    }
+
+    is_answered = @look_for_reply(table, replies, pending, board, is_settled)
+    return if is_answered { :accepted(index) } else { none }
+  }
+
+  // A move that has been asked about is asked about again, even if the table has been narrowed.
+  needs_answer = answerable?.board == board or @reopened()?.board == board
+  if edit @pending is some(pending) { pending.is_asking = false }
+  prove @has_glimpsed(board)
+  prove @evidence(board) == before.evidence(board)
+  prove @question_after(board) == before.question_after(board)
+  prove if decides
+      and follows
+      and before.question?.board == board
+      and before.pending is some(pending) {
+    before.evidence(board).fits(pending.move)
+  }
+
+  prove if decides and follows { before.is_for_mover(table, board) }
+  event = @look_for_move(table, board, is_settled, needs_answer)
+  prove if decides and not changes_game(event) and @question is none {
+    not follows and not @follows(table, replies)
+  }
+
+  prove if decides and not changes_game(event) and @question is none {
+    not @is_for_mover(table, board)
+  }
+
+  prove if before.is_half_a_tap(board) and not before.is_more_than_a_tap(table, board) {
+    not @is_more_than_a_tap(table, board)
+  }
+
+  event
+}
+
+// A board that `needs_answer` is never accepted unasked.
+fn Referee.look_for_move(
   edit self,
   table: [Move],
   board: Squares,
@@ -146,178 +385,51 @@ fn Referee.look(
   needs_answer: Bool,
 ) -> Event? {
   spec before = old self
-  spec evidence = Evidence { position: before.position, board, lifted: before.lifted_for(board) }
-  spec decides = is_settled and board != before.position
-  spec is_explained = table.any(move => move.explains(before.position, board))
-  spec is_tapping = before.question_after(board) is some(kept) and kept.board != board
+  spec decides = is_settled and board != before.position and not before.is_half_a_tap(board)
 
-  proved require @pending?.is_asking != true
+  proved require @has_glimpsed(board) and @pending?.is_asking != true
 
-  claim if board == before.position { @prompt.kind == :ready }
-  claim if board == before.position and @question is some(asked) {
-    asked.taps == asked.board & ~board
+  claim @has_glimpsed(board) and @allows_take_back == before.allows_take_back
+  claim @prompts_for(before, board, is_settled)
+  claim @follows_question(before, result, board, is_settled)
+  claim if decides and @question is not none { @has_asked(before, table, board) }
+  claim if decides and @question is not none { @has_judged(before, table, board) }
+  claim if decides { @has_responded(before, result, table, board) }
+  claim if result is some(:accepted(index)) {
+    0 <= index < table.size and table[index].after(before.position) == board
   }
 
-  claim if decides and @question is not none { @prompt.kind != :ready }
-
-  // A question about this board blinks the pieces that a tap could pick a move by. One about
-  // another board stays up only for a tap.
-  claim if @question is some(asked) {
-    result is none | some(:restored)
-      and if decides and asked.board == board {
-        asked.lifted == evidence.lifted
-          and asked.tapped == 0
-          and @prompt.lift == asked.taps
-          and (@prompt.kind == :confirm) == (table.count(move => evidence.fits(move)) == 1)
-          and evidence.has_taps(table, asked.taps)
-      } else {
-        @question == before.question_after(board)
-      }
-  }
-
-  // A question is a repeat if it already was, or if its board has just been put back.
-  claim if not changes_game(result) { @ended == before.ended_after(board) }
-  claim if changes_game(result) { @ended is none and @question is none }
-  claim if @question is some(asked) and decides and asked.board == board {
-    asked.is_repeat == (before.question_after(board)?.is_repeat == true or @ended?.board == board)
-  }
-
-  // Nothing is decided during a tap. Otherwise a settled board always gets a response.
-  claim if is_tapping {
-    result is none | some(:restored) and @question == before.question_after(board)
-  }
-
-  claim if decides and not is_tapping and table.any(move => evidence.fits(move)) {
-    result is some(:accepted(_))
-      or (@question?.board == board and @prompt.kind is :confirm | :choose)
-  }
-
-  claim if decides and not is_tapping and not is_explained {
-    if before.previous == board and before.has_landing(board) {
-      result == :taken_back
+  claim if result is some(:accepted(index)) {
+    if before.question?.board == board {
+      before.is_picked(table, board, index)
     } else {
-      @prompt.kind == :repair
+      not needs_answer and before.is_plain(table, board, index)
     }
   }
 
-  // With no question, nothing that fits is left unaccepted.
-  claim if decides and @question is none and result is not some(:accepted(_)) {
-    not table.any(move => evidence.fits(move)) and @prompt.kind is not :confirm | :choose
+  claim if decides and before.has_tapped_move(table, board) { result is some(:accepted(_)) }
+  claim if decides and before.has_plain_move(table, board) and not needs_answer {
+    result is some(:accepted(_))
   }
 
-  claim @position == if changes_game(result) { board } else { before.position }
-
-  claim @allows_take_back == before.allows_take_back
   claim if changes_game(result) {
-    @lifted == 0 and not @is_disturbed and @prompt.kind == :ready
-  }
-
-  claim if result is some(:accepted(_)) {
-    @previous == (if @allows_take_back { some(before.position) } else { none })
-      and @undone is none
-      and @keeps_answered(before, before.position)
-  }
-
-  claim if result == :taken_back {
-    decides
-      and before.is_way_back(board)
-      and @previous is none
-      and @undone == before.position
-      and @keeps_answered(before, board)
-  }
-
-  claim if not changes_game(result) {
-    @previous == before.previous
-      and @undone == before.undone
+    @begins_turn(before, result, board)
+  } else {
+    @keeps_turn(before, result, board)
       and @answered == before.answered
-      and if board == before.position {
-        @lifted == 0 and not @is_disturbed
-      } else {
-        result is none
-          and @lifted == before.lifted
-          and @is_disturbed == (before.is_disturbed or @is_repairing())
-      }
+      and @ended == before.ended_after(board)
+      and (board == before.position
+        or (decides and @question is not none)
+        or @pending == before.pending)
+  }
+
+  claim if before.is_explained(table, board) {
+    result != :taken_back and (before.is_disturbed or not @is_disturbed)
+  } else if decides and not before.is_way_back(board) {
+    @is_repairing()
   }
 
   claim if @is_repairing() { @prompt == repair_prompt(board, @position) }
-
-  // A board that's still changing has no event.
-  claim if not is_settled and board != before.position {
-    result is none and @question == before.question_after(board)
-  }
-
-  claim if result is some(:accepted(index)) {
-    decides and 0 <= index < table.size and table[index].after(before.position) == board
-  }
-
-  // A move is accepted by a tap, or because it's the only one that explains the board.
-  claim if result is some(:accepted(index)) {
-    (before.question is some(asked) and asked.board == board and asked.tapped != 0)
-      or (not before.is_disturbed
-        and not needs_answer
-        and before.has_landing(board)
-        and not before.is_going_back(board)
-        and not before.may_have_pushed(table, table[index])
-        and every other in 0..table.size {
-          other == index or not table[other].explains(before.position, board)
-        })
-  }
-
-  claim if result is some(:accepted(index))
-      and before.question is some(asked)
-      and asked.board == board {
-    every each in 0..table.size {
-      (each == index) == Evidence { ..evidence, tapped: asked.tapped }.picks(table[each])
-    }
-  }
-
-  // A move that's certain needs no question.
-  claim if decides
-      and before.question is none
-      and not needs_answer
-      and table.any(move => evidence.fits(move))
-      and before.is_certain(survey(table, evidence), board)
-      and not before.may_have_pushed(table, table[survey(table, evidence).index]) {
-    result is some(:accepted(_))
-  }
-
-  // A tap that picks one move is accepted.
-  claim if decides
-      and before.question is some(asked)
-      and asked.board == board
-      and asked.tapped != 0
-      and evidence.landing_on(table, asked.tapped) == 1 {
-    result is some(:accepted(index))
-      and Evidence { ..evidence, tapped: asked.tapped }.picks(table[index])
-  }
-
-  // A square that's empty now stays among those that have been seen empty.
-  claim if (before.position & ~board & ~before.lifted) == 0 { (@position & ~board & ~@lifted) == 0 }
-  claim if before.has_glimpsed(board) { @has_glimpsed(board) }
-
-  // Each question makes its move pending afresh, if it can be.
-  claim if changes_game(result) or board == before.position {
-    @pending is none
-  } else if is_settled and @question?.board == board {
-    if @pending is some(pending) {
-      pending == Pending { move: pending.move, board }
-        and @prompt.kind == :confirm
-        and table.has(pending.move)
-        and evidence.fits(pending.move)
-        and not could_capture_on(table, pending.move, before.lifted & ~pending.move.to)
-    } else if @prompt.kind == :confirm and @allows_take_back {
-      table.any(
-        move => evidence.fits(move) and could_capture_on(table, move, before.lifted & ~move.to)
-      )
-    }
-  } else {
-    @pending == before.pending
-  }
-
-  // A board that some move explains isn't out of order.
-  claim if is_explained {
-    result != :taken_back and (before.is_disturbed or not @is_disturbed)
-  }
 
   @question = @question_after(board)
   @ended = @ended_after(board)
@@ -371,6 +483,17 @@ fn Referee.question_after(self, board: Squares) -> Question? {
 
 // A question is dropped as soon as the board changes by anything but a tap.
 fn Question.after(self, board: Squares) -> Question? {
+  spec missing = board ^ @board
+
+  claim result
+    == if board == @board {
+      some(self)
+    } else if missing.is_power_of_two() and (missing & @taps) != 0 {
+      some(Question { ..self, tapped: missing })
+    } else {
+      none
+    }
+
   changed = board ^ @board
   if changed == 0 { return self }
   if changed.is_power_of_two() and (changed & @taps) != 0 {
@@ -390,7 +513,7 @@ fn Referee.ended_after(self, board: Squares) -> EndedQuestion? {
 
 // Whether a board that has settled with the tapped piece off may not be a tap at all. The piece may
 // have slid on to a capture, be the one that a capture pushed aside, or have been taken away.
-pub fn Referee.is_more_than_a_tap(self, table: [Move], board: Squares) -> Bool {
+fn Referee.is_more_than_a_tap(self, table: [Move], board: Squares) -> Bool {
   spec seen = Evidence { position: @position, board, lifted: @lifted_for(board) }
 
   claim result
@@ -523,6 +646,8 @@ fn Referee.take_back(edit self, board: Squares) {
 }
 
 fn ready_prompt(table: [Move]) -> Prompt {
+  claim result.kind == :ready
+
   var lift: Squares = 0, place: Squares = 0
   for move in table {
     lift |= if (move.from | move.to) == 0 { move.captured } else { move.from }
@@ -538,12 +663,4 @@ fn moving_prompt(found: Survey) -> Prompt {
 
 fn repair_prompt(board: Squares, home: Squares) -> Prompt {
   Prompt { kind: :repair, lift: board & ~home, place: home & ~board }
-}
-
-// What `look` would go by, once the scan has been glimpsed.
-pub spec fn Referee.evidence_after(self, scan: Squares) -> Evidence {
-  var lifted = @lifted | (@position & ~scan)
-  if @question is some(asked) and asked.board == scan { lifted |= asked.lifted }
-  if @undone == scan { lifted = @position }
-  Evidence { position: @position, board: scan, lifted, tapped: @question?.tapped else 0 }
 }

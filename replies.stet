@@ -36,43 +36,23 @@ fn Referee.pending_for(self, table: [Move], move: Move) -> Pending? {
   Pending { move, board: move.after(@position) }
 }
 
-// Looks at a board as `look` does, but also follows the replies to a pending move.
-pub inline fn Referee.follow(
-  edit self,
-  table: [Move],
-  replies: [Move],
-  board: Squares,
-  is_settled: Bool,
-) -> Event? {
-  claim if (old self).has_glimpsed(board) { @has_glimpsed(board) }
-  claim if result is some(:accepted(index)) {
-    0 <= index < table.size and table[index].after(old @position) == @position
-  }
+// Brings the pending and answered moves up to date with a board that has been noticed.
+fn Referee.notice(edit self, board: Squares) {
+  spec before = old self
 
-  if is_settled and @is_left_in_position(board) and @answered_on(board) is some(answered) {
-    @reopen(answered)
-    return :taken_back
+  claim if before.has_glimpsed(board) { @has_glimpsed(board) }
+  claim identical(self, Referee { ..before, pending: @pending, answered: @answered })
+  claim @answered
+    == if board == @position and before.reopened() is not none { none } else { before.answered }
+  claim @keeps_pending(before, board)
+  claim if before.pending is some(was) and @pending is some(kept) {
+    kept.home() == was.home()
+      and kept.question() == if was.question() is some(asked) { asked.after(board) } else { none }
   }
 
   if board == @position and @reopened() is not none { @answered = none }
   is_repairing = @is_repairing()
   if edit @pending is some(pending) { pending.notice(board, is_repairing) }
-  answerable = @answerable(replies)
-  if answerable is some(pending)
-      and table.find(pending.move) is some(index)
-      and board != @position
-      and @question_after(board) is none
-      and (@is_tapping_reply(pending, replies, board)
-        or not (is_settled and @is_for_mover(table, board))) {
-    prove table[index] == pending.move
-    is_answered = @look_for_reply(table, replies, pending, board, is_settled)
-    return if is_answered { :accepted(index) } else { none }
-  }
-
-  // A move that has been asked about is asked about again, even if the table has been narrowed.
-  needs_answer = answerable?.board == board or @reopened()?.board == board
-  if edit @pending is some(pending) { pending.is_asking = false }
-  @look(table, board, is_settled, needs_answer)
 }
 
 // For replies a repair ends at the board that was last asked about, though `is_disturbed` doesn't.
@@ -120,25 +100,42 @@ fn Referee.look_for_reply(
 ) -> Bool {
   spec before = old self
   spec was = old pending
+  spec is_pause = before.is_explained(table, board)
+  spec is_tapping = was.question() is some(asked) and asked.board != board
 
-  proved require @pending == pending
+  proved require @pending == pending and table.has(pending.move)
+  proved require @question_after(board) is none
+  proved require if pending.question() is some(asked) { asked.after(board) == asked }
+  proved require @is_tapping_reply(pending, replies, board)
+    or not (is_settled and @is_for_mover(table, board))
 
   claim if before.has_glimpsed(board) { @has_glimpsed(board) }
   claim @allows_take_back
   claim if result { is_settled and @has_answered(before, was, board) }
-  claim if result
-      and not (was.question() is some(asked) and asked.board == board and asked.tapped != 0) {
+  claim if result and not was.is_end_of_tap(board) {
     @question is none
-      and replies.any(
-        reply => Evidence { position: was.board, board, lifted: was.lifted }.fits_reply(reply)
-      )
-      and not table.any(move => move.explains(before.position, board))
-      and not before.is_going_back(board)
-      and not is_between(board, was.board, before.position)
+      and was.is_answered_by(replies, board)
+      and not before.doubts_reply(table, was, board)
       and board != was.home()
   }
 
   claim if not result { @has_waited(before, was) }
+  claim if @is_repairing() {
+    @pending is some(kept)
+      and @prompt == repair_prompt(board, kept.home())
+      and (before.is_repairing() or not is_pause)
+  }
+
+  claim if is_settled and not is_pause and not is_tapping {
+    @is_repairing() or was.has_stage(replies, board)
+  }
+
+  claim if is_settled and not is_tapping and was.is_answered_by(replies, board) {
+    @has_responded_to_reply(before, result, table, was, board)
+  }
+
+  claim if is_settled and not result { @rests_on(table, replies, board) }
+  claim if before.rests_on(table, replies, board) { not result }
   claim @ended == before.ended_after(board)
     or (is_settled
       and was.question() is some(asked)
@@ -314,71 +311,4 @@ fn Pending.is_more_than_a_tap(self, asked: Question, replies: [Move], board: Squ
       and asked.is_ended_by(reply, @lifted)
       and reply.fits(@board, board, @lifted)
   })
-}
-
-// The rest of this file is the vocabulary of the Referee's claims.
-
-spec fn Referee.may_have(self, pending: Pending) -> Bool {
-  @allows_take_back
-    and pending.board == pending.move.after(@position)
-    and pending.board != @position
-    and (pending.lifted & ~pending.board) == 0
-    and (if @question is some(asked) {
-      pending.move.fits(@position, asked.board, asked.lifted) and not pending.is_asking
-    })
-    and (if pending.is_asking {
-      pending.last_question is not none and @prompt.kind is :confirm | :choose
-    })
-    and if pending.last_question is some(asked) {
-      (pending.board & ~asked.board) != 0
-        and (asked.lifted & ~pending.board) == 0
-        and (asked.taps & ~asked.board) == 0
-        and (asked.taps & pending.board & ~asked.lifted) == 0
-    }
-}
-
-spec fn Answered.is_sound(self) -> Bool {
-  @board != @position and (@lifted & ~@position) == 0 and (@refilled & ~@board) == 0
-}
-
-// Whether the scan's empty squares are among those that have been seen empty.
-pub spec fn Referee.has_glimpsed(self, scan: Squares) -> Bool {
-  (@position & ~scan & ~@lifted) == 0
-    and (if @pending is some(move) { (move.board & ~scan & ~move.lifted) == 0 })
-    and if @answered is some(move) { (move.position & ~scan & ~move.lifted) == 0 }
-}
-
-// Whether the pending move has just been accepted by a reply on this board.
-spec fn Referee.has_answered(self, before: Referee, pending: Pending, board: Squares) -> Bool {
-  @position == pending.board
-    and board != pending.board
-    and @lifted == pending.lifted
-    and @is_disturbed == before.is_repairing()
-    and @previous == before.position
-    and @undone is none
-    and @pending is none
-    and (@question is none or (@question == pending.question() and @question?.board == board))
-    and @prompt.kind != :repair
-    and @answered_on(pending.board)?.position == before.position
-}
-
-// Whether nothing of the mover's has changed, but that any question is dropped and a repair noted.
-spec fn Referee.has_waited(self, before: Referee, pending: Pending) -> Bool {
-  @position == before.position
-    and @lifted == before.lifted
-    and @question is none
-    and @is_disturbed == (before.is_disturbed or @is_repairing())
-    and @previous == before.previous
-    and @undone == before.undone
-    and @answered == before.answered
-    and @pending is some(kept)
-    and kept.move == pending.move
-    and kept.board == pending.board
-    and kept.lifted == pending.lifted
-}
-
-// Whether an answered move is still remembered if it left this board, and not otherwise.
-spec fn Referee.keeps_answered(self, before: Referee, board: Squares) -> Bool {
-  kept = before.answered_on(board) else return @answered is none
-  @answered_on(board)?.position == kept.position
 }

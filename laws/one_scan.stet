@@ -26,7 +26,10 @@ fn scan_once(edit board: Board, scan: Squares, elapsed: Span, table: [Move]) -> 
   event = board.step(scan, elapsed, table).event
 
   // These keep the proofs about a new turn and about the question quick.
-  prove if changes_game(event) { begins_turn(old board, board) }
+  prove if changes_game(event) and not (old board).shows_answered_move(scan) {
+    begins_turn(old board, board)
+  }
+
   prove if board.asked_about() is some(asked) and not (asked == scan and board.has_settled()) {
     (old board).asked_about() == asked
       and board.taps() == (old board).taps()

@@ -303,6 +303,7 @@ spec fn is_held(board: Board, scan: Squares) -> Bool {
   (board.asked_about() is some(asked) and is_half_a_tap(board, asked, scan))
     or (board.ended_about() is some(ended)
       and board.missing() == scan ^ ended
+      and board.missing() != 0
       and board.most_busy_seconds() <= 1)
 }
 

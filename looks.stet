@@ -1,0 +1,363 @@
+// The vocabulary of the claims about one look at the board. It's never compiled. A function that
+// takes `before` is about a call that has turned that Referee into this one.
+part of referee
+
+// Whether the scan's empty squares are among those that have been seen empty.
+pub spec fn Referee.has_glimpsed(self, scan: Squares) -> Bool {
+  (@position & ~scan & ~@lifted) == 0
+    and (if @pending is some(move) { (move.board & ~scan & ~move.lifted) == 0 })
+    and if @answered is some(move) { (move.position & ~scan & ~move.lifted) == 0 }
+}
+
+// What `look` would go by, once the scan has been glimpsed.
+pub spec fn Referee.evidence_after(self, scan: Squares) -> Evidence {
+  var lifted = @lifted | (@position & ~scan)
+  if @question is some(asked) and asked.board == scan { lifted |= asked.lifted }
+  if @undone == scan { lifted = @position }
+  Evidence { position: @position, board: scan, lifted, tapped: @question?.tapped else 0 }
+}
+
+spec fn Referee.evidence(self, board: Squares) -> Evidence {
+  Evidence { position: @position, board, lifted: @lifted_for(board) }
+}
+
+// Whether the scan is half of a tap, and would end the question if the board settled on it.
+spec fn Referee.would_end(self, table: [Move], scan: Squares) -> Bool {
+  asked = @question else return false
+  seen = Evidence { ..@evidence_after(scan), tapped: 0 }
+  missing = scan ^ asked.board
+  glimpsed = (@lifted | (@position & ~scan)) & ~asked.lifted
+  missing.is_power_of_two()
+    and (missing & asked.taps) != 0
+    and ((seen.has_own_meaning(table) and not asked.is_repeat) or seen.lands_among(table, glimpsed))
+}
+
+spec fn Referee.is_half_a_tap(self, board: Squares) -> Bool {
+  @question_after(board) is some(kept) and kept.board != board
+}
+
+spec fn Referee.is_end_of_tap(self, board: Squares) -> Bool {
+  @question is some(asked) and asked.board == board and asked.tapped != 0
+}
+
+spec fn Referee.is_explained(self, table: [Move], board: Squares) -> Bool {
+  table.any(move => move.explains(@position, board))
+}
+
+// The position has the ready prompt, and any other settled board shows its question.
+spec fn Referee.prompts_for(self, before: Referee, board: Squares, is_settled: Bool) -> Bool {
+  if board == before.position {
+    @prompt.kind == :ready and if @question is some(asked) { asked.taps == asked.board & ~board }
+  } else {
+    if is_settled and @question is not none { @prompt.kind != :ready }
+  }
+}
+
+// A question about this board blinks the pieces that a tap could pick a move by. It's a repeat if
+// it already was, or if its board has just been put back.
+spec fn Referee.has_asked(self, before: Referee, table: [Move], board: Squares) -> Bool {
+  seen = before.evidence(board)
+  @question is some(asked)
+    and asked.lifted == seen.lifted
+    and asked.tapped == 0
+    and asked.is_repeat
+      == (before.question_after(board)?.is_repeat == true or @ended?.board == board)
+    and @prompt.kind is :confirm | :choose
+    and @prompt.lift == asked.taps
+    and (@prompt.kind == :confirm) == (table.count(move => seen.fits(move)) == 1)
+    and seen.has_taps(table, asked.taps)
+}
+
+// Each question makes its move pending afresh, if it can be.
+spec fn Referee.has_judged(self, before: Referee, table: [Move], board: Squares) -> Bool {
+  seen = before.evidence(board)
+  if @pending is some(pending) {
+    pending == Pending { move: pending.move, board }
+      and @prompt.kind == :confirm
+      and table.has(pending.move)
+      and seen.fits(pending.move)
+      and not could_capture_on(table, pending.move, before.lifted & ~pending.move.to)
+  } else {
+    if @prompt.kind == :confirm and @allows_take_back {
+      table.any(move => seen.fits(move) and could_capture_on(table, move, before.lifted & ~move.to))
+    }
+  }
+}
+
+// Nothing is decided during a tap, or until the board has settled on something new. Otherwise a
+// question that's left is about this board.
+spec fn Referee.follows_question(
+  self,
+  before: Referee,
+  event: Event?,
+  board: Squares,
+  is_settled: Bool,
+) -> Bool {
+  if before.is_half_a_tap(board) or not is_settled or board == before.position {
+    not changes_game(event) and @question == before.question_after(board)
+  } else {
+    if @question is some(asked) { asked.board == board }
+  }
+}
+
+// A settled board that fits a move is accepted or asked about. One that no move explains is taken
+// back if it can be.
+spec fn Referee.has_responded(
+  self,
+  before: Referee,
+  event: Event?,
+  table: [Move],
+  board: Squares,
+) -> Bool {
+  seen = before.evidence(board)
+  if table.any(move => seen.fits(move)) {
+    (event is some(:accepted(_)) and @position == board)
+      or (event is none and @question?.board == board)
+  } else {
+    if not before.is_explained(table, board) and before.is_way_back(board) { event == :taken_back }
+  }
+}
+
+// Whether a move is the only one that explains the board, and there's no other doubt about it.
+spec fn Referee.is_plain(self, table: [Move], board: Squares, index: Int) -> Bool {
+  0 <= index < table.size
+    and @is_in_order(board)
+    and not @may_have_pushed(table, table[index])
+    and every other in 0..table.size {
+      other == index or not table[other].explains(@position, board)
+    }
+}
+
+spec fn Referee.has_plain_move(self, table: [Move], board: Squares) -> Bool {
+  seen = @evidence(board)
+  @question is none
+    and @is_in_order(board)
+    and table.count(move => move.explains(@position, board)) == 1
+    and table.any(move => seen.fits(move) and not @may_have_pushed(table, move))
+}
+
+spec fn Referee.is_in_order(self, board: Squares) -> Bool {
+  not @is_disturbed and @has_landing(board) and not @is_going_back(board)
+}
+
+// Whether the board ends a tap that picks just one move.
+spec fn Referee.has_tapped_move(self, table: [Move], board: Squares) -> Bool {
+  @is_end_of_tap(board) and @evidence(board).landing_on(table, @question?.tapped else 0) == 1
+}
+
+// Whether the board ends a tap that picks this move, and no other.
+spec fn Referee.is_picked(self, table: [Move], board: Squares, index: Int) -> Bool {
+  seen = Evidence { ..@evidence(board), tapped: @question?.tapped else 0 }
+  @is_end_of_tap(board)
+    and every each in 0..table.size { (each == index) == seen.picks(table[each]) }
+}
+
+// Whether the game has changed to what the board shows.
+spec fn Referee.begins_turn(self, before: Referee, event: Event?, board: Squares) -> Bool {
+  @position == board
+    and board != before.position
+    and @lifted == 0
+    and not @is_disturbed
+    and @prompt.kind == :ready
+    and @question is none
+    and @ended is none
+    and @pending is none
+    and if event == :taken_back {
+      before.is_way_back(board)
+        and @previous is none
+        and @undone == before.position
+        and @keeps_answered(before, board)
+    } else {
+      @previous == (if @allows_take_back { some(before.position) } else { none })
+        and @undone is none
+        and @keeps_answered(before, before.position)
+    }
+}
+
+// Whether it's the same turn, which the position puts back in order.
+spec fn Referee.keeps_turn(self, before: Referee, event: Event?, board: Squares) -> Bool {
+  @position == before.position
+    and @previous == before.previous
+    and @undone == before.undone
+    and if board == before.position {
+      @lifted == 0 and not @is_disturbed and @pending is none
+    } else {
+      event is none
+        and @lifted == before.lifted
+        and @is_disturbed == (before.is_disturbed or @is_repairing())
+    }
+}
+
+// Whether there's nothing more to make of the settled board, however long it stays.
+pub spec fn Referee.is_at_rest(self, table: [Move], replies: [Move], board: Squares) -> Bool {
+  if @is_half_a_tap(board) { return not @is_more_than_a_tap(table, board) }
+  if board == @position {
+    return not @is_left_in_position(board) or @answered_on(board) is none
+  }
+
+  if @question is some(asked) {
+    asked.board == board
+      and asked.tapped == 0
+      and (@is_explained(table, board) or not @is_way_back(board))
+  } else if @follows(table, replies) {
+    @rests_on(table, replies, board)
+  } else {
+    not @is_for_mover(table, board)
+  }
+}
+
+// The rest are about replies.
+
+spec fn Referee.may_have(self, pending: Pending) -> Bool {
+  @allows_take_back
+    and pending.board == pending.move.after(@position)
+    and pending.board != @position
+    and (pending.lifted & ~pending.board) == 0
+    and (if @question is some(asked) {
+      pending.move.fits(@position, asked.board, asked.lifted) and not pending.is_asking
+    })
+    and (if pending.is_asking {
+      pending.last_question is not none and @prompt.kind is :confirm | :choose
+    })
+    and if pending.last_question is some(asked) {
+      (pending.board & ~asked.board) != 0
+        and (asked.lifted & ~pending.board) == 0
+        and (asked.taps & ~asked.board) == 0
+        and (asked.taps & pending.board & ~asked.lifted) == 0
+    }
+}
+
+// Whether a move is pending, and has replies that aren't ignored.
+spec fn Referee.has_replies(self, replies: [Move]) -> Bool {
+  @pending is some(pending) and replies.any(reply => reply.can_answer(pending.board))
+}
+
+spec fn Referee.follows(self, table: [Move], replies: [Move]) -> Bool {
+  @has_replies(replies) and @pending is some(pending) and table.has(pending.move)
+}
+
+// Whether the board is either half of a tap on a reply that's being asked about.
+spec fn Pending.is_tapped(self, board: Squares) -> Bool {
+  @question() is some(asked) and asked.after(board) is some(kept) and kept.tapped != 0
+}
+
+// Whether a move is pending, and there's nothing more to make of the settled board.
+spec fn Referee.rests_on(self, table: [Move], replies: [Move], board: Squares) -> Bool {
+  pending = @pending else return false
+  if pending.is_tapped(board) and pending.question() is some(asked) {
+    asked.board != board
+      and (not pending.is_more_than_a_tap(asked, replies, board) or @is_for_mover(table, board))
+  } else {
+    not @is_for_mover(table, board)
+      and (pending.home() == board or not pending.is_answered_by(replies, board))
+  }
+}
+
+spec fn Pending.is_answered_by(self, replies: [Move], board: Squares) -> Bool {
+  replies.any(reply => Evidence { position: @board, board, lifted: @lifted }.fits_reply(reply))
+}
+
+spec fn Answered.is_sound(self) -> Bool {
+  @board != @position and (@lifted & ~@position) == 0 and (@refilled & ~@board) == 0
+}
+
+// Whether the pending move has just been accepted by a reply on this board.
+spec fn Referee.has_answered(self, before: Referee, pending: Pending, board: Squares) -> Bool {
+  @position == pending.board
+    and board != pending.board
+    and @lifted == pending.lifted
+    and @is_disturbed == before.is_repairing()
+    and @previous == before.position
+    and @undone is none
+    and @pending is none
+    and (@question is none
+      or (@question == pending.question()
+        and pending.is_end_of_tap(board)
+        and @prompt.kind != :ready))
+    and @prompt.kind != :repair
+    and @answered_on(pending.board)?.position == before.position
+}
+
+// Whether the answered move has just been taken back, and its turn restored.
+spec fn Referee.has_reopened(self, answered: Answered) -> Bool {
+  @position == answered.position
+    and @position != answered.board
+    and @lifted == answered.lifted
+    and @previous == answered.previous
+    and @undone == answered.undone
+    and @question is none
+    and @ended is none
+    and @pending is none
+    and @reopened()?.board == answered.board
+}
+
+// Whether nothing of the mover's has changed, but that any question is dropped and a repair noted.
+spec fn Referee.has_waited(self, before: Referee, pending: Pending) -> Bool {
+  @position == before.position
+    and @lifted == before.lifted
+    and @question is none
+    and @is_disturbed == (before.is_disturbed or @is_repairing())
+    and @previous == before.previous
+    and @undone == before.undone
+    and @answered == before.answered
+    and @pending is some(kept)
+    and kept.move == pending.move
+    and kept.board == pending.board
+    and kept.lifted == pending.lifted
+}
+
+// Whether an answered move is still remembered if it left this board, and not otherwise.
+spec fn Referee.keeps_answered(self, before: Referee, board: Squares) -> Bool {
+  kept = before.answered_on(board) else return @answered is none
+  @answered_on(board)?.position == kept.position
+}
+
+spec fn Pending.has_stage(self, replies: [Move], board: Squares) -> Bool {
+  replies.any(reply => reply.can_answer(@board) and reply.explains(@board, board))
+}
+
+// Returns the squares that count as lifted for the replies, once the board has been noticed.
+spec fn Pending.lifted_at(self, board: Squares, is_repairing: Bool) -> Squares {
+  if board == @board { return 0 }
+  if is_repairing and @last_question is some(asked) and asked.board == board {
+    @lifted | asked.lifted
+  } else {
+    @lifted
+  }
+}
+
+spec fn Pending.is_end_of_tap(self, board: Squares) -> Bool {
+  @question() is some(asked) and asked.board == board and asked.tapped != 0
+}
+
+// Whether the same move is pending, if any was, now that the board has been noticed.
+spec fn Referee.keeps_pending(self, before: Referee, board: Squares) -> Bool {
+  was = before.pending else return @pending is none
+  @pending is some(kept)
+    and kept.move == was.move
+    and kept.board == was.board
+    and kept.lifted == was.lifted_at(board, before.is_repairing())
+}
+
+// Whether a board that fits a reply could also be the mover's pause, or the undoing of a bump.
+spec fn Referee.doubts_reply(self, table: [Move], pending: Pending, board: Squares) -> Bool {
+  @is_explained(table, board)
+    or @is_going_back(board)
+    or is_between(board, pending.board, @position)
+}
+
+// A reply accepts the pending move, or else it's asked about because of some doubt, now or earlier.
+spec fn Referee.has_responded_to_reply(
+  self,
+  before: Referee,
+  is_accepted: Bool,
+  table: [Move],
+  pending: Pending,
+  board: Squares,
+) -> Bool {
+  if is_accepted { return @position == pending.board }
+  @pending?.question()?.board == board
+    and (before.doubts_reply(table, pending, board)
+      or pending.home() == board
+      or before.reopened() is not none)
+}
