@@ -4,7 +4,7 @@ each scan and a table of the legal moves. It works out which move was made, asks
 sure, and guides the players back after a mistake or a bump, with lights and chimes. It's made for
 slow hands and sliding pieces, and never hurries a player.
 
-It knows no game's rules, and suits any board of up to 64 squares. A `Board` is 320 bytes, and never
+It knows no game's rules, and suits any board of up to 64 squares. A `Board` is 512 bytes, and never
 allocates.
 
 ## Using it
@@ -42,7 +42,7 @@ Call `step` for every scan, with the time since the last one. Its report has the
 | Event | What to do |
 |-|-|
 | `accepted(index)` | Play that move in your game, and pass the next turn's table from now on. |
-| `taken_back` | Undo the last move, and pass that turn's table again. |
+| `taken_back` | Undo the last move that stands, and pass that turn's table again. |
 | `restored` | Nothing. The pieces have been set up or put right. |
 
 | Prompt | When | Lights |
@@ -72,6 +72,44 @@ pieces off.
 `Board.new(position, Settings { settle_time: 3s })` gives a player longer. By default the lights
 follow a board that has been still for 150 ms, and nothing is decided until it has been still for a
 second. To load a game or go back several turns, make a new Board, which guides the pieces there.
+
+### Giving replies
+Children see a finished move and reply to it, so a reply can answer a `confirm` in place of a tap.
+The move that's asked about becomes *pending*, unless take-backs are off or its piece could have
+captured by landing on another square that was seen empty. `board.pending()` returns it. Call
+`step_with_replies` instead of `step`, with the table that would follow that move:
+
+```stet
+replies: List<Move> = if gives_replies and board.pending() is some(move) {
+  game.after(move).legal_moves()
+} else {
+  []
+}
+
+report = board.step_with_replies(scan, elapsed, table, replies)
+```
+
+Any scan can change the pending move, so check it before each one. A reply that can't be played
+after it is refused with `UnplayableReply`. With no replies, the call is the same as `step`.
+
+Follow the events as usual. When the board settles on a reply, one scan accepts the pending move,
+and the next accepts the reply or asks about it. If that board could also be a pause in one of the
+mover's moves, or on the way back from a bump, the reply's piece blinks instead, and a tap on it
+accepts both moves. `fits` and `choose` don't offer that reply.
+
+**An opponent who replies during a pause plays the short move, until the reply is put back.** If a
+pawn is resting on e3 on its way to e4, a reply makes the move e2-e3. So your program should let a
+teacher turn replies off for a child, by giving none while that child's move is pending.
+
+Putting the reply back, before any later move is accepted, takes back both moves and asks about the
+first again. The limits under "Offer an undo button" apply. The move before those can then be taken
+back too, so keep a history of your game and not just its last position.
+
+These replies don't answer a question, so the first move still needs a tap or a button:
+- One that puts no piece down, or leaves no occupied square empty, such as a new piece.
+- One that's asked about and that no tap can pick, such as a choice of promotions.
+- One that settles, even in a pause, on the position or on a board that takes the last move back.
+  That can happen in a reply to a new piece.
 
 ### Describing moves
 | Move | Row |
@@ -122,11 +160,13 @@ piece and putting it back drops the question.
 demo/ plays a race of pawns on a simulated board, and demo/session.stet is the part to copy.
 
     stet build demo/main.stet -o tmp/demo
-    tmp/demo                # a story with a slow slide, a tap and two bumps
-    tmp/demo b1 b3 c5,c2    # your own touches, each of which lifts or places pieces
+    tmp/demo                      # a story with a slow slide, a tap and two bumps
+    tmp/demo b1 b3 c5,c2          # your own touches, each of which lifts or places pieces
+    tmp/demo b1,b2 d5,d3 d3,d5    # a reply answers a question, and is put back
 
-bench/main.stet times a scan. On a desktop processor it takes under 0.1 µs with 35 legal moves,
-0.5 µs with chess's maximum of 218, and 22 µs with 10,000.
+bench/main.stet times a scan. On a desktop processor it takes about 0.1 µs with 35 legal moves,
+0.5 µs with chess's maximum of 218, and 22 µs with 10,000. Following as many replies takes up to
+three times as long.
 
 ## What's proved
 These hold of the real `step`, for every timing and every table that it takes (patientboard.stet,

@@ -1,4 +1,4 @@
-// Where the board can go wrong. The owner has accepted each of these, and README.md lists them.
+// Where the board can go wrong. These follow from the owner's decisions, and README.md lists them.
 import patientboard { Board, Move }
 import ../helpers { at, move }
 import ./program { Program }
