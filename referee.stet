@@ -305,6 +305,11 @@ pub fn Referee.look(
         and @ended == asked.ended_on(board))
   }
 
+  // A reply is only asked about while it's being followed, and not until the board has settled.
+  claim if @pending?.question() is not none {
+    follows and (is_settled or before.pending?.question() is not none)
+  }
+
   // Only a board that nothing explains is out of order.
   claim if before.is_explained(table, board) and not reopens {
     result != :taken_back and (before.is_disturbed or not @is_disturbed)

@@ -120,6 +120,7 @@ fn Referee.look_for_reply(
   }
 
   claim if not result { @has_waited(before, was) }
+  claim if not is_settled and was.question() is none { @pending?.question() is none }
   claim if @is_repairing() {
     @pending is some(kept)
       and @prompt == repair_prompt(board, kept.home())

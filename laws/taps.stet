@@ -1,21 +1,25 @@
 // A question can be answered by tapping, however slow the player is.
 part of proved
 
-// A settled board brings a question. Any of the blinking pieces is then lifted for long enough to
-// notice, and put back. `held` and `rested` are the times between the scans of each half.
+// The time until another scan of the same board, and the replies that are given with it.
+pub data Wait { elapsed: Span, replies: List<Move> }
+
+// A settled board brings a question to the mover. Any blinking piece is lifted for long enough to
+// notice, and put back. `held` and `rested` are the scans of each half.
 pub fn a_tap_is_accepted(
   edit board: Board,
   table: [Move],
   scan: Squares,
   elapsed: Span,
+  replies: [Move],
   square: Squares,
-  held: [Span],
-  rested: [Span],
+  held: [Wait],
+  rested: [Wait],
 ) -> ProofOnly<Bool> {
   claim if succeeds { result }
 
   spec seen = evidence(old board, scan)
-  prompt = asks_for_taps(edit board, table, scan, elapsed).prompt
+  prompt = asks_for_taps(edit board, table, scan, elapsed, replies).prompt
   spec is_invited = is_asking(old board, scan, board, prompt)
     and square.is_power_of_two()
     and (prompt.lift & square) != 0
@@ -53,9 +57,19 @@ spec fn plays(event: Event?, seen: Evidence, table: [Move], square: Squares) -> 
     and (square & table[index].to) == square
 }
 
-pub fn asks_for_taps(edit board: Board, table: [Move], scan: Squares, elapsed: Span) -> Report {
+pub fn asks_for_taps(
+  edit board: Board,
+  table: [Move],
+  scan: Squares,
+  elapsed: Span,
+  replies: [Move],
+) -> Report {
   spec before = old board
   spec seen = evidence(before, scan)
+
+  claim if succeeds and replies.is_empty() and shows_question(before, scan, board, result.prompt) {
+    is_asking(before, scan, board, result.prompt)
+  }
 
   // A piece blinks if just one of the fitting moves lands on its square, and not otherwise. A lone
   // new piece only blinks if no other does.
@@ -75,7 +89,7 @@ pub fn asks_for_taps(edit board: Board, table: [Move], scan: Squares, elapsed: S
       and scan != board.position()
   }
 
-  report = board.step(scan, elapsed, table)
+  report = board.step_with_replies(scan, elapsed, table, replies)
   spec asks = is_asking(before, scan, board, report.prompt)
   prove if asks { scan != before.position() and not changes_game(report.event) }
   prove if asks { board.asked_about() == scan }
@@ -86,8 +100,15 @@ pub fn asks_for_taps(edit board: Board, table: [Move], scan: Squares, elapsed: S
 }
 
 // Whether a scan has brought a question about itself.
-spec fn is_asking(before: Board, scan: Squares, after: Board, prompt: Prompt) -> Bool {
+spec fn shows_question(before: Board, scan: Squares, after: Board, prompt: Prompt) -> Bool {
   prompt.kind is :confirm | :choose and after.has_settled() and not may_be_tapping(before, scan)
+}
+
+// The same, if it's about the mover's moves and not about a reply.
+spec fn is_asking(before: Board, scan: Squares, after: Board, prompt: Prompt) -> Bool {
+  shows_question(before, scan, after, prompt)
+    and after.position() == before.position()
+    and after.reply_asked_about() is none
 }
 
 // Whether the question would end if the board settled with a piece off, as `held` shows.
@@ -134,7 +155,7 @@ fn lift(
   table: [Move],
   asked: Squares,
   square: Squares,
-  times: [Span],
+  waits: [Wait],
 ) -> Event? {
   spec before = old board
   spec is_invited = awaits_tap(before, table, asked, square)
@@ -145,11 +166,11 @@ fn lift(
     result is none and is_lifting(before, board, table, asked, square)
   }
 
-  for elapsed in times {
+  for wait in waits {
     invariant if is_invited { is_lifting(before, board, table, asked, square) }
 
     spec last = board
-    event = scan_for_taps(edit board, asked ^ square, elapsed, table)
+    event = scan_for_taps(edit board, asked ^ square, wait, table)
     proof keeps_lifting(before, last, board, event, table, asked, square)
     if event is some(:accepted(_) | :taken_back) { return event }
   }
@@ -172,7 +193,7 @@ spec fn is_lifting(
     and is_calm_lift(board, asked)
     and has_same_evidence(before, board, held)
     and if board.scan() == held and board.has_settled() and may_end(before, table, held) {
-      has_ended(board, asked)
+      has_ended(board, table, asked)
     } else {
       is_same_question(before, board, asked)
         and if board.scan() == held and board.has_noticed() { board.tapped() == square }
@@ -232,19 +253,19 @@ spec fn is_unfinished(table: [Move], position: Squares, scan: Squares) -> Bool {
 }
 
 // Each part of `is_tap_step` has its own claim, since they're quicker to prove apart.
-fn scan_for_taps(edit board: Board, scan: Squares, elapsed: Span, table: [Move]) -> Event? {
+fn scan_for_taps(edit board: Board, scan: Squares, wait: Wait, table: [Move]) -> Event? {
   claim if succeeds { board.scan() == scan and follows_sensor(old board, board) }
   claim if succeeds { table.all(move => move.is_playable((old board).position())) }
   claim if succeeds { waits_for_move(old board, board, result, table) }
   claim if succeeds { follows_half_a_tap(old board, board, table) }
-  claim if succeeds { stays_ended(old board, board, result) }
+  claim if succeeds { stays_ended(old board, board, result, table) }
 
   spec before = board
   spec asked = before.asked_about() else 0
   spec is_tapping = is_half_a_tap(before, asked, scan)
   spec glimpsed = (before.lifted() | (before.position() & ~scan)) & ~before.asked_on()
   prove if is_tapping { not evidence(before, scan).lands_among(table, glimpsed) }
-  report = ends_few_questions(edit board, scan, elapsed, table, [])
+  report = ends_few_questions(edit board, scan, wait.elapsed, table, wait.replies)
   spec ends = board.has_settled() and may_end(before, table, scan)
   prove if is_tapping { (board.asked_about() != asked) == ends }
   prove if is_tapping and ends and not changes_game(report.event) {
@@ -258,7 +279,14 @@ fn scan_for_taps(edit board: Board, scan: Squares, elapsed: Span, table: [Move])
   }
 
   prove if is_tapping and not ends and board.has_noticed() { board.tapped() == scan ^ asked }
-  prove if board.asked_about() == scan and board.has_settled() { board.tapped() == 0 }
+  prove if board.asked_about() == scan and board.has_settled() and not changes_game(report.event) {
+    board.tapped() == 0
+  }
+
+  prove if before.asked_about() == scan and before.pending() is some(move) {
+    before.would_fit(move, scan)
+  }
+
   prove if is_tapping and ends { board.asked_about() is none or board.asked_about() == scan }
   report.event
 }
@@ -268,7 +296,7 @@ spec fn is_tap_step(before: Board, board: Board, event: Event?, table: [Move]) -
     and table.all(move => move.is_playable(before.position()))
     and waits_for_move(before, board, event, table)
     and follows_half_a_tap(before, board, table)
-    and stays_ended(before, board, event)
+    and stays_ended(before, board, event, table)
 }
 
 spec fn follows_sensor(before: Board, board: Board) -> Bool {
@@ -283,6 +311,7 @@ spec fn waits_for_move(before: Board, board: Board, event: Event?, table: [Move]
   position = before.position()
   (if is_unfinished(table, position, scan)
       and not is_answer(before, scan)
+      and before.reply_asked_about() is none
       and (scan != position or is_held(before, scan)) {
     not changes_game(event)
   })
@@ -312,7 +341,7 @@ spec fn follows_half_a_tap(before: Board, board: Board, table: [Move]) -> Bool {
   asked = before.asked_about() else return true
   if not is_half_a_tap(before, asked, scan) { return true }
   if board.has_settled() and may_end(before, table, scan) {
-    board.position() != before.position() or has_ended(board, asked)
+    board.position() != before.position() or has_ended(board, table, asked)
   } else {
     board.asked_about() == asked
       and board.taps() == before.taps()
@@ -323,20 +352,28 @@ spec fn follows_half_a_tap(before: Board, board: Board, table: [Move]) -> Bool {
 }
 
 // Whether a question has ended on the latest scan, about which there may be a new one.
-spec fn has_ended(board: Board, asked: Squares) -> Bool {
+spec fn has_ended(board: Board, table: [Move], asked: Squares) -> Bool {
   board.ended_about() == asked
     and board.missing() == board.scan() ^ asked
-    and (board.asked_about() is none
-      or (board.asked_about() == board.scan() and board.tapped() == 0))
+    and board.reply_asked_about() is none
+    and if board.asked_about() is none {
+      not may_follow_replies(board, table)
+    } else {
+      board.asked_about() == board.scan() and board.tapped() == 0
+    }
 }
 
-spec fn stays_ended(before: Board, board: Board, event: Event?) -> Bool {
+spec fn may_follow_replies(board: Board, table: [Move]) -> Bool {
+  board.pending() is some(move) and table.has(move)
+}
+
+spec fn stays_ended(before: Board, board: Board, event: Event?, table: [Move]) -> Bool {
   if before.ended_about() is some(asked)
-      and has_ended(before, asked)
+      and has_ended(before, table, asked)
       and board.scan() == before.scan()
       and board.has_settled()
       and not changes_game(event) {
-    has_ended(board, asked)
+    has_ended(board, table, asked)
   }
 }
 
@@ -346,7 +383,7 @@ fn put_back(
   table: [Move],
   asked: Squares,
   square: Squares,
-  times: [Span],
+  waits: [Wait],
 ) -> Event? {
   spec before = old board
   spec is_tapped = awaits_tap(before, table, asked, before.tapped())
@@ -363,7 +400,7 @@ fn put_back(
     has_returned(board, result, afresh, table, square)
   }
 
-  for elapsed in times {
+  for wait in waits {
     invariant if is_tapped {
       is_same_question(before, board, asked)
         and board.tapped() == before.tapped()
@@ -380,7 +417,7 @@ fn put_back(
     }
 
     spec last = board
-    event = rest_once(edit board, table, asked, elapsed)
+    event = rest_once(edit board, table, asked, wait)
     proof keeps_returning(last, board, event, table, square)
     if event is not none { return event }
   }
@@ -395,7 +432,7 @@ spec fn answers_tap(event: Event?, board: Board, table: [Move], asked: Squares) 
     and (board.tapped() & table[index].to) == board.tapped()
 }
 
-fn rest_once(edit board: Board, table: [Move], asked: Squares, elapsed: Span) -> Event? {
+fn rest_once(edit board: Board, table: [Move], asked: Squares, wait: Wait) -> Event? {
   spec before = old board
   spec is_tapped = awaits_tap(before, table, asked, before.tapped()) and is_calm_rest(before, asked)
 
@@ -419,7 +456,7 @@ fn rest_once(edit board: Board, table: [Move], asked: Squares, elapsed: Span) ->
   claim if succeeds { repeats_afresh(before, board) }
 
   proof tap_bits(before.position(), before.lifted(), before.asked_on(), asked, before.tapped())
-  event = board.step(asked, elapsed, table).event
+  event = board.step_with_replies(asked, wait.elapsed, table, wait.replies).event
   prove if is_tapped and board.has_settled() { event is some(:accepted(_)) }
   prove if is_tapped and not board.has_settled() {
     event is none and board.tapped() == before.tapped()

@@ -1,8 +1,8 @@
 // However slow a player is, two clean taps on a blinking piece are enough.
 part of proved
 
-// The times between the scans while the piece is off, and once it's back.
-pub data Tap { held: List<Span>, rested: List<Span> }
+// The scans while the piece is off, and once it's back.
+pub data Tap { held: List<Wait>, rested: List<Wait> }
 
 // A settled board brings a question, and one of the blinking pieces is tapped. If the game doesn't
 // change, that piece is still blinking, and is tapped again.
@@ -11,6 +11,7 @@ pub fn two_taps_are_enough(
   table: [Move],
   scan: Squares,
   elapsed: Span,
+  replies: [Move],
   square: Squares,
   first: Tap,
   second: Tap,
@@ -18,7 +19,7 @@ pub fn two_taps_are_enough(
   claim if succeeds { result }
 
   spec seen = evidence(old board, scan)
-  prompt = asks_for_taps(edit board, table, scan, elapsed).prompt
+  prompt = asks_for_taps(edit board, table, scan, elapsed, replies).prompt
   spec asking = board
   spec is_invited = is_asking(old board, scan, board, prompt)
     and square.is_power_of_two()
@@ -35,6 +36,12 @@ pub fn two_taps_are_enough(
   spec is_ended = was_noticed and board.has_settled() and may_end(asking, table, scan ^ square)
   spec afresh = evidence(board, scan)
   proof fits_afresh(asking, holding, table, scan, square)
+  proof return_bits(scan, square, board.taps())
+  prove if is_ended {
+    has_ended(board, table, scan) and board.asked_about() != scan
+  }
+
+  prove if is_ended { is_returning(board, scan, square) }
   prove if is_ended { awaits_return(board, table, scan, square) }
   prove if was_noticed and not is_ended {
     awaits_tap(board, table, scan, square) and board.tapped() == square and board.scan() != scan
@@ -93,6 +100,7 @@ spec fn awaits_return(board: Board, table: [Move], asked: Squares, square: Squar
 spec fn is_returning(board: Board, asked: Squares, square: Squares) -> Bool {
   board.ended_about() == asked
     and (board.asked_about() is none or board.asked_about() == asked ^ square)
+    and board.reply_asked_about() is none
     and is_calm_rest(board, asked)
 }
 
@@ -142,11 +150,13 @@ spec fn is_return_step(before: Board, board: Board, event: Event?, table: [Move]
     and repeats_afresh(before, board)
 }
 
-// Whether the scan is neither half of a tap, nor the position, and there's no wobble.
+// Whether the scan is neither half of a tap, nor the position, and there's no wobble and no
+// question about a reply.
 spec fn is_afresh(before: Board, board: Board) -> Bool {
   scan = board.scan()
   scan != before.position()
     and not is_answer(before, scan)
+    and before.reply_asked_about() is none
     and ((scan ^ (before.asked_about() else scan)) & before.taps()) == 0
     and board.most_busy_seconds() <= 2
 }
@@ -155,6 +165,7 @@ spec fn waits_afresh(before: Board, board: Board, event: Event?) -> Bool {
   if is_afresh(before, board) and not board.has_settled() and before.ended_about() == board.scan() {
     event is none
       and board.ended_about() == board.scan()
+      and board.reply_asked_about() is none
       and (board.asked_about() is none or board.asked_about() == before.asked_about())
   }
 }
