@@ -1,10 +1,13 @@
 # Notes
 
 ## Open questions
-- **May a bump that undoes a capturing reply be put right without acting the capture out?** By the
-  ticket only squares seen empty since the pending move's board count, so a stray piece on the
-  capturer's old square would cost two moves. Rule 4 outranks that, so the reply is asked about. That
-  needs the reply to have been accepted, and its piece not to have been seen off its square since.
+- **What if a bump takes back an accepted reply, and with it the answered move?** By the ticket,
+  putting that right could still cost both moves: a capture would have to be acted out again, and a
+  move that could have captured the replying piece isn't pending again. Rule 4 outranks that. Once
+  the board settles as it was, the first move is pending and the reply is asked about. The mover's
+  moves on the way there need a tap.
+- **Is the sixth bump in README.md acceptable as a limit of rule 4?** It's what remains of the above:
+  three ways home whose scans the ticket gives another meaning. Each can cost two moves.
 - **What if half of a tap on a reply means something to the mover?** Rule 9 outranks the ticket
   there. The question stays up even if that board fits one of the mover's moves, and a piece doesn't
   blink if lifting it would show the position. Neither can happen in chess.
@@ -39,7 +42,7 @@ The owner has decided these:
   apart, the program needs a button or a menu.
 - A bump that happens to make a legal move is accepted, and putting the pieces back takes it back.
   So a real move can be taken back too, until the next one is made. A setting turns that off.
-- The five bumps that README.md lists stay as limits of rule 4, and programs should offer an undo
+- The first five bumps in README.md stay as limits of rule 4, and programs should offer an undo
   button.
 - A move with no `from` is never the same piece as another. So where a new piece can replace one on
   the board, pushing that one onto a legal square is accepted as a placement there.
@@ -112,6 +115,7 @@ The rest are:
   be acted out again. The mover's own moves still need a tap.
 - The way back from a bump includes the way from the pending move's board to the position.
 - An answered move that's taken back is judged on every square seen empty since its turn's position
-  last showed. So it isn't pending again if its piece could have captured the piece that replied.
+  last showed. So it isn't pending again if its piece could have captured the piece that replied,
+  until the board settles on that reply again. A repair prompt may show for that one scan.
 - A slow tap on a new piece shows the position, but doesn't take an answered move back.
 - A chime cuts off the one before it, so two events that are a scan apart sound like one.

@@ -126,7 +126,7 @@ a2 may not have finished. `square_named("a2")` returns a square of an 8 by 8 boa
 The sensors can't tell pieces apart, so two that are put back in each other's places go unnoticed.
 
 ### Offer an undo button
-Five kinds of bump can't be put right by putting the pieces back, since their scans look just like
+Six kinds of bump can't be put right by putting the pieces back, since their scans look just like
 real play:
 1. A stray piece that makes a legal placement stands.
 2. So does a bumped move whose way back is a legal move, or a stage of one.
@@ -135,6 +135,10 @@ real play:
    right loses the way home.
 5. So can a bump that pushes one piece onto another's square, if putting those back makes a second
    move.
+6. A bump that undoes a reply also takes back the move that it answered. Putting it right normally
+   accepts both again, or asks about the reply. It may not if the reply's capturing piece was knocked
+   off too, if an earlier position shows on the way, or if the board then fits one of the first
+   player's moves or looks like half of a tap.
 
 So your program should offer an undo button. Keep your game as it was before each move, and go back
 with a new Board, whose prompts guide the pieces there:

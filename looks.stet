@@ -291,6 +291,18 @@ spec fn Referee.has_reopened(self, answered: Answered) -> Bool {
     and @reopened()?.board == answered.board
 }
 
+// Whether the answered move has just become pending again, on the board that its reply had left.
+spec fn Referee.has_resumed(self, before: Referee, table: [Move], board: Squares) -> Bool {
+  not before.is_asking()
+    and @pending is some(pending)
+    and before.bumped_from(board)?.board == pending.board
+    and before.pending?.move != pending.move
+    and table.has(pending.move)
+    and pending.lifted == pending.board & ~board
+    and pending.home() == board
+    and pending.question() is none
+}
+
 // Whether nothing of the mover's has changed, but that any question is dropped and a repair noted.
 spec fn Referee.has_waited(self, before: Referee, pending: Pending) -> Bool {
   @position == before.position

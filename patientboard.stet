@@ -178,6 +178,7 @@ inline fn Board.advance(
   @referee.prepare(table, scan, @sensor.is_settled(), @sensor.flickering() != 0)
   is_noticed = @sensor.still_for >= @notice_time
   event = if is_noticed { @referee.look(table, replies, scan, @sensor.is_settled()) } else { none }
+  if event is none and @sensor.is_settled() { @referee.resume(table, scan) }
 
   prove @referee.has_glimpsed(scan)
   prompt = @prompt()
@@ -358,6 +359,9 @@ pub spec fn Board.answered_from(self) -> Squares? { @referee.answered?.position 
 
 // The answered move's board, if it has been taken back since the board last showed the position.
 pub spec fn Board.reopened(self) -> Squares? { @referee.reopened()?.board }
+
+// That board, if a bump may have taken the move back with a reply that left this scan.
+pub spec fn Board.bumped_from(self, scan: Squares) -> Squares? { @referee.bumped_from(scan)?.board }
 
 // Whether there's nothing more to make of the latest scan.
 pub spec fn Board.is_at_rest(self, table: [Move], replies: [Move]) -> Bool {

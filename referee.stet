@@ -90,6 +90,7 @@ pub type Referee {
   claim if @question is some(asked) { (asked.taps & @position & ~asked.lifted) == 0 }
   claim if @pending is some(pending) { @may_have(pending) }
   claim if @answered is some(answered) { @allows_take_back and answered.is_sound() }
+  claim if @reopened() is some(answered) { answered.position == @position }
 
 // Setting up the pieces is treated as a repair.
 pub fn Referee.new(position: Squares, allows_take_back: Bool) -> Referee {
@@ -206,8 +207,8 @@ pub fn Referee.look(
   spec decides = is_settled and board != before.position and not before.is_half_a_tap(board)
   spec follows = before.follows(table, replies)
   spec taps_reply = follows and before.pending?.is_tapped(board) == true
-  spec was_asked = (before.has_replies(replies) and before.pending?.board == board)
-    or before.reopened()?.board == board
+  spec was_asked =
+    (before.has_replies(replies) and before.pending?.board == board) or before.is_retracing(board)
   spec reopens =
     is_settled and before.is_left_in_position(board) and before.answered_on(board) is not none
 
@@ -352,7 +353,7 @@ pub fn Referee.look(
   }
 
   // A move that has been asked about is asked about again, even if the table has been narrowed.
-  needs_answer = answerable?.board == board or @reopened()?.board == board
+  needs_answer = answerable?.board == board or @is_retracing(board)
   if edit @pending is some(pending) { pending.is_asking = false }
   prove @has_glimpsed(board)
   prove @evidence(board) == before.evidence(board)
@@ -640,8 +641,8 @@ pub fn Referee.accept(edit self, board: Squares) {
 }
 
 fn Referee.take_back(edit self, board: Squares) {
-  answered =
-    @answered_on(board).map(move => Answered { ..move, refilled: move.refilled & ~@lifted })
+  answered = @answered_on(board)
+    .map(move => Answered { ..move, may_be_bumped: (move.refilled & @lifted) == 0 })
   self = Referee {
     position: board,
     undone: @position,

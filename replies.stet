@@ -15,8 +15,9 @@ pub data Pending {
 
 // The latest move that a reply accepted. It's forgotten once a move after the reply is accepted.
 pub data Answered {
-  // The board that the move left.
+  // The board that the move left, and where it landed. Two captures can leave the same board.
   board: Squares,
+  to: Squares,
   // Its turn, as the Referee would have it if the move had never been accepted.
   position: Squares,
   lifted: Squares,
@@ -24,10 +25,11 @@ pub data Answered {
   undone: Squares?,
   is_disturbed: Bool,
   is_taken_back: Bool = false,
-  // The board that an accepted reply left, and the squares that it emptied and filled again. Those
-  // that are emptied on the way back are dropped, since the reply has really been put back there.
+  // The board that an accepted reply left, and the squares that it emptied and filled again.
   reply_board: Squares = 0,
   refilled: Squares = 0,
+  // Whether that reply was taken back without any of those being emptied, as a bump could do.
+  may_be_bumped: Bool = false,
 }
 
 // A reply is only answer enough if it can be taken back. Nor can it say whether a piece was pushed.
@@ -82,9 +84,7 @@ fn Referee.is_tapping_reply(self, pending: Pending, replies: [Move], board: Squa
 // mean acting out the capture again, so it's asked about on its old evidence.
 fn Referee.reply_evidence(self, pending: Pending, board: Squares) -> Evidence {
   var lifted = pending.lifted
-  if @reopened() is some(move) and move.board == pending.board and move.reply_board == board {
-    lifted |= move.refilled
-  }
+  if @bumped_from(board) is some(move) and move.board == pending.board { lifted |= move.refilled }
 
   Evidence { position: pending.board, board, lifted, tapped: pending.question()?.tapped else 0 }
 }
@@ -244,6 +244,7 @@ fn Referee.answer(edit self, pending: Pending) {
     previous: @position,
     answered: Answered {
       board: pending.board,
+      to: pending.move.to,
       position: @position,
       lifted: @lifted,
       previous: @previous,
@@ -266,6 +267,44 @@ fn Referee.reopen(edit self, answered: Answered) {
     undone: answered.undone,
     answered: Answered { ..answered, is_taken_back: true },
   }
+}
+
+// A bump can take back a reply and the move that it answered, which may then not be pending. So
+// that move is pending again once the board has settled as it was, and the next scan asks about the
+// reply.
+pub fn Referee.resume(edit self, table: [Move], board: Squares) {
+  claim identical(self, Referee { ..old self, pending: @pending })
+  claim @pending == old @pending or @has_resumed(old self, table, board)
+
+  answered = @bumped_from(board) else return
+  if @is_asking() { return }
+
+  index = table.find_where(
+    move => move.after(@position) == answered.board and move.to == answered.to
+  ) else return
+  lifted = answered.board & ~board
+  if lifted == 0 or @pending?.move == table[index] { return }
+
+  last_question = Question { board, taps: 0, lifted, is_repeat: false }
+  @pending = Pending { move: table[index], board: answered.board, lifted, last_question }
+}
+
+// Whether any question is open, or may yet be repeated.
+fn Referee.is_asking(self) -> Bool {
+  @question is not none or @pending?.question() is not none or @ended is not none
+}
+
+// Returns the answered move, if a bump may have taken it back with a reply that left this board.
+pub fn Referee.bumped_from(self, board: Squares) -> Answered? {
+  answered = try @reopened()
+  if answered.may_be_bumped and answered.reply_board == board { answered } else { none }
+}
+
+// Whether the board shows an answered move that was taken back, or is on the way from there to a
+// reply that a bump may have undone.
+pub fn Referee.is_retracing(self, board: Squares) -> Bool {
+  move = @reopened() else return false
+  board == move.board or (move.may_be_bumped and is_between(board, move.board, move.reply_board))
 }
 
 // Returns the answered move, if it left this board and still stands.

@@ -170,3 +170,50 @@ test "a recapture that's really put back has to be acted out again" {
   game.scan(1h)
   expect game.news() == "back back" and game.prompt == prompt(:moving, lift: "d5", place: "d6 d7")
 }
+
+test "a bump costs no move that could have captured the piece that replied" {
+  (touches, moves, bump, square) = each(
+    ("d2-d4 h7-h6 h6 h6 c1-g5 h6-h5", "c1-g5 h6-h5", "h5 h6", "h5"),
+    ("d2-d4 h7-h6 h6 h6 c1-g5 h6xg5 g5 g5", "c1-g5 h6xg5", "h6", "g5"),
+  )
+  var game = Program.chess()
+  game.play(touches)
+  game.change(bump)
+  game.wait(2s)
+  expect game.news() == "d2-d4 h7-h6 {moves} back back" and game.pending() == ""
+  game.change(bump)
+  game.wait(2s)
+  expect game.news() == "" and game.prompt.kind == :confirm and game.prompt.lift == at(square)
+  game.play("{square} {square}")
+  expect game.news() == moves
+}
+
+test "nor does it swap that move for another capture" {
+  (capture, reply, square) = each(("e4xd5", "f5-f4", "f4"), ("e4xf5", "d5-d4", "d4"))
+  var game = Program.chess()
+  game.play("e2-e4 d7-d5 a2-a4 f7-f5 {capture}")
+  for _ in 0..3 {
+    game.change(reply.replace("-", " "))
+    game.wait(2s)
+  }
+
+  expect game.news() == "e2-e4 d7-d5 a2-a4 f7-f5 {capture} {reply} back back"
+  game.play("{square} {square}")
+  expect game.news() == "{capture} {reply}"
+}
+
+test "that move isn't pending again if a capture was really put back" {
+  var game = Program.chess()
+  game.play("d2-d4 h7-h6 h6 h6 c1-g5 h6xg5 g5 g5 g5-h6 g5 h6")
+  expect game.news() == "d2-d4 h7-h6 c1-g5 h6xg5 back back"
+  expect game.prompt == prompt(:moving, place: "h6") and game.pending() == ""
+}
+
+test "a move on the way back to a reply that a bump undid is asked about" {
+  table = [move("a1", "a2"), move("a1", "a3", via: "a2"), move("", "a2")]
+  var game = Program.scripted("a1 b1", [table, [move("b1", "a1")]])
+  game.play("a1-a2 b1-a1 a1-b1 a1")
+  expect game.news() == "a1-a2 b1-a1 back back" and game.pending() == "-a2"
+  game.play("b1 a1 a1")
+  expect game.news() == "a1-a2 b1-a1"
+}

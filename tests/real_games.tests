@@ -167,13 +167,24 @@ fn Players.any_bump(edit self) -> Squares {
   scattered
 }
 
-// Puts each square right after a bump, in any order and at any pace.
+// Puts each square right after a bump, in any order and at any pace. Returns the boards on the way.
+fn Players.bump_and_put_back(edit self) -> List<Squares> {
+  home = @pieces
+  var boards = List<Squares>()
+  _ = @touch(@any_bump(), @any_pause())
+  while @pieces != home {
+    boards.push(@pieces)
+    _ = @touch(@any_of(@pieces ^ home), @any_pause())
+  }
+
+  _ = @touch(0, 2s)
+  boards
+}
+
 fn Players.bump_and_mend(edit self, last_index: Int) {
   home = @pieces
   turns = @games.size
-  _ = @touch(@any_bump(), @any_pause())
-  while @pieces != home { _ = @touch(@any_of(@pieces ^ home), @any_pause()) }
-  _ = @touch(0, 2s)
+  _ = @bump_and_put_back()
   if @games.size < turns { @finish(last_index) }
 
   // A stray piece can make a move that only adds to the board, and that stands (README.md). The
@@ -371,4 +382,78 @@ test "no pushed capture is played as another move" (seed: u64) { _ = try_every_p
 
 test "the first games have many pushes" {
   expect List.filled_by(30, seed => try_every_push(u64(seed))).sum() > 500
+}
+
+// Plays until a reply has answered a move, and has been accepted too. Returns the reply's index.
+fn Players.play_until_answered(edit self) -> Int? {
+  for _ in 0..40 {
+    if @table.is_empty() { break }
+    (index, play) = @any_play()
+    turns = @games.size
+    replies = @game().after(play).plays()
+    @events.clear()
+    @act_out(play)
+    _ = @touch(0, 2s)
+    if replies.is_empty() { break }
+
+    (reply_index, reply) = @any_play_of(replies)
+    if @can_reply(reply) {
+      @reply(reply)
+      if @games.size == turns + 1 { @finish(reply_index) }
+      return reply_index
+    }
+
+    if @games.size == turns { @finish(index) }
+  }
+
+  none
+}
+
+// Bumps the board once a reply has answered a move. Returns how many moves had to be made again.
+fn bump_after_a_reply(rules: Rules, seed: u64) -> Int {
+  var players = Players.shuffled(rules, seed, gives_replies: true)
+  index = players.play_until_answered() else return 0
+  if players.table.is_empty() { return 0 }
+
+  games = players.games
+  home = players.pieces
+  reply = games[games.size - 2].plays()[index]
+  players.events.clear()
+  boards = players.bump_and_put_back()
+  lost = games.size - players.games.size
+  if lost < 0 {
+    expect players.events.size == 1 and (home & ~players.board.position()) == 0
+    return 0
+  }
+
+  if lost >= 2 {
+    // README.md lists these ways home, which look like real play.
+    earlier = games[..games.size - 2].last_items(2)
+    showed_earlier = earlier.any(game => boards.has(game.occupied()))
+    lifted_capturer = boards.any(board => (reply.move().replaced() & ~board) != 0)
+    if showed_earlier or lifted_capturer or players.is_for_mover() { return 0 }
+
+    prompt = players.touch(0, 2s)
+    if reply.kind == :promotion {
+      expect prompt.kind == :choose
+      return 0
+    }
+
+    _ = players.tap(players.any_of(prompt.lift & reply.move().to), 300ms)
+  } else if lost == 1 {
+    players.finish(index)
+  }
+
+  expect players.games == games and players.touch(0, 2s).kind == :ready
+  lost
+}
+
+// Whether the settled board fits one of the mover's moves, or is half of a tap.
+fn Players.is_for_mover(edit self) -> Bool {
+  (@touch(0, 2s).lift & ~@pieces) != 0 or @table.any(move => @board.fits(move))
+}
+
+test "a bump that takes back a reply and the move that it answered costs neither" {
+  lost = List.filled_by(3000, seed => bump_after_a_reply(Rules.all[seed % 3], u64(seed)))
+  expect lost.count(moves => moves == 2) >= 20
 }

@@ -10,12 +10,14 @@ import ./model {
 data Waiting { move: Move, opponent: Model, last_asked: Pieces }
 
 data Remembered {
+  landings: Pieces,
   board: Pieces,
   mover: Model,
   // How many moves have been accepted since, less those that were taken back.
   later_moves: Int = 0,
   // What an accepted reply left, and the pieces of its own that it stood on occupied squares.
-  after_reply: Pieces = Set(),
+  // It's forgotten if one of those is lifted to put it back.
+  after_reply: Pieces? = none,
   capturers: Pieces = Set(),
 }
 
@@ -41,7 +43,8 @@ fn Turns.glimpse(edit self, scan: Pieces) {
 }
 
 fn Turns.look(edit self, table: [Move], given: [Move], board: Pieces, is_settled: Bool) -> Event? {
-  @mover.must_ask = @reopened?.board == board
+  @mover.must_ask = @reopened is some(move)
+    and (move.board == board or is_on_the_way(board, move.board, move.after_reply))
   var pending = copy (@pending else return @look_as_before(table, board, is_settled))
   start = pending.opponent.position
   replies = given.filter(reply => reply.to != 0 and not result_of(reply, start).has_all(start))
@@ -168,7 +171,8 @@ fn Turns.answer(edit self, table: [Move], pending: Waiting) -> Event? {
   var next = Model { ..pending.opponent, since_ending: @mover.since_ending }
   next.show(@mover.kind, @mover.lift, @mover.place)
   if next.since_question.is_empty() { next.show(:ready, Set(), Set()) }
-  self = Turns { answered: Remembered { board: next.position, mover: @mover }, mover: next }
+  answered = Remembered { landings: set_of(pending.move.to), board: next.position, mover: @mover }
+  self = Turns { answered, mover: next }
   :accepted(try table.find(pending.move))
 }
 
@@ -207,11 +211,38 @@ fn Turns.remembered_after(self, before: Model, board: Pieces, is_take_back: Bool
       before.position.filter(square => board.has(square) and was_seen_empty(before, square))
     Remembered { ..move, later_moves: 1, after_reply: board, capturers }
   } else if move.later_moves == 1 and is_take_back {
-    capturers = move.capturers.filter(square => not was_seen_empty(before, square))
-    Remembered { ..move, later_moves: 0, capturers }
+    is_meant = move.capturers.any(square => was_seen_empty(before, square))
+    Remembered {
+      ..move,
+      later_moves: 0,
+      after_reply: if is_meant { none } else { move.after_reply },
+    }
   } else {
     none
   }
+}
+
+// Takes a settled board that brought no event.
+fn Turns.mend_bump(edit self, table: [Move], board: Pieces) {
+  lost = @reopened else return
+  is_open = not @mover.since_question.is_empty()
+    or @pending?.opponent.since_question.is_empty() == false
+    or @mover.since_ending.size == 2
+    or (@mover.since_ending is [asked, _, put_back] and asked == put_back)
+  if is_open or lost.after_reply != board or board.has_all(lost.board) { return }
+
+  moves = table.filter(move => result_of(move, @mover.position) == lost.board)
+  move = moves.first_where(each => set_of(each.to) == lost.landings) else return
+  if @pending?.move == move { return }
+  opponent = Model {
+    position: lost.board,
+    previous: @mover.position,
+    scans: [board],
+    scans_when_asked: [board],
+    is_disturbed: @mover.kind == :repair,
+  }
+
+  @pending = Waiting { move, opponent, last_asked: board }
 }
 
 fn Turns.judge(self, table: [Move], board: Pieces) -> Waiting? {
@@ -306,6 +337,7 @@ fn compare(seed: u64, touches: Int, edit run: Run) {
         none
       }
 
+      if count >= 3 and expected is none { turns.mend_bump(table, set_of(scan)) }
       expect report.event == expected and set_of(world.board.position()) == turns.mover.position
       expect report.prompt.kind == turns.mover.kind and world.board.pending() == turns.pending?.move
       expect set_of(report.prompt.lift) == turns.mover.lift
