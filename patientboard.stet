@@ -363,6 +363,9 @@ pub spec fn Board.reopened(self) -> Squares? { @referee.reopened()?.board }
 // That board, if a bump may have taken the move back with a reply that left this scan.
 pub spec fn Board.bumped_from(self, scan: Squares) -> Squares? { @referee.bumped_from(scan)?.board }
 
+// Whether the scan is that board, or on the way from there to such a reply.
+pub spec fn Board.is_retracing(self, scan: Squares) -> Bool { @referee.is_retracing(scan) }
+
 // Whether there's nothing more to make of the latest scan.
 pub spec fn Board.is_at_rest(self, table: [Move], replies: [Move]) -> Bool {
   @has_settled() and @referee.is_at_rest(table, replies, @scan())

@@ -173,7 +173,7 @@ pub fn always_responds(
       and before.asked_about() is none
       and not is_tapping_reply(before, scan)
       and not (has_replies(before, replies) and before.pending_board() == scan)
-      and before.reopened() != scan
+      and not before.is_retracing(scan)
       and not before.is_disturbed()
       and not may_be_going_back(before, scan)
       and table.count(move => move.explains(position, scan)) == 1
@@ -386,10 +386,15 @@ pub fn putting_back_restores(
     board.taps() == asked & ~position
   }
 
-  // A repair prompt names exactly the squares that are wrong.
-  claim if succeeds and board.has_noticed() and result.prompt.kind == :repair {
+  // A repair prompt names exactly the squares that are wrong. A scan that makes a move pending
+  // again has yet to be given its replies.
+  claim if succeeds and result.prompt.kind == :repair { board.is_disturbed() }
+  claim if succeeds
+      and board.has_noticed()
+      and result.prompt.kind == :repair
+      and not resumes(before, board) {
     home = repair_goal(board, table, replies)
-    board.is_disturbed() and every i in 0..64 {
+    every i in 0..64 {
       has(result.prompt.lift, i) == (has(scan, i) and not has(home, i))
         and has(result.prompt.place, i) == (has(home, i) and not has(scan, i))
     }
@@ -414,7 +419,7 @@ pub fn putting_back_restores(
   report = board.step_with_replies(scan, elapsed, table, replies)
 
   // With the prompt known as whole bitboards, the proof for each square is quick.
-  prove if board.has_noticed() and report.prompt.kind == :repair {
+  prove if board.has_noticed() and report.prompt.kind == :repair and not resumes(before, board) {
     home = repair_goal(board, table, replies)
     report.prompt.lift == scan & ~home and report.prompt.place == home & ~scan
   }

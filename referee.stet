@@ -271,6 +271,7 @@ pub fn Referee.look(
     pending.is_end_of_tap(board)
       or (@question is none
         and pending.is_answered_by(replies, board)
+        and pending.home() != board
         and not before.doubts_reply(table, pending, board))
   }
 

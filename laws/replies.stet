@@ -24,6 +24,15 @@ spec fn is_asked(board: Board) -> Bool {
   board.asked_about() == board.scan() and board.has_settled()
 }
 
+// Whether the board has settled as it was before a bump took back a reply and the move that it
+// answered, and that move has become pending again.
+spec fn resumes(before: Board, board: Board) -> Bool {
+  board.has_settled()
+    and board.pending() != before.pending()
+    and board.last_asked() == board.scan()
+    and board.pending_board() == before.bumped_from(board.scan())
+}
+
 pub fn tracks_the_pending_move(
   edit board: Board,
   scan: Squares,
@@ -42,7 +51,7 @@ pub fn tracks_the_pending_move(
       and not changes_game(result.event)
       and not shows_position(board)
       and not is_asked(board) {
-    board.pending() == before.pending()
+    board.pending() == before.pending() or resumes(before, board)
   }
 
   // It's judged afresh at each question.
@@ -111,13 +120,15 @@ pub fn only_a_reply_answers(
     is_answer(before, scan) or is_reply_answer(before, scan) or shows_reply(before, scan, replies)
   }
 
-  // Neither the mover's pause nor a bump that's being put right is taken for a reply unasked.
+  // Neither the mover's pause nor a bump that's being put right is taken for a reply unasked. Nor
+  // is a reply that has been in doubt.
   claim if succeeds
       and result.event is some(:accepted(_))
       and board.position() != scan
       and not is_reply_answer(before, scan) {
     not table.any(move => move.explains(before.position(), scan))
       and not may_be_undoing(before, scan)
+      and before.last_asked() != scan
   }
 
   board.step_with_replies(scan, elapsed, table, replies)
@@ -156,6 +167,7 @@ pub fn a_reply_is_answer_enough(
   // But a repair that ends at a reply brings back what that reply was asked on.
   claim if succeeds
       and board.pending_board() is some(pending)
+      and not resumes(before, board)
       and not (before.is_repairing() and before.last_asked() == scan and scan != start) {
     board.reply_lifted()
       == if scan == pending and board.has_noticed() {
@@ -212,9 +224,9 @@ pub fn remembers_the_answered_move(
       and board.reopened() == scan
   }
 
-  // It then needs a tap, whatever the table.
+  // It then needs a tap, whatever the table. So does a move on the way back to a bumped reply.
   claim if succeeds
-      and before.reopened() == scan
+      and (before.reopened() == scan or before.is_retracing(scan))
       and result.event is some(:accepted(_))
       and board.position() == scan {
     is_answer(before, scan)

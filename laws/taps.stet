@@ -263,15 +263,8 @@ fn scan_for_taps(edit board: Board, scan: Squares, wait: Wait, table: [Move]) ->
   spec before = board
   spec asked = before.asked_about() else 0
   spec is_tapping = is_half_a_tap(before, asked, scan)
-  spec glimpsed = (before.lifted() | (before.position() & ~scan)) & ~before.asked_on()
-  prove if is_tapping { not evidence(before, scan).lands_among(table, glimpsed) }
-  report = ends_few_questions(edit board, scan, wait.elapsed, table, wait.replies)
+  event = scan_for_endings(edit board, scan, wait, table)
   spec ends = board.has_settled() and may_end(before, table, scan)
-  prove if is_tapping { (board.asked_about() != asked) == ends }
-  prove if is_tapping and ends and not changes_game(report.event) {
-    board.ended_about() == asked and board.missing() == scan ^ asked
-  }
-
   prove if is_tapping and not ends {
     board.taps() == before.taps()
       and board.is_repeat() == before.is_repeat()
@@ -279,7 +272,7 @@ fn scan_for_taps(edit board: Board, scan: Squares, wait: Wait, table: [Move]) ->
   }
 
   prove if is_tapping and not ends and board.has_noticed() { board.tapped() == scan ^ asked }
-  prove if board.asked_about() == scan and board.has_settled() and not changes_game(report.event) {
+  prove if board.asked_about() == scan and board.has_settled() and not changes_game(event) {
     board.tapped() == 0
   }
 
@@ -287,7 +280,59 @@ fn scan_for_taps(edit board: Board, scan: Squares, wait: Wait, table: [Move]) ->
     before.would_fit(move, scan)
   }
 
-  prove if is_tapping and ends { board.asked_about() is none or board.asked_about() == scan }
+  spec is_still_ended = before.ended_about() is some(ended)
+    and has_ended(before, table, ended)
+    and scan == before.scan()
+    and board.has_settled()
+    and not changes_game(event)
+  prove if is_still_ended { board.ended_about() == before.ended_about() }
+  prove if is_still_ended and may_follow_replies(before, table) { board.asked_about() == scan }
+  prove if is_still_ended and board.asked_about() is none {
+    board.pending() is none or board.pending() == before.pending()
+  }
+
+  event
+}
+
+// A question that ends leaves the position or a new question, so no reply is followed.
+fn scan_for_endings(edit board: Board, scan: Squares, wait: Wait, table: [Move]) -> Event? {
+  spec before = old board
+  spec asked = before.asked_about() else 0
+  spec is_tapping = is_half_a_tap(before, asked, scan)
+
+  claim if succeeds { board.scan() == scan and follows_sensor(before, board) }
+  claim if succeeds and changes_game(result) { board.position() != before.position() }
+  claim if succeeds and is_tapping {
+    if board.has_settled() and may_end(before, table, scan) {
+      changes_game(result) or has_ended(board, table, asked)
+    } else {
+      board.asked_about() == asked
+    }
+  }
+
+  spec glimpsed = (before.lifted() | (before.position() & ~scan)) & ~before.asked_on()
+  prove if is_tapping { not evidence(before, scan).lands_among(table, glimpsed) }
+  prove if is_tapping { before.reply_asked_about() is none }
+  prove if may_end(before, table, scan) and scan != before.position() {
+    table.any(move => before.would_fit(move, scan))
+  }
+
+  report = ends_few_questions(edit board, scan, wait.elapsed, table, wait.replies)
+  prove follows_sensor(before, board)
+  spec ends = board.has_settled() and may_end(before, table, scan)
+  prove if is_tapping { (board.asked_about() != asked) == ends }
+
+  spec has_just_ended = is_tapping and ends and not changes_game(report.event)
+  prove if has_just_ended {
+    board.ended_about() == asked and board.missing() == scan ^ asked
+  }
+
+  prove if has_just_ended and scan != before.position() { board.asked_about() == scan }
+  prove if has_just_ended and scan != before.position() { board.tapped() == 0 }
+  prove if has_just_ended and scan == before.position() {
+    board.asked_about() is none and board.pending() is none
+  }
+
   report.event
 }
 
