@@ -6,8 +6,8 @@
   move that could have captured the replying piece isn't pending again. Rule 4 outranks that. Once
   the board settles as it was, the first move is pending and the reply is asked about. The mover's
   moves on the way there need a tap.
-- **Is the sixth bump in README.md acceptable as a limit of rule 4?** It's what remains of the above:
-  three ways home whose scans the ticket gives another meaning. Each can cost two moves.
+- **Is the sixth bump in README.md acceptable as a limit of rule 4?** It's what remains of the
+  above: three ways home whose scans the ticket gives another meaning. Each can cost two moves.
 - **What if half of a tap on a reply means something to the mover?** Rule 9 outranks the ticket
   there. The question stays up even if that board fits one of the mover's moves, and a piece doesn't
   blink if lifting it would show the position. Neither can happen in chess.
@@ -51,9 +51,10 @@ The owner has decided these:
 - Going dark before a new Board is the program's job.
 
 And these, about replies:
-- A move becomes *pending* when the board asks to confirm it, unless take-backs are off, or its piece
-  could have captured by landing on another square that was seen empty. That's judged afresh whenever
-  the mover's moves are asked about. It ends when the game changes or the board shows the position.
+- A move becomes *pending* when the board asks to confirm it, unless take-backs are off, or its
+  piece could have captured by landing on another square that was seen empty. That's judged afresh
+  whenever the mover's moves are asked about. It ends when the game changes or the board shows the
+  position.
 - Replies are ignored while nothing is pending. An unplayable one is refused. One that puts no piece
   down, or leaves no occupied square empty, is ignored.
 - Taps, buttons, take-backs and a board that fits one of the mover's moves come before any reply.
@@ -67,8 +68,8 @@ And these, about replies:
 - While a move is pending and has replies, repair prompts lead to the board that was last asked
   about. Its question is asked again there, with no restored event.
 - If the board settles on the answered move's board again, before any move after the reply is
-  accepted, the answered move is taken back and asked about. An accepted reply is taken back one scan
-  earlier. Only the latest answered move is remembered.
+  accepted, the answered move is taken back and asked about. An accepted reply is taken back one
+  scan earlier. Only the latest answered move is remembered.
 
 The rest are:
 - A capture onto the captured piece's square only fits once a scan has shown that square empty. One
@@ -111,8 +112,8 @@ The rest are:
 - Replies that are all ignored are the same as none, and so are those to a move that has left the
   table. Rule 10 then gives way to the old rules in one case: if the table is narrowed and the
   question is dropped, the move may be accepted unasked.
-- A repair ends for the replies once the board that it leads to is noticed, and a reply there needn't
-  be acted out again. The mover's own moves still need a tap.
+- A repair ends for the replies once the board that it leads to is noticed, and a reply there
+  needn't be acted out again. The mover's own moves still need a tap.
 - The way back from a bump includes the way from the pending move's board to the position.
 - An answered move that's taken back is judged on every square seen empty since its turn's position
   last showed. So it isn't pending again if its piece could have captured the piece that replied,

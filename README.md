@@ -136,9 +136,9 @@ real play:
 5. So can a bump that pushes one piece onto another's square, if putting those back makes a second
    move.
 6. A bump that undoes a reply also takes back the move that it answered. Putting it right normally
-   accepts both again, or asks about the reply. It may not if the reply's capturing piece was knocked
-   off too, if an earlier position shows on the way, or if the board then fits one of the first
-   player's moves or looks like half of a tap.
+   accepts both again, or asks about the reply. It may not if the reply's capturing piece was
+   knocked off too, if an earlier position shows on the way, or if the board then fits one of the
+   first player's moves or looks like half of a tap.
 
 So your program should offer an undo button. Keep your game as it was before each move, and go back
 with a new Board, whose prompts guide the pieces there:
@@ -173,28 +173,46 @@ bench/main.stet times a scan. On a desktop processor it takes about 0.1 µs with
 three times as long.
 
 ## What's proved
-These hold of the real `step`, for every timing and every table that it takes (patientboard.stet,
-proved.stet and laws/). It takes a table if all of its moves can be played. A tap is *under way*
-while the board differs from the one that was asked about by one lifted piece.
+These hold of the real `step` and `step_with_replies`, for every timing and every table that they
+take (patientboard.stet, proved.stet and laws/). They take a table if all of its moves can be
+played, and likewise the replies to a pending move. A tap is *under way* while the board differs
+from the one that was asked about by one lifted piece. A tap on a reply lasts until the board
+settles again.
 
 **Accepting and asking**
-- The game only changes to what the settled board shows, and an accepted move gives that board.
+- Unless a reply is made or put back, the game only changes to what the settled board shows, and an
+  accepted move gives that board. The next three points are about those changes.
 - A move is only accepted unasked if no other move gives the same board or could be pausing there.
 - Nor is it if the same piece could have captured by landing on a square that has been seen empty
   since the board last showed the position. So a capture that pushes its victim aside isn't played
   as that piece's other move. A new piece has no `from`, and is never the same piece.
 - Pieces that are just missing from the board never change the game without an answer.
 - Unless a tap is under way, a board that has changed and settled is accepted or asked about if it
-  fits a move, and is a take-back or gets a repair prompt if no move explains it.
+  fits a move, and is a take-back or gets a repair prompt if no move or reply explains it.
 - A move that fits and fills an empty square needs no question if no other move explains the board,
   the board was in order with no question open, it can't be such a push, and it isn't on the way
-  back from the last move or take-back.
+  back from the last move or take-back. That leaves out a pending move that has replies.
 - A move that lands on an occupied square fits only once a scan has shown that square empty. One
   scan is enough, unless the board goes back to the position in between. A swap needs no such scan,
   and nor does the board that a take-back undid.
 - `choose` accepts exactly the moves of the table that `fits` offers.
 
-**Taps**
+**Replies**
+- A move becomes pending when the board asks to confirm it, unless take-backs are off or its piece
+  could have captured on another square that was seen empty. It stays so until the game changes, the
+  board shows the position or the mover is asked again. The exception is an answered move that was
+  taken back with its reply, which may become the pending one when that reply's board settles again.
+- While a pending move has replies, a scan only accepts it after a tap or on a finished reply,
+  however long anyone takes.
+- Without a tap, a reply accepts nothing on a board that could be a stage of one of the mover's
+  moves, on the way back to the position, or on the way back from the last move or take-back.
+- Any other settled reply accepts the pending move, if that's still in the table. This leaves out a
+  tap that's under way, and a turn in which a reply was asked about or an answered move taken back.
+- An answered move is remembered while its reply is accepted or taken back, and not through any
+  other move. If its board is the position and settles, it's taken back, unless that may be half of
+  a tap. That board then accepts no move without a tap.
+
+**Taps,** in a question about the mover's own moves
 - In a question, a piece blinks if exactly one fitting move lands on its square, and not otherwise.
   But a new piece that turns others over only blinks if none of those do.
 - A question ends if the board settles with the tapped piece off, and shows the position or fits a
@@ -220,9 +238,10 @@ while the board differs from the one that was asked about by one lifted piece.
 - A player can pause at any stage of a legal move, whether it has one piece or several, as castling
   does. Unless they tap a piece, no other move is accepted. Nothing is taken back, and there's no
   repair prompt unless the board was already out of order. A stage has each of the move's pieces in
-  a hand or on its `from`, `via` or `to`, so this relies on your table's `via`.
-- If a board has settled without changing the game, waiting never changes it while the table stays
-  the same.
+  a hand or on its `from`, `via` or `to`, so this relies on your table's `via`. A reply that's put
+  all the way back isn't a pause.
+- If a board has settled without changing the game, waiting never changes it while the table and the
+  replies stay the same.
 
 **Bumps**
 - Say that take-backs are on, no question is open, the caller follows the events, and a bump leaves
@@ -231,10 +250,14 @@ while the board differs from the one that was asked about by one lifted piece.
   asked about and fits. A move that the bump made has been taken back, unless it only added pieces
   or a legal move explains the way back. Nothing else has happened to the game. The proof stops
   where a square that was right is disturbed again, as by a bounce, a second bump or a piece that's
-  slid home. The bumps that can't be put right are listed above.
-- A board that settles on the position again shows `ready`, with the game unchanged. A repair prompt
-  names exactly the wrong squares, and then no move is accepted unasked until the board is right or
-  the game has changed.
+  slid home. It's for scans without replies, when no answered move is remembered. The bumps that
+  can't be put right are listed above.
+- A board that settles on the position again shows `ready`, with the game unchanged, unless it's an
+  answered move's board.
+- A repair prompt names exactly the squares that differ from the position, or from the board that
+  was last asked about while replies are followed. That leaves out a scan that makes an answered
+  move pending again. Then only a tap or a reply accepts a move, until the board shows the position
+  or the game has changed.
 - If take-backs are on, a board that settles as it was before the last move takes that move back,
   provided that this fills an empty square, no legal move explains it and no tap is under way.
 
@@ -247,9 +270,10 @@ while the board differs from the one that was asked about by one lifted piece.
   pointed out three seconds after the settle time, or once they've changed in four different
   seconds if that's later.
 - A square is never called wobbling unless it has changed four times since the board last settled.
-- A Board keeps its settings, and a refused call changes nothing. `step` and `choose` never panic,
-  and don't allocate in the native code that's built here. That the other calls never panic is
-  proved by `stet release`, and not by `stet prove`.
+  This and the last point are only proved of `step`.
+- A Board keeps its settings, and a refused call changes nothing. Both steps and `choose` never
+  panic, and don't allocate in the native code that's built here. That the other calls never panic
+  is proved by `stet release`, and not by `stet prove`.
 
 Negative times, and a notice time longer than the settle time, are checked at run time where they're
 made.
@@ -259,7 +283,11 @@ The chimes, the `restored` event, the squares of the `ready` and `moving` prompt
 steady squares, squares that flicker in turn, that a piece's bounces aren't a wobble, which move a
 refusal names, `square_named` and the size of a Board.
 
+For replies: the prompts of their stages, that taps answer a question about one, that a move that's
+taken back fits again without being acted out, and that a whole bump can be put right.
+
 The events, prompts, wobbles and menus are also compared with a plain version that uses Sets.
 Simulated players with slow hands and stray elbows play whole games of the demo, chess, chess with
-drops, checkers and reversi. In random games of chess, they also push each captured piece onto every
-empty square that its capturer could have gone to. Nothing has been tried on real hardware.
+drops, checkers and reversi. They also reply instead of tapping, put replies back and bump them. In
+random games of chess, they push each captured piece onto every empty square that its capturer could
+have gone to. Nothing has been tried on real hardware.
