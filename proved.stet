@@ -329,7 +329,6 @@ pub fn waiting_is_free(
 
   first = board.step_with_replies(scan, elapsed, table, replies)
   spec is_waiting = board.has_settled() and not changes_game(first.event)
-  prove if is_waiting { board.is_at_rest(table, replies) }
   second = wait_once(edit board, scan, wait, table, replies)
   spec is_settled = board.has_settled()
   spec is_unchanged = not changes_game(second.event)

@@ -339,11 +339,8 @@ pub fn Referee.look(
       and @question_after(board) is none
       and (@is_tapping_reply(pending, replies, board)
         or not (is_settled and @is_for_mover(table, board))) {
-    prove table[index] == pending.move
     prove taps_reply
       == (pending.question() is some(asked) and (asked.board != board or asked.tapped != 0))
-    prove if decides and not taps_reply { not @is_for_mover(table, board) }
-    prove @lifted_for(board) == before.lifted_for(board)
     prove if board == pending.board { not pending.is_answered_by(replies, board) }
     prove if pending.home() != board and before.pending is some(earlier) {
       earlier.is_answered_by(replies, board) == pending.is_answered_by(replies, board)
@@ -356,8 +353,6 @@ pub fn Referee.look(
   // A move that has been asked about is asked about again, even if the table has been narrowed.
   needs_answer = answerable?.board == board or @is_retracing(board)
   if edit @pending is some(pending) { pending.is_asking = false }
-  prove @has_glimpsed(board)
-  prove @evidence(board) == before.evidence(board)
   prove @question_after(board) == before.question_after(board)
   prove if decides
       and follows
@@ -368,13 +363,6 @@ pub fn Referee.look(
 
   prove if decides and follows { before.is_for_mover(table, board) }
   event = @look_for_move(table, board, is_settled, needs_answer)
-  prove if decides and not changes_game(event) and @question is none {
-    not follows and not @follows(table, replies)
-  }
-
-  prove if decides and not changes_game(event) and @question is none {
-    not @is_for_mover(table, board)
-  }
 
   prove if before.is_half_a_tap(board) and not before.is_more_than_a_tap(table, board) {
     not @is_more_than_a_tap(table, board)

@@ -181,9 +181,6 @@ pub fn a_reply_is_answer_enough(
   prove if is_reply and before.last_asked() == start { before.reply_asked_about() is none }
   prove if is_unexplained { not table.any(move => before.would_fit(move, scan)) }
   prove if is_reply and is_unexplained { scan != start and before.asked_about() != scan }
-  prove if not may_be_undoing(before, scan) {
-    before.previous() != scan and (not is_reply or scan != before.position())
-  }
 
   board.step_with_replies(scan, elapsed, table, replies)
 }

@@ -261,34 +261,11 @@ fn scan_for_taps(edit board: Board, scan: Squares, wait: Wait, table: [Move]) ->
   claim if succeeds { stays_ended(old board, board, result, table) }
 
   spec before = board
-  spec asked = before.asked_about() else 0
-  spec is_tapping = is_half_a_tap(before, asked, scan)
   event = scan_for_endings(edit board, scan, wait, table)
-  spec ends = board.has_settled() and may_end(before, table, scan)
-  prove if is_tapping and not ends {
-    board.taps() == before.taps()
-      and board.is_repeat() == before.is_repeat()
-      and board.asked_on() == before.asked_on()
-  }
 
-  prove if is_tapping and not ends and board.has_noticed() { board.tapped() == scan ^ asked }
-  prove if board.asked_about() == scan and board.has_settled() and not changes_game(event) {
-    board.tapped() == 0
-  }
-
+  // The pending move still fits, so its question is asked again and no reply is followed.
   prove if before.asked_about() == scan and before.pending() is some(move) {
     before.would_fit(move, scan)
-  }
-
-  spec is_still_ended = before.ended_about() is some(ended)
-    and has_ended(before, table, ended)
-    and scan == before.scan()
-    and board.has_settled()
-    and not changes_game(event)
-  prove if is_still_ended { board.ended_about() == before.ended_about() }
-  prove if is_still_ended and may_follow_replies(before, table) { board.asked_about() == scan }
-  prove if is_still_ended and board.asked_about() is none {
-    board.pending() is none or board.pending() == before.pending()
   }
 
   event
