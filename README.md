@@ -256,8 +256,8 @@ settles again.
   answered move's board.
 - A repair prompt names exactly the squares that differ from the position, or from the board that
   was last asked about while replies are followed. That leaves out a scan that makes an answered
-  move pending again. Then only a tap or a reply accepts a move, until the board shows the position
-  or the game has changed.
+  move pending again. Then only a tap, a button or a reply accepts a move, until the board shows the
+  position or the game has changed.
 - If take-backs are on, a board that settles as it was before the last move takes that move back,
   provided that this fills an empty square, no legal move explains it and no tap is under way.
 
@@ -284,7 +284,8 @@ steady squares, squares that flicker in turn, that a piece's bounces aren't a wo
 refusal names, `square_named` and the size of a Board.
 
 For replies: the prompts of their stages, that taps answer a question about one, that a move that's
-taken back fits again without being acted out, and that a whole bump can be put right.
+taken back fits again without being acted out, what `choose` does to a pending or answered move, and
+that a whole bump can be put right.
 
 The events, prompts, wobbles and menus are also compared with a plain version that uses Sets.
 Simulated players with slow hands and stray elbows play whole games of the demo, chess, chess with
