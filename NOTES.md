@@ -1,20 +1,7 @@
 # Notes
 
 ## Open questions
-- **What if a bump takes back an accepted reply, and with it the answered move?** By the ticket,
-  putting that right could still cost both moves: a capture would have to be acted out again, and a
-  move that could have captured the replying piece isn't pending again. Rule 4 outranks that. Once
-  the board settles as it was, the first move is pending and the reply is asked about. The mover's
-  moves on the way there need a tap.
-- **Is the sixth bump in README.md acceptable as a limit of rule 4?** It's what remains of the
-  above: three ways home whose scans the ticket gives another meaning. Each can cost two moves.
-- **What if half of a tap on a reply means something to the mover?** Rule 9 outranks the ticket
-  there. The question stays up even if that board fits one of the mover's moves, and a piece doesn't
-  blink if lifting it would show the position. Neither can happen in chess.
-- **Can the move before an answered move still be taken back, once that one has been?** It can, "as
-  if it had never been accepted". So a program that gives replies may get three take-backs in a row.
-- **Should a button answer a question about a reply?** Buttons only offer the mover's moves. So if
-  no tap can pick the reply, as with a promotion, it has to be put back and the first move answered.
+There are none.
 
 ## Rules that must always hold
 1. A move counts only when the board has settled and fits exactly one legal move, or a player has
@@ -42,8 +29,7 @@ The owner has decided these:
   apart, the program needs a button or a menu.
 - A bump that happens to make a legal move is accepted, and putting the pieces back takes it back.
   So a real move can be taken back too, until the next one is made. A setting turns that off.
-- The first five bumps in README.md stay as limits of rule 4, and programs should offer an undo
-  button.
+- The six bumps in README.md stay as limits of rule 4, and programs should offer an undo button.
 - A move with no `from` is never the same piece as another. So where a new piece can replace one on
   the board, pushing that one onto a legal square is accepted as a placement there.
 - A capture that was just taken back fits without its square being seen empty again, so it ends a
@@ -70,6 +56,15 @@ And these, about replies:
 - If the board settles on the answered move's board again, before any move after the reply is
   accepted, the answered move is taken back and asked about. An accepted reply is taken back one
   scan earlier. Only the latest answered move is remembered.
+- If a bump takes back an accepted reply, and with it the answered move, then once the board settles
+  as it was, the first move is pending and the reply is asked about. The mover's moves on the way
+  there need a tap.
+- A question about a reply stays up even if half of a tap fits one of the mover's moves, and a piece
+  doesn't blink if lifting it would show the position. Neither can happen in chess.
+- Once an answered move has been taken back, the move before it can be too. So a program that gives
+  replies may get three take-backs in a row.
+- Buttons only offer the mover's moves. So if no tap can pick a reply that's asked about, as with a
+  promotion, it has to be put back and the first move answered.
 
 The rest are:
 - A capture onto the captured piece's square only fits once a scan has shown that square empty. One
