@@ -1,7 +1,17 @@
 # Notes
 
 ## Open questions
-There are none.
+- **Is a tap on a dozing board one of rule 9's two?** No, since the piece is dark and not blinking.
+  So a player who waits out the doze time before every tap never answers. The doze time has to be
+  longer than they take to begin one.
+- **And a tap on a board that has woken, but hasn't yet settled?** That piece does blink, so rule 9
+  counts it. It accepts nothing, as the ticket says, but the question is then a repeat. Otherwise a
+  slow second tap could end the question, and a third would be needed.
+- **What if the table or the replies change while the board dozes?** By rule 13 they aren't looked
+  at until it wakes, so the prompt may be out of date. An unplayable move is still refused.
+- **What if the doze time runs out while the game is still changing?** A late scan or a short doze
+  time can do that, as between the two moves of a reply. Rule 13 outranks the exact time: a scan
+  that changes the game, or makes an answered move pending again, leaves the dozing to the next.
 
 ## Rules that must always hold
 1. A move counts only when the board has settled and fits exactly one legal move, or a player has
@@ -20,6 +30,8 @@ There are none.
 11. No pause in my own move is accepted unasked as my opponent's reply.
 12. If my opponent replies too soon, or a bump does, putting that back gives me my turn again,
     within the limits on take-backs.
+13. A board that's left dozing is dark, and its game doesn't change, however long I'm away.
+14. With no doze time, the board never dozes, and no rule about dozing applies.
 
 ## Other rules
 The owner has decided these:
@@ -66,6 +78,16 @@ And these, about replies:
 - Buttons only offer the mover's moves. So if no tap can pick a reply that's asked about, as with a
   promotion, it has to be put back and the first move answered.
 
+And these, about dozing:
+- The board *dozes* once its scans have been the same for the doze time, whatever the prompt. By
+  default there's none. One that isn't longer than the settle time is refused.
+- While it dozes the lights are off, and the prompt, any question and any pending move stay as they
+  were. Neither dozing nor waking brings a chime or an event of its own.
+- Any scan that differs wakes it and starts the count again. So does a button that accepts a move.
+- A tap that begins while the board dozes, or before it has next settled, only wakes it. The
+  question is shown again once the piece is back, even if it's about a reply. Everything else that
+  wakes it counts as usual.
+
 The rest are:
 - A capture onto the captured piece's square only fits once a scan has shown that square empty. One
   scan is enough. If the swap was too quick for that, lifting the piece again brings the question.
@@ -88,7 +110,10 @@ The rest are:
   treated afresh. If it brings a question, that's a *repeat*, which a tap of any length answers. A
   repeat only ends early if the board settles on a move that lands on a square that was first seen
   empty during the tap. So a bounce of a square spoils one tap at most.
-- Every other tap has no time limit.
+- Every other tap has no time limit, even if the board dozes while the piece is off.
+- A slow waking tap can end a question like any other. Putting the piece back then brings a repeat,
+  and never accepts the move.
+- After a button, the doze time is counted from the next scan.
 - A take-back has to fill an empty square, so knocking off a newly added piece brings a repair
   prompt, and doesn't undo the move.
 - If the way back is also a legal move, or a stage of one, it's treated as that and isn't a
@@ -100,7 +125,9 @@ The rest are:
 - A move that's made before its table arrives brings a repair prompt, and then a question.
 - Each chime plays once, with no reminders. Lights blink once a second.
 - Once the lights have changed, they hold for 250 ms of the time that `step` is given, and then show
-  what's called for at that time. Prompts, events and chimes don't wait for them.
+  what's called for at that time. Prompts, events and chimes don't wait for them. Nor does dozing,
+  but what's left of the hold is then added to the dark's, to keep rule 7.
+- A chime plays to its end even if the board dozes.
 - A square is called wobbling once the board has gone three seconds more than the settle time
   without settling or a new square changing, and that square has changed in four different seconds.
 - `step` refuses a table with a move that lifts from an empty square or lands on a piece that stays.
