@@ -47,13 +47,15 @@ pub fn Cues.announce(edit self, event: Event) {
   }
 }
 
-pub fn Cues.step(edit self, prompt: Prompt, elapsed: Span) {
+pub fn Cues.step(edit self, prompt: Prompt, elapsed: Span, is_dozing: Bool) {
   @blink_time = (@blink_time + elapsed % blink_period) % blink_period
   @hold_left = max(@hold_left - elapsed, 0s)
-  lights = @lights_for(prompt)
-  if lights != @lights and @hold_left == 0s {
+
+  // Dozing doesn't wait for a hold. What's left of it goes to the dark, so a flash is no quicker.
+  lights = if is_dozing { 0 } else { @lights_for(prompt) }
+  if lights != @lights and (@hold_left == 0s or is_dozing) {
     @lights = lights
-    @hold_left = hold_time
+    @hold_left += hold_time
   }
 
   introduction = if prompt.kind != @shown { chime_for(prompt.kind) } else { none }

@@ -6,6 +6,7 @@ pub module
 must not panic
 
 import ./cues { Cues }
+import ./doze { Doze }
 import ./moves
 import ./referee { Referee, changes_game }
 import ./sensor { Sensor }
@@ -26,7 +27,9 @@ pub data Settings {
   // Whether putting the pieces back undoes the last move. It's the only cure for a bump that
   // happens to make a legal move.
   allows_take_back: Bool = true,
-} where notice_time <= settle_time
+  // How long the board has to be still before its lights go off, or none if they never do.
+  doze_time: Span? = none,
+} where notice_time <= settle_time and if doze_time is some(time) { time > settle_time }
 
 // What one scan led to.
 pub data Report {
@@ -36,6 +39,8 @@ pub data Report {
   lights: Squares,
   // The pitch to sound until the next scan, in hertz, or none for silence.
   tone: u16?,
+  // Whether the board has been left for the doze time, and is dark.
+  is_dozing: Bool = false,
 }
 
 // The move at this index of the table lifts from an empty square, or lands on a piece that stays.
@@ -69,8 +74,9 @@ ChoiceError is Shown {
 }
 
 // All of the live state. The table of legal moves stays with the caller.
-pub type Board { notice_time: Span, sensor: Sensor, referee: Referee, cues: Cues }
+pub type Board { notice_time: Span, sensor: Sensor, doze: Doze, referee: Referee, cues: Cues }
   claim @notice_time <= @sensor.settle_time
+  claim if @doze.doze_time is some(time) { time > @sensor.settle_time }
   // Every scan is glimpsed.
   claim @referee.has_glimpsed(@sensor.scan)
 
@@ -84,6 +90,7 @@ pub fn Board.new(position: Squares, settings: Settings = Settings {}) -> Board {
   Board {
     notice_time: settings.notice_time,
     sensor: Sensor.new(position, settings.settle_time),
+    doze: Doze.new(settings.doze_time),
     referee: Referee.new(position, settings.allows_take_back),
     cues: Cues.new(),
   }
@@ -174,17 +181,24 @@ inline fn Board.advance(
   table: [Move],
   replies: [Move],
 ) -> Report {
+  if scan != @sensor.scan { @doze.stir() }
   @sensor.read(scan, elapsed)
-  @referee.prepare(table, scan, @sensor.is_settled(), @sensor.flickering() != 0)
-  is_noticed = @sensor.still_for >= @notice_time
-  event = if is_noticed { @referee.look(table, replies, scan, @sensor.is_settled()) } else { none }
-  if event is none and @sensor.is_settled() { @referee.resume(table, scan) }
+
+  // A dozing board isn't looked at, so not even a new table can change its game.
+  var event: Event? = none
+  if not @doze.is_dozing {
+    is_settled = @sensor.is_settled()
+    @referee.prepare(table, scan, is_settled, @sensor.flickering() != 0)
+    if @sensor.still_for >= @notice_time { event = @referee.look(table, replies, scan, is_settled) }
+    has_resumed = event is none and is_settled and @referee.resume(table, scan)
+    @doze.count(elapsed, is_busy: changes_game(event) or has_resumed)
+  }
 
   prove @referee.has_glimpsed(scan)
   prompt = @prompt()
   if event is some(happened) { @cues.announce(happened) }
-  @cues.step(prompt, elapsed)
-  Report { event, prompt, lights: @cues.lights, tone: @cues.tone() }
+  @cues.step(prompt, elapsed, @doze.is_dozing)
+  Report { event, prompt, lights: @cues.lights, tone: @cues.tone(), is_dozing: @doze.is_dozing }
 }
 
 fn Board.prompt(self) -> Prompt {
@@ -234,6 +248,7 @@ pub fn Board.choose(edit self, table: [Move], index: Int) fails ChoiceError {
   if not @fits(move) { fail :does_not_fit }
 
   @referee.accept(@sensor.scan)
+  @doze.stir()
   @cues.announce(:accepted(index))
 }
 
@@ -250,6 +265,7 @@ pub spec fn Board.settings(self) -> Settings {
     notice_time: @notice_time,
     settle_time: @sensor.settle_time,
     allows_take_back: @referee.allows_take_back,
+    doze_time: @doze.doze_time,
   }
 }
 

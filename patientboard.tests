@@ -1,12 +1,13 @@
 import bytes
 
-test "the live state fits in 512 bytes" {
+test "the live state fits in 576 bytes" {
   size = bytes.memory_size(Board.new(0)) else panic("a Board can be measured")
-  expect size <= 512
+  expect size <= 576
 }
 
 test "the default settings are those that README.md gives" {
   expect Settings {} == Settings { notice_time: 150ms, settle_time: 1s, allows_take_back: true }
+  expect Settings {}.doze_time is none
 }
 
 test "a refusal names the first move that can't be played" {

@@ -271,22 +271,23 @@ fn Referee.reopen(edit self, answered: Answered) {
 
 // A bump can take back a reply and the move that it answered, which may then not be pending. So
 // that move is pending again once the board has settled as it was, and the next scan asks about the
-// reply.
-pub fn Referee.resume(edit self, table: [Move], board: Squares) {
+// reply. Returns whether that has happened.
+pub fn Referee.resume(edit self, table: [Move], board: Squares) -> Bool {
   claim identical(self, Referee { ..old self, pending: @pending })
-  claim @pending == old @pending or @has_resumed(old self, table, board)
+  claim if result { @has_resumed(old self, table, board) } else { @pending == old @pending }
 
-  answered = @bumped_from(board) else return
-  if @is_asking() { return }
+  answered = @bumped_from(board) else return false
+  if @is_asking() { return false }
 
   index = table.find_where(
     move => move.after(@position) == answered.board and move.to == answered.to
-  ) else return
+  ) else return false
   lifted = answered.board & ~board
-  if lifted == 0 or @pending?.move == table[index] { return }
+  if lifted == 0 or @pending?.move == table[index] { return false }
 
   last_question = Question { board, taps: 0, lifted, is_repeat: false }
   @pending = Pending { move: table[index], board: answered.board, lifted, last_question }
+  true
 }
 
 // Whether any question is open, or may yet be repeated.

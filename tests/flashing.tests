@@ -53,3 +53,17 @@ test "the lights hold for 250 ms, and then show what's called for" (seed: u64) {
     expect report.lights == lights
   }
 }
+
+test "dozing cuts a light short, and waking doesn't bring it back within half a second" {
+  settings = Settings { notice_time: 0s, settle_time: 0s, doze_time: 50ms }
+  var board = Board.new(at("a1 c1"), settings), scan = at("a1 c1"), lit = List<Duration>()
+  table = [move("a1", "b1"), move("c1", "b1")]
+  for count in 0..120 {
+    if count % 10 == 0 { scan ^= at("a1") }
+    report = board.step(scan, 10ms, table)
+    expect report.is_dozing == (count % 10 >= 5)
+    if report.lights != 0 { lit.push(10ms * count) }
+  }
+
+  expect lit == [0ms, 500ms, 1s].flat_map(start => List.filled_by(5, count => start + 10ms * count))
+}

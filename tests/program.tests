@@ -3,8 +3,6 @@ import patientboard { Board, Event, Move, Prompt, PromptKind, Settings, Squares 
 import ../helpers { at }
 import ./games { Game }
 
-const scan_period = 50ms
-
 // A script lists the moves of each turn, which are legal if they can be played.
 pub type Rules = chess | script(List<List<Move>>)
 
@@ -15,18 +13,27 @@ pub data Program {
   pieces: Squares,
   played: List<Move> = [],
   gives_replies: Bool = true,
+  scan_period: Duration = 50ms,
   // Each event, as a word such as "e2-e4", "back" or "restored".
   events: List<Text> = [],
   prompt: Prompt = Prompt { kind: :ready },
   kinds_shown: Set<PromptKind> = Set(),
+  lights: Squares = 0,
+  is_dozing: Bool = false,
+  // The tone of each scan that had one.
+  tones: List<u16> = [],
 }
 
 pub fn Program.chess(settings: Settings = Settings {}) -> Program {
   set_up(:chess, Game.new(:chess).occupied(), settings)
 }
 
-pub fn Program.scripted(position: Str, take tables: List<List<Move>>) -> Program {
-  set_up(:script(tables), at(position), Settings {})
+pub fn Program.scripted(
+  position: Str,
+  take tables: List<List<Move>>,
+  settings: Settings = Settings {},
+) -> Program {
+  set_up(:script(tables), at(position), settings)
 }
 
 fn set_up(take rules: Rules, pieces: Squares, settings: Settings) -> Program {
@@ -56,7 +63,7 @@ fn chess_table_after(played: [Move]) -> List<Move> {
   game.plays().map(play => play.move())
 }
 
-pub fn Program.scan(edit self, elapsed: Duration = scan_period) {
+pub fn Program.scan(edit self, elapsed: Duration? = none) {
   table = @table()
   replies: List<Move> = if @gives_replies and @board.pending() is some(move) {
     @table_after(@played + [move])
@@ -64,9 +71,12 @@ pub fn Program.scan(edit self, elapsed: Duration = scan_period) {
     []
   }
 
-  report = @board.step_with_replies(@pieces, elapsed, table, replies)
+  report = @board.step_with_replies(@pieces, elapsed else @scan_period, table, replies)
   @prompt = report.prompt
   @kinds_shown.add(report.prompt.kind)
+  @lights = report.lights
+  @is_dozing = report.is_dozing
+  if report.tone is some(tone) { @tones.push(tone) }
   if report.event is some(event) { @follow(event, table) }
 }
 
@@ -85,7 +95,7 @@ pub fn Program.follow(edit self, event: Event, table: [Move]) {
 }
 
 pub fn Program.wait(edit self, time: Duration) {
-  for _ in 0..time / scan_period { @scan() }
+  for _ in 0..time / @scan_period { @scan() }
 }
 
 // Changes the squares all at once, and scans just once.
