@@ -238,7 +238,7 @@ spec fn Referee.follows(self, table: [Move], replies: [Move]) -> Bool {
 
 // Whether the board is either half of a tap on a reply that's being asked about.
 spec fn Pending.is_tapped(self, board: Squares) -> Bool {
-  @question() is some(asked) and asked.after(board) is some(kept) and kept.tapped != 0
+  @question() is some(asked) and asked.after(board, :awake) is some(kept) and kept.tapped != 0
 }
 
 // Whether a move is pending, and there's nothing more to make of the settled board.

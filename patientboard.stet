@@ -181,24 +181,24 @@ inline fn Board.advance(
   table: [Move],
   replies: [Move],
 ) -> Report {
-  if scan != @sensor.scan { @doze.stir() }
+  if scan != @sensor.scan { @doze.touch() }
   @sensor.read(scan, elapsed)
 
   // A dozing board isn't looked at, so not even a new table can change its game.
   var event: Event? = none
-  if not @doze.is_dozing {
+  if not @doze.is_dozing() {
     is_settled = @sensor.is_settled()
-    @referee.prepare(table, scan, is_settled, @sensor.flickering() != 0)
+    @referee.prepare(table, scan, is_settled, @sensor.flickering() != 0, @doze.touched_while)
     if @sensor.still_for >= @notice_time { event = @referee.look(table, replies, scan, is_settled) }
     has_resumed = event is none and is_settled and @referee.resume(table, scan)
-    @doze.count(elapsed, is_busy: changes_game(event) or has_resumed)
+    @doze.count(elapsed, is_settled, is_busy: changes_game(event) or has_resumed)
   }
 
   prove @referee.has_glimpsed(scan)
   prompt = @prompt()
   if event is some(happened) { @cues.announce(happened) }
-  @cues.step(prompt, elapsed, @doze.is_dozing)
-  Report { event, prompt, lights: @cues.lights, tone: @cues.tone(), is_dozing: @doze.is_dozing }
+  @cues.step(prompt, elapsed, @doze.is_dozing())
+  Report { event, prompt, lights: @cues.lights, tone: @cues.tone(), is_dozing: @doze.is_dozing() }
 }
 
 fn Board.prompt(self) -> Prompt {
@@ -248,7 +248,7 @@ pub fn Board.choose(edit self, table: [Move], index: Int) fails ChoiceError {
   if not @fits(move) { fail :does_not_fit }
 
   @referee.accept(@sensor.scan)
-  @doze.stir()
+  @doze.touch()
   @cues.announce(:accepted(index))
 }
 

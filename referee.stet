@@ -1,4 +1,5 @@
 // Decides what a still board means, and what to show the players.
+import ./doze { Alertness }
 import ./moves { Move, Squares, is_between }
 import ./survey { Evidence, Survey, survey, survey_replies }
 
@@ -41,6 +42,8 @@ pub data Question {
   // The evidence that it was asked on.
   lifted: Squares,
   tapped: Squares = 0,
+  // How alert the board was when that tap began. Unless it was awake, the tap only wakes it.
+  tapped_while: Alertness = :awake,
   // Whether it's being asked again because a slow tap ended it. The next tap can take any time.
   is_repeat: Bool,
 }
@@ -50,6 +53,8 @@ pub data EndedQuestion {
   board: Squares,
   // The tapped piece's square, or no squares once that piece has been put back.
   missing: Squares,
+  // Whether that tap only wakes the board.
+  is_waking_tap: Bool,
 }
 
 pub type Referee {
@@ -71,6 +76,8 @@ pub type Referee {
   pub readonly undone: Squares? = none,
   pub readonly pending: Pending? = none,
   pub readonly answered: Answered? = none,
+  // How alert the board was when it changed to the latest scan.
+  pub readonly touched_while: Alertness = :awake,
 }
   claim @prompt.kind != :wobbling
   claim (@lifted & ~@position) == 0
@@ -104,6 +111,7 @@ pub fn Referee.prepare(
   scan: Squares,
   is_settled: Bool,
   is_wobbling: Bool,
+  touched_while: Alertness,
 ) {
   spec before = old self
 
@@ -145,6 +153,7 @@ pub fn Referee.prepare(
   })
 
   @glimpse(scan)
+  @touched_while = touched_while
 
   // A piece that wobbles, or is lifted to center it, can look like a tap and isn't one.
   if is_wobbling {
@@ -172,12 +181,13 @@ fn Referee.drop_question(edit self) {
 
 // Ends the question in the middle of a tap, which the player may yet finish.
 fn Referee.end_question(edit self, board: Squares) {
-  asked = @question.take() else return
+  asked = @question_after(board) else return
+  @question = none
   @ended = asked.ended_on(board)
 }
 
 fn Question.ended_on(self, board: Squares) -> EndedQuestion {
-  EndedQuestion { board: @board, missing: board ^ @board }
+  EndedQuestion { board: @board, missing: board ^ @board, is_waking_tap: @tapped_while != :awake }
 }
 
 // A swap leaves the same squares occupied, just as a bump that's been put right does, and that's
@@ -351,7 +361,7 @@ pub fn Referee.look(
   }
 
   // A move that has been asked about is asked about again, even if the table has been narrowed.
-  needs_answer = answerable?.board == board or @is_retracing(board)
+  needs_answer = answerable?.board == board or @is_retracing(board) or @is_slow_waking_tap(board)
   if edit @pending is some(pending) { pending.is_asking = false }
   prove @question_after(board) == before.question_after(board)
   prove if decides
@@ -473,29 +483,50 @@ fn Referee.question_after(self, board: Squares) -> Question? {
   }
 
   asked = try @question
-  asked.after(board)
+  asked.after(board, @touched_while)
 }
 
 // A question is dropped as soon as the board changes by anything but a tap.
-fn Question.after(self, board: Squares) -> Question? {
+fn Question.after(self, board: Squares, touched_while: Alertness) -> Question? {
   spec missing = board ^ @board
 
   claim result
     == if board == @board {
-      some(self)
+      some(@put_back())
     } else if missing.is_power_of_two() and (missing & @taps) != 0 {
-      some(Question { ..self, tapped: missing })
+      some(@lift(missing, touched_while))
     } else {
       none
     }
 
   changed = board ^ @board
-  if changed == 0 { return self }
+  if changed == 0 { return @put_back() }
   if changed.is_power_of_two() and (changed & @taps) != 0 {
-    Question { ..self, tapped: changed }
+    @lift(changed, touched_while)
   } else {
     none
   }
+}
+
+// A tap that's under way carries on, even if the board has dozed since it began.
+fn Question.lift(self, square: Squares, touched_while: Alertness) -> Question {
+  if square == @tapped {
+    self
+  } else {
+    Question { ..self, tapped: square, tapped_while: touched_while }
+  }
+}
+
+// A waking tap is forgotten. But if the piece was already blinking, the next tap has to be enough.
+fn Question.put_back(self) -> Question {
+  if @tapped_while == :awake { return self }
+  is_repeat = @is_repeat or @tapped_while == :waking
+  Question { ..self, tapped: 0, tapped_while: :awake, is_repeat }
+}
+
+// Whether the board is either half of a waking tap that was slow enough to end its question.
+pub fn Referee.is_slow_waking_tap(self, board: Squares) -> Bool {
+  @ended_after(board)?.is_waking_tap == true
 }
 
 fn Referee.ended_after(self, board: Squares) -> EndedQuestion? {

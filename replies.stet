@@ -49,12 +49,13 @@ fn Referee.notice(edit self, board: Squares) {
   claim @keeps_pending(before, board)
   claim if before.pending is some(was) and @pending is some(kept) {
     kept.home() == was.home()
-      and kept.question() == if was.question() is some(asked) { asked.after(board) } else { none }
+      and kept.question()
+        == if was.question() is some(asked) { asked.after(board, @touched_while) } else { none }
   }
 
   if board == @position and @reopened() is not none { @answered = none }
   is_repairing = @is_repairing()
-  if edit @pending is some(pending) { pending.notice(board, is_repairing) }
+  if edit @pending is some(pending) { pending.notice(board, is_repairing, @touched_while) }
 }
 
 // For replies a repair ends at the board that was last asked about, though `is_disturbed` doesn't.
@@ -105,7 +106,10 @@ fn Referee.look_for_reply(
 
   proved require @pending == pending and table.has(pending.move)
   proved require @question_after(board) is none
-  proved require if pending.question() is some(asked) { asked.after(board) == asked }
+  proved require if pending.question() is some(asked) {
+    asked.after(board, @touched_while) == asked
+  }
+
   proved require @is_tapping_reply(pending, replies, board)
     or not (is_settled and @is_for_mover(table, board))
 
@@ -192,8 +196,8 @@ fn Referee.answer_or_ask(
   proved require (found.landings & ~seen.board) == 0
   proved require (found.landings & pending.board & ~seen.lifted) == 0
 
-  // Once a reply has been asked about, only a tap will do.
-  is_meant = if pending.home() == seen.board {
+  // Once a reply has been asked about, only a tap will do, and not a waking one.
+  is_meant = if pending.home() == seen.board or @is_slow_waking_tap(seen.board) {
     seen.tapped != 0 and found.picked == 1
   } else {
     @is_certain_reply(pending, own, found, seen.board)
@@ -334,10 +338,14 @@ pub fn Pending.question(self) -> Question? {
 // Returns the board that was last asked about.
 pub fn Pending.home(self) -> Squares { @last_question?.board else @board }
 
-fn Pending.notice(edit self, board: Squares, is_repairing: Bool) {
+fn Pending.notice(edit self, board: Squares, is_repairing: Bool, touched_while: Alertness) {
   if board == @board { @lifted = 0 }
   if @question() is some(asked) {
-    if asked.after(board) is some(kept) { @last_question = kept } else { @is_asking = false }
+    if asked.after(board, touched_while) is some(kept) {
+      @last_question = kept
+    } else {
+      @is_asking = false
+    }
   }
 
   // Doing what the repair prompt showed has to be enough to bring its question back.
