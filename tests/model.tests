@@ -1,6 +1,6 @@
 // Compares the package with a plain version that works on Sets of squares and keeps its whole
 // history. It calls nothing of the package's.
-import patientboard { Board, Event, Move, PromptKind, Settings, Squares }
+import patientboard { Board, Event, Move, PromptKind, Settings, Span, Squares }
 import random
 
 pub type Pieces = Set<Int>
@@ -39,6 +39,33 @@ pub fn is_on_the_way(board: Pieces, position: Pieces, goal: Pieces?) -> Bool {
     and position.union(home).has_all(board)
 }
 
+// How a change found the board: dark, lit but not yet settled after a doze, or neither.
+pub type Found = dark | just_lit | awake
+
+// Keeps a letter for each scan, which is d if the board dozed, s if it had settled, and otherwise
+// u.
+pub data Sleep { doze_scans: Int?, history: Text = "", found: Found = :awake }
+
+pub fn Sleep.settings(self) -> Settings {
+  doze_time: Span? = if @doze_scans is some(scans) { 100ms * scans } else { none }
+  Settings { notice_time: 100ms, settle_time: 300ms, doze_time }
+}
+
+pub fn Sleep.is_dozing(self) -> Bool { @history.ends_with("d") }
+
+// Takes how many scans before this one were the same, and returns whether it's looked at.
+pub fn Sleep.looks(edit self, count: Int) -> Bool {
+  if count > 0 { return not @is_dozing() }
+  was_dozing = @history.bytes.last_where(letter => letter != 'u') == 'd'
+  @found = if @is_dozing() { :dark } else if was_dozing { :just_lit } else { :awake }
+  true
+}
+
+pub fn Sleep.record(edit self, count: Int, is_busy: Bool) {
+  is_due = @doze_scans is some(scans) and count >= scans and not is_busy
+  @history.add(if is_due { "d" } else if count >= 3 { "s" } else { "u" })
+}
+
 pub data Model {
   position: Pieces,
   previous: Pieces? = none,
@@ -55,6 +82,10 @@ pub data Model {
   // The board of the last question that a slow tap ended, followed by the board that ended it and
   // each different one that has been noticed since.
   since_ending: List<Pieces> = [],
+  // How the board was found by the latest change, the latest tap and the one that ended a question.
+  found: Found = :awake,
+  tap_found: Found = :awake,
+  ending_found: Found = :awake,
   kind: PromptKind = :ready,
   lift: Pieces = Set(),
   place: Pieces = Set(),
@@ -125,10 +156,21 @@ pub fn Model.follow_question(edit self, board: Pieces) {
   asked = @since_question.first() else return
   missing = asked.difference(board)
   if asked.has_all(board) and missing.size <= 1 and @taps.has_all(missing) {
+    last_held = @since_question.last_where(seen => seen != asked)
+    if board != asked and last_held != board { @tap_found = @found }
     if @since_question.last() != board { @since_question.push(board) }
+    if board == asked and last_held is not none and @tap_found != :awake {
+      @since_question = [asked]
+      if @tap_found == :just_lit { @is_repeat = true }
+    }
   } else {
     @since_question.clear()
   }
+}
+
+pub fn Model.is_in_waking_tap(self) -> Bool {
+  @ending_found != :awake
+    and (@since_ending.size == 2 or (@since_ending is [asked, _, put_back] and asked == put_back))
 }
 
 // Whether a move fits that lands on a square which was first seen empty after the question.
@@ -172,6 +214,7 @@ fn Model.decide(edit self, table: [Move], board: Pieces, tapped: Pieces) -> Even
     and not @is_disturbed
     and not @is_going_back(board)
     and not @must_ask
+    and not @is_in_waking_tap()
     and not fitting.any(index => @could_have_captured(table, table[index]))
     and @since_question.is_empty()
 
@@ -208,6 +251,7 @@ pub fn Model.look(edit self, table: [Move], board: Pieces, is_settled: Bool) -> 
   if @since_ending.last() is some(last) and last != board { @since_ending.push(board) }
   if is_settled and @ends_question(table, board) {
     @since_ending = [@since_question[0], board]
+    @ending_found = @tap_found
     @since_question.clear()
   }
 
@@ -300,10 +344,10 @@ fn random_flickers(edit rng: random.Rng, taps: Pieces) -> List<Squares> {
 data Run { events: List<Event> = [], wobbles_during_questions: Int = 0 }
 
 // Plays at random. On a restless board, squares sometimes flicker too fast for it to settle.
-fn compare(seed: u64, touches: Int, is_restless: Bool = false) -> Run {
+fn compare(seed: u64, touches: Int, is_restless: Bool = false, doze_scans: Int? = none) -> Run {
   var rng = random.new(seed), run = Run {}, changes = List<Pieces>(), flickers = List<Squares>()
   var scan = u64(rng.below(32)), visited: List<Squares> = [scan]
-  var board = Board.new(scan, Settings { notice_time: 100ms, settle_time: 300ms })
+  var sleep = Sleep { doze_scans }, board = Board.new(scan, sleep.settings())
   var model = Model { position: set_of(scan) }, table = random_table(edit rng, scan)
   for _ in 0..touches {
     if is_restless and flickers.is_empty() and rng.below(6) == 0 {
@@ -335,7 +379,11 @@ fn compare(seed: u64, touches: Int, is_restless: Bool = false) -> Run {
         run.wobbles_during_questions += 1
       }
 
-      expected = if count >= 1 { model.look(table, set_of(scan), count >= 3) } else { none }
+      looks = sleep.looks(count) and count >= 1
+      model.found = sleep.found
+      expected = if looks { model.look(table, set_of(scan), count >= 3) } else { none }
+      sleep.record(count, expected is some(:accepted(_) | :taken_back))
+      expect report.is_dozing == sleep.is_dozing() and not (report.is_dozing and report.lights != 0)
       expect report.event == expected and set_of(board.position()) == model.position
       if not wobbling.is_empty() {
         expect report.prompt.kind == :wobbling
@@ -364,6 +412,12 @@ test "it agrees with the plain version" (seed: u64) { _ = compare(seed, 60) }
 test "it agrees with the plain version while pieces wobble" (seed: u64) {
   _ = compare(seed, 120, is_restless: true)
 }
+
+test "it agrees with the plain version on a board that dozes" (seed: u64, is_restless: Bool) {
+  _ = compare(seed, 120, is_restless, doze_scans: 4)
+}
+
+test "and in a long run on one" { _ = compare(1, 50_000, doze_scans: 4) }
 
 test "a long run reaches every kind of event" {
   events = compare(1, 20_000).events

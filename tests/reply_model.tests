@@ -1,10 +1,10 @@
 // Adds replies to the plain version. A reply is followed by a second Model, and an answered move
 // keeps a whole copy of the first.
-import patientboard { Board, Event, Move, Settings, Squares }
+import patientboard { Board, Event, Move, Squares }
 import random
 import ./model {
-  Model, Pieces, captured_landings, is_on_the_way, is_stage_of, next_board, random_table, result_of,
-  set_of,
+  Found, Model, Pieces, Sleep, captured_landings, is_on_the_way, is_stage_of, next_board,
+  random_table, result_of, set_of,
 }
 
 data Waiting { move: Move, opponent: Model, last_asked: Pieces }
@@ -36,9 +36,14 @@ fn has_stage(table: [Move], model: Model, board: Pieces) -> Bool {
   table.any(move => is_stage_of(move, model.position, board))
 }
 
-fn Turns.glimpse(edit self, scan: Pieces) {
+fn Turns.glimpse(edit self, scan: Pieces, found: Found) {
   @mover.scans.push(scan)
-  if edit @pending is some(pending) { pending.opponent.scans.push(scan) }
+  @mover.found = found
+  if edit @pending is some(pending) {
+    pending.opponent.scans.push(scan)
+    pending.opponent.found = found
+  }
+
   if edit @answered is some(answered) { answered.mover.scans.push(scan) }
 }
 
@@ -71,6 +76,7 @@ fn Turns.look(edit self, table: [Move], given: [Move], board: Pieces, is_settled
   if is_tapped { return @answer(table, pending) }
   if is_settled and not is_movers and pending.opponent.ends_question(replies, board) {
     @mover.since_ending = [pending.last_asked, board]
+    @mover.ending_found = pending.opponent.tap_found
     pending.opponent.since_question.clear()
   } else if is_lifted or (not is_settled and not pending.opponent.since_question.is_empty()) {
     return none
@@ -119,6 +125,7 @@ fn Turns.look_at_reply(
       or @mover.is_going_back(board)
       or opponent.is_going_back(board)
       or board == pending.last_asked
+      or @mover.is_in_waking_tap()
       or fitting != pending.opponent.fitting(replies, board)
     if not is_doubtful { return @answer(table, pending) }
 
@@ -168,7 +175,12 @@ fn Turns.look_at_reply(
 }
 
 fn Turns.answer(edit self, table: [Move], pending: Waiting) -> Event? {
-  var next = Model { ..pending.opponent, since_ending: @mover.since_ending }
+  var next = Model {
+    ..pending.opponent,
+    since_ending: @mover.since_ending,
+    ending_found: @mover.ending_found,
+  }
+
   next.show(@mover.kind, @mover.lift, @mover.place)
   if next.since_question.is_empty() { next.show(:ready, Set(), Set()) }
   answered = Remembered { landings: set_of(pending.move.to), board: next.position, mover: @mover }
@@ -283,23 +295,32 @@ fn World.hold(edit self, scan: Squares, pause: Duration) {
   }
 }
 
+// Whether a tap of any length on a dozing board leaves its game as it was, and asks again.
+fn is_only_woken(take world: World, asked: Squares, square: Squares) -> Bool {
+  position = world.board.position()
+  world.hold(asked ^ square, [100ms, 1h][world.rng.below(2)])
+  if world.board.position() != position { return false }
+  world.hold(asked, 300ms)
+  world.board.position() == position and is_answered_by_taps(world, asked, square)
+}
+
 // Whether two taps of any length are enough to bring the game to the board that's asked about.
 fn is_answered_by_taps(take world: World, asked: Squares, square: Squares) -> Bool {
   for _ in 0..2 {
     world.hold(asked ^ square, [100ms, 1h][world.rng.below(2)])
-    world.hold(asked, 1s)
+    world.hold(asked, 300ms)
     if world.board.position() == asked { return true }
   }
 
   false
 }
 
-data Run { answers: Int = 0, tapped_answers: Int = 0, put_back: Int = 0 }
+data Run { answers: Int = 0, tapped_answers: Int = 0, put_back: Int = 0, waking_taps: Int = 0 }
 
-fn compare(seed: u64, touches: Int, edit run: Run) {
+fn compare(seed: u64, touches: Int, edit run: Run, doze_scans: Int? = none) {
   var rng = random.new(seed), scan = u64(rng.below(32)), visited: List<Squares> = [scan]
-  settings = Settings { notice_time: 100ms, settle_time: 300ms }
-  var world = World { rng, board: Board.new(scan, settings) }
+  var sleep = Sleep { doze_scans }
+  var world = World { rng, board: Board.new(scan, sleep.settings()) }
   var turns = Turns { mover: Model { position: set_of(scan) } }
   for _ in 0..touches {
     start = if world.rng.below(4) == 0 { world.board.position() } else { world.latest() }
@@ -330,20 +351,34 @@ fn compare(seed: u64, touches: Int, edit run: Run) {
       }
 
       report = world.board.step_with_replies(scan, 100ms, table, replies)
-      turns.glimpse(set_of(scan))
-      expected = if count >= 1 {
+      looks = sleep.looks(count)
+      turns.glimpse(set_of(scan), sleep.found)
+      expected = if looks and count >= 1 {
         turns.look(table, replies, set_of(scan), count >= 3)
       } else {
         none
       }
 
-      if count >= 3 and expected is none { turns.mend_bump(table, set_of(scan)) }
+      was_pending = turns.pending?.move
+      if looks and count >= 3 and expected is none { turns.mend_bump(table, set_of(scan)) }
+      is_busy = expected is some(:accepted(_) | :taken_back) or turns.pending?.move != was_pending
+      sleep.record(count, is_busy)
+      expect report.is_dozing == sleep.is_dozing()
       expect report.event == expected and set_of(world.board.position()) == turns.mover.position
       expect report.prompt.kind == turns.mover.kind and world.board.pending() == turns.pending?.move
       expect set_of(report.prompt.lift) == turns.mover.lift
       expect set_of(report.prompt.place) == turns.mover.place
-      if count >= 3 and turns.pending?.opponent.since_question == [set_of(scan)] {
+      is_about_reply = turns.pending?.opponent.since_question == [set_of(scan)]
+      if count >= 3 and is_about_reply and not report.is_dozing {
         for square in turns.mover.lift { expect is_answered_by_taps(world, scan, u64(1) << square) }
+      }
+
+      // The tables may change once it's dozing, so this is tried at the scan that it begins.
+      if looks
+          and report.is_dozing
+          and (is_about_reply or turns.mover.since_question == [set_of(scan)]) {
+        for square in turns.mover.lift { expect is_only_woken(world, scan, u64(1) << square) }
+        if is_about_reply { run.waking_taps += turns.mover.lift.size }
       }
 
       if expected is none {
@@ -366,4 +401,15 @@ test "the first runs have many replies that are accepted, tapped and put back" {
   var run = Run {}
   for seed in 0..400 { compare(u64(seed), 100, edit run) }
   expect run.answers > 200 and run.tapped_answers > 50 and run.put_back > 50
+}
+
+test "it agrees with the plain version on a board that dozes" (seed: u64) {
+  var run = Run {}
+  compare(seed, 100, edit run, doze_scans: 5)
+}
+
+test "the first runs on one have many waking taps on a reply" {
+  var run = Run {}
+  for seed in 0..400 { compare(u64(seed), 100, edit run, doze_scans: 5) }
+  expect run.waking_taps > 50 and run.tapped_answers > 20
 }
