@@ -36,8 +36,21 @@ spec fn Referee.is_half_a_tap(self, board: Squares) -> Bool {
   @question_after(board) is some(kept) and kept.board != board
 }
 
+// The square that has been lifted to answer the question. A waking tap doesn't count.
+pub spec fn Question.answer(self) -> Squares {
+  if @tapped_while == :awake { @tapped } else { 0 }
+}
+
 spec fn Referee.is_end_of_tap(self, board: Squares) -> Bool {
-  @question is some(asked) and asked.board == board and asked.tapped != 0
+  @question is some(asked) and asked.board == board and asked.answer() != 0
+}
+
+// Whether there's no trace of a waking tap.
+pub spec fn Referee.is_wide_awake(self) -> Bool {
+  @touched_while == :awake
+    and (@question?.tapped_while else :awake) == :awake
+    and (@pending?.last_question?.tapped_while else :awake) == :awake
+    and @ended?.is_waking_tap != true
 }
 
 spec fn Referee.is_explained(self, table: [Move], board: Squares) -> Bool {
@@ -60,6 +73,7 @@ spec fn Referee.has_asked(self, before: Referee, table: [Move], board: Squares) 
   @question is some(asked)
     and asked.lifted == seen.lifted
     and asked.tapped == 0
+    and asked.tapped_while == :awake
     and asked.is_repeat
       == (before.question_after(board)?.is_repeat == true or @ended?.board == board)
     and @prompt.kind is :confirm | :choose
@@ -206,6 +220,18 @@ pub spec fn Referee.is_at_rest(self, table: [Move], replies: [Move], board: Squa
   }
 }
 
+// What holds after any look at a settled board that didn't change the game, whatever the tables.
+pub spec fn Referee.has_looked_at(self, board: Squares) -> Bool {
+  (if @prompt.kind == :ready and @question is some(asked) { asked.is_repeat })
+    and if board == @position {
+      @lifted == 0
+        and not @is_disturbed
+        and @pending is none
+        and @prompt.kind == :ready
+        and if @question is some(asked) { asked.taps == asked.board & ~board }
+    }
+}
+
 // The rest are about replies.
 
 spec fn Referee.may_have(self, pending: Pending) -> Bool {
@@ -339,7 +365,7 @@ spec fn Pending.lifted_at(self, board: Squares, is_repairing: Bool) -> Squares {
 }
 
 spec fn Pending.is_end_of_tap(self, board: Squares) -> Bool {
-  @question() is some(asked) and asked.board == board and asked.tapped != 0
+  @question() is some(asked) and asked.board == board and asked.answer() != 0
 }
 
 // Whether the same move is pending, if any was, now that the board has been noticed.
@@ -371,5 +397,6 @@ spec fn Referee.has_responded_to_reply(
   @pending?.question()?.board == board
     and (before.doubts_reply(table, pending, board)
       or pending.home() == board
-      or before.reopened() is not none)
+      or before.reopened() is not none
+      or before.is_slow_waking_tap(board))
 }

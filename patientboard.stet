@@ -6,7 +6,7 @@ pub module
 must not panic
 
 import ./cues { Cues }
-import ./doze { Doze }
+import ./doze { Alertness, Doze }
 import ./moves
 import ./referee { Referee, changes_game }
 import ./sensor { Sensor }
@@ -76,7 +76,11 @@ ChoiceError is Shown {
 // All of the live state. The table of legal moves stays with the caller.
 pub type Board { notice_time: Span, sensor: Sensor, doze: Doze, referee: Referee, cues: Cues }
   claim @notice_time <= @sensor.settle_time
-  claim if @doze.doze_time is some(time) { time > @sensor.settle_time }
+  claim if @doze.doze_time is some(time) { time > @sensor.settle_time } else { @is_wide_awake() }
+  claim if @doze.is_dozing() {
+    @sensor.is_settled() and @referee.has_looked_at(@sensor.scan)
+  }
+  claim if @doze.idle_for is some(time) { time <= @sensor.still_for }
   // Every scan is glimpsed.
   claim @referee.has_glimpsed(@sensor.scan)
 
@@ -85,7 +89,7 @@ pub type Board { notice_time: Span, sensor: Sensor, doze: Doze, referee: Referee
 pub fn Board.new(position: Squares, settings: Settings = Settings {}) -> Board {
   claim result.position() == position and result.settings() == settings
   claim result.is_disturbed() and result.previous() is none and result.is_new_turn()
-  claim result.lights() == 0 and result.hold_left() == 0s
+  claim result.lights() == 0 and result.hold_left() == 0s and result.is_wide_awake()
 
   Board {
     notice_time: settings.notice_time,
@@ -317,7 +321,14 @@ pub spec fn Board.lifted(self) -> Squares { @referee.lifted }
 // The scan that the open question is about, and the square that has been lifted to answer it.
 pub spec fn Board.asked_about(self) -> Squares? { @referee.question?.board }
 
-pub spec fn Board.tapped(self) -> Squares { @referee.question?.tapped else 0 }
+pub spec fn Board.tapped(self) -> Squares { @referee.question?.answer() else 0 }
+
+// The same square, even if its tap only wakes the board, and how alert the board was as that began.
+pub spec fn Board.handled(self) -> Squares { @referee.question?.tapped else 0 }
+
+internal spec fn Board.tapped_while(self) -> Alertness {
+  @referee.question?.tapped_while else :awake
+}
 
 pub spec fn Board.taps(self) -> Squares { @referee.question?.taps else 0 }
 
@@ -353,7 +364,9 @@ pub spec fn Board.reply_asked_about(self) -> Squares? { @referee.pending?.questi
 
 pub spec fn Board.reply_taps(self) -> Squares { @referee.pending?.question()?.taps else 0 }
 
-pub spec fn Board.reply_tapped(self) -> Squares { @referee.pending?.question()?.tapped else 0 }
+pub spec fn Board.reply_tapped(self) -> Squares { @referee.pending?.question()?.answer() else 0 }
+
+pub spec fn Board.reply_handled(self) -> Squares { @referee.pending?.question()?.tapped else 0 }
 
 // The board that was last asked about, while a move is pending.
 pub spec fn Board.last_asked(self) -> Squares? { @referee.pending?.home() }
@@ -386,3 +399,32 @@ pub spec fn Board.is_retracing(self, scan: Squares) -> Bool { @referee.is_retrac
 pub spec fn Board.is_at_rest(self, table: [Move], replies: [Move]) -> Bool {
   @has_settled() and @referee.is_at_rest(table, replies, @scan())
 }
+
+internal spec fn Board.alertness(self) -> Alertness { @doze.alertness }
+
+pub spec fn Board.is_dozing(self) -> Bool { @doze.is_dozing() }
+
+// The time that counts toward dozing, or none if the count begins at the next scan.
+pub spec fn Board.idle_for(self) -> Span? { @doze.idle_for }
+
+// Whether the scan leaves a dozing board as it is, and so isn't looked at.
+pub spec fn Board.dozes_through(self, scan: Squares) -> Bool { @is_dozing() and scan == @scan() }
+
+// How alert the board was when it changed to this scan, or would be if it did so next.
+internal spec fn Board.touched_while(self, scan: Squares) -> Alertness {
+  if scan == @scan() { @doze.touched_while } else { @doze.alertness }
+}
+
+pub spec fn Board.is_slow_waking_tap(self, scan: Squares) -> Bool {
+  @referee.is_slow_waking_tap(scan)
+}
+
+// Whether there's no trace of a doze.
+pub spec fn Board.is_wide_awake(self) -> Bool {
+  @doze.alertness == :awake and @doze.touched_while == :awake and @referee.is_wide_awake()
+}
+
+// Whether the game, the prompt, any question and all that has been seen are the same.
+pub spec fn Board.has_same_play(self, other: Board) -> Bool { identical(@referee, other.referee) }
+
+pub spec fn Board.shown(self) -> Prompt { @prompt() }

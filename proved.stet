@@ -72,6 +72,14 @@ spec fn is_by_reply(event: Event?, after: Board) -> Bool {
   changes_game(event) and after.position() != after.scan()
 }
 
+// Whether a scan has left a dozing board as it was.
+spec fn has_dozed_on(before: Board, board: Board) -> Bool {
+  board.has_same_play(before)
+    and board.scan() == before.scan()
+    and board.touched_while(board.scan()) == before.touched_while(board.scan())
+    and board.is_dozing()
+}
+
 spec fn evidence(board: Board, scan: Squares) -> Evidence {
   Evidence { position: board.position(), board: scan, lifted: board.lifted_for(scan) }
 }
@@ -152,6 +160,7 @@ pub fn never_guesses(
   board.step_with_replies(scan, elapsed, table, replies)
 }
 
+// A board that goes on dozing has already responded, at the scan with which it began to.
 pub fn always_responds(
   edit board: Board,
   scan: Squares,
@@ -160,20 +169,23 @@ pub fn always_responds(
   replies: [Move],
 ) -> Report {
   spec before = old board
+  spec is_watched = not before.dozes_through(scan)
   spec position = before.position()
   spec is_new_board =
     scan != position and not may_be_tapping(before, scan) and not is_tapping_reply(before, scan)
 
   // A plain move, on a board that's in order, needs no question, unless it could be part of putting
   // a bump right, or a capture that has pushed a piece. A move that's pending or was answered has
-  // had its question already.
+  // had its question already, and so has one that a waking tap has lifted.
   claim if succeeds
+      and is_watched
       and board.has_settled()
       and has_landing(position, scan)
       and before.asked_about() is none
       and not is_tapping_reply(before, scan)
       and not (has_replies(before, replies) and before.pending_board() == scan)
       and not before.is_retracing(scan)
+      and not before.is_slow_waking_tap(scan)
       and not before.is_disturbed()
       and not may_be_going_back(before, scan)
       and table.count(move => move.explains(position, scan)) == 1
@@ -185,6 +197,7 @@ pub fn always_responds(
 
   // A board that fits a move is accepted or asked about.
   claim if succeeds
+      and is_watched
       and board.has_settled()
       and is_new_board
       and table.any(move => before.would_fit(move, scan)) {
@@ -194,6 +207,7 @@ pub fn always_responds(
   // So is one that looks like half of a tap, if it fits a capture that lands on an occupied square
   // and the question isn't a repeat.
   claim if succeeds
+      and is_watched
       and board.has_settled()
       and scan != position
       and not is_tapping_reply(before, scan)
@@ -204,6 +218,7 @@ pub fn always_responds(
 
   // Or if it fits any move that lands on a square that has only been seen empty since the question.
   claim if succeeds
+      and is_watched
       and board.has_settled()
       and scan != position
       and not is_tapping_reply(before, scan)
@@ -217,6 +232,7 @@ pub fn always_responds(
   // A board that no move explains is a take-back, or gets a repair prompt unless a reply explains
   // it.
   claim if succeeds
+      and is_watched
       and board.has_settled()
       and is_new_board
       and table.all(move => not move.explains(position, scan)) {
@@ -246,6 +262,7 @@ pub fn ends_few_questions(
   replies: [Move],
 ) -> Report {
   spec before = old board
+  spec is_watched = not before.dozes_through(scan)
   spec seen = evidence(before, scan)
   spec missing = scan ^ (before.asked_about() else scan)
   spec is_tapping = missing.is_power_of_two() and (missing & before.taps()) != 0
@@ -255,12 +272,12 @@ pub fn ends_few_questions(
       or seen.lands_among(table, glimpsed))
 
   // Short of a wobble, no other wait or bounce spoils a tap.
-  claim if succeeds and is_tapping and result.prompt.kind != :wobbling {
+  claim if succeeds and is_watched and is_tapping and result.prompt.kind != :wobbling {
     (board.asked_about() != before.asked_about()) == (would_end and board.has_settled())
   }
 
   // An ended question is only remembered until something happens other than its piece going back.
-  claim if succeeds and board.ended_about() is some(ended) {
+  claim if succeeds and is_watched and board.ended_about() is some(ended) {
     if would_end and board.has_settled() {
       before.asked_about() == ended and board.missing() == missing
     } else if before.reply_asked_about() == ended
@@ -274,10 +291,14 @@ pub fn ends_few_questions(
     }
   }
 
-  // Only that question is asked as a repeat. A tapped reply takes its question into its own turn.
+  // Only that question is asked as a repeat, or one whose piece was tapped while the board was
+  // waking. A tapped reply takes its question into its own turn.
   claim if succeeds and board.is_repeat() and not is_reply_answer(before, scan) {
     (before.is_repeat() and board.asked_about() == before.asked_about())
       or (board.asked_about() == scan and before.ended_about() == scan)
+      or (board.asked_about() == scan
+        and before.asked_about() == scan
+        and before.tapped_while() == :waking)
   }
 
   board.step_with_replies(scan, elapsed, table, replies)
@@ -365,6 +386,7 @@ pub fn putting_back_restores(
   replies: [Move],
 ) -> Report {
   spec before = old board
+  spec is_watched = not before.dozes_through(scan)
   spec position = before.position()
 
   claim if succeeds and board.has_settled() and scan == position and before.answered() != scan {
@@ -389,6 +411,7 @@ pub fn putting_back_restores(
   // again has yet to be given its replies.
   claim if succeeds and result.prompt.kind == :repair { board.is_disturbed() }
   claim if succeeds
+      and is_watched
       and board.has_noticed()
       and result.prompt.kind == :repair
       and not resumes(before, board) {
@@ -418,7 +441,10 @@ pub fn putting_back_restores(
   report = board.step_with_replies(scan, elapsed, table, replies)
 
   // With the prompt known as whole bitboards, the proof for each square is quick.
-  prove if board.has_noticed() and report.prompt.kind == :repair and not resumes(before, board) {
+  prove if is_watched
+      and board.has_noticed()
+      and report.prompt.kind == :repair
+      and not resumes(before, board) {
     home = repair_goal(board, table, replies)
     report.prompt.lift == scan & ~home and report.prompt.place == home & ~scan
   }
@@ -435,6 +461,7 @@ pub fn keeps_the_evidence(
   replies: [Move],
 ) -> Report {
   spec before = old board
+  spec is_watched = not before.dozes_through(scan)
   spec position = before.position()
 
   // One scan is enough to show a square empty. That's remembered until the game changes, or the
@@ -450,6 +477,7 @@ pub fn keeps_the_evidence(
 
   // A question keeps the evidence that it was asked on, and makes none up.
   claim if succeeds
+      and is_watched
       and board.asked_about() is some(asked)
       and board.undone() != asked
       and not is_by_reply(result.event, board) {
@@ -470,7 +498,10 @@ pub fn keeps_the_evidence(
   report = board.step_with_replies(scan, elapsed, table, replies)
 
   // This keeps the proof about a question's evidence quick.
-  prove if board.asked_about() == scan and board.has_settled() and not changes_game(report.event) {
+  prove if is_watched
+      and board.asked_about() == scan
+      and board.has_settled()
+      and not changes_game(report.event) {
     board.asked_on() == before.lifted_for(scan)
   }
 
@@ -490,22 +521,20 @@ pub fn lights_show_the_prompt(
 
   // Squares to fill are steady. Pieces to lift are lit for 600 ms of each second, or all of the
   // time while a player is thinking.
-  claim if succeeds and not is_held {
+  claim if succeeds and not is_held and not result.is_dozing {
     is_lit = result.prompt.kind == :ready or board.blink_time() < 600ms
     result.lights
       == if is_lit { result.prompt.lift | result.prompt.place } else { result.prompt.place }
   }
 
-  // But each change is held for 250 ms, and no longer.
-  claim if succeeds and is_held { result.lights == before.lights() }
+  // But each change is held for 250 ms, and no longer. If dozing cuts that short, the rest of it is
+  // added to the dark's.
+  claim if succeeds and is_held and not result.is_dozing { result.lights == before.lights() }
   claim if succeeds {
     board.lights() == result.lights
       and board.hold_left()
-        == if result.lights != before.lights() {
-          250ms
-        } else {
-          max(before.hold_left() - elapsed, 0s)
-        }
+        == max(before.hold_left() - elapsed, 0s)
+          + if result.lights != before.lights() { 250ms } else { 0s }
   }
 
   // Nothing but time moves the blinking on, so no change of prompt can make it flash faster.

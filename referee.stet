@@ -123,12 +123,13 @@ pub fn Referee.prepare(
     ended: @ended,
     pending: @pending,
     answered: @answered,
+    touched_while,
   })
 
   claim if before.has_glimpsed(scan)
       and not before.is_more_than_a_tap(table, scan)
       and not is_wobbling {
-    identical(self, before)
+    identical(self, Referee { ..before, touched_while })
   }
 
   claim if is_settled { not @is_more_than_a_tap(table, scan) }
@@ -136,7 +137,7 @@ pub fn Referee.prepare(
   claim if is_wobbling {
     @question is none and @ended is none
   } else if is_settled and before.would_end(table, scan) and before.question is some(asked) {
-    @question is none and @ended == asked.ended_on(scan)
+    @question is none and @ended == asked.lift(scan ^ asked.board, touched_while).ended_on(scan)
   } else {
     @question == before.question and @ended == before.ended
   }
@@ -217,14 +218,16 @@ pub fn Referee.look(
   spec decides = is_settled and board != before.position and not before.is_half_a_tap(board)
   spec follows = before.follows(table, replies)
   spec taps_reply = follows and before.pending?.is_tapped(board) == true
-  spec was_asked =
-    (before.has_replies(replies) and before.pending?.board == board) or before.is_retracing(board)
+  spec was_asked = (before.has_replies(replies) and before.pending?.board == board)
+    or before.is_retracing(board)
+    or before.is_slow_waking_tap(board)
   spec reopens =
     is_settled and before.is_left_in_position(board) and before.answered_on(board) is not none
 
   proved require @has_glimpsed(board)
 
   claim @has_glimpsed(board) and @allows_take_back == before.allows_take_back
+  claim if before.is_wide_awake() { @is_wide_awake() }
   claim @prompts_for(before, board, is_settled)
   claim reopens or @follows_question(before, result, board, is_settled)
   claim if decides and not changes_game(result) and @question is not none {
@@ -282,7 +285,8 @@ pub fn Referee.look(
       or (@question is none
         and pending.is_answered_by(replies, board)
         and pending.home() != board
-        and not before.doubts_reply(table, pending, board))
+        and not before.doubts_reply(table, pending, board)
+        and @ended?.is_waking_tap != true)
   }
 
   claim if decides
@@ -314,7 +318,7 @@ pub fn Referee.look(
         and taps_reply
         and before.pending?.question() is some(asked)
         and asked.board != board
-        and @ended == asked.ended_on(board))
+        and @ended == asked.lift(board ^ asked.board, before.touched_while).ended_on(board))
   }
 
   // A reply is only asked about while it's being followed, and not until the board has settled.
@@ -327,6 +331,12 @@ pub fn Referee.look(
     result != :taken_back and (before.is_disturbed or not @is_disturbed)
   } else if decides and not taps_reply and not before.is_way_back(board) {
     @is_repairing() or (follows and before.pending?.has_stage(replies, board) == true)
+  }
+
+  // Only a tap on that same question is carried over from the last look.
+  claim if @pending?.question() is some(asked) and asked.tapped != 0 {
+    before.pending?.question() is some(earlier)
+      and earlier.after(board, before.touched_while) == asked
   }
 
   claim if @is_repairing() {
@@ -395,6 +405,7 @@ fn Referee.look_for_move(
   proved require @has_glimpsed(board) and @pending?.is_asking != true
 
   claim @has_glimpsed(board) and @allows_take_back == before.allows_take_back
+  claim if before.is_wide_awake() { @is_wide_awake() }
   claim @prompts_for(before, board, is_settled)
   claim @follows_question(before, result, board, is_settled)
   claim if decides and @question is not none { @has_asked(before, table, board) }

@@ -43,6 +43,7 @@ fn Referee.notice(edit self, board: Squares) {
   spec before = old self
 
   claim if before.has_glimpsed(board) { @has_glimpsed(board) }
+  claim if before.is_wide_awake() { @is_wide_awake() }
   claim identical(self, Referee { ..before, pending: @pending, answered: @answered })
   claim @answered
     == if board == @position and before.reopened() is not none { none } else { before.answered }
@@ -115,15 +116,18 @@ fn Referee.look_for_reply(
 
   claim if before.has_glimpsed(board) { @has_glimpsed(board) }
   claim @allows_take_back
+  claim if before.is_wide_awake() { @is_wide_awake() }
   claim if result { is_settled and @has_answered(before, was, board) }
   claim if result and not was.is_end_of_tap(board) {
     @question is none
       and was.is_answered_by(replies, board)
       and not before.doubts_reply(table, was, board)
       and board != was.home()
+      and @ended?.is_waking_tap != true
   }
 
   claim if not result { @has_waited(before, was) }
+  claim if @pending?.question() is some(asked) and asked.tapped != 0 { was.question() == asked }
   claim if not is_settled and was.question() is none { @pending?.question() is none }
   claim if @is_repairing() {
     @pending is some(kept)
@@ -278,6 +282,7 @@ fn Referee.reopen(edit self, answered: Answered) {
 // reply. Returns whether that has happened.
 pub fn Referee.resume(edit self, table: [Move], board: Squares) -> Bool {
   claim identical(self, Referee { ..old self, pending: @pending })
+  claim if (old self).is_wide_awake() { @is_wide_awake() }
   claim if result { @has_resumed(old self, table, board) } else { @pending == old @pending }
 
   answered = @bumped_from(board) else return false

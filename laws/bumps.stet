@@ -135,7 +135,9 @@ spec fn is_away(board: Board, home: Squares) -> Bool {
 
 spec fn may_scan(board: Board, game: Game, turns: Turns, home: Squares, scan: Squares) -> Bool {
   (game == :same and board.position() == home and is_in_play(board, turns))
-    or (is_on_track(board, game, turns, home) and is_between(scan, board.scan(), home))
+    or (is_on_track(board, game, turns, home)
+      and is_between(scan, board.scan(), home)
+      and if board.dozes_through(home) { is_mended(board, game, turns, home) })
 }
 
 fn mend_once(

@@ -3,6 +3,8 @@ part of proved
 
 // Each case of `is_step` has its own claim, since they're quicker to prove apart.
 fn scan_once(edit board: Board, scan: Squares, elapsed: Span, table: [Move]) -> Event? {
+  spec is_watched = not (old board).dozes_through(scan)
+
   claim if succeeds {
     board.scan() == scan and board.allows_take_back() == (old board).allows_take_back()
   }
@@ -18,8 +20,12 @@ fn scan_once(edit board: Board, scan: Squares, elapsed: Span, table: [Move]) -> 
   }
 
   claim if succeeds and not changes_game(result) { is_waiting(old board, board) }
-  claim if succeeds and not changes_game(result) { follows_question(old board, board) }
-  claim if succeeds and not changes_game(result) and board.has_settled() {
+  claim if succeeds and not is_watched { result is none and has_dozed_on(old board, board) }
+  claim if succeeds and is_watched and not changes_game(result) {
+    follows_question(old board, board)
+  }
+
+  claim if succeeds and is_watched and not changes_game(result) and board.has_settled() {
     has_responded(old board, board, table)
   }
 
@@ -45,6 +51,7 @@ spec fn is_step(before: Board, board: Board, event: Event?, table: [Move]) -> Bo
     and board.answered() is none
     and table.all(move => move.is_playable(before.position()))
     and match event {
+      _ if before.dozes_through(board.scan()) => event is none and has_dozed_on(before, board)
       some(:accepted(index)) => is_accepting(before, board, table, index)
       some(:taken_back) => is_taking_back(before, board)
       some(:restored) | none => is_waiting(before, board)

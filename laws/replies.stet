@@ -41,6 +41,7 @@ pub fn tracks_the_pending_move(
   replies: [Move],
 ) -> Report {
   spec before = old board
+  spec is_watched = not before.dozes_through(scan)
   spec seen_empty = before.lifted() | (before.position() & ~scan)
 
   claim if succeeds and (changes_game(result.event) or shows_position(board)) {
@@ -55,7 +56,7 @@ pub fn tracks_the_pending_move(
   }
 
   // It's judged afresh at each question.
-  claim if succeeds and is_asked(board) and board.pending() is some(move) {
+  claim if succeeds and is_watched and is_asked(board) and board.pending() is some(move) {
     result.prompt.kind == :confirm
       and before.allows_take_back()
       and table.has(move)
@@ -64,6 +65,7 @@ pub fn tracks_the_pending_move(
   }
 
   claim if succeeds
+      and is_watched
       and is_asked(board)
       and result.event is none
       and result.prompt.kind == :confirm
@@ -142,18 +144,21 @@ pub fn a_reply_is_answer_enough(
   replies: [Move],
 ) -> Report {
   spec before = old board
+  spec is_watched = not before.dozes_through(scan)
   spec start = before.pending_board() else 0
   spec is_reply = follows_replies(before, table, replies) and shows_reply(before, scan, replies)
 
   // A reply that can be nothing else accepts the pending move, if it hasn't been in doubt before.
   claim if succeeds
+      and is_watched
       and board.has_settled()
       and is_reply
       and not table.any(move => move.explains(before.position(), scan))
       and not may_be_undoing(before, scan)
       and not may_be_tapping(before, scan)
       and before.last_asked() == start
-      and before.reopened() is none {
+      and before.reopened() is none
+      and not before.is_slow_waking_tap(scan) {
     result.event is some(:accepted(_)) and board.position() == start
   }
 
@@ -166,6 +171,7 @@ pub fn a_reply_is_answer_enough(
   // That evidence is the squares that have been seen empty since the pending move's board showed.
   // But a repair that ends at a reply brings back what that reply was asked on.
   claim if succeeds
+      and is_watched
       and board.pending_board() is some(pending)
       and not resumes(before, board)
       and not (before.is_repairing() and before.last_asked() == scan and scan != start) {
@@ -193,6 +199,7 @@ pub fn remembers_the_answered_move(
   replies: [Move],
 ) -> Report {
   spec before = old board
+  spec is_watched = not before.dozes_through(scan)
 
   claim if succeeds and result.event is some(:accepted(_)) and board.position() != scan {
     board.answered() == board.position() and board.answered_from() == before.position()
@@ -212,6 +219,7 @@ pub fn remembers_the_answered_move(
 
   // Settling on its board takes it back, unless that's half of a tap on a new piece.
   claim if succeeds
+      and is_watched
       and board.has_settled()
       and before.shows_answered_move(scan)
       and not may_be_tapping(before, scan)

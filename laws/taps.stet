@@ -4,8 +4,8 @@ part of proved
 // The time until another scan of the same board, and the replies that are given with it.
 pub data Wait { elapsed: Span, replies: List<Move> }
 
-// A settled board brings a question to the mover. Any blinking piece is lifted for long enough to
-// notice, and put back. `held` and `rested` are the scans of each half.
+// A settled board brings a question to the mover, and isn't dozing. Any blinking piece is lifted
+// for long enough to notice, and put back. `held` and `rested` are the scans of each half.
 pub fn a_tap_is_accepted(
   edit board: Board,
   table: [Move],
@@ -23,6 +23,7 @@ pub fn a_tap_is_accepted(
   spec is_invited = is_asking(old board, scan, board, prompt)
     and square.is_power_of_two()
     and (prompt.lift & square) != 0
+    and not board.is_dozing()
   proof landing_was_lifted(seen, table, square)
   prove if is_invited {
     awaits_tap(board, table, scan, square) and is_calm_lift(board, scan)
@@ -87,6 +88,9 @@ pub fn asks_for_taps(
       and board.asked_on() == seen.lifted
       and evidence(board, scan) == seen
       and scan != board.position()
+      and board.handled() == 0
+      and board.tapped_while() == :awake
+      and board.alertness() != :waking
   }
 
   report = board.step_with_replies(scan, elapsed, table, replies)
@@ -101,7 +105,10 @@ pub fn asks_for_taps(
 
 // Whether a scan has brought a question about itself.
 spec fn shows_question(before: Board, scan: Squares, after: Board, prompt: Prompt) -> Bool {
-  prompt.kind is :confirm | :choose and after.has_settled() and not may_be_tapping(before, scan)
+  prompt.kind is :confirm | :choose
+    and after.has_settled()
+    and not may_be_tapping(before, scan)
+    and not before.dozes_through(scan)
 }
 
 // The same, if it's about the mover's moves and not about a reply.
@@ -161,6 +168,7 @@ fn lift(
   spec is_invited = awaits_tap(before, table, asked, square)
     and before.scan() == asked
     and is_calm_lift(before, asked)
+    and before.handled() == 0
 
   claim if succeeds and is_invited {
     result is none and is_lifting(before, board, table, asked, square)
@@ -192,11 +200,17 @@ spec fn is_lifting(
     and (board.scan() == asked or board.scan() == held)
     and is_calm_lift(board, asked)
     and has_same_evidence(before, board, held)
+    and board.touched_while(held) == before.alertness()
     and if board.scan() == held and board.has_settled() and may_end(before, table, held) {
       has_ended(board, table, asked)
+        and board.is_slow_waking_tap(held) == (before.alertness() != :awake)
     } else {
       is_same_question(before, board, asked)
-        and if board.scan() == held and board.has_noticed() { board.tapped() == square }
+        and if board.scan() == held and board.has_noticed() {
+          board.handled() == square and board.tapped_while() == before.alertness()
+        } else {
+          board.handled() == 0
+        }
     }
 }
 
@@ -257,7 +271,14 @@ fn scan_for_taps(edit board: Board, scan: Squares, wait: Wait, table: [Move]) ->
   claim if succeeds { board.scan() == scan and follows_sensor(old board, board) }
   claim if succeeds { table.all(move => move.is_playable((old board).position())) }
   claim if succeeds { waits_for_move(old board, board, result, table) }
-  claim if succeeds { follows_half_a_tap(old board, board, table) }
+  claim if succeeds and not (old board).dozes_through(scan) {
+    follows_half_a_tap(old board, board, table)
+  }
+
+  claim if succeeds and (old board).dozes_through(scan) {
+    result is none and has_dozed_on(old board, board)
+  }
+
   claim if succeeds { stays_ended(old board, board, result, table) }
 
   spec before = board
@@ -268,6 +289,44 @@ fn scan_for_taps(edit board: Board, scan: Squares, wait: Wait, table: [Move]) ->
     before.would_fit(move, scan)
   }
 
+  spec position = before.position()
+  spec is_pause = is_unfinished(table, position, scan)
+    and not is_answer(before, scan)
+    and before.reply_asked_about() is none
+  prove if is_pause { table.any(move => move.explains(position, scan)) }
+  prove if is_held(before, scan) { board.most_busy_seconds() <= 2 }
+  prove if is_pause and scan != position { event != :taken_back }
+  prove if is_pause and scan == position and is_held(before, scan) { event != :taken_back }
+  prove if is_pause and event is some(:accepted(_)) { board.position() == scan }
+  prove if is_pause and event is some(:accepted(index)) {
+    0 <= index < table.size and table[index].after(position) == scan
+  }
+
+  prove if is_pause and event is some(:accepted(index)) {
+    every other in 0..table.size { other == index or not table[other].explains(position, scan) }
+  }
+
+  proof only_move_is_finished(table, position, scan, event)
+  prove if is_pause { event is not some(:accepted(_)) }
+  spec has_stayed = before.ended_about() is some(asked)
+    and has_ended(before, table, asked)
+    and scan == before.scan()
+    and board.has_settled()
+    and not changes_game(event)
+  prove if has_stayed {
+    board.ended_about() == before.ended_about() and board.missing() == before.missing()
+  }
+
+  prove if has_stayed {
+    board.is_slow_waking_tap(scan) == before.is_slow_waking_tap(scan)
+  }
+
+  prove if has_stayed { board.reply_asked_about() is none }
+  prove if has_stayed and board.asked_about() is none { not may_follow_replies(board, table) }
+  prove if has_stayed and board.asked_about() is not none {
+    board.asked_about() == scan and board.tapped() == 0
+  }
+
   event
 }
 
@@ -275,7 +334,7 @@ fn scan_for_taps(edit board: Board, scan: Squares, wait: Wait, table: [Move]) ->
 fn scan_for_endings(edit board: Board, scan: Squares, wait: Wait, table: [Move]) -> Event? {
   spec before = old board
   spec asked = before.asked_about() else 0
-  spec is_tapping = is_half_a_tap(before, asked, scan)
+  spec is_tapping = is_half_a_tap(before, asked, scan) and not before.dozes_through(scan)
 
   claim if succeeds { board.scan() == scan and follows_sensor(before, board) }
   claim if succeeds and changes_game(result) { board.position() != before.position() }
@@ -317,15 +376,23 @@ spec fn is_tap_step(before: Board, board: Board, event: Event?, table: [Move]) -
   follows_sensor(before, board)
     and table.all(move => move.is_playable(before.position()))
     and waits_for_move(before, board, event, table)
-    and follows_half_a_tap(before, board, table)
     and stays_ended(before, board, event, table)
+    and if before.dozes_through(board.scan()) {
+      event is none and has_dozed_on(before, board)
+    } else {
+      follows_half_a_tap(before, board, table)
+    }
 }
 
 spec fn follows_sensor(before: Board, board: Board) -> Bool {
   is_same = board.scan() == before.scan()
   board.most_busy_seconds() <= before.most_busy_seconds() + (if is_same { 0 } else { 1 })
     and (if is_same and before.has_settled() { board.has_settled() })
-    and if board.has_settled() { board.has_noticed() and board.most_busy_seconds() == 0 }
+    and (if is_same and before.has_noticed() { board.has_noticed() })
+    and board.touched_while(board.scan()) == before.touched_while(board.scan())
+    and if board.has_settled() {
+      board.has_noticed() and board.most_busy_seconds() == 0 and board.alertness() != :waking
+    }
 }
 
 spec fn waits_for_move(before: Board, board: Board, event: Event?, table: [Move]) -> Bool {
@@ -362,14 +429,21 @@ spec fn follows_half_a_tap(before: Board, board: Board, table: [Move]) -> Bool {
   scan = board.scan()
   asked = before.asked_about() else return true
   if not is_half_a_tap(before, asked, scan) { return true }
+  is_new = before.handled() != scan ^ asked
+  began = if is_new { before.touched_while(scan) } else { before.tapped_while() }
   if board.has_settled() and may_end(before, table, scan) {
-    board.position() != before.position() or has_ended(board, table, asked)
+    board.position() != before.position()
+      or (has_ended(board, table, asked) and board.is_slow_waking_tap(scan) == (began != :awake))
   } else {
     board.asked_about() == asked
       and board.taps() == before.taps()
       and board.is_repeat() == before.is_repeat()
       and board.asked_on() == before.asked_on()
-      and if board.has_noticed() { board.tapped() == scan ^ asked }
+      and if board.has_noticed() {
+        board.handled() == scan ^ asked and board.tapped_while() == began
+      } else {
+        board.handled() == before.handled()
+      }
   }
 }
 
@@ -396,6 +470,7 @@ spec fn stays_ended(before: Board, board: Board, event: Event?, table: [Move]) -
       and board.has_settled()
       and not changes_game(event) {
     has_ended(board, table, asked)
+      and board.is_slow_waking_tap(board.scan()) == before.is_slow_waking_tap(board.scan())
   }
 }
 
@@ -456,7 +531,9 @@ spec fn answers_tap(event: Event?, board: Board, table: [Move], asked: Squares) 
 
 fn rest_once(edit board: Board, table: [Move], asked: Squares, wait: Wait) -> Event? {
   spec before = old board
-  spec is_tapped = awaits_tap(before, table, asked, before.tapped()) and is_calm_rest(before, asked)
+  spec is_watched = not before.dozes_through(asked)
+  spec is_tapped =
+    awaits_tap(before, table, asked, before.tapped()) and is_calm_rest(before, asked) and is_watched
 
   claim if succeeds and is_tapped {
     if board.has_settled() {
@@ -474,8 +551,9 @@ fn rest_once(edit board: Board, table: [Move], asked: Squares, wait: Wait) -> Ev
   claim if succeeds { waits_for_move(before, board, result, table) }
   claim if succeeds { waits_afresh(before, board, result) }
   claim if succeeds { accepts_afresh(before, board, result, table) }
-  claim if succeeds { asks_afresh(before, board, result, table) }
-  claim if succeeds { repeats_afresh(before, board) }
+  claim if succeeds and not is_watched { result is none and has_dozed_on(before, board) }
+  claim if succeeds and is_watched { asks_afresh(before, board, result, table) }
+  claim if succeeds and is_watched { repeats_afresh(before, board) }
 
   proof tap_bits(before.position(), before.lifted(), before.asked_on(), asked, before.tapped())
   event = board.step_with_replies(asked, wait.elapsed, table, wait.replies).event
@@ -491,7 +569,8 @@ fn rest_once(edit board: Board, table: [Move], asked: Squares, wait: Wait) -> Ev
       and board.lifted() == before.lifted() | (before.position() & ~asked)
   }
 
-  spec is_asked = is_afresh(before, board) and board.has_settled() and board.asked_about() == asked
+  spec is_asked =
+    is_watched and is_afresh(before, board) and board.has_settled() and board.asked_about() == asked
   prove if is_asked { not changes_game(event) }
   prove if is_asked and before.ended_about() == asked { board.ended_about() == asked }
   prove if is_asked and board.ended_about() == asked { board.is_repeat() }
@@ -564,4 +643,16 @@ proof fn stage_bits(move: Move, position: Squares, square: Squares) {
   claim if move.is_playable(position) and square != 0 and (square & move.to) == square {
     move.is_stage(position, held) and held != move.after(position)
   } by bits
+}
+
+// If the accepted move is the only one that explains the scan, no move is unfinished there.
+proof fn only_move_is_finished(table: [Move], position: Squares, scan: Squares, event: Event?) {
+  claim if event is some(:accepted(index))
+      and 0 <= index < table.size
+      and table[index].after(position) == scan
+      and every other in 0..table.size {
+        other == index or not table[other].explains(position, scan)
+      } {
+    not is_unfinished(table, position, scan)
+  }
 }

@@ -5,7 +5,8 @@ part of proved
 pub data Tap { held: List<Wait>, rested: List<Wait> }
 
 // A settled board brings a question, and one of the blinking pieces is tapped. If the game doesn't
-// change, that piece is still blinking, and is tapped again.
+// change, that piece is still the one to tap, and is tapped again. Neither tap begins in the dark,
+// but the board may doze during either.
 pub fn two_taps_are_enough(
   edit board: Board,
   table: [Move],
@@ -25,6 +26,7 @@ pub fn two_taps_are_enough(
     and square.is_power_of_two()
     and (prompt.lift & square) != 0
     and remembers_evidence(board, scan)
+    and not board.is_dozing()
   proof landing_was_lifted(seen, table, square)
   prove if is_invited {
     awaits_tap(board, table, scan, square) and is_calm_lift(board, scan)
@@ -57,18 +59,20 @@ pub fn two_taps_are_enough(
   proof blinks_again(afresh, table, board.taps(), square)
   proof landing_was_lifted(afresh, table, square)
   spec is_blinking = (board.taps() & square) != 0
+  spec is_lit = not board.is_dozing()
   prove if is_clean {
     awaits_tap(board, table, scan, square) and is_calm_lift(board, scan)
   }
 
   while_held_again = lift(edit board, table, scan, square, second.held)
   spec was_noticed_again = board.scan() == scan ^ square and board.has_noticed()
-  prove if is_clean and was_noticed_again {
+  prove if is_clean and is_lit and was_noticed_again {
     awaits_tap(board, table, scan, square) and board.tapped() == square and board.scan() != scan
   }
 
   last_outcome = put_back(edit board, table, scan, square, second.rested)
-  spec is_clean_again = was_noticed_again and board.scan() == scan and board.has_settled()
+  spec is_clean_again =
+    is_lit and was_noticed_again and board.scan() == scan and board.has_settled()
   proof_only(
     if is_clean {
       while_held is none
@@ -107,7 +111,8 @@ spec fn is_returning(board: Board, asked: Squares, square: Squares) -> Bool {
 spec fn is_repeated(board: Board, seen: Evidence, table: [Move]) -> Bool {
   board.asked_about() == seen.board
     and board.is_repeat()
-    and board.tapped() == 0
+    and board.handled() == 0
+    and board.alertness() != :waking
     and board.asked_on() == seen.lifted
     and board.scan() == seen.board
     and board.has_settled()
@@ -137,7 +142,7 @@ spec fn has_returned(
 
 spec fn may_repeat(board: Board, table: [Move], asked: Squares, square: Squares) -> Bool {
   seen = evidence(board, asked)
-  awaits_return(board, table, asked, square)
+  (awaits_return(board, table, asked, square) and not board.dozes_through(asked))
     or (is_repeated(board, seen, table) and seen.landing_on(table, square) == 1)
 }
 
@@ -146,8 +151,11 @@ spec fn is_return_step(before: Board, board: Board, event: Event?, table: [Move]
     and waits_for_move(before, board, event, table)
     and waits_afresh(before, board, event)
     and accepts_afresh(before, board, event, table)
-    and asks_afresh(before, board, event, table)
-    and repeats_afresh(before, board)
+    and if before.dozes_through(board.scan()) {
+      event is none and has_dozed_on(before, board)
+    } else {
+      asks_afresh(before, board, event, table) and repeats_afresh(before, board)
+    }
 }
 
 // Whether the scan is neither half of a tap, nor the position, and there's no wobble and no
@@ -188,7 +196,7 @@ spec fn asks_afresh(before: Board, board: Board, event: Event?, table: [Move]) -
       and event is none
       and table.any(move => before.would_fit(move, scan)) {
     board.asked_about() == scan
-      and board.tapped() == 0
+      and board.handled() == 0
       and board.asked_on() == before.lifted_for(scan)
       and evidence(before, scan).has_taps(table, board.taps())
   }
