@@ -241,6 +241,7 @@ pub fn Board.choose(edit self, table: [Move], index: Int) fails ChoiceError {
 
   claim @settings() == (old self).settings()
   claim @lights() == (old self).lights() and @hold_left() == (old self).hold_left()
+  claim if succeeds { not @is_dozing() and @idle_for() is none }
   claim if succeeds {
     @is_new_turn()
       and not @is_disturbed()
@@ -427,4 +428,5 @@ pub spec fn Board.is_wide_awake(self) -> Bool {
 // Whether the game, the prompt, any question and all that has been seen are the same.
 pub spec fn Board.has_same_play(self, other: Board) -> Bool { identical(@referee, other.referee) }
 
-pub spec fn Board.shown(self) -> Prompt { @prompt() }
+// The prompt, unless a wobble hides it.
+pub spec fn Board.referee_prompt(self) -> Prompt { @referee.prompt }

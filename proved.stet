@@ -7,7 +7,14 @@ import ./referee { changes_game }
 import ./survey { Evidence }
 
 // The laws here are about one scan or two. Those in laws/ follow a player through any number.
-part laws/bumps, laws/lights, laws/one_scan, laws/replies, laws/taps, laws/two_taps, laws/wobbles
+part laws/bumps
+part laws/dozing
+part laws/lights
+part laws/one_scan
+part laws/replies
+part laws/taps
+part laws/two_taps
+part laws/wobbles
 
 pub data Scan { squares: Squares, elapsed: Span }
 
