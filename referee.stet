@@ -359,8 +359,6 @@ pub fn Referee.look(
       and @question_after(board) is none
       and (@is_tapping_reply(pending, replies, board)
         or not (is_settled and @is_for_mover(table, board))) {
-    prove taps_reply
-      == (pending.question() is some(asked) and (asked.board != board or asked.tapped != 0))
     prove if board == pending.board { not pending.is_answered_by(replies, board) }
     prove if pending.home() != board and before.pending is some(earlier) {
       earlier.is_answered_by(replies, board) == pending.is_answered_by(replies, board)

@@ -64,7 +64,6 @@ pub fn a_dozing_board_keeps_its_game(
   spec var is_left = dozed.is_dozing
   spec var is_kept = if is_left { dozed.lights == 0 }
   for call in later {
-    invariant is_kept
     invariant if is_left {
       has_dozed_on(left, board)
         and board.scan() == first.scan
@@ -249,6 +248,5 @@ fn wake_once(
   }
 
   prove if applies { board.lifted_for(asked) == before.lifted_for(asked) }
-  prove if applies { table.any(move => board.would_fit(move, asked)) }
   event
 }

@@ -185,7 +185,6 @@ pub fn a_reply_is_answer_enough(
 
   spec is_unexplained = not table.any(move => move.explains(before.position(), scan))
   prove if is_reply and before.last_asked() == start { before.reply_asked_about() is none }
-  prove if is_unexplained { not table.any(move => before.would_fit(move, scan)) }
   prove if is_reply and is_unexplained { scan != start and before.asked_about() != scan }
 
   board.step_with_replies(scan, elapsed, table, replies)

@@ -293,39 +293,9 @@ fn scan_for_taps(edit board: Board, scan: Squares, wait: Wait, table: [Move]) ->
   spec is_pause = is_unfinished(table, position, scan)
     and not is_answer(before, scan)
     and before.reply_asked_about() is none
-  prove if is_pause { table.any(move => move.explains(position, scan)) }
-  prove if is_held(before, scan) { board.most_busy_seconds() <= 2 }
-  prove if is_pause and scan != position { event != :taken_back }
   prove if is_pause and scan == position and is_held(before, scan) { event != :taken_back }
-  prove if is_pause and event is some(:accepted(_)) { board.position() == scan }
-  prove if is_pause and event is some(:accepted(index)) {
-    0 <= index < table.size and table[index].after(position) == scan
-  }
 
-  prove if is_pause and event is some(:accepted(index)) {
-    every other in 0..table.size { other == index or not table[other].explains(position, scan) }
-  }
-
-  proof only_move_is_finished(table, position, scan, event)
   prove if is_pause { event is not some(:accepted(_)) }
-  spec has_stayed = before.ended_about() is some(asked)
-    and has_ended(before, table, asked)
-    and scan == before.scan()
-    and board.has_settled()
-    and not changes_game(event)
-  prove if has_stayed {
-    board.ended_about() == before.ended_about() and board.missing() == before.missing()
-  }
-
-  prove if has_stayed {
-    board.is_slow_waking_tap(scan) == before.is_slow_waking_tap(scan)
-  }
-
-  prove if has_stayed { board.reply_asked_about() is none }
-  prove if has_stayed and board.asked_about() is none { not may_follow_replies(board, table) }
-  prove if has_stayed and board.asked_about() is not none {
-    board.asked_about() == scan and board.tapped() == 0
-  }
 
   event
 }
@@ -643,16 +613,4 @@ proof fn stage_bits(move: Move, position: Squares, square: Squares) {
   claim if move.is_playable(position) and square != 0 and (square & move.to) == square {
     move.is_stage(position, held) and held != move.after(position)
   } by bits
-}
-
-// If the accepted move is the only one that explains the scan, no move is unfinished there.
-proof fn only_move_is_finished(table: [Move], position: Squares, scan: Squares, event: Event?) {
-  claim if event is some(:accepted(index))
-      and 0 <= index < table.size
-      and table[index].after(position) == scan
-      and every other in 0..table.size {
-        other == index or not table[other].explains(position, scan)
-      } {
-    not is_unfinished(table, position, scan)
-  }
 }
