@@ -137,6 +137,15 @@ test "both moves of a reply are accepted before it dozes, however late the scan"
   expect game.is_dozing and game.prompt.kind == :ready and game.prompt.lift != 0
 }
 
+test "a reply that a bump took back is asked about again before it dozes" {
+  var game = chess_after("d2-d4 h7-h6 h6 h6 c1-g5 h6xg5 g5 g5 h6")
+  game.change("h6")
+  game.scan(1h)
+  expect not game.is_dozing and game.pending() == "c1-g5"
+  game.scan()
+  expect game.is_dozing and game.prompt == prompt(:confirm, lift: "g5", place: "h5 h6")
+}
+
 test "replies that arrive while it dozes wait until it wakes" {
   var game = Program { ..chess_after(""), gives_replies: false }
   game.play("e2-e3 g8-f6")
