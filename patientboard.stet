@@ -195,7 +195,8 @@ inline fn Board.advance(
     @referee.prepare(table, scan, is_settled, @sensor.flickering() != 0, @doze.touched_while)
     if @sensor.still_for >= @notice_time { event = @referee.look(table, replies, scan, is_settled) }
     has_resumed = event is none and is_settled and @referee.resume(table, scan)
-    @doze.count(elapsed, is_settled, is_busy: changes_game(event) or has_resumed)
+    is_busy = has_resumed or event is some(:accepted(_) | :taken_back)
+    @doze.count(elapsed, is_settled, is_busy)
   }
 
   prove @referee.has_glimpsed(scan)

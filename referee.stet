@@ -13,7 +13,7 @@ pub type Event =
   // The pieces have been set up, or put back after a repair prompt. The game hasn't changed.
   | restored
 
-pub fn changes_game(event: Event?) -> Bool { event is some(:accepted(_)) | some(:taken_back) }
+pub spec fn changes_game(event: Event?) -> Bool { event is some(:accepted(_)) | some(:taken_back) }
 
 pub type PromptKind =
   // The board shows the position. The prompt has the squares where a move can begin.
