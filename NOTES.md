@@ -111,8 +111,8 @@ The rest are:
   repeat only ends early if the board settles on a move that lands on a square that was first seen
   empty during the tap. So a bounce of a square spoils one tap at most.
 - Every other tap has no time limit, even if the board dozes while the piece is off.
-- A slow waking tap can end a question like any other, but neither of its boards is accepted unasked.
-  Putting the piece back brings a repeat.
+- A slow waking tap can end a question like any other, but neither of its boards is accepted
+  unasked. Putting the piece back brings a repeat.
 - A waking tap on a lone new piece shows the position, as any tap on one does. So it can end a
   repair, and the question chimes again.
 - After a button, the doze time is counted from the next scan.

@@ -4,7 +4,7 @@ each scan and a table of the legal moves. It works out which move was made, asks
 sure, and guides the players back after a mistake or a bump, with lights and chimes. It's made for
 slow hands and sliding pieces, and never hurries a player.
 
-It knows no game's rules, and suits any board of up to 64 squares. A `Board` is 512 bytes, and never
+It knows no game's rules, and suits any board of up to 64 squares. A `Board` is 576 bytes, and never
 allocates.
 
 ## Using it
@@ -72,6 +72,21 @@ pieces off.
 `Board.new(position, Settings { settle_time: 3s })` gives a player longer. By default the lights
 follow a board that has been still for 150 ms, and nothing is decided until it has been still for a
 second. To load a game or go back several turns, make a new Board, which guides the pieces there.
+
+### Letting the board doze
+`Board.new(position, Settings { doze_time: 10m })` saves the battery when a game is left. Once the
+scans have been the same for that long the board *dozes*, whatever the prompt: `report.is_dozing` is
+true and the lights are off. By default there's no doze time, and it never does. A doze time has to
+be longer than the settle time.
+
+The prompt, any question and any pending move stay as they were, even if you change the table or the
+replies. Neither dozing nor waking brings a chime or an event of its own. Keep calling `step`, since
+any scan that differs wakes the board and starts the count again. So does a `choose` that succeeds.
+
+A tap that begins while the board dozes, or before it has next settled, only wakes it, and the
+question is shown again once the piece is back. Anything else counts as usual, whether it's a move,
+a reply, a take-back, a bump or the end of a tap that began earlier. **Choose a doze time that's
+longer than your slowest player takes to begin a tap,** or each of theirs will only wake the board.
 
 ### Giving replies
 Children see a finished move and reply to it, so a reply can answer a `confirm` in place of a tap.
@@ -177,7 +192,8 @@ These hold of the real `step` and `step_with_replies`, for every timing and ever
 take (patientboard.stet, proved.stet and laws/). They take a table if all of its moves can be
 played, and likewise the replies to a pending move. A tap is *under way* while the board differs
 from the one that was asked about by one lifted piece. A tap on a reply lasts until the board
-settles again.
+settles again. A scan that leaves the board dozing changes nothing, so the points about what a scan
+brings are about the others.
 
 **Accepting and asking**
 - Unless a reply is made or put back, the game only changes to what the settled board shows, and an
@@ -191,7 +207,8 @@ settles again.
   fits a move, and is a take-back or gets a repair prompt if no move or reply explains it.
 - A move that fits and fills an empty square needs no question if no other move explains the board,
   the board was in order with no question open, it can't be such a push, and it isn't on the way
-  back from the last move or take-back. That leaves out a pending move that has replies.
+  back from the last move or take-back. That leaves out a pending move that has replies, and a slow
+  waking tap.
 - A move that lands on an occupied square fits only once a scan has shown that square empty. One
   scan is enough, unless the board goes back to the position in between. A swap needs no such scan,
   and nor does the board that a take-back undid.
@@ -207,7 +224,8 @@ settles again.
 - Without a tap, a reply accepts nothing on a board that could be a stage of one of the mover's
   moves, on the way back to the position, or on the way back from the last move or take-back.
 - Any other settled reply accepts the pending move, if that's still in the table. This leaves out a
-  tap that's under way, and a turn in which a reply was asked about or an answered move taken back.
+  tap that's under way, a slow waking tap, and a turn in which a reply was asked about or an
+  answered move taken back.
 - An answered move is remembered while its reply is accepted or taken back, and not through any
   other move. If its board is the position and settles, it's taken back, unless that may be half of
   a tap. That board then accepts no move without a tap.
@@ -221,11 +239,11 @@ settles again.
 - While just a blinking piece is off, its question is only ended by that, by a wobble, or by the
   board settling on another move that lands on a square first seen empty after the question.
 - A question is only a repeat if one about that board ended in that way, and the next change that
-  was noticed put the piece back.
-- If a blinking piece is lifted for the notice time or any longer, and put back until the board
-  settles, that move is accepted, unless the question ended as above. The game doesn't change while
-  the piece is off. The proof stops at a tap during which the table changes or another square
-  bounces.
+  was noticed put the piece back. Or else it was tapped after a doze, before the board had settled.
+- If a blinking piece is lifted from a settled board for the notice time or any longer, and put back
+  until the board settles, that move is accepted, unless the question ended as above. The game
+  doesn't change while the piece is off. The board may doze during the tap, but not as it begins.
+  The proof stops at a tap during which the table changes or another square bounces.
 - However slow they are, two such taps on a blinking piece accept its move. If the first doesn't,
   that piece is still the one to tap. This also leaves out a question that has outlasted a tap on a
   new piece because the table changed.
@@ -261,10 +279,25 @@ settles again.
 - If take-backs are on, a board that settles as it was before the last move takes that move back,
   provided that this fills an empty square, no legal move explains it and no tap is under way.
 
+**Dozing**
+- With a doze time, the board dozes once its scans have been the same for that long, and no sooner.
+  A scan that changes the game leaves it to a later one, and so may one that makes an answered move
+  pending again. A scan that differs wakes it and starts the count again, and so does `choose`.
+- A dozing board is dark. Until a scan differs or `choose` succeeds, it has no event, and its game,
+  prompt, question and pending move stay the same, whatever the times, tables and replies.
+- A lift that begins while the board dozes, or before it has next settled, never counts as an
+  answer, to the mover's question or to one about a reply.
+- If a piece of the mover's question is tapped while the board dozes, however slowly, the game
+  doesn't change, and the question is open once the board has settled. This leaves out the same taps
+  and questions as the point about two taps.
+- With no doze time the board never dozes, and none of the exceptions here for dozing or a waking
+  tap applies.
+
 **Lights and the rest**
-- The lights are the prompt's squares. Those to fill are steady, and those to lift blink once a
-  second in every prompt but `ready`. No change of prompt restarts the blinking. Each change of the
-  lights is held for 250 ms, and they then show what's called for at that time.
+- Unless the board dozes, the lights are the prompt's squares. Those to fill are steady, and those
+  to lift blink once a second in every prompt but `ready`. No change of prompt restarts the
+  blinking. Each change of the lights is held for 250 ms, and they then show what's called for at
+  that time. If dozing cuts a hold short, the dark is held for that much longer.
 - None of a Board's lights comes on twice within half a second, whatever the scans and settings.
 - If some squares of a settled board flicker together and keep it from settling again, they're
   pointed out three seconds after the settle time, or once they've changed in four different
@@ -275,8 +308,8 @@ settles again.
   panic, and don't allocate in the native code that's built here. That the other calls never panic
   is proved by `stet release`, and not by `stet prove`.
 
-Negative times, and a notice time longer than the settle time, are checked at run time where they're
-made.
+Negative times, a notice time longer than the settle time, and a doze time that isn't longer than
+it, are checked at run time where they're made.
 
 ## What's only tested
 The chimes, the `restored` event, the squares of the `ready` and `moving` prompts, a question's
@@ -287,7 +320,10 @@ For replies: the prompts of their stages, that taps answer a question about one,
 taken back fits again without being acted out, what `choose` does to a pending or answered move, and
 that a whole bump can be put right.
 
-The events, prompts, wobbles and menus are also compared with a plain version that uses Sets.
+For dozing: that it and waking are silent, a whole waking tap on a reply, and that two taps are
+enough if the first comes just after waking, or a waking tap comes between them.
+
+The events, prompts, wobbles, dozes and menus are also compared with a plain version that uses Sets.
 Simulated players with slow hands and stray elbows play whole games of the demo, chess, chess with
 drops, checkers and reversi. They also reply instead of tapping, put replies back and bump them. In
 random games of chess, they push each captured piece onto every empty square that its capturer could
