@@ -289,12 +289,12 @@ fn scan_for_taps(edit board: Board, scan: Squares, wait: Wait, table: [Move]) ->
     before.would_fit(move, scan)
   }
 
+  // These keep the proof of `waits_for_move` quick.
   spec position = before.position()
   spec is_pause = is_unfinished(table, position, scan)
     and not is_answer(before, scan)
     and before.reply_asked_about() is none
   prove if is_pause and scan == position and is_held(before, scan) { event != :taken_back }
-
   prove if is_pause { event is not some(:accepted(_)) }
 
   event
@@ -538,6 +538,24 @@ fn rest_once(edit board: Board, table: [Move], asked: Squares, wait: Wait) -> Ev
       and board.asked_on() == before.asked_on()
       and board.lifted() == before.lifted() | (before.position() & ~asked)
   }
+
+  // These keep the proof of `waits_for_move` quick.
+  spec position = before.position()
+  prove if not changes_game(event) {
+    board.lifted()
+      == if asked == position and board.has_noticed() {
+        0
+      } else {
+        before.lifted() | (position & ~asked)
+      }
+  }
+
+  spec is_pause = is_unfinished(table, position, asked)
+    and not is_answer(before, asked)
+    and before.reply_asked_about() is none
+  prove if is_pause and asked != position { event != :taken_back }
+  prove if is_pause and asked == position and is_held(before, asked) { event != :taken_back }
+  prove if is_pause { event is not some(:accepted(_)) }
 
   spec is_asked =
     is_watched and is_afresh(before, board) and board.has_settled() and board.asked_about() == asked
