@@ -190,14 +190,26 @@ three times as long.
 ## What's proved
 These hold of the real `step` and `step_with_replies`, for every timing and every table that they
 take (patientboard.stet, proved.stet and laws/). They take a table if all of its moves can be
-played, and likewise the replies to a pending move. A tap is *under way* while the board differs
-from the one that was asked about by one lifted piece. A tap on a reply lasts until the board
-settles again. A scan that leaves the board dozing changes nothing, so the points about what a scan
-brings are about the others.
+played, and likewise the replies to a pending move. A dozing board does nothing until it wakes, so
+the points about what a scan brings are about a board that's awake.
+
+These words are used below:
+- The *position* is where the game has its pieces, and the *mover* is the player whose turn it is.
+- A board *fits* a move if it shows that move finished. A move *explains* a board that could be a
+  *stage* of it, with each of its pieces in a hand or on its `from`, `via` or `to`.
+- A *reply* has to put a piece down and leave an occupied square empty. Any others are ignored.
+- An *answered move* is a pending move that a reply has accepted.
+- The board is *out of order* from its setting up or a repair prompt, until it shows the position or
+  the game changes.
+- A tap is *under way* while the board differs from the one that was asked about by one lifted
+  piece. A tap on a reply lasts until the board settles again.
+- A *waking tap* begins while the board dozes, or before it has next settled. It's *slow* if it ends
+  its question, as described under "Taps".
 
 **Accepting and asking**
-- Unless a reply is made or put back, the game only changes to what the settled board shows, and an
-  accepted move gives that board. The next three points are about those changes.
+- The game only changes to what the settled board shows, and an accepted move gives that board. This
+  and the next three points leave out a pending move that a reply accepts, and its taking back. See
+  "Replies" for those.
 - A move is only accepted unasked if no other move gives the same board or could be pausing there.
 - Nor is it if the same piece could have captured by landing on a square that has been seen empty
   since the board last showed the position. So a capture that pushes its victim aside isn't played
@@ -217,18 +229,19 @@ brings are about the others.
 **Replies**
 - A move becomes pending when the board asks to confirm it, unless take-backs are off or its piece
   could have captured on another square that was seen empty. It stays so until the game changes, the
-  board shows the position or the mover is asked again. The exception is an answered move that was
-  taken back with its reply, which may become the pending one when that reply's board settles again.
+  board shows the position or the mover is asked again. There's one exception: if a bump takes back
+  an answered move and its reply, putting the bump right may make that move the pending one.
 - While a pending move has replies, a scan only accepts it after a tap or on a finished reply,
-  however long anyone takes.
+  however long anyone takes. A bump can look like a finished capture, if it knocks one piece off and
+  makes another bounce.
 - Without a tap, a reply accepts nothing on a board that could be a stage of one of the mover's
   moves, on the way back to the position, or on the way back from the last move or take-back.
 - Any other settled reply accepts the pending move, if that's still in the table. This leaves out a
   tap that's under way, a slow waking tap, and a turn in which a reply was asked about or an
   answered move taken back.
-- An answered move is remembered while its reply is accepted or taken back, and not through any
-  other move. If its board is the position and settles, it's taken back, unless that may be half of
-  a tap. That board then accepts no move without a tap.
+- An answered move is remembered until a move after its reply is accepted. If the reply is put back
+  and no longer stands, the answered move is taken back once the board settles, unless that may be
+  half of a tap. That board then accepts no move without a tap.
 
 **Taps,** in a question about the mover's own moves
 - In a question, a piece blinks if exactly one fitting move lands on its square, and not otherwise.
@@ -244,40 +257,41 @@ brings are about the others.
   until the board settles, that move is accepted, unless the question ended as above. The game
   doesn't change while the piece is off. The board may doze during the tap, but not as it begins.
   The proof stops at a tap during which the table changes or another square bounces.
-- However slow they are, two such taps on a blinking piece accept its move. If the first doesn't,
-  that piece is still the one to tap. This also leaves out a question that has outlasted a tap on a
-  new piece because the table changed.
-- A question can only be answered while it's showing, and never during a wobbling prompt. The
-  exception is one in which a new piece blinks alone, which stays open behind `ready` once that
-  piece is lifted. That lasts until the board settles, or for any time if it's a repeat.
+- However slow they are, two such taps on a blinking piece accept its move, if neither begins while
+  the board dozes. If the first doesn't accept it, that piece is still the one to tap. This also
+  leaves out a question that has outlasted a tap on a new piece because the table changed.
+- A tap can only answer while the prompt is `confirm` or `choose`, and never during a wobble. The
+  exception is a question in which a new piece blinks alone, which stays open behind `ready` once
+  that piece is lifted. That lasts until the board settles, or for any time if it's a repeat.
 - Whatever happens during a tap, the move that it accepts is the only fitting one that lands there.
 
 **Taking a long time**
-- A player can pause at any stage of a legal move, whether it has one piece or several, as castling
+- The mover can pause at any stage of a legal move, whether it has one piece or several, as castling
   does. Unless they tap a piece, no other move is accepted. Nothing is taken back, and there's no
-  repair prompt unless the board was already out of order. A stage has each of the move's pieces in
-  a hand or on its `from`, `via` or `to`, so this relies on your table's `via`. A reply that's put
-  all the way back isn't a pause.
+  repair prompt unless the board was already out of order. This relies on your table's `via`. It
+  doesn't cover a pause in a reply to a pending move, or a reply that's put all the way back.
 - If a board has settled without changing the game, waiting never changes it while the table and the
   replies stay the same.
 
 **Bumps**
-- Say that take-backs are on, no question is open, the caller follows the events, and a bump leaves
-  any board at all. The wrong squares are put right, in any order and at any pace, and the board
-  settles. Then a real move that was taken back on the way has been accepted again, or is being
-  asked about and fits. A move that the bump made has been taken back, unless it only added pieces
-  or a legal move explains the way back. Nothing else has happened to the game. The proof stops
-  where a square that was right is disturbed again, as by a bounce, a second bump or a piece that's
-  slid home. It's for scans without replies, when no answered move is remembered. The bumps that
-  can't be put right are listed above.
+- If a bump is put right, in any order and at any pace, it's the same game once the board settles.
+  There are two exceptions. A real move that the bump took back may be asked about before it counts
+  again. And a move that the bump made may stand, if it only added pieces or a legal move explains
+  the way back.
+- That's only proved if take-backs are on, the program follows the events and gives no replies, and
+  no answered move is remembered. The pieces have to go back to the position, and no square that's
+  right may be disturbed again, as by a bounce, a second bump or a piece that's slid home.
+- **It isn't proved of a bump during a question, and some of those change the game even though the
+  pieces are put back.** REVIEWS.md has examples, which aren't among the six bumps listed above.
 - A board that settles on the position again shows `ready`, with the game unchanged, unless it's an
   answered move's board.
 - A repair prompt names exactly the squares that differ from the position, or from the board that
   was last asked about while replies are followed. That leaves out a scan that makes an answered
-  move pending again. Then only a tap, a button or a reply accepts a move, until the board shows the
-  position or the game has changed.
+  move pending again.
+- While the board is out of order, only a tap, a button or a reply accepts a move.
 - If take-backs are on, a board that settles as it was before the last move takes that move back,
-  provided that this fills an empty square, no legal move explains it and no tap is under way.
+  provided that this fills an empty square, no legal move explains it and no tap is under way. This
+  goes back one move, and can't be repeated for the one before.
 
 **Dozing**
 - With a doze time, the board dozes once its scans have been the same for that long, and no sooner.
@@ -285,8 +299,8 @@ brings are about the others.
   pending again. A scan that differs wakes it and starts the count again, and so does `choose`.
 - A dozing board is dark. Until a scan differs or `choose` succeeds, it has no event, and its game,
   prompt, question and pending move stay the same, whatever the times, tables and replies.
-- A lift that begins while the board dozes, or before it has next settled, never counts as an
-  answer, to the mover's question or to one about a reply.
+- A lift that's made while the board dozes, or before it has next settled, doesn't begin an answer,
+  to the mover's question or to one about a reply. A tap that began before the doze still counts.
 - If a piece of the mover's question is tapped while the board dozes, however slowly, the game
   doesn't change, and the question is open once the board has settled. This leaves out the same taps
   and questions as the point about two taps.
@@ -303,7 +317,8 @@ brings are about the others.
   pointed out three seconds after the settle time, or once they've changed in four different
   seconds if that's later.
 - A square is never called wobbling unless it has changed four times since the board last settled.
-  This and the last point are only proved of `step`.
+- The board has settled exactly when its scans have been the same for the settle time. This and the
+  two points about wobbles are only proved for scans without replies.
 - A Board keeps its settings, and a refused call changes nothing. Both steps and `choose` never
   panic, and don't allocate in the native code that's built here. That the other calls never panic
   is proved by `stet release`, and not by `stet prove`.
@@ -320,8 +335,9 @@ For replies: the prompts of their stages, that taps answer a question about one,
 taken back fits again without being acted out, what `choose` does to a pending or answered move, and
 that a whole bump can be put right.
 
-For dozing: that it and waking are silent, a whole waking tap on a reply, and that two taps are
-enough if the first comes just after waking, or a waking tap comes between them.
+For dozing: that it and waking are silent, a whole waking tap on a reply, a waking tap during which
+a square bounces, and that two taps are enough if the first comes just after waking, or a waking tap
+comes between them.
 
 The events, prompts, wobbles, dozes and menus are also compared with a plain version that uses Sets.
 Simulated players with slow hands and stray elbows play whole games of the demo, chess, chess with
