@@ -3,9 +3,10 @@
 import patientboard { Board, Event, Move, Squares }
 import random
 import ./model {
-  Found, Model, Pieces, Sleep, captured_landings, is_on_the_way, is_stage_of, next_board,
-  random_table, result_of, set_of,
+  Found, Model, Pieces, Sleep, captured_landings, is_on_the_way, is_stage_of, next_board, result_of,
+  set_of,
 }
+import ./world { World }
 
 data Waiting { move: Move, opponent: Model, last_asked: Pieces }
 
@@ -269,46 +270,24 @@ fn Turns.judge(self, table: [Move], board: Pieces) -> Waiting? {
   Waiting { move, opponent, last_asked: board }
 }
 
-// A game on five squares, in which each position keeps its table until a teacher changes it.
-data World { rng: random.Rng, tables: Map<Squares, List<Move>> = Map(), board: Board }
-
-fn World.table_for(edit self, position: Squares) -> List<Move> {
-  if not @tables.has(position) {
-    @tables[position] = random_table(edit @rng, position) + random_table(edit @rng, position)
-  }
-
-  @tables[position]
-}
-
-// Returns the position that replies begin from, or the mover's if nothing is pending.
-fn World.latest(self) -> Squares { (@board.pending() else Move {}).after(@board.position()) }
-
 fn lowest_of(squares: Pieces) -> Squares {
   if squares.keys().min() is some(square) { u64(1) << square } else { 0 }
-}
-
-fn World.hold(edit self, scan: Squares, pause: Duration) {
-  for elapsed in [10ms, pause, 0s, 0s] {
-    table = @table_for(@board.position())
-    replies = @table_for(@latest())
-    _ = @board.step_with_replies(scan, elapsed, table, replies)
-  }
 }
 
 // Whether a tap of any length on a dozing board leaves its game as it was, and asks again.
 fn is_only_woken(take world: World, asked: Squares, square: Squares) -> Bool {
   position = world.board.position()
-  world.hold(asked ^ square, [100ms, 1h][world.rng.below(2)])
+  _ = world.hold(asked ^ square, [100ms, 1h][world.rng.below(2)])
   if world.board.position() != position { return false }
-  world.hold(asked, 300ms)
+  _ = world.hold(asked, 300ms)
   world.board.position() == position and is_answered_by_taps(world, asked, square)
 }
 
 // Whether two taps of any length are enough to bring the game to the board that's asked about.
 fn is_answered_by_taps(take world: World, asked: Squares, square: Squares) -> Bool {
   for _ in 0..2 {
-    world.hold(asked ^ square, [100ms, 1h][world.rng.below(2)])
-    world.hold(asked, 300ms)
+    _ = world.hold(asked ^ square, [100ms, 1h][world.rng.below(2)])
+    _ = world.hold(asked, 300ms)
     if world.board.position() == asked { return true }
   }
 

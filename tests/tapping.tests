@@ -1,8 +1,12 @@
 // Taps that follow each other before the board has settled.
-import patientboard { Settings }
+import patientboard { Settings, Squares }
+import random
+import ../helpers { move }
 import ./dozing { chess_after }
+import ./model { set_of }
 import ./program { Program }
 import ./rig { prompt }
+import ./world { World, wander }
 
 const slow = Settings { settle_time: 3s }
 
@@ -60,4 +64,69 @@ test "a piece that isn't blinking can't be tapped" {
   var game = asked_after("e2-e3")
   tap(edit game, "a1", 2, 2s, 2s)
   expect game.prompt == prompt(:wobbling, lift: "a1")
+}
+
+// Makes two clean taps at any pace, or more with half a second's rest after each. A tap that's slow
+// enough to end its question is followed by a wait for the piece to blink again.
+fn tap_cleanly(take world: World, asked: Squares, square: Squares, settings: Settings) {
+  taps = [2, 2, 3, 8][world.rng.below(4)]
+  times = [
+    settings.notice_time,
+    500ms,
+    2s,
+    settings.settle_time * 9 / 10,
+    settings.settle_time,
+  ].filter(time => time >= settings.notice_time)
+  rests = times.filter(time => taps == 2 or time >= 500ms)
+  for _ in 0..taps {
+    held = times[world.rng.below(times.size)]
+    var reports = world.hold(asked ^ square, held)
+    reports += world.hold(asked, rests[world.rng.below(rests.size)])
+    expect reports.all(report => report.prompt.kind != :wobbling)
+    if held >= settings.settle_time and reports[7].prompt.kind is not :confirm | :choose {
+      _ = world.hold(asked, settings.settle_time)
+    }
+
+    if world.board.position() == asked { return }
+  }
+
+  _ = world.hold(asked, settings.settle_time)
+  expect world.board.position() == asked
+}
+
+// Returns how many blinking pieces were tried.
+fn tap_every_question(seed: u64) -> Int {
+  var rng = random.new(seed), tried = 0
+  settings = Settings {
+    notice_time: [20ms, 150ms, 700ms][rng.below(3)],
+    settle_time: [1s, 3s, 10s, 1m][rng.below(4)],
+  }
+
+  for stop in wander(seed, settings).filter(stop => stop.is_question()) {
+    for square in set_of(stop.report.prompt.lift) {
+      tap_cleanly(stop.world, stop.scan, u64(1) << square, settings)
+      tried += 1
+    }
+  }
+
+  tried
+}
+
+test "clean taps answer any question, whatever the pace and the settings" (seed: u64) {
+  _ = tap_every_question(seed)
+}
+
+test "the first runs have many questions to tap" {
+  expect List.filled_by(500, seed => tap_every_question(u64(seed))).sum() > 2000
+}
+
+test "a slow second tap doesn't end the question that the first has answered" {
+  table = [move("e4", "e5"), move("e4", "d5", captured: "d5")]
+  var game = Program.scripted("e4 d5", [table])
+  game.play("e4 d5 e5 d5", 250ms)
+  game.wait(2s)
+  game.play("e5 e5", 600ms)
+  expect game.prompt == prompt(:confirm, lift: "e5", place: "e4")
+  game.play("e5 e5", 2s)
+  expect game.news() == "e4-e5"
 }
