@@ -24,7 +24,7 @@
 6. The board runs in a few hundred bytes, and no scan can crash it.
 7. No light comes on twice within half a second, whatever the scans and settings.
 8. If I'm seen pushing a piece off to capture it, my piece's other moves aren't accepted unasked.
-9. However slow I am, two clean taps on a blinking piece are enough.
+9. However slow I am, and whatever the settle time, two clean taps on a blinking piece are enough.
 10. Only a tap, a button or a finished reply accepts my pending move, however long either of us
     takes.
 11. No pause in my own move is accepted unasked as my opponent's reply.
@@ -78,6 +78,12 @@ And these, about replies:
 - Buttons only offer the mover's moves. So if no tap can pick a reply that's asked about, as with a
   promotion, it has to be put back and the first move answered.
 
+And these, about taps:
+- A tap is *clean* if its lift and its return each last the notice time, with no bounce. Two clean
+  taps on a blinking piece are never a wobble. Nor are more, if it rests for half a second after
+  each. The move is accepted once the board settles.
+- A sensor that flickers like that counts as taps too. Any other flicker is pointed out.
+
 And these, about dozing:
 - The board *dozes* once its scans have been the same for the doze time, whatever the prompt. By
   default there's none. One that isn't longer than the settle time is refused.
@@ -110,6 +116,9 @@ The rest are:
   treated afresh. If it brings a question, that's a *repeat*, which a tap of any length answers. A
   repeat only ends early if the board settles on a move that lands on a square that was first seen
   empty during the tap. So a bounce of a square spoils one tap at most.
+- A question is also a repeat once a tap on it has been put back, so a slow second tap can't end it.
+- Once a slow tap has ended a question, its piece doesn't blink until the board has settled with it
+  back. A tap before then isn't one of rule 9's two, and the next question isn't a repeat.
 - Every other tap has no time limit, even if the board dozes while the piece is off.
 - A slow waking tap can end a question like any other, but neither of its boards is accepted
   unasked. Putting the piece back brings a repeat.
@@ -132,6 +141,8 @@ The rest are:
 - A chime plays to its end even if the board dozes.
 - A square is called wobbling once the board has gone three seconds more than the settle time
   without settling or a new square changing, and that square has changed in four different seconds.
+  Only the blinking piece that last changed is let off for its clean taps. A rest is timed from the
+  board's last change to the scan that shows the next lift.
 - `step` refuses a table with a move that lifts from an empty square or lands on a piece that stays.
 - Replies that are all ignored are the same as none, and so are those to a move that has left the
   table. Rule 10 then gives way to the old rules in one case: if the table is narrowed and the

@@ -4,8 +4,8 @@ each scan and a table of the legal moves. It works out which move was made, asks
 sure, and guides the players back after a mistake or a bump, with lights and chimes. It's made for
 slow hands and sliding pieces, and never hurries a player.
 
-It knows no game's rules, and suits any board of up to 64 squares. A `Board` is 576 bytes, and never
-allocates.
+It knows no game's rules, and suits any board of up to 64 squares. A `Board` is at most 640 bytes, and
+never allocates.
 
 ## Using it
 Add it with `stet add PATH/TO/THIS/FOLDER school/patientboard`.
@@ -62,7 +62,12 @@ to go back too, take-backs have to be on, and the limits under "Offer an undo bu
 A slow tap can look like something else. If the board settles with the piece off, and shows the
 position or fits a capture that lands on an occupied square, the question ends and that board is
 treated afresh. If the piece is put back next, the question may be asked again. That's a *repeat*,
-and a tap of any length answers it.
+and a tap of any length answers it. A question is also a repeat once a tap on it has been put back.
+
+A tap is *clean* if its lift and its return each last the notice time, with no bounce. Two clean
+taps on a blinking piece are never a wobble, and nor are more if it rests for half a second after
+each. The move is accepted once the board settles. **A sensor that flickers like that counts as taps
+too,** and accepts the move. Any other flicker is pointed out, and drops the question.
 
 If you have buttons, `board.fits(move)` says which moves to offer, and `board.choose(table, index)`
 accepts any of those. It brings no event, so play the move yourself when it succeeds. You need it

@@ -9,6 +9,7 @@ import ./cues { Cues }
 import ./doze { Alertness, Doze }
 import ./moves
 import ./referee { Referee, changes_game }
+import ./rhythm { Change, Rhythm }
 import ./sensor { Sensor }
 import ./survey { find_unplayable }
 
@@ -74,7 +75,14 @@ ChoiceError is Shown {
 }
 
 // All of the live state. The table of legal moves stays with the caller.
-pub type Board { notice_time: Span, sensor: Sensor, doze: Doze, referee: Referee, cues: Cues }
+pub type Board {
+  notice_time: Span,
+  sensor: Sensor,
+  rhythm: Rhythm,
+  doze: Doze,
+  referee: Referee,
+  cues: Cues,
+}
   claim @notice_time <= @sensor.settle_time
   claim if @doze.doze_time is some(time) { time > @sensor.settle_time } else { @is_wide_awake() }
   claim if @doze.is_dozing() {
@@ -94,6 +102,7 @@ pub fn Board.new(position: Squares, settings: Settings = Settings {}) -> Board {
   Board {
     notice_time: settings.notice_time,
     sensor: Sensor.new(position, settings.settle_time),
+    rhythm: Rhythm.new(),
     doze: Doze.new(settings.doze_time),
     referee: Referee.new(position, settings.allows_take_back),
     cues: Cues.new(),
@@ -185,14 +194,14 @@ inline fn Board.advance(
   table: [Move],
   replies: [Move],
 ) -> Report {
-  if scan != @sensor.scan { @doze.touch() }
+  if scan != @sensor.scan { @touch(scan, elapsed) }
   @sensor.read(scan, elapsed)
 
   // A dozing board isn't looked at, so not even a new table can change its game.
   var event: Event? = none
   if not @doze.is_dozing() {
     is_settled = @sensor.is_settled()
-    @referee.prepare(table, scan, is_settled, @sensor.flickering() != 0, @doze.touched_while)
+    @referee.prepare(table, scan, is_settled, @wobbling() != 0, @doze.touched_while)
     if @sensor.still_for >= @notice_time { event = @referee.look(table, replies, scan, is_settled) }
     has_resumed = event is none and is_settled and @referee.resume(table, scan)
     is_busy = has_resumed or event is some(:accepted(_) | :taken_back)
@@ -206,9 +215,25 @@ inline fn Board.advance(
   Report { event, prompt, lights: @cues.lights, tone: @cues.tone(), is_dozing: @doze.is_dozing() }
 }
 
+// Takes note of a scan that differs, before the sensor reads it.
+fn Board.touch(edit self, scan: Squares, elapsed: Span) {
+  change = Change {
+    squares: scan ^ @sensor.scan,
+    scan,
+    gap: @sensor.still_for + elapsed,
+    was_noticed: @sensor.still_for >= @notice_time,
+  }
+
+  if @sensor.is_settled() { @rhythm = Rhythm.new() }
+  @rhythm.follow(change, @referee.taps())
+  @doze.touch()
+}
+
+fn Board.wobbling(self) -> Squares { @sensor.flickering() & ~@rhythm.tapping() }
+
 fn Board.prompt(self) -> Prompt {
-  flickering = @sensor.flickering()
-  if flickering == 0 { @referee.prompt } else { Prompt { kind: :wobbling, lift: flickering } }
+  wobbling = @wobbling()
+  if wobbling == 0 { @referee.prompt } else { Prompt { kind: :wobbling, lift: wobbling } }
 }
 
 // Whether a move is one that the settled board fits. These are the moves that `choose` accepts, so

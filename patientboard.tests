@@ -1,8 +1,8 @@
 import bytes
 
-test "the live state fits in 576 bytes" {
+test "the live state fits in 640 bytes" {
   size = bytes.memory_size(Board.new(0)) else panic("a Board can be measured")
-  expect size <= 576
+  expect size <= 640
 }
 
 test "the default settings are those that README.md gives" {

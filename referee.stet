@@ -44,7 +44,7 @@ pub data Question {
   tapped: Squares = 0,
   // How alert the board was when that tap began. Unless it was awake, the tap only wakes it.
   tapped_while: Alertness = :awake,
-  // Whether it's being asked again because a slow tap ended it. The next tap can take any time.
+  // Whether it has had a tap already, such as a slow one that ended it. The next can take any time.
   is_repeat: Bool,
 }
 
@@ -103,6 +103,9 @@ pub type Referee {
 pub fn Referee.new(position: Squares, allows_take_back: Bool) -> Referee {
   Referee { position, is_disturbed: true, allows_take_back }
 }
+
+// Returns the pieces that a tap would answer the open question by, whoever it's put to.
+pub fn Referee.taps(self) -> Squares { (@question else @pending?.question())?.taps else 0 }
 
 // Takes note of every scan, before any `look` at it.
 pub fn Referee.prepare(
@@ -526,10 +529,11 @@ fn Question.lift(self, square: Squares, touched_while: Alertness) -> Question {
   }
 }
 
-// A waking tap is forgotten. But if the piece was already blinking, the next tap has to be enough.
+// A waking tap is forgotten. But after any tap on a piece that was blinking, the next has to be
+// enough, even if it begins before the board has settled.
 fn Question.put_back(self) -> Question {
-  if @tapped_while == :awake { return self }
-  is_repeat = @is_repeat or @tapped_while == :waking
+  is_repeat = @is_repeat or (@tapped != 0 and @tapped_while != :dozing)
+  if @tapped_while == :awake { return Question { ..self, is_repeat } }
   Question { ..self, tapped: 0, tapped_while: :awake, is_repeat }
 }
 

@@ -44,11 +44,16 @@ pub type Found = dark | just_lit | awake
 
 // Keeps a letter for each scan, which is d if the board dozed, s if it had settled, and otherwise
 // u.
-pub data Sleep { doze_scans: Int?, history: Text = "", found: Found = :awake }
+pub data Sleep {
+  doze_scans: Int?,
+  settle_scans: Int = 3,
+  history: Text = "",
+  found: Found = :awake,
+}
 
 pub fn Sleep.settings(self) -> Settings {
   doze_time: Span? = if @doze_scans is some(scans) { 100ms * scans } else { none }
-  Settings { notice_time: 100ms, settle_time: 300ms, doze_time }
+  Settings { notice_time: 100ms, settle_time: 100ms * @settle_scans, doze_time }
 }
 
 pub fn Sleep.is_dozing(self) -> Bool { @history.ends_with("d") }
@@ -63,7 +68,7 @@ pub fn Sleep.looks(edit self, count: Int) -> Bool {
 
 pub fn Sleep.record(edit self, count: Int, is_busy: Bool) {
   is_due = @doze_scans is some(scans) and count >= scans and not is_busy
-  @history.add(if is_due { "d" } else if count >= 3 { "s" } else { "u" })
+  @history.add(if is_due { "d" } else if count >= @settle_scans { "s" } else { "u" })
 }
 
 pub data Model {
@@ -159,9 +164,9 @@ pub fn Model.follow_question(edit self, board: Pieces) {
     last_held = @since_question.last_where(seen => seen != asked)
     if board != asked and last_held != board { @tap_found = @found }
     if @since_question.last() != board { @since_question.push(board) }
-    if board == asked and last_held is not none and @tap_found != :awake {
-      @since_question = [asked]
-      if @tap_found == :just_lit { @is_repeat = true }
+    if board == asked and last_held is not none {
+      if @tap_found != :awake { @since_question = [asked] }
+      if @tap_found != :dark { @is_repeat = true }
     }
   } else {
     @since_question.clear()
@@ -289,18 +294,38 @@ pub fn Model.look(edit self, table: [Move], board: Pieces, is_settled: Bool) -> 
 }
 
 // Takes the squares that changed at each scan since the board was last settled, ten to a second.
-fn wobbling_squares(changes: [Pieces]) -> Pieces {
+fn wobbling_squares(changes: [Pieces], settle_scans: Int) -> Pieces {
   var touched = Set<Int>(), start = 0
   for index, changed in changes {
     if not touched.has_all(changed) { start = index }
     touched.add_all(changed)
   }
 
-  if changes.size - 1 - start < 33 { return Set() }
+  if changes.size - 1 - start < settle_scans + 30 { return Set() }
   later_seconds = changes[start + 10..]
   touched.filter(square => {
     later_seconds.chunks(10).filter(second => second.any(changed => changed.has(square))).size >= 3
   })
+}
+
+// One scan, with the squares that it changed and those of them that were blinking.
+data Glance { board: Pieces, changed: Pieces, blinking: Pieces }
+
+// Takes the scans since the board was last settled, and returns the piece that was last tapped if
+// all of its taps are clean, and are two at most or have half a second's rest between them.
+fn cleanly_tapped(scans: [Glance]) -> Pieces {
+  piece = (scans.last_where(scan => scan.blinking.size == 1) else return Set()).blinking
+  other = scans.find_last_where(scan => scan.blinking.size == 1 and scan.blinking != piece) else -1
+  later = List.filled_by(scans.size, at => at).filter(at => at > other)
+  first = later.first_where(at => scans[at].blinking == piece) else panic("it was found above")
+  var rests = List<Int>()
+  for at in later.filter(each => each > first and scans[each].changed.has_all(piece)) {
+    still = at - (scans[..at].find_last_where(scan => not scan.changed.is_empty()) else first)
+    if scans[at].blinking != piece or still < 2 { return Set() }
+    if not scans[at].board.has_all(piece) { rests.push(still) }
+  }
+
+  if rests.size <= 1 or rests.all(still => still >= 5) { piece } else { Set() }
 }
 
 // The world has five squares, so that moves often overlap and random touches often make one.
@@ -341,13 +366,19 @@ fn random_flickers(edit rng: random.Rng, taps: Pieces) -> List<Squares> {
   List.filled_by(rng.below(40), _ => u64(1) << if rng.below(12) > 0 { usual } else { rng.below(5) })
 }
 
-data Run { events: List<Event> = [], wobbles_during_questions: Int = 0 }
+data Run { events: List<Event> = [], wobbles_during_questions: Int = 0, taps_like_wobbles: Int = 0 }
 
 // Plays at random. On a restless board, squares sometimes flicker too fast for it to settle.
-fn compare(seed: u64, touches: Int, is_restless: Bool = false, doze_scans: Int? = none) -> Run {
-  var rng = random.new(seed), run = Run {}, changes = List<Pieces>(), flickers = List<Squares>()
+fn compare(
+  seed: u64,
+  touches: Int,
+  is_restless: Bool = false,
+  doze_scans: Int? = none,
+  settle_scans: Int = 3,
+) -> Run {
+  var rng = random.new(seed), run = Run {}, changes = List<Glance>(), flickers = List<Squares>()
   var scan = u64(rng.below(32)), visited: List<Squares> = [scan]
-  var sleep = Sleep { doze_scans }, board = Board.new(scan, sleep.settings())
+  var sleep = Sleep { doze_scans, settle_scans }, board = Board.new(scan, sleep.settings())
   var model = Model { position: set_of(scan) }, table = random_table(edit rng, scan)
   for _ in 0..touches {
     if is_restless and flickers.is_empty() and rng.below(6) == 0 {
@@ -365,14 +396,23 @@ fn compare(seed: u64, touches: Int, is_restless: Bool = false, doze_scans: Int? 
     changed = set_of(scan ^ next)
     scan = next
     visited.push(scan)
-    most_scans = if flicker is none { 7 } else { 3 }
+    most_scans = if flicker is none { 2 * settle_scans + 1 } else { settle_scans }
     for count in 0..1 + rng.below(most_scans) {
       position = board.position()
       report = board.step(scan, 100ms, table)
       model.scans.push(set_of(scan))
-      changes.push(if count == 0 { changed } else { Set() })
-      if count >= 3 { changes.clear() }
-      wobbling = wobbling_squares(changes)
+      moved = if count == 0 { changed } else { Set() }
+      blinking = if model.since_question.is_empty() {
+        Set()
+      } else {
+        moved.intersection(model.taps)
+      }
+
+      changes.push(Glance { board: set_of(scan), changed: moved, blinking })
+      if count >= sleep.settle_scans { changes.clear() }
+      flickering = wobbling_squares(changes.map(each => each.changed), sleep.settle_scans)
+      wobbling = flickering.difference(cleanly_tapped(changes))
+      if wobbling != flickering { run.taps_like_wobbles += 1 }
       if not wobbling.is_empty() { model.since_ending.clear() }
       if not wobbling.is_empty() and not model.since_question.is_empty() {
         model.since_question.clear()
@@ -381,7 +421,7 @@ fn compare(seed: u64, touches: Int, is_restless: Bool = false, doze_scans: Int? 
 
       looks = sleep.looks(count) and count >= 1
       model.found = sleep.found
-      expected = if looks { model.look(table, set_of(scan), count >= 3) } else { none }
+      expected = if looks { model.look(table, set_of(scan), count >= settle_scans) } else { none }
       sleep.record(count, expected is some(:accepted(_) | :taken_back))
       expect report.is_dozing == sleep.is_dozing() and not (report.is_dozing and report.lights != 0)
       expect report.event == expected and set_of(board.position()) == model.position
@@ -399,7 +439,7 @@ fn compare(seed: u64, touches: Int, is_restless: Bool = false, doze_scans: Int? 
         table = random_table(edit rng, board.position())
       }
 
-      menu = if count >= 3 { model.menu(table, set_of(scan)) } else { [] }
+      menu = if count >= settle_scans { model.menu(table, set_of(scan)) } else { [] }
       for index, move in table { expect board.fits(move) == menu.has(index) }
     }
   }
@@ -428,6 +468,11 @@ test "a long run reaches every kind of event" {
 
 test "a long restless run has wobbles during questions" {
   expect compare(1, 100_000, is_restless: true).wobbles_during_questions > 10
+}
+
+test "with a long settle time, it has taps that would otherwise be wobbles" {
+  run = compare(1, 30_000, is_restless: true, settle_scans: 20)
+  expect run.taps_like_wobbles > 100 and run.wobbles_during_questions > 10
 }
 
 // A new piece is tapped, and the table changes meanwhile. The scan that drops the question still
