@@ -1,8 +1,10 @@
 // A bump that makes a move while a question is open.
-import patientboard { Settings }
+import patientboard { Settings, Squares }
 import ./dozing { chess_after }
+import ./model { is_stage_of, set_of }
 import ./program { Program }
 import ./rig { prompt }
+import ./world { Stop, World, wander }
 
 fn bump(edit game: Program, names: Str) {
   game.change(names)
@@ -75,4 +77,63 @@ test "or if another move has been accepted since" {
   var game = pushed_on()
   game.play("g8-f6 f6-g8 e4-e3", 2s)
   expect game.news() == "g8-f6 back" and game.prompt == prompt(:repair, lift: "e3", place: "e4")
+}
+
+// Bumps a question's board. If that makes a move, the squares are put right in any order and at any
+// pace. Returns whether that was tried, since the usual limits on take-backs apply.
+fn put_right(stop: Stop, bumped: Squares) -> Bool {
+  var world = copy stop.world
+  position = world.board.position()
+  events = world.hold(bumped, 1s).filter_map(report => report.event)
+  if events is not [:accepted(_)] or world.board.position() != bumped { return false }
+  is_play =
+    world.table_for(bumped).any(move => is_stage_of(move, set_of(bumped), set_of(stop.scan)))
+  if is_play or (stop.scan & ~bumped) == 0 { return false }
+
+  var scan = bumped, squares = set_of(bumped ^ stop.scan).keys(), showed_position = false
+  world.rng.shuffle(edit squares)
+  for square in squares[1..] {
+    scan ^= u64(1) << square
+    pause = [0s, 200ms, 1h][world.rng.below(3)]
+    _ = world.hold(scan, pause)
+    if scan == position and pause > 0s { showed_position = true }
+  }
+
+  // A way back that could be a reply is treated as one.
+  if world.board.pending() is not none and world.board.position() == bumped {
+    start = world.latest()
+    if world.table_for(start).any(reply => is_stage_of(reply, set_of(start), set_of(stop.scan))) {
+      return false
+    }
+  }
+
+  prompt = world.hold(stop.scan, 1s)[3].prompt
+  expect world.board.position() == position
+  if showed_position { return true }
+
+  // It's all as if the bump had been put right before the board settled on it.
+  var quick = World { ..world, board: stop.world.board }
+  _ = quick.hold(bumped, 200ms)
+  expect prompt == quick.hold(stop.scan, 1s)[3].prompt and prompt.kind is :confirm | :choose
+  expect world.board.pending() == quick.board.pending()
+  true
+}
+
+// Returns how many bumps made a move and were put right. Lifting just a blinking piece is a tap.
+fn bump_every_question(seed: u64) -> Int {
+  wander(seed).filter(stop => stop.is_question()).sum(stop => {
+    List.filled_by(32, board => u64(board)).count(bumped => {
+      changed = bumped ^ stop.scan
+      is_tap = changed.is_power_of_two() and (changed & stop.report.prompt.lift) != 0
+      not is_tap and put_right(stop, bumped)
+    })
+  })
+}
+
+test "any bump that makes a move during any question can be put right" (seed: u64) {
+  _ = bump_every_question(seed)
+}
+
+test "the first runs have many such bumps" {
+  expect List.filled_by(3000, seed => bump_every_question(u64(seed))).sum() > 1000
 }
