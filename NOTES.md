@@ -32,6 +32,8 @@
     within the limits on take-backs.
 13. A board that's left dozing is dark, and its game doesn't change, however long I'm away.
 14. With no doze time, the board never dozes, and no rule about dozing applies.
+15. If a bump makes a move while I'm being asked, putting the pieces back gives me my question
+    again, within the limits on take-backs.
 
 ## Other rules
 The owner has decided these:
@@ -41,6 +43,9 @@ The owner has decided these:
   apart, the program needs a button or a menu.
 - A bump that happens to make a legal move is accepted, and putting the pieces back takes it back.
   So a real move can be taken back too, until the next one is made. A setting turns that off.
+- If a move is accepted unasked after a question, with the position not showing in between, then
+  settling on the board that was last asked about takes it back and asks that question again. The
+  usual limits on take-backs apply.
 - The six bumps in README.md stay as limits of rule 4, and programs should offer an undo button.
 - A move with no `from` is never the same piece as another. So where a new piece can replace one on
   the board, pushing that one onto a legal square is accepted as a placement there.
@@ -130,7 +135,12 @@ The rest are:
 - If the way back is also a legal move, or a stage of one, it's treated as that and isn't a
   take-back.
 - A move needs a tap if it could be part of the way back to the position before the last move, or to
-  a move that was taken back. A new piece on the square that was just left is an example.
+  a move that was taken back. A new piece on the square that was just left is an example. So does
+  one between a move that was accepted unasked and the board that had been asked about before it.
+- When a take-back gives a question back, its pending move is pending again at once, and the next
+  scan asks. It's judged on every square seen empty in its turn, even by the bump.
+- If a bump makes a finished reply during a question about another board, going back to that board
+  only takes back the reply. The answered move stands until its own board shows.
 - If a bump takes back a real move, putting it right makes the move again. It's asked about if it
   could be a pause or another move, or if a repair prompt came on the way.
 - A move that's made before its table arrives brings a repair prompt, and then a question.

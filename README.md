@@ -69,6 +69,11 @@ taps on a blinking piece are never a wobble, and nor are more if it rests for ha
 each. The move is accepted once the board settles. **A sensor that flickers like that counts as taps
 too,** and accepts the move. Any other flicker is pointed out, and drops the question.
 
+If a move is accepted unasked after a question, as when a bump pushes the pawn on, then going back
+to the board that was last asked about takes the move back and asks again. So `taken_back` can come
+while the board doesn't show the position. The same limits apply, and it doesn't happen if the
+position showed between the question and the move.
+
 If you have buttons, `board.fits(move)` says which moves to offer, and `board.choose(table, index)`
 accepts any of those. It brings no event, so play the move yourself when it succeeds. You need it
 for moves that no tap can pick: a choice of promotions, a pass, a swap, or a move that only takes

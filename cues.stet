@@ -27,13 +27,13 @@ type Playing { chime: Chime, time: Duration = 0s }
 pub type Cues {
   // The kind of prompt that was last shown.
   shown: PromptKind = :ready,
+  // A chime begins at the step after it's queued, so its first note is never skipped.
+  queued: Chime? = none,
   // This keeps running when the prompt changes, so that a change never speeds up the blinking.
   pub readonly blink_time: Duration = 0s,
   pub readonly lights: Squares = 0,
   // How much longer the lights have to stay as they are.
   pub readonly hold_left: Span = 0s,
-  // A chime begins at the step after it's queued, so its first note is never skipped.
-  queued: Chime? = none,
   playing: Playing? = none,
 }
 

@@ -3,7 +3,7 @@ import ./doze { Alertness }
 import ./moves { Move, Squares, is_between }
 import ./survey { Evidence, Survey, survey, survey_replies }
 
-part looks, replies
+part interruptions, looks, replies
 
 pub type Event =
   // The move at this index of the table was made.
@@ -64,20 +64,24 @@ pub type Referee {
   // The position's squares that have been seen empty since the board last showed the position.
   pub readonly lifted: Squares = 0,
   pub readonly question: Question? = none,
+  // The board of the latest question to the mover. It's kept until the board shows the position.
+  pub readonly asked: Squares? = none,
   // This is kept until anything happens but the tapped piece being put back.
   pub readonly ended: EndedQuestion? = none,
   // Whether the board has been out of order since it last showed the position. Pieces that are
   // being put back can make a legal move by chance, so until then every move has to be confirmed.
   pub readonly is_disturbed: Bool = false,
   pub readonly allows_take_back: Bool,
+  // How alert the board was when it changed to the latest scan.
+  pub readonly touched_while: Alertness = :awake,
   // The position before the last accepted move, while that move can be taken back.
   pub readonly previous: Squares? = none,
   // The board that the turn's move had left, if that move was taken back.
   pub readonly undone: Squares? = none,
   pub readonly pending: Pending? = none,
   pub readonly answered: Answered? = none,
-  // How alert the board was when it changed to the latest scan.
-  pub readonly touched_while: Alertness = :awake,
+  // This is about the move that `previous` came before, or else the one that left `undone`.
+  pub readonly interrupted: Interrupted? = none,
 }
   claim @prompt.kind != :wobbling
   claim (@lifted & ~@position) == 0
@@ -452,6 +456,7 @@ fn Referee.look_for_move(
   @ended = @ended_after(board)
   if board == @position {
     @lifted = 0
+    @asked = none
     @pending = none
     @prompt = ready_prompt(table)
     return if replace(edit @is_disturbed, false) { :restored } else { none }
@@ -598,7 +603,7 @@ fn Referee.accept_or_ask(
     }
 
   if is_meant {
-    @accept(seen.board)
+    @accept(seen.board, if seen.tapped == 0 { @interruption(table) } else { none })
     return :accepted(found.index)
   }
 
@@ -606,6 +611,7 @@ fn Referee.accept_or_ask(
   is_repeat = @question?.is_repeat == true or @ended?.board == seen.board
   pending = if found.fitting == 1 { @pending_for(table, found.last_fit) } else { none }
   @question = Question { board: seen.board, taps, lifted: seen.lifted, is_repeat }
+  @asked = seen.board
   @prompt = question_prompt(found, seen, taps)
   @pending = pending
   none
@@ -653,35 +659,50 @@ fn could_capture_on(table: [Move], move: Move, squares: Squares) -> Bool {
 // Accepting another move there would forget where they were going.
 fn Referee.is_going_back(self, board: Squares) -> Bool {
   if @previous is some(home) and is_between(board, @position, home) { return true }
-  @undone is some(home) and board != home and is_between(board, @position, home)
+  if @undone == board { return false }
+  (@undone is some(home) and is_between(board, @position, home))
+    or (@interrupted is some(turn) and is_between(board, turn.board, @undone else @position))
 }
 
 // Whether the board takes the last move back, if no legal move explains it.
-fn Referee.is_way_back(self, board: Squares) -> Bool { @previous == board and @has_landing(board) }
+fn Referee.is_way_back(self, board: Squares) -> Bool {
+  previous = @previous else return false
+  (board == previous or @interrupted?.board == board) and @has_landing(board)
+}
 
 // Whether an empty square has been filled. If not, the missing pieces may just be in someone's hand
 // or on the floor.
 fn Referee.has_landing(self, board: Squares) -> Bool { (board & ~@position) != 0 }
 
 // Begins the next turn, from the board that a move has left.
-pub fn Referee.accept(edit self, board: Squares) {
+pub fn Referee.accept(edit self, board: Squares, interrupted: Interrupted? = none) {
   previous = if @allows_take_back { some(@position) } else { none }
 
   // A pass or a swap can't be put back, so nor can the move before it.
   kept = if board == @position { none } else { @answered_on(@position) }
   answered = kept.map(move => Answered { ..move, reply_board: board, refilled: @lifted & board })
-  self = Referee { position: board, previous, answered, allows_take_back: @allows_take_back }
+  self = Referee {
+    position: board,
+    previous,
+    answered,
+    interrupted,
+    allows_take_back: @allows_take_back,
+  }
 }
 
 fn Referee.take_back(edit self, board: Squares) {
-  answered = @answered_on(board)
+  position = @previous else return
+  answered = @answered_on(position)
     .map(move => Answered { ..move, may_be_bumped: (move.refilled & @lifted) == 0 })
   self = Referee {
-    position: board,
+    position,
     undone: @position,
     answered,
+    interrupted: @interrupted,
     allows_take_back: @allows_take_back,
   }
+
+  if @interrupted is some(turn) and turn.board == board { @carry_on(turn) }
 }
 
 fn ready_prompt(table: [Move]) -> Prompt {

@@ -25,11 +25,12 @@ pub data Answered {
   undone: Squares?,
   is_disturbed: Bool,
   is_taken_back: Bool = false,
-  // The board that an accepted reply left, and the squares that it emptied and filled again.
+  // Whether an accepted reply was taken back without any of `refilled` being emptied, as a bump
+  // could do.
+  may_be_bumped: Bool = false,
+  // The board that such a reply left, and the squares that it emptied and filled again.
   reply_board: Squares = 0,
   refilled: Squares = 0,
-  // Whether that reply was taken back without any of those being emptied, as a bump could do.
-  may_be_bumped: Bool = false,
 }
 
 // A reply is only answer enough if it can be taken back. Nor can it say whether a piece was pushed.
@@ -246,6 +247,7 @@ fn Referee.answer(edit self, pending: Pending) {
     prompt: if pending.is_asking { @prompt } else { Prompt { kind: :ready } },
     lifted: pending.lifted,
     question: pending.question(),
+    asked: pending.last_question?.board,
     ended: @ended,
     is_disturbed: @is_repairing(),
     allows_take_back: @allows_take_back,
@@ -294,8 +296,7 @@ pub fn Referee.resume(edit self, table: [Move], board: Squares) -> Bool {
   lifted = answered.board & ~board
   if lifted == 0 or @pending?.move == table[index] { return false }
 
-  last_question = Question { board, taps: 0, lifted, is_repeat: false }
-  @pending = Pending { move: table[index], board: answered.board, lifted, last_question }
+  @pending = Pending { move: table[index], board: answered.board, lifted }.leading_to(board)
   true
 }
 
@@ -342,6 +343,11 @@ pub fn Pending.question(self) -> Question? {
 
 // Returns the board that was last asked about.
 pub fn Pending.home(self) -> Squares { @last_question?.board else @board }
+
+// Counts a board as the one that was last asked about, so that only a tap accepts a reply there.
+fn Pending.leading_to(self, board: Squares) -> Pending {
+  Pending { ..self, last_question: Question { board, taps: 0, lifted: @lifted, is_repeat: false } }
+}
 
 fn Pending.notice(edit self, board: Squares, is_repairing: Bool, touched_while: Alertness) {
   if board == @board { @lifted = 0 }

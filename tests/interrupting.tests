@@ -95,8 +95,12 @@ fn put_right(stop: Stop, bumped: Squares) -> Bool {
   for square in squares[1..] {
     scan ^= u64(1) << square
     pause = [0s, 200ms, 1h][world.rng.below(3)]
-    _ = world.hold(scan, pause)
-    if scan == position and pause > 0s { showed_position = true }
+    reports = world.hold(scan, pause)
+    if scan == position and pause == 1h {
+      // If a reply had answered the move before, that's taken back too (README.md).
+      if reports.count(report => report.event == :taken_back) == 2 { return false }
+      showed_position = true
+    }
   }
 
   // A way back that could be a reply is treated as one.

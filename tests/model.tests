@@ -83,6 +83,12 @@ pub data Model {
   taps: Pieces = Set(),
   scans_when_asked: List<Pieces> = [],
   is_repeat: Bool = false,
+  // The board of the latest question since the position showed, and of any later one about a reply.
+  last_asked: Pieces? = none,
+  reply_asked: Pieces? = none,
+  // If the last move was accepted unasked after a question, that board and the scans of its turn.
+  interrupted: Pieces? = none,
+  interrupted_scans: List<Pieces> = [],
   must_ask: Bool = false,
   // The board of the last question that a slow tap ended, followed by the board that ended it and
   // each different one that has been noticed since.
@@ -209,6 +215,19 @@ fn Model.could_have_captured(self, table: [Move], move: Move) -> Bool {
 pub fn Model.is_going_back(self, board: Pieces) -> Bool {
   is_on_the_way(board, @position, @previous)
     or (@undone != board and is_on_the_way(board, @position, @undone))
+    or (@undone != board and is_on_the_way(board, @undone else @position, @interrupted))
+}
+
+// Whether the board would take the last move back, if no move explained it.
+pub fn Model.looks_like_take_back(self, board: Pieces) -> Bool {
+  @previous is not none
+    and (@previous == board or @interrupted == board)
+    and not @position.has_all(board)
+}
+
+// Returns this turn's scans, with one that shows whatever a question about the board went by.
+fn Model.scans_to_keep(self, table: [Move], board: Pieces) -> List<Pieces> {
+  @scans + @fitting(table, board).map(index => @position.difference(set_of(table[index].to)))
 }
 
 fn Model.decide(edit self, table: [Move], board: Pieces, tapped: Pieces) -> Event? {
@@ -224,7 +243,21 @@ fn Model.decide(edit self, table: [Move], board: Pieces, tapped: Pieces) -> Even
     and @since_question.is_empty()
 
   if picked.size == 1 and (is_clear or not tapped.is_empty()) {
-    self = Model { position: board, previous: @position, is_disturbed: false }
+    interrupted = if tapped.is_empty() { @reply_asked else @last_asked } else { none }
+    interrupted_scans: List<Pieces> = if interrupted is some(asked) {
+      @scans_to_keep(table, asked)
+    } else {
+      []
+    }
+
+    self = Model {
+      position: board,
+      previous: @position,
+      interrupted,
+      interrupted_scans,
+      is_disturbed: false,
+    }
+
     return :accepted(picked[0])
   }
 
@@ -240,6 +273,7 @@ pub fn Model.ask(edit self, table: [Move], board: Pieces) {
 
   @scans_when_asked = @scans_for(board)
   @since_question = [board]
+  @last_asked = board
   @taps = board.filter(square => fitting.count(index => set_of(table[index].to).has(square)) == 1)
   added = board.difference(@position)
   if added.size == 1 and board.has_all(@position) and @taps.size > 1 {
@@ -263,6 +297,7 @@ pub fn Model.look(edit self, table: [Move], board: Pieces, is_settled: Bool) -> 
   if board == @position {
     event: Event? = if @is_disturbed { :restored } else { none }
     @scans.clear()
+    @last_asked = none
     @is_disturbed = false
     @show_beginnings(table)
     return event
@@ -276,8 +311,20 @@ pub fn Model.look(edit self, table: [Move], board: Pieces, is_settled: Bool) -> 
   @since_question.clear()
   is_stage = table.any(move => is_stage_of(move, @position, board))
   if is_settled and not is_stage {
-    if @previous == board and not @position.has_all(board) {
-      self = Model { position: board, undone: @position, is_disturbed: false }
+    if @looks_like_take_back(board) and @previous is some(position) {
+      self = Model {
+        position,
+        undone: @position,
+        interrupted: @interrupted,
+        interrupted_scans: @interrupted_scans,
+        is_disturbed: false,
+      }
+
+      if board != @position {
+        @scans = @interrupted_scans
+        @last_asked = board
+      }
+
       return :taken_back
     }
 

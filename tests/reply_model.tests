@@ -27,6 +27,8 @@ data Turns {
   pending: Waiting? = none,
   answered: Remembered? = none,
   reopened: Remembered? = none,
+  // What was pending when the last move was accepted.
+  interrupted: Waiting? = none,
 }
 
 fn was_seen_empty(model: Model, square: Int) -> Bool {
@@ -60,9 +62,7 @@ fn Turns.look(edit self, table: [Move], given: [Move], board: Pieces, is_settled
 
   if board == start { @mover.must_ask = true }
   @mover.follow_question(board)
-  is_take_back = @mover.previous == board
-    and not @mover.position.has_all(board)
-    and not has_stage(table, @mover, board)
+  is_take_back = @mover.looks_like_take_back(board) and not has_stage(table, @mover, board)
   is_movers = is_settled and (is_take_back or not @mover.fitting(table, board).is_empty())
   is_lifted = pending.opponent.since_question.first() is some(asked) and asked != board
   is_tapped = is_settled and not is_lifted and @is_tapped(pending.opponent, replies, board)
@@ -84,6 +84,24 @@ fn Turns.look(edit self, table: [Move], given: [Move], board: Pieces, is_settled
   }
 
   @look_at_reply(table, replies, pending, board, is_settled)
+}
+
+fn Waiting.reply_asked(self) -> Pieces? {
+  if @last_asked == @opponent.position { none } else { @last_asked }
+}
+
+// Returns the move as it's pending again, once a bump's move has been put back to this board.
+fn Waiting.taken_up(self, board: Pieces) -> Waiting {
+  scans = @opponent.scans + @opponent.scans_when_asked + [board]
+  opponent = Model {
+    position: @opponent.position,
+    previous: @opponent.previous,
+    scans,
+    scans_when_asked: if board == @opponent.position { [] } else { scans },
+    is_disturbed: false,
+  }
+
+  Waiting { ..self, opponent }
 }
 
 fn Waiting.notice(edit self, board: Pieces) {
@@ -180,6 +198,7 @@ fn Turns.answer(edit self, table: [Move], pending: Waiting) -> Event? {
     ..pending.opponent,
     since_ending: @mover.since_ending,
     ending_found: @mover.ending_found,
+    last_asked: pending.reply_asked(),
   }
 
   next.show(@mover.kind, @mover.lift, @mover.place)
@@ -190,19 +209,31 @@ fn Turns.answer(edit self, table: [Move], pending: Waiting) -> Event? {
 }
 
 fn Turns.look_as_before(edit self, table: [Move], board: Pieces, is_settled: Bool) -> Event? {
+  @mover.reply_asked = @pending?.reply_asked()
   before = @mover
   event = @mover.look(table, board, is_settled)
   if event is some(:accepted(_) | :taken_back) {
-    self = Turns { mover: @mover, answered: @remembered_after(before, board, event == :taken_back) }
+    is_take_back = event == :taken_back
+    self = Turns {
+      mover: @mover,
+      pending: if board == @mover.position { none } else { @interrupted?.taken_up(board) },
+      answered: @remembered_after(before, board, is_take_back),
+      interrupted: if is_take_back { none } else { @pending },
+    }
+
     return event
   }
 
   is_asking = not @mover.since_question.is_empty()
   if board == @mover.position {
-    self = Turns { mover: @mover, answered: @answered }
+    self = Turns { mover: @mover, answered: @answered, interrupted: @interrupted }
     is_tapping = is_asking or @mover.since_ending.size == 2
     if is_settled and not is_tapping and @answered is some(move) and move.later_moves == 0 {
-      self = Turns { mover: move.mover, reopened: move }
+      self = Turns {
+        mover: Model { ..move.mover, last_asked: none, interrupted: none },
+        reopened: move,
+      }
+
       @mover.since_ending.clear()
       @mover.show(:ready, Set(), Set())
       return :taken_back
@@ -294,7 +325,13 @@ fn is_answered_by_taps(take world: World, asked: Squares, square: Squares) -> Bo
   false
 }
 
-data Run { answers: Int = 0, tapped_answers: Int = 0, put_back: Int = 0, waking_taps: Int = 0 }
+data Run {
+  answers: Int = 0,
+  tapped_answers: Int = 0,
+  put_back: Int = 0,
+  waking_taps: Int = 0,
+  questions_given_back: Int = 0,
+}
 
 fn compare(seed: u64, touches: Int, edit run: Run, doze_scans: Int? = none) {
   var rng = random.new(seed), scan = u64(rng.below(32)), visited: List<Squares> = [scan]
@@ -363,6 +400,8 @@ fn compare(seed: u64, touches: Int, edit run: Run, doze_scans: Int? = none) {
       if expected is none {
         menu = if count >= 3 { turns.mover.menu(table, set_of(scan)) } else { [] }
         for index, move in table { expect world.board.fits(move) == menu.has(index) }
+      } else if expected == :taken_back and turns.mover.last_asked is not none {
+        run.questions_given_back += 1
       } else if world.board.position() != scan {
         if expected == :taken_back { run.put_back += 1 } else { run.answers += 1 }
         if report.prompt.kind != :ready { run.tapped_answers += 1 }
@@ -380,6 +419,7 @@ test "the first runs have many replies that are accepted, tapped and put back" {
   var run = Run {}
   for seed in 0..400 { compare(u64(seed), 100, edit run) }
   expect run.answers > 200 and run.tapped_answers > 50 and run.put_back > 50
+  expect run.questions_given_back > 5
 }
 
 test "it agrees with the plain version on a board that dozes" (seed: u64) {
