@@ -4,7 +4,7 @@ import ../helpers { at }
 import ./games { Game }
 
 // A script lists the moves of each turn, which are legal if they can be played.
-pub type Rules = chess | script(List<List<Move>>)
+pub type Rules = chess | chess_with_drops | script(List<List<Move>>)
 
 pub data Program {
   rules: Rules,
@@ -28,6 +28,10 @@ pub fn Program.chess(settings: Settings = Settings {}) -> Program {
   set_up(:chess, Game.new(:chess).occupied(), settings)
 }
 
+pub fn Program.chess_with_drops() -> Program {
+  set_up(:chess_with_drops, Game.new(:chess).occupied(), Settings {})
+}
+
 pub fn Program.scripted(
   position: Str,
   take tables: List<List<Move>>,
@@ -46,15 +50,15 @@ fn set_up(take rules: Rules, pieces: Squares, settings: Settings) -> Program {
 pub fn Program.table(self) -> List<Move> { @table_after(@played) }
 
 fn Program.table_after(self, played: [Move]) -> List<Move> {
-  :script(turns) = @rules else return chess_table_after(played)
+  :script(turns) = @rules else return @chess_table_after(played)
   var position = @start
   for move in played { position = move.after(position) }
   moves = turns.get(played.size) else return []
   moves.filter(move => move.is_playable(position))
 }
 
-fn chess_table_after(played: [Move]) -> List<Move> {
-  var game = Game.new(:chess)
+fn Program.chess_table_after(self, played: [Move]) -> List<Move> {
+  var game = Game.new(if @rules is :chess_with_drops { :chess_with_drops } else { :chess })
   for move in played {
     play = game.plays().first_where(each => each.move() == move) else panic("the move is legal")
     game = game.after(play)
