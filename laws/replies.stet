@@ -136,6 +136,38 @@ pub fn only_a_reply_answers(
   board.step_with_replies(scan, elapsed, table, replies)
 }
 
+// A player who means to make one reply may pause at any stage of it, or at its end, for any time.
+pub fn pausing_in_a_reply_is_free(
+  edit board: Board,
+  scan: Squares,
+  elapsed: Span,
+  table: [Move],
+  replies: [Move],
+  meant: Int,
+) -> Report {
+  spec before = old board
+  spec start = before.pending_board() else 0
+  spec is_pause = follows_replies(before, table, replies)
+    and 0 <= meant < replies.size
+    and replies[meant].can_answer(start)
+    and replies[meant].is_stage(start, scan)
+
+  claim if succeeds and is_pause and scan != before.position() { result.event != :taken_back }
+
+  // Without a tap, the only move that can be accepted is the pending one, by a finished reply.
+  claim if succeeds
+      and is_pause
+      and result.event is some(:accepted(index))
+      and not is_answer(before, scan)
+      and not is_reply_answer(before, scan) {
+    before.pending() == table[index] and shows_reply(before, scan, replies)
+  }
+
+  report = board.step_with_replies(scan, elapsed, table, replies)
+  prove if is_pause { is_stage_of_reply(before, scan, replies) }
+  report
+}
+
 pub fn a_reply_is_answer_enough(
   edit board: Board,
   scan: Squares,
