@@ -34,6 +34,8 @@
 14. With no doze time, the board never dozes, and no rule about dozing applies.
 15. If a bump makes a move while I'm being asked, putting the pieces back gives me my question
     again, within the limits on take-backs.
+16. While replies are given, no pause in mine is accepted unasked as my opponent's move, or takes a
+    move back unless it shows the position.
 
 ## Other rules
 The owner has decided these:
@@ -46,7 +48,7 @@ The owner has decided these:
 - If a move is accepted unasked after a question, with the position not showing in between, then
   settling on the board that was last asked about takes it back and asks that question again. The
   usual limits on take-backs apply.
-- The six bumps in README.md stay as limits of rule 4, and programs should offer an undo button.
+- The seven bumps in README.md stay as limits of rule 4, and programs should offer an undo button.
 - A move with no `from` is never the same piece as another. So where a new piece can replace one on
   the board, pushing that one onto a legal square is accepted as a placement there.
 - A capture that was just taken back fits without its square being seen empty again, so it ends a
@@ -56,11 +58,16 @@ The owner has decided these:
 And these, about replies:
 - A move becomes *pending* when the board asks to confirm it, unless take-backs are off, or its
   piece could have captured by landing on another square that was seen empty. That's judged afresh
-  whenever the mover's moves are asked about. It ends when the game changes or the board shows the
-  position.
+  whenever the mover's moves are asked about, except as below. It ends when the game changes or the
+  board shows the position.
 - Replies are ignored while nothing is pending. An unplayable one is refused. One that puts no piece
   down, or leaves no occupied square empty, is ignored.
-- Taps, buttons, take-backs and a board that fits one of the mover's moves come before any reply.
+- Taps, buttons and a board that fits one of the mover's moves come before any reply.
+- A settled board that fits a reply, or could be a stage of one, takes back no earlier move. It's
+  treated as that reply or stage, and a finished reply that looks like a take-back is asked about.
+  Where no reply explains the board, it may still be a take-back.
+- If such a board would have been accepted unasked as another of the mover's moves, that move is
+  asked about instead, and the pending move stays pending.
 - Replies are followed from the pending move's board by the usual rules, and only squares seen empty
   since that board last showed count for them. A stage of one brings their moving prompt, unless a
   repair is under way or one of the mover's moves explains the board too.
@@ -157,6 +164,8 @@ The rest are:
 - Replies that are all ignored are the same as none, and so are those to a move that has left the
   table. Rule 10 then gives way to the old rules in one case: if the table is narrowed and the
   question is dropped, the move may be accepted unasked.
+- If a question about another of the mover's moves leaves the pending move as it was, repair prompts
+  lead to that question's board. Asking it again, even after a repair, keeps the same move pending.
 - A repair ends for the replies once the board that it leads to is noticed, and a reply there
   needn't be acted out again. The mover's own moves still need a tap.
 - The way back from a bump includes the way from the pending move's board to the position.

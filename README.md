@@ -122,6 +122,15 @@ and the next accepts the reply or asks about it. If that board could also be a p
 mover's moves, or on the way back from a bump, the reply's piece blinks instead, and a tap on it
 accepts both moves. `fits` and `choose` don't offer that reply.
 
+Scans can't always tell a reply from other play. A board that fits a reply, or could be a stage of
+one, takes back no earlier move, and a finished reply that looks like a take-back is asked about. If
+it would have been accepted unasked as another of the mover's moves, that move is asked about
+instead, and the pending move stays pending. This has three limits:
+- **A real take-back that looks like a reply is treated as one.** Put the pending move back first.
+- **Where no reply explains the board, as when none is given, it may still be a take-back.** Two
+  real moves that swap two pieces can then undo an earlier one, with no repair prompt.
+- If the mover's other move would have been asked about anyway, it replaces the pending one.
+
 **An opponent who replies during a pause plays the short move, until the reply is put back.** If a
 pawn is resting on e3 on its way to e4, a reply makes the move e2-e3. So your program should let a
 teacher turn replies off for a child, by giving none while that child's move is pending.
@@ -133,8 +142,7 @@ back too, so keep a history of your game and not just its last position.
 These replies don't answer a question, so the first move still needs a tap or a button:
 - One that puts no piece down, or leaves no occupied square empty, such as a new piece.
 - One that's asked about and that no tap can pick, such as a choice of promotions.
-- One that settles, even in a pause, on the position or on a board that takes the last move back.
-  That can happen in a reply to a new piece.
+- One that shows the position, even in a pause, as lifting a new piece to capture it does.
 
 ### Describing moves
 | Move | Row |
@@ -151,7 +159,7 @@ a2 may not have finished. `square_named("a2")` returns a square of an 8 by 8 boa
 The sensors can't tell pieces apart, so two that are put back in each other's places go unnoticed.
 
 ### Offer an undo button
-Six kinds of bump can't be put right by putting the pieces back, since their scans look just like
+Seven kinds of bump can't be put right by putting the pieces back, since their scans look just like
 real play:
 1. A stray piece that makes a legal placement stands.
 2. So does a bumped move whose way back is a legal move, or a stage of one.
@@ -164,6 +172,8 @@ real play:
    accepts both again, or asks about the reply. It may not if the reply's capturing piece was
    knocked off too, if an earlier position shows on the way, or if the board then fits one of the
    first player's moves or looks like half of a tap.
+7. A bumped move stands if its way back looks like a pending move and a stage of a reply. In a game
+   with new pieces, filling the old square before lifting the moved piece can do that.
 
 So your program should offer an undo button. Keep your game as it was before each move, and go back
 with a new Board, whose prompts guide the pieces there:

@@ -216,7 +216,7 @@ pub spec fn Referee.is_at_rest(self, table: [Move], replies: [Move], board: Squa
   } else if @follows(table, replies) {
     @rests_on(table, replies, board)
   } else {
-    not @is_for_mover(table, board)
+    not @is_for_mover(table, replies, board)
   }
 }
 
@@ -272,9 +272,10 @@ spec fn Referee.rests_on(self, table: [Move], replies: [Move], board: Squares) -
   pending = @pending else return false
   if pending.is_tapped(board) and pending.question() is some(asked) {
     asked.board != board
-      and (not pending.is_more_than_a_tap(asked, replies, board) or @is_for_mover(table, board))
+      and (not pending.is_more_than_a_tap(asked, replies, board)
+        or @is_for_mover(table, replies, board))
   } else {
-    not @is_for_mover(table, board)
+    not @is_for_mover(table, replies, board)
       and (pending.home() == board or not pending.is_answered_by(replies, board))
   }
 }

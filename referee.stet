@@ -300,7 +300,7 @@ pub fn Referee.look(
       and follows
       and not taps_reply
       and before.question_after(board) is none
-      and not before.is_for_mover(table, board)
+      and not before.is_for_mover(table, replies, board)
       and before.pending is some(pending)
       and pending.home() != board
       and pending.is_answered_by(replies, board) {
@@ -365,7 +365,7 @@ pub fn Referee.look(
       and board != @position
       and @question_after(board) is none
       and (@is_tapping_reply(pending, replies, board)
-        or not (is_settled and @is_for_mover(table, board))) {
+        or not (is_settled and @is_for_mover(table, replies, board))) {
     prove if board == pending.board { not pending.is_answered_by(replies, board) }
     prove if pending.home() != board and before.pending is some(earlier) {
       earlier.is_answered_by(replies, board) == pending.is_answered_by(replies, board)
@@ -377,6 +377,7 @@ pub fn Referee.look(
 
   // A move that has been asked about is asked about again, even if the table has been narrowed.
   needs_answer = answerable?.board == board or @is_retracing(board) or @is_slow_waking_tap(board)
+  may_be_reply = @may_be_reply(table, replies, board)
   if edit @pending is some(pending) { pending.is_asking = false }
   prove @question_after(board) == before.question_after(board)
   prove if decides
@@ -386,8 +387,8 @@ pub fn Referee.look(
     before.evidence(board).fits(pending.move)
   }
 
-  prove if decides and follows { before.is_for_mover(table, board) }
-  event = @look_for_move(table, board, is_settled, needs_answer)
+  prove if decides and follows { before.is_for_mover(table, replies, board) }
+  event = @look_for_move(table, board, is_settled, needs_answer, may_be_reply)
 
   prove if before.is_half_a_tap(board) and not before.is_more_than_a_tap(table, board) {
     not @is_more_than_a_tap(table, board)
@@ -396,13 +397,15 @@ pub fn Referee.look(
   event
 }
 
-// A board that `needs_answer` is never accepted unasked.
+// A board that `needs_answer` is never accepted unasked. Nor is one that `may_be_reply`, which
+// takes nothing back either.
 fn Referee.look_for_move(
   edit self,
   table: [Move],
   board: Squares,
   is_settled: Bool,
   needs_answer: Bool,
+  may_be_reply: Bool,
 ) -> Event? {
   spec before = old self
   spec decides = is_settled and board != before.position and not before.is_half_a_tap(board)
@@ -468,11 +471,13 @@ fn Referee.look_for_move(
   tapped = @question?.tapped else 0
   seen = Evidence { position: @position, board, lifted: @lifted_for(board), tapped }
   found = survey(table, seen)
-  if is_settled and found.fitting > 0 { return @accept_or_ask(table, found, seen, needs_answer) }
+  if is_settled and found.fitting > 0 {
+    return @accept_or_ask(table, found, seen, needs_answer, may_be_reply)
+  }
 
   @question = none
   if is_settled and found.possible == 0 {
-    if @is_way_back(board) {
+    if @is_way_back(board) and not may_be_reply {
       @take_back(board)
       return :taken_back
     }
@@ -587,6 +592,7 @@ fn Referee.accept_or_ask(
   found: Survey,
   seen: Evidence,
   needs_answer: Bool,
+  may_be_reply: Bool,
 ) -> Event? {
   proved require seen.board != @position
   proved require if found.picked > 0 { 0 <= found.index < table.size }
@@ -595,21 +601,27 @@ fn Referee.accept_or_ask(
   proved require (found.landings & @position & ~seen.lifted) == 0
 
   // Once a question has been asked, only an answer will do, even if the table has changed since.
-  is_meant = found.picked == 1
-    and if @question is none and not needs_answer {
-      @is_certain(found, seen.board) and not @may_have_pushed(table, table[found.index])
-    } else {
-      seen.tapped != 0
-    }
+  is_clear = found.picked == 1
+    and @question is none
+    and not needs_answer
+    and @is_certain(found, seen.board)
+    and not @may_have_pushed(table, table[found.index])
 
-  if is_meant {
+  if (is_clear and not may_be_reply) or (found.picked == 1 and seen.tapped != 0) {
     @accept(seen.board, if seen.tapped == 0 { @interruption(table) } else { none })
     return :accepted(found.index)
   }
 
   taps = taps_among(found.sole_landings(), seen.board ^ @position)
   is_repeat = @question?.is_repeat == true or @ended?.board == seen.board
-  pending = if found.fitting == 1 { @pending_for(table, found.last_fit) } else { none }
+  pending = if found.fitting != 1 {
+    none
+  } else if may_be_reply and (is_clear or @has_asked_aside(seen.board)) {
+    @pending?.leading_to(seen.board)
+  } else {
+    @pending_for(table, found.last_fit)
+  }
+
   @question = Question { board: seen.board, taps, lifted: seen.lifted, is_repeat }
   @asked = seen.board
   @prompt = question_prompt(found, seen, taps)

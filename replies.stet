@@ -8,7 +8,7 @@ pub data Pending {
   board: Squares,
   // That board's squares that have been seen empty since it last showed.
   lifted: Squares = 0,
-  // The latest question, if it was about a reply. It's kept after it's dropped, for a repair.
+  // The latest question, if it was about another board. It's kept after it's dropped, for a repair.
   last_question: Question? = none,
   is_asking: Bool = false,
 }
@@ -69,11 +69,26 @@ fn Referee.answerable(self, replies: [Move]) -> Pending? {
   if replies.any(reply => reply.can_answer(pending.board)) { pending } else { none }
 }
 
+// Whether the board fits a reply to the pending move, or could be a stage of one.
+fn Referee.may_be_reply(self, table: [Move], replies: [Move], board: Squares) -> Bool {
+  pending = @pending else return false
+  replies.any(reply => reply.can_answer(pending.board) and reply.explains(pending.board, board))
+    and table.has(pending.move)
+}
+
+// Whether the last question was about another of the mover's moves that gives this board, and left
+// the pending move as it was. Asking it again does the same.
+fn Referee.has_asked_aside(self, board: Squares) -> Bool {
+  @asked == board and @pending?.last_question?.board == board
+}
+
 // Whether a settled board fits one of the mover's moves, or is a take-back.
-fn Referee.is_for_mover(self, table: [Move], board: Squares) -> Bool {
+fn Referee.is_for_mover(self, table: [Move], replies: [Move], board: Squares) -> Bool {
   lifted = @lifted_for(board)
   table.any(move => move.fits(@position, board, lifted))
-    or (@is_way_back(board) and not table.any(move => move.explains(@position, board)))
+    or (@is_way_back(board)
+      and not table.any(move => move.explains(@position, board))
+      and not @may_be_reply(table, replies, board))
 }
 
 // Whether the board is half of a tap on a reply, or the end of one that picks a reply.
@@ -113,7 +128,7 @@ fn Referee.look_for_reply(
   }
 
   proved require @is_tapping_reply(pending, replies, board)
-    or not (is_settled and @is_for_mover(table, board))
+    or not (is_settled and @is_for_mover(table, replies, board))
 
   claim if before.has_glimpsed(board) { @has_glimpsed(board) }
   claim @allows_take_back
@@ -160,7 +175,7 @@ fn Referee.look_for_reply(
   if pending.question() is some(asked) and not (is_settled and board == asked.board) {
     ends = is_settled
       and pending.is_more_than_a_tap(asked, replies, board)
-      and not @is_for_mover(table, board)
+      and not @is_for_mover(table, replies, board)
     if not ends { return false }
     pending.is_asking = false
     @ended = asked.ended_on(board)

@@ -49,7 +49,7 @@ test "a bump that pushes one piece onto another's square can make two moves" {
   expect rig.events == [:restored] and rig.report.prompt == prompt(:ready, lift: "a1")
 }
 
-test "a reply that leaves the board as it was before the last move is a take-back" {
+test "a reply that leaves the board as it was before the last move is asked about" {
   turns: List<List<Move>> = [
     [move("h8", "h7")],
     [move("", "h8")],
@@ -59,13 +59,17 @@ test "a reply that leaves the board as it was before the last move is a take-bac
   game.play("h8-h7 h8")
   game.play("h7 h8 h8", 300ms)
   game.wait(2s)
-  expect game.news() == "h8-h7 back"
+  expect game.news() == "h8-h7" and game.prompt == prompt(:confirm, lift: "h8", place: "h7")
 }
 
-test "so is a pause in a reply on that board" {
+test "a real take-back that looks like a stage of a reply is treated as one" {
   var game = Program.scripted("f1", [[move("f1", "h2")], [move("", "f1")], [move("h2", "g4")]])
   game.play("f1-h2 f1 h2")
-  expect game.news() == "f1-h2 back"
+  expect game.news() == "f1-h2" and game.prompt == prompt(:moving, place: "g4")
+
+  // It works if the piece is lifted before its old square is filled.
+  game.play("h2 f1 h2-f1")
+  expect game.news() == "back"
 }
 
 test "lifting a pending new piece to capture it shows the position" {

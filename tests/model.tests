@@ -90,6 +90,9 @@ pub data Model {
   interrupted: Pieces? = none,
   interrupted_scans: List<Pieces> = [],
   must_ask: Bool = false,
+  may_be_reply: Bool = false,
+  // Whether that was the only reason for the latest question.
+  was_clear: Bool = false,
   // The board of the last question that a slow tap ended, followed by the board that ended it and
   // each different one that has been noticed since.
   since_ending: List<Pieces> = [],
@@ -230,18 +233,21 @@ fn Model.scans_to_keep(self, table: [Move], board: Pieces) -> List<Pieces> {
   @scans + @fitting(table, board).map(index => @position.difference(set_of(table[index].to)))
 }
 
-fn Model.decide(edit self, table: [Move], board: Pieces, tapped: Pieces) -> Event? {
-  fitting = @fitting(table, board)
-  picked = fitting.filter(index => set_of(table[index].to).has_all(tapped))
-  is_clear = table.count(move => is_stage_of(move, @position, board)) == 1
+// Whether a board that fits a move would be accepted unasked, if it couldn't be a reply.
+fn Model.is_clear(self, table: [Move], board: Pieces) -> Bool {
+  table.count(move => is_stage_of(move, @position, board)) == 1
     and not @position.has_all(board)
     and not @is_disturbed
     and not @is_going_back(board)
     and not @must_ask
     and not @is_in_waking_tap()
-    and not fitting.any(index => @could_have_captured(table, table[index]))
+    and not @fitting(table, board).any(index => @could_have_captured(table, table[index]))
     and @since_question.is_empty()
+}
 
+fn Model.decide(edit self, table: [Move], board: Pieces, tapped: Pieces) -> Event? {
+  picked = @fitting(table, board).filter(index => set_of(table[index].to).has_all(tapped))
+  is_clear = @is_clear(table, board) and not @may_be_reply
   if picked.size == 1 and (is_clear or not tapped.is_empty()) {
     interrupted = if tapped.is_empty() { @reply_asked else @last_asked } else { none }
     interrupted_scans: List<Pieces> = if interrupted is some(asked) {
@@ -261,6 +267,7 @@ fn Model.decide(edit self, table: [Move], board: Pieces, tapped: Pieces) -> Even
     return :accepted(picked[0])
   }
 
+  @was_clear = @is_clear(table, board)
   @ask(table, board)
   none
 }
@@ -311,7 +318,7 @@ pub fn Model.look(edit self, table: [Move], board: Pieces, is_settled: Bool) -> 
   @since_question.clear()
   is_stage = table.any(move => is_stage_of(move, @position, board))
   if is_settled and not is_stage {
-    if @looks_like_take_back(board) and @previous is some(position) {
+    if @looks_like_take_back(board) and not @may_be_reply and @previous is some(position) {
       self = Model {
         position,
         undone: @position,

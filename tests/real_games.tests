@@ -53,15 +53,27 @@ fn Players.touch(edit self, squares: Squares, pause: Duration) -> Prompt {
 
 fn Players.scan(edit self, elapsed: Duration) -> Prompt {
   report = if @gives_replies and @board.pending() is some(move) {
-    index = @table.find(move) else panic("the pending move is legal")
-    replies = @game().after(@game().plays()[index]).plays().map(play => play.move())
-    @board.step_with_replies(@pieces, elapsed, @table, replies)
+    @board.step_with_replies(@pieces, elapsed, @table, @replies_to(move))
   } else {
     @board.step(@pieces, elapsed, @table)
   }
 
   if report.event is some(event) { @follow(event) }
   report.prompt
+}
+
+fn Players.replies_to(self, move: Move) -> List<Move> {
+  index = @table.find(move) else panic("the pending move is legal")
+  @game().after(@game().plays()[index]).plays().map(play => play.move())
+}
+
+// Whether the board is as it was before the last move, and could be a stage of a reply too.
+fn Players.is_take_back_like_a_reply(self) -> Bool {
+  move = @board.pending() else return false
+  start = move.after(@board.position())
+  @gives_replies
+    and @games.get(@games.size - 2)?.occupied() == @pieces
+    and @replies_to(move).any(reply => reply.can_answer(start) and reply.explains(start, @pieces))
 }
 
 fn Players.any_pause(edit self) -> Duration { [20ms, 300ms, 2s, 1h][@rng.below(4)] }
@@ -178,6 +190,13 @@ fn Players.bump_and_put_back(edit self) -> List<Squares> {
   }
 
   _ = @touch(0, 2s)
+
+  // That's treated as a reply (README.md), so the pieces have to go back by way of the position.
+  if @is_take_back_like_a_reply() and (home & ~@board.position()) != 0 {
+    moved = home ^ @board.position()
+    for _ in 0..2 { _ = @touch(moved, 2s) }
+  }
+
   boards
 }
 
@@ -274,11 +293,11 @@ test "replies change none of that for players who tap" (rules: Rules, seed: u64)
 }
 
 // README.md lists the replies that can't answer: a new piece, a promotion that's asked about, and
-// one with a stage that looks like the position or a take-back.
+// one with a stage that looks like the position.
 fn Players.can_reply(self, play: Play) -> Bool {
   @board.pending() is not none
     and play.kind is not :new_piece | :turning | :promotion
-    and not @games.last_items(2).any(game => play.move().explains(@pieces, game.occupied()))
+    and not play.move().explains(@pieces, @game().occupied())
 }
 
 // Replies to the pending move, and taps only if neither move has been accepted by then.

@@ -53,6 +53,7 @@ fn Turns.glimpse(edit self, scan: Pieces, found: Found) {
 fn Turns.look(edit self, table: [Move], given: [Move], board: Pieces, is_settled: Bool) -> Event? {
   @mover.must_ask = @reopened is some(move)
     and (move.board == board or is_on_the_way(board, move.board, move.after_reply))
+  @mover.may_be_reply = false
   var pending = copy (@pending else return @look_as_before(table, board, is_settled))
   start = pending.opponent.position
   replies = given.filter(reply => reply.to != 0 and not result_of(reply, start).has_all(start))
@@ -61,8 +62,11 @@ fn Turns.look(edit self, table: [Move], given: [Move], board: Pieces, is_settled
   if replies.is_empty() { return @look_as_before(table, board, is_settled) }
 
   if board == start { @mover.must_ask = true }
+  @mover.may_be_reply = table.has(pending.move) and has_stage(replies, pending.opponent, board)
   @mover.follow_question(board)
-  is_take_back = @mover.looks_like_take_back(board) and not has_stage(table, @mover, board)
+  is_take_back = @mover.looks_like_take_back(board)
+    and not has_stage(table, @mover, board)
+    and not @mover.may_be_reply
   is_movers = is_settled and (is_take_back or not @mover.fitting(table, board).is_empty())
   is_lifted = pending.opponent.since_question.first() is some(asked) and asked != board
   is_tapped = is_settled and not is_lifted and @is_tapped(pending.opponent, replies, board)
@@ -102,6 +106,18 @@ fn Waiting.taken_up(self, board: Pieces) -> Waiting {
   }
 
   Waiting { ..self, opponent }
+}
+
+// Returns the move as it stays pending, while another of the mover's moves is asked about.
+fn Waiting.waiting_on(self, board: Pieces) -> Waiting {
+  opponent = Model {
+    ..@opponent,
+    since_question: [],
+    scans_when_asked: @opponent.scans,
+    is_disturbed: false,
+  }
+
+  Waiting { ..self, opponent, last_asked: board }
 }
 
 fn Waiting.notice(edit self, board: Pieces) {
@@ -239,7 +255,12 @@ fn Turns.look_as_before(edit self, table: [Move], board: Pieces, is_settled: Boo
       return :taken_back
     }
   } else if is_settled and @mover.since_question == [board] {
-    @pending = @judge(table, board)
+    is_again = before.last_asked == board and before.reply_asked == board
+    if @mover.may_be_reply and @mover.kind == :confirm and (@mover.was_clear or is_again) {
+      @pending = @pending?.waiting_on(board)
+    } else {
+      @pending = @judge(table, board)
+    }
   } else if edit @pending is some(pending) {
     pending.opponent.since_question.clear()
     pending.opponent.is_disturbed = @mover.kind == :repair

@@ -85,9 +85,11 @@ test "narrowing the table doesn't accept the pending move" {
   expect game.news() == "" and game.prompt.kind == :confirm
 }
 
-test "a board that fits one of the mover's moves isn't a reply" {
+test "a board that fits one of the mover's moves and a reply is asked about as that move" {
   table = [move("a1", "a2"), move("a1", "a3", via: "a2")]
   var game = Program.scripted("a1", [table, [move("a2", "a3")]])
   game.play("a1-a2 a2-a3")
+  expect game.news() == "" and game.prompt.kind == :confirm and game.pending() == "a1-a2"
+  game.play("a3 a3")
   expect game.news() == "a1-a3"
 }
