@@ -145,7 +145,7 @@ The rest are:
   a move that was taken back. A new piece on the square that was just left is an example. So does
   one between a move that was accepted unasked and the board that had been asked about before it.
 - When a take-back gives a question back, its pending move is pending again at once, and the next
-  scan asks. It's judged on every square seen empty in its turn, even by the bump.
+  scan asks. The squares that were first seen empty after the question are forgotten.
 - If a bump makes a finished reply during a question about another board, going back to that board
   only takes back the reply. The answered move stands until its own board shows.
 - If a bump takes back a real move, putting it right makes the move again. It's asked about if it

@@ -3,7 +3,7 @@ part of referee
 
 // A turn that had a question, and was ended by a move that was accepted unasked.
 pub data Interrupted {
-  // The board that was last asked about, and the turn's evidence.
+  // The board that was last asked about, and the mover's evidence at the time.
   board: Squares,
   lifted: Squares,
   // The pending move, and the evidence for its replies. To keep a Board small, a pass stands for
@@ -12,20 +12,21 @@ pub data Interrupted {
   reply_lifted: Squares = 0,
 }
 
-// Returns the board that was last asked about, whether that was for a move or a reply.
-pub fn Referee.last_asked(self) -> Squares? { @pending?.last_question?.board else @asked }
+// Returns the board that was last asked about, whether that was for a move or a reply. It's the
+// position if that has shown since.
+pub fn Referee.last_asked(self) -> Squares { @pending?.home() else @asked }
 
 // Returns what has to be remembered of this turn, if a move is accepted unasked.
-fn Referee.interruption(self, table: [Move]) -> Interrupted? {
-  board = try @last_asked()
-  if not @allows_take_back { return none }
-
-  // A board that was undone needed no evidence, but the next take-back will forget that.
-  seen = Evidence { position: @position, board, lifted: @lifted_for(board) }
-  lifted = @lifted | (survey(table, seen).landings & @position)
-  pending = @pending else return Interrupted { board, lifted }
-  reply_lifted = pending.lifted | (pending.last_question?.lifted else 0)
-  Interrupted { board, lifted, pending: pending.move, reply_lifted }
+fn Referee.interruption(self) -> Interrupted? {
+  board = @last_asked()
+  if board == @position or not @allows_take_back { return none }
+  pending = @pending else return Interrupted { board, lifted: @asked_on }
+  Interrupted {
+    board,
+    lifted: @asked_on,
+    pending: pending.move,
+    reply_lifted: pending.home_lifted(),
+  }
 }
 
 // Picks the turn up again, once its move has been taken back. The next scan asks its question, when
@@ -33,6 +34,7 @@ fn Referee.interruption(self, table: [Move]) -> Interrupted? {
 fn Referee.carry_on(edit self, turn: Interrupted) {
   @lifted = turn.lifted
   @asked = turn.board
+  @asked_on = turn.lifted
   if turn.pending != Move {} {
     pending = Pending {
       move: turn.pending,

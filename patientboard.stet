@@ -196,12 +196,13 @@ inline fn Board.advance(
 ) -> Report {
   if scan != @sensor.scan { @touch(scan, elapsed) }
   @sensor.read(scan, elapsed)
+  wobbling = @sensor.flickering() & ~@rhythm.tapping()
 
   // A dozing board isn't looked at, so not even a new table can change its game.
   var event: Event? = none
   if not @doze.is_dozing() {
     is_settled = @sensor.is_settled()
-    @referee.prepare(table, scan, is_settled, @wobbling() != 0, @doze.touched_while)
+    @referee.prepare(table, scan, is_settled, wobbling != 0, @doze.touched_while)
     if @sensor.still_for >= @notice_time { event = @referee.look(table, replies, scan, is_settled) }
     has_resumed = event is none and is_settled and @referee.resume(table, scan)
     is_busy = has_resumed or event is some(:accepted(_) | :taken_back)
@@ -209,7 +210,7 @@ inline fn Board.advance(
   }
 
   prove @referee.has_glimpsed(scan)
-  prompt = @prompt()
+  prompt = if wobbling == 0 { @referee.prompt } else { Prompt { kind: :wobbling, lift: wobbling } }
   if event is some(happened) { @cues.announce(happened) }
   @cues.step(prompt, elapsed, @doze.is_dozing())
   Report { event, prompt, lights: @cues.lights, tone: @cues.tone(), is_dozing: @doze.is_dozing() }
@@ -227,13 +228,6 @@ fn Board.touch(edit self, scan: Squares, elapsed: Span) {
   if @sensor.is_settled() { @rhythm = Rhythm.new() }
   @rhythm.follow(change, @referee.taps())
   @doze.touch()
-}
-
-fn Board.wobbling(self) -> Squares { @sensor.flickering() & ~@rhythm.tapping() }
-
-fn Board.prompt(self) -> Prompt {
-  wobbling = @wobbling()
-  if wobbling == 0 { @referee.prompt } else { Prompt { kind: :wobbling, lift: wobbling } }
 }
 
 // Whether a move is one that the settled board fits. These are the moves that `choose` accepts, so

@@ -64,8 +64,10 @@ pub type Referee {
   // The position's squares that have been seen empty since the board last showed the position.
   pub readonly lifted: Squares = 0,
   pub readonly question: Question? = none,
-  // The board of the latest question to the mover. It's kept until the board shows the position.
-  pub readonly asked: Squares? = none,
+  // The board of the latest question to the mover, or the position if that has shown since.
+  pub readonly asked: Squares,
+  // The squares that had to count as lifted for that question.
+  pub readonly asked_on: Squares = 0,
   // This is kept until anything happens but the tapped piece being put back.
   pub readonly ended: EndedQuestion? = none,
   // Whether the board has been out of order since it last showed the position. Pieces that are
@@ -105,7 +107,7 @@ pub type Referee {
 
 // Setting up the pieces is treated as a repair.
 pub fn Referee.new(position: Squares, allows_take_back: Bool) -> Referee {
-  Referee { position, is_disturbed: true, allows_take_back }
+  Referee { position, asked: position, is_disturbed: true, allows_take_back }
 }
 
 // Returns the pieces that a tap would answer the open question by, whoever it's put to.
@@ -459,7 +461,8 @@ fn Referee.look_for_move(
   @ended = @ended_after(board)
   if board == @position {
     @lifted = 0
-    @asked = none
+    @asked = board
+    @asked_on = 0
     @pending = none
     @prompt = ready_prompt(table)
     return if replace(edit @is_disturbed, false) { :restored } else { none }
@@ -608,7 +611,7 @@ fn Referee.accept_or_ask(
     and not @may_have_pushed(table, table[found.index])
 
   if (is_clear and not may_be_reply) or (found.picked == 1 and seen.tapped != 0) {
-    @accept(seen.board, if seen.tapped == 0 { @interruption(table) } else { none })
+    @accept(seen.board, if seen.tapped == 0 { @interruption() } else { none })
     return :accepted(found.index)
   }
 
@@ -624,6 +627,7 @@ fn Referee.accept_or_ask(
 
   @question = Question { board: seen.board, taps, lifted: seen.lifted, is_repeat }
   @asked = seen.board
+  @asked_on = @lifted | (found.landings & @position)
   @prompt = question_prompt(found, seen, taps)
   @pending = pending
   none
@@ -695,6 +699,7 @@ pub fn Referee.accept(edit self, board: Squares, interrupted: Interrupted? = non
   answered = kept.map(move => Answered { ..move, reply_board: board, refilled: @lifted & board })
   self = Referee {
     position: board,
+    asked: board,
     previous,
     answered,
     interrupted,
@@ -708,6 +713,7 @@ fn Referee.take_back(edit self, board: Squares) {
     .map(move => Answered { ..move, may_be_bumped: (move.refilled & @lifted) == 0 })
   self = Referee {
     position,
+    asked: position,
     undone: @position,
     answered,
     interrupted: @interrupted,

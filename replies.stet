@@ -262,7 +262,8 @@ fn Referee.answer(edit self, pending: Pending) {
     prompt: if pending.is_asking { @prompt } else { Prompt { kind: :ready } },
     lifted: pending.lifted,
     question: pending.question(),
-    asked: pending.last_question?.board,
+    asked: pending.home(),
+    asked_on: pending.home_lifted(),
     ended: @ended,
     is_disturbed: @is_repairing(),
     allows_take_back: @allows_take_back,
@@ -286,6 +287,7 @@ fn Referee.reopen(edit self, answered: Answered) {
   self = Referee {
     position: answered.position,
     lifted: answered.lifted,
+    asked: answered.position,
     is_disturbed: answered.is_disturbed,
     allows_take_back: @allows_take_back,
     previous: answered.previous,
@@ -358,6 +360,9 @@ pub fn Pending.question(self) -> Question? {
 
 // Returns the board that was last asked about.
 pub fn Pending.home(self) -> Squares { @last_question?.board else @board }
+
+// Returns the squares that counted as lifted for the replies, when that was asked about.
+fn Pending.home_lifted(self) -> Squares { @last_question?.lifted else 0 }
 
 // Counts a board as the one that was last asked about, so that only a tap accepts a reply there.
 fn Pending.leading_to(self, board: Squares) -> Pending {

@@ -4,7 +4,7 @@ import ./dozing { chess_after }
 import ./model { is_stage_of, set_of }
 import ./program { Program }
 import ./rig { prompt }
-import ./world { Stop, World, wander }
+import ./world { Stop, wander }
 
 fn bump(edit game: Program, names: Str) {
   game.change(names)
@@ -113,13 +113,10 @@ fn put_right(stop: Stop, bumped: Squares) -> Bool {
 
   prompt = world.hold(stop.scan, 1s)[3].prompt
   expect world.board.position() == position
-  if showed_position { return true }
+  if not showed_position {
+    expect prompt == stop.report.prompt and world.board.pending() == stop.world.board.pending()
+  }
 
-  // It's all as if the bump had been put right before the board settled on it.
-  var quick = World { ..world, board: stop.world.board }
-  _ = quick.hold(bumped, 200ms)
-  expect prompt == quick.hold(stop.scan, 1s)[3].prompt and prompt.kind is :confirm | :choose
-  expect world.board.pending() == quick.board.pending()
   true
 }
 
@@ -140,4 +137,8 @@ test "any bump that makes a move during any question can be put right" (seed: u6
 
 test "the first runs have many such bumps" {
   expect List.filled_by(3000, seed => bump_every_question(u64(seed))).sum() > 1000
+}
+
+test "a run in which the bump empties a square that another move would need" {
+  _ = bump_every_question(17_440_905_911_052_606_035)
 }

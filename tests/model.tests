@@ -86,7 +86,9 @@ pub data Model {
   // The board of the latest question since the position showed, and of any later one about a reply.
   last_asked: Pieces? = none,
   reply_asked: Pieces? = none,
-  // If the last move was accepted unasked after a question, that board and the scans of its turn.
+  // The scans up to the first of those, with more to show any capture that it took as seen.
+  last_asked_scans: List<Pieces> = [],
+  // If the last move was accepted unasked after a question, that board and its scans.
   interrupted: Pieces? = none,
   interrupted_scans: List<Pieces> = [],
   must_ask: Bool = false,
@@ -228,11 +230,6 @@ pub fn Model.looks_like_take_back(self, board: Pieces) -> Bool {
     and not @position.has_all(board)
 }
 
-// Returns this turn's scans, with one that shows whatever a question about the board went by.
-fn Model.scans_to_keep(self, table: [Move], board: Pieces) -> List<Pieces> {
-  @scans + @fitting(table, board).map(index => @position.difference(set_of(table[index].to)))
-}
-
 // Whether a board that fits a move would be accepted unasked, if it couldn't be a reply.
 fn Model.is_clear(self, table: [Move], board: Pieces) -> Bool {
   table.count(move => is_stage_of(move, @position, board)) == 1
@@ -250,17 +247,11 @@ fn Model.decide(edit self, table: [Move], board: Pieces, tapped: Pieces) -> Even
   is_clear = @is_clear(table, board) and not @may_be_reply
   if picked.size == 1 and (is_clear or not tapped.is_empty()) {
     interrupted = if tapped.is_empty() { @reply_asked else @last_asked } else { none }
-    interrupted_scans: List<Pieces> = if interrupted is some(asked) {
-      @scans_to_keep(table, asked)
-    } else {
-      []
-    }
-
     self = Model {
       position: board,
       previous: @position,
       interrupted,
-      interrupted_scans,
+      interrupted_scans: @last_asked_scans,
       is_disturbed: false,
     }
 
@@ -281,6 +272,7 @@ pub fn Model.ask(edit self, table: [Move], board: Pieces) {
   @scans_when_asked = @scans_for(board)
   @since_question = [board]
   @last_asked = board
+  @last_asked_scans = @scans + fitting.map(index => @position.difference(set_of(table[index].to)))
   @taps = board.filter(square => fitting.count(index => set_of(table[index].to).has(square)) == 1)
   added = board.difference(@position)
   if added.size == 1 and board.has_all(@position) and @taps.size > 1 {
@@ -305,6 +297,7 @@ pub fn Model.look(edit self, table: [Move], board: Pieces, is_settled: Bool) -> 
     event: Event? = if @is_disturbed { :restored } else { none }
     @scans.clear()
     @last_asked = none
+    @last_asked_scans.clear()
     @is_disturbed = false
     @show_beginnings(table)
     return event
@@ -328,7 +321,8 @@ pub fn Model.look(edit self, table: [Move], board: Pieces, is_settled: Bool) -> 
       }
 
       if board != @position {
-        @scans = @interrupted_scans
+        @scans = @interrupted_scans + [board]
+        @last_asked_scans = @interrupted_scans
         @last_asked = board
       }
 

@@ -96,7 +96,7 @@ fn Waiting.reply_asked(self) -> Pieces? {
 
 // Returns the move as it's pending again, once a bump's move has been put back to this board.
 fn Waiting.taken_up(self, board: Pieces) -> Waiting {
-  scans = @opponent.scans + @opponent.scans_when_asked + [board]
+  scans = @opponent.scans_when_asked + [board]
   opponent = Model {
     position: @opponent.position,
     previous: @opponent.previous,
@@ -215,6 +215,7 @@ fn Turns.answer(edit self, table: [Move], pending: Waiting) -> Event? {
     since_ending: @mover.since_ending,
     ending_found: @mover.ending_found,
     last_asked: pending.reply_asked(),
+    last_asked_scans: pending.opponent.scans_when_asked,
   }
 
   next.show(@mover.kind, @mover.lift, @mover.place)
@@ -246,7 +247,7 @@ fn Turns.look_as_before(edit self, table: [Move], board: Pieces, is_settled: Boo
     is_tapping = is_asking or @mover.since_ending.size == 2
     if is_settled and not is_tapping and @answered is some(move) and move.later_moves == 0 {
       self = Turns {
-        mover: Model { ..move.mover, last_asked: none, interrupted: none },
+        mover: Model { ..move.mover, last_asked: none, last_asked_scans: [], interrupted: none },
         reopened: move,
       }
 
