@@ -365,7 +365,7 @@ pub fn Referee.look(
   if answerable is some(pending)
       and table.find(pending.move) is some(index)
       and board != @position
-      and @question_after(board) is none
+      and (@question_after(board) is none or (is_settled and @question?.board == board))
       and (@is_tapping_reply(pending, replies, board)
         or not (is_settled and @is_for_mover(table, replies, board))) {
     prove if board == pending.board { not pending.is_answered_by(replies, board) }
@@ -399,8 +399,7 @@ pub fn Referee.look(
   event
 }
 
-// A board that `needs_answer` is never accepted unasked. Nor is one that `may_be_reply`, which
-// takes nothing back either.
+// A board that `needs_answer` or `may_be_reply` is never accepted unasked.
 fn Referee.look_for_move(
   edit self,
   table: [Move],
@@ -480,7 +479,7 @@ fn Referee.look_for_move(
 
   @question = none
   if is_settled and found.possible == 0 {
-    if @is_way_back(board) and not may_be_reply {
+    if @is_way_back(board) {
       @take_back(board)
       return :taken_back
     }

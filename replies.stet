@@ -122,7 +122,7 @@ fn Referee.look_for_reply(
   spec is_tapping = was.question() is some(asked) and asked.board != board
 
   proved require @pending == pending and table.has(pending.move)
-  proved require @question_after(board) is none
+  proved require not @is_half_a_tap(board)
   proved require if pending.question() is some(asked) {
     asked.after(board, @touched_while) == asked
   }

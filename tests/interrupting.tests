@@ -55,6 +55,14 @@ test "a question about a reply is asked again too, with its move pending" {
   expect game.news() == "c1-g5 h6xg5"
 }
 
+test "a bump from a real move to the board that was asked about can be put right too" {
+  var game = chess_after("e2-e3 e3-e4", Settings {})
+  bump(edit game, "e3 e4")
+  expect game.news() == "back" and game.pending() == "e2-e3"
+  game.play("e3-e4", 2s)
+  expect game.news() == "e2-e4"
+}
+
 test "the move stands if the position has shown since the question" {
   var game = chess_after("e2-e3 e3-e2 e2-e4", Settings {})
   game.play("e4-e3", 2s)

@@ -1,6 +1,6 @@
 // A reply, or a stage of one, that looks like a take-back or like another of the mover's moves.
 import patientboard { Settings }
-import ../helpers { at }
+import ../helpers { at, move }
 import ./dozing { chess_after }
 import ./program { Program }
 import ./rig { prompt }
@@ -77,6 +77,18 @@ test "a repair leads to that question, and the same move is still pending" {
   expect game.prompt == prompt(:confirm, lift: "d5", place: "f6") and game.pending() == "-d5"
   game.play("f3-f6", 2s)
   expect game.news() == "-d5" and game.pending() == "f3xf6"
+}
+
+test "if the other move leaves the table, its board is a stage of the reply" {
+  drops = [move("", "d5"), move("", "d5 d6")]
+  replies = [move("f3", "f6", captured: "f6")]
+  var game = Program.scripted("f3 f6 h8", [drops + [move("f6", "d5")], replies])
+  game.play("d5 f6")
+  expect game.prompt == prompt(:confirm, lift: "d5", place: "f6") and game.pending() == "-d5"
+  game.rules = :script([drops, replies])
+  game.wait(1s)
+  expect game.prompt == prompt(:moving, lift: "f3", place: "f6")
+    and not game.kinds_shown.has(:repair)
 }
 
 test "knocking a piece off isn't a take-back if it could be a stage of a reply" {

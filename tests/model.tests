@@ -311,7 +311,7 @@ pub fn Model.look(edit self, table: [Move], board: Pieces, is_settled: Bool) -> 
   @since_question.clear()
   is_stage = table.any(move => is_stage_of(move, @position, board))
   if is_settled and not is_stage {
-    if @looks_like_take_back(board) and not @may_be_reply and @previous is some(position) {
+    if @looks_like_take_back(board) and @previous is some(position) {
       self = Model {
         position,
         undone: @position,

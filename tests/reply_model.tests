@@ -71,12 +71,13 @@ fn Turns.look(edit self, table: [Move], given: [Move], board: Pieces, is_settled
   is_lifted = pending.opponent.since_question.first() is some(asked) and asked != board
   is_tapped = is_settled and not is_lifted and @is_tapped(pending.opponent, replies, board)
   if board == @mover.position
-      or not @mover.since_question.is_empty()
+      or (@mover.since_question.first() is some(asked) and (asked != board or not is_settled))
       or not table.has(pending.move)
       or (is_movers and not is_lifted and not is_tapped) {
     return @look_as_before(table, board, is_settled)
   }
 
+  @mover.since_question.clear()
   if @mover.since_ending.last() is some(last) and last != board { @mover.since_ending.push(board) }
   if is_tapped { return @answer(table, pending) }
   if is_settled and not is_movers and pending.opponent.ends_question(replies, board) {
