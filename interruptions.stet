@@ -32,6 +32,8 @@ fn Referee.interruption(self) -> Interrupted? {
 // Picks the turn up again, once its move has been taken back. The next scan asks its question, when
 // its table is passed again.
 fn Referee.carry_on(edit self, turn: Interrupted) {
+  proved require @allows_take_back and turn.is_sound(@position) and @question is none
+
   @lifted = turn.lifted
   @asked = turn.board
   @asked_on = turn.lifted

@@ -79,6 +79,7 @@ spec fn Referee.has_asked(self, before: Referee, table: [Move], board: Squares) 
     and @prompt.kind is :confirm | :choose
     and @prompt.lift == asked.taps
     and (@prompt.kind == :confirm) == (table.count(move => seen.fits(move)) == 1)
+    and table.any(move => seen.fits(move))
     and seen.has_taps(table, asked.taps)
 }
 
@@ -95,6 +96,24 @@ spec fn Referee.has_judged(self, before: Referee, table: [Move], board: Squares)
     if @prompt.kind == :confirm and @allows_take_back {
       table.any(move => seen.fits(move) and could_capture_on(table, move, before.lifted & ~move.to))
     }
+  }
+}
+
+// Whether a question about a board that may be a reply would leave the pending move as it is.
+spec fn Referee.would_set_aside(self, table: [Move], board: Squares, needs_answer: Bool) -> Bool {
+  opaque
+  seen = @evidence(board)
+  (@has_plain_move(table, board) and not needs_answer)
+    or (@has_asked_aside(board) and table.count(move => seen.fits(move)) == 1)
+}
+
+// Whether the board that was last asked about is right, after a look that followed no reply.
+spec fn Referee.keeps_last_asked(self, before: Referee, board: Squares, decides: Bool) -> Bool {
+  opaque
+  if board == before.position or (decides and @question is not none) {
+    @last_asked() == board and @asked == board
+  } else {
+    @last_asked() == before.last_asked() and @asked_on == before.asked_on
   }
 }
 
@@ -115,20 +134,23 @@ spec fn Referee.follows_question(
 }
 
 // A settled board that fits a move is accepted or asked about. One that no move explains is taken
-// back if it can be.
+// back if it can be, unless it's like a reply.
 spec fn Referee.has_responded(
   self,
   before: Referee,
   event: Event?,
   table: [Move],
   board: Squares,
+  is_like_reply: Bool,
 ) -> Bool {
   seen = before.evidence(board)
   if table.any(move => seen.fits(move)) {
     (event is some(:accepted(_)) and @position == board)
       or (event is none and @question?.board == board)
   } else {
-    if not before.is_explained(table, board) and before.is_way_back(board) { event == :taken_back }
+    if not before.is_explained(table, board) and before.is_way_back(board) and not is_like_reply {
+      event == :taken_back
+    }
   }
 }
 
@@ -144,7 +166,7 @@ spec fn Referee.is_plain(self, table: [Move], board: Squares, index: Int) -> Boo
 
 spec fn Referee.has_plain_move(self, table: [Move], board: Squares) -> Bool {
   seen = @evidence(board)
-  @question is none
+  @question_after(board) is none
     and @is_in_order(board)
     and table.count(move => move.explains(@position, board)) == 1
     and table.any(move => seen.fits(move) and not @may_have_pushed(table, move))
@@ -166,26 +188,65 @@ spec fn Referee.is_picked(self, table: [Move], board: Squares, index: Int) -> Bo
     and every each in 0..table.size { (each == index) == seen.picks(table[each]) }
 }
 
-// Whether the game has changed to what the board shows.
+// Whether the game has changed to what the board shows, or to the turn that asked about it.
 spec fn Referee.begins_turn(self, before: Referee, event: Event?, board: Squares) -> Bool {
-  @position == board
-    and board != before.position
-    and @lifted == 0
+  board != before.position
     and not @is_disturbed
     and @prompt.kind == :ready
     and @question is none
     and @ended is none
-    and @pending is none
+    and @last_asked() == board
+    and (if @position == board {
+      @lifted == 0 and @pending is none
+    } else {
+      event == :taken_back and before.interrupted is some(turn) and @has_carried_on(turn, board)
+    })
     and if event == :taken_back {
       before.is_way_back(board)
+        and before.previous == @position
         and @previous is none
         and @undone == before.position
-        and @keeps_answered(before, board)
+        and @interrupted == before.interrupted
+        and @keeps_answered(before, @position)
     } else {
       @previous == (if @allows_take_back { some(before.position) } else { none })
         and @undone is none
+        and @remembers_question(before, board)
         and @keeps_answered(before, before.position)
     }
+}
+
+// Whether a move that has just been accepted remembers the last question, if it should.
+spec fn Referee.remembers_question(self, before: Referee, board: Squares) -> Bool {
+  opaque
+  if before.is_end_of_tap(board)
+      or not @allows_take_back
+      or before.last_asked() == before.position {
+    return @interrupted is none
+  }
+
+  @interrupted is some(turn)
+    and turn.board == before.last_asked()
+    and turn.lifted == before.asked_on
+    and turn.pending == (before.pending?.move else Move {})
+}
+
+// Whether an interrupted turn has just been picked up again, on the board that it asked about.
+spec fn Referee.has_carried_on(self, turn: Interrupted, board: Squares) -> Bool {
+  opaque
+  turn.board == board
+    and @lifted == turn.lifted | (@position & ~board)
+    and (@pending?.move else Move {}) == turn.pending
+    and @pending?.question() is none
+}
+
+// Takes the position that the turn began from.
+spec fn Interrupted.is_sound(self, position: Squares) -> Bool {
+  opaque
+  start = @pending.after(position)
+  @board != position
+    and (@lifted & ~position) == 0
+    and if @pending != Move {} { start != position and (@reply_lifted & ~start) == 0 }
 }
 
 // Whether it's the same turn, which the position puts back in order.
@@ -193,6 +254,7 @@ spec fn Referee.keeps_turn(self, before: Referee, event: Event?, board: Squares)
   @position == before.position
     and @previous == before.previous
     and @undone == before.undone
+    and @interrupted == before.interrupted
     and if board == before.position {
       @lifted == 0 and not @is_disturbed and @pending is none
     } else {
@@ -240,13 +302,17 @@ spec fn Referee.may_have(self, pending: Pending) -> Bool {
     and pending.board != @position
     and (pending.lifted & ~pending.board) == 0
     and (if @question is some(asked) {
-      pending.move.fits(@position, asked.board, asked.lifted) and not pending.is_asking
+      pending.home() == asked.board
+        and (pending.move.fits(@position, asked.board, asked.lifted)
+          or pending.board != asked.board)
+        and not pending.is_asking
     })
     and (if pending.is_asking {
       pending.last_question is not none and @prompt.kind is :confirm | :choose
     })
     and if pending.last_question is some(asked) {
-      (pending.board & ~asked.board) != 0
+      asked.board != pending.board
+        and (asked.taps == 0 or (pending.board & ~asked.board) != 0)
         and (asked.lifted & ~pending.board) == 0
         and (asked.taps & ~asked.board) == 0
         and (asked.taps & pending.board & ~asked.lifted) == 0
@@ -297,8 +363,10 @@ spec fn Referee.has_answered(self, before: Referee, pending: Pending, board: Squ
     and @previous == before.position
     and @undone is none
     and @pending is none
+    and @interrupted is none
+    and @last_asked() == pending.home()
     and (@question is none
-      or (@question == pending.question()
+      or (@question == pending.question()?.put_back()
         and pending.is_end_of_tap(board)
         and @prompt.kind != :ready))
     and @prompt.kind != :repair
@@ -315,12 +383,14 @@ spec fn Referee.has_reopened(self, answered: Answered) -> Bool {
     and @question is none
     and @ended is none
     and @pending is none
+    and @interrupted is none
     and @reopened()?.board == answered.board
 }
 
 // Whether the answered move has just become pending again, on the board that its reply had left.
 spec fn Referee.has_resumed(self, before: Referee, table: [Move], board: Squares) -> Bool {
   not before.is_asking()
+    and not before.looks_like_take_back(table, board)
     and @pending is some(pending)
     and before.bumped_from(board)?.board == pending.board
     and before.pending?.move != pending.move
@@ -339,6 +409,7 @@ spec fn Referee.has_waited(self, before: Referee, pending: Pending) -> Bool {
     and @previous == before.previous
     and @undone == before.undone
     and @answered == before.answered
+    and @interrupted == before.interrupted
     and @pending is some(kept)
     and kept.move == pending.move
     and kept.board == pending.board

@@ -135,9 +135,12 @@ pub fn Board.step(edit self, scan: Squares, elapsed: Span, table: [Move]) -> Rep
   }
 
   // The game only changes with an event that says so, and to what the settled board shows, unless
-  // a reply has been put back.
+  // a reply has been put back or a question is given back.
   claim if succeeds and changes_game(result.event) {
-    @has_settled() and (@position() == scan or (old self).shows_answered_move(scan))
+    @has_settled()
+      and (@position() == scan
+        or (old self).shows_answered_move(scan)
+        or ((old self).interrupted() == scan and (old self).previous() == @position()))
   } else {
     @position() == (old self).position()
   }
@@ -168,7 +171,12 @@ pub fn Board.step_with_replies(
         and replies.any(reply => not reply.is_playable(move.after((old self).position())))))
   claim if fails { identical(self, old self) }
   claim @settings() == (old self).settings()
-  claim if succeeds { @scan() == scan }
+  claim if succeeds {
+    @scan() == scan
+      and @still_for()
+        == if scan == (old self).scan() { (old self).still_for() + elapsed } else { 0s }
+  }
+
   claim if succeeds and changes_game(result.event) {
     @has_settled()
   } else {
@@ -194,9 +202,13 @@ inline fn Board.advance(
   table: [Move],
   replies: [Move],
 ) -> Report {
-  if scan != @sensor.scan { @touch(scan, elapsed) }
+  if scan != @sensor.scan {
+    @rhythm = @rhythm_after(scan, elapsed)
+    @doze.touch()
+  }
+
   @sensor.read(scan, elapsed)
-  wobbling = @sensor.flickering() & ~@rhythm.tapping()
+  wobbling = @sensor.flickering(@rhythm.tapping())
 
   // A dozing board isn't looked at, so not even a new table can change its game.
   var event: Event? = none
@@ -216,8 +228,8 @@ inline fn Board.advance(
   Report { event, prompt, lights: @cues.lights, tone: @cues.tone(), is_dozing: @doze.is_dozing() }
 }
 
-// Takes note of a scan that differs, before the sensor reads it.
-fn Board.touch(edit self, scan: Squares, elapsed: Span) {
+// Takes a scan that differs, before the sensor reads it.
+fn Board.rhythm_after(self, scan: Squares, elapsed: Span) -> Rhythm {
   change = Change {
     squares: scan ^ @sensor.scan,
     scan,
@@ -225,9 +237,8 @@ fn Board.touch(edit self, scan: Squares, elapsed: Span) {
     was_noticed: @sensor.still_for >= @notice_time,
   }
 
-  if @sensor.is_settled() { @rhythm = Rhythm.new() }
-  @rhythm.follow(change, @referee.taps())
-  @doze.touch()
+  rhythm = if @sensor.is_settled() { Rhythm.new() } else { @rhythm }
+  rhythm.after(change, @referee.taps())
 }
 
 // Whether a move is one that the settled board fits. These are the moves that `choose` accepts, so
@@ -319,6 +330,18 @@ pub spec fn Board.fewest_changes(self, square: Squares) -> Int { @sensor.fewest_
 
 pub spec fn Board.most_busy_seconds(self) -> Int { @sensor.most_busy_seconds() }
 
+pub spec fn Board.still_for(self) -> Span { @sensor.still_for }
+
+// The squares that have changed since the board was last settled.
+pub spec fn Board.restless(self) -> Squares { @sensor.restless() }
+
+internal spec fn Board.rhythm(self) -> Rhythm { @rhythm }
+
+// The pieces to tap in the open question, whether it's about a move or a reply.
+pub spec fn Board.blinking(self) -> Squares {
+  if @asked_about() is none { @reply_taps() } else { @taps() }
+}
+
 pub spec fn Board.blink_time(self) -> Duration { @cues.blink_time }
 
 // The lights of the last report, and how much longer they have to stay as they are.
@@ -389,8 +412,12 @@ pub spec fn Board.reply_tapped(self) -> Squares { @referee.pending?.question()?.
 
 pub spec fn Board.reply_handled(self) -> Squares { @referee.pending?.question()?.tapped else 0 }
 
-// The board that was last asked about, while a move is pending.
-pub spec fn Board.last_asked(self) -> Squares? { @referee.pending?.home() }
+// The board that was last asked about, or the position if that has shown since.
+pub spec fn Board.last_asked(self) -> Squares { @referee.last_asked() }
+
+// The board that had last been asked about when a move was accepted unasked. That's the last move,
+// or the one that was taken back.
+pub spec fn Board.interrupted(self) -> Squares? { @referee.interrupted?.board }
 
 pub spec fn Board.is_repairing(self) -> Bool { @referee.is_repairing() }
 

@@ -4,6 +4,7 @@
 import ./moves { has, is_between }
 import ./patientboard { Board, Event, Move, Prompt, Report, Span, Squares }
 import ./referee { changes_game }
+import ./rhythm { Change, Rhythm }
 import ./survey { Evidence }
 
 // The laws here are about one scan or two. Those in laws/ follow a player through any number.
@@ -26,6 +27,12 @@ spec fn may_be_tapping(board: Board, scan: Squares) -> Bool {
   board.asked_about() is some(asked)
     and (asked ^ scan).is_power_of_two()
     and ((asked ^ scan) & asked) != 0
+}
+
+spec fn lacks_blinking_piece(board: Board, scan: Squares) -> Bool {
+  board.asked_about() is some(asked)
+    and (scan ^ asked).is_power_of_two()
+    and ((scan ^ asked) & board.taps()) != 0
 }
 
 spec fn is_answer(board: Board, scan: Squares) -> Bool {
@@ -57,11 +64,23 @@ spec fn is_stage_of_reply(board: Board, scan: Squares, replies: [Move]) -> Bool 
     and replies.any(reply => reply.can_answer(start) and reply.explains(start, scan))
 }
 
-// Whether the scan is on the way to the position before the last move, or to a move that was taken
-// back.
+spec fn is_like_reply(board: Board, scan: Squares, table: [Move], replies: [Move]) -> Bool {
+  follows_replies(board, table, replies) and is_stage_of_reply(board, scan, replies)
+}
+
+// Whether the scan is the position before the last move, or the board that was being asked about
+// when that move was accepted unasked.
+spec fn is_way_back(board: Board, scan: Squares) -> Bool {
+  board.previous() is some(previous) and (scan == previous or board.interrupted() == scan)
+}
+
+// Whether the scan is on the way to either of those, or from one to a move that was taken back.
 spec fn may_be_going_back(board: Board, scan: Squares) -> Bool {
   (board.previous() is some(home) and is_between(scan, board.position(), home))
     or (board.undone() is some(home) and scan != home and is_between(scan, board.position(), home))
+    or (board.interrupted() is some(asked)
+      and board.undone() != scan
+      and is_between(scan, asked, board.undone() else board.position()))
 }
 
 // Whether the move's piece could have captured instead, by landing on a square that has been seen
@@ -73,10 +92,35 @@ spec fn may_be_pushed(board: Board, scan: Squares, table: [Move], move: Move) ->
   )
 }
 
-// Whether the game has changed to something that the board doesn't show, as it does when a reply is
+// Whether the scan is a plain move on a board that's in order, and can't be part of putting a bump
+// right, or a capture that has pushed a piece. A move that's pending or was answered has had its
+// question already, and so has one that a waking tap has lifted.
+spec fn is_plain(board: Board, scan: Squares, table: [Move], replies: [Move]) -> Bool {
+  has_landing(board.position(), scan)
+    and board.asked_about() != scan
+    and not lacks_blinking_piece(board, scan)
+    and not (has_replies(board, replies) and board.pending_board() == scan)
+    and not board.is_retracing(scan)
+    and not board.is_slow_waking_tap(scan)
+    and not board.is_disturbed()
+    and not may_be_going_back(board, scan)
+    and table.count(move => move.explains(board.position(), scan)) == 1
+    and table.any(
+      move => board.would_fit(move, scan) and not may_be_pushed(board, scan, table, move)
+    )
+}
+
+// Whether the game has changed to something that the board doesn't show, because a reply has been
 // made or put back.
-spec fn is_by_reply(event: Event?, after: Board) -> Bool {
-  changes_game(event) and after.position() != after.scan()
+spec fn is_by_reply(before: Board, event: Event?, after: Board) -> Bool {
+  changes_game(event) and after.position() != after.scan() and not gives_back(before, event, after)
+}
+
+// Whether it has done so by going back to the turn that was asking about this board.
+spec fn gives_back(before: Board, event: Event?, after: Board) -> Bool {
+  event == :taken_back
+    and before.interrupted() == after.scan()
+    and after.scan() != before.position()
 }
 
 // Whether a scan has left a dozing board as it was.
@@ -160,11 +204,46 @@ pub fn never_guesses(
   }
 
   // Pieces that are in a hand or on the floor don't change the game.
-  claim if succeeds and changes_game(result.event) and board.position() == scan {
+  claim if succeeds
+      and changes_game(result.event)
+      and not is_by_reply(before, result.event, board) {
     has_landing(position, scan) or is_answer(before, scan)
   }
 
   board.step_with_replies(scan, elapsed, table, replies)
+}
+
+pub fn a_plain_move_is_accepted(
+  edit board: Board,
+  scan: Squares,
+  elapsed: Span,
+  table: [Move],
+  replies: [Move],
+) -> Report {
+  spec before = old board
+  spec is_move = not before.dozes_through(scan)
+    and is_plain(before, scan, table, replies)
+    and not is_tapping_reply(before, scan)
+  spec may_be_reply = is_like_reply(before, scan, table, replies)
+
+  claim if succeeds and board.has_settled() and is_move and not may_be_reply {
+    result.event is some(:accepted(_))
+  }
+
+  // If it could be a reply, it's asked about instead, and the pending move stays pending.
+  claim if succeeds and board.has_settled() and is_move and may_be_reply {
+    result.event is none and board.asked_about() == scan and board.pending() == before.pending()
+  }
+
+  report = board.step_with_replies(scan, elapsed, table, replies)
+  spec decides = is_move and board.has_settled()
+  prove if decides {
+    scan != before.position() and table.any(move => before.would_fit(move, scan))
+  }
+
+  prove if decides and may_be_reply { report.event is none }
+  prove if decides and may_be_reply { board.asked_about() == scan }
+  report
 }
 
 // A board that goes on dozing has already responded, at the scan with which it began to.
@@ -180,27 +259,6 @@ pub fn always_responds(
   spec position = before.position()
   spec is_new_board =
     scan != position and not may_be_tapping(before, scan) and not is_tapping_reply(before, scan)
-
-  // A plain move, on a board that's in order, needs no question, unless it could be part of putting
-  // a bump right, or a capture that has pushed a piece. A move that's pending or was answered has
-  // had its question already, and so has one that a waking tap has lifted.
-  claim if succeeds
-      and is_watched
-      and board.has_settled()
-      and has_landing(position, scan)
-      and before.asked_about() is none
-      and not is_tapping_reply(before, scan)
-      and not (has_replies(before, replies) and before.pending_board() == scan)
-      and not before.is_retracing(scan)
-      and not before.is_slow_waking_tap(scan)
-      and not before.is_disturbed()
-      and not may_be_going_back(before, scan)
-      and table.count(move => move.explains(position, scan)) == 1
-      and table.any(
-        move => before.would_fit(move, scan) and not may_be_pushed(before, scan, table, move)
-      ) {
-    result.event is some(:accepted(_))
-  }
 
   // A board that fits a move is accepted or asked about.
   claim if succeeds
@@ -236,17 +294,17 @@ pub fn always_responds(
     result.event is some(:accepted(_)) or board.asked_about() == scan
   }
 
-  // A board that no move explains is a take-back, or gets a repair prompt unless a reply explains
-  // it.
+  // A board that no move or reply explains is a take-back, or gets a repair prompt.
   claim if succeeds
       and is_watched
       and board.has_settled()
       and is_new_board
-      and table.all(move => not move.explains(position, scan)) {
-    if before.previous() == scan and has_landing(position, scan) {
+      and table.all(move => not move.explains(position, scan))
+      and not is_like_reply(before, scan, table, replies) {
+    if is_way_back(before, scan) and has_landing(position, scan) {
       result.event == :taken_back
     } else {
-      result.prompt.kind == :repair or is_stage_of_reply(before, scan, replies)
+      result.prompt.kind == :repair
     }
   }
 
@@ -298,14 +356,15 @@ pub fn ends_few_questions(
     }
   }
 
-  // Only that question is asked as a repeat, or one whose piece was tapped while the board was
-  // waking. A tapped reply takes its question into its own turn.
+  // Only that question is a repeat, or one whose piece has been lifted while it was lit, and put
+  // back. A tapped reply takes its question into its own turn.
   claim if succeeds and board.is_repeat() and not is_reply_answer(before, scan) {
     (before.is_repeat() and board.asked_about() == before.asked_about())
       or (board.asked_about() == scan and before.ended_about() == scan)
       or (board.asked_about() == scan
         and before.asked_about() == scan
-        and before.tapped_while() == :waking)
+        and before.handled() != 0
+        and before.tapped_while() != :dozing)
   }
 
   board.step_with_replies(scan, elapsed, table, replies)
@@ -378,11 +437,7 @@ fn wait_once(
 }
 
 spec fn repair_goal(board: Board, table: [Move], replies: [Move]) -> Squares {
-  if follows_replies(board, table, replies) and board.last_asked() is some(asked) {
-    asked
-  } else {
-    board.position()
-  }
+  if follows_replies(board, table, replies) { board.last_asked() } else { board.position() }
 }
 
 pub fn putting_back_restores(
@@ -440,7 +495,9 @@ pub fn putting_back_restores(
       some(:accepted(_)) => board.previous()
         == if before.allows_take_back() { some(position) } else { none }
       some(:taken_back) if scan == position => before.answered() == scan
-      some(:taken_back) => before.previous() == scan and board.previous() is none
+      some(:taken_back) => is_way_back(before, scan)
+        and before.previous() == board.position()
+        and board.previous() is none
       else => board.previous() == before.previous()
     }
   }
@@ -472,8 +529,11 @@ pub fn keeps_the_evidence(
   spec position = before.position()
 
   // One scan is enough to show a square empty. That's remembered until the game changes, or the
-  // board is noticed to show the position. laws/replies.stet has what a reply hands on.
-  claim if succeeds and not is_by_reply(result.event, board) {
+  // board is noticed to show the position. laws/replies.stet has what a reply hands on, and
+  // laws/interruptions.stet what a question gets back.
+  claim if succeeds
+      and not is_by_reply(before, result.event, board)
+      and not gives_back(before, result.event, board) {
     board.lifted()
       == if changes_game(result.event) or (scan == position and board.has_noticed()) {
         0
@@ -487,7 +547,7 @@ pub fn keeps_the_evidence(
       and is_watched
       and board.asked_about() is some(asked)
       and board.undone() != asked
-      and not is_by_reply(result.event, board) {
+      and not is_by_reply(before, result.event, board) {
     kept = if before.asked_about() == asked { before.asked_on() } else { 0 }
     board.asked_on()
       == if scan == asked and board.has_settled() { kept | board.lifted() } else { kept }

@@ -86,7 +86,7 @@ pub type Referee {
   pub readonly interrupted: Interrupted? = none,
 }
   claim @prompt.kind != :wobbling
-  claim (@lifted & ~@position) == 0
+  claim (@lifted & ~@position) == 0 and (@asked_on & ~@position) == 0
   claim if @prompt.kind == :repair { @is_disturbed and @question is none }
   claim if @question is some(asked) {
     @prompt.kind is :confirm | :choose
@@ -104,6 +104,9 @@ pub type Referee {
   claim if @pending is some(pending) { @may_have(pending) }
   claim if @answered is some(answered) { @allows_take_back and answered.is_sound() }
   claim if @reopened() is some(answered) { answered.position == @position }
+  claim if @interrupted is some(turn) {
+    @allows_take_back and @previous != @position and turn.is_sound(@previous else @position)
+  }
 
 // Setting up the pieces is treated as a repair.
 pub fn Referee.new(position: Squares, allows_take_back: Bool) -> Referee {
@@ -111,7 +114,7 @@ pub fn Referee.new(position: Squares, allows_take_back: Bool) -> Referee {
 }
 
 // Returns the pieces that a tap would answer the open question by, whoever it's put to.
-pub fn Referee.taps(self) -> Squares { (@question else @pending?.question())?.taps else 0 }
+pub fn Referee.taps(self) -> Squares { @question?.taps else @pending?.question()?.taps else 0 }
 
 // Takes note of every scan, before any `look` at it.
 pub fn Referee.prepare(
@@ -230,6 +233,8 @@ pub fn Referee.look(
   spec was_asked = (before.has_replies(replies) and before.pending?.board == board)
     or before.is_retracing(board)
     or before.is_slow_waking_tap(board)
+  spec is_like_reply = follows and before.pending?.has_stage(replies, board) == true
+  spec sets_aside = is_like_reply and before.would_set_aside(table, board, was_asked)
   spec reopens =
     is_settled and before.is_left_in_position(board) and before.answered_on(board) is not none
 
@@ -244,10 +249,18 @@ pub fn Referee.look(
   }
 
   claim if decides and not changes_game(result) and @question is not none {
-    @has_judged(before, table, board)
+    if sets_aside {
+      @keeps_pending(before, board) and @has_asked_aside(board) and @prompt.kind == :confirm
+    } else {
+      @has_judged(before, table, board)
+    }
   }
 
-  claim if decides and not taps_reply { @has_responded(before, result, table, board) }
+  claim if decides and not taps_reply {
+    @has_responded(before, result, table, board, is_like_reply)
+  }
+
+  claim if is_like_reply and board != before.position { result != :taken_back }
   claim if result is some(:accepted(index)) {
     0 <= index < table.size and table[index].after(before.position) == @position
   }
@@ -257,17 +270,21 @@ pub fn Referee.look(
     if before.question?.board == board {
       before.is_picked(table, board, index)
     } else {
-      not was_asked and before.is_plain(table, board, index)
+      not was_asked and not is_like_reply and before.is_plain(table, board, index)
     }
   }
 
   claim if decides
       and (before.has_tapped_move(table, board)
-        or (before.has_plain_move(table, board) and not was_asked and not taps_reply)) {
+        or (before.has_plain_move(table, board)
+          and not was_asked
+          and not is_like_reply
+          and not taps_reply)) {
     result is some(:accepted(_)) and @position == board
   }
 
-  // The game changes to what the board shows, unless a reply has been made or put back.
+  // The game changes to what the board shows, unless a reply has been made or put back, or a
+  // question has been given back.
   claim if reopens and before.answered is some(answered) {
     result == :taken_back and @has_reopened(answered)
   } else if result is some(:accepted(index)) and @position != board {
@@ -321,6 +338,7 @@ pub fn Referee.look(
     @keeps_pending(before, board)
   }
 
+  claim if not changes_game(result) and not follows { @keeps_last_asked(before, board, decides) }
   claim if not changes_game(result) or (result != :taken_back and @position != board) {
     @ended == before.ended_after(board)
       or (is_settled
@@ -328,6 +346,10 @@ pub fn Referee.look(
         and before.pending?.question() is some(asked)
         and asked.board != board
         and @ended == asked.lift(board ^ asked.board, before.touched_while).ended_on(board))
+  }
+
+  claim if is_settled and @prompt.kind is :confirm | :choose {
+    @question is not none or @pending?.question() is not none or changes_game(result)
   }
 
   // A reply is only asked about while it's being followed, and not until the board has settled.
@@ -339,7 +361,7 @@ pub fn Referee.look(
   claim if before.is_explained(table, board) and not reopens {
     result != :taken_back and (before.is_disturbed or not @is_disturbed)
   } else if decides and not taps_reply and not before.is_way_back(board) {
-    @is_repairing() or (follows and before.pending?.has_stage(replies, board) == true)
+    @is_repairing() or is_like_reply
   }
 
   // Only a tap on that same question is carried over from the last look.
@@ -360,7 +382,10 @@ pub fn Referee.look(
     return :taken_back
   }
 
+  spec is_resting = before.is_at_rest(table, replies, board)
   @notice(board)
+  prove @may_be_reply(table, replies, board) == is_like_reply
+  prove @is_for_mover(table, replies, board) == before.is_for_mover(table, replies, board)
   answerable = @answerable(replies)
   if answerable is some(pending)
       and table.find(pending.move) is some(index)
@@ -373,6 +398,12 @@ pub fn Referee.look(
       earlier.is_answered_by(replies, board) == pending.is_answered_by(replies, board)
     }
 
+    prove if is_resting and before.question is none { before.rests_on(table, replies, board) }
+    prove if is_resting and before.question is none { @rests_on(table, replies, board) }
+    prove if is_resting and before.question is not none {
+      pending.home() == board and pending.question() is none
+    }
+
     is_answered = @look_for_reply(table, replies, pending, board, is_settled)
     return if is_answered { :accepted(index) } else { none }
   }
@@ -382,15 +413,32 @@ pub fn Referee.look(
   may_be_reply = @may_be_reply(table, replies, board)
   if edit @pending is some(pending) { pending.is_asking = false }
   prove @question_after(board) == before.question_after(board)
-  prove if decides
-      and follows
-      and before.question?.board == board
-      and before.pending is some(pending) {
-    before.evidence(board).fits(pending.move)
+  prove may_be_reply == is_like_reply
+  prove if decides and follows { before.is_for_mover(table, replies, board) }
+  prove if decides { needs_answer == was_asked }
+  prove @has_plain_move(table, board) == before.has_plain_move(table, board)
+  prove @has_asked_aside(board) == before.has_asked_aside(board)
+  prove if decides {
+    @would_set_aside(table, board, needs_answer) == before.would_set_aside(table, board, was_asked)
   }
 
-  prove if decides and follows { before.is_for_mover(table, replies, board) }
+  prove if is_resting and decides and follows { before.question?.board == board }
+  prove if is_resting and decides and before.question is none {
+    not before.is_for_mover(table, replies, board)
+  }
+
+  prove if is_resting { not before.is_end_of_tap(board) }
   event = @look_for_move(table, board, is_settled, needs_answer, may_be_reply)
+
+  prove if decides and @question is not none and sets_aside { @has_asked_aside(board) }
+  prove if before.is_at_rest(table, replies, board) { event is not some(:accepted(_)) }
+  prove if before.is_at_rest(table, replies, board) { event != :taken_back }
+  prove if before.is_half_a_tap(board) {
+    @question_after(board) == before.question_after(board)
+      and @position == before.position
+      and (board == @position
+        or (@lifted == before.lifted and @lifted_for(board) == before.lifted_for(board)))
+  }
 
   prove if before.is_half_a_tap(board) and not before.is_more_than_a_tap(table, board) {
     not @is_more_than_a_tap(table, board)
@@ -412,14 +460,25 @@ fn Referee.look_for_move(
   spec decides = is_settled and board != before.position and not before.is_half_a_tap(board)
 
   proved require @has_glimpsed(board) and @pending?.is_asking != true
+  proved require if may_be_reply {
+    @pending is some(pending) and (needs_answer or pending.board != board)
+  }
 
   claim @has_glimpsed(board) and @allows_take_back == before.allows_take_back
   claim if before.is_wide_awake() { @is_wide_awake() }
   claim @prompts_for(before, board, is_settled)
   claim @follows_question(before, result, board, is_settled)
   claim if decides and @question is not none { @has_asked(before, table, board) }
-  claim if decides and @question is not none { @has_judged(before, table, board) }
-  claim if decides { @has_responded(before, result, table, board) }
+  claim if decides and @question is not none {
+    if may_be_reply and before.would_set_aside(table, board, needs_answer) {
+      @pending == before.pending?.leading_to(board)
+    } else {
+      @has_judged(before, table, board)
+    }
+  }
+
+  claim if decides { @has_responded(before, result, table, board, false) }
+  claim if not changes_game(result) { @keeps_last_asked(before, board, decides) }
   claim if result is some(:accepted(index)) {
     0 <= index < table.size and table[index].after(before.position) == board
   }
@@ -428,12 +487,15 @@ fn Referee.look_for_move(
     if before.question?.board == board {
       before.is_picked(table, board, index)
     } else {
-      not needs_answer and before.is_plain(table, board, index)
+      not needs_answer and not may_be_reply and before.is_plain(table, board, index)
     }
   }
 
   claim if decides and before.has_tapped_move(table, board) { result is some(:accepted(_)) }
-  claim if decides and before.has_plain_move(table, board) and not needs_answer {
+  claim if decides
+      and before.has_plain_move(table, board)
+      and not needs_answer
+      and not may_be_reply {
     result is some(:accepted(_))
   }
 
@@ -455,6 +517,7 @@ fn Referee.look_for_move(
   }
 
   claim if @is_repairing() { @prompt == repair_prompt(board, @position) }
+  claim if is_settled and @prompt.kind is :confirm | :choose { @question is not none }
 
   @question = @question_after(board)
   @ended = @ended_after(board)
@@ -473,6 +536,7 @@ fn Referee.look_for_move(
   tapped = @question?.tapped else 0
   seen = Evidence { position: @position, board, lifted: @lifted_for(board), tapped }
   found = survey(table, seen)
+  prove if decides and before.has_tapped_move(table, board) { tapped != 0 and found.picked == 1 }
   if is_settled and found.fitting > 0 {
     return @accept_or_ask(table, found, seen, needs_answer, may_be_reply)
   }
@@ -596,10 +660,14 @@ fn Referee.accept_or_ask(
   needs_answer: Bool,
   may_be_reply: Bool,
 ) -> Event? {
-  proved require seen.board != @position
+  proved require seen.board != @position and @pending?.is_asking != true
   proved require if found.picked > 0 { 0 <= found.index < table.size }
   proved require if found.fitting > 0 { found.last_fit.fits(@position, seen.board, seen.lifted) }
   proved require (found.landings & ~seen.board) == 0
+  proved require if may_be_reply {
+    @pending is some(pending) and (needs_answer or pending.board != seen.board)
+  }
+
   proved require (found.landings & @position & ~seen.lifted) == 0
 
   // Once a question has been asked, only an answer will do, even if the table has changed since.
@@ -691,6 +759,10 @@ fn Referee.has_landing(self, board: Squares) -> Bool { (board & ~@position) != 0
 
 // Begins the next turn, from the board that a move has left.
 pub fn Referee.accept(edit self, board: Squares, interrupted: Interrupted? = none) {
+  proved require if interrupted is some(turn) {
+    @allows_take_back and board != @position and turn.is_sound(@position)
+  }
+
   previous = if @allows_take_back { some(@position) } else { none }
 
   // A pass or a swap can't be put back, so nor can the move before it.

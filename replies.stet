@@ -51,6 +51,7 @@ fn Referee.notice(edit self, board: Squares) {
   claim @keeps_pending(before, board)
   claim if before.pending is some(was) and @pending is some(kept) {
     kept.home() == was.home()
+      and kept.home_lifted() == was.home_lifted()
       and kept.question()
         == if was.question() is some(asked) { asked.after(board, @touched_while) } else { none }
   }
@@ -86,9 +87,11 @@ fn Referee.has_asked_aside(self, board: Squares) -> Bool {
 fn Referee.is_for_mover(self, table: [Move], replies: [Move], board: Squares) -> Bool {
   lifted = @lifted_for(board)
   table.any(move => move.fits(@position, board, lifted))
-    or (@is_way_back(board)
-      and not table.any(move => move.explains(@position, board))
-      and not @may_be_reply(table, replies, board))
+    or (@looks_like_take_back(table, board) and not @may_be_reply(table, replies, board))
+}
+
+fn Referee.looks_like_take_back(self, table: [Move], board: Squares) -> Bool {
+  @is_way_back(board) and not table.any(move => move.explains(@position, board))
 }
 
 // Whether the board is half of a tap on a reply, or the end of one that picks a reply.
@@ -157,6 +160,10 @@ fn Referee.look_for_reply(
 
   claim if is_settled and not is_tapping and was.is_answered_by(replies, board) {
     @has_responded_to_reply(before, result, table, was, board)
+  }
+
+  claim if is_settled and not result and @prompt.kind is :confirm | :choose {
+    @pending?.question() is not none
   }
 
   claim if is_settled and not result { @rests_on(table, replies, board) }
@@ -305,7 +312,9 @@ pub fn Referee.resume(edit self, table: [Move], board: Squares) -> Bool {
   claim if result { @has_resumed(old self, table, board) } else { @pending == old @pending }
 
   answered = @bumped_from(board) else return false
-  if @is_asking() { return false }
+
+  // If only a reply to the pending move keeps this from being a take-back, that move has to stay.
+  if @is_asking() or @looks_like_take_back(table, board) { return false }
 
   index = table.find_where(
     move => move.after(@position) == answered.board and move.to == answered.to

@@ -27,17 +27,16 @@ pub data Change {
 
 pub fn Rhythm.new() -> Rhythm { Rhythm {} }
 
-pub fn Rhythm.follow(edit self, change: Change, blinking: Squares) {
+pub fn Rhythm.after(self, change: Change, blinking: Squares) -> Rhythm {
   touched = change.squares & blinking
   if touched.is_power_of_two() and touched != @square {
-    self = Rhythm { square: touched, pace: :first_tap }
-  } else if (change.squares & @square) != 0 {
-    if touched != @square or not change.was_noticed {
-      @pace = :flicker
-    } else if (change.scan & @square) == 0 {
-      @pace = after_lift(@pace, change.gap >= rest_time)
-    }
+    return Rhythm { square: touched, pace: :first_tap }
   }
+
+  if (change.squares & @square) == 0 { return self }
+  if touched != @square or not change.was_noticed { return Rhythm { ..self, pace: :flicker } }
+  if (change.scan & @square) != 0 { return self }
+  Rhythm { ..self, pace: after_lift(@pace, change.gap >= rest_time) }
 }
 
 table after_lift(pace: Pace, has_rested: Bool) -> Pace {

@@ -73,13 +73,16 @@ pub fn Sensor.read(edit self, scan: Squares, elapsed: Span) {
 
 pub fn Sensor.is_settled(self) -> Bool { @still_for >= @settle_time }
 
-pub fn Sensor.flickering(self) -> Squares {
+// Leaves out the squares that are only being tapped.
+pub fn Sensor.flickering(self, tapping: Squares) -> Squares {
   claim if @most_busy_seconds() < 3 { result == 0 }
   claim every square: Squares {
     if square.is_power_of_two() and (result & square) != 0 { @fewest_changes(square) >= 4 }
   }
 
-  if @unrest.time >= @settle_time + flicker_patience { @unrest.busy_seconds.full() } else { 0 }
+  if @unrest.time < @settle_time + flicker_patience { return 0 }
+  proof square_by_square(@unrest.busy_seconds.full(), tapping)
+  @unrest.busy_seconds.full() & ~tapping
 }
 
 fn Unrest.after(self, changed: Squares, elapsed: Span) -> Unrest {
@@ -114,6 +117,10 @@ spec fn Tally.highest(self) -> Int {
 }
 
 pub spec fn Sensor.most_busy_seconds(self) -> Int { @unrest.busy_seconds.highest() }
+
+pub spec fn Sensor.restless(self) -> Squares {
+  @unrest.changed | @unrest.busy_seconds.ones | @unrest.busy_seconds.twos
+}
 
 // The fewest times that the square can have changed since the board was last settled.
 pub spec fn Sensor.fewest_changes(self, square: Squares) -> Int { @unrest.fewest_changes(square) }

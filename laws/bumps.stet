@@ -27,11 +27,13 @@ fn Game.table(self, turns: Turns) -> [Move] {
   }
 }
 
-// The first scan can be anything. After it the squares are put right in any order, at any pace.
+// The first scan can be anything. After it the squares are put right in any order, at any pace. But
+// none of the scans may be one that would give back a question from before the last real move.
 pub fn a_bump_is_undone(edit board: Board, turns: Turns, scans: [Scan]) -> Game {
   spec home = (old board).position()
   spec is_bump = is_in_play(old board, turns)
     and every i in 1..scans.size { is_between(scans[i].squares, scans[i - 1].squares, home) }
+    and every i in 0..scans.size { not may_give_back(old board, scans[i].squares) }
 
   claim if succeeds
       and is_bump
@@ -49,12 +51,14 @@ pub fn a_bump_is_undone(edit board: Board, turns: Turns, scans: [Scan]) -> Game 
       } else {
         board.scan() == scans[done - 1].squares
           and is_on_track(board, game, turns, home)
+          and (game != :same or has_no_new_way_back(old board, board, home))
           and if board.scan() == home and board.has_settled() {
             is_mended(board, game, turns, home)
           }
       }
     }
 
+    proof between_bits(scan.squares, home, home, home)
     game = mend_once(edit board, game, turns, scan, proof_only(home))
   }
 
@@ -98,7 +102,17 @@ spec fn is_last_move(turns: Turns, previous: Squares, home: Squares) -> Bool {
   0 <= turns.last < turns.earlier.size and turns.earlier[turns.last].after(previous) == home
 }
 
+spec fn may_give_back(board: Board, scan: Squares) -> Bool {
+  board.previous() is not none and board.interrupted() == scan and scan != board.position()
+}
+
 // The rest of this file is the proof.
+
+spec fn has_no_new_way_back(before: Board, board: Board, home: Squares) -> Bool {
+  board.previous() is none
+    or board.scan() == home
+    or (board.previous() == before.previous() and board.interrupted() == before.interrupted())
+}
 
 spec fn is_on_track(board: Board, game: Game, turns: Turns, home: Squares) -> Bool {
   board.allows_take_back()
@@ -134,6 +148,7 @@ spec fn is_away(board: Board, home: Squares) -> Bool {
 }
 
 spec fn may_scan(board: Board, game: Game, turns: Turns, home: Squares, scan: Squares) -> Bool {
+  if game == :same and may_give_back(board, scan) { return false }
   (game == :same and board.position() == home and is_in_play(board, turns))
     or (is_on_track(board, game, turns, home)
       and is_between(scan, board.scan(), home)
@@ -152,6 +167,9 @@ fn mend_once(
   claim if succeeds and may_scan(before, game, turns, home, scan.squares) {
     board.scan() == scan.squares
       and is_on_track(board, result, turns, home)
+      and (result != :same
+        or ((game == :same or board.previous() is none or scan.squares == home)
+          and has_no_new_way_back(before, board, home)))
       and if scan.squares == home and board.has_settled() { is_mended(board, result, turns, home) }
   }
 

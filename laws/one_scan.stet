@@ -32,9 +32,7 @@ fn scan_once(edit board: Board, scan: Squares, elapsed: Span, table: [Move]) -> 
   event = board.step(scan, elapsed, table).event
 
   // These keep the proofs about a new turn and about the question quick.
-  prove if changes_game(event) and not (old board).shows_answered_move(scan) {
-    begins_turn(old board, board)
-  }
+  prove if changes_game(event) and board.position() == scan { begins_turn(old board, board) }
 
   prove if board.asked_about() is some(asked) and not (asked == scan and board.has_settled()) {
     (old board).asked_about() == asked
@@ -81,8 +79,11 @@ spec fn is_accepting(before: Board, board: Board, table: [Move], index: Int) -> 
 }
 
 spec fn is_taking_back(before: Board, board: Board) -> Bool {
-  begins_turn(before, board)
-    and before.previous() == board.scan()
+  (begins_turn(before, board)
+      or (gives_back(before, :taken_back, board)
+        and board.asked_about() is none
+        and board.scan() != board.position()))
+    and before.previous() == board.position()
     and board.previous() is none
     and board.undone() == before.position()
 }
@@ -91,6 +92,7 @@ spec fn is_waiting(before: Board, board: Board) -> Bool {
   board.position() == before.position()
     and board.previous() == before.previous()
     and board.undone() == before.undone()
+    and board.interrupted() == before.interrupted()
     and (board.lifted() == 0
       or board.lifted() == before.lifted() | (before.position() & ~board.scan()))
 }

@@ -45,7 +45,7 @@ pub fn tracks_the_pending_move(
   spec seen_empty = before.lifted() | (before.position() & ~scan)
 
   claim if succeeds and (changes_game(result.event) or shows_position(board)) {
-    board.pending() is none
+    board.pending() is none or gives_back(before, result.event, board)
   }
 
   claim if succeeds
@@ -55,13 +55,25 @@ pub fn tracks_the_pending_move(
     board.pending() == before.pending() or resumes(before, board)
   }
 
-  // It's judged afresh at each question.
+  // It's judged afresh at each question, unless that's only asked because it may be a reply.
   claim if succeeds and is_watched and is_asked(board) and board.pending() is some(move) {
-    result.prompt.kind == :confirm
-      and before.allows_take_back()
-      and table.has(move)
-      and before.would_fit(move, scan)
-      and not captures_among(table, move, seen_empty & ~move.to)
+    result.prompt.kind == :confirm and before.allows_take_back() and table.has(move)
+  }
+
+  claim if succeeds
+      and is_watched
+      and is_asked(board)
+      and board.pending_board() == scan
+      and board.pending() is some(move) {
+    before.would_fit(move, scan) and not captures_among(table, move, seen_empty & ~move.to)
+  }
+
+  claim if succeeds
+      and is_watched
+      and is_asked(board)
+      and board.pending_board() is some(start)
+      and start != scan {
+    board.pending() == before.pending() and is_like_reply(before, scan, table, replies)
   }
 
   claim if succeeds
@@ -105,8 +117,9 @@ pub fn only_a_reply_answers(
 ) -> Report {
   spec before = old board
 
-  // The game only changes to something that the board doesn't show in these two ways.
-  claim if succeeds and is_by_reply(result.event, board) {
+  // The game only changes to something that the board doesn't show in these two ways, or by giving
+  // a question back.
+  claim if succeeds and is_by_reply(before, result.event, board) {
     if result.event is some(:accepted(index)) {
       before.pending() == table[index] and has_replies(before, replies)
     } else {
@@ -188,7 +201,8 @@ pub fn a_reply_is_answer_enough(
       and not table.any(move => move.explains(before.position(), scan))
       and not may_be_undoing(before, scan)
       and not may_be_tapping(before, scan)
-      and before.last_asked() == start
+      and before.last_asked() != scan
+      and not is_tapping_reply(before, scan)
       and before.reopened() is none
       and not before.is_slow_waking_tap(scan) {
     result.event is some(:accepted(_)) and board.position() == start
@@ -205,6 +219,7 @@ pub fn a_reply_is_answer_enough(
   claim if succeeds
       and is_watched
       and board.pending_board() is some(pending)
+      and not gives_back(before, result.event, board)
       and not resumes(before, board)
       and not (before.is_repairing() and before.last_asked() == scan and scan != start) {
     board.reply_lifted()
@@ -216,8 +231,7 @@ pub fn a_reply_is_answer_enough(
   }
 
   spec is_unexplained = not table.any(move => move.explains(before.position(), scan))
-  prove if is_reply and before.last_asked() == start { before.reply_asked_about() is none }
-  prove if is_reply and is_unexplained { scan != start and before.asked_about() != scan }
+  prove if is_reply and is_unexplained { scan != start }
 
   board.step_with_replies(scan, elapsed, table, replies)
 }
@@ -237,10 +251,10 @@ pub fn remembers_the_answered_move(
   }
 
   // It's kept while the reply is accepted or taken back, but not through any other move.
-  claim if succeeds and not is_by_reply(result.event, board) {
+  claim if succeeds and not is_by_reply(before, result.event, board) {
     is_kept = match result.event {
       some(:accepted(_)) => before.answered() == before.position()
-      some(:taken_back) => before.answered() == scan
+      some(:taken_back) => before.answered() == board.position()
       else => true
     }
 

@@ -96,6 +96,8 @@ pub fn asks_for_taps(
   report = board.step_with_replies(scan, elapsed, table, replies)
   spec asks = is_asking(before, scan, board, report.prompt)
   prove if asks { scan != before.position() and not changes_game(report.event) }
+  prove if asks { board.asked_about() is not none }
+  prove if asks { not lacks_blinking_piece(before, scan) }
   prove if asks { board.asked_about() == scan }
 
   proof evidence_bits(before.position() & ~scan, before.lifted(), before.asked_on())
@@ -151,7 +153,6 @@ spec fn is_same_question(before: Board, board: Board, asked: Squares) -> Bool {
   board.position() == before.position()
     and board.asked_about() == asked
     and board.taps() == before.taps()
-    and board.is_repeat() == before.is_repeat()
     and board.asked_on() == before.asked_on()
     and board.lifted_for(asked) == before.asked_on()
 }
@@ -206,6 +207,7 @@ spec fn is_lifting(
         and board.is_slow_waking_tap(held) == (before.alertness() != :awake)
     } else {
       is_same_question(before, board, asked)
+        and board.is_repeat() == before.is_repeat()
         and if board.scan() == held and board.has_noticed() {
           board.handled() == square and board.tapped_while() == before.alertness()
         } else {
@@ -284,11 +286,6 @@ fn scan_for_taps(edit board: Board, scan: Squares, wait: Wait, table: [Move]) ->
   spec before = board
   event = scan_for_endings(edit board, scan, wait, table)
 
-  // The pending move still fits, so its question is asked again and no reply is followed.
-  prove if before.asked_about() == scan and before.pending() is some(move) {
-    before.would_fit(move, scan)
-  }
-
   // These keep the proof of `waits_for_move` quick.
   spec position = before.position()
   spec is_pause = is_unfinished(table, position, scan)
@@ -308,6 +305,7 @@ fn scan_for_endings(edit board: Board, scan: Squares, wait: Wait, table: [Move])
 
   claim if succeeds { board.scan() == scan and follows_sensor(before, board) }
   claim if succeeds and changes_game(result) { board.position() != before.position() }
+  claim if succeeds { stays_ended(before, board, result, table) }
   claim if succeeds and is_tapping {
     if board.has_settled() and may_end(before, table, scan) {
       changes_game(result) or has_ended(board, table, asked)
@@ -335,10 +333,62 @@ fn scan_for_endings(edit board: Board, scan: Squares, wait: Wait, table: [Move])
 
   prove if has_just_ended and scan != before.position() { board.asked_about() == scan }
   prove if has_just_ended and scan != before.position() { board.tapped() == 0 }
+  proof evidence_bits(before.position() & ~scan, before.lifted(), before.asked_on())
+  prove if has_just_ended and scan != before.position() {
+    board.lifted_for(scan) == before.lifted_for(scan)
+  }
+
+  prove if has_just_ended and scan != before.position() {
+    table.any(move => board.would_fit(move, scan))
+  }
+
+  prove if has_just_ended { board.reply_asked_about() is none }
   prove if has_just_ended and scan == before.position() {
     board.asked_about() is none and board.pending() is none
   }
 
+  // A question about the board that ended another is asked again at each scan.
+  proof repeat_bits(before.lifted(), before.position() & ~scan)
+  proof return_bits(scan, 0, 0)
+  spec is_again = before.asked_about() == scan
+    and before.tapped() == 0
+    and table.any(move => before.would_fit(move, scan))
+    and board.has_settled()
+    and not before.dozes_through(scan)
+  prove if is_again { report.event is not some(:accepted(_)) }
+  prove if is_again { report.event is none }
+  prove if is_again { board.asked_about() == scan }
+  prove if is_again { board.asked_on() == before.lifted_for(scan) }
+  prove if is_again { board.lifted_for(scan) == before.lifted_for(scan) }
+  prove if is_again { table.any(move => board.would_fit(move, scan)) }
+  prove if is_again { board.tapped() == 0 and board.reply_asked_about() is none }
+  spec stays = before.ended_about() is some(ended)
+    and has_ended(before, table, ended)
+    and scan == before.scan()
+    and board.has_settled()
+    and not changes_game(report.event)
+  prove if stays {
+    board.ended_about() == before.ended_about() and board.missing() == before.missing()
+  }
+
+  prove if stays and before.asked_about() is none { board.reply_asked_about() is none }
+  prove if stays and before.asked_about() is none and board.asked_about() is not none {
+    table.any(move => before.would_fit(move, scan))
+  }
+
+  prove if stays and before.asked_about() is none and board.asked_about() is not none {
+    board.lifted_for(scan) == before.lifted_for(scan)
+  }
+
+  prove if stays and board.asked_about() is not none {
+    table.any(move => board.would_fit(move, scan))
+  }
+
+  prove if stays and board.asked_about() is not none {
+    board.asked_about() == scan and board.tapped() == 0
+  }
+
+  prove if stays and board.asked_about() is none { not may_follow_replies(board, table) }
   report.event
 }
 
@@ -425,7 +475,9 @@ spec fn has_ended(board: Board, table: [Move], asked: Squares) -> Bool {
     and if board.asked_about() is none {
       not may_follow_replies(board, table)
     } else {
-      board.asked_about() == board.scan() and board.tapped() == 0
+      board.asked_about() == board.scan()
+        and board.tapped() == 0
+        and table.any(move => board.would_fit(move, board.scan()))
     }
 }
 

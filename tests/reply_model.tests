@@ -297,6 +297,7 @@ fn Turns.mend_bump(edit self, table: [Move], board: Pieces) {
     or @mover.since_ending.size == 2
     or (@mover.since_ending is [asked, _, put_back] and asked == put_back)
   if is_open or lost.after_reply != board or board.has_all(lost.board) { return }
+  if @mover.looks_like_take_back(board) and not has_stage(table, @mover, board) { return }
 
   moves = table.filter(move => result_of(move, @mover.position) == lost.board)
   move = moves.first_where(each => set_of(each.to) == lost.landings) else return
