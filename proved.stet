@@ -9,6 +9,7 @@ import ./survey { Evidence }
 
 // The laws here are about one scan or two. Those in laws/ follow a player through any number.
 part laws/bumps
+part laws/clean_taps
 part laws/dozing
 part laws/lights
 part laws/one_scan

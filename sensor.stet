@@ -52,6 +52,7 @@ pub fn Sensor.new(scan: Squares, settle_time: Span) -> Sensor { Sensor { settle_
 
 // Takes a scan, and the time since the one before it.
 pub fn Sensor.read(edit self, scan: Squares, elapsed: Span) {
+  claim (@restless() & ~((old self).restless() | (scan ^ old @scan))) == 0
   claim @most_busy_seconds()
     <= (old self).most_busy_seconds() + if scan != old @scan { 1 } else { 0 }
 
@@ -75,7 +76,7 @@ pub fn Sensor.is_settled(self) -> Bool { @still_for >= @settle_time }
 
 // Leaves out the squares that are only being tapped.
 pub fn Sensor.flickering(self, tapping: Squares) -> Squares {
-  claim if @most_busy_seconds() < 3 { result == 0 }
+  claim if @most_busy_seconds() < 3 or (@restless() & ~tapping) == 0 { result == 0 }
   claim every square: Squares {
     if square.is_power_of_two() and (result & square) != 0 { @fewest_changes(square) >= 4 }
   }
@@ -93,6 +94,7 @@ fn Unrest.after(self, changed: Squares, elapsed: Span) -> Unrest {
     }
   }
 
+  claim (result.squares() & ~(@squares() | changed)) == 0
   claim result.busy_seconds.highest() <= @busy_seconds.highest() + if changed != 0 { 1 } else { 0 }
 
   proof square_by_square(@changed, changed)
@@ -118,9 +120,9 @@ spec fn Tally.highest(self) -> Int {
 
 pub spec fn Sensor.most_busy_seconds(self) -> Int { @unrest.busy_seconds.highest() }
 
-pub spec fn Sensor.restless(self) -> Squares {
-  @unrest.changed | @unrest.busy_seconds.ones | @unrest.busy_seconds.twos
-}
+pub spec fn Sensor.restless(self) -> Squares { @unrest.squares() }
+
+spec fn Unrest.squares(self) -> Squares { @changed | @busy_seconds.ones | @busy_seconds.twos }
 
 // The fewest times that the square can have changed since the board was last settled.
 pub spec fn Sensor.fewest_changes(self, square: Squares) -> Int { @unrest.fewest_changes(square) }

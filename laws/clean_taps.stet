@@ -1,0 +1,314 @@
+// Clean taps are never a wobble, and accept the move even if the board doesn't settle between them.
+part of proved
+
+// One scan of a piece that's being tapped.
+pub data Touch { is_lifted: Bool, wait: Wait }
+
+// A settled board brings a question to the mover, and isn't dozing. A blinking piece is lifted, and
+// `touches` are the scans from then on. There are one or two clean taps, or more with half a
+// second's rest after each. If the first is slow enough to end the question, see two_taps.stet.
+pub fn clean_taps_are_enough(
+  edit board: Board,
+  table: [Move],
+  scan: Squares,
+  elapsed: Span,
+  replies: [Move],
+  square: Squares,
+  touches: [Touch],
+) -> ProofOnly<Bool> {
+  claim if succeeds { result }
+
+  spec seen = evidence(old board, scan)
+  prompt = asks_for_taps(edit board, table, scan, elapsed, replies).prompt
+  spec asking = board
+  spec var is_clean = is_asking(old board, scan, board, prompt)
+    and square.is_power_of_two()
+    and (prompt.lift & square) != 0
+    and not board.is_dozing()
+    and touches.first()?.is_lifted == true
+  proof landing_was_lifted(seen, table, square)
+  spec var taps = Taps {}, is_kept = true
+  for done, touch in touches {
+    invariant is_kept
+    invariant if is_clean {
+      is_tapping(asking, board, table, scan, square)
+        and board.position() == seen.position
+        and board.asked_on() == seen.lifted
+        and if done == 0 {
+          awaits_lift(board, scan) and taps == Taps {} and touches.first()?.is_lifted == true
+        } else {
+          has_tapped(board, scan, square, taps)
+        }
+    }
+
+    spec last = board
+    next = Scan {
+      squares: if touch.is_lifted { scan ^ square } else { scan },
+      elapsed: touch.wait.elapsed,
+    }
+
+    report =
+      tap_once(edit board, table, next, touch.wait.replies, proof_only(scan), proof_only(square))
+    proof keeps_tapping(asking, last, board, report, table, next, scan, square, taps, done == 0)
+    spec taps = if done == 0 { taps } else { taps.after(last, next, square) }
+    spec has_ended = taps.count == 1
+      and touch.is_lifted
+      and board.has_settled()
+      and may_end(last, table, scan ^ square)
+    spec is_clean = is_clean and taps.are_no_wobble() and not has_ended
+
+    // There's no wobble, and the game changes just when the board settles with the piece back.
+    spec is_done = not touch.is_lifted and board.has_settled()
+    spec is_right = report.prompt.kind != :wobbling
+      and if is_done {
+        plays(report.event, seen, table, square)
+      } else {
+        not changes_game(report.event)
+      }
+
+    spec is_kept = is_kept and if is_clean { is_right }
+    if report.event is some(:accepted(_) | :taken_back) { break }
+  }
+
+  proof_only(is_kept)
+}
+
+// The rest of this file is the proof.
+
+spec fn is_tapping(
+  before: Board,
+  board: Board,
+  table: [Move],
+  asked: Squares,
+  square: Squares,
+) -> Bool {
+  awaits_tap(board, table, asked, square) and is_same_question(before, board, asked)
+}
+
+spec fn awaits_lift(board: Board, asked: Squares) -> Bool {
+  board.scan() == asked
+    and board.has_settled()
+    and board.restless() == 0
+    and board.handled() == 0
+    and board.alertness() == :awake
+}
+
+spec fn has_tapped(board: Board, asked: Squares, square: Squares, taps: Taps) -> Bool {
+  is_lifted = board.scan() == asked ^ square
+  (is_lifted or (board.scan() == asked and not board.has_settled()))
+    and taps.count >= 1
+    and (if is_lifted and taps.count == 1 and not board.has_noticed() {
+      board.handled() == 0 and board.touched_while(board.scan()) == :awake
+    } else {
+      board.tapped() == square
+    })
+    and (if taps.count > 1 or (not is_lifted and board.has_noticed()) { board.is_repeat() })
+    and if board.has_settled() { board.restless() == 0 } else { is_excused(board, square, taps) }
+}
+
+// Whether only this piece has changed, and it's let off for as long as the taps stay clean.
+spec fn is_excused(board: Board, square: Squares, taps: Taps) -> Bool {
+  (board.restless() & ~square) == 0
+    and board.rhythm().square == square
+    and match board.rhythm().pace {
+      :first_tap => true
+      :rested_taps => taps.count >= 2
+      :hurried_second_tap => taps.count >= 2 and not taps.has_rested
+      :flicker => false
+    }
+}
+
+fn tap_once(
+  edit board: Board,
+  table: [Move],
+  scan: Scan,
+  replies: [Move],
+  asked: ProofOnly<Squares>,
+  square: ProofOnly<Squares>,
+) -> Report {
+  spec before = old board
+  spec is_watched = not before.dozes_through(scan.squares)
+  spec applies = awaits_tap(before, table, asked, square) and is_watched
+
+  claim if succeeds {
+    board.scan() == scan.squares and follows_sensor(before, board)
+  }
+
+  claim if succeeds { is_rhythm_step(before, board, scan) }
+  claim if succeeds { blames_the_restless(before, board, result) }
+  claim if succeeds and not is_watched { result.event is none and has_dozed_on(before, board) }
+  claim if succeeds and applies and scan.squares == asked ^ square {
+    follows_lift(before, board, result, table, asked, square)
+  }
+
+  claim if succeeds and applies and scan.squares == asked {
+    follows_return(before, board, result, table, asked, square)
+  }
+
+  proof tap_bits(before.position(), before.lifted(), before.asked_on(), asked, square)
+  proof return_bits(asked, square, 0)
+  report = board.step_with_replies(scan.squares, scan.elapsed, table, replies)
+  spec is_calm = applies and report.prompt.kind != :wobbling
+  spec is_held = is_calm
+    and scan.squares == asked ^ square
+    and not (board.has_settled() and may_end(before, table, scan.squares))
+  prove if is_held {
+    not evidence(before, scan.squares).lands_among(
+      table,
+      (before.lifted() | (before.position() & ~scan.squares)) & ~before.asked_on(),
+    )
+  }
+
+  prove if is_held {
+    not changes_game(report.event) and board.asked_about() == asked
+  }
+
+  prove if is_held {
+    board.asked_on() == before.asked_on() and board.undone() == before.undone()
+  }
+
+  prove if is_held {
+    board.lifted() == 0 or board.lifted() == before.lifted() | (before.position() & ~scan.squares)
+  }
+
+  prove if is_held { is_same_question(before, board, asked) }
+  spec is_back = is_calm and scan.squares == asked and before.tapped() == square
+  prove if is_back and board.has_settled() { report.event is some(:accepted(_)) }
+  prove if is_back and board.has_settled() { answers_tap(report.event, before, table, asked) }
+  prove if is_back and not board.has_settled() { report.event is none and board.tapped() == square }
+  prove if is_back and not board.has_settled() {
+    board.asked_about() == asked
+      and board.asked_on() == before.asked_on()
+      and board.lifted() == before.lifted() | (before.position() & ~asked)
+  }
+
+  prove if is_back and not board.has_settled() { is_same_question(before, board, asked) }
+  report
+}
+
+spec fn blames_the_restless(before: Board, board: Board, report: Report) -> Bool {
+  (board.restless() & ~(before.restless() | (board.scan() ^ before.scan()))) == 0
+    and (board.restless() == 0 or not board.has_settled())
+    and if report.prompt.kind == :wobbling {
+      not board.has_settled() and (board.restless() & ~board.rhythm().tapping()) != 0
+    }
+}
+
+spec fn follows_lift(
+  before: Board,
+  board: Board,
+  report: Report,
+  table: [Move],
+  asked: Squares,
+  square: Squares,
+) -> Bool {
+  if report.prompt.kind == :wobbling { return true }
+  if board.has_settled() and may_end(before, table, board.scan()) { return true }
+  not changes_game(report.event)
+    and is_same_question(before, board, asked)
+    and board.is_repeat() == before.is_repeat()
+    and if board.has_noticed() and before.handled() != square {
+      board.handled() == square and board.tapped_while() == before.touched_while(board.scan())
+    } else {
+      board.handled() == before.handled() and board.tapped_while() == before.tapped_while()
+    }
+}
+
+spec fn follows_return(
+  before: Board,
+  board: Board,
+  report: Report,
+  table: [Move],
+  asked: Squares,
+  square: Squares,
+) -> Bool {
+  if report.prompt.kind == :wobbling or before.tapped() != square { return true }
+  if board.has_settled() { return answers_tap(report.event, before, table, asked) }
+  report.event is none
+    and is_same_question(before, board, asked)
+    and board.tapped() == square
+    and board.is_repeat() == (before.is_repeat() or board.has_noticed())
+}
+
+proof fn keeps_tapping(
+  asking: Board,
+  before: Board,
+  board: Board,
+  report: Report,
+  table: [Move],
+  scan: Scan,
+  asked: Squares,
+  square: Squares,
+  taps: Taps,
+  is_first: Bool,
+) {
+  spec held = asked ^ square
+  spec next = if is_first { taps } else { taps.after(before, scan, square) }
+  spec applies = is_tapping(asking, before, table, asked, square)
+    and (if is_first {
+      awaits_lift(before, asked) and taps == Taps {} and scan.squares == held
+    } else {
+      has_tapped(before, asked, square, taps) and (scan.squares == held or scan.squares == asked)
+    })
+    and board.scan() == scan.squares
+    and follows_sensor(before, board)
+    and is_rhythm_step(before, board, scan)
+    and blames_the_restless(before, board, report)
+    and (if before.dozes_through(scan.squares) {
+      report.event is none and has_dozed_on(before, board)
+    } else if scan.squares == held {
+      follows_lift(before, board, report, table, asked, square)
+    } else {
+      follows_return(before, board, report, table, asked, square)
+    })
+    and next.are_no_wobble()
+    and not (next.count == 1
+      and scan.squares == held
+      and board.has_settled()
+      and may_end(before, table, held))
+  spec is_done = scan.squares == asked and board.has_settled()
+
+  claim held != asked or square == 0
+  claim if applies { report.prompt.kind != :wobbling }
+  claim if applies and is_done {
+    answers_tap(report.event, before, table, asked) and before.tapped() == square
+  }
+
+  claim if applies and not is_done {
+    not changes_game(report.event)
+      and is_tapping(asking, board, table, asked, square)
+      and has_tapped(board, asked, square, next)
+  }
+
+  touch_bits(asked, square, before.taps(), before.restless(), board.restless())
+  prove if applies and not board.has_settled() { is_excused(board, square, next) }
+}
+
+proof fn touch_bits(
+  asked: Squares,
+  square: Squares,
+  taps: Squares,
+  earlier: Squares,
+  restless: Squares,
+) {
+  spec held = asked ^ square
+
+  claim held ^ asked == square
+    and asked ^ held == square
+    and asked ^ asked == 0
+    and held ^ held == 0 by bits
+  claim if square.is_power_of_two() and (taps & square) != 0 and (taps & ~asked) == 0 {
+    square & taps == square
+      and (held & square) == 0
+      and (asked & square) != 0
+      and (square & square) != 0
+      and held != asked
+  } by bits
+
+  claim if (earlier & ~square) == 0
+      and ((restless & ~(earlier | square)) == 0 or (restless & ~(earlier | 0)) == 0) {
+    (restless & ~square) == 0
+  } by bits
+
+  claim (0 & ~square) == 0 by bits
+}
