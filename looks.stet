@@ -107,13 +107,21 @@ spec fn Referee.would_set_aside(self, table: [Move], board: Squares, needs_answe
     or (@has_asked_aside(board) and table.count(move => seen.fits(move)) == 1)
 }
 
-// Whether the board that was last asked about is right, after a look that followed no reply.
-spec fn Referee.keeps_last_asked(self, before: Referee, board: Squares, decides: Bool) -> Bool {
+// Whether the board that was last asked about is right. One that `may_lapse` no longer fits a
+// reply.
+spec fn Referee.keeps_last_asked(
+  self,
+  before: Referee,
+  board: Squares,
+  is_settled: Bool,
+  may_lapse: Bool,
+) -> Bool {
   opaque
-  if board == before.position or (decides and @question is not none) {
-    @last_asked() == board and @asked == board
+  if board == before.position
+      or (is_settled and (@question?.board == board or @pending?.question()?.board == board)) {
+    @last_asked() == board
   } else {
-    @last_asked() == before.last_asked() and @asked_on == before.asked_on
+    @last_asked() == before.last_asked() or (may_lapse and before.last_asked() == board)
   }
 }
 

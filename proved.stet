@@ -11,6 +11,7 @@ import ./survey { Evidence }
 part laws/bumps
 part laws/clean_taps
 part laws/dozing
+part laws/interruptions
 part laws/lights
 part laws/one_scan
 part laws/replies
@@ -530,8 +531,8 @@ pub fn keeps_the_evidence(
   spec position = before.position()
 
   // One scan is enough to show a square empty. That's remembered until the game changes, or the
-  // board is noticed to show the position. laws/replies.stet has what a reply hands on, and
-  // laws/interruptions.stet what a question gets back.
+  // board is noticed to show the position. laws/replies.stet has what a reply hands on. A question
+  // that's given back has its old evidence, which is only tested.
   claim if succeeds
       and not is_by_reply(before, result.event, board)
       and not gives_back(before, result.event, board) {

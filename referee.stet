@@ -338,7 +338,10 @@ pub fn Referee.look(
     @keeps_pending(before, board)
   }
 
-  claim if not changes_game(result) and not follows { @keeps_last_asked(before, board, decides) }
+  claim if not changes_game(result) {
+    @keeps_last_asked(before, board, is_settled, follows and not is_like_reply)
+  }
+
   claim if not changes_game(result) or (result != :taken_back and @position != board) {
     @ended == before.ended_after(board)
       or (is_settled
@@ -478,7 +481,7 @@ fn Referee.look_for_move(
   }
 
   claim if decides { @has_responded(before, result, table, board, false) }
-  claim if not changes_game(result) { @keeps_last_asked(before, board, decides) }
+  claim if not changes_game(result) { @keeps_last_asked(before, board, is_settled, false) }
   claim if result is some(:accepted(index)) {
     0 <= index < table.size and table[index].after(before.position) == board
   }

@@ -146,6 +146,10 @@ fn Referee.look_for_reply(
   }
 
   claim if not result { @has_waited(before, was) }
+  claim if not result and not (is_settled and @pending?.question()?.board == board) {
+    @last_asked() == was.home() or (was.home() == board and not was.has_stage(replies, board))
+  }
+
   claim if @pending?.question() is some(asked) and asked.tapped != 0 { was.question() == asked }
   claim if not is_settled and was.question() is none { @pending?.question() is none }
   claim if @is_repairing() {
