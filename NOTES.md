@@ -1,17 +1,10 @@
 # Notes
 
 ## Open questions
-- **Is a tap on a dozing board one of rule 9's two?** No, since the piece is dark and not blinking.
-  So a player who waits out the doze time before every tap never answers. The doze time has to be
-  longer than they take to begin one.
-- **And a tap on a board that has woken, but hasn't yet settled?** That piece does blink, so rule 9
-  counts it. It accepts nothing, as the ticket says, but the question is then a repeat. Otherwise a
-  slow second tap could end the question, and a third would be needed.
-- **What if the table or the replies change while the board dozes?** By rule 13 they aren't looked
-  at until it wakes, so the prompt may be out of date. An unplayable move is still refused.
-- **What if the doze time runs out while the game is still changing?** A late scan or a short doze
-  time can do that, as between the two moves of a reply. Rule 13 outranks the exact time: a scan
-  that changes the game, or makes an answered move pending again, leaves the dozing to the next.
+- **Should a second tap answer a board that has woken, but hasn't yet settled?** Rule 9 counts such
+  taps, since the piece blinks, but the owner has decided that one accepts nothing. So neither does
+  a run of them. A player who keeps tapping after a doze has to stop for the settle time, and tap
+  once more. That's the safer answer, since a flicker that wakes the board can't accept a move.
 
 ## Rules that must always hold
 1. A move counts only when the board has settled and fits exactly one legal move, or a player has
@@ -105,6 +98,14 @@ And these, about dozing:
 - A tap that begins while the board dozes, or before it has next settled, only wakes it. The
   question is shown again once the piece is back, even if it's about a reply. Everything else that
   wakes it counts as usual.
+- A tap on a dozing board isn't one of rule 9's two, since the piece is dark. So a player who waits
+  out the doze time before every tap never answers.
+- A tap on a board that has woken, but hasn't yet settled, is one of them. It accepts nothing, but
+  the question is then a repeat.
+- A table or replies that change while the board dozes aren't looked at until it wakes, so the
+  prompt may be out of date. An unplayable move is still refused.
+- If the doze time runs out on a scan that changes the game, or makes an answered move pending
+  again, the dozing is left to the next scan.
 
 The rest are:
 - A capture onto the captured piece's square only fits once a scan has shown that square empty. One

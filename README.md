@@ -81,7 +81,8 @@ pieces off.
 
 `Board.new(position, Settings { settle_time: 3s })` gives a player longer. By default the lights
 follow a board that has been still for 150 ms, and nothing is decided until it has been still for a
-second. To load a game or go back several turns, make a new Board, which guides the pieces there.
+second. To load a game or go back several turns, make a new Board, which guides the pieces there
+unless they show a legal move.
 
 ### Letting the board doze
 `Board.new(position, Settings { doze_time: 10m })` saves the battery when a game is left. Once the
@@ -176,7 +177,7 @@ real play:
    with new pieces, filling the old square before lifting the moved piece can do that.
 
 So your program should offer an undo button. Keep your game as it was before each move, and go back
-with a new Board, whose prompts guide the pieces there:
+with a new Board:
 
 ```stet
 fn undo(edit game: Game, edit history: List<Game>, edit board: Board, settings: Settings) {
@@ -188,12 +189,38 @@ fn undo(edit game: Game, edit history: List<Game>, edit board: Board, settings: 
 Pass that turn's table from then on. A new Board doesn't know when the lights last changed, so turn
 them off and wait half a second before its first `step`. Otherwise quick presses could flash them.
 
+**After an undo, the prompts can lead back to the move that it undid.** The pieces still show that
+move, so the new Board asks about it, and a tap or a reply plays it again. While it's pending and
+has replies, a repair prompt leads to its board and not to the position. So have the players put the
+pieces straight back, or give no replies until the `restored` event.
+
 ### The limit of a repeat
 A repeat waits for its piece for any time, so it can't tell that the piece has been taken away for
 good. If that was a new piece, the board shows `ready`, but the next piece on that square answers
 the question, even as the start of a longer move. If it was a piece that a capture pushed aside, its
 empty square keeps blinking, and the capture isn't asked about. In both cases, lifting any other
 piece and putting it back drops the question.
+
+### Other limits
+These can surprise a player:
+- **A capture that's begun too soon and put back is a tap.** If a pawn rests on h6 on its way to h5,
+  and the opponent lifts it and thinks again, h7-h6 is accepted.
+- **A quick opponent gets both moves undone.** If they begin before the board has settled on a move
+  or a tap, the repair prompt is to put both back. A longer settle time makes that likelier.
+- **Touching another piece can cancel a pending capture.** If the same piece could have taken that
+  one, the board asks which was meant, and a reply no longer answers.
+- **A reply can accept a capture that was just taken back,** if the capturing piece is in the hand.
+- **A piece that's knocked off can accept a pending move,** if another bounces so that it looks like
+  a capture. Putting it back undoes that.
+- **After a slow tap has ended a question, a tap only counts once the piece blinks again.**
+
+And these come with a doze time:
+- **Taps don't answer until the board has settled after waking,** however many there are.
+- **A nudge in the dark can still answer,** if the blinking piece had come off its sensor before the
+  doze, or rocks as a slow waking tap puts it down.
+- **A waking tap on a lone new piece can end a repair.** If no replies are given, lifting another
+  piece and putting it back may then accept the new one unasked.
+- **One bad sensor can keep the board awake,** since any scan that differs starts the count again.
 
 ## The demo
 demo/ plays a race of pawns on a simulated board, and demo/session.stet is the part to copy.

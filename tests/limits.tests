@@ -1,6 +1,7 @@
 // Where the board can go wrong. These follow from the owner's decisions, and README.md lists them.
-import patientboard { Board, Move }
+import patientboard { Board, Move, Settings }
 import ../helpers { at, move }
+import ./dozing { chess_after, leave, left_for_an_hour }
 import ./program { Program }
 import ./rig { Rig, prompt }
 
@@ -76,4 +77,83 @@ test "lifting a pending new piece to capture it shows the position" {
   var game = Program.scripted("h8", [[move("", "h7"), move("", "h7 h6")], [move("h8", "h7", "h7")]])
   game.play("h7 h7")
   expect game.news() == "" and game.pending() == "" and game.prompt.kind == :ready
+}
+
+test "with no replies, two real moves that swap two pieces are a take-back" {
+  var game = chess_after("b1-c3 d7-d6 c3-d5 c8-e6 d5-f4 e6-d5")
+  game.gives_replies = false
+  game.play("f4-e6")
+  expect game.news() == "back back" and game.prompt.kind == :confirm
+}
+
+test "after an undo, the prompts can lead back to the move that it undid" {
+  var game = chess_after("e2-e4")
+  game = Program { ..game, played: [], board: Board.new(game.start) }
+  game.wait(2s)
+  expect game.prompt == prompt(:confirm, lift: "e4", place: "e2") and game.pending() == "e2-e4"
+  if each(true, false) {
+    game.play("e4 e4")
+    expect game.news() == "e2-e4"
+  } else {
+    game.play("e4-d3")
+    expect game.prompt == prompt(:repair, lift: "d3", place: "e4")
+  }
+}
+
+test "a capture that's begun too soon and put back is a tap" {
+  var game = chess_after("d2-d4 h7-h6")
+  game.play("h6 h6")
+  expect game.news() == "h7-h6"
+}
+
+test "an opponent who begins before the board has settled gets both moves undone" {
+  var game = chess_after("")
+  game.play("g1-f3", 600ms)
+  game.play("g8-f6")
+  expect game.news() == "" and game.prompt == prompt(:repair, lift: "f3 f6", place: "g1 g8")
+}
+
+test "touching another piece can cancel a pending capture" {
+  var game = chess_after("e2-e4 d7-d5 b1-c3 f7-f5 e4xd5")
+  game.play("f5 f5")
+  expect game.prompt.kind == :choose and game.pending() == ""
+}
+
+test "a reply can accept a capture that was just taken back" {
+  var game = chess_after("e2-e4 d7-d5 e4xd5 d5 d5 d5-e4 d5")
+  game.play("e4 g8-f6")
+  expect game.news() == "e4xd5 g8-f6"
+}
+
+test "a piece that's knocked off while another bounces can accept a pending move" {
+  var game = chess_after("e2-e4 d7-d5 a2-a3")
+  game.change("d5 e4")
+  game.play("e4")
+  expect game.news() == "a2-a3"
+  game.play("d5")
+  expect game.news() == "back"
+}
+
+test "a piece that came off its sensor before a doze answers when it's nudged back" {
+  var game = left_for_an_hour(chess_after("e2-e3 e3"))
+  game.play("e3")
+  expect game.news() == "e2-e3"
+}
+
+test "a sensor that glitches now and then keeps the board awake" {
+  var game = chess_after("")
+  for _ in 0..12 {
+    leave(edit game, 5m)
+    expect not game.is_dozing
+    game.play("a1 a1", 0s)
+  }
+}
+
+test "no tap answers a board that has woken, until it has settled" {
+  var game = left_for_an_hour(chess_after("e2-e3", Settings { doze_time: 10m, settle_time: 1.5s }))
+  game.play("e3 e3 ".repeat(4), 1s)
+  game.wait(2s)
+  expect game.news() == "" and not game.kinds_shown.has(:wobbling)
+  game.play("e3 e3", 2s)
+  expect game.news() == "e2-e3"
 }
