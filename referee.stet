@@ -82,7 +82,7 @@ pub type Referee {
   pub readonly undone: Squares? = none,
   pub readonly pending: Pending? = none,
   pub readonly answered: Answered? = none,
-  // This is about the move that `previous` came before, or else the one that left `undone`.
+  // The question that the last move interrupted. It's kept if that move is taken back.
   pub readonly interrupted: Interrupted? = none,
 }
   claim @prompt.kind != :wobbling
