@@ -1,7 +1,7 @@
 // Where the board can go wrong. These follow from the owner's decisions, and README.md lists them.
 import patientboard { Board, Move, Settings }
 import ../helpers { at, move }
-import ./dozing { chess_after, leave, left_for_an_hour }
+import ./dozing { chess_after, leave, left_for_an_hour, ten_minutes }
 import ./program { Program }
 import ./rig { Rig, prompt }
 
@@ -156,4 +156,23 @@ test "no tap answers a board that has woken, until it has settled" {
   expect game.news() == "" and not game.kinds_shown.has(:wobbling)
   game.play("e3 e3", 2s)
   expect game.news() == "e2-e3"
+}
+
+test "a slow waking tap answers if its piece rocks as it's put down" {
+  var game = left_for_an_hour(chess_after("e2-e3"))
+  game.play("e3")
+  game.play("e3 e3", 250ms)
+  game.play("e3")
+  expect game.news() == "e2-e3"
+}
+
+test "a waking tap on a lone new piece can end a repair" {
+  var game = Program.scripted("a1 h8", [[move("", "h4")]], ten_minutes)
+  game.play("h8 h4 h8")
+  game = left_for_an_hour(game)
+  game.play("h4 h4", 300ms)
+  game.wait(2s)
+  game.play("a1 a1", 300ms)
+  game.wait(2s)
+  expect game.news() == "restored -h4"
 }
