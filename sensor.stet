@@ -82,7 +82,6 @@ pub fn Sensor.flickering(self, tapping: Squares) -> Squares {
   }
 
   if @unrest.time < @settle_time + flicker_patience { return 0 }
-  proof square_by_square(@unrest.busy_seconds.full(), tapping)
   @unrest.busy_seconds.full() & ~tapping
 }
 

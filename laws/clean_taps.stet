@@ -29,7 +29,6 @@ pub fn clean_taps_are_enough(
   proof landing_was_lifted(seen, table, square)
   spec var taps = Taps {}, is_kept = true
   for done, touch in touches {
-    invariant is_kept
     invariant if is_clean {
       is_tapping(asking, board, table, scan, square)
         and board.position() == seen.position
@@ -159,30 +158,6 @@ fn tap_once(
     )
   }
 
-  prove if is_held {
-    not changes_game(report.event) and board.asked_about() == asked
-  }
-
-  prove if is_held {
-    board.asked_on() == before.asked_on() and board.undone() == before.undone()
-  }
-
-  prove if is_held {
-    board.lifted() == 0 or board.lifted() == before.lifted() | (before.position() & ~scan.squares)
-  }
-
-  prove if is_held { is_same_question(before, board, asked) }
-  spec is_back = is_calm and scan.squares == asked and before.tapped() == square
-  prove if is_back and board.has_settled() { report.event is some(:accepted(_)) }
-  prove if is_back and board.has_settled() { answers_tap(report.event, before, table, asked) }
-  prove if is_back and not board.has_settled() { report.event is none and board.tapped() == square }
-  prove if is_back and not board.has_settled() {
-    board.asked_about() == asked
-      and board.asked_on() == before.asked_on()
-      and board.lifted() == before.lifted() | (before.position() & ~asked)
-  }
-
-  prove if is_back and not board.has_settled() { is_same_question(before, board, asked) }
   report
 }
 

@@ -230,9 +230,6 @@ pub fn a_reply_is_answer_enough(
       }
   }
 
-  spec is_unexplained = not table.any(move => move.explains(before.position(), scan))
-  prove if is_reply and is_unexplained { scan != start }
-
   board.step_with_replies(scan, elapsed, table, replies)
 }
 

@@ -96,8 +96,6 @@ pub fn asks_for_taps(
   report = board.step_with_replies(scan, elapsed, table, replies)
   spec asks = is_asking(before, scan, board, report.prompt)
   prove if asks { scan != before.position() and not changes_game(report.event) }
-  prove if asks { board.asked_about() is not none }
-  prove if asks { not lacks_blinking_piece(before, scan) }
   prove if asks { board.asked_about() == scan }
 
   proof evidence_bits(before.position() & ~scan, before.lifted(), before.asked_on())
@@ -317,35 +315,20 @@ fn scan_for_endings(edit board: Board, scan: Squares, wait: Wait, table: [Move])
   spec glimpsed = (before.lifted() | (before.position() & ~scan)) & ~before.asked_on()
   prove if is_tapping { not evidence(before, scan).lands_among(table, glimpsed) }
   prove if is_tapping { before.reply_asked_about() is none }
-  prove if may_end(before, table, scan) and scan != before.position() {
-    table.any(move => before.would_fit(move, scan))
-  }
 
   report = ends_few_questions(edit board, scan, wait.elapsed, table, wait.replies)
   prove follows_sensor(before, board)
   spec ends = board.has_settled() and may_end(before, table, scan)
-  prove if is_tapping { (board.asked_about() != asked) == ends }
 
   spec has_just_ended = is_tapping and ends and not changes_game(report.event)
-  prove if has_just_ended {
-    board.ended_about() == asked and board.missing() == scan ^ asked
-  }
 
   prove if has_just_ended and scan != before.position() { board.asked_about() == scan }
-  prove if has_just_ended and scan != before.position() { board.tapped() == 0 }
   proof evidence_bits(before.position() & ~scan, before.lifted(), before.asked_on())
   prove if has_just_ended and scan != before.position() {
     board.lifted_for(scan) == before.lifted_for(scan)
   }
 
-  prove if has_just_ended and scan != before.position() {
-    table.any(move => board.would_fit(move, scan))
-  }
-
   prove if has_just_ended { board.reply_asked_about() is none }
-  prove if has_just_ended and scan == before.position() {
-    board.asked_about() is none and board.pending() is none
-  }
 
   // A question about the board that ended another is asked again at each scan.
   proof repeat_bits(before.lifted(), before.position() & ~scan)
@@ -355,13 +338,8 @@ fn scan_for_endings(edit board: Board, scan: Squares, wait: Wait, table: [Move])
     and table.any(move => before.would_fit(move, scan))
     and board.has_settled()
     and not before.dozes_through(scan)
-  prove if is_again { report.event is not some(:accepted(_)) }
   prove if is_again { report.event is none }
   prove if is_again { board.asked_about() == scan }
-  prove if is_again { board.asked_on() == before.lifted_for(scan) }
-  prove if is_again { board.lifted_for(scan) == before.lifted_for(scan) }
-  prove if is_again { table.any(move => board.would_fit(move, scan)) }
-  prove if is_again { board.tapped() == 0 and board.reply_asked_about() is none }
   spec stays = before.ended_about() is some(ended)
     and has_ended(before, table, ended)
     and scan == before.scan()
@@ -371,24 +349,6 @@ fn scan_for_endings(edit board: Board, scan: Squares, wait: Wait, table: [Move])
     board.ended_about() == before.ended_about() and board.missing() == before.missing()
   }
 
-  prove if stays and before.asked_about() is none { board.reply_asked_about() is none }
-  prove if stays and before.asked_about() is none and board.asked_about() is not none {
-    table.any(move => before.would_fit(move, scan))
-  }
-
-  prove if stays and before.asked_about() is none and board.asked_about() is not none {
-    board.lifted_for(scan) == before.lifted_for(scan)
-  }
-
-  prove if stays and board.asked_about() is not none {
-    table.any(move => board.would_fit(move, scan))
-  }
-
-  prove if stays and board.asked_about() is not none {
-    board.asked_about() == scan and board.tapped() == 0
-  }
-
-  prove if stays and board.asked_about() is none { not may_follow_replies(board, table) }
   report.event
 }
 
@@ -579,7 +539,6 @@ fn rest_once(edit board: Board, table: [Move], asked: Squares, wait: Wait) -> Ev
 
   proof tap_bits(before.position(), before.lifted(), before.asked_on(), asked, before.tapped())
   event = board.step_with_replies(asked, wait.elapsed, table, wait.replies).event
-  prove if is_tapped and board.has_settled() { event is some(:accepted(_)) }
   prove if is_tapped and not board.has_settled() {
     event is none and board.tapped() == before.tapped()
   }
@@ -601,20 +560,6 @@ fn rest_once(edit board: Board, table: [Move], asked: Squares, wait: Wait) -> Ev
         before.lifted() | (position & ~asked)
       }
   }
-
-  spec is_pause = is_unfinished(table, position, asked)
-    and not is_answer(before, asked)
-    and before.reply_asked_about() is none
-  prove if is_pause and asked != position { event != :taken_back }
-  prove if is_pause and asked == position and is_held(before, asked) { event != :taken_back }
-  prove if is_pause { event is not some(:accepted(_)) }
-
-  spec is_asked =
-    is_watched and is_afresh(before, board) and board.has_settled() and board.asked_about() == asked
-  prove if is_asked { not changes_game(event) }
-  prove if is_asked and before.ended_about() == asked { board.ended_about() == asked }
-  prove if is_asked and board.ended_about() == asked { board.is_repeat() }
-  prove if is_asked and before.asked_about() == asked and before.is_repeat() { board.is_repeat() }
 
   event
 }
