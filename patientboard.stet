@@ -412,8 +412,11 @@ pub spec fn Board.reply_tapped(self) -> Squares { @referee.pending?.question()?.
 
 pub spec fn Board.reply_handled(self) -> Squares { @referee.pending?.question()?.tapped else 0 }
 
-// The board that was last asked about, or the position if that has shown since.
-pub spec fn Board.last_asked(self) -> Squares { @referee.last_asked() }
+// The board that was last asked about, while a move is pending.
+pub spec fn Board.last_asked(self) -> Squares? { @referee.pending?.home() }
+
+// The same with or without a pending move, or the position if that has shown since.
+pub spec fn Board.remembered(self) -> Squares { @referee.last_asked() }
 
 // The board that had last been asked about when a move was accepted unasked. That's the last move,
 // or the one that was taken back.

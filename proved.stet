@@ -439,7 +439,11 @@ fn wait_once(
 }
 
 spec fn repair_goal(board: Board, table: [Move], replies: [Move]) -> Squares {
-  if follows_replies(board, table, replies) { board.last_asked() } else { board.position() }
+  if follows_replies(board, table, replies) and board.last_asked() is some(asked) {
+    asked
+  } else {
+    board.position()
+  }
 }
 
 pub fn putting_back_restores(

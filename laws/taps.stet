@@ -319,9 +319,7 @@ fn scan_for_endings(edit board: Board, scan: Squares, wait: Wait, table: [Move])
   report = ends_few_questions(edit board, scan, wait.elapsed, table, wait.replies)
   prove follows_sensor(before, board)
   spec ends = board.has_settled() and may_end(before, table, scan)
-
   spec has_just_ended = is_tapping and ends and not changes_game(report.event)
-
   prove if has_just_ended and scan != before.position() { board.asked_about() == scan }
   proof evidence_bits(before.position() & ~scan, before.lifted(), before.asked_on())
   prove if has_just_ended and scan != before.position() {
