@@ -1,11 +1,5 @@
 # Notes
 
-## Open questions
-- **Should a second tap answer a board that has woken, but hasn't yet settled?** Rule 9 counts such
-  taps, since the piece blinks, but the owner has decided that one accepts nothing. So neither does
-  a run of them. A player who keeps tapping after a doze has to stop for the settle time, and tap
-  once more. That's the safer answer, since a flicker that wakes the board can't accept a move.
-
 ## Rules that must always hold
 1. A move counts only when the board has settled and fits exactly one legal move, or a player has
    said which of the fitting moves they meant. A pending move did so when it was asked about.
@@ -18,6 +12,7 @@
 7. No light comes on twice within half a second, whatever the scans and settings.
 8. If I'm seen pushing a piece off to capture it, my piece's other moves aren't accepted unasked.
 9. However slow I am, and whatever the settle time, two clean taps on a blinking piece are enough.
+   Its limit is that taps don't answer until the board has settled after waking.
 10. Only a tap, a button or a finished reply accepts my pending move, however long either of us
     takes.
 11. No pause in my own move is accepted unasked as my opponent's reply.
@@ -41,7 +36,7 @@ The owner has decided these:
 - If a move is accepted unasked after a question, with the position not showing in between, then
   settling on the board that was last asked about takes it back and asks that question again. The
   usual limits on take-backs apply.
-- The seven bumps in README.md stay as limits of rule 4, and programs should offer an undo button.
+- The eight bumps in README.md stay as limits of rule 4, and programs should offer an undo button.
 - A move with no `from` is never the same piece as another. So where a new piece can replace one on
   the board, pushing that one onto a legal square is accepted as a placement there.
 - A capture that was just taken back fits without its square being seen empty again, so it ends a
@@ -147,8 +142,6 @@ The rest are:
   one between a move that was accepted unasked and the board that had been asked about before it.
 - When a take-back gives a question back, its pending move is pending again at once, and the next
   scan asks. The squares that were first seen empty after the question are forgotten.
-- If a bump makes a finished reply during a question about another board, going back to that board
-  only takes back the reply. The answered move stands until its own board shows.
 - If a bump takes back a real move, putting it right makes the move again. It's asked about if it
   could be a pause or another move, or if a repair prompt came on the way.
 - A move that's made before its table arrives brings a repair prompt, and then a question.

@@ -160,7 +160,7 @@ a2 may not have finished. `square_named("a2")` returns a square of an 8 by 8 boa
 The sensors can't tell pieces apart, so two that are put back in each other's places go unnoticed.
 
 ### Offer an undo button
-Seven kinds of bump can't be put right by putting the pieces back, since their scans look just like
+Eight kinds of bump can't be put right by putting the pieces back, since their scans look just like
 real play:
 1. A stray piece that makes a legal placement stands.
 2. So does a bumped move whose way back is a legal move, or a stage of one.
@@ -175,6 +175,8 @@ real play:
    first player's moves or looks like half of a tap.
 7. A bumped move stands if its way back looks like a pending move and a stage of a reply. In a game
    with new pieces, filling the old square before lifting the moved piece can do that.
+8. If a bump makes a finished reply during a question about another board, going back to that board
+   only takes back the reply. The answered move stands until its own board shows.
 
 So your program should offer an undo button. Keep your game as it was before each move, and go back
 with a new Board:
