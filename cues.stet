@@ -22,19 +22,18 @@ pub table Chime | notes: [u16] {
   repair        | [392, 330]
 }
 
-type Playing { chime: Chime, time: Duration = 0s }
-
 pub type Cues {
   // The kind of prompt that was last shown.
   shown: PromptKind = :ready,
   // A chime begins at the step after it's queued, so its first note is never skipped.
   queued: Chime? = none,
+  playing: Chime? = none,
+  played_for: Duration = 0s,
   // This keeps running when the prompt changes, so that a change never speeds up the blinking.
   pub readonly blink_time: Duration = 0s,
   pub readonly lights: Squares = 0,
   // How much longer the lights have to stay as they are.
   pub readonly hold_left: Span = 0s,
-  playing: Playing? = none,
 }
 
 pub fn Cues.new() -> Cues { Cues {} }
@@ -61,9 +60,10 @@ pub fn Cues.step(edit self, prompt: Prompt, elapsed: Span, is_dozing: Bool) {
   introduction = if prompt.kind != @shown { chime_for(prompt.kind) } else { none }
   @shown = prompt.kind
   if (@queued.take() else introduction) is some(chime) {
-    @playing = Playing { chime }
-  } else if edit @playing is some(playing) {
-    playing.time += elapsed
+    @playing = chime
+    @played_for = 0s
+  } else if @playing is not none {
+    @played_for += elapsed
   }
 }
 
@@ -81,6 +81,6 @@ fn Cues.lights_for(self, prompt: Prompt) -> Squares {
 
 // Returns the pitch that should be sounding, in hertz, or none for silence.
 pub fn Cues.tone(self) -> u16? {
-  playing = try @playing
-  playing.chime.notes.get(playing.time / note_time)
+  chime = try @playing
+  chime.notes.get(@played_for / note_time)
 }
