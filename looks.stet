@@ -49,7 +49,7 @@ spec fn Referee.is_end_of_tap(self, board: Squares) -> Bool {
 pub spec fn Referee.is_wide_awake(self) -> Bool {
   @touched_while == :awake
     and (@question?.tapped_while else :awake) == :awake
-    and (@pending?.last_question?.tapped_while else :awake) == :awake
+    and (@pending?.question?.tapped_while else :awake) == :awake
     and @ended?.is_waking_tap != true
 }
 
@@ -118,10 +118,10 @@ spec fn Referee.keeps_last_asked(
 ) -> Bool {
   opaque
   if board == before.position
-      or (is_settled and (@question?.board == board or @pending?.question()?.board == board)) {
-    @last_asked() == board
+      or (is_settled and (@question?.board == board or @pending?.question?.board == board)) {
+    @asked.board == board
   } else {
-    @last_asked() == before.last_asked() or (may_lapse and before.last_asked() == board)
+    @asked.board == before.asked.board or (may_lapse and before.asked.board == board)
   }
 }
 
@@ -203,7 +203,7 @@ spec fn Referee.begins_turn(self, before: Referee, event: Event?, board: Squares
     and @prompt.kind == :ready
     and @question is none
     and @ended is none
-    and @last_asked() == board
+    and @asked.board == board
     and (if @position == board {
       @lifted == 0 and @pending is none
     } else {
@@ -227,34 +227,31 @@ spec fn Referee.begins_turn(self, before: Referee, event: Event?, board: Squares
 // Whether a move that has just been accepted remembers the last question, if it should.
 spec fn Referee.remembers_question(self, before: Referee, board: Squares) -> Bool {
   opaque
-  if before.is_end_of_tap(board)
-      or not @allows_take_back
-      or before.last_asked() == before.position {
+  if before.is_end_of_tap(board) or not @allows_take_back or before.asked.board == before.position {
     return @interrupted is none
   }
 
   @interrupted is some(turn)
-    and turn.board == before.last_asked()
-    and turn.lifted == before.asked_on
+    and turn.asked == before.asked
     and turn.pending == (before.pending?.move else Move {})
 }
 
 // Whether an interrupted turn has just been picked up again, on the board that it asked about.
 spec fn Referee.has_carried_on(self, turn: Interrupted, board: Squares) -> Bool {
   opaque
-  turn.board == board
-    and @lifted == turn.lifted | (@position & ~board)
+  turn.asked.board == board
+    and @lifted == turn.asked.lifted | (@position & ~board)
     and (@pending?.move else Move {}) == turn.pending
-    and @pending?.question() is none
+    and @pending?.question is none
 }
 
 // Takes the position that the turn began from.
 spec fn Interrupted.is_sound(self, position: Squares) -> Bool {
   opaque
   start = @pending.after(position)
-  @board != position
-    and (@lifted & ~position) == 0
-    and if @pending != Move {} { start != position and (@reply_lifted & ~start) == 0 }
+  @asked.board != position
+    and (@asked.lifted & ~position) == 0
+    and if @pending != Move {} { start != position and (@asked.reply_lifted & ~start) == 0 }
 }
 
 // Whether it's the same turn, which the position puts back in order.
@@ -309,19 +306,18 @@ spec fn Referee.may_have(self, pending: Pending) -> Bool {
     and pending.board == pending.move.after(@position)
     and pending.board != @position
     and (pending.lifted & ~pending.board) == 0
+    and (@asked.reply_lifted & ~pending.board) == 0
     and (if @question is some(asked) {
-      pending.home() == asked.board
+      @asked.board == asked.board
         and (pending.move.fits(@position, asked.board, asked.lifted)
           or pending.board != asked.board)
-        and not pending.is_asking
+        and pending.question is none
     })
-    and (if pending.is_asking {
-      pending.last_question is not none and @prompt.kind is :confirm | :choose
-    })
-    and if pending.last_question is some(asked) {
-      asked.board != pending.board
+    and if pending.question is some(asked) {
+      @prompt.kind is :confirm | :choose
+        and @asked.board == asked.board
+        and asked.board != pending.board
         and (asked.taps == 0 or (pending.board & ~asked.board) != 0)
-        and (asked.lifted & ~pending.board) == 0
         and (asked.taps & ~asked.board) == 0
         and (asked.taps & pending.board & ~asked.lifted) == 0
     }
@@ -338,19 +334,19 @@ spec fn Referee.follows(self, table: [Move], replies: [Move]) -> Bool {
 
 // Whether the board is either half of a tap on a reply that's being asked about.
 spec fn Pending.is_tapped(self, board: Squares) -> Bool {
-  @question() is some(asked) and asked.after(board, :awake) is some(kept) and kept.tapped != 0
+  @question is some(asked) and asked.after(board, :awake) is some(kept) and kept.tapped != 0
 }
 
 // Whether a move is pending, and there's nothing more to make of the settled board.
 spec fn Referee.rests_on(self, table: [Move], replies: [Move], board: Squares) -> Bool {
   pending = @pending else return false
-  if pending.is_tapped(board) and pending.question() is some(asked) {
+  if pending.is_tapped(board) and pending.question is some(asked) {
     asked.board != board
       and (not pending.is_more_than_a_tap(asked, replies, board)
         or @is_for_mover(table, replies, board))
   } else {
     not @is_for_mover(table, replies, board)
-      and (pending.home() == board or not pending.is_answered_by(replies, board))
+      and (@asked.board == board or not pending.is_answered_by(replies, board))
   }
 }
 
@@ -372,9 +368,9 @@ spec fn Referee.has_answered(self, before: Referee, pending: Pending, board: Squ
     and @undone is none
     and @pending is none
     and @interrupted is none
-    and @last_asked() == pending.home()
+    and @asked.board == before.asked.board
     and (@question is none
-      or (@question == pending.question()?.put_back()
+      or (@question == pending.question?.put_back()
         and pending.is_end_of_tap(board)
         and @prompt.kind != :ready))
     and @prompt.kind != :repair
@@ -404,8 +400,8 @@ spec fn Referee.has_resumed(self, before: Referee, table: [Move], board: Squares
     and before.pending?.move != pending.move
     and table.has(pending.move)
     and pending.lifted == pending.board & ~board
-    and pending.home() == board
-    and pending.question() is none
+    and @asked.board == board
+    and pending.question is none
 }
 
 // Whether nothing of the mover's has changed, but that any question is dropped and a repair noted.
@@ -435,17 +431,17 @@ spec fn Pending.has_stage(self, replies: [Move], board: Squares) -> Bool {
 }
 
 // Returns the squares that count as lifted for the replies, once the board has been noticed.
-spec fn Pending.lifted_at(self, board: Squares, is_repairing: Bool) -> Squares {
-  if board == @board { return 0 }
-  if is_repairing and @last_question is some(asked) and asked.board == board {
-    @lifted | asked.lifted
+spec fn Referee.reply_lifted_at(self, pending: Pending, board: Squares) -> Squares {
+  if board == pending.board { return 0 }
+  if @is_repairing() and @asked.board == board {
+    pending.lifted | @asked.reply_lifted
   } else {
-    @lifted
+    pending.lifted
   }
 }
 
 spec fn Pending.is_end_of_tap(self, board: Squares) -> Bool {
-  @question() is some(asked) and asked.board == board and asked.answer() != 0
+  @question is some(asked) and asked.board == board and asked.answer() != 0
 }
 
 // Whether the same move is pending, if any was, now that the board has been noticed.
@@ -454,7 +450,7 @@ spec fn Referee.keeps_pending(self, before: Referee, board: Squares) -> Bool {
   @pending is some(kept)
     and kept.move == was.move
     and kept.board == was.board
-    and kept.lifted == was.lifted_at(board, before.is_repairing())
+    and kept.lifted == before.reply_lifted_at(was, board)
 }
 
 // Whether a board that fits a reply could also be the mover's pause, or the undoing of a bump.
@@ -474,9 +470,9 @@ spec fn Referee.has_responded_to_reply(
   board: Squares,
 ) -> Bool {
   if is_accepted { return @position == pending.board }
-  @pending?.question()?.board == board
+  @pending?.question?.board == board
     and (before.doubts_reply(table, pending, board)
-      or pending.home() == board
+      or before.asked.board == board
       or before.reopened() is not none
       or before.is_slow_waking_tap(board))
 }

@@ -404,23 +404,23 @@ pub spec fn Board.reply_lifted(self) -> Squares { @referee.pending?.lifted else 
 
 // The scan that the open question about a reply is about, its blinking pieces, and the one that has
 // been lifted. The words above are only about questions to the mover.
-pub spec fn Board.reply_asked_about(self) -> Squares? { @referee.pending?.question()?.board }
+pub spec fn Board.reply_asked_about(self) -> Squares? { @referee.pending?.question?.board }
 
-pub spec fn Board.reply_taps(self) -> Squares { @referee.pending?.question()?.taps else 0 }
+pub spec fn Board.reply_taps(self) -> Squares { @referee.pending?.question?.taps else 0 }
 
-pub spec fn Board.reply_tapped(self) -> Squares { @referee.pending?.question()?.answer() else 0 }
+pub spec fn Board.reply_tapped(self) -> Squares { @referee.pending?.question?.answer() else 0 }
 
-pub spec fn Board.reply_handled(self) -> Squares { @referee.pending?.question()?.tapped else 0 }
+pub spec fn Board.reply_handled(self) -> Squares { @referee.pending?.question?.tapped else 0 }
 
 // The board that was last asked about, while a move is pending.
-pub spec fn Board.last_asked(self) -> Squares? { @referee.pending?.home() }
+pub spec fn Board.last_asked(self) -> Squares? { @referee.pending.map(_ => @referee.asked.board) }
 
 // The same with or without a pending move, or the position if that has shown since.
-pub spec fn Board.remembered(self) -> Squares { @referee.last_asked() }
+pub spec fn Board.remembered(self) -> Squares { @referee.asked.board }
 
 // The board that had last been asked about when a move was accepted unasked. That's the last move,
 // or the one that was taken back.
-pub spec fn Board.interrupted(self) -> Squares? { @referee.interrupted?.board }
+pub spec fn Board.interrupted(self) -> Squares? { @referee.interrupted?.asked.board }
 
 pub spec fn Board.is_repairing(self) -> Bool { @referee.is_repairing() }
 

@@ -3,7 +3,7 @@ import ./doze { Alertness }
 import ./moves { Move, Squares, is_between }
 import ./survey { Evidence, Survey, survey, survey_replies }
 
-part interruptions, looks, replies
+part asked, looks, replies
 
 pub type Event =
   // The move at this index of the table was made.
@@ -63,11 +63,9 @@ pub type Referee {
   pub readonly prompt: Prompt = Prompt { kind: :ready },
   // The position's squares that have been seen empty since the board last showed the position.
   pub readonly lifted: Squares = 0,
+  // The open question to the mover. One about a reply is kept with the pending move.
   pub readonly question: Question? = none,
-  // The board of the latest question to the mover, or the position if that has shown since.
-  pub readonly asked: Squares,
-  // The squares that had to count as lifted for that question.
-  pub readonly asked_on: Squares = 0,
+  pub readonly asked: Asked,
   // This is kept until anything happens but the tapped piece being put back.
   pub readonly ended: EndedQuestion? = none,
   // Whether the board has been out of order since it last showed the position. Pieces that are
@@ -86,7 +84,7 @@ pub type Referee {
   pub readonly interrupted: Interrupted? = none,
 }
   claim @prompt.kind != :wobbling
-  claim (@lifted & ~@position) == 0 and (@asked_on & ~@position) == 0
+  claim (@lifted & ~@position) == 0 and (@asked.lifted & ~@position) == 0
   claim if @prompt.kind == :repair { @is_disturbed and @question is none }
   claim if @question is some(asked) {
     @prompt.kind is :confirm | :choose
@@ -110,11 +108,11 @@ pub type Referee {
 
 // Setting up the pieces is treated as a repair.
 pub fn Referee.new(position: Squares, allows_take_back: Bool) -> Referee {
-  Referee { position, asked: position, is_disturbed: true, allows_take_back }
+  Referee { position, asked: Asked.nothing(position), is_disturbed: true, allows_take_back }
 }
 
 // Returns the pieces that a tap would answer the open question by, whoever it's put to.
-pub fn Referee.taps(self) -> Squares { @question?.taps else @pending?.question()?.taps else 0 }
+pub fn Referee.taps(self) -> Squares { @question?.taps else @pending?.question?.taps else 0 }
 
 // Takes note of every scan, before any `look` at it.
 pub fn Referee.prepare(
@@ -157,7 +155,7 @@ pub fn Referee.prepare(
   claim @pending == before.pending.map(move => Pending {
     ..move,
     lifted: move.lifted | (move.board & ~scan),
-    is_asking: move.is_asking and not is_wobbling,
+    question: if is_wobbling { none } else { move.question },
   })
 
   claim @answered == before.answered.map(move => Answered {
@@ -189,7 +187,7 @@ fn Referee.glimpse(edit self, scan: Squares) {
 fn Referee.drop_question(edit self) {
   @question = none
   @ended = none
-  if edit @pending is some(pending) { pending.is_asking = false }
+  if edit @pending is some(pending) { pending.question = none }
 }
 
 // Ends the question in the middle of a tap, which the player may yet finish.
@@ -310,7 +308,7 @@ pub fn Referee.look(
     pending.is_end_of_tap(board)
       or (@question is none
         and pending.is_answered_by(replies, board)
-        and pending.home() != board
+        and before.asked.board != board
         and not before.doubts_reply(table, pending, board)
         and @ended?.is_waking_tap != true)
   }
@@ -321,7 +319,7 @@ pub fn Referee.look(
       and before.question_after(board) is none
       and not before.is_for_mover(table, replies, board)
       and before.pending is some(pending)
-      and pending.home() != board
+      and before.asked.board != board
       and pending.is_answered_by(replies, board) {
     @has_responded_to_reply(before, result is some(:accepted(_)), table, pending, board)
   }
@@ -346,18 +344,18 @@ pub fn Referee.look(
     @ended == before.ended_after(board)
       or (is_settled
         and taps_reply
-        and before.pending?.question() is some(asked)
+        and before.pending?.question is some(asked)
         and asked.board != board
         and @ended == asked.lift(board ^ asked.board, before.touched_while).ended_on(board))
   }
 
   claim if is_settled and @prompt.kind is :confirm | :choose {
-    @question is not none or @pending?.question() is not none or changes_game(result)
+    @question is not none or @pending?.question is not none or changes_game(result)
   }
 
   // A reply is only asked about while it's being followed, and not until the board has settled.
-  claim if @pending?.question() is not none {
-    follows and (is_settled or before.pending?.question() is not none)
+  claim if @pending?.question is not none {
+    follows and (is_settled or before.pending?.question is not none)
   }
 
   // Only a board that nothing explains is out of order.
@@ -368,15 +366,15 @@ pub fn Referee.look(
   }
 
   // Only a tap on that same question is carried over from the last look.
-  claim if @pending?.question() is some(asked) and asked.tapped != 0 {
-    before.pending?.question() is some(earlier)
+  claim if @pending?.question is some(asked) and asked.tapped != 0 {
+    before.pending?.question is some(earlier)
       and earlier.after(board, before.touched_while) == asked
   }
 
   claim if @is_repairing() {
     @prompt == repair_prompt(
       board,
-      if follows and @pending is some(kept) { kept.home() } else { @position },
+      if follows and @pending is not none { @asked.board } else { @position },
     )
   }
 
@@ -397,14 +395,14 @@ pub fn Referee.look(
       and (@is_tapping_reply(pending, replies, board)
         or not (is_settled and @is_for_mover(table, replies, board))) {
     prove if board == pending.board { not pending.is_answered_by(replies, board) }
-    prove if pending.home() != board and before.pending is some(earlier) {
+    prove if before.asked.board != board and before.pending is some(earlier) {
       earlier.is_answered_by(replies, board) == pending.is_answered_by(replies, board)
     }
 
     prove if is_resting and before.question is none { before.rests_on(table, replies, board) }
     prove if is_resting and before.question is none { @rests_on(table, replies, board) }
     prove if is_resting and before.question is not none {
-      pending.home() == board and pending.question() is none
+      before.asked.board == board and pending.question is none
     }
 
     is_answered = @look_for_reply(table, replies, pending, board, is_settled)
@@ -414,7 +412,7 @@ pub fn Referee.look(
   // A move that has been asked about is asked about again, even if the table has been narrowed.
   needs_answer = answerable?.board == board or @is_retracing(board) or @is_slow_waking_tap(board)
   may_be_reply = @may_be_reply(table, replies, board)
-  if edit @pending is some(pending) { pending.is_asking = false }
+  if edit @pending is some(pending) { pending.question = none }
   prove @question_after(board) == before.question_after(board)
   prove may_be_reply == is_like_reply
   prove if decides and follows { before.is_for_mover(table, replies, board) }
@@ -462,7 +460,7 @@ fn Referee.look_for_move(
   spec before = old self
   spec decides = is_settled and board != before.position and not before.is_half_a_tap(board)
 
-  proved require @has_glimpsed(board) and @pending?.is_asking != true
+  proved require @has_glimpsed(board) and @pending?.question is none
   proved require if may_be_reply {
     @pending is some(pending) and (needs_answer or pending.board != board)
   }
@@ -474,7 +472,7 @@ fn Referee.look_for_move(
   claim if decides and @question is not none { @has_asked(before, table, board) }
   claim if decides and @question is not none {
     if may_be_reply and before.would_set_aside(table, board, needs_answer) {
-      @pending == before.pending?.leading_to(board)
+      @pending == before.pending and @has_asked_aside(board)
     } else {
       @has_judged(before, table, board)
     }
@@ -526,8 +524,7 @@ fn Referee.look_for_move(
   @ended = @ended_after(board)
   if board == @position {
     @lifted = 0
-    @asked = board
-    @asked_on = 0
+    @asked = Asked.nothing(board)
     @pending = none
     @prompt = ready_prompt(table)
     return if replace(edit @is_disturbed, false) { :restored } else { none }
@@ -663,7 +660,7 @@ fn Referee.accept_or_ask(
   needs_answer: Bool,
   may_be_reply: Bool,
 ) -> Event? {
-  proved require seen.board != @position and @pending?.is_asking != true
+  proved require seen.board != @position and @pending?.question is none
   proved require if found.picked > 0 { 0 <= found.index < table.size }
   proved require if found.fitting > 0 { found.last_fit.fits(@position, seen.board, seen.lifted) }
   proved require (found.landings & ~seen.board) == 0
@@ -687,17 +684,18 @@ fn Referee.accept_or_ask(
 
   taps = taps_among(found.sole_landings(), seen.board ^ @position)
   is_repeat = @question?.is_repeat == true or @ended?.board == seen.board
+  is_aside = found.fitting == 1 and may_be_reply and (is_clear or @has_asked_aside(seen.board))
   pending = if found.fitting != 1 {
     none
-  } else if may_be_reply and (is_clear or @has_asked_aside(seen.board)) {
-    @pending?.leading_to(seen.board)
+  } else if is_aside {
+    @pending
   } else {
     @pending_for(table, found.last_fit)
   }
 
   @question = Question { board: seen.board, taps, lifted: seen.lifted, is_repeat }
-  @asked = seen.board
-  @asked_on = @lifted | (found.landings & @position)
+  @asked = Asked.about_move(seen.board, @lifted | (found.landings & @position))
+  @asked.reply_lifted = pending?.lifted else 0
   @prompt = question_prompt(found, seen, taps)
   @pending = pending
   none
@@ -747,13 +745,13 @@ fn Referee.is_going_back(self, board: Squares) -> Bool {
   if @previous is some(home) and is_between(board, @position, home) { return true }
   if @undone == board { return false }
   (@undone is some(home) and is_between(board, @position, home))
-    or (@interrupted is some(turn) and is_between(board, turn.board, @undone else @position))
+    or (@interrupted is some(turn) and is_between(board, turn.asked.board, @undone else @position))
 }
 
 // Whether the board takes the last move back, if no legal move explains it.
 fn Referee.is_way_back(self, board: Squares) -> Bool {
   previous = @previous else return false
-  (board == previous or @interrupted?.board == board) and @has_landing(board)
+  (board == previous or @interrupted?.asked.board == board) and @has_landing(board)
 }
 
 // Whether an empty square has been filled. If not, the missing pieces may just be in someone's hand
@@ -773,7 +771,7 @@ pub fn Referee.accept(edit self, board: Squares, interrupted: Interrupted? = non
   answered = kept.map(move => Answered { ..move, reply_board: board, refilled: @lifted & board })
   self = Referee {
     position: board,
-    asked: board,
+    asked: Asked.nothing(board),
     previous,
     answered,
     interrupted,
@@ -787,14 +785,14 @@ fn Referee.take_back(edit self, board: Squares) {
     .map(move => Answered { ..move, may_be_bumped: (move.refilled & @lifted) == 0 })
   self = Referee {
     position,
-    asked: position,
+    asked: Asked.nothing(position),
     undone: @position,
     answered,
     interrupted: @interrupted,
     allows_take_back: @allows_take_back,
   }
 
-  if @interrupted is some(turn) and turn.board == board { @carry_on(turn) }
+  if @interrupted is some(turn) and turn.asked.board == board { @carry_on(turn) }
 }
 
 fn ready_prompt(table: [Move]) -> Prompt {

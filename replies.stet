@@ -8,9 +8,8 @@ pub data Pending {
   board: Squares,
   // That board's squares that have been seen empty since it last showed.
   lifted: Squares = 0,
-  // The latest question, if it was about another board. It's kept after it's dropped, for a repair.
-  last_question: Question? = none,
-  is_asking: Bool = false,
+  // The open question about a reply.
+  question: Question? = none,
 }
 
 // The latest move that a reply accepted. It's forgotten once a move after the reply is accepted.
@@ -50,15 +49,15 @@ fn Referee.notice(edit self, board: Squares) {
     == if board == @position and before.reopened() is not none { none } else { before.answered }
   claim @keeps_pending(before, board)
   claim if before.pending is some(was) and @pending is some(kept) {
-    kept.home() == was.home()
-      and kept.home_lifted() == was.home_lifted()
-      and kept.question()
-        == if was.question() is some(asked) { asked.after(board, @touched_while) } else { none }
+    kept.question
+      == if was.question is some(asked) { asked.after(board, @touched_while) } else { none }
   }
 
   if board == @position and @reopened() is not none { @answered = none }
-  is_repairing = @is_repairing()
-  if edit @pending is some(pending) { pending.notice(board, is_repairing, @touched_while) }
+
+  // Doing what the repair prompt showed has to be enough to bring its question back.
+  recalled = if @is_repairing() and @asked.board == board { @asked.reply_lifted } else { 0 }
+  if edit @pending is some(pending) { pending.notice(board, recalled, @touched_while) }
 }
 
 // For replies a repair ends at the board that was last asked about, though `is_disturbed` doesn't.
@@ -80,7 +79,7 @@ fn Referee.may_be_reply(self, table: [Move], replies: [Move], board: Squares) ->
 // Whether the last question was about another of the mover's moves that gives this board, and left
 // the pending move as it was. Asking it again does the same.
 fn Referee.has_asked_aside(self, board: Squares) -> Bool {
-  @asked == board and @pending?.last_question?.board == board
+  @asked.is_to_mover_about(board) and @pending is some(pending) and pending.board != board
 }
 
 // Whether a settled board fits one of the mover's moves, or is a take-back.
@@ -96,7 +95,7 @@ fn Referee.looks_like_take_back(self, table: [Move], board: Squares) -> Bool {
 
 // Whether the board is half of a tap on a reply, or the end of one that picks a reply.
 fn Referee.is_tapping_reply(self, pending: Pending, replies: [Move], board: Squares) -> Bool {
-  asked = pending.question() else return false
+  asked = pending.question else return false
   asked.board != board
     or (asked.tapped != 0 and survey_replies(replies, @reply_evidence(pending, board)).picked == 1)
 }
@@ -107,7 +106,7 @@ fn Referee.reply_evidence(self, pending: Pending, board: Squares) -> Evidence {
   var lifted = pending.lifted
   if @bumped_from(board) is some(move) and move.board == pending.board { lifted |= move.refilled }
 
-  Evidence { position: pending.board, board, lifted, tapped: pending.question()?.tapped else 0 }
+  Evidence { position: pending.board, board, lifted, tapped: pending.question?.tapped else 0 }
 }
 
 // Returns whether the pending move was accepted.
@@ -122,13 +121,11 @@ fn Referee.look_for_reply(
   spec before = old self
   spec was = old pending
   spec is_pause = before.is_explained(table, board)
-  spec is_tapping = was.question() is some(asked) and asked.board != board
+  spec is_tapping = was.question is some(asked) and asked.board != board
 
   proved require @pending == pending and table.has(pending.move)
   proved require not @is_half_a_tap(board)
-  proved require if pending.question() is some(asked) {
-    asked.after(board, @touched_while) == asked
-  }
+  proved require if pending.question is some(asked) { asked.after(board, @touched_while) == asked }
 
   proved require @is_tapping_reply(pending, replies, board)
     or not (is_settled and @is_for_mover(table, replies, board))
@@ -141,20 +138,21 @@ fn Referee.look_for_reply(
     @question is none
       and was.is_answered_by(replies, board)
       and not before.doubts_reply(table, was, board)
-      and board != was.home()
+      and board != before.asked.board
       and @ended?.is_waking_tap != true
   }
 
   claim if not result { @has_waited(before, was) }
-  claim if not result and not (is_settled and @pending?.question()?.board == board) {
-    @last_asked() == was.home() or (was.home() == board and not was.has_stage(replies, board))
+  claim if not result and not (is_settled and @pending?.question?.board == board) {
+    @asked.board == before.asked.board
+      or (before.asked.board == board and not was.has_stage(replies, board))
   }
 
-  claim if @pending?.question() is some(asked) and asked.tapped != 0 { was.question() == asked }
-  claim if not is_settled and was.question() is none { @pending?.question() is none }
+  claim if @pending?.question is some(asked) and asked.tapped != 0 { was.question == asked }
+  claim if not is_settled and was.question is none { @pending?.question is none }
   claim if @is_repairing() {
-    @pending is some(kept)
-      and @prompt == repair_prompt(board, kept.home())
+    @pending is not none
+      and @prompt == repair_prompt(board, @asked.board)
       and (before.is_repairing() or not is_pause)
   }
 
@@ -167,14 +165,14 @@ fn Referee.look_for_reply(
   }
 
   claim if is_settled and not result and @prompt.kind is :confirm | :choose {
-    @pending?.question() is not none
+    @pending?.question is not none
   }
 
   claim if is_settled and not result { @rests_on(table, replies, board) }
   claim if before.rests_on(table, replies, board) { not result }
   claim @ended == before.ended_after(board)
     or (is_settled
-      and was.question() is some(asked)
+      and was.question is some(asked)
       and asked.board != board
       and @ended == asked.ended_on(board))
 
@@ -183,12 +181,12 @@ fn Referee.look_for_reply(
 
   // The question stays up during a tap. Going by the mover's moves then could end the pending one,
   // and with it any hope of a repeat.
-  if pending.question() is some(asked) and not (is_settled and board == asked.board) {
+  if pending.question is some(asked) and not (is_settled and board == asked.board) {
     ends = is_settled
       and pending.is_more_than_a_tap(asked, replies, board)
       and not @is_for_mover(table, replies, board)
     if not ends { return false }
-    pending.is_asking = false
+    pending.question = none
     @ended = asked.ended_on(board)
   }
 
@@ -197,21 +195,23 @@ fn Referee.look_for_reply(
   own = survey(table, Evidence { position: @position, board, lifted: @lifted_for(board) })
   if is_settled and found.fitting > 0 { return @answer_or_ask(pending, own, found, seen) }
 
-  pending.is_asking = false
+  @pending = Pending { ..pending, question: none }
   is_explained = own.possible > 0 or found.possible > 0
 
   // If the tables have changed, the reply that was asked about may be what's out of order.
-  if board == pending.home() and not is_explained { pending.last_question = none }
-  if (is_settled and not is_explained) or (@is_repairing() and board != pending.home()) {
+  if board == @asked.board and not is_explained {
+    @asked = @asked.then_about_reply(pending.board, 0)
+  }
+
+  if (is_settled and not is_explained) or (@is_repairing() and board != @asked.board) {
     @is_disturbed = true
-    @prompt = repair_prompt(board, pending.home())
+    @prompt = repair_prompt(board, @asked.board)
   } else if own.possible > 0 {
     @prompt = moving_prompt(own)
   } else if found.possible > 0 {
     @prompt = moving_prompt(found)
   }
 
-  @pending = pending
   false
 }
 
@@ -228,7 +228,7 @@ fn Referee.answer_or_ask(
   proved require (found.landings & pending.board & ~seen.lifted) == 0
 
   // Once a reply has been asked about, only a tap will do, and not a waking one.
-  is_meant = if pending.home() == seen.board or @is_slow_waking_tap(seen.board) {
+  is_meant = if @asked.board == seen.board or @is_slow_waking_tap(seen.board) {
     seen.tapped != 0 and found.picked == 1
   } else {
     @is_certain_reply(pending, own, found, seen.board)
@@ -242,9 +242,10 @@ fn Referee.answer_or_ask(
   // A tap that showed the position would end the pending move, so it isn't offered.
   changed = seen.board ^ @position
   taps = found.sole_landings() & ~(if changed.is_power_of_two() { changed } else { 0 })
-  is_repeat = pending.question()?.is_repeat == true or @ended?.board == seen.board
-  last_question = Question { board: seen.board, taps, lifted: seen.lifted, is_repeat }
-  @pending = Pending { ..pending, last_question, is_asking: true }
+  is_repeat = pending.question?.is_repeat == true or @ended?.board == seen.board
+  question = Question { board: seen.board, taps, lifted: seen.lifted, is_repeat }
+  @pending = Pending { ..pending, question }
+  @asked = @asked.then_about_reply(seen.board, seen.lifted)
   @prompt = question_prompt(found, seen, taps)
   false
 }
@@ -270,11 +271,10 @@ fn Referee.answer(edit self, pending: Pending) {
 
   self = Referee {
     position: pending.board,
-    prompt: if pending.is_asking { @prompt } else { Prompt { kind: :ready } },
+    prompt: if pending.question is not none { @prompt } else { Prompt { kind: :ready } },
     lifted: pending.lifted,
-    question: pending.question(),
-    asked: pending.home(),
-    asked_on: pending.home_lifted(),
+    question: pending.question,
+    asked: Asked.about_move(@asked.board, @asked.reply_lifted),
     ended: @ended,
     is_disturbed: @is_repairing(),
     allows_take_back: @allows_take_back,
@@ -298,7 +298,7 @@ fn Referee.reopen(edit self, answered: Answered) {
   self = Referee {
     position: answered.position,
     lifted: answered.lifted,
-    asked: answered.position,
+    asked: Asked.nothing(answered.position),
     is_disturbed: answered.is_disturbed,
     allows_take_back: @allows_take_back,
     previous: answered.previous,
@@ -326,13 +326,15 @@ pub fn Referee.resume(edit self, table: [Move], board: Squares) -> Bool {
   lifted = answered.board & ~board
   if lifted == 0 or @pending?.move == table[index] { return false }
 
-  @pending = Pending { move: table[index], board: answered.board, lifted }.leading_to(board)
+  // The reply counts as having been asked about, so that only a tap accepts it.
+  @pending = Pending { move: table[index], board: answered.board, lifted }
+  @asked = @asked.then_about_reply(board, lifted)
   true
 }
 
 // Whether any question is open, or may yet be repeated.
 fn Referee.is_asking(self) -> Bool {
-  @question is not none or @pending?.question() is not none or @ended is not none
+  @question is not none or @pending?.question is not none or @ended is not none
 }
 
 // Returns the answered move, if a bump may have taken it back with a reply that left this board.
@@ -366,36 +368,9 @@ fn Referee.is_left_in_position(self, board: Squares) -> Bool {
     and (@ended_after(board)?.missing else 0) == 0
 }
 
-// Returns the open question about a reply.
-pub fn Pending.question(self) -> Question? {
-  if @is_asking { @last_question } else { none }
-}
-
-// Returns the board that was last asked about.
-pub fn Pending.home(self) -> Squares { @last_question?.board else @board }
-
-// Returns the squares that counted as lifted for the replies, when that was asked about.
-fn Pending.home_lifted(self) -> Squares { @last_question?.lifted else 0 }
-
-// Counts a board as the one that was last asked about, so that only a tap accepts a reply there.
-fn Pending.leading_to(self, board: Squares) -> Pending {
-  Pending { ..self, last_question: Question { board, taps: 0, lifted: @lifted, is_repeat: false } }
-}
-
-fn Pending.notice(edit self, board: Squares, is_repairing: Bool, touched_while: Alertness) {
-  if board == @board { @lifted = 0 }
-  if @question() is some(asked) {
-    if asked.after(board, touched_while) is some(kept) {
-      @last_question = kept
-    } else {
-      @is_asking = false
-    }
-  }
-
-  // Doing what the repair prompt showed has to be enough to bring its question back.
-  if is_repairing and @last_question is some(asked) and asked.board == board {
-    @lifted |= asked.lifted
-  }
+fn Pending.notice(edit self, board: Squares, recalled: Squares, touched_while: Alertness) {
+  @lifted = if board == @board { 0 } else { @lifted | recalled }
+  if @question is some(asked) { @question = asked.after(board, touched_while) }
 }
 
 fn Pending.is_more_than_a_tap(self, asked: Question, replies: [Move], board: Squares) -> Bool {

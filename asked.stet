@@ -1,0 +1,57 @@
+// Remembers the board that was last asked about, so that a repair can lead there, and a question
+// can be given back if a bump makes a move and is then put right.
+part of referee
+
+// What's remembered of the turn's latest question, even once it has been dropped.
+pub data Asked {
+  // The board that was last asked about, whether for a move or a reply. It's the position if that
+  // has shown since.
+  board: Squares,
+  // The same, if only questions to the mover are counted.
+  movers_board: Squares,
+  // The squares that have to count as lifted to ask again, for the mover's moves and for replies.
+  lifted: Squares,
+  reply_lifted: Squares = 0,
+}
+
+// A turn that had a question, and was ended by a move that was accepted unasked. To keep a Board
+// small, a pass stands for no pending move, since it's never pending.
+pub data Interrupted { asked: Asked, pending: Move }
+
+fn Asked.nothing(position: Squares) -> Asked { Asked.about_move(position, 0) }
+
+fn Asked.about_move(board: Squares, lifted: Squares) -> Asked {
+  Asked { board, movers_board: board, lifted }
+}
+
+fn Asked.then_about_reply(self, board: Squares, reply_lifted: Squares) -> Asked {
+  Asked { ..self, board, reply_lifted }
+}
+
+// Whether this is the board that was last asked about, and the mover was asked about it.
+fn Asked.is_to_mover_about(self, board: Squares) -> Bool { board == @board == @movers_board }
+
+// Returns what has to be remembered of this turn, if a move is accepted unasked.
+fn Referee.interruption(self) -> Interrupted? {
+  if @asked.board == @position or not @allows_take_back { return none }
+  Interrupted { asked: @asked, pending: @pending?.move else Move {} }
+}
+
+// Picks the turn up again, once its move has been taken back. The next scan asks its question, when
+// its table is passed again.
+fn Referee.carry_on(edit self, turn: Interrupted) {
+  proved require @allows_take_back and turn.is_sound(@position)
+  proved require @question is none and @pending is none
+
+  @lifted = turn.asked.lifted
+  @asked = Asked { ..turn.asked, movers_board: turn.asked.board }
+  if turn.pending != Move {} {
+    @pending = Pending {
+      move: turn.pending,
+      board: turn.pending.after(@position),
+      lifted: turn.asked.reply_lifted,
+    }
+  }
+
+  @glimpse(turn.asked.board)
+}
