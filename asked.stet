@@ -36,22 +36,3 @@ fn Referee.interruption(self) -> Interrupted? {
   if @asked.board == @position or not @allows_take_back { return none }
   Interrupted { asked: @asked, pending: @pending?.move else Move {} }
 }
-
-// Picks the turn up again, once its move has been taken back. The next scan asks its question, when
-// its table is passed again.
-fn Referee.carry_on(edit self, turn: Interrupted) {
-  proved require @allows_take_back and turn.is_sound(@position)
-  proved require @question is none and @pending is none
-
-  @lifted = turn.asked.lifted
-  @asked = Asked { ..turn.asked, movers_board: turn.asked.board }
-  if turn.pending != Move {} {
-    @pending = Pending {
-      move: turn.pending,
-      board: turn.pending.after(@position),
-      lifted: turn.asked.reply_lifted,
-    }
-  }
-
-  @glimpse(turn.asked.board)
-}

@@ -207,7 +207,9 @@ spec fn Referee.begins_turn(self, before: Referee, event: Event?, board: Squares
     and (if @position == board {
       @lifted == 0 and @pending is none
     } else {
-      event == :taken_back and before.interrupted is some(turn) and @has_carried_on(turn, board)
+      event == :taken_back
+        and before.interrupted is some(turn)
+        and @has_given_question_back(turn, board)
     })
     and if event == :taken_back {
       before.is_way_back(board)
@@ -237,7 +239,7 @@ spec fn Referee.remembers_question(self, before: Referee, board: Squares) -> Boo
 }
 
 // Whether an interrupted turn has just been picked up again, on the board that it asked about.
-spec fn Referee.has_carried_on(self, turn: Interrupted, board: Squares) -> Bool {
+spec fn Referee.has_given_question_back(self, turn: Interrupted, board: Squares) -> Bool {
   opaque
   turn.asked.board == board
     and @lifted == turn.asked.lifted | (@position & ~board)
@@ -378,7 +380,7 @@ spec fn Referee.has_answered(self, before: Referee, pending: Pending, board: Squ
 }
 
 // Whether the answered move has just been taken back, and its turn restored.
-spec fn Referee.has_reopened(self, answered: Answered) -> Bool {
+spec fn Referee.has_taken_back_answered_move(self, answered: Answered) -> Bool {
   @position == answered.position
     and @position != answered.board
     and @lifted == answered.lifted
@@ -388,11 +390,16 @@ spec fn Referee.has_reopened(self, answered: Answered) -> Bool {
     and @ended is none
     and @pending is none
     and @interrupted is none
-    and @reopened()?.board == answered.board
+    and @answered_but_taken_back()?.board == answered.board
 }
 
 // Whether the answered move has just become pending again, on the board that its reply had left.
-spec fn Referee.has_resumed(self, before: Referee, table: [Move], board: Squares) -> Bool {
+spec fn Referee.has_made_pending_again(
+  self,
+  before: Referee,
+  table: [Move],
+  board: Squares,
+) -> Bool {
   not before.is_asking()
     and not before.looks_like_take_back(table, board)
     and @pending is some(pending)
@@ -473,6 +480,6 @@ spec fn Referee.has_responded_to_reply(
   @pending?.question?.board == board
     and (before.doubts_reply(table, pending, board)
       or before.asked.board == board
-      or before.reopened() is not none
+      or before.answered_but_taken_back() is not none
       or before.is_slow_waking_tap(board))
 }

@@ -216,8 +216,8 @@ inline fn Board.advance(
     is_settled = @sensor.is_settled()
     @referee.prepare(table, scan, is_settled, wobbling != 0, @doze.touched_while)
     if @sensor.still_for >= @notice_time { event = @referee.look(table, replies, scan, is_settled) }
-    has_resumed = event is none and is_settled and @referee.resume(table, scan)
-    is_busy = has_resumed or event is some(:accepted(_) | :taken_back)
+    is_pending_again = event is none and is_settled and @referee.make_pending_again(table, scan)
+    is_busy = is_pending_again or event is some(:accepted(_) | :taken_back)
     @doze.count(elapsed, is_settled, is_busy)
   }
 
@@ -438,7 +438,9 @@ pub spec fn Board.shows_answered_move(self, scan: Squares) -> Bool {
 pub spec fn Board.answered_from(self) -> Squares? { @referee.answered?.position }
 
 // The answered move's board, if it has been taken back since the board last showed the position.
-pub spec fn Board.reopened(self) -> Squares? { @referee.reopened()?.board }
+pub spec fn Board.answered_but_taken_back(self) -> Squares? {
+  @referee.answered_but_taken_back()?.board
+}
 
 // That board, if a bump may have taken the move back with a reply that left this scan.
 pub spec fn Board.bumped_from(self, scan: Squares) -> Squares? { @referee.bumped_from(scan)?.board }

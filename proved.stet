@@ -482,7 +482,7 @@ pub fn putting_back_restores(
       and is_watched
       and board.has_noticed()
       and result.prompt.kind == :repair
-      and not resumes(before, board) {
+      and not is_pending_again(before, board) {
     home = repair_goal(board, table, replies)
     every i in 0..64 {
       has(result.prompt.lift, i) == (has(scan, i) and not has(home, i))
@@ -514,7 +514,7 @@ pub fn putting_back_restores(
   prove if is_watched
       and board.has_noticed()
       and report.prompt.kind == :repair
-      and not resumes(before, board) {
+      and not is_pending_again(before, board) {
     home = repair_goal(board, table, replies)
     report.prompt.lift == scan & ~home and report.prompt.place == home & ~scan
   }

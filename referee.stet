@@ -3,7 +3,7 @@ import ./doze { Alertness }
 import ./moves { Move, Squares, is_between }
 import ./survey { Evidence, Survey, survey, survey_replies }
 
-part asked, looks, replies
+part asked, looks, replies, turns
 
 pub type Event =
   // The move at this index of the table was made.
@@ -101,7 +101,7 @@ pub type Referee {
   claim if @question is some(asked) { (asked.taps & @position & ~asked.lifted) == 0 }
   claim if @pending is some(pending) { @may_have(pending) }
   claim if @answered is some(answered) { @allows_take_back and answered.is_sound() }
-  claim if @reopened() is some(answered) { answered.position == @position }
+  claim if @answered_but_taken_back() is some(answered) { answered.position == @position }
   claim if @interrupted is some(turn) {
     @allows_take_back and @previous != @position and turn.is_sound(@previous else @position)
   }
@@ -233,7 +233,7 @@ pub fn Referee.look(
     or before.is_slow_waking_tap(board)
   spec is_like_reply = follows and before.pending?.has_stage(replies, board) == true
   spec sets_aside = is_like_reply and before.would_set_aside(table, board, was_asked)
-  spec reopens =
+  spec takes_back_answered =
     is_settled and before.is_left_in_position(board) and before.answered_on(board) is not none
 
   proved require @has_glimpsed(board)
@@ -241,7 +241,7 @@ pub fn Referee.look(
   claim @has_glimpsed(board) and @allows_take_back == before.allows_take_back
   claim if before.is_wide_awake() { @is_wide_awake() }
   claim @prompts_for(before, board, is_settled)
-  claim reopens or @follows_question(before, result, board, is_settled)
+  claim takes_back_answered or @follows_question(before, result, board, is_settled)
   claim if decides and not changes_game(result) and @question is not none {
     @has_asked(before, table, board)
   }
@@ -283,8 +283,8 @@ pub fn Referee.look(
 
   // The game changes to what the board shows, unless a reply has been made or put back, or a
   // question has been given back.
-  claim if reopens and before.answered is some(answered) {
-    result == :taken_back and @has_reopened(answered)
+  claim if takes_back_answered and before.answered is some(answered) {
+    result == :taken_back and @has_taken_back_answered_move(answered)
   } else if result is some(:accepted(index)) and @position != board {
     follows
       and before.question_after(board) is none
@@ -296,7 +296,7 @@ pub fn Referee.look(
   } else {
     @keeps_turn(before, result, board)
       and @answered
-        == if board == before.position and before.reopened() is not none {
+        == if board == before.position and before.answered_but_taken_back() is not none {
           none
         } else {
           before.answered
@@ -359,7 +359,7 @@ pub fn Referee.look(
   }
 
   // Only a board that nothing explains is out of order.
-  claim if before.is_explained(table, board) and not reopens {
+  claim if before.is_explained(table, board) and not takes_back_answered {
     result != :taken_back and (before.is_disturbed or not @is_disturbed)
   } else if decides and not taps_reply and not before.is_way_back(board) {
     @is_repairing() or is_like_reply
@@ -379,7 +379,7 @@ pub fn Referee.look(
   }
 
   if is_settled and @is_left_in_position(board) and @answered_on(board) is some(answered) {
-    @reopen(answered)
+    @take_back_answered_move(answered)
     return :taken_back
   }
 
@@ -757,43 +757,6 @@ fn Referee.is_way_back(self, board: Squares) -> Bool {
 // Whether an empty square has been filled. If not, the missing pieces may just be in someone's hand
 // or on the floor.
 fn Referee.has_landing(self, board: Squares) -> Bool { (board & ~@position) != 0 }
-
-// Begins the next turn, from the board that a move has left.
-pub fn Referee.accept(edit self, board: Squares, interrupted: Interrupted? = none) {
-  proved require if interrupted is some(turn) {
-    @allows_take_back and board != @position and turn.is_sound(@position)
-  }
-
-  previous = if @allows_take_back { some(@position) } else { none }
-
-  // A pass or a swap can't be put back, so nor can the move before it.
-  kept = if board == @position { none } else { @answered_on(@position) }
-  answered = kept.map(move => Answered { ..move, reply_board: board, refilled: @lifted & board })
-  self = Referee {
-    position: board,
-    asked: Asked.nothing(board),
-    previous,
-    answered,
-    interrupted,
-    allows_take_back: @allows_take_back,
-  }
-}
-
-fn Referee.take_back(edit self, board: Squares) {
-  position = @previous else return
-  answered = @answered_on(position)
-    .map(move => Answered { ..move, may_be_bumped: (move.refilled & @lifted) == 0 })
-  self = Referee {
-    position,
-    asked: Asked.nothing(position),
-    undone: @position,
-    answered,
-    interrupted: @interrupted,
-    allows_take_back: @allows_take_back,
-  }
-
-  if @interrupted is some(turn) and turn.asked.board == board { @carry_on(turn) }
-}
 
 fn ready_prompt(table: [Move]) -> Prompt {
   claim result.kind == :ready

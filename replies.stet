@@ -46,14 +46,19 @@ fn Referee.notice(edit self, board: Squares) {
   claim if before.is_wide_awake() { @is_wide_awake() }
   claim identical(self, Referee { ..before, pending: @pending, answered: @answered })
   claim @answered
-    == if board == @position and before.reopened() is not none { none } else { before.answered }
+    == if board == @position and before.answered_but_taken_back() is not none {
+      none
+    } else {
+      before.answered
+    }
+
   claim @keeps_pending(before, board)
   claim if before.pending is some(was) and @pending is some(kept) {
     kept.question
       == if was.question is some(asked) { asked.after(board, @touched_while) } else { none }
   }
 
-  if board == @position and @reopened() is not none { @answered = none }
+  if board == @position and @answered_but_taken_back() is not none { @answered = none }
 
   // Doing what the repair prompt showed has to be enough to bring its question back.
   recalled = if @is_repairing() and @asked.board == board { @asked.reply_lifted } else { 0 }
@@ -235,7 +240,7 @@ fn Referee.answer_or_ask(
   }
 
   if is_meant {
-    @answer(pending)
+    @accept_pending_move(pending)
     return true
   }
 
@@ -265,55 +270,17 @@ fn Referee.is_certain_reply(
     and (found.landings & pending.board & ~pending.lifted) == 0
 }
 
-// Accepts the pending move. The next turn begins with what has been seen of the reply, and any tap.
-fn Referee.answer(edit self, pending: Pending) {
-  proved require @may_have(pending)
-
-  self = Referee {
-    position: pending.board,
-    prompt: if pending.question is not none { @prompt } else { Prompt { kind: :ready } },
-    lifted: pending.lifted,
-    question: pending.question,
-    asked: Asked.about_move(@asked.board, @asked.reply_lifted),
-    ended: @ended,
-    is_disturbed: @is_repairing(),
-    allows_take_back: @allows_take_back,
-    previous: @position,
-    answered: Answered {
-      board: pending.board,
-      to: pending.move.to,
-      position: @position,
-      lifted: @lifted,
-      previous: @previous,
-      undone: @undone,
-      is_disturbed: @is_disturbed,
-    },
-  }
-}
-
-// Takes the answered move back. The next scan asks about it, once its table is passed again.
-fn Referee.reopen(edit self, answered: Answered) {
-  proved require @answered == answered
-
-  self = Referee {
-    position: answered.position,
-    lifted: answered.lifted,
-    asked: Asked.nothing(answered.position),
-    is_disturbed: answered.is_disturbed,
-    allows_take_back: @allows_take_back,
-    previous: answered.previous,
-    undone: answered.undone,
-    answered: Answered { ..answered, is_taken_back: true },
-  }
-}
-
 // A bump can take back a reply and the move that it answered, which may then not be pending. So
 // that move is pending again once the board has settled as it was, and the next scan asks about the
 // reply. Returns whether that has happened.
-pub fn Referee.resume(edit self, table: [Move], board: Squares) -> Bool {
-  claim identical(self, Referee { ..old self, pending: @pending })
+pub fn Referee.make_pending_again(edit self, table: [Move], board: Squares) -> Bool {
+  claim identical(self, Referee { ..old self, pending: @pending, asked: @asked })
   claim if (old self).is_wide_awake() { @is_wide_awake() }
-  claim if result { @has_resumed(old self, table, board) } else { @pending == old @pending }
+  claim if result {
+    @has_made_pending_again(old self, table, board)
+  } else {
+    identical(self, old self)
+  }
 
   answered = @bumped_from(board) else return false
 
@@ -339,14 +306,14 @@ fn Referee.is_asking(self) -> Bool {
 
 // Returns the answered move, if a bump may have taken it back with a reply that left this board.
 pub fn Referee.bumped_from(self, board: Squares) -> Answered? {
-  answered = try @reopened()
+  answered = try @answered_but_taken_back()
   if answered.may_be_bumped and answered.reply_board == board { answered } else { none }
 }
 
 // Whether the board shows an answered move that was taken back, or is on the way from there to a
 // reply that a bump may have undone.
 pub fn Referee.is_retracing(self, board: Squares) -> Bool {
-  move = @reopened() else return false
+  move = @answered_but_taken_back() else return false
   board == move.board or (move.may_be_bumped and is_between(board, move.board, move.reply_board))
 }
 
@@ -357,7 +324,7 @@ fn Referee.answered_on(self, board: Squares) -> Answered? {
 }
 
 // Returns the answered move, if it has been taken back since the board last showed the position.
-pub fn Referee.reopened(self) -> Answered? {
+pub fn Referee.answered_but_taken_back(self) -> Answered? {
   if @answered?.is_taken_back == true { @answered } else { none }
 }
 

@@ -29,7 +29,7 @@ pub fn dozes_on_time(
   claim if succeeds
       and is_due(board)
       and not changes_game(result.event)
-      and not resumes(before, board) {
+      and not is_pending_again(before, board) {
     result.is_dozing
   }
 

@@ -29,7 +29,7 @@ pub fn remembers_the_question(
       and not changes_game(result.event)
       and not is_questioned(board)
       and not shows_position(board)
-      and not resumes(before, board) {
+      and not is_pending_again(before, board) {
     board.remembered() == before.remembered()
       or (before.remembered() == scan
         and follows_replies(before, table, replies)

@@ -26,7 +26,7 @@ spec fn is_asked(board: Board) -> Bool {
 
 // Whether the board has settled as it was before a bump took back a reply and the move that it
 // answered, and that move has become pending again.
-spec fn resumes(before: Board, board: Board) -> Bool {
+spec fn is_pending_again(before: Board, board: Board) -> Bool {
   board.has_settled()
     and board.pending() != before.pending()
     and board.last_asked() == board.scan()
@@ -52,7 +52,7 @@ pub fn tracks_the_pending_move(
       and not changes_game(result.event)
       and not shows_position(board)
       and not is_asked(board) {
-    board.pending() == before.pending() or resumes(before, board)
+    board.pending() == before.pending() or is_pending_again(before, board)
   }
 
   // It's judged afresh at each question, unless that's only asked because it may be a reply.
@@ -203,7 +203,7 @@ pub fn a_reply_is_answer_enough(
       and not may_be_tapping(before, scan)
       and before.last_asked() != scan
       and not is_tapping_reply(before, scan)
-      and before.reopened() is none
+      and before.answered_but_taken_back() is none
       and not before.is_slow_waking_tap(scan) {
     result.event is some(:accepted(_)) and board.position() == start
   }
@@ -220,7 +220,7 @@ pub fn a_reply_is_answer_enough(
       and is_watched
       and board.pending_board() is some(pending)
       and not gives_back(before, result.event, board)
-      and not resumes(before, board)
+      and not is_pending_again(before, board)
       and not (before.is_repairing() and before.last_asked() == scan and scan != start) {
     board.reply_lifted()
       == if scan == pending and board.has_noticed() {
@@ -268,12 +268,12 @@ pub fn remembers_the_answered_move(
       and before.ended_about() != scan ^ before.missing() {
     result.event == :taken_back
       and before.answered_from() == board.position()
-      and board.reopened() == scan
+      and board.answered_but_taken_back() == scan
   }
 
   // It then needs a tap, whatever the table. So does a move on the way back to a bumped reply.
   claim if succeeds
-      and (before.reopened() == scan or before.is_retracing(scan))
+      and (before.answered_but_taken_back() == scan or before.is_retracing(scan))
       and result.event is some(:accepted(_))
       and board.position() == scan {
     is_answer(before, scan)
