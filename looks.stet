@@ -66,6 +66,13 @@ spec fn Referee.prompts_for(self, before: Referee, board: Squares, is_settled: B
   }
 }
 
+spec fn Referee.may_ask(self, found: Survey, seen: Evidence) -> Bool {
+  seen.board != @position
+    and @pending?.question is none
+    and (found.landings & ~seen.board) == 0
+    and (found.landings & @position & ~seen.lifted) == 0
+}
+
 // A question about this board blinks the pieces that a tap could pick a move by. It's a repeat if
 // it already was, or if its board has just been put back.
 spec fn Referee.has_asked(self, before: Referee, table: [Move], board: Squares) -> Bool {
@@ -100,10 +107,10 @@ spec fn Referee.has_judged(self, before: Referee, table: [Move], board: Squares)
 }
 
 // Whether a question about a board that may be a reply would leave the pending move as it is.
-spec fn Referee.would_set_aside(self, table: [Move], board: Squares, needs_answer: Bool) -> Bool {
+spec fn Referee.would_set_aside(self, table: [Move], board: Squares, was_asked: Bool) -> Bool {
   opaque
   seen = @evidence(board)
-  (@has_plain_move(table, board) and not needs_answer)
+  (@has_plain_move(table, board) and not was_asked)
     or (@has_asked_aside(board) and table.count(move => seen.fits(move)) == 1)
 }
 
@@ -332,6 +339,26 @@ spec fn Referee.has_replies(self, replies: [Move]) -> Bool {
 
 spec fn Referee.follows(self, table: [Move], replies: [Move]) -> Bool {
   @has_replies(replies) and @pending is some(pending) and table.has(pending.move)
+}
+
+spec fn Referee.is_like_reply(self, table: [Move], replies: [Move], board: Squares) -> Bool {
+  @follows(table, replies) and @pending?.has_stage(replies, board) == true
+}
+
+// Whether the board has had a question that's no longer open, and still needs its answer.
+spec fn Referee.was_asked(self, replies: [Move], board: Squares) -> Bool {
+  (@has_replies(replies) and @pending?.board == board)
+    or @is_retracing(board)
+    or @is_slow_waking_tap(board)
+}
+
+spec fn Referee.may_leave_pending(self, pending: Pending, seen: Evidence) -> Bool {
+  @allows_take_back
+    and pending.board == pending.move.after(@position)
+    and pending.board != @position
+    and (pending.lifted & ~pending.board) == 0
+    and pending.question is none
+    and (pending.move.fits(@position, seen.board, seen.lifted) or pending.board != seen.board)
 }
 
 // Whether the board is either half of a tap on a reply that's being asked about.

@@ -228,10 +228,8 @@ pub fn Referee.look(
   spec decides = is_settled and board != before.position and not before.is_half_a_tap(board)
   spec follows = before.follows(table, replies)
   spec taps_reply = follows and before.pending?.is_tapped(board) == true
-  spec was_asked = (before.has_replies(replies) and before.pending?.board == board)
-    or before.is_retracing(board)
-    or before.is_slow_waking_tap(board)
-  spec is_like_reply = follows and before.pending?.has_stage(replies, board) == true
+  spec was_asked = before.was_asked(replies, board)
+  spec is_like_reply = before.is_like_reply(table, replies, board)
   spec sets_aside = is_like_reply and before.would_set_aside(table, board, was_asked)
   spec takes_back_answered =
     is_settled and before.is_left_in_position(board) and before.answered_on(board) is not none
@@ -409,18 +407,15 @@ pub fn Referee.look(
     return if is_answered { :accepted(index) } else { none }
   }
 
-  // A move that has been asked about is asked about again, even if the table has been narrowed.
-  needs_answer = answerable?.board == board or @is_retracing(board) or @is_slow_waking_tap(board)
-  may_be_reply = @may_be_reply(table, replies, board)
   if edit @pending is some(pending) { pending.question = none }
   prove @question_after(board) == before.question_after(board)
-  prove may_be_reply == is_like_reply
+  prove @is_like_reply(table, replies, board) == is_like_reply
   prove if decides and follows { before.is_for_mover(table, replies, board) }
-  prove if decides { needs_answer == was_asked }
+  prove if decides { @was_asked(replies, board) == was_asked }
   prove @has_plain_move(table, board) == before.has_plain_move(table, board)
   prove @has_asked_aside(board) == before.has_asked_aside(board)
   prove if decides {
-    @would_set_aside(table, board, needs_answer) == before.would_set_aside(table, board, was_asked)
+    @would_set_aside(table, board, was_asked) == before.would_set_aside(table, board, was_asked)
   }
 
   prove if is_resting and decides and follows { before.question?.board == board }
@@ -429,7 +424,7 @@ pub fn Referee.look(
   }
 
   prove if is_resting { not before.is_end_of_tap(board) }
-  event = @look_for_move(table, board, is_settled, needs_answer, may_be_reply)
+  event = @look_for_move(table, replies, board, is_settled)
 
   prove if decides and @question is not none and sets_aside { @has_asked_aside(board) }
   prove if before.is_at_rest(table, replies, board) { event is not some(:accepted(_)) }
@@ -448,22 +443,20 @@ pub fn Referee.look(
   event
 }
 
-// A board that `needs_answer` or `may_be_reply` is never accepted unasked.
+// Reads the board as the mover's doing.
 fn Referee.look_for_move(
   edit self,
   table: [Move],
+  replies: [Move],
   board: Squares,
   is_settled: Bool,
-  needs_answer: Bool,
-  may_be_reply: Bool,
 ) -> Event? {
   spec before = old self
   spec decides = is_settled and board != before.position and not before.is_half_a_tap(board)
+  spec was_asked = before.was_asked(replies, board)
+  spec is_like_reply = before.is_like_reply(table, replies, board)
 
   proved require @has_glimpsed(board) and @pending?.question is none
-  proved require if may_be_reply {
-    @pending is some(pending) and (needs_answer or pending.board != board)
-  }
 
   claim @has_glimpsed(board) and @allows_take_back == before.allows_take_back
   claim if before.is_wide_awake() { @is_wide_awake() }
@@ -471,7 +464,7 @@ fn Referee.look_for_move(
   claim @follows_question(before, result, board, is_settled)
   claim if decides and @question is not none { @has_asked(before, table, board) }
   claim if decides and @question is not none {
-    if may_be_reply and before.would_set_aside(table, board, needs_answer) {
+    if is_like_reply and before.would_set_aside(table, board, was_asked) {
       @pending == before.pending and @has_asked_aside(board)
     } else {
       @has_judged(before, table, board)
@@ -488,15 +481,12 @@ fn Referee.look_for_move(
     if before.question?.board == board {
       before.is_picked(table, board, index)
     } else {
-      not needs_answer and not may_be_reply and before.is_plain(table, board, index)
+      not was_asked and not is_like_reply and before.is_plain(table, board, index)
     }
   }
 
   claim if decides and before.has_tapped_move(table, board) { result is some(:accepted(_)) }
-  claim if decides
-      and before.has_plain_move(table, board)
-      and not needs_answer
-      and not may_be_reply {
+  claim if decides and before.has_plain_move(table, board) and not was_asked and not is_like_reply {
     result is some(:accepted(_))
   }
 
@@ -537,9 +527,7 @@ fn Referee.look_for_move(
   seen = Evidence { position: @position, board, lifted: @lifted_for(board), tapped }
   found = survey(table, seen)
   prove if decides and before.has_tapped_move(table, board) { tapped != 0 and found.picked == 1 }
-  if is_settled and found.fitting > 0 {
-    return @accept_or_ask(table, found, seen, needs_answer, may_be_reply)
-  }
+  if is_settled and found.fitting > 0 { return @accept_or_ask(table, replies, found, seen) }
 
   @question = none
   if is_settled and found.possible == 0 {
@@ -652,53 +640,79 @@ fn Question.is_ended_by(self, move: Move, lifted: Squares) -> Bool {
   (move.to & glimpsed) != 0 or (not @is_repeat and move.replaced() != 0)
 }
 
+// What to do about a settled board that fits some of the mover's moves.
+type Verdict =
+  | accept_tapped
+  | accept_unasked
+  | ask
+  // The board may be a reply too, so the question leaves the pending move as it is.
+  | ask_aside
+
+fn Referee.verdict(self, table: [Move], replies: [Move], found: Survey, seen: Evidence) -> Verdict {
+  proved require if found.picked > 0 { 0 <= found.index < table.size }
+
+  if found.picked == 1 and seen.tapped != 0 { return :accept_tapped }
+  if found.fitting != 1 { return :ask }
+
+  is_clear = found.picked == 1
+    and @is_certain(found, seen.board)
+    and not @needs_answer(replies, seen.board)
+    and not @may_have_pushed(table, table[found.index])
+
+  if (is_clear or @has_asked_aside(seen.board)) and @may_be_reply(table, replies, seen.board) {
+    return :ask_aside
+  }
+
+  if is_clear { :accept_unasked } else { :ask }
+}
+
+// Once a board has been asked about, only an answer will do, even if the table has been narrowed.
+fn Referee.needs_answer(self, replies: [Move], board: Squares) -> Bool {
+  @question is not none
+    or (@pending?.board == board and @answerable(replies) is not none)
+    or @is_retracing(board)
+    or @is_slow_waking_tap(board)
+}
+
 fn Referee.accept_or_ask(
   edit self,
   table: [Move],
+  replies: [Move],
   found: Survey,
   seen: Evidence,
-  needs_answer: Bool,
-  may_be_reply: Bool,
 ) -> Event? {
-  proved require seen.board != @position and @pending?.question is none
+  proved require @may_ask(found, seen)
   proved require if found.picked > 0 { 0 <= found.index < table.size }
   proved require if found.fitting > 0 { found.last_fit.fits(@position, seen.board, seen.lifted) }
-  proved require (found.landings & ~seen.board) == 0
-  proved require if may_be_reply {
-    @pending is some(pending) and (needs_answer or pending.board != seen.board)
+
+  match @verdict(table, replies, found, seen) {
+    :accept_tapped => {
+      @accept(seen.board)
+      return :accepted(found.index)
+    }
+    :accept_unasked => {
+      @accept(seen.board, @interruption())
+      return :accepted(found.index)
+    }
+    :ask => @ask(found, seen, @pending_for(table, found))
+    :ask_aside => @ask(found, seen, @pending)
   }
 
-  proved require (found.landings & @position & ~seen.lifted) == 0
+  none
+}
 
-  // Once a question has been asked, only an answer will do, even if the table has changed since.
-  is_clear = found.picked == 1
-    and @question is none
-    and not needs_answer
-    and @is_certain(found, seen.board)
-    and not @may_have_pushed(table, table[found.index])
-
-  if (is_clear and not may_be_reply) or (found.picked == 1 and seen.tapped != 0) {
-    @accept(seen.board, if seen.tapped == 0 { @interruption() } else { none })
-    return :accepted(found.index)
-  }
+// Asks the mover about the moves that fit. Takes the move that's to be pending meanwhile.
+fn Referee.ask(edit self, found: Survey, seen: Evidence, pending: Pending?) {
+  proved require @may_ask(found, seen)
+  proved require if pending is some(kept) { @may_leave_pending(kept, seen) }
 
   taps = taps_among(found.sole_landings(), seen.board ^ @position)
   is_repeat = @question?.is_repeat == true or @ended?.board == seen.board
-  is_aside = found.fitting == 1 and may_be_reply and (is_clear or @has_asked_aside(seen.board))
-  pending = if found.fitting != 1 {
-    none
-  } else if is_aside {
-    @pending
-  } else {
-    @pending_for(table, found.last_fit)
-  }
-
   @question = Question { board: seen.board, taps, lifted: seen.lifted, is_repeat }
-  @asked = Asked.about_move(seen.board, @lifted | (found.landings & @position))
-  @asked.reply_lifted = pending?.lifted else 0
   @prompt = question_prompt(found, seen, taps)
   @pending = pending
-  none
+  @asked = Asked.about_move(seen.board, @lifted | (found.landings & @position))
+  @asked.reply_lifted = pending?.lifted else 0
 }
 
 // Besides a tap, the prompt shows where else the piece can go, and the way back.

@@ -33,8 +33,10 @@ pub data Answered {
 }
 
 // A reply is only answer enough if it can be taken back. Nor can it say whether a piece was pushed.
-fn Referee.pending_for(self, table: [Move], move: Move) -> Pending? {
-  if not @allows_take_back or could_capture_on(table, move, @lifted & ~move.to) { return none }
+fn Referee.pending_for(self, table: [Move], found: Survey) -> Pending? {
+  if found.fitting != 1 or not @allows_take_back { return none }
+  move = found.last_fit
+  if could_capture_on(table, move, @lifted & ~move.to) { return none }
   Pending { move, board: move.after(@position) }
 }
 
@@ -200,7 +202,8 @@ fn Referee.look_for_reply(
   own = survey(table, Evidence { position: @position, board, lifted: @lifted_for(board) })
   if is_settled and found.fitting > 0 { return @answer_or_ask(pending, own, found, seen) }
 
-  @pending = Pending { ..pending, question: none }
+  pending.question = none
+  @pending = pending
   is_explained = own.possible > 0 or found.possible > 0
 
   // If the tables have changed, the reply that was asked about may be what's out of order.
