@@ -36,6 +36,11 @@ spec fn Referee.is_half_a_tap(self, board: Squares) -> Bool {
   @question_after(board) is some(kept) and kept.board != board
 }
 
+// Whether the board has settled on something other than the position or half of a tap.
+spec fn Referee.decides(self, board: Squares, is_settled: Bool) -> Bool {
+  is_settled and board != @position and not @is_half_a_tap(board)
+}
+
 // The square that has been lifted to answer the question. A waking tap doesn't count.
 pub spec fn Question.answer(self) -> Squares {
   if @tapped_while == :awake { @tapped } else { 0 }
@@ -107,10 +112,10 @@ spec fn Referee.has_judged(self, before: Referee, table: [Move], board: Squares)
 }
 
 // Whether a question about a board that may be a reply would leave the pending move as it is.
-spec fn Referee.would_set_aside(self, table: [Move], board: Squares, was_asked: Bool) -> Bool {
+spec fn Referee.would_ask_aside(self, table: [Move], replies: [Move], board: Squares) -> Bool {
   opaque
   seen = @evidence(board)
-  (@has_plain_move(table, board) and not was_asked)
+  (@has_plain_move(table, board) and not @was_asked(replies, board))
     or (@has_asked_aside(board) and table.count(move => seen.fits(move)) == 1)
 }
 
@@ -296,6 +301,14 @@ pub spec fn Referee.is_at_rest(self, table: [Move], replies: [Move], board: Squa
   }
 }
 
+// Whether the settled board can neither accept one of the mover's moves nor take one back.
+spec fn Referee.is_mover_at_rest(self, table: [Move], board: Squares) -> Bool {
+  seen = @evidence(board)
+  not @is_end_of_tap(board)
+    and (@question?.board == board or not table.any(move => seen.fits(move)))
+    and (@is_explained(table, board) or not @is_way_back(board))
+}
+
 // What holds after any look at a settled board that didn't change the game, whatever the tables.
 pub spec fn Referee.has_looked_at(self, board: Squares) -> Bool {
   (if @prompt.kind == :ready and @question is some(asked) { asked.is_repeat })
@@ -364,6 +377,31 @@ spec fn Referee.may_leave_pending(self, pending: Pending, seen: Evidence) -> Boo
 // Whether the board is either half of a tap on a reply that's being asked about.
 spec fn Pending.is_tapped(self, board: Squares) -> Bool {
   @question is some(asked) and asked.after(board, :awake) is some(kept) and kept.tapped != 0
+}
+
+spec fn Referee.taps_reply(self, table: [Move], replies: [Move], board: Squares) -> Bool {
+  @follows(table, replies) and @pending?.is_tapped(board) == true
+}
+
+// Whether the board has settled as the answered move left it.
+spec fn Referee.puts_reply_back(self, board: Squares, is_settled: Bool) -> Bool {
+  is_settled and @is_left_in_position(board) and @answered_on(board) is not none
+}
+
+// An answered move that has been taken back is forgotten once the position shows.
+spec fn Referee.answered_after(self, board: Squares) -> Answered? {
+  if board == @position and @answered_but_taken_back() is not none { none } else { @answered }
+}
+
+// Whether just the pending and answered moves have been brought up to date with the board.
+spec fn Referee.has_noticed(self, before: Referee, board: Squares) -> Bool {
+  identical(self, Referee { ..before, pending: @pending, answered: @answered })
+    and @answered == before.answered_after(board)
+    and @keeps_pending(before, board)
+    and if before.pending is some(was) and @pending is some(kept) {
+      kept.question
+        == if was.question is some(asked) { asked.after(board, @touched_while) } else { none }
+    }
 }
 
 // Whether a move is pending, and there's nothing more to make of the settled board.

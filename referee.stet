@@ -3,7 +3,7 @@ import ./doze { Alertness }
 import ./moves { Move, Squares, is_between }
 import ./survey { Evidence, Survey, survey, survey_replies }
 
-part asked, looks, replies, turns
+part asked, look_claims, looks, replies, turns
 
 pub type Event =
   // The move at this index of the table was made.
@@ -187,6 +187,10 @@ fn Referee.glimpse(edit self, scan: Squares) {
 fn Referee.drop_question(edit self) {
   @question = none
   @ended = none
+  @drop_reply_question()
+}
+
+fn Referee.drop_reply_question(edit self) {
   if edit @pending is some(pending) { pending.question = none }
 }
 
@@ -216,7 +220,7 @@ fn Referee.lifted_for(self, board: Squares) -> Squares {
 }
 
 // Looks at a board that has been still for long enough to notice. It only changes the prompt, until
-// the board has also settled.
+// the board has also settled. look_claims.stet spells out the claims.
 pub fn Referee.look(
   edit self,
   table: [Move],
@@ -225,155 +229,33 @@ pub fn Referee.look(
   is_settled: Bool,
 ) -> Event? {
   spec before = old self
-  spec decides = is_settled and board != before.position and not before.is_half_a_tap(board)
-  spec follows = before.follows(table, replies)
-  spec taps_reply = follows and before.pending?.is_tapped(board) == true
-  spec was_asked = before.was_asked(replies, board)
-  spec is_like_reply = before.is_like_reply(table, replies, board)
-  spec sets_aside = is_like_reply and before.would_set_aside(table, board, was_asked)
-  spec takes_back_answered =
-    is_settled and before.is_left_in_position(board) and before.answered_on(board) is not none
 
   proved require @has_glimpsed(board)
 
   claim @has_glimpsed(board) and @allows_take_back == before.allows_take_back
   claim if before.is_wide_awake() { @is_wide_awake() }
   claim @prompts_for(before, board, is_settled)
-  claim takes_back_answered or @follows_question(before, result, board, is_settled)
-  claim if decides and not changes_game(result) and @question is not none {
+  claim @accepts_only_if_sure(before, result, table, replies, board)
+  claim @always_responds(before, result, table, replies, board, is_settled)
+  claim @changes_turn_with_event(before, result, table, replies, board, is_settled)
+  claim @follows_taps(before, result, table, replies, board, is_settled)
+  claim @remembers_what_was_asked(before, result, table, replies, board, is_settled)
+  claim @repairs_the_unexplained(before, result, table, replies, board, is_settled)
+  claim @comes_to_rest(before, result, table, replies, board, is_settled)
+  claim if before.decides(board, is_settled)
+      and not changes_game(result)
+      and @question is not none {
     @has_asked(before, table, board)
   }
 
-  claim if decides and not changes_game(result) and @question is not none {
-    if sets_aside {
-      @keeps_pending(before, board) and @has_asked_aside(board) and @prompt.kind == :confirm
-    } else {
-      @has_judged(before, table, board)
-    }
+  claim if before.decides(board, is_settled)
+      and not changes_game(result)
+      and @question is not none {
+    @picks_the_pending_move(before, table, replies, board)
   }
 
-  claim if decides and not taps_reply {
-    @has_responded(before, result, table, board, is_like_reply)
-  }
-
-  claim if is_like_reply and board != before.position { result != :taken_back }
-  claim if result is some(:accepted(index)) {
-    0 <= index < table.size and table[index].after(before.position) == @position
-  }
-
-  // A move is accepted by a tap, or because it's the only one that explains the board.
-  claim if result is some(:accepted(index)) and @position == board {
-    if before.question?.board == board {
-      before.is_picked(table, board, index)
-    } else {
-      not was_asked and not is_like_reply and before.is_plain(table, board, index)
-    }
-  }
-
-  claim if decides
-      and (before.has_tapped_move(table, board)
-        or (before.has_plain_move(table, board)
-          and not was_asked
-          and not is_like_reply
-          and not taps_reply)) {
-    result is some(:accepted(_)) and @position == board
-  }
-
-  // The game changes to what the board shows, unless a reply has been made or put back, or a
-  // question has been given back.
-  claim if takes_back_answered and before.answered is some(answered) {
-    result == :taken_back and @has_taken_back_answered_move(answered)
-  } else if result is some(:accepted(index)) and @position != board {
-    follows
-      and before.question_after(board) is none
-      and before.pending is some(pending)
-      and table.get(index) == pending.move
-      and @has_answered(before, pending, board)
-  } else if changes_game(result) {
-    @begins_turn(before, result, board)
-  } else {
-    @keeps_turn(before, result, board)
-      and @answered
-        == if board == before.position and before.answered_but_taken_back() is not none {
-          none
-        } else {
-          before.answered
-        }
-  }
-
-  // A reply that could be something else has to be tapped.
-  claim if result is some(:accepted(_)) and @position != board and before.pending is some(pending) {
-    pending.is_end_of_tap(board)
-      or (@question is none
-        and pending.is_answered_by(replies, board)
-        and before.asked.board != board
-        and not before.doubts_reply(table, pending, board)
-        and @ended?.is_waking_tap != true)
-  }
-
-  claim if decides
-      and follows
-      and not taps_reply
-      and before.question_after(board) is none
-      and not before.is_for_mover(table, replies, board)
-      and before.pending is some(pending)
-      and before.asked.board != board
-      and pending.is_answered_by(replies, board) {
-    @has_responded_to_reply(before, result is some(:accepted(_)), table, pending, board)
-  }
-
-  claim if is_settled and not changes_game(result) and not before.is_more_than_a_tap(table, board) {
-    @is_at_rest(table, replies, board)
-  }
-
-  claim if before.is_at_rest(table, replies, board) { not changes_game(result) }
-
-  claim if not changes_game(result)
-      and board != before.position
-      and not (decides and @question is not none) {
-    @keeps_pending(before, board)
-  }
-
-  claim if not changes_game(result) {
-    @keeps_last_asked(before, board, is_settled, follows and not is_like_reply)
-  }
-
-  claim if not changes_game(result) or (result != :taken_back and @position != board) {
-    @ended == before.ended_after(board)
-      or (is_settled
-        and taps_reply
-        and before.pending?.question is some(asked)
-        and asked.board != board
-        and @ended == asked.lift(board ^ asked.board, before.touched_while).ended_on(board))
-  }
-
-  claim if is_settled and @prompt.kind is :confirm | :choose {
-    @question is not none or @pending?.question is not none or changes_game(result)
-  }
-
-  // A reply is only asked about while it's being followed, and not until the board has settled.
-  claim if @pending?.question is not none {
-    follows and (is_settled or before.pending?.question is not none)
-  }
-
-  // Only a board that nothing explains is out of order.
-  claim if before.is_explained(table, board) and not takes_back_answered {
-    result != :taken_back and (before.is_disturbed or not @is_disturbed)
-  } else if decides and not taps_reply and not before.is_way_back(board) {
-    @is_repairing() or is_like_reply
-  }
-
-  // Only a tap on that same question is carried over from the last look.
-  claim if @pending?.question is some(asked) and asked.tapped != 0 {
-    before.pending?.question is some(earlier)
-      and earlier.after(board, before.touched_while) == asked
-  }
-
-  claim if @is_repairing() {
-    @prompt == repair_prompt(
-      board,
-      if follows and @pending is not none { @asked.board } else { @position },
-    )
+  claim if before.is_like_reply(table, replies, board) and board != before.position {
+    result != :taken_back
   }
 
   if is_settled and @is_left_in_position(board) and @answered_on(board) is some(answered) {
@@ -381,66 +263,46 @@ pub fn Referee.look(
     return :taken_back
   }
 
-  spec is_resting = before.is_at_rest(table, replies, board)
   @notice(board)
-  prove @may_be_reply(table, replies, board) == is_like_reply
-  prove @is_for_mover(table, replies, board) == before.is_for_mover(table, replies, board)
-  answerable = @answerable(replies)
-  if answerable is some(pending)
+  if @answerable(replies) is some(pending)
       and table.find(pending.move) is some(index)
-      and board != @position
-      and (@question_after(board) is none or (is_settled and @question?.board == board))
-      and (@is_tapping_reply(pending, replies, board)
-        or not (is_settled and @is_for_mover(table, replies, board))) {
-    prove if board == pending.board { not pending.is_answered_by(replies, board) }
-    prove if before.asked.board != board and before.pending is some(earlier) {
-      earlier.is_answered_by(replies, board) == pending.is_answered_by(replies, board)
-    }
-
-    prove if is_resting and before.question is none { before.rests_on(table, replies, board) }
-    prove if is_resting and before.question is none { @rests_on(table, replies, board) }
-    prove if is_resting and before.question is not none {
-      before.asked.board == board and pending.question is none
-    }
-
+      and @is_for_opponent(table, replies, pending, board, is_settled) {
+    proof same_for_opponent(before, self, table, replies, pending, board, is_settled)
     is_answered = @look_for_reply(table, replies, pending, board, is_settled)
     return if is_answered { :accepted(index) } else { none }
   }
 
-  if edit @pending is some(pending) { pending.question = none }
-  prove @question_after(board) == before.question_after(board)
-  prove @is_like_reply(table, replies, board) == is_like_reply
-  prove if decides and follows { before.is_for_mover(table, replies, board) }
-  prove if decides { @was_asked(replies, board) == was_asked }
-  prove @has_plain_move(table, board) == before.has_plain_move(table, board)
-  prove @has_asked_aside(board) == before.has_asked_aside(board)
-  prove if decides {
-    @would_set_aside(table, board, was_asked) == before.would_set_aside(table, board, was_asked)
-  }
+  spec noticed = self
+  @drop_reply_question()
+  proof same_for_mover(before, noticed, self, table, replies, board, is_settled)
+  @look_for_move(table, replies, board, is_settled)
+}
 
-  prove if is_resting and decides and follows { before.question?.board == board }
-  prove if is_resting and decides and before.question is none {
-    not before.is_for_mover(table, replies, board)
-  }
+// Whether to read the board as the opponent's doing, while their replies are being followed. The
+// position and the mover's taps come first, then taps on a reply, and then the mover's moves.
+fn Referee.is_for_opponent(
+  self,
+  table: [Move],
+  replies: [Move],
+  pending: Pending,
+  board: Squares,
+  is_settled: Bool,
+) -> Bool {
+  if board == @position { return false }
+  if @question_after(board) is some(asked) and asked.stays_up(board, is_settled) { return false }
+  if @is_tapping_reply(pending, replies, board) { return true }
+  not (is_settled and @is_for_mover(table, replies, board))
+}
 
-  prove if is_resting { not before.is_end_of_tap(board) }
-  event = @look_for_move(table, replies, board, is_settled)
+// Whether a settled board fits one of the mover's moves, or is a take-back.
+fn Referee.is_for_mover(self, table: [Move], replies: [Move], board: Squares) -> Bool {
+  lifted = @lifted_for(board)
+  table.any(move => move.fits(@position, board, lifted))
+    or (@looks_like_take_back(table, board) and not @may_be_reply(table, replies, board))
+}
 
-  prove if decides and @question is not none and sets_aside { @has_asked_aside(board) }
-  prove if before.is_at_rest(table, replies, board) { event is not some(:accepted(_)) }
-  prove if before.is_at_rest(table, replies, board) { event != :taken_back }
-  prove if before.is_half_a_tap(board) {
-    @question_after(board) == before.question_after(board)
-      and @position == before.position
-      and (board == @position
-        or (@lifted == before.lifted and @lifted_for(board) == before.lifted_for(board)))
-  }
-
-  prove if before.is_half_a_tap(board) and not before.is_more_than_a_tap(table, board) {
-    not @is_more_than_a_tap(table, board)
-  }
-
-  event
+fn Referee.looks_like_take_back(self, table: [Move], board: Squares) -> Bool {
+  @is_way_back(board) and not table.any(move => move.explains(@position, board))
 }
 
 // Reads the board as the mover's doing.
@@ -452,7 +314,7 @@ fn Referee.look_for_move(
   is_settled: Bool,
 ) -> Event? {
   spec before = old self
-  spec decides = is_settled and board != before.position and not before.is_half_a_tap(board)
+  spec decides = before.decides(board, is_settled)
   spec was_asked = before.was_asked(replies, board)
   spec is_like_reply = before.is_like_reply(table, replies, board)
 
@@ -464,8 +326,8 @@ fn Referee.look_for_move(
   claim @follows_question(before, result, board, is_settled)
   claim if decides and @question is not none { @has_asked(before, table, board) }
   claim if decides and @question is not none {
-    if is_like_reply and before.would_set_aside(table, board, was_asked) {
-      @pending == before.pending and @has_asked_aside(board)
+    if is_like_reply and before.would_ask_aside(table, replies, board) {
+      @pending == before.pending and @has_asked_aside(board) and @prompt.kind == :confirm
     } else {
       @has_judged(before, table, board)
     }
@@ -509,6 +371,10 @@ fn Referee.look_for_move(
 
   claim if @is_repairing() { @prompt == repair_prompt(board, @position) }
   claim if is_settled and @prompt.kind is :confirm | :choose { @question is not none }
+  claim if changes_game(result) { decides and not before.is_mover_at_rest(table, board) }
+  claim if before.is_half_a_tap(board) and not before.is_more_than_a_tap(table, board) {
+    @is_half_a_tap(board) and not @is_more_than_a_tap(table, board)
+  }
 
   @question = @question_after(board)
   @ended = @ended_after(board)
@@ -520,14 +386,28 @@ fn Referee.look_for_move(
     return if replace(edit @is_disturbed, false) { :restored } else { none }
   }
 
-  // The question stays up during a tap.
-  if @question is some(asked) and not (is_settled and board == asked.board) { return none }
+  if @question is some(asked) and asked.stays_up(board, is_settled) { return none }
 
   tapped = @question?.tapped else 0
   seen = Evidence { position: @position, board, lifted: @lifted_for(board), tapped }
   found = survey(table, seen)
   prove if decides and before.has_tapped_move(table, board) { tapped != 0 and found.picked == 1 }
-  if is_settled and found.fitting > 0 { return @accept_or_ask(table, replies, found, seen) }
+  if is_settled and found.fitting > 0 {
+    match @verdict(table, replies, found, seen) {
+      :accept_tapped => {
+        @accept(board)
+        return :accepted(found.index)
+      }
+      :accept_unasked => {
+        @accept(board, @interruption())
+        return :accepted(found.index)
+      }
+      :ask => @ask(found, seen, @pending_for(table, found))
+      :ask_aside => @ask(found, seen, @pending)
+    }
+
+    return none
+  }
 
   @question = none
   if is_settled and found.possible == 0 {
@@ -582,6 +462,11 @@ fn Question.after(self, board: Squares, touched_while: Alertness) -> Question? {
   } else {
     none
   }
+}
+
+// Whether nothing can be decided yet, because a tapped piece is off or has only just been put back.
+fn Question.stays_up(self, board: Squares, is_settled: Bool) -> Bool {
+  board != @board or not is_settled
 }
 
 // A tap that's under way carries on, even if the board has dozed since it began.
@@ -672,33 +557,6 @@ fn Referee.needs_answer(self, replies: [Move], board: Squares) -> Bool {
     or (@pending?.board == board and @answerable(replies) is not none)
     or @is_retracing(board)
     or @is_slow_waking_tap(board)
-}
-
-fn Referee.accept_or_ask(
-  edit self,
-  table: [Move],
-  replies: [Move],
-  found: Survey,
-  seen: Evidence,
-) -> Event? {
-  proved require @may_ask(found, seen)
-  proved require if found.picked > 0 { 0 <= found.index < table.size }
-  proved require if found.fitting > 0 { found.last_fit.fits(@position, seen.board, seen.lifted) }
-
-  match @verdict(table, replies, found, seen) {
-    :accept_tapped => {
-      @accept(seen.board)
-      return :accepted(found.index)
-    }
-    :accept_unasked => {
-      @accept(seen.board, @interruption())
-      return :accepted(found.index)
-    }
-    :ask => @ask(found, seen, @pending_for(table, found))
-    :ask_aside => @ask(found, seen, @pending)
-  }
-
-  none
 }
 
 // Asks the mover about the moves that fit. Takes the move that's to be pending meanwhile.

@@ -46,19 +46,7 @@ fn Referee.notice(edit self, board: Squares) {
 
   claim if before.has_glimpsed(board) { @has_glimpsed(board) }
   claim if before.is_wide_awake() { @is_wide_awake() }
-  claim identical(self, Referee { ..before, pending: @pending, answered: @answered })
-  claim @answered
-    == if board == @position and before.answered_but_taken_back() is not none {
-      none
-    } else {
-      before.answered
-    }
-
-  claim @keeps_pending(before, board)
-  claim if before.pending is some(was) and @pending is some(kept) {
-    kept.question
-      == if was.question is some(asked) { asked.after(board, @touched_while) } else { none }
-  }
+  claim @has_noticed(before, board)
 
   if board == @position and @answered_but_taken_back() is not none { @answered = none }
 
@@ -89,17 +77,6 @@ fn Referee.has_asked_aside(self, board: Squares) -> Bool {
   @asked.is_to_mover_about(board) and @pending is some(pending) and pending.board != board
 }
 
-// Whether a settled board fits one of the mover's moves, or is a take-back.
-fn Referee.is_for_mover(self, table: [Move], replies: [Move], board: Squares) -> Bool {
-  lifted = @lifted_for(board)
-  table.any(move => move.fits(@position, board, lifted))
-    or (@looks_like_take_back(table, board) and not @may_be_reply(table, replies, board))
-}
-
-fn Referee.looks_like_take_back(self, table: [Move], board: Squares) -> Bool {
-  @is_way_back(board) and not table.any(move => move.explains(@position, board))
-}
-
 // Whether the board is half of a tap on a reply, or the end of one that picks a reply.
 fn Referee.is_tapping_reply(self, pending: Pending, replies: [Move], board: Squares) -> Bool {
   asked = pending.question else return false
@@ -116,7 +93,7 @@ fn Referee.reply_evidence(self, pending: Pending, board: Squares) -> Evidence {
   Evidence { position: pending.board, board, lifted, tapped: pending.question?.tapped else 0 }
 }
 
-// Returns whether the pending move was accepted.
+// Reads the board as the opponent's doing. Returns whether the pending move was accepted.
 fn Referee.look_for_reply(
   edit self,
   table: [Move],
@@ -188,7 +165,7 @@ fn Referee.look_for_reply(
 
   // The question stays up during a tap. Going by the mover's moves then could end the pending one,
   // and with it any hope of a repeat.
-  if pending.question is some(asked) and not (is_settled and board == asked.board) {
+  if pending.question is some(asked) and asked.stays_up(board, is_settled) {
     ends = is_settled
       and pending.is_more_than_a_tap(asked, replies, board)
       and not @is_for_mover(table, replies, board)
