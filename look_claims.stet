@@ -18,7 +18,7 @@ spec fn Referee.accepts_only_if_sure(
   // A move is accepted by a tap, or because it's the only one that explains the board.
   if @position == board {
     if before.question?.board == board { return before.is_picked(table, board, index) }
-    return before.is_plain(table, board, index)
+    return before.is_only_move(table, board, index)
       and not before.was_asked(replies, board)
       and not before.is_like_reply(table, replies, board)
   }

@@ -13,6 +13,8 @@ import ./rhythm { Change, Rhythm }
 import ./sensor { Sensor }
 import ./survey { find_unplayable }
 
+part board_words
+
 pub type Squares = moves.Squares
 pub type Move = moves.Move
 pub type Span = sensor.Span
@@ -290,195 +292,3 @@ pub fn Board.choose(edit self, table: [Move], index: Int) fails ChoiceError {
 
 // Returns the square with a name from "a1" to "h8". a1 is bit 0, h1 is bit 7 and h8 is bit 63.
 pub fn square_named(name: Str) -> Squares? { moves.square_named(name) }
-
-// The rest of this file is the vocabulary of the claims here and in proved.stet. It's never
-// compiled.
-
-pub spec fn Board.scan(self) -> Squares { @sensor.scan }
-
-pub spec fn Board.settings(self) -> Settings {
-  Settings {
-    notice_time: @notice_time,
-    settle_time: @sensor.settle_time,
-    allows_take_back: @referee.allows_take_back,
-    doze_time: @doze.doze_time,
-  }
-}
-
-pub spec fn Board.settle_time(self) -> Span { @sensor.settle_time }
-
-// Whether nothing has been lifted, asked or taken back in this turn.
-pub spec fn Board.is_new_turn(self) -> Bool {
-  @lifted() == 0 and @asked_about() is none and @undone() is none
-}
-
-pub spec fn Board.has_noticed(self) -> Bool { @sensor.still_for >= @notice_time }
-
-pub spec fn Board.has_settled(self) -> Bool { @sensor.still_for >= @sensor.settle_time }
-
-pub spec fn Board.has_unrest(
-  self,
-  squares: Squares,
-  time: Duration,
-  seconds: Int,
-  is_counted: Bool,
-) -> Bool {
-  @sensor.has_unrest(squares, time, seconds, is_counted)
-}
-
-pub spec fn Board.fewest_changes(self, square: Squares) -> Int { @sensor.fewest_changes(square) }
-
-pub spec fn Board.most_busy_seconds(self) -> Int { @sensor.most_busy_seconds() }
-
-pub spec fn Board.still_for(self) -> Span { @sensor.still_for }
-
-// The squares that have changed since the board was last settled.
-pub spec fn Board.restless(self) -> Squares { @sensor.restless() }
-
-internal spec fn Board.rhythm(self) -> Rhythm { @rhythm }
-
-// The pieces to tap in the open question, whether it's about a move or a reply.
-pub spec fn Board.blinking(self) -> Squares {
-  if @asked_about() is none { @reply_taps() } else { @taps() }
-}
-
-pub spec fn Board.blink_time(self) -> Duration { @cues.blink_time }
-
-// The lights of the last report, and how much longer they have to stay as they are.
-pub spec fn Board.lights(self) -> Squares { @cues.lights }
-
-pub spec fn Board.hold_left(self) -> Duration { @cues.hold_left }
-
-pub spec fn Board.is_disturbed(self) -> Bool { @referee.is_disturbed }
-
-pub spec fn Board.allows_take_back(self) -> Bool { @referee.allows_take_back }
-
-// The position that putting the pieces back would return to.
-pub spec fn Board.previous(self) -> Squares? { @referee.previous }
-
-// The board that the turn's move had left, if that move was taken back.
-pub spec fn Board.undone(self) -> Squares? { @referee.undone }
-
-// The position's squares that have been seen empty since the board last showed the position.
-pub spec fn Board.lifted(self) -> Squares { @referee.lifted }
-
-// The scan that the open question is about, and the square that has been lifted to answer it.
-pub spec fn Board.asked_about(self) -> Squares? { @referee.question?.board }
-
-pub spec fn Board.tapped(self) -> Squares { @referee.question?.answer() else 0 }
-
-// The same square, even if its tap only wakes the board, and how alert the board was as that began.
-pub spec fn Board.handled(self) -> Squares { @referee.question?.tapped else 0 }
-
-internal spec fn Board.tapped_while(self) -> Alertness {
-  @referee.question?.tapped_while else :awake
-}
-
-pub spec fn Board.taps(self) -> Squares { @referee.question?.taps else 0 }
-
-// Whether the open question is being asked again because a slow tap ended it.
-pub spec fn Board.is_repeat(self) -> Bool { @referee.question?.is_repeat == true }
-
-// The board of a question that a slow tap has just ended, and the piece that's yet to be put back.
-pub spec fn Board.ended_about(self) -> Squares? { @referee.ended?.board }
-
-pub spec fn Board.missing(self) -> Squares { @referee.ended?.missing else 0 }
-
-// The squares that counted as lifted when the open question was asked.
-pub spec fn Board.asked_on(self) -> Squares { @referee.question?.lifted else 0 }
-
-// The squares that would count as lifted, if the board settled on this scan.
-pub spec fn Board.lifted_for(self, scan: Squares) -> Squares {
-  @referee.evidence_after(scan).lifted
-}
-
-// Whether the move would fit, if the board settled on this scan.
-pub spec fn Board.would_fit(self, move: Move, scan: Squares) -> Bool {
-  @referee.evidence_after(scan).fits(move)
-}
-
-// The board that the pending move leaves, and its squares that count as lifted for the replies.
-pub spec fn Board.pending_board(self) -> Squares? { @referee.pending?.board }
-
-pub spec fn Board.reply_lifted(self) -> Squares { @referee.pending?.lifted else 0 }
-
-// The scan that the open question about a reply is about, its blinking pieces, and the one that has
-// been lifted. The words above are only about questions to the mover.
-pub spec fn Board.reply_asked_about(self) -> Squares? { @referee.pending?.question?.board }
-
-pub spec fn Board.reply_taps(self) -> Squares { @referee.pending?.question?.taps else 0 }
-
-pub spec fn Board.reply_tapped(self) -> Squares { @referee.pending?.question?.answer() else 0 }
-
-pub spec fn Board.reply_handled(self) -> Squares { @referee.pending?.question?.tapped else 0 }
-
-// The board that was last asked about, while a move is pending.
-pub spec fn Board.last_asked(self) -> Squares? { @referee.pending.map(_ => @referee.asked.board) }
-
-// The same with or without a pending move, or the position if that has shown since.
-pub spec fn Board.remembered(self) -> Squares { @referee.asked.board }
-
-// The board that had last been asked about when a move was accepted unasked. That's the last move,
-// or the one that was taken back.
-pub spec fn Board.interrupted(self) -> Squares? { @referee.interrupted?.asked.board }
-
-pub spec fn Board.is_repairing(self) -> Bool { @referee.is_repairing() }
-
-// The board of the move that a reply accepted, while that can still be taken back.
-pub spec fn Board.answered(self) -> Squares? {
-  move = try @referee.answered
-  if move.is_taken_back { none } else { move.board }
-}
-
-pub spec fn Board.shows_answered_move(self, scan: Squares) -> Bool {
-  scan == @position() and @answered() == scan
-}
-
-// The position that the answered move was made in.
-pub spec fn Board.answered_from(self) -> Squares? { @referee.answered?.position }
-
-// The answered move's board, if it has been taken back since the board last showed the position.
-pub spec fn Board.answered_but_taken_back(self) -> Squares? {
-  @referee.answered_but_taken_back()?.board
-}
-
-// That board, if a bump may have taken the move back with a reply that left this scan.
-pub spec fn Board.bumped_from(self, scan: Squares) -> Squares? { @referee.bumped_from(scan)?.board }
-
-// Whether the scan is that board, or on the way from there to such a reply.
-pub spec fn Board.is_retracing(self, scan: Squares) -> Bool { @referee.is_retracing(scan) }
-
-// Whether there's nothing more to make of the latest scan.
-pub spec fn Board.is_at_rest(self, table: [Move], replies: [Move]) -> Bool {
-  @has_settled() and @referee.is_at_rest(table, replies, @scan())
-}
-
-internal spec fn Board.alertness(self) -> Alertness { @doze.alertness }
-
-pub spec fn Board.is_dozing(self) -> Bool { @doze.is_dozing() }
-
-// The time that counts toward dozing, or none if the count begins at the next scan.
-pub spec fn Board.idle_for(self) -> Span? { @doze.idle_for }
-
-// Whether the scan leaves a dozing board as it is, and so isn't looked at.
-pub spec fn Board.dozes_through(self, scan: Squares) -> Bool { @is_dozing() and scan == @scan() }
-
-// How alert the board was when it changed to this scan, or would be if it did so next.
-internal spec fn Board.touched_while(self, scan: Squares) -> Alertness {
-  if scan == @scan() { @doze.touched_while } else { @doze.alertness }
-}
-
-pub spec fn Board.is_slow_waking_tap(self, scan: Squares) -> Bool {
-  @referee.is_slow_waking_tap(scan)
-}
-
-// Whether there's no trace of a doze.
-pub spec fn Board.is_wide_awake(self) -> Bool {
-  @doze.alertness == :awake and @doze.touched_while == :awake and @referee.is_wide_awake()
-}
-
-// Whether the game, the prompt, any question and all that has been seen are the same.
-pub spec fn Board.has_same_play(self, other: Board) -> Bool { identical(@referee, other.referee) }
-
-// The prompt, unless a wobble hides it.
-pub spec fn Board.referee_prompt(self) -> Prompt { @referee.prompt }

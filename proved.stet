@@ -38,7 +38,7 @@ spec fn lacks_blinking_piece(board: Board, scan: Squares) -> Bool {
 }
 
 spec fn is_answer(board: Board, scan: Squares) -> Bool {
-  board.asked_about() == scan and board.tapped() != 0
+  board.asked_about() == scan and board.answering_tap() != 0
 }
 
 // Whether the scan is either half of a tap on a reply that's being asked about.
@@ -49,7 +49,7 @@ spec fn is_tapping_reply(board: Board, scan: Squares) -> Bool {
 }
 
 spec fn is_reply_answer(board: Board, scan: Squares) -> Bool {
-  board.reply_asked_about() == scan and board.reply_tapped() != 0
+  board.reply_asked_about() == scan and board.reply_answering_tap() != 0
 }
 
 // Whether a move is pending, and has replies that aren't ignored.
@@ -72,7 +72,7 @@ spec fn is_like_reply(board: Board, scan: Squares, table: [Move], replies: [Move
 
 // Whether the scan is the position before the last move, or the board that was being asked about
 // when that move was accepted unasked.
-spec fn is_way_back(board: Board, scan: Squares) -> Bool {
+spec fn is_earlier_board(board: Board, scan: Squares) -> Bool {
   board.previous() is some(previous) and (scan == previous or board.interrupted() == scan)
 }
 
@@ -175,17 +175,19 @@ pub fn never_guesses(
     every each in 0..table.size {
       (each == index)
         == (before.would_fit(table[each], scan)
-          and (table[each].to & before.tapped()) == before.tapped())
+          and (table[each].to & before.answering_tap()) == before.answering_tap())
     }
   }
 
   // A tap is only made by lifting one piece from the board that was asked about.
-  claim if succeeds and board.tapped() != 0 and board.tapped() != before.tapped() {
+  claim if succeeds
+      and board.answering_tap() != 0
+      and board.answering_tap() != before.answering_tap() {
     board.has_noticed()
       and if changes_game(result.event) {
-        before.reply_asked_about() == scan and board.tapped() == before.reply_tapped()
+        before.reply_asked_about() == scan and board.answering_tap() == before.reply_answering_tap()
       } else {
-        may_be_tapping(before, scan) and before.asked_about() == scan ^ board.tapped()
+        may_be_tapping(before, scan) and before.asked_about() == scan ^ board.answering_tap()
       }
   }
 
@@ -291,7 +293,7 @@ pub fn always_responds(
       and not is_tapping_reply(before, scan)
       and table.any(
         move => before.would_fit(move, scan)
-          and (move.to & before.lifted() & ~before.asked_on()) != 0
+          and (move.to & before.lifted() & ~before.question_lifted()) != 0
       ) {
     result.event is some(:accepted(_)) or board.asked_about() == scan
   }
@@ -303,16 +305,17 @@ pub fn always_responds(
       and is_new_board
       and table.all(move => not move.explains(position, scan))
       and not is_like_reply(before, scan, table, replies) {
-    if is_way_back(before, scan) and has_landing(position, scan) {
+    if is_earlier_board(before, scan) and has_landing(position, scan) {
       result.event == :taken_back
     } else {
       result.prompt.kind == :repair
     }
   }
 
-  spec glimpsed = (before.lifted() | (position & ~scan)) & ~before.asked_on()
+  spec glimpsed = (before.lifted() | (position & ~scan)) & ~before.question_lifted()
   prove if table.any(
-    move => before.would_fit(move, scan) and (move.to & before.lifted() & ~before.asked_on()) != 0
+    move => before.would_fit(move, scan)
+      and (move.to & before.lifted() & ~before.question_lifted()) != 0
   ) {
     evidence(before, scan).lands_among(table, glimpsed)
   }
@@ -333,7 +336,7 @@ pub fn ends_few_questions(
   spec seen = evidence(before, scan)
   spec missing = scan ^ (before.asked_about() else scan)
   spec is_tapping = missing.is_power_of_two() and (missing & before.taps()) != 0
-  spec glimpsed = (before.lifted() | (before.position() & ~scan)) & ~before.asked_on()
+  spec glimpsed = (before.lifted() | (before.position() & ~scan)) & ~before.question_lifted()
   spec would_end = is_tapping
     and ((seen.has_own_meaning(table) and not before.is_repeat())
       or seen.lands_among(table, glimpsed))
@@ -365,7 +368,7 @@ pub fn ends_few_questions(
       or (board.asked_about() == scan and before.ended_about() == scan)
       or (board.asked_about() == scan
         and before.asked_about() == scan
-        and before.handled() != 0
+        and before.any_tap() != 0
         and before.tapped_while() != :dozing)
   }
 
@@ -439,11 +442,7 @@ fn wait_once(
 }
 
 spec fn repair_goal(board: Board, table: [Move], replies: [Move]) -> Squares {
-  if follows_replies(board, table, replies) and board.last_asked() is some(asked) {
-    asked
-  } else {
-    board.position()
-  }
+  if follows_replies(board, table, replies) { board.last_asked() } else { board.position() }
 }
 
 pub fn putting_back_restores(
@@ -501,7 +500,7 @@ pub fn putting_back_restores(
       some(:accepted(_)) => board.previous()
         == if before.allows_take_back() { some(position) } else { none }
       some(:taken_back) if scan == position => before.answered() == scan
-      some(:taken_back) => is_way_back(before, scan)
+      some(:taken_back) => is_earlier_board(before, scan)
         and before.previous() == board.position()
         and board.previous() is none
       else => board.previous() == before.previous()
@@ -522,7 +521,7 @@ pub fn putting_back_restores(
   report
 }
 
-// `would_fit` goes by `lifted`, `asked_on` and `undone`, so this says just what those hold.
+// `would_fit` goes by `lifted`, `question_lifted` and `undone`, so this says just what those hold.
 pub fn keeps_the_evidence(
   edit board: Board,
   scan: Squares,
@@ -554,8 +553,8 @@ pub fn keeps_the_evidence(
       and board.asked_about() is some(asked)
       and board.undone() != asked
       and not is_by_reply(before, result.event, board) {
-    kept = if before.asked_about() == asked { before.asked_on() } else { 0 }
-    board.asked_on()
+    kept = if before.asked_about() == asked { before.question_lifted() } else { 0 }
+    board.question_lifted()
       == if scan == asked and board.has_settled() { kept | board.lifted() } else { kept }
   }
 
@@ -575,7 +574,7 @@ pub fn keeps_the_evidence(
       and board.asked_about() == scan
       and board.has_settled()
       and not changes_game(report.event) {
-    board.asked_on() == before.lifted_for(scan)
+    board.question_lifted() == before.lifted_for(scan)
   }
 
   report

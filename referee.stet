@@ -3,12 +3,13 @@ import ./doze { Alertness }
 import ./moves { Move, Squares, is_between }
 import ./survey { Evidence, Survey, survey, survey_replies }
 
-part asked, look_claims, looks, replies, turns
+part asked, look_claims, referee_words, replies, turns
 
 pub type Event =
   // The move at this index of the table was made.
   | accepted(Int)
-  // Undo the last accepted move. It has been put back, or the reply that answered it has.
+  // Undo the last accepted move. It has been put back, or the reply that answered it has. Or else
+  // the board is back at a question that the move interrupted, which the next scan asks again.
   | taken_back
   // The pieces have been set up, or put back after a repair prompt. The game hasn't changed.
   | restored
@@ -290,7 +291,7 @@ fn Referee.is_for_opponent(
 ) -> Bool {
   if board == @position { return false }
   if @question_after(board) is some(asked) and asked.stays_up(board, is_settled) { return false }
-  if @is_tapping_reply(pending, replies, board) { return true }
+  if @has_tap_on_reply(pending, replies, board) { return true }
   not (is_settled and @is_for_mover(table, replies, board))
 }
 
@@ -343,7 +344,7 @@ fn Referee.look_for_move(
     if before.question?.board == board {
       before.is_picked(table, board, index)
     } else {
-      not was_asked and not is_like_reply and before.is_plain(table, board, index)
+      not was_asked and not is_like_reply and before.is_only_move(table, board, index)
     }
   }
 

@@ -78,7 +78,7 @@ fn Referee.has_asked_aside(self, board: Squares) -> Bool {
 }
 
 // Whether the board is half of a tap on a reply, or the end of one that picks a reply.
-fn Referee.is_tapping_reply(self, pending: Pending, replies: [Move], board: Squares) -> Bool {
+fn Referee.has_tap_on_reply(self, pending: Pending, replies: [Move], board: Squares) -> Bool {
   asked = pending.question else return false
   asked.board != board
     or (asked.tapped != 0 and survey_replies(replies, @reply_evidence(pending, board)).picked == 1)
@@ -111,7 +111,7 @@ fn Referee.look_for_reply(
   proved require not @is_half_a_tap(board)
   proved require if pending.question is some(asked) { asked.after(board, @touched_while) == asked }
 
-  proved require @is_tapping_reply(pending, replies, board)
+  proved require @has_tap_on_reply(pending, replies, board)
     or not (is_settled and @is_for_mover(table, replies, board))
 
   claim if before.has_glimpsed(board) { @has_glimpsed(board) }
@@ -265,7 +265,7 @@ pub fn Referee.make_pending_again(edit self, table: [Move], board: Squares) -> B
   answered = @bumped_from(board) else return false
 
   // If only a reply to the pending move keeps this from being a take-back, that move has to stay.
-  if @is_asking() or @looks_like_take_back(table, board) { return false }
+  if @has_unfinished_question() or @looks_like_take_back(table, board) { return false }
 
   index = table.find_where(
     move => move.after(@position) == answered.board and move.to == answered.to
@@ -280,7 +280,7 @@ pub fn Referee.make_pending_again(edit self, table: [Move], board: Squares) -> B
 }
 
 // Whether any question is open, or may yet be repeated.
-fn Referee.is_asking(self) -> Bool {
+fn Referee.has_unfinished_question(self) -> Bool {
   @question is not none or @pending?.question is not none or @ended is not none
 }
 

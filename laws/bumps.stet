@@ -73,7 +73,7 @@ spec fn is_mended(board: Board, game: Game, turns: Turns, home: Squares) -> Bool
 
     // Or the board is asking about it, with no need to act out a capture again.
     :one_back => board.asked_about() == home
-      and board.tapped() == 0
+      and board.answering_tap() == 0
       and 0 <= turns.last < turns.earlier.size
       and board.fits(turns.earlier[turns.last])
 
@@ -132,7 +132,7 @@ spec fn is_on_track(board: Board, game: Game, turns: Turns, home: Squares) -> Bo
 // A board that's only being put right never comes back to one that was asked about.
 spec fn is_untapped(board: Board, home: Squares) -> Bool {
   if board.asked_about() is some(asked) {
-    is_between(board.scan(), asked, home) and (board.tapped() == 0 or board.scan() != asked)
+    is_between(board.scan(), asked, home) and (board.answering_tap() == 0 or board.scan() != asked)
   }
 }
 
@@ -143,7 +143,7 @@ spec fn is_away(board: Board, home: Squares) -> Bool {
     and is_between(board.scan(), board.position(), home)
     and (board.lifted() & (home | board.scan())) == 0
     and if board.asked_about() is some(asked) {
-      (board.taps() & ~home) == 0 and (asked == home or (board.asked_on() & asked) == 0)
+      (board.taps() & ~home) == 0 and (asked == home or (board.question_lifted() & asked) == 0)
     }
 }
 
@@ -199,9 +199,9 @@ proof fn stays_on_track(
   between_bits(scan, before.scan(), before.asked_about() else 0, home)
   between_bits(scan, scan, scan, home)
   lifted_bits(scan, before.scan(), position, home, before.lifted())
-  taps_bits(scan, position, home, board.taps(), board.asked_on())
+  taps_bits(scan, position, home, board.taps(), board.question_lifted())
   tapped_bits(scan, before.asked_about() else 0, home, before.taps())
-  kept_bits(scan, before.lifted(), before.asked_on(), position, home)
+  kept_bits(scan, before.lifted(), before.question_lifted(), position, home)
 }
 
 // Each scan is between the one before it and `home`. These say what follows from that, bit by bit.

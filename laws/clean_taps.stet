@@ -21,7 +21,7 @@ pub fn clean_taps_are_enough(
   spec seen = evidence(old board, scan)
   prompt = asks_for_taps(edit board, table, scan, elapsed, replies).prompt
   spec asking = board
-  spec var is_clean = is_asking(old board, scan, board, prompt)
+  spec var is_clean = asks_mover(old board, scan, board, prompt)
     and square.is_power_of_two()
     and (prompt.lift & square) != 0
     and not board.is_dozing()
@@ -32,7 +32,7 @@ pub fn clean_taps_are_enough(
     invariant if is_clean {
       is_tapping(asking, board, table, scan, square)
         and board.position() == seen.position
-        and board.asked_on() == seen.lifted
+        and board.question_lifted() == seen.lifted
         and if done == 0 {
           awaits_lift(board, scan) and taps == Taps {} and touches.first()?.is_lifted == true
         } else {
@@ -88,7 +88,7 @@ spec fn awaits_lift(board: Board, asked: Squares) -> Bool {
   board.scan() == asked
     and board.has_settled()
     and board.restless() == 0
-    and board.handled() == 0
+    and board.any_tap() == 0
     and board.alertness() == :awake
 }
 
@@ -97,9 +97,9 @@ spec fn has_tapped(board: Board, asked: Squares, square: Squares, taps: Taps) ->
   (is_lifted or (board.scan() == asked and not board.has_settled()))
     and taps.count >= 1
     and (if is_lifted and taps.count == 1 and not board.has_noticed() {
-      board.handled() == 0 and board.touched_while(board.scan()) == :awake
+      board.any_tap() == 0 and board.touched_while(board.scan()) == :awake
     } else {
-      board.tapped() == square
+      board.answering_tap() == square
     })
     and (if taps.count > 1 or (not is_lifted and board.has_noticed()) { board.is_repeat() })
     and if board.has_settled() { board.restless() == 0 } else { is_excused(board, square, taps) }
@@ -144,7 +144,7 @@ fn tap_once(
     follows_return(before, board, result, table, asked, square)
   }
 
-  proof tap_bits(before.position(), before.lifted(), before.asked_on(), asked, square)
+  proof tap_bits(before.position(), before.lifted(), before.question_lifted(), asked, square)
   proof return_bits(asked, square, 0)
   report = board.step_with_replies(scan.squares, scan.elapsed, table, replies)
   spec is_calm = applies and report.prompt.kind != :wobbling
@@ -154,7 +154,7 @@ fn tap_once(
   prove if is_held {
     not evidence(before, scan.squares).lands_among(
       table,
-      (before.lifted() | (before.position() & ~scan.squares)) & ~before.asked_on(),
+      (before.lifted() | (before.position() & ~scan.squares)) & ~before.question_lifted(),
     )
   }
 
@@ -182,10 +182,10 @@ spec fn follows_lift(
   not changes_game(report.event)
     and is_same_question(before, board, asked)
     and board.is_repeat() == before.is_repeat()
-    and if board.has_noticed() and before.handled() != square {
-      board.handled() == square and board.tapped_while() == before.touched_while(board.scan())
+    and if board.has_noticed() and before.any_tap() != square {
+      board.any_tap() == square and board.tapped_while() == before.touched_while(board.scan())
     } else {
-      board.handled() == before.handled() and board.tapped_while() == before.tapped_while()
+      board.any_tap() == before.any_tap() and board.tapped_while() == before.tapped_while()
     }
 }
 
@@ -197,11 +197,11 @@ spec fn follows_return(
   asked: Squares,
   square: Squares,
 ) -> Bool {
-  if report.prompt.kind == :wobbling or before.tapped() != square { return true }
+  if report.prompt.kind == :wobbling or before.answering_tap() != square { return true }
   if board.has_settled() { return answers_tap(report.event, before, table, asked) }
   report.event is none
     and is_same_question(before, board, asked)
-    and board.tapped() == square
+    and board.answering_tap() == square
     and board.is_repeat() == (before.is_repeat() or board.has_noticed())
 }
 
@@ -246,7 +246,7 @@ proof fn keeps_tapping(
   claim held != asked or square == 0
   claim if applies { report.prompt.kind != :wobbling }
   claim if applies and is_done {
-    answers_tap(report.event, before, table, asked) and before.tapped() == square
+    answers_tap(report.event, before, table, asked) and before.answering_tap() == square
   }
 
   claim if applies and not is_done {

@@ -100,14 +100,14 @@ pub fn only_a_seen_tap_answers(
   // A lift only begins an answer if the board was awake, and had settled since any doze.
   claim if succeeds
       and not changes_game(result.event)
-      and board.tapped() != 0
-      and board.tapped() != before.tapped() {
+      and board.answering_tap() != 0
+      and board.answering_tap() != before.answering_tap() {
     before.touched_while(scan) == :awake
   }
 
   claim if succeeds
-      and board.reply_tapped() != 0
-      and board.reply_tapped() != before.reply_tapped() {
+      and board.reply_answering_tap() != 0
+      and board.reply_answering_tap() != before.reply_answering_tap() {
     before.touched_while(scan) == :awake
   }
 
@@ -143,7 +143,7 @@ pub fn a_tap_only_wakes(
   spec seen = evidence(old board, scan)
   prompt = asks_for_taps(edit board, table, scan, elapsed, replies).prompt
   spec asking = board
-  spec is_dark = is_asking(old board, scan, board, prompt)
+  spec is_dark = asks_mover(old board, scan, board, prompt)
     and square.is_power_of_two()
     and (prompt.lift & square) != 0
     and remembers_evidence(board, scan)
@@ -210,7 +210,7 @@ spec fn awaits_question(board: Board, table: [Move], asked: Squares, square: Squ
     and table.any(move => board.would_fit(move, asked))
     and is_calm_rest(board, asked)
     and if board.asked_about() == asked {
-      board.tapped() == 0
+      board.answering_tap() == 0
     } else {
       is_returning(board, asked, square)
         and (square & asked) == square
@@ -237,14 +237,14 @@ fn wake_once(
 
   proof return_bits(asked, square, before.taps())
   proof repeat_bits(before.lifted(), before.position() & ~asked)
-  proof evidence_bits(before.position() & ~asked, before.lifted(), before.asked_on())
+  proof evidence_bits(before.position() & ~asked, before.lifted(), before.question_lifted())
   prove if applies { table.any(move => move.explains(before.position(), asked)) }
   event = board.step_with_replies(asked, wait.elapsed, table, wait.replies).event
   prove if applies { is_calm_rest(board, asked) }
   prove if applies { event is not some(:accepted(_)) }
   prove if applies { event is none }
   prove if applies and (board.has_settled() or before.asked_about() == asked) {
-    board.asked_about() == asked and board.tapped() == 0
+    board.asked_about() == asked and board.answering_tap() == 0
   }
 
   prove if applies { board.lifted_for(asked) == before.lifted_for(asked) }

@@ -22,7 +22,7 @@ pub fn remembers_the_question(
       and is_watched
       and not changes_game(result.event)
       and (is_questioned(board) or shows_position(board)) {
-    board.remembered() == scan
+    board.last_asked() == scan
   }
 
   claim if succeeds
@@ -30,8 +30,8 @@ pub fn remembers_the_question(
       and not is_questioned(board)
       and not shows_position(board)
       and not is_pending_again(before, board) {
-    board.remembered() == before.remembered()
-      or (before.remembered() == scan
+    board.last_asked() == before.last_asked()
+      or (before.last_asked() == scan
         and follows_replies(before, table, replies)
         and not is_stage_of_reply(before, scan, replies))
   }
@@ -41,8 +41,8 @@ pub fn remembers_the_question(
     is_interrupted = board.position() == scan
       and not is_answer(before, scan)
       and before.allows_take_back()
-      and before.remembered() != before.position()
-    board.interrupted() == if is_interrupted { some(before.remembered()) } else { none }
+      and before.last_asked() != before.position()
+    board.interrupted() == if is_interrupted { some(before.last_asked()) } else { none }
   }
 
   claim if succeeds and not changes_game(result.event) {

@@ -22,22 +22,22 @@ fn scan_once(edit board: Board, scan: Squares, elapsed: Span, table: [Move]) -> 
   claim if succeeds and not changes_game(result) { is_waiting(old board, board) }
   claim if succeeds and not is_watched { result is none and has_dozed_on(old board, board) }
   claim if succeeds and is_watched and not changes_game(result) {
-    follows_question(old board, board)
+    keeps_or_asks_question(old board, board)
   }
 
   claim if succeeds and is_watched and not changes_game(result) and board.has_settled() {
-    has_responded(old board, board, table)
+    leaves_nothing_to_do(old board, board, table)
   }
 
   event = board.step(scan, elapsed, table).event
 
   // These keep the proofs about a new turn and about the question quick.
-  prove if changes_game(event) and board.position() == scan { begins_turn(old board, board) }
+  prove if changes_game(event) and board.position() == scan { is_fresh_turn(old board, board) }
 
   prove if board.asked_about() is some(asked) and not (asked == scan and board.has_settled()) {
     (old board).asked_about() == asked
       and board.taps() == (old board).taps()
-      and board.asked_on() == (old board).asked_on()
+      and board.question_lifted() == (old board).question_lifted()
   }
 
   event
@@ -53,12 +53,12 @@ spec fn is_step(before: Board, board: Board, event: Event?, table: [Move]) -> Bo
       some(:accepted(index)) => is_accepting(before, board, table, index)
       some(:taken_back) => is_taking_back(before, board)
       some(:restored) | none => is_waiting(before, board)
-        and follows_question(before, board)
-        and if board.has_settled() { has_responded(before, board, table) }
+        and keeps_or_asks_question(before, board)
+        and if board.has_settled() { leaves_nothing_to_do(before, board, table) }
     }
 }
 
-spec fn begins_turn(before: Board, board: Board) -> Bool {
+spec fn is_fresh_turn(before: Board, board: Board) -> Bool {
   board.position() == board.scan()
     and board.scan() != before.position()
     and board.lifted() == 0
@@ -67,7 +67,7 @@ spec fn begins_turn(before: Board, board: Board) -> Bool {
 }
 
 spec fn is_accepting(before: Board, board: Board, table: [Move], index: Int) -> Bool {
-  begins_turn(before, board)
+  is_fresh_turn(before, board)
     and 0 <= index < table.size
     and table[index].after(before.position()) == board.scan()
     and board.undone() is none
@@ -79,7 +79,7 @@ spec fn is_accepting(before: Board, board: Board, table: [Move], index: Int) -> 
 }
 
 spec fn is_taking_back(before: Board, board: Board) -> Bool {
-  (begins_turn(before, board)
+  (is_fresh_turn(before, board)
       or (gives_back(before, :taken_back, board)
         and board.asked_about() is none
         and board.scan() != board.position()))
@@ -97,28 +97,28 @@ spec fn is_waiting(before: Board, board: Board) -> Bool {
       or board.lifted() == before.lifted() | (before.position() & ~board.scan()))
 }
 
-spec fn follows_question(before: Board, board: Board) -> Bool {
+spec fn keeps_or_asks_question(before: Board, board: Board) -> Bool {
   scan = board.scan()
   asked = board.asked_about() else return true
   if asked == scan and board.has_settled() and scan != board.position() {
-    board.tapped() == 0
-      and board.asked_on() == before.lifted_for(scan)
-      and (board.taps() & board.position() & ~board.asked_on()) == 0
+    board.answering_tap() == 0
+      and board.question_lifted() == before.lifted_for(scan)
+      and (board.taps() & board.position() & ~board.question_lifted()) == 0
   } else {
     before.asked_about() == asked
       and board.taps() == before.taps()
-      and board.asked_on() == before.asked_on()
-      and (board.tapped() == before.tapped() or scan != asked)
+      and board.question_lifted() == before.question_lifted()
+      and (board.answering_tap() == before.answering_tap() or scan != asked)
       and if scan != asked and board.has_settled() { ((scan ^ asked) & board.taps()) != 0 }
   }
 }
 
-spec fn has_responded(before: Board, board: Board, table: [Move]) -> Bool {
+spec fn leaves_nothing_to_do(before: Board, board: Board, table: [Move]) -> Bool {
   scan = board.scan()
   position = before.position()
   if scan == position { return not board.is_disturbed() }
   is_tapping = board.asked_about() is some(asked) and asked != scan
-  is_way_back = before.previous() == scan and has_landing(position, scan) and not is_tapping
+  may_take_back = before.previous() == scan and has_landing(position, scan) and not is_tapping
   (board.asked_about() is not none or not table.any(move => before.would_fit(move, scan)))
-    and (not is_way_back or table.any(move => move.explains(position, scan)))
+    and (not may_take_back or table.any(move => move.explains(position, scan)))
 }

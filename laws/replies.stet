@@ -29,6 +29,7 @@ spec fn is_asked(board: Board) -> Bool {
 spec fn is_pending_again(before: Board, board: Board) -> Bool {
   board.has_settled()
     and board.pending() != before.pending()
+    and board.pending() is not none
     and board.last_asked() == board.scan()
     and board.pending_board() == before.bumped_from(board.scan())
 }
@@ -192,6 +193,10 @@ pub fn a_reply_is_answer_enough(
   spec is_watched = not before.dozes_through(scan)
   spec start = before.pending_board() else 0
   spec is_reply = follows_replies(before, table, replies) and shows_reply(before, scan, replies)
+  spec ends_repair_at_reply = before.pending() is not none
+    and before.is_repairing()
+    and before.last_asked() == scan
+    and scan != start
 
   // A reply that can be nothing else accepts the pending move, if it hasn't been in doubt before.
   claim if succeeds
@@ -221,7 +226,7 @@ pub fn a_reply_is_answer_enough(
       and board.pending_board() is some(pending)
       and not gives_back(before, result.event, board)
       and not is_pending_again(before, board)
-      and not (before.is_repairing() and before.last_asked() == scan and scan != start) {
+      and not ends_repair_at_reply {
     board.reply_lifted()
       == if scan == pending and board.has_noticed() {
         0

@@ -20,7 +20,7 @@ pub fn a_tap_is_accepted(
 
   spec seen = evidence(old board, scan)
   prompt = asks_for_taps(edit board, table, scan, elapsed, replies).prompt
-  spec is_invited = is_asking(old board, scan, board, prompt)
+  spec is_invited = asks_mover(old board, scan, board, prompt)
     and square.is_power_of_two()
     and (prompt.lift & square) != 0
     and not board.is_dozing()
@@ -35,7 +35,7 @@ pub fn a_tap_is_accepted(
   spec was_noticed = board.scan() == scan ^ square and board.has_noticed()
   spec is_in_time = not (has_limit and board.has_settled())
   prove if is_invited and was_noticed and is_in_time {
-    board.tapped() == square and board.scan() != scan
+    board.answering_tap() == square and board.scan() != scan
   }
 
   outcome = put_back(edit board, table, scan, square, rested)
@@ -69,37 +69,37 @@ pub fn asks_for_taps(
   spec seen = evidence(before, scan)
 
   claim if succeeds and replies.is_empty() and shows_question(before, scan, board, result.prompt) {
-    is_asking(before, scan, board, result.prompt)
+    asks_mover(before, scan, board, result.prompt)
   }
 
   // A piece blinks if just one of the fitting moves lands on its square, and not otherwise. A lone
   // new piece only blinks if no other does.
-  claim if succeeds and is_asking(before, scan, board, result.prompt) {
+  claim if succeeds and asks_mover(before, scan, board, result.prompt) {
     seen.has_taps(table, result.prompt.lift)
   }
 
-  claim if succeeds and is_asking(before, scan, board, result.prompt) {
+  claim if succeeds and asks_mover(before, scan, board, result.prompt) {
     (result.prompt.kind == :confirm) == (table.count(move => seen.fits(move)) == 1)
   }
 
-  claim if succeeds and is_asking(before, scan, board, result.prompt) {
+  claim if succeeds and asks_mover(before, scan, board, result.prompt) {
     board.asked_about() == scan
       and board.taps() == result.prompt.lift
-      and board.asked_on() == seen.lifted
+      and board.question_lifted() == seen.lifted
       and evidence(board, scan) == seen
       and scan != board.position()
-      and board.handled() == 0
+      and board.any_tap() == 0
       and board.tapped_while() == :awake
       and board.alertness() != :waking
   }
 
   report = board.step_with_replies(scan, elapsed, table, replies)
-  spec asks = is_asking(before, scan, board, report.prompt)
+  spec asks = asks_mover(before, scan, board, report.prompt)
   prove if asks { scan != before.position() and not changes_game(report.event) }
   prove if asks { board.asked_about() == scan }
 
-  proof evidence_bits(before.position() & ~scan, before.lifted(), before.asked_on())
-  prove if asks { board.asked_on() == seen.lifted }
+  proof evidence_bits(before.position() & ~scan, before.lifted(), before.question_lifted())
+  prove if asks { board.question_lifted() == seen.lifted }
   report
 }
 
@@ -112,7 +112,7 @@ spec fn shows_question(before: Board, scan: Squares, after: Board, prompt: Promp
 }
 
 // The same, if it's about the mover's moves and not about a reply.
-spec fn is_asking(before: Board, scan: Squares, after: Board, prompt: Prompt) -> Bool {
+spec fn asks_mover(before: Board, scan: Squares, after: Board, prompt: Prompt) -> Bool {
   shows_question(before, scan, after, prompt)
     and after.position() == before.position()
     and after.reply_asked_about() is none
@@ -127,7 +127,7 @@ spec fn may_end(board: Board, table: [Move], held: Squares) -> Bool {
 
 // Whether a tap on the square would pick one move, as the answer to a question about `asked`.
 spec fn awaits_tap(board: Board, table: [Move], asked: Squares, square: Squares) -> Bool {
-  seen = Evidence { position: board.position(), board: asked, lifted: board.asked_on() }
+  seen = Evidence { position: board.position(), board: asked, lifted: board.question_lifted() }
   board.asked_about() == asked
     and asked != board.position()
     and square.is_power_of_two()
@@ -151,8 +151,8 @@ spec fn is_same_question(before: Board, board: Board, asked: Squares) -> Bool {
   board.position() == before.position()
     and board.asked_about() == asked
     and board.taps() == before.taps()
-    and board.asked_on() == before.asked_on()
-    and board.lifted_for(asked) == before.asked_on()
+    and board.question_lifted() == before.question_lifted()
+    and board.lifted_for(asked) == before.question_lifted()
 }
 
 // Scans the board with the piece lifted, and returns the first event that changes the game.
@@ -167,7 +167,7 @@ fn lift(
   spec is_invited = awaits_tap(before, table, asked, square)
     and before.scan() == asked
     and is_calm_lift(before, asked)
-    and before.handled() == 0
+    and before.any_tap() == 0
 
   claim if succeeds and is_invited {
     result is none and is_lifting(before, board, table, asked, square)
@@ -207,9 +207,9 @@ spec fn is_lifting(
       is_same_question(before, board, asked)
         and board.is_repeat() == before.is_repeat()
         and if board.scan() == held and board.has_noticed() {
-          board.handled() == square and board.tapped_while() == before.alertness()
+          board.any_tap() == square and board.tapped_while() == before.alertness()
         } else {
-          board.handled() == 0
+          board.any_tap() == 0
         }
     }
 }
@@ -241,24 +241,28 @@ proof fn keeps_lifting(
     not changes_game(event) and is_lifting(before, board, table, asked, square)
   }
 
-  tap_bits(position, before.lifted(), before.asked_on(), asked, square)
-  tap_bits(position, last.lifted(), before.asked_on(), asked, square)
+  tap_bits(position, before.lifted(), before.question_lifted(), asked, square)
+  tap_bits(position, last.lifted(), before.question_lifted(), asked, square)
   repeat_bits(before.lifted(), position & ~held)
-  half_tap_is_a_stage(Evidence { position, board: asked, lifted: before.asked_on() }, table, square)
+  half_tap_is_a_stage(
+    Evidence { position, board: asked, lifted: before.question_lifted() },
+    table,
+    square,
+  )
   prove if applies { held != asked and is_unfinished(table, position, held) }
   prove if applies { not changes_game(event) }
   prove if applies { has_same_evidence(before, board, held) }
   prove if applies and last.asked_about() == asked {
-    is_half_a_tap(last, asked, held) and may_end(last, table, held) == may_end(before, table, held)
+    is_bare_lift(last, asked, held) and may_end(last, table, held) == may_end(before, table, held)
   }
 }
 
 // Whether the scan lacks just a blinking piece, and shows nothing that the question didn't know.
-spec fn is_half_a_tap(board: Board, asked: Squares, scan: Squares) -> Bool {
+spec fn is_bare_lift(board: Board, asked: Squares, scan: Squares) -> Bool {
   board.asked_about() == asked
     and (scan ^ asked).is_power_of_two()
     and ((scan ^ asked) & board.taps()) != 0
-    and ((board.lifted() | (board.position() & ~scan)) & ~board.asked_on()) == 0
+    and ((board.lifted() | (board.position() & ~scan)) & ~board.question_lifted()) == 0
     and board.most_busy_seconds() <= 1
 }
 
@@ -299,7 +303,7 @@ fn scan_for_taps(edit board: Board, scan: Squares, wait: Wait, table: [Move]) ->
 fn scan_for_endings(edit board: Board, scan: Squares, wait: Wait, table: [Move]) -> Event? {
   spec before = old board
   spec asked = before.asked_about() else 0
-  spec is_tapping = is_half_a_tap(before, asked, scan) and not before.dozes_through(scan)
+  spec is_tapping = is_bare_lift(before, asked, scan) and not before.dozes_through(scan)
 
   claim if succeeds { board.scan() == scan and follows_sensor(before, board) }
   claim if succeeds and changes_game(result) { board.position() != before.position() }
@@ -312,7 +316,7 @@ fn scan_for_endings(edit board: Board, scan: Squares, wait: Wait, table: [Move])
     }
   }
 
-  spec glimpsed = (before.lifted() | (before.position() & ~scan)) & ~before.asked_on()
+  spec glimpsed = (before.lifted() | (before.position() & ~scan)) & ~before.question_lifted()
   prove if is_tapping { not evidence(before, scan).lands_among(table, glimpsed) }
   prove if is_tapping { before.reply_asked_about() is none }
 
@@ -321,7 +325,7 @@ fn scan_for_endings(edit board: Board, scan: Squares, wait: Wait, table: [Move])
   spec ends = board.has_settled() and may_end(before, table, scan)
   spec has_just_ended = is_tapping and ends and not changes_game(report.event)
   prove if has_just_ended and scan != before.position() { board.asked_about() == scan }
-  proof evidence_bits(before.position() & ~scan, before.lifted(), before.asked_on())
+  proof evidence_bits(before.position() & ~scan, before.lifted(), before.question_lifted())
   prove if has_just_ended and scan != before.position() {
     board.lifted_for(scan) == before.lifted_for(scan)
   }
@@ -332,7 +336,7 @@ fn scan_for_endings(edit board: Board, scan: Squares, wait: Wait, table: [Move])
   proof repeat_bits(before.lifted(), before.position() & ~scan)
   proof return_bits(scan, 0, 0)
   spec is_again = before.asked_about() == scan
-    and before.tapped() == 0
+    and before.answering_tap() == 0
     and table.any(move => before.would_fit(move, scan))
     and board.has_settled()
     and not before.dozes_through(scan)
@@ -396,7 +400,7 @@ spec fn waits_for_move(before: Board, board: Board, event: Event?, table: [Move]
 
 // Whether the scan is half of a tap, whose question may have ended.
 spec fn is_held(board: Board, scan: Squares) -> Bool {
-  (board.asked_about() is some(asked) and is_half_a_tap(board, asked, scan))
+  (board.asked_about() is some(asked) and is_bare_lift(board, asked, scan))
     or (board.ended_about() is some(ended)
       and board.missing() == scan ^ ended
       and board.missing() != 0
@@ -406,8 +410,8 @@ spec fn is_held(board: Board, scan: Squares) -> Bool {
 spec fn follows_half_a_tap(before: Board, board: Board, table: [Move]) -> Bool {
   scan = board.scan()
   asked = before.asked_about() else return true
-  if not is_half_a_tap(before, asked, scan) { return true }
-  is_new = before.handled() != scan ^ asked
+  if not is_bare_lift(before, asked, scan) { return true }
+  is_new = before.any_tap() != scan ^ asked
   began = if is_new { before.touched_while(scan) } else { before.tapped_while() }
   if board.has_settled() and may_end(before, table, scan) {
     board.position() != before.position()
@@ -416,11 +420,11 @@ spec fn follows_half_a_tap(before: Board, board: Board, table: [Move]) -> Bool {
     board.asked_about() == asked
       and board.taps() == before.taps()
       and board.is_repeat() == before.is_repeat()
-      and board.asked_on() == before.asked_on()
+      and board.question_lifted() == before.question_lifted()
       and if board.has_noticed() {
-        board.handled() == scan ^ asked and board.tapped_while() == began
+        board.any_tap() == scan ^ asked and board.tapped_while() == began
       } else {
-        board.handled() == before.handled()
+        board.any_tap() == before.any_tap()
       }
   }
 }
@@ -434,7 +438,7 @@ spec fn has_ended(board: Board, table: [Move], asked: Squares) -> Bool {
       not may_follow_replies(board, table)
     } else {
       board.asked_about() == board.scan()
-        and board.tapped() == 0
+        and board.answering_tap() == 0
         and table.any(move => board.would_fit(move, board.scan()))
     }
 }
@@ -463,7 +467,7 @@ fn put_back(
   waits: [Wait],
 ) -> Event? {
   spec before = old board
-  spec is_tapped = awaits_tap(before, table, asked, before.tapped())
+  spec is_tapped = awaits_tap(before, table, asked, before.answering_tap())
     and before.scan() != asked
     and is_calm_lift(before, asked)
   spec afresh = evidence(before, asked)
@@ -480,7 +484,7 @@ fn put_back(
   for wait in waits {
     invariant if is_tapped {
       is_same_question(before, board, asked)
-        and board.tapped() == before.tapped()
+        and board.answering_tap() == before.answering_tap()
         and is_calm_rest(board, asked)
         and not (board.scan() == asked and board.has_settled())
     }
@@ -505,15 +509,16 @@ fn put_back(
 spec fn answers_tap(event: Event?, board: Board, table: [Move], asked: Squares) -> Bool {
   event is some(:accepted(index))
     and 0 <= index < table.size
-    and table[index].fits(board.position(), asked, board.asked_on())
-    and (board.tapped() & table[index].to) == board.tapped()
+    and table[index].fits(board.position(), asked, board.question_lifted())
+    and (board.answering_tap() & table[index].to) == board.answering_tap()
 }
 
 fn rest_once(edit board: Board, table: [Move], asked: Squares, wait: Wait) -> Event? {
   spec before = old board
   spec is_watched = not before.dozes_through(asked)
-  spec is_tapped =
-    awaits_tap(before, table, asked, before.tapped()) and is_calm_rest(before, asked) and is_watched
+  spec is_tapped = awaits_tap(before, table, asked, before.answering_tap())
+    and is_calm_rest(before, asked)
+    and is_watched
 
   claim if succeeds and is_tapped {
     if board.has_settled() {
@@ -521,7 +526,7 @@ fn rest_once(edit board: Board, table: [Move], asked: Squares, wait: Wait) -> Ev
     } else {
       result is none
         and is_same_question(before, board, asked)
-        and board.tapped() == before.tapped()
+        and board.answering_tap() == before.answering_tap()
         and is_calm_rest(board, asked)
     }
   }
@@ -535,16 +540,22 @@ fn rest_once(edit board: Board, table: [Move], asked: Squares, wait: Wait) -> Ev
   claim if succeeds and is_watched { asks_afresh(before, board, result, table) }
   claim if succeeds and is_watched { repeats_afresh(before, board) }
 
-  proof tap_bits(before.position(), before.lifted(), before.asked_on(), asked, before.tapped())
+  proof tap_bits(
+    before.position(),
+    before.lifted(),
+    before.question_lifted(),
+    asked,
+    before.answering_tap(),
+  )
   event = board.step_with_replies(asked, wait.elapsed, table, wait.replies).event
   prove if is_tapped and not board.has_settled() {
-    event is none and board.tapped() == before.tapped()
+    event is none and board.answering_tap() == before.answering_tap()
   }
 
   // This keeps the proof that it's the same question quick.
   prove if is_tapped and not board.has_settled() {
     board.asked_about() == asked
-      and board.asked_on() == before.asked_on()
+      and board.question_lifted() == before.question_lifted()
       and board.lifted() == before.lifted() | (before.position() & ~asked)
   }
 

@@ -22,7 +22,7 @@ pub fn two_taps_are_enough(
   spec seen = evidence(old board, scan)
   prompt = asks_for_taps(edit board, table, scan, elapsed, replies).prompt
   spec asking = board
-  spec is_invited = is_asking(old board, scan, board, prompt)
+  spec is_invited = asks_mover(old board, scan, board, prompt)
     and square.is_power_of_two()
     and (prompt.lift & square) != 0
     and remembers_evidence(board, scan)
@@ -46,7 +46,9 @@ pub fn two_taps_are_enough(
   prove if is_ended { is_returning(board, scan, square) }
   prove if is_ended { awaits_return(board, table, scan, square) }
   prove if was_noticed and not is_ended {
-    awaits_tap(board, table, scan, square) and board.tapped() == square and board.scan() != scan
+    awaits_tap(board, table, scan, square)
+      and board.answering_tap() == square
+      and board.scan() != scan
   }
 
   outcome = put_back(edit board, table, scan, square, first.rested)
@@ -67,7 +69,9 @@ pub fn two_taps_are_enough(
   while_held_again = lift(edit board, table, scan, square, second.held)
   spec was_noticed_again = board.scan() == scan ^ square and board.has_noticed()
   prove if is_clean and is_lit and was_noticed_again {
-    awaits_tap(board, table, scan, square) and board.tapped() == square and board.scan() != scan
+    awaits_tap(board, table, scan, square)
+      and board.answering_tap() == square
+      and board.scan() != scan
   }
 
   last_outcome = put_back(edit board, table, scan, square, second.rested)
@@ -87,7 +91,7 @@ pub fn two_taps_are_enough(
 // forgets, so this leaves out a question that such a tap failed to answer because the table
 // changed.
 spec fn remembers_evidence(board: Board, asked: Squares) -> Bool {
-  board.asked_on() == board.lifted() or board.undone() == asked
+  board.question_lifted() == board.lifted() or board.undone() == asked
 }
 
 // The rest of this file is the proof.
@@ -111,9 +115,9 @@ spec fn is_returning(board: Board, asked: Squares, square: Squares) -> Bool {
 spec fn is_repeated(board: Board, seen: Evidence, table: [Move]) -> Bool {
   board.asked_about() == seen.board
     and board.is_repeat()
-    and board.handled() == 0
+    and board.any_tap() == 0
     and board.alertness() != :waking
-    and board.asked_on() == seen.lifted
+    and board.question_lifted() == seen.lifted
     and board.scan() == seen.board
     and board.has_settled()
     and board.most_busy_seconds() == 0
@@ -196,8 +200,8 @@ spec fn asks_afresh(before: Board, board: Board, event: Event?, table: [Move]) -
       and event is none
       and table.any(move => before.would_fit(move, scan)) {
     board.asked_about() == scan
-      and board.handled() == 0
-      and board.asked_on() == before.lifted_for(scan)
+      and board.any_tap() == 0
+      and board.question_lifted() == before.lifted_for(scan)
       and evidence(before, scan).has_taps(table, board.taps())
   }
 }
@@ -228,7 +232,7 @@ proof fn keeps_returning(
 
   return_bits(asked, square, before.taps())
   repeat_bits(before.lifted(), before.position() & ~asked)
-  evidence_bits(before.position() & ~asked, before.lifted(), before.asked_on())
+  evidence_bits(before.position() & ~asked, before.lifted(), before.question_lifted())
   prove if applies { is_afresh(before, board) }
   prove if applies { table.any(move => before.would_fit(move, asked)) }
   prove if applies { table.any(move => move.explains(before.position(), asked)) }
@@ -238,7 +242,7 @@ proof fn keeps_returning(
 // The move that the square picks still fits once the question has ended, and no other has begun to.
 proof fn fits_afresh(before: Board, board: Board, table: [Move], asked: Squares, square: Squares) {
   spec position = before.position()
-  spec seen = Evidence { position, board: asked, lifted: before.asked_on() }
+  spec seen = Evidence { position, board: asked, lifted: before.question_lifted() }
   spec afresh = evidence(board, asked)
   spec applies = awaits_tap(before, table, asked, square)
     and seen.has_taps(table, before.taps())
@@ -256,7 +260,7 @@ proof fn fits_afresh(before: Board, board: Board, table: [Move], asked: Squares,
 
   claim if applies and square == asked ^ position { lands_alone(afresh, table, square) }
 
-  tap_bits(position, before.lifted(), before.asked_on(), asked, square)
+  tap_bits(position, before.lifted(), before.question_lifted(), asked, square)
   afresh_bits(position, before.lifted(), asked, square, before.taps())
   new_piece_is_alone(seen, table, before.taps(), square)
   prove if applies and asked ^ square != position { afresh == seen }

@@ -42,12 +42,12 @@ spec fn Referee.decides(self, board: Squares, is_settled: Bool) -> Bool {
 }
 
 // The square that has been lifted to answer the question. A waking tap doesn't count.
-pub spec fn Question.answer(self) -> Squares {
+pub spec fn Question.answering_tap(self) -> Squares {
   if @tapped_while == :awake { @tapped } else { 0 }
 }
 
 spec fn Referee.is_end_of_tap(self, board: Squares) -> Bool {
-  @question is some(asked) and asked.board == board and asked.answer() != 0
+  @question is some(asked) and asked.board == board and asked.answering_tap() != 0
 }
 
 // Whether there's no trace of a waking tap.
@@ -175,7 +175,7 @@ spec fn Referee.has_responded(
 }
 
 // Whether a move is the only one that explains the board, and there's no other doubt about it.
-spec fn Referee.is_plain(self, table: [Move], board: Squares, index: Int) -> Bool {
+spec fn Referee.is_only_move(self, table: [Move], board: Squares, index: Int) -> Bool {
   0 <= index < table.size
     and @is_in_order(board)
     and not @may_have_pushed(table, table[index])
@@ -340,6 +340,7 @@ spec fn Referee.may_have(self, pending: Pending) -> Bool {
         and @asked.board == asked.board
         and asked.board != pending.board
         and (asked.taps == 0 or (pending.board & ~asked.board) != 0)
+        and (asked.lifted & ~pending.board) == 0
         and (asked.taps & ~asked.board) == 0
         and (asked.taps & pending.board & ~asked.lifted) == 0
     }
@@ -465,7 +466,7 @@ spec fn Referee.has_made_pending_again(
   table: [Move],
   board: Squares,
 ) -> Bool {
-  not before.is_asking()
+  not before.has_unfinished_question()
     and not before.looks_like_take_back(table, board)
     and @pending is some(pending)
     and before.bumped_from(board)?.board == pending.board
@@ -513,7 +514,7 @@ spec fn Referee.reply_lifted_at(self, pending: Pending, board: Squares) -> Squar
 }
 
 spec fn Pending.is_end_of_tap(self, board: Squares) -> Bool {
-  @question is some(asked) and asked.board == board and asked.answer() != 0
+  @question is some(asked) and asked.board == board and asked.answering_tap() != 0
 }
 
 // Whether the same move is pending, if any was, now that the board has been noticed.
