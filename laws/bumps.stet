@@ -102,10 +102,6 @@ spec fn is_last_move(turns: Turns, previous: Squares, home: Squares) -> Bool {
   0 <= turns.last < turns.earlier.size and turns.earlier[turns.last].after(previous) == home
 }
 
-spec fn may_give_back(board: Board, scan: Squares) -> Bool {
-  board.previous() is not none and board.interrupted() == scan and scan != board.position()
-}
-
 // The rest of this file is the proof.
 
 spec fn has_no_new_way_back(before: Board, board: Board, home: Squares) -> Bool {

@@ -6,7 +6,7 @@ pub data Touch { is_lifted: Bool, wait: Wait }
 
 // A settled board brings a question to the mover, and isn't dozing. A blinking piece is lifted, and
 // `touches` are the scans from then on. There are one or two clean taps, or more with half a
-// second's rest after each. If the first is slow enough to end the question, see two_taps.stet.
+// second's rest after each. If the first is slow enough to end the question, see taps.stet.
 pub fn clean_taps_are_enough(
   edit board: Board,
   table: [Move],
@@ -27,16 +27,16 @@ pub fn clean_taps_are_enough(
     and not board.is_dozing()
     and touches.first()?.is_lifted == true
   proof landing_was_lifted(seen, table, square)
-  spec var taps = Taps {}, is_kept = true
+  spec var tally = TapTally {}, is_kept = true
   for done, touch in touches {
     invariant if is_clean {
       is_tapping(asking, board, table, scan, square)
         and board.position() == seen.position
         and board.question_lifted() == seen.lifted
         and if done == 0 {
-          awaits_lift(board, scan) and taps == Taps {} and touches.first()?.is_lifted == true
+          awaits_lift(board, scan) and tally == TapTally {} and touches.first()?.is_lifted == true
         } else {
-          has_tapped(board, scan, square, taps)
+          has_tapped(board, scan, square, tally)
         }
     }
 
@@ -48,13 +48,13 @@ pub fn clean_taps_are_enough(
 
     report =
       tap_once(edit board, table, next, touch.wait.replies, proof_only(scan), proof_only(square))
-    proof keeps_tapping(asking, last, board, report, table, next, scan, square, taps, done == 0)
-    spec taps = if done == 0 { taps } else { taps.after(last, next, square) }
-    spec has_ended = taps.count == 1
+    proof keeps_tapping(asking, last, board, report, table, next, scan, square, tally, done == 0)
+    spec tally = if done == 0 { tally } else { tally.after(last, next, square) }
+    spec has_ended = tally.count == 1
       and touch.is_lifted
       and board.has_settled()
       and may_end(last, table, scan ^ square)
-    spec is_clean = is_clean and taps.are_no_wobble() and not has_ended
+    spec is_clean = is_clean and tally.are_no_wobble() and not has_ended
 
     // There's no wobble, and the game changes just when the board settles with the piece back.
     spec is_done = not touch.is_lifted and board.has_settled()
@@ -92,27 +92,27 @@ spec fn awaits_lift(board: Board, asked: Squares) -> Bool {
     and board.alertness() == :awake
 }
 
-spec fn has_tapped(board: Board, asked: Squares, square: Squares, taps: Taps) -> Bool {
+spec fn has_tapped(board: Board, asked: Squares, square: Squares, tally: TapTally) -> Bool {
   is_lifted = board.scan() == asked ^ square
   (is_lifted or (board.scan() == asked and not board.has_settled()))
-    and taps.count >= 1
-    and (if is_lifted and taps.count == 1 and not board.has_noticed() {
+    and tally.count >= 1
+    and (if is_lifted and tally.count == 1 and not board.has_noticed() {
       board.any_tap() == 0 and board.touched_while(board.scan()) == :awake
     } else {
       board.answering_tap() == square
     })
-    and (if taps.count > 1 or (not is_lifted and board.has_noticed()) { board.is_repeat() })
-    and if board.has_settled() { board.restless() == 0 } else { is_excused(board, square, taps) }
+    and (if tally.count > 1 or (not is_lifted and board.has_noticed()) { board.is_repeat() })
+    and if board.has_settled() { board.restless() == 0 } else { is_excused(board, square, tally) }
 }
 
 // Whether only this piece has changed, and it's let off for as long as the taps stay clean.
-spec fn is_excused(board: Board, square: Squares, taps: Taps) -> Bool {
+spec fn is_excused(board: Board, square: Squares, tally: TapTally) -> Bool {
   (board.restless() & ~square) == 0
     and board.rhythm().square == square
     and match board.rhythm().pace {
       :first_tap => true
-      :rested_taps => taps.count >= 2
-      :hurried_second_tap => taps.count >= 2 and not taps.has_rested
+      :rested_taps => tally.count >= 2
+      :hurried_second_tap => tally.count >= 2 and not tally.has_rested
       :flicker => false
     }
 }
@@ -214,16 +214,16 @@ proof fn keeps_tapping(
   scan: Scan,
   asked: Squares,
   square: Squares,
-  taps: Taps,
+  tally: TapTally,
   is_first: Bool,
 ) {
   spec held = asked ^ square
-  spec next = if is_first { taps } else { taps.after(before, scan, square) }
+  spec next = if is_first { tally } else { tally.after(before, scan, square) }
   spec applies = is_tapping(asking, before, table, asked, square)
     and (if is_first {
-      awaits_lift(before, asked) and taps == Taps {} and scan.squares == held
+      awaits_lift(before, asked) and tally == TapTally {} and scan.squares == held
     } else {
-      has_tapped(before, asked, square, taps) and (scan.squares == held or scan.squares == asked)
+      has_tapped(before, asked, square, tally) and (scan.squares == held or scan.squares == asked)
     })
     and board.scan() == scan.squares
     and follows_sensor(before, board)

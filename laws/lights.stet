@@ -1,9 +1,6 @@
 // The lights never flash fast enough to trouble a photosensitive player.
 part of proved
 
-// The arguments of one call of `step_with_replies`.
-pub data Call { scan: Squares, elapsed: Span, table: List<Move>, replies: List<Move> }
-
 // Whatever the scans, tables and settings, no light comes on twice within half a second.
 pub fn no_light_strobes(edit board: Board, calls: [Call], square: Squares) -> ProofOnly<Bool> {
   claim if succeeds { result }

@@ -122,3 +122,27 @@ spec fn leaves_nothing_to_do(before: Board, board: Board, table: [Move]) -> Bool
   (board.asked_about() is not none or not table.any(move => before.would_fit(move, scan)))
     and (not may_take_back or table.any(move => move.explains(position, scan)))
 }
+
+spec fn follows_sensor(before: Board, board: Board) -> Bool {
+  is_same = board.scan() == before.scan()
+  board.most_busy_seconds() <= before.most_busy_seconds() + (if is_same { 0 } else { 1 })
+    and (if is_same and before.has_settled() { board.has_settled() })
+    and (if is_same and before.has_noticed() { board.has_noticed() })
+    and board.touched_while(board.scan()) == before.touched_while(board.scan())
+    and if board.has_settled() {
+      board.has_noticed() and board.most_busy_seconds() == 0 and board.alertness() != :waking
+    }
+}
+
+spec fn is_rhythm_step(before: Board, board: Board, scan: Scan) -> Bool {
+  if scan.squares == before.scan() { return board.rhythm() == before.rhythm() }
+  change = Change {
+    squares: scan.squares ^ before.scan(),
+    scan: scan.squares,
+    gap: before.still_for() + scan.elapsed,
+    was_noticed: before.has_noticed(),
+  }
+
+  rhythm = if before.has_settled() { Rhythm.new() } else { before.rhythm() }
+  board.rhythm() == rhythm.after(change, before.blinking())
+}

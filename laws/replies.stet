@@ -16,24 +16,6 @@ pub fn step_has_no_replies(
   proof_only(report == other_report and identical(board, other))
 }
 
-spec fn shows_position(board: Board) -> Bool {
-  board.scan() == board.position() and board.has_noticed()
-}
-
-spec fn is_asked(board: Board) -> Bool {
-  board.asked_about() == board.scan() and board.has_settled()
-}
-
-// Whether the board has settled as it was before a bump took back a reply and the move that it
-// answered, and that move has become pending again.
-spec fn is_pending_again(before: Board, board: Board) -> Bool {
-  board.has_settled()
-    and board.pending() != before.pending()
-    and board.pending() is not none
-    and board.last_asked() == board.scan()
-    and board.pending_board() == before.bumped_from(board.scan())
-}
-
 pub fn tracks_the_pending_move(
   edit board: Board,
   scan: Squares,

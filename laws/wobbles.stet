@@ -1,27 +1,6 @@
 // A piece that keeps the board from settling is pointed out at the right time, and no other is.
 part of proved
 
-// What a piece has done since it was first lifted.
-spec data Taps {
-  count: Int = 1,
-  // Whether each lift and each return has lasted the notice time, with no bounce.
-  is_clean: Bool = true,
-  // Whether it has rested for half a second before each later lift.
-  has_rested: Bool = true,
-}
-
-spec fn Taps.after(self, before: Board, scan: Scan, square: Squares) -> Taps {
-  if ((scan.squares ^ before.scan()) & square) == 0 { return self }
-  is_lift = (scan.squares & square) == 0
-  Taps {
-    count: if is_lift { @count + 1 } else { @count },
-    is_clean: @is_clean and before.has_noticed(),
-    has_rested: @has_rested and (not is_lift or before.still_for() + scan.elapsed >= 500ms),
-  }
-}
-
-spec fn Taps.are_no_wobble(self) -> Bool { @is_clean and (@count <= 2 or @has_rested) }
-
 // The board has settled on `steady`. Then some squares change, and go on changing back and forth
 // in `scans`, so that it never settles again. They're pointed out once they've done so for long
 // enough, and in four different seconds. Only a blinking piece's clean taps may be left out.
@@ -40,7 +19,7 @@ pub fn a_wobble_is_pointed_out(
   spec var is_flickering = board.has_settled() and squares != 0
   spec blinking = board.blinking()
   spec piece = squares & blinking
-  spec var taps = Taps {}
+  spec var tally = TapTally {}
   proof flicker_bits(steady, squares)
   spec settled = board
   first = Scan { squares: steady ^ squares, elapsed }
@@ -62,7 +41,7 @@ pub fn a_wobble_is_pointed_out(
         and board.settle_time() == (old board).settle_time()
         and board.has_unrest(squares, time, seconds, last == time / 1s)
         and not board.has_settled()
-        and follows_taps(board, blinking, squares, taps)
+        and follows_taps(board, blinking, squares, tally)
         and shows_wobble(
           prompt,
           squares & ~board.rhythm().tapping(),
@@ -83,8 +62,8 @@ pub fn a_wobble_is_pointed_out(
     )
     prove is_rhythm_step(last_board, board, scan)
     prove if not board.has_settled() { keeps_blinking(last_board, board) }
-    proof keeps_following_taps(last_board, board, scan, blinking, squares, taps)
-    spec taps = taps.after(last_board, scan, piece)
+    proof keeps_following_taps(last_board, board, scan, blinking, squares, tally)
+    spec tally = tally.after(last_board, scan, piece)
     time += scan.elapsed
     spec seconds += if changed != 0 and last != time / 1s { 1 } else { 0 }
     spec last = if changed != 0 { time / 1s } else { last }
@@ -94,7 +73,7 @@ pub fn a_wobble_is_pointed_out(
   }
 
   spec is_due = seconds >= 3 and time >= patience
-  spec may_be_taps = piece.is_power_of_two() and taps.are_no_wobble()
+  spec may_be_taps = piece.is_power_of_two() and tally.are_no_wobble()
   proof_only(
     if is_flickering {
       shows_wobble(prompt, squares, is_due)
@@ -145,14 +124,14 @@ spec fn is_blamed(prompt: Prompt, square: Squares) -> Bool {
 // The rest of this file is the proof.
 
 // Whether the board only lets a piece off if these taps are no wobble.
-spec fn follows_taps(board: Board, blinking: Squares, squares: Squares, taps: Taps) -> Bool {
+spec fn follows_taps(board: Board, blinking: Squares, squares: Squares, tally: TapTally) -> Bool {
   piece = squares & blinking
   (board.blinking() == blinking or board.blinking() == 0)
     and board.rhythm().square == (if piece.is_power_of_two() { piece } else { 0 })
     and match board.rhythm().pace {
-      :first_tap => taps == Taps {} and piece.is_power_of_two()
-      :rested_taps => taps.is_clean and taps.has_rested and piece.is_power_of_two()
-      :hurried_second_tap => taps.is_clean and taps.count == 2 and piece.is_power_of_two()
+      :first_tap => tally == TapTally {} and piece.is_power_of_two()
+      :rested_taps => tally.is_clean and tally.has_rested and piece.is_power_of_two()
+      :hurried_second_tap => tally.is_clean and tally.count == 2 and piece.is_power_of_two()
       :flicker => true
     }
 }
@@ -161,26 +140,13 @@ spec fn keeps_blinking(before: Board, board: Board) -> Bool {
   board.blinking() == before.blinking() or board.blinking() == 0
 }
 
-spec fn is_rhythm_step(before: Board, board: Board, scan: Scan) -> Bool {
-  if scan.squares == before.scan() { return board.rhythm() == before.rhythm() }
-  change = Change {
-    squares: scan.squares ^ before.scan(),
-    scan: scan.squares,
-    gap: before.still_for() + scan.elapsed,
-    was_noticed: before.has_noticed(),
-  }
-
-  rhythm = if before.has_settled() { Rhythm.new() } else { before.rhythm() }
-  board.rhythm() == rhythm.after(change, before.blinking())
-}
-
 proof fn begins_following_taps(before: Board, board: Board, scan: Scan, squares: Squares) {
   claim if before.has_settled()
       and squares != 0
       and scan.squares == before.scan() ^ squares
       and is_rhythm_step(before, board, scan)
       and keeps_blinking(before, board) {
-    follows_taps(board, before.blinking(), squares, Taps {})
+    follows_taps(board, before.blinking(), squares, TapTally {})
   }
 
   flicker_bits(before.scan(), squares)
@@ -192,16 +158,16 @@ proof fn keeps_following_taps(
   scan: Scan,
   blinking: Squares,
   squares: Squares,
-  taps: Taps,
+  tally: TapTally,
 ) {
   spec changed = scan.squares ^ before.scan()
 
-  claim if follows_taps(before, blinking, squares, taps)
+  claim if follows_taps(before, blinking, squares, tally)
       and not before.has_settled()
       and is_rhythm_step(before, board, scan)
       and keeps_blinking(before, board)
       and (changed == 0 or changed == squares) {
-    follows_taps(board, blinking, squares, taps.after(before, scan, squares & blinking))
+    follows_taps(board, blinking, squares, tally.after(before, scan, squares & blinking))
   }
 }
 
