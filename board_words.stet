@@ -79,6 +79,11 @@ internal spec fn Board.is_disturbed(self) -> Bool { @referee.is_disturbed }
 // The position's squares that have been seen empty since the board last showed the position.
 internal spec fn Board.lifted(self) -> Squares { @referee.lifted }
 
+// Those squares, with the ones that this scan shows empty.
+internal spec fn Board.seen_empty(self, scan: Squares) -> Squares {
+  @lifted() | (@position() & ~scan)
+}
+
 // The squares that would count as lifted, if the board settled on this scan.
 internal spec fn Board.lifted_for(self, scan: Squares) -> Squares {
   @referee.evidence_after(scan).lifted
@@ -121,6 +126,11 @@ internal spec fn Board.taps(self) -> Squares { @referee.question?.taps else 0 }
 // The squares that counted as lifted when the open question was asked.
 internal spec fn Board.question_lifted(self) -> Squares { @referee.question?.lifted else 0 }
 
+// The squares that have only been seen empty since then, with this scan.
+internal spec fn Board.newly_seen_empty(self, scan: Squares) -> Squares {
+  @seen_empty(scan) & ~@question_lifted()
+}
+
 // The square whose piece has been lifted, even if that tap only wakes the board.
 internal spec fn Board.any_tap(self) -> Squares { @referee.question?.tapped else 0 }
 
@@ -146,6 +156,11 @@ internal spec fn Board.missing(self) -> Squares { @referee.ended?.missing else 0
 internal spec fn Board.pending_board(self) -> Squares? { @referee.pending?.board }
 
 internal spec fn Board.reply_lifted(self) -> Squares { @referee.pending?.lifted else 0 }
+
+// Those squares, with the ones that this scan shows empty.
+internal spec fn Board.reply_seen_empty(self, scan: Squares) -> Squares {
+  @reply_lifted() | ((@pending_board() else 0) & ~scan)
+}
 
 // These are like `asked_about`, `taps` and `answering_tap`, for the open question about a reply.
 internal spec fn Board.reply_asked_about(self) -> Squares? { @referee.pending?.question?.board }

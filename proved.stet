@@ -199,12 +199,11 @@ pub fn always_responds(
     }
   }
 
-  spec glimpsed = (before.lifted() | (position & ~scan)) & ~before.question_lifted()
   prove if table.any(
     move => before.would_fit(move, scan)
       and (move.to & before.lifted() & ~before.question_lifted()) != 0
   ) {
-    evidence(before, scan).lands_among(table, glimpsed)
+    evidence(before, scan).lands_among(table, before.newly_seen_empty(scan))
   }
 
   board.step_with_replies(scan, elapsed, table, replies)
@@ -223,10 +222,9 @@ pub fn ends_few_questions(
   spec seen = evidence(before, scan)
   spec missing = scan ^ (before.asked_about() else scan)
   spec is_tapping = missing.is_power_of_two() and (missing & before.taps()) != 0
-  spec glimpsed = (before.lifted() | (before.position() & ~scan)) & ~before.question_lifted()
   spec would_end = is_tapping
     and ((seen.has_own_meaning(table) and not before.is_repeat())
-      or seen.lands_among(table, glimpsed))
+      or seen.lands_among(table, before.newly_seen_empty(scan)))
 
   // Short of a wobble, no other wait or bounce spoils a tap.
   claim if succeeds and is_watched and is_tapping and result.prompt.kind != :wobbling {
@@ -430,7 +428,7 @@ pub fn keeps_the_evidence(
       == if changes_game(result.event) or (scan == position and board.has_noticed()) {
         0
       } else {
-        before.lifted() | (position & ~scan)
+        before.seen_empty(scan)
       }
   }
 

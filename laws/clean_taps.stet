@@ -152,10 +152,7 @@ fn tap_once(
     and scan.squares == asked ^ square
     and not (board.has_settled() and may_end(before, table, scan.squares))
   prove if is_held {
-    not evidence(before, scan.squares).lands_among(
-      table,
-      (before.lifted() | (before.position() & ~scan.squares)) & ~before.question_lifted(),
-    )
+    not evidence(before, scan.squares).lands_among(table, before.newly_seen_empty(scan.squares))
   }
 
   report

@@ -93,8 +93,7 @@ spec fn is_waiting(before: Board, board: Board) -> Bool {
     and board.previous() == before.previous()
     and board.undone() == before.undone()
     and board.interrupted() == before.interrupted()
-    and (board.lifted() == 0
-      or board.lifted() == before.lifted() | (before.position() & ~board.scan()))
+    and (board.lifted() == 0 or board.lifted() == before.seen_empty(board.scan()))
 }
 
 spec fn keeps_or_asks_question(before: Board, board: Board) -> Bool {

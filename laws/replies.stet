@@ -25,7 +25,7 @@ pub fn tracks_the_pending_move(
 ) -> Report {
   spec before = old board
   spec is_watched = not before.dozes_through(scan)
-  spec seen_empty = before.lifted() | (before.position() & ~scan)
+  spec seen_empty = before.seen_empty(scan)
 
   claim if succeeds and (changes_game(result.event) or shows_position(board)) {
     board.pending() is none or gives_back(before, result.event, board)
@@ -82,7 +82,7 @@ spec fn captures_among(table: [Move], move: Move, squares: Squares) -> Bool {
 // Whether the scan shows a finished reply, whose captured pieces have been seen lifted.
 spec fn shows_reply(board: Board, scan: Squares, replies: [Move]) -> Bool {
   start = board.pending_board() else return false
-  seen = Evidence { position: start, board: scan, lifted: board.reply_lifted() | (start & ~scan) }
+  seen = Evidence { position: start, board: scan, lifted: board.reply_seen_empty(scan) }
   replies.any(reply => seen.fits_reply(reply))
 }
 
@@ -197,7 +197,7 @@ pub fn a_reply_is_answer_enough(
 
   // The next turn has the reply's evidence, and is wary if there was a repair.
   claim if succeeds and result.event is some(:accepted(_)) and board.position() != scan {
-    board.lifted() == before.reply_lifted() | (start & ~scan)
+    board.lifted() == before.reply_seen_empty(scan)
       and board.is_disturbed() == before.is_repairing()
   }
 
@@ -210,11 +210,7 @@ pub fn a_reply_is_answer_enough(
       and not is_pending_again(before, board)
       and not ends_repair_at_reply {
     board.reply_lifted()
-      == if scan == pending and board.has_noticed() {
-        0
-      } else {
-        before.reply_lifted() | (start & ~scan)
-      }
+      == if scan == pending and board.has_noticed() { 0 } else { before.reply_seen_empty(scan) }
   }
 
   board.step_with_replies(scan, elapsed, table, replies)

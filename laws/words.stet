@@ -100,7 +100,7 @@ spec fn may_be_going_back(board: Board, scan: Squares) -> Bool {
 // Whether the move's piece could have captured instead, by landing on a square that has been seen
 // empty. It may then have pushed the captured piece to where the move ends.
 spec fn may_be_pushed(board: Board, scan: Squares, table: [Move], move: Move) -> Bool {
-  seen_empty = board.lifted() | (board.position() & ~scan)
+  seen_empty = board.seen_empty(scan)
   table.any(
     other => (other.from & move.from) != 0 and (other.to & other.captured & seen_empty) != 0
   )

@@ -36,7 +36,7 @@ spec fn is_bare_lift(board: Board, asked: Squares, scan: Squares) -> Bool {
   board.asked_about() == asked
     and (scan ^ asked).is_power_of_two()
     and ((scan ^ asked) & board.taps()) != 0
-    and ((board.lifted() | (board.position() & ~scan)) & ~board.question_lifted()) == 0
+    and board.newly_seen_empty(scan) == 0
     and board.most_busy_seconds() <= 1
 }
 
@@ -66,11 +66,7 @@ spec fn waits_for_move(before: Board, board: Board, event: Event?, table: [Move]
       board.position() == position
         and board.undone() == before.undone()
         and board.lifted()
-          == if scan == position and board.has_noticed() {
-            0
-          } else {
-            before.lifted() | (position & ~scan)
-          }
+          == if scan == position and board.has_noticed() { 0 } else { before.seen_empty(scan) }
     }
 }
 

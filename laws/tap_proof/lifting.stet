@@ -63,7 +63,7 @@ spec fn is_lifting(
 // Lifting the piece shows its square empty. It only loses evidence if that gives the position.
 spec fn has_same_evidence(before: Board, board: Board, held: Squares) -> Bool {
   board.lifted() == before.lifted()
-    or board.lifted() == before.lifted() | (before.position() & ~held)
+    or board.lifted() == before.seen_empty(held)
     or (held == before.position() and board.lifted() == 0)
 }
 
@@ -149,8 +149,10 @@ fn scan_for_endings(edit board: Board, scan: Squares, wait: Wait, table: [Move])
     }
   }
 
-  spec glimpsed = (before.lifted() | (before.position() & ~scan)) & ~before.question_lifted()
-  prove if is_tapping { not evidence(before, scan).lands_among(table, glimpsed) }
+  prove if is_tapping {
+    not evidence(before, scan).lands_among(table, before.newly_seen_empty(scan))
+  }
+
   prove if is_tapping { before.reply_asked_about() is none }
 
   report = ends_few_questions(edit board, scan, wait.elapsed, table, wait.replies)

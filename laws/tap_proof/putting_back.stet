@@ -99,17 +99,16 @@ fn rest_once(edit board: Board, table: [Move], asked: Squares, wait: Wait) -> Ev
   prove if is_tapped and not board.has_settled() {
     board.asked_about() == asked
       and board.question_lifted() == before.question_lifted()
-      and board.lifted() == before.lifted() | (before.position() & ~asked)
+      and board.lifted() == before.seen_empty(asked)
   }
 
-  // These keep the proof of `waits_for_move` quick.
-  spec position = before.position()
+  // This keeps the proof of `waits_for_move` quick.
   prove if not changes_game(event) {
     board.lifted()
-      == if asked == position and board.has_noticed() {
+      == if asked == before.position() and board.has_noticed() {
         0
       } else {
-        before.lifted() | (position & ~asked)
+        before.seen_empty(asked)
       }
   }
 
