@@ -452,17 +452,7 @@ pub fn keeps_the_evidence(
     }
   }
 
-  report = board.step_with_replies(scan, elapsed, table, replies)
-
-  // This keeps the proof about a question's evidence quick.
-  prove if is_watched
-      and board.asked_about() == scan
-      and board.has_settled()
-      and not changes_game(report.event) {
-    board.question_lifted() == before.lifted_for(scan)
-  }
-
-  report
+  board.step_with_replies(scan, elapsed, table, replies)
 }
 
 // A prompt only helps if the lights show it.

@@ -19,14 +19,11 @@ pub fn clean_taps_are_enough(
   claim if succeeds { result }
 
   spec seen = evidence(old board, scan)
-  prompt = asks_for_taps(edit board, table, scan, elapsed, replies).prompt
+  prompt = show_question(edit board, table, scan, elapsed, replies, square)
   spec asking = board
-  spec var is_clean = asks_mover(old board, scan, board, prompt)
-    and square.is_power_of_two()
-    and (prompt.lift & square) != 0
+  spec var is_clean = asks_to_tap(old board, scan, board, prompt, square)
     and not board.is_dozing()
     and touches.first()?.is_lifted == true
-  proof landing_was_lifted(seen, table, square)
   spec var tally = TapTally {}, is_kept = true
   for done, touch in touches {
     invariant if is_clean {

@@ -141,17 +141,11 @@ pub fn a_tap_only_wakes(
   claim if succeeds { result }
 
   spec seen = evidence(old board, scan)
-  prompt = asks_for_taps(edit board, table, scan, elapsed, replies).prompt
+  prompt = show_question(edit board, table, scan, elapsed, replies, square)
   spec asking = board
-  spec is_dark = asks_mover(old board, scan, board, prompt)
-    and square.is_power_of_two()
-    and (prompt.lift & square) != 0
+  spec is_dark = asks_to_tap(old board, scan, board, prompt, square)
     and remembers_evidence(board, scan)
     and board.is_dozing()
-  proof landing_was_lifted(seen, table, square)
-  prove if is_dark {
-    awaits_tap(board, table, scan, square) and is_calm_lift(board, scan)
-  }
 
   while_held = lift(edit board, table, scan, square, tap.held)
   spec was_lifted = is_dark and board.scan() == scan ^ square

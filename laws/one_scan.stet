@@ -145,3 +145,8 @@ spec fn is_rhythm_step(before: Board, board: Board, scan: Scan) -> Bool {
   rhythm = if before.has_settled() { Rhythm.new() } else { before.rhythm() }
   board.rhythm() == rhythm.after(change, before.blinking())
 }
+
+spec fn has_added_evidence(before: Board, board: Board) -> Bool {
+  is_home = board.scan() == before.position() and board.has_noticed()
+  board.lifted() == if is_home { 0 } else { before.seen_empty(board.scan()) }
+}

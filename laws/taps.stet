@@ -61,15 +61,8 @@ pub fn a_tap_is_accepted(
   claim if succeeds { result }
 
   spec seen = evidence(old board, scan)
-  prompt = asks_for_taps(edit board, table, scan, elapsed, replies).prompt
-  spec is_invited = asks_mover(old board, scan, board, prompt)
-    and square.is_power_of_two()
-    and (prompt.lift & square) != 0
-    and not board.is_dozing()
-  proof landing_was_lifted(seen, table, square)
-  prove if is_invited {
-    awaits_tap(board, table, scan, square) and is_calm_lift(board, scan)
-  }
+  prompt = show_question(edit board, table, scan, elapsed, replies, square)
+  spec is_invited = asks_to_tap(old board, scan, board, prompt, square) and not board.is_dozing()
 
   // The only time limit is the settle time, on a first question whose tap could be something else.
   spec has_limit = may_end(board, table, scan ^ square)
@@ -108,17 +101,11 @@ pub fn two_taps_are_enough(
   claim if succeeds { result }
 
   spec seen = evidence(old board, scan)
-  prompt = asks_for_taps(edit board, table, scan, elapsed, replies).prompt
+  prompt = show_question(edit board, table, scan, elapsed, replies, square)
   spec asking = board
-  spec is_invited = asks_mover(old board, scan, board, prompt)
-    and square.is_power_of_two()
-    and (prompt.lift & square) != 0
+  spec is_invited = asks_to_tap(old board, scan, board, prompt, square)
     and remembers_evidence(board, scan)
     and not board.is_dozing()
-  proof landing_was_lifted(seen, table, square)
-  prove if is_invited {
-    awaits_tap(board, table, scan, square) and is_calm_lift(board, scan)
-  }
 
   while_held = lift(edit board, table, scan, square, first.held)
   spec holding = board
@@ -188,6 +175,19 @@ spec fn asks_mover(before: Board, scan: Squares, after: Board, prompt: Prompt) -
   shows_question(before, scan, after, prompt)
     and after.position() == before.position()
     and after.reply_asked_about() is none
+}
+
+// The same, if the square has one of the pieces to tap.
+spec fn asks_to_tap(
+  before: Board,
+  scan: Squares,
+  after: Board,
+  prompt: Prompt,
+  square: Squares,
+) -> Bool {
+  asks_mover(before, scan, after, prompt)
+    and square.is_power_of_two()
+    and (prompt.lift & square) != 0
 }
 
 // Whether the event accepts a move that fits, and lands on the square.

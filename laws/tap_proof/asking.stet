@@ -1,6 +1,39 @@
 // How every law about a tap begins, and the words for both of the tap's halves.
 part of proved
 
+// Makes the scan that may bring a question.
+fn show_question(
+  edit board: Board,
+  table: [Move],
+  scan: Squares,
+  elapsed: Span,
+  replies: [Move],
+  square: Squares,
+) -> Prompt {
+  spec before = old board
+  spec seen = evidence(before, scan)
+
+  claim if succeeds and asks_to_tap(before, scan, board, result, square) {
+    awaits_tap(board, table, scan, square)
+      and is_calm_lift(board, scan)
+      and has_just_asked(board, seen, table)
+  }
+
+  prompt = asks_for_taps(edit board, table, scan, elapsed, replies).prompt
+  proof landing_was_lifted(seen, table, square)
+  prompt
+}
+
+spec fn has_just_asked(board: Board, seen: Evidence, table: [Move]) -> Bool {
+  board.scan() == seen.board
+    and board.restless() == 0
+    and board.alertness() != :waking
+    and evidence(board, seen.board) == seen
+    and board.question_lifted() == seen.lifted
+    and board.any_tap() == 0
+    and seen.has_taps(table, board.taps())
+}
+
 // Whether a tap on the square would pick one move, as the answer to a question about `asked`.
 spec fn awaits_tap(board: Board, table: [Move], asked: Squares, square: Squares) -> Bool {
   seen = Evidence { position: board.position(), board: asked, lifted: board.question_lifted() }
@@ -65,8 +98,7 @@ spec fn waits_for_move(before: Board, board: Board, event: Event?, table: [Move]
     and if not changes_game(event) {
       board.position() == position
         and board.undone() == before.undone()
-        and board.lifted()
-          == if scan == position and board.has_noticed() { 0 } else { before.seen_empty(scan) }
+        and has_added_evidence(before, board)
     }
 }
 

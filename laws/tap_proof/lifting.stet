@@ -128,6 +128,7 @@ fn scan_for_taps(edit board: Board, scan: Squares, wait: Wait, table: [Move]) ->
     and before.reply_asked_about() is none
   prove if is_pause and scan == position and is_held(before, scan) { event != :taken_back }
   prove if is_pause { event is not some(:accepted(_)) }
+  prove if not changes_game(event) { has_added_evidence(before, board) }
 
   event
 }

@@ -103,14 +103,7 @@ fn rest_once(edit board: Board, table: [Move], asked: Squares, wait: Wait) -> Ev
   }
 
   // This keeps the proof of `waits_for_move` quick.
-  prove if not changes_game(event) {
-    board.lifted()
-      == if asked == before.position() and board.has_noticed() {
-        0
-      } else {
-        before.seen_empty(asked)
-      }
-  }
+  prove if not changes_game(event) { has_added_evidence(before, board) }
 
   event
 }
