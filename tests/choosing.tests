@@ -1,5 +1,6 @@
 // Answers from a menu or a button.
 import ../helpers { at, move }
+import ./hands { Hands }
 import ./rig { Rig }
 
 fn promotions() -> Rig {
@@ -8,7 +9,7 @@ fn promotions() -> Rig {
 
 test "a menu picks between the moves that fit" {
   var rig = promotions()
-  rig.flip_each("a7 a8")
+  rig.play("a7 a8")
   expect rig.table.map(each_move => rig.board.fits(each_move)) == [true, false, true]
   rig.board.choose(rig.table, each(0, 2))
   expect rig.board.position() == at("a8 h2")
@@ -16,7 +17,7 @@ test "a menu picks between the moves that fit" {
 
 test "a choice is refused unless the settled board shows that move" {
   var rig = promotions()
-  rig.flip("a7 a8", 500ms)
+  rig.bump("a7 a8", 500ms)
   expect not rig.board.fits(rig.table[0])
   expect rig.board.choose(rig.table, 0) fails :not_settled
   rig.wait(1s)
@@ -38,7 +39,7 @@ test "a pass is never played unasked, and can be chosen" {
 test "a move that only takes a piece off has to be chosen" {
   var rig = Rig("a1 b1", [move("", "", captured: "a1")])
   expect rig.report.prompt.lift == at("a1")
-  rig.flip("a1")
+  rig.play("a1")
   expect rig.events.is_empty() and rig.report.prompt.kind == :confirm
   rig.board.choose(rig.table, 0)
   expect rig.board.position() == at("b1")
@@ -67,34 +68,33 @@ fn fork() -> Rig {
 test "a swap is on the menu whenever the board shows the position" {
   var rig = Rig("a1 b1", [move("a1", "a2"), move("a1 b1", "a1 b1")])
   expect menu(rig) == [1]
-  rig.flip("a1 b1")
+  rig.bump("a1 b1")
   expect menu(rig) == []
-  rig.flip_each("a1 b1")
+  rig.play("a1 b1")
   expect menu(rig) == [1] and rig.events.is_empty()
 }
 
 test "a capture is only on the menu once its square has been seen empty" {
   var rig = fork()
-  rig.flip("b1")
+  rig.play("b1")
   expect menu(rig) == []
-  rig.flip("c3", 0s)
-  rig.flip("c3")
+  rig.bounce("c3")
   expect menu(rig) == [1]
 }
 
 test "a capture that a stray piece took back is on the menu again" {
   var rig = fork()
   table = rig.table
-  rig.flip_each("b1 c3 c3 c3 c3 b1")
+  rig.play("b1 c3 c3 tap:c3 b1")
   expect rig.events == [:accepted(1), :taken_back]
   rig.table = table
-  rig.flip("b1")
+  rig.play("b1")
   expect menu(rig) == [0, 1]
 }
 
 test "a move that can't be played isn't on the menu, though the board shows its result" {
   var rig = promotions()
-  rig.flip_each("a7 a8")
+  rig.play("a7 a8")
   rig.table = [move("a6 a7", "a8")]
   expect menu(rig) == []
 }

@@ -1,6 +1,7 @@
 // What the players see and hear.
 import patientboard { Settings, Squares }
 import ../helpers { at, move }
+import ./hands { Hands }
 import ./rig { Rig }
 
 fn game() -> Rig {
@@ -22,14 +23,14 @@ test "a thinking player gets steady lights and silence" {
   var rig = game()
   rig.wait(1m)
   expect lights_for_a_second(edit rig) == List.filled(20, at("e2"))
-  rig.flip("e2", 1m)
+  rig.play("e2", 1m)
   expect lights_for_a_second(edit rig) == List.filled(20, at("e3 e4"))
   expect rig.notes.is_empty()
 }
 
 test "a piece to lift blinks once a second, and a square to fill stays lit" {
   var rig = game()
-  rig.flip("e2 a5")
+  rig.bump("e2 a5")
   frames = lights_for_a_second(edit rig)
   expect frames.count(lit => lit == at("e2 a5")) == 12 and frames.count(lit => lit == at("e2")) == 8
   expect frames.chunks_by(lit => lit).size <= 3
@@ -46,13 +47,13 @@ test "each chime plays once, however long the player takes" {
   )
 
   var rig = game()
-  rig.flip_each(touches, 1m)
+  rig.play(touches, 1m)
   expect rig.notes == notes and rig.report.tone is none
 }
 
 test "a chosen move chimes, even if the next scan is late" {
   var rig = game()
-  rig.flip_each("e2 e3")
+  rig.play("e2 e3")
   rig.board.choose(rig.table, 0)
   rig.table.clear()
   rig.scan(1h)
@@ -70,7 +71,7 @@ test "pieces to lift blink in every prompt but the first" {
   ])
 
   if blinking.contains("f3") { rig.table.push(move("e2", "f3", captured: "f3")) }
-  rig.flip_each(touches)
+  rig.play(touches)
   frames = lights_for_a_second(edit rig)
   expect frames.count(lit => lit == at(blinking) | at(steady)) == 12
   expect frames.count(lit => lit == at(steady)) == 8
@@ -78,13 +79,13 @@ test "pieces to lift blink in every prompt but the first" {
 
 test "a choice of moves gets the question's chime" {
   var rig = Rig("a7", [move("a7", "a8"), move("a7", "a8")])
-  rig.flip_each("a7 a8")
+  rig.play("a7 a8")
   expect rig.report.prompt.kind == :choose and rig.notes == [587, 784]
 }
 
 test "each note lasts for 200 ms" {
   var rig = game()
-  rig.flip("e2 e4", 1s)
+  rig.bump("e2 e4", 1s)
   var tones = List<u16?>()
   for _ in 0..14 {
     tones.push(rig.report.tone)
@@ -98,6 +99,6 @@ test "each note lasts for 200 ms" {
 test "an event's chime comes before a new prompt's" {
   var rig = Rig("e2 h8", [move("e2", "e3")], Settings { notice_time: 0s, settle_time: 0s })
   rig.board.choose([move("", "")], 0)
-  rig.flip("h8", 0s)
+  rig.play("h8", 0s)
   expect rig.report.prompt.kind == :repair and rig.report.tone == 523
 }

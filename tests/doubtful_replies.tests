@@ -1,12 +1,13 @@
 // A reply that could be something else is asked about.
 import ../helpers { at, move }
+import ./hands { Hands }
 import ./program { Program }
 import ./rig { prompt }
 
 // The piece on g5 may be the pawn, or the bishop on its way to take that pawn on h6.
 fn doubtful() -> Program {
   var game = Program.chess()
-  game.play("d2-d4 h7-h6 h6 h6 c1-g5 h6xg5")
+  game.play("d2-d4 h7-h6 tap:h6 c1-g5 h6xg5")
   expect game.news() == "d2-d4 h7-h6"
   game
 }
@@ -47,7 +48,7 @@ test "a repair leads to the reply, whose question is asked again" {
   expect game.prompt == prompt(:repair, lift: "f3", place: "g1")
   game.play("f3-g1")
   expect game.prompt == prompt(:confirm, lift: "g5", place: "h5 h6") and game.news() == ""
-  game.play("g5 g5")
+  game.play("tap:g5")
   expect game.news() == "c1-g5 h6xg5"
 }
 
@@ -85,7 +86,7 @@ test "the opera game takes one tap" {
   middle = "f1-c4 g8-f6 f3-b3 d8-e7 b1-c3 c7-c6 c1-g5 b7-b5 c3xb5 c6xb5 c4xb5 b8-d7"
   ending = "a8-d8 d1xd7 d8xd7 h1-d1 e7-e6 b5xd7 f6xd7 b3-b8 d7xb8 d1-d8"
   var game = Program.chess()
-  game.play("{opening} e5 e5 {middle} a1 e1 c1 d1 {ending}")
+  game.play("{opening} tap:e5 {middle} a1 e1 c1 d1 {ending}")
   expect game.news() == "{opening} {middle} e1-c1 {ending}" and not game.kinds_shown.has(:repair)
 }
 
@@ -104,7 +105,7 @@ fn pushed() -> Program {
 
 test "taking off a piece that a reply pushed brings the question about the capture" {
   var game = pushed()
-  game.play("e5 e5")
+  game.play("tap:e5")
   expect game.news() == "d1xf3 d6xe5"
 }
 
@@ -119,8 +120,7 @@ test "a slow tap looks like that, so it takes a second one" {
 test "a reply that could be the way back from the last move is asked about" {
   bump = [move("a1 b1", "a2 b2")]
   var game = Program.scripted("a1 b1", [bump, [move("", "a1")], [move("b2", "b1")]])
-  game.change("a1 b1 a2 b2")
-  game.wait(2s)
+  game.bump("a1 b1 a2 b2")
   game.play("a1 b2-b1")
   expect game.news() == "a1b1-a2b2" and game.prompt == prompt(:confirm, lift: "b1", place: "b2")
   game.play("a2")

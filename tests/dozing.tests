@@ -3,6 +3,7 @@ import patientboard { Board, Settings, UnplayableMove }
 import sim
 import tasks
 import ../helpers { at, move }
+import ./hands { Hands }
 import ./program { Program }
 import ./rig { prompt }
 
@@ -12,7 +13,7 @@ const first_pieces = "b1 g1 a2 b2 c2 d2 e2 f2 g2 h2"
 // Plays some chess, with two seconds after each touch, and forgets its events and tones.
 pub fn chess_after(touches: Str, settings: Settings = ten_minutes) -> Program {
   var game = Program { ..Program.chess(settings), scan_period: 20ms }
-  game.play(touches, 2s)
+  game.play(touches)
   Program { ..game, events: [], tones: [] }
 }
 
@@ -56,10 +57,10 @@ test "a move wakes it and counts, and so does a take-back" {
   game.wait(2s)
   expect game.prompt == prompt(:moving, place: "f3 h3") and game.lights == at("f3 h3")
   expect game.tones.is_empty()
-  game.play("f3", 2s)
+  game.play("f3")
   expect game.news() == "g1-f3"
   game = left_for_an_hour(game)
-  game.play("f3-g1", 2s)
+  game.play("f3-g1")
   expect game.news() == "back"
 }
 
@@ -67,7 +68,7 @@ test "a pending move can still be answered by a reply, or carried on" {
   (touches, news) = each(("g8-f6", "e2-e3 g8-f6"), ("e3-e4", "e2-e4"))
   var game = left_for_an_hour(chess_after("e2-e3"))
   expect game.prompt.kind == :confirm and game.pending() == "e2-e3"
-  game.play(touches, 2s)
+  game.play(touches)
   expect game.news() == news
 }
 
@@ -99,10 +100,10 @@ test "a button that's refused doesn't" {
 test "one different scan starts the count again" {
   var game = chess_after("e2-e3")
   leave(edit game, 9m)
-  game.play("g8 g8", 0s)
+  game.bounce("g8", 0s)
   leave(edit game, 9m)
   expect not game.is_dozing
-  game.play("e3 e3", 300ms)
+  game.play("tap:e3", 300ms)
   game.wait(2s)
   expect game.news() == "e2-e3"
 }
@@ -112,16 +113,16 @@ test "one different scan wakes it, with no chime" {
   shown = game.prompt
   game.change("g8")
   expect not game.is_dozing and game.lights != 0
-  game.play("g8", 2s)
+  game.play("g8")
   expect not game.is_dozing and game.prompt == shown and game.tones.is_empty() and game.news() == ""
 }
 
 test "a repair goes on afterward" {
   var game = left_for_an_hour(chess_after("g1-g3"))
   expect game.prompt.kind == :repair
-  game.play("g3", 2s)
+  game.play("g3")
   expect game.prompt == prompt(:repair, place: "g1") and game.lights == at("g1")
-  game.play("g1", 2s)
+  game.play("g1")
   expect game.news() == "restored" and game.prompt.kind == :ready
 }
 
@@ -138,7 +139,7 @@ test "both moves of a reply are accepted before it dozes, however late the scan"
 }
 
 test "a reply that a bump took back is asked about again before it dozes" {
-  var game = chess_after("d2-d4 h7-h6 h6 h6 c1-g5 h6xg5 g5 g5 h6")
+  var game = chess_after("d2-d4 h7-h6 tap:h6 c1-g5 h6xg5 tap:g5 h6")
   game.change("h6")
   game.scan(1h)
   expect not game.is_dozing and game.pending() == "c1-g5"
@@ -152,8 +153,7 @@ test "replies that arrive while it dozes wait until it wakes" {
   game = Program { ..left_for_an_hour(game), gives_replies: true }
   game = left_for_an_hour(game)
   expect game.news() == "" and game.prompt.kind == :repair and game.pending() == "e2-e3"
-  game.play("a1 a1", 0s)
-  game.wait(2s)
+  game.bounce("a1")
   expect game.news() == "e2-e3" and game.prompt.kind == :confirm
 }
 

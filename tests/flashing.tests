@@ -3,6 +3,7 @@ import patientboard { Board, Settings, Squares }
 import random
 import ../helpers { at, move }
 import ./games { Game }
+import ./hands { Hands }
 import ./rig { Rig, prompt }
 
 test "a flickering knight doesn't make the lights strobe" {

@@ -1,6 +1,7 @@
 // The stages of a reply, and repairs while a move is pending.
 import patientboard { Move, Settings, UnplayableMove, UnplayableReply }
 import ../helpers { at, move }
+import ./hands { Hands }
 import ./program { Program }
 import ./rig { prompt }
 
@@ -33,7 +34,7 @@ test "nor by one that was emptied before the pending move's board showed again" 
 
 test "a stage that's also one of the mover's has the mover's prompt" {
   var game = Program.chess()
-  game.play("d2-d4 h7-h6 h6 h6 c1-g5 h6")
+  game.play("d2-d4 h7-h6 tap:h6 c1-g5 h6")
   expect game.prompt == prompt(:moving, place: "h6")
 }
 
@@ -49,8 +50,7 @@ test "a tap still answers the question" {
 test "the move before the pending one can still be taken back" {
   var game = Program.chess()
   game.play("g1-f3 e7-e6")
-  game.change("e6 e7 f3 g1")
-  game.wait(2s)
+  game.bump("e6 e7 f3 g1")
   expect game.news() == "g1-f3 back" and game.pending() == ""
 }
 

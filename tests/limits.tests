@@ -2,43 +2,44 @@
 import patientboard { Board, Move, Settings }
 import ../helpers { at, move }
 import ./dozing { chess_after, leave, left_for_an_hour, ten_minutes }
+import ./hands { Hands }
 import ./program { Program }
 import ./rig { Rig, prompt }
 
 test "a new piece that's taken away from a repeat is answered by the next one on its square" {
   var rig = Rig("", [move("", "a1"), move("", "a1 b1")])
-  rig.flip_each("a1 a1 a1 a1", 1m)
+  rig.play("a1 tap:a1 a1", 1m)
   expect rig.events.is_empty() and rig.report.prompt.kind == :ready
 
   // The player means to go on to b1.
-  rig.flip("a1")
+  rig.play("a1")
   expect rig.events == [:accepted(0)]
 }
 
 test "lifting another piece drops that hidden question" {
   var rig = Rig("h8", [move("", "a1"), move("", "a1 b1")])
-  rig.flip_each("a1 a1 a1 a1 h8 h8 a1")
+  rig.play("a1 tap:a1 a1 h8 h8 a1")
   expect rig.events == [:restored]
     and rig.report.prompt == prompt(:confirm, lift: "a1", place: "b1")
 }
 
 test "a pushed piece that's taken off during a repeat doesn't bring the capture's question" {
   var rig = Rig("e4 d5", [move("e4", "e5"), move("e4", "d5", captured: "d5")])
-  rig.flip_each("e4 d5 e5 d5", 250ms)
+  rig.play("e4 d5 e5 d5", 250ms)
   rig.wait(1s)
-  rig.flip_each("e5 e5 e5", 1m)
+  rig.play("e5 e5 e5", 1m)
   expect rig.events.is_empty() and rig.report.prompt == prompt(:confirm, lift: "e5", place: "e4")
 
   // Lifting the capturing piece and putting it back does.
-  rig.flip_each("d5 d5")
+  rig.play("tap:d5")
   expect rig.events.is_empty() and rig.report.prompt == prompt(:confirm, lift: "d5", place: "e4 e5")
 }
 
 test "a bump that pushes one piece onto another's square can make two moves" {
   var rig = Rig("a1 b2", [move("a1", "b3")])
-  rig.flip("a1 b3")
+  rig.bump("a1 b3")
   rig.table = [move("b2", "a1")]
-  rig.flip_each("b2 a1 b3 b2")
+  rig.play("b2 a1 b3 b2")
   expect rig.events == [:accepted(0), :accepted(0)] and rig.pieces == at("a1 b2")
   expect rig.report.prompt == prompt(:repair, lift: "b2", place: "b3")
 
@@ -92,7 +93,7 @@ test "after an undo, the prompts can lead back to the move that it undid" {
   game.wait(2s)
   expect game.prompt == prompt(:confirm, lift: "e4", place: "e2") and game.pending() == "e2-e4"
   if each(true, false) {
-    game.play("e4 e4")
+    game.play("tap:e4")
     expect game.news() == "e2-e4"
   } else {
     game.play("e4-d3")
@@ -120,7 +121,7 @@ test "touching another piece can cancel a pending capture" {
 }
 
 test "a reply can accept a capture that was just taken back" {
-  var game = chess_after("e2-e4 d7-d5 e4xd5 d5 d5 d5-e4 d5")
+  var game = chess_after("e2-e4 d7-d5 e4xd5 tap:d5 d5-e4 d5")
   game.play("e4 g8-f6")
   expect game.news() == "e4xd5 g8-f6"
 }
@@ -145,16 +146,16 @@ test "a sensor that glitches now and then keeps the board awake" {
   for _ in 0..12 {
     leave(edit game, 5m)
     expect not game.is_dozing
-    game.play("a1 a1", 0s)
+    game.bounce("a1", 0s)
   }
 }
 
 test "no tap answers a board that has woken, until it has settled" {
   var game = left_for_an_hour(chess_after("e2-e3", Settings { doze_time: 10m, settle_time: 1.5s }))
-  game.play("e3 e3 ".repeat(4), 1s)
+  game.play("tap:e3 ".repeat(4), 1s)
   game.wait(2s)
   expect game.news() == "" and not game.kinds_shown.has(:wobbling)
-  game.play("e3 e3", 2s)
+  game.play("tap:e3")
   expect game.news() == "e2-e3"
 }
 
@@ -170,7 +171,7 @@ test "a waking tap on a lone new piece can end a repair" {
   var game = Program.scripted("a1 h8", [[move("", "h4")]], ten_minutes)
   game.play("h8 h4 h8")
   game = left_for_an_hour(game)
-  game.play("h4 h4", 300ms)
+  game.play("tap:h4", 300ms)
   game.wait(2s)
   game.play("a1 a1", 300ms)
   game.wait(2s)

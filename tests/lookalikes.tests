@@ -2,13 +2,14 @@
 import patientboard { Settings }
 import ../helpers { at, move }
 import ./dozing { chess_after }
+import ./hands { Hands }
 import ./program { Program }
 import ./rig { prompt }
 
 // The knight and the bishop end up on each other's squares, as they were two moves ago.
 fn swapped() -> Program {
   var game = chess_after("b1-c3 d7-d6 c3-d5 c8-e6 d5-f4 e6-d5", Settings {})
-  game.play("f4-e6", 2s)
+  game.play("f4-e6")
   expect game.news() == "" and game.pending() == "e6-d5"
   expect game.prompt == prompt(:confirm, lift: "e6", place: "f4")
   game
@@ -16,31 +17,30 @@ fn swapped() -> Program {
 
 test "a reply that looks like a take-back is asked about, and a tap accepts both moves" {
   var game = swapped()
-  game.play("e6", each(300ms, 2s))
-  game.play("e6", 2s)
+  game.tap("e6", each(300ms, 2s))
   expect game.news() == "e6-d5 f4-e6"
 }
 
 test "putting each piece back in turn still takes the earlier moves back" {
   var game = swapped()
-  game.play("e6-f4", 2s)
+  game.play("e6-f4")
   expect game.news() == "" and game.prompt.kind == :confirm and game.prompt.lift == at("d5")
-  game.play("d5-e6 f4-d5", 2s)
+  game.play("d5-e6 f4-d5")
   expect game.news() == "back back" and game.pending() == "c8-e6"
 }
 
 // Black drops a knight on the square that a white piece has just left.
 fn dropped(moves: Str, square: Str) -> Program {
   var game = Program { ..Program.chess_with_drops(), scan_period: 20ms }
-  game.play("e2-e4 d7-d5 e4xd5 d5 d5 g8-f6 {moves} {square}", 2s)
+  game.play("e2-e4 d7-d5 e4xd5 tap:d5 g8-f6 {moves} {square}")
   expect game.pending() == "-{square}"
   Program { ..game, events: [] }
 }
 
 // White has lifted a knight to capture it, which looks as if that knight had gone to d5.
 fn capturing() -> Program {
-  var game = dropped("d1-f3 f3 f3 a7-a5 d5-d6", "d5")
-  game.play("f6", 2s)
+  var game = dropped("d1-f3 tap:f3 a7-a5 d5-d6", "d5")
+  game.play("f6")
   game.scan(1h)
   expect game.news() == "" and game.pending() == "-d5"
   expect game.prompt == prompt(:confirm, lift: "d5", place: "f6")
@@ -49,14 +49,14 @@ fn capturing() -> Program {
 
 test "a pause in a reply that fits another of the mover's moves is asked about" {
   var game = capturing()
-  game.play("f3-f6", 2s)
+  game.play("f3-f6")
   expect game.news() == "-d5" and game.pending() == "f3xf6"
   expect game.prompt.kind == :confirm and game.prompt.lift == at("f6")
 }
 
 test "putting that reply back asks about the pending move again" {
   var game = capturing()
-  game.play("f6", 2s)
+  game.play("f6")
   expect game.news() == ""
     and game.pending() == "-d5"
     and game.prompt == prompt(:confirm, lift: "d5")
@@ -64,18 +64,17 @@ test "putting that reply back asks about the pending move again" {
 
 test "a tap accepts the other move" {
   var game = capturing()
-  game.play("d5", each(300ms, 2s))
-  game.play("d5", 2s)
+  game.tap("d5", each(300ms, 2s))
   expect game.news() == "f6-d5"
 }
 
 test "a repair leads to that question, and the same move is still pending" {
   var game = capturing()
-  game.play("a1", 2s)
+  game.play("a1")
   expect game.prompt == prompt(:repair, place: "a1")
-  game.play("a1", 2s)
+  game.play("a1")
   expect game.prompt == prompt(:confirm, lift: "d5", place: "f6") and game.pending() == "-d5"
-  game.play("f3-f6", 2s)
+  game.play("f3-f6")
   expect game.news() == "-d5" and game.pending() == "f3xf6"
 }
 
@@ -93,21 +92,21 @@ test "if the other move leaves the table, its board is a stage of the reply" {
 
 test "knocking a piece off isn't a take-back if it could be a stage of a reply" {
   var game = dropped("g1-f3", "g1")
-  game.play("f3", 2s)
+  game.play("f3")
   expect game.news() == "" and game.prompt.kind == :moving
   if each(true, false) {
-    game.play("f3", 2s)
+    game.play("f3")
     expect game.news() == ""
       and game.pending() == "-g1"
       and game.prompt == prompt(:confirm, lift: "g1")
   } else {
-    game.play("e5", 2s)
+    game.play("e5")
     expect game.news() == "-g1 f3-e5"
   }
 }
 
 test "with no replies it is" {
   var game = Program { ..dropped("g1-f3", "g1"), gives_replies: false }
-  game.play("f3", 2s)
+  game.play("f3")
   expect game.news() == "back"
 }

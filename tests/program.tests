@@ -2,6 +2,7 @@
 import patientboard { Board, Event, Move, Prompt, PromptKind, Settings, Squares }
 import ../helpers { at }
 import ./games { Game }
+import ./hands { Hands }
 
 // A script lists the moves of each turn, which are legal if they can be played.
 pub type Rules = chess | chess_with_drops | script(List<List<Move>>)
@@ -98,25 +99,14 @@ pub fn Program.follow(edit self, event: Event, table: [Move]) {
   }
 }
 
-pub fn Program.wait(edit self, time: Duration) {
-  for _ in 0..time / @scan_period { @scan() }
-}
+pub Program is Hands {
+  fn change(edit self, names: Str) {
+    @pieces ^= at(names)
+    @scan()
+  }
 
-// Changes the squares all at once, and scans just once.
-pub fn Program.change(edit self, names: Str) {
-  @pieces ^= at(names)
-  @scan()
-}
-
-// Makes each touch in turn, with a pause after each lift and each placing. "e2" lifts a piece or
-// places one, "e2-e4" is a move, and "e4xd5" is a capture that lifts the captured piece first.
-pub fn Program.play(edit self, touches: Str, pause: Duration = 1200ms) {
-  for touch in touches.words() {
-    (_, captured) = touch.cut('x')
-    for name in "{captured else ""} {touch.replace("x", " ").replace("-", " ")}".words() {
-      @change(name)
-      @wait(pause)
-    }
+  fn wait(edit self, time: Duration) {
+    for _ in 0..time / @scan_period { @scan() }
   }
 }
 

@@ -1,5 +1,6 @@
 // Putting a reply back gives the mover their turn again.
 import ../helpers { at, move }
+import ./hands { Hands }
 import ./program { Program }
 import ./rig { prompt }
 
@@ -36,7 +37,7 @@ test "a capture that's taken back takes one tap, and needn't be acted out again"
   game.play("e2-e4 d7-d5 e4xd5 d8 d5 d5 d5-d8 d5")
   expect game.news() == "e2-e4 d7-d5 e4xd5 back"
   expect game.prompt == prompt(:confirm, lift: "d5", place: "e4 e5")
-  game.play("d5 d5")
+  game.play("tap:d5")
   expect game.news() == "e4xd5"
 }
 
@@ -48,7 +49,7 @@ test "it isn't confused with its piece's other capture" {
 
 test "it isn't pending again if it could have captured the piece that replied" {
   var game = Program.chess()
-  game.play("d2-d4 h7-h6 h6 h6 c1-g5 h6-h5 h5-h6")
+  game.play("d2-d4 h7-h6 tap:h6 c1-g5 h6-h5 h5-h6")
   expect game.news() == "d2-d4 h7-h6 c1-g5 h6-h5 back back"
   expect game.prompt.kind == :confirm and game.prompt.lift == at("g5") and game.pending() == ""
 }
@@ -125,7 +126,7 @@ test "a pass between the two take-backs isn't taken back" {
 test "a slow tap on a new piece doesn't take the answered move back" {
   var game = answered()
   game.play("h7-h8", 200ms)
-  game.play("d4 d4 d4 d4 d4")
+  game.play("d4 tap:d4 tap:d4")
   expect game.news() == "-d4"
 }
 
@@ -139,17 +140,14 @@ test "narrowing the table doesn't accept the move that was taken back" {
 test "a bump that replies is put right like any other" {
   var game = Program.chess()
   game.play("e2-e3")
-  for _ in 0..2 {
-    game.change("g8 f6")
-    game.wait(2s)
-  }
+  for _ in 0..2 { game.bump("g8 f6") }
 
   expect game.news() == "e2-e3 g8-f6 back back" and game.pending() == "e2-e3"
 }
 
 fn recaptured() -> Program {
   var game = Program.chess()
-  game.play("e2-e4 d7-d5 e4xd5 d8xd5 d5 d5")
+  game.play("e2-e4 d7-d5 e4xd5 d8xd5 tap:d5")
   expect game.news() == "e2-e4 d7-d5 e4xd5 d8xd5"
   game
 }
@@ -160,7 +158,7 @@ test "if a stray piece takes back a recapture, removing it offers both moves aga
   game.scan(1h)
   expect game.news() == "back back"
     and game.prompt == prompt(:confirm, lift: "d5", place: "d6 d7 d8")
-  game.play("d5 d5")
+  game.play("tap:d5")
   expect game.news() == "e4xd5 d8xd5"
 }
 
@@ -173,18 +171,16 @@ test "a recapture that's really put back has to be acted out again" {
 
 test "a bump costs no move that could have captured the piece that replied" {
   (touches, moves, bump, square) = each(
-    ("d2-d4 h7-h6 h6 h6 c1-g5 h6-h5", "c1-g5 h6-h5", "h5 h6", "h5"),
-    ("d2-d4 h7-h6 h6 h6 c1-g5 h6xg5 g5 g5", "c1-g5 h6xg5", "h6", "g5"),
+    ("d2-d4 h7-h6 tap:h6 c1-g5 h6-h5", "c1-g5 h6-h5", "h5 h6", "h5"),
+    ("d2-d4 h7-h6 tap:h6 c1-g5 h6xg5 tap:g5", "c1-g5 h6xg5", "h6", "g5"),
   )
   var game = Program.chess()
   game.play(touches)
-  game.change(bump)
-  game.wait(2s)
+  game.bump(bump)
   expect game.news() == "d2-d4 h7-h6 {moves} back back" and game.pending() == ""
-  game.change(bump)
-  game.wait(2s)
+  game.bump(bump)
   expect game.news() == "" and game.prompt.kind == :confirm and game.prompt.lift == at(square)
-  game.play("{square} {square}")
+  game.play("tap:{square}")
   expect game.news() == moves
 }
 
@@ -192,19 +188,16 @@ test "nor does it swap that move for another capture" {
   (capture, reply, square) = each(("e4xd5", "f5-f4", "f4"), ("e4xf5", "d5-d4", "d4"))
   var game = Program.chess()
   game.play("e2-e4 d7-d5 a2-a4 f7-f5 {capture}")
-  for _ in 0..3 {
-    game.change(reply.replace("-", " "))
-    game.wait(2s)
-  }
+  for _ in 0..3 { game.bump(reply.replace("-", " ")) }
 
   expect game.news() == "e2-e4 d7-d5 a2-a4 f7-f5 {capture} {reply} back back"
-  game.play("{square} {square}")
+  game.play("tap:{square}")
   expect game.news() == "{capture} {reply}"
 }
 
 test "that move isn't pending again if a capture was really put back" {
   var game = Program.chess()
-  game.play("d2-d4 h7-h6 h6 h6 c1-g5 h6xg5 g5 g5 g5-h6 g5 h6")
+  game.play("d2-d4 h7-h6 tap:h6 c1-g5 h6xg5 tap:g5 g5-h6 g5 h6")
   expect game.news() == "d2-d4 h7-h6 c1-g5 h6xg5 back back"
   expect game.prompt == prompt(:moving, place: "h6") and game.pending() == ""
 }
@@ -214,6 +207,6 @@ test "a move on the way back to a reply that a bump undid is asked about" {
   var game = Program.scripted("a1 b1", [table, [move("b1", "a1")]])
   game.play("a1-a2 b1-a1 a1-b1 a1")
   expect game.news() == "a1-a2 b1-a1 back back" and game.pending() == "-a2"
-  game.play("b1 a1 a1")
+  game.play("b1 tap:a1")
   expect game.news() == "a1-a2 b1-a1"
 }

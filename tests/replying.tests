@@ -1,5 +1,6 @@
 // A finished reply answers the question about the pending move.
 import ../helpers { at, move }
+import ./hands { Hands }
 import ./program { Program }
 import ./rig { prompt }
 
@@ -90,6 +91,6 @@ test "a board that fits one of the mover's moves and a reply is asked about as t
   var game = Program.scripted("a1", [table, [move("a2", "a3")]])
   game.play("a1-a2 a2-a3")
   expect game.news() == "" and game.prompt.kind == :confirm and game.pending() == "a1-a2"
-  game.play("a3 a3")
+  game.play("tap:a3")
   expect game.news() == "a1-a3"
 }

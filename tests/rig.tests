@@ -1,6 +1,7 @@
 // A board with pieces on it, scanned every 50 ms, for tests that act out a turn.
 import patientboard { Board, Event, Move, Prompt, PromptKind, Report, Settings, Squares }
 import ../helpers { at }
+import ./hands { Hands }
 
 const scan_period = 50ms
 
@@ -36,28 +37,14 @@ pub fn Rig.scan(edit self, elapsed: Duration) {
   if @board.position() != position { @table.clear() }
 }
 
-pub fn Rig.wait(edit self, time: Duration) {
-  for _ in 0..time / scan_period { @scan(scan_period) }
-}
-
-// Lifts the pieces on these squares, or puts pieces on those that are empty. By default it then
-// waits until the board has settled.
-pub fn Rig.flip(edit self, names: Str, pause: Duration = 2s) {
-  @pieces ^= at(names)
-  @scan(scan_period)
-  @wait(pause)
-}
-
-// Flips each square in turn.
-pub fn Rig.flip_each(edit self, names: Str, pause: Duration = 2s) {
-  for name in names.words() { @flip(name, pause) }
-}
-
-// Empties the squares for 20 ms.
-pub fn Rig.bounce(edit self, names: Str) {
-  for elapsed in [0s, 20ms] {
+pub Rig is Hands {
+  fn change(edit self, names: Str) {
     @pieces ^= at(names)
-    @scan(elapsed)
+    @scan(scan_period)
+  }
+
+  fn wait(edit self, time: Duration) {
+    for _ in 0..time / scan_period { @scan(scan_period) }
   }
 }
 

@@ -3,6 +3,7 @@ import patientboard { Settings, Squares }
 import random
 import ../helpers { move }
 import ./dozing { chess_after }
+import ./hands { Hands }
 import ./model { set_of }
 import ./program { Program }
 import ./rig { prompt }
@@ -17,12 +18,14 @@ fn asked_after(touches: Str) -> Program {
   Program { ..game, events: [], tones: [] }
 }
 
-// Ends with the first scan of the last placing. Each time includes the scan that begins it.
-fn tap(edit game: Program, name: Str, taps: Int, held: Duration, rested: Duration) {
-  for done in 0..taps {
-    if done > 0 { game.wait(rested - game.scan_period) }
-    game.play(name, held - game.scan_period)
-    game.change(name)
+// Ends with the first scan of the last placing. The times are from one change to the next.
+fn keep_tapping(edit game: Program, name: Str, taps: Int, held: Duration, rested: Duration) {
+  for count in 1..=taps {
+    game.tap(
+      name,
+      held - game.scan_period,
+      if count < taps { rested - game.scan_period } else { 0s },
+    )
   }
 }
 
@@ -30,7 +33,7 @@ test "clean taps aren't a wobble, and accept the move once the board settles" {
   (taps, held, rested) =
     each((2, 2s, 2s), (5, 2s, 2s), (9, 300ms, 600ms), (2, 2.9s, 200ms), (12, 300ms, 500ms))
   var game = asked_after("e2-e3")
-  tap(edit game, "e3", taps, held, rested)
+  keep_tapping(edit game, "e3", taps, held, rested)
   game.wait(3s - game.scan_period)
   expect not game.kinds_shown.has(:wobbling) and game.tones.is_empty() and game.news() == ""
   game.scan()
@@ -38,8 +41,8 @@ test "clean taps aren't a wobble, and accept the move once the board settles" {
 }
 
 test "so it is with a question about a reply" {
-  var game = asked_after("d2-d4 h7-h6 h6 h6 c1-g5 h6xg5")
-  tap(edit game, "g5", each(2, 5), 2s, 2s)
+  var game = asked_after("d2-d4 h7-h6 tap:h6 c1-g5 h6xg5")
+  keep_tapping(edit game, "g5", each(2, 5), 2s, 2s)
   game.wait(4s)
   expect not game.kinds_shown.has(:wobbling) and game.news() == "c1-g5 h6xg5"
 }
@@ -53,7 +56,7 @@ test "any other flicker is pointed out, and drops the question" {
     (2, 2.98s, 100ms),
   )
   var game = asked_after("e2-e3")
-  tap(edit game, "e3", taps, held, rested)
+  keep_tapping(edit game, "e3", taps, held, rested)
   game.wait(1s)
   expect game.prompt == prompt(:wobbling, lift: "e3")
   game.wait(3s)
@@ -62,7 +65,7 @@ test "any other flicker is pointed out, and drops the question" {
 
 test "a piece that isn't blinking can't be tapped" {
   var game = asked_after("e2-e3")
-  tap(edit game, "a1", 2, 2s, 2s)
+  keep_tapping(edit game, "a1", 2, 2s, 2s)
   expect game.prompt == prompt(:wobbling, lift: "a1")
 }
 
@@ -125,8 +128,8 @@ test "a slow second tap doesn't end the question that the first has answered" {
   var game = Program.scripted("e4 d5", [table])
   game.play("e4 d5 e5 d5", 250ms)
   game.wait(2s)
-  game.play("e5 e5", 600ms)
+  game.play("tap:e5", 600ms)
   expect game.prompt == prompt(:confirm, lift: "e5", place: "e4")
-  game.play("e5 e5", 2s)
+  game.play("tap:e5")
   expect game.news() == "e4-e5"
 }

@@ -1,20 +1,16 @@
 // A tap on a dozing board only wakes it, since nobody could see the question.
 import ../helpers { at, move }
 import ./dozing { chess_after, leave, left_for_an_hour, ten_minutes }
+import ./hands { Hands }
 import ./program { Program }
 import ./rig { prompt }
-
-fn tap(edit game: Program, name: Str, held: Duration = 300ms, rested: Duration = 2s) {
-  game.play(name, held)
-  game.play(name, rested)
-}
 
 fn dozing_pawn() -> Program { left_for_an_hour(chess_after("e2-e3")) }
 
 test "a tap on a dozing board accepts nothing, and the next one does" {
   var game = dozing_pawn()
   expect game.prompt.kind == :confirm and game.pending() == "e2-e3"
-  tap(edit game, "e3", each(300ms, 2s))
+  game.tap("e3", each(300ms, 2s))
   expect game.news() == "" and not game.is_dozing and game.tones.is_empty()
   expect game.prompt == prompt(:confirm, lift: "e3", place: "e2 e4") and game.pending() == "e2-e3"
   var frames = Set<u64>()
@@ -24,40 +20,40 @@ test "a tap on a dozing board accepts nothing, and the next one does" {
   }
 
   expect frames == Set.of([at("e2 e3 e4"), at("e2 e4")])
-  tap(edit game, "e3")
+  game.tap("e3")
   expect game.news() == "e2-e3"
 }
 
 test "so it is with a question about a reply" {
-  var game = left_for_an_hour(chess_after("d2-d4 h7-h6 h6 h6 c1-g5 h6xg5"))
-  tap(edit game, "g5", each(300ms, 2s))
+  var game = left_for_an_hour(chess_after("d2-d4 h7-h6 tap:h6 c1-g5 h6xg5"))
+  game.tap("g5", each(300ms, 2s))
   expect game.news() == "" and game.prompt == prompt(:confirm, lift: "g5", place: "h5 h6")
   expect game.pending() == "c1-g5"
   game.wait(5s)
-  tap(edit game, "g5")
+  game.tap("g5")
   expect game.news() == "c1-g5 h6xg5"
 }
 
 test "a tap only counts if the board has settled since it woke" {
   (wait, news) = each((980ms, ""), (1s, "e2-e3"))
   var game = dozing_pawn()
-  if each(true, false) { tap(edit game, "e3", 300ms, wait) } else { tap(edit game, "g8", 0s, wait) }
-  tap(edit game, "e3")
+  if each(true, false) { game.tap("e3", 300ms, wait) } else { game.bounce("g8", wait) }
+  game.tap("e3")
   expect game.news() == news
 }
 
 test "it may have settled while the piece was off" {
   var game = dozing_pawn()
-  tap(edit game, "e3", 2s, 300ms)
-  tap(edit game, "e3")
+  game.tap("e3", 2s, 300ms)
+  game.tap("e3")
   expect game.news() == "e2-e3"
 }
 
 test "a waking tap stays one through a bounce or another doze" {
   var game = dozing_pawn()
-  game.play("e3", 2s)
-  if each(true, false) { tap(edit game, each("e3", "g8"), 0s) } else { leave(edit game, 1h) }
-  game.play("e3", 2s)
+  game.play("e3")
+  if each(true, false) { game.bounce(each("e3", "g8")) } else { leave(edit game, 1h) }
+  game.play("e3")
   expect game.news() == "" and game.prompt.kind == :confirm
 }
 
@@ -65,8 +61,8 @@ test "a tap that began before the doze counts" {
   var game = chess_after("e2-e3")
   game.change("e3")
   game = left_for_an_hour(game)
-  if each(true, false) { tap(edit game, "g8", 0s, 300ms) }
-  game.play("e3", 2s)
+  if each(true, false) { game.bounce("g8", 300ms) }
+  game.play("e3")
   expect game.news() == "e2-e3"
 }
 
@@ -80,9 +76,9 @@ fn new_piece() -> Program {
 
 test "a waking tap on a new piece doesn't make the move afresh" {
   var game = new_piece()
-  tap(edit game, "a1", each(300ms, 2s))
+  game.tap("a1", each(300ms, 2s))
   expect game.news() == "restored" and game.prompt == prompt(:confirm, lift: "a1")
-  tap(edit game, "a1")
+  game.tap("a1")
   expect game.news() == "-a1"
 }
 
@@ -96,29 +92,29 @@ fn pushed() -> Program {
 
 test "taking off a pushed piece counts as usual, even after a tap in the dark" {
   var game = pushed()
-  if each(true, false) { tap(edit game, "e5") }
+  if each(true, false) { game.tap("e5") }
   game.play("e5")
   expect game.prompt == prompt(:confirm, lift: "d5", place: "e4 e5")
-  tap(edit game, "d5")
+  game.tap("d5")
   expect game.news() == "e4xd5"
 }
 
 test "two taps on a blinking piece are enough, even if the first came too soon after waking" {
   var game = pushed()
-  tap(edit game, "h1", 0s, 300ms)
-  tap(edit game, "e5", each(300ms, 2s))
+  game.bounce("h1", 300ms)
+  game.tap("e5", each(300ms, 2s))
   expect game.news() == ""
-  tap(edit game, "e5", 1m)
+  game.tap("e5", 1m)
   expect game.news() == "e4-e5"
 }
 
 test "or if a doze and a waking tap come between them" {
   var game = pushed()
-  tap(edit game, "h1", 0s)
-  tap(edit game, "e5", 2s)
+  game.bounce("h1")
+  game.tap("e5", 2s)
   game = left_for_an_hour(game)
-  tap(edit game, "e5", each(300ms, 2s))
+  game.tap("e5", each(300ms, 2s))
   expect game.news() == ""
-  tap(edit game, "e5", 1m)
+  game.tap("e5", 1m)
   expect game.news() == "e4-e5"
 }
