@@ -3,6 +3,7 @@ import patientboard { Move, Settings, UnplayableMove, UnplayableReply }
 import ../helpers { at, move }
 import ./hands { Hands }
 import ./program { Program }
+import ./pushed_pawn { push_pawn }
 import ./rig { prompt }
 
 test "a reply's piece can be held for any time, and put back" {
@@ -79,8 +80,7 @@ test "after a repair, the mover's other moves still need a tap" {
 test "a move that may be a push isn't answered" {
   var game = Program.chess()
   game.play("e2-e4 d7-d5")
-  game.play("e4 d5 e5 d5", 250ms)
-  game.wait(1s)
+  push_pawn(edit game)
   expect game.prompt.kind == :confirm and game.pending() == ""
   game.play("g8-f6")
   expect game.prompt == prompt(:repair, lift: "e5 f6", place: "e4 g8")

@@ -1,6 +1,5 @@
 // A bump that makes a move while a question is open.
 import patientboard { Settings, Squares }
-import ./dozing { chess_after }
 import ./hands { Hands }
 import ./model { is_stage_of, set_of }
 import ./program { Program }
@@ -8,7 +7,7 @@ import ./rig { prompt }
 import ./world { Stop, wander }
 
 fn pushed_on(settings: Settings = Settings {}) -> Program {
-  var game = Program { ..chess_after("e2-e3", settings), gives_replies: each(true, false) }
+  var game = Program { ..Program.chess_after("e2-e3", settings), gives_replies: each(true, false) }
   game.bump("e3 e4")
   expect game.news() == "e2-e4"
   game
@@ -30,7 +29,7 @@ test "the bumped piece needn't be the blinking one" {
     ("", "f2-f3", "g1 f2", "g1-f3", "f2-g1"),
     ("g1-f3 g8-f6 g2-g4 b8-c6 f1-h3 a7-a5", "h1-f1", "e1 g1", "e1-g1", "g1-e1"),
   )
-  var game = chess_after("{opening} {asked}", Settings {})
+  var game = Program.chess_after("{opening} {asked}")
   game.gives_replies = each(true, false)
   question = game.prompt
   game.bump(bumped)
@@ -41,7 +40,7 @@ test "the bumped piece needn't be the blinking one" {
 }
 
 test "a question about a reply is asked again too, with its move pending" {
-  var game = chess_after("g1-f3 h7-h6 tap:h6 d2-d4 a7-a5 c1-g5 h6xg5", Settings {})
+  var game = Program.chess_after("g1-f3 h7-h6 tap:h6 d2-d4 a7-a5 c1-g5 h6xg5")
   question = game.prompt
   game.bump("c1 h6 f3")
   expect game.news() == "f3-g5"
@@ -52,7 +51,7 @@ test "a question about a reply is asked again too, with its move pending" {
 }
 
 test "a bump from a real move to the board that was asked about can be put right too" {
-  var game = chess_after("e2-e3 e3-e4", Settings {})
+  var game = Program.chess_after("e2-e3 e3-e4")
   game.bump("e3 e4")
   expect game.news() == "back" and game.pending() == "e2-e3"
   game.play("e3-e4")
@@ -60,7 +59,7 @@ test "a bump from a real move to the board that was asked about can be put right
 }
 
 test "the move stands if the position has shown since the question" {
-  var game = chess_after("e2-e3 e3-e2 e2-e4", Settings {})
+  var game = Program.chess_after("e2-e3 e3-e2 e2-e4")
   game.play("e4-e3")
   expect game.news() == "" and game.prompt == prompt(:repair, lift: "e3", place: "e4")
 }
@@ -72,7 +71,7 @@ test "or if take-backs are off" {
 }
 
 test "or if it was asked about itself" {
-  var game = chess_after("e2-e3 a5 a5 e3-e4 tap:e4", Settings {})
+  var game = Program.chess_after("e2-e3 a5 a5 e3-e4 tap:e4")
   game.play("e4-e3")
   expect game.news() == "" and game.prompt == prompt(:repair, lift: "e3", place: "e4")
 }

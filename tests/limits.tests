@@ -1,9 +1,9 @@
 // Where the board can go wrong. These follow from the owner's decisions, and README.md lists them.
 import patientboard { Board, Move, Settings }
 import ../helpers { at, move }
-import ./dozing { chess_after, leave, left_for_an_hour, ten_minutes }
 import ./hands { Hands }
-import ./program { Program }
+import ./program { Program, dozes_in_ten_minutes }
+import ./pushed_pawn { advance_or_capture, push_pawn, two_pawns }
 import ./rig { Rig, prompt }
 
 test "a new piece that's taken away from a repeat is answered by the next one on its square" {
@@ -24,9 +24,8 @@ test "lifting another piece drops that hidden question" {
 }
 
 test "a pushed piece that's taken off during a repeat doesn't bring the capture's question" {
-  var rig = Rig("e4 d5", [move("e4", "e5"), move("e4", "d5", captured: "d5")])
-  rig.play("e4 d5 e5 d5", 250ms)
-  rig.wait(1s)
+  var rig = Rig(two_pawns, advance_or_capture)
+  push_pawn(edit rig)
   rig.play("e5 e5 e5", 1m)
   expect rig.events.is_empty() and rig.report.prompt == prompt(:confirm, lift: "e5", place: "e4")
 
@@ -81,14 +80,14 @@ test "lifting a pending new piece to capture it shows the position" {
 }
 
 test "with no replies, two real moves that swap two pieces are a take-back" {
-  var game = chess_after("b1-c3 d7-d6 c3-d5 c8-e6 d5-f4 e6-d5")
+  var game = Program.chess_after("b1-c3 d7-d6 c3-d5 c8-e6 d5-f4 e6-d5")
   game.gives_replies = false
   game.play("f4-e6")
   expect game.news() == "back back" and game.prompt.kind == :confirm
 }
 
 test "after an undo, the prompts can lead back to the move that it undid" {
-  var game = chess_after("e2-e4")
+  var game = Program.chess_after("e2-e4")
   game = Program { ..game, played: [], board: Board.new(game.start) }
   game.wait(2s)
   expect game.prompt == prompt(:confirm, lift: "e4", place: "e2") and game.pending() == "e2-e4"
@@ -102,32 +101,32 @@ test "after an undo, the prompts can lead back to the move that it undid" {
 }
 
 test "a capture that's begun too soon and put back is a tap" {
-  var game = chess_after("d2-d4 h7-h6")
+  var game = Program.chess_after("d2-d4 h7-h6")
   game.play("h6 h6")
   expect game.news() == "h7-h6"
 }
 
 test "an opponent who begins before the board has settled gets both moves undone" {
-  var game = chess_after("")
+  var game = Program.chess_after("")
   game.play("g1-f3", 600ms)
   game.play("g8-f6")
   expect game.news() == "" and game.prompt == prompt(:repair, lift: "f3 f6", place: "g1 g8")
 }
 
 test "touching another piece can cancel a pending capture" {
-  var game = chess_after("e2-e4 d7-d5 b1-c3 f7-f5 e4xd5")
+  var game = Program.chess_after("e2-e4 d7-d5 b1-c3 f7-f5 e4xd5")
   game.play("f5 f5")
   expect game.prompt.kind == :choose and game.pending() == ""
 }
 
 test "a reply can accept a capture that was just taken back" {
-  var game = chess_after("e2-e4 d7-d5 e4xd5 tap:d5 d5-e4 d5")
+  var game = Program.chess_after("e2-e4 d7-d5 e4xd5 tap:d5 d5-e4 d5")
   game.play("e4 g8-f6")
   expect game.news() == "e4xd5 g8-f6"
 }
 
 test "a piece that's knocked off while another bounces can accept a pending move" {
-  var game = chess_after("e2-e4 d7-d5 a2-a3")
+  var game = Program.chess_after("e2-e4 d7-d5 a2-a3")
   game.change("d5 e4")
   game.play("e4")
   expect game.news() == "a2-a3"
@@ -136,22 +135,23 @@ test "a piece that's knocked off while another bounces can accept a pending move
 }
 
 test "a piece that came off its sensor before a doze answers when it's nudged back" {
-  var game = left_for_an_hour(chess_after("e2-e3 e3"))
+  var game = Program.chess_after("e2-e3 e3", dozes_in_ten_minutes).left_for_an_hour()
   game.play("e3")
   expect game.news() == "e2-e3"
 }
 
 test "a sensor that glitches now and then keeps the board awake" {
-  var game = chess_after("")
+  var game = Program.chess_after("", dozes_in_ten_minutes)
   for _ in 0..12 {
-    leave(edit game, 5m)
+    game.leave(5m)
     expect not game.is_dozing
     game.bounce("a1", 0s)
   }
 }
 
 test "no tap answers a board that has woken, until it has settled" {
-  var game = left_for_an_hour(chess_after("e2-e3", Settings { doze_time: 10m, settle_time: 1.5s }))
+  var game =
+    Program.chess_after("e2-e3", Settings { doze_time: 10m, settle_time: 1.5s }).left_for_an_hour()
   game.play("tap:e3 ".repeat(4), 1s)
   game.wait(2s)
   expect game.news() == "" and not game.kinds_shown.has(:wobbling)
@@ -160,7 +160,7 @@ test "no tap answers a board that has woken, until it has settled" {
 }
 
 test "a slow waking tap answers if its piece rocks as it's put down" {
-  var game = left_for_an_hour(chess_after("e2-e3"))
+  var game = Program.chess_after("e2-e3", dozes_in_ten_minutes).left_for_an_hour()
   game.play("e3")
   game.play("e3 e3", 250ms)
   game.play("e3")
@@ -168,9 +168,9 @@ test "a slow waking tap answers if its piece rocks as it's put down" {
 }
 
 test "a waking tap on a lone new piece can end a repair" {
-  var game = Program.scripted("a1 h8", [[move("", "h4")]], ten_minutes)
+  var game = Program.scripted("a1 h8", [[move("", "h4")]], dozes_in_ten_minutes)
   game.play("h8 h4 h8")
-  game = left_for_an_hour(game)
+  game = game.left_for_an_hour()
   game.play("tap:h4", 300ms)
   game.wait(2s)
   game.play("a1 a1", 300ms)

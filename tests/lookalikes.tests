@@ -1,14 +1,13 @@
 // A reply, or a stage of one, that looks like a take-back or like another of the mover's moves.
 import patientboard { Settings }
 import ../helpers { at, move }
-import ./dozing { chess_after }
 import ./hands { Hands }
 import ./program { Program }
 import ./rig { prompt }
 
 // The knight and the bishop end up on each other's squares, as they were two moves ago.
 fn swapped() -> Program {
-  var game = chess_after("b1-c3 d7-d6 c3-d5 c8-e6 d5-f4 e6-d5", Settings {})
+  var game = Program.chess_after("b1-c3 d7-d6 c3-d5 c8-e6 d5-f4 e6-d5")
   game.play("f4-e6")
   expect game.news() == "" and game.pending() == "e6-d5"
   expect game.prompt == prompt(:confirm, lift: "e6", place: "f4")

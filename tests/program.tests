@@ -4,6 +4,8 @@ import ../helpers { at }
 import ./games { Game }
 import ./hands { Hands }
 
+pub const dozes_in_ten_minutes = Settings { doze_time: 10m }
+
 // A script lists the moves of each turn, which are legal if they can be played.
 pub type Rules = chess | chess_with_drops | script(List<List<Move>>)
 
@@ -27,6 +29,13 @@ pub data Program {
 
 pub fn Program.chess(settings: Settings = Settings {}) -> Program {
   set_up(:chess, Game.new(:chess).occupied(), settings)
+}
+
+// Plays some chess, with scans 20 ms apart, and forgets its events and tones.
+pub fn Program.chess_after(touches: Str, settings: Settings = Settings {}) -> Program {
+  var game = Program { ..Program.chess(settings), scan_period: 20ms }
+  game.play(touches)
+  Program { ..game, events: [], tones: [] }
 }
 
 pub fn Program.chess_with_drops() -> Program {
@@ -85,7 +94,7 @@ pub fn Program.scan(edit self, elapsed: Duration? = none) {
   if report.event is some(event) { @follow(event, table) }
 }
 
-pub fn Program.follow(edit self, event: Event, table: [Move]) {
+fn Program.follow(edit self, event: Event, table: [Move]) {
   match event {
     :accepted(index) => {
       @played.push(table[index])
@@ -108,6 +117,25 @@ pub Program is Hands {
   fn wait(edit self, time: Duration) {
     for _ in 0..time / @scan_period { @scan() }
   }
+}
+
+// A long wait takes a hundred scans, to keep the tests quick.
+pub fn Program.leave(edit self, time: Duration) {
+  for _ in 0..100 { @scan(time / 100) }
+}
+
+pub fn Program.left_for_an_hour(take self) -> Program {
+  @leave(1h)
+  expect @is_dozing and @lights == 0
+  self
+}
+
+// Presses the button for a move.
+pub fn Program.choose(edit self, move: Move) {
+  table = @table()
+  index = table.find(move) else panic("the move is legal")
+  @board.choose(table, index)
+  @follow(:accepted(index), table)
 }
 
 // Returns the events since this was last called.

@@ -1,17 +1,15 @@
 // Captures that slide onto the captured piece's square, and push it onto another.
 import ../helpers { move }
 import ./hands { Hands }
+import ./pushed_pawn { advance_or_capture, push_pawn, two_pawns }
 import ./rig { Rig, prompt }
 
-fn pawns() -> Rig {
-  Rig("e4 d5", [move("e4", "e5"), move("e4", "d5", captured: "d5")])
-}
+fn pawns() -> Rig { Rig(two_pawns, advance_or_capture) }
 
 // The white pawn has taken d5, and pushed the black one onto e5.
 fn pushed() -> Rig {
   var rig = pawns()
-  rig.play("e4 d5 e5 d5", 250ms)
-  rig.wait(1s)
+  push_pawn(edit rig)
   rig
 }
 

@@ -89,10 +89,7 @@ test "only the latest answered move is remembered" {
 test "a reply that a button accepted can be put back too" {
   var game = Program.chess()
   game.play("e2-e3 e7-e6")
-  table = game.table()
-  index = table.find(move("e7", "e6")) else panic("it's legal")
-  game.board.choose(table, index)
-  game.follow(:accepted(index), table)
+  game.choose(move("e7", "e6"))
   game.play("e6-e7")
   expect game.news() == "e2-e3 e7-e6 back back"
 }
@@ -117,8 +114,7 @@ test "a pass between the two take-backs isn't taken back" {
   game.play("h7-h6 h6")
   game.change("h8")
   game.scan(1s)
-  game.board.choose(game.table(), 0)
-  game.follow(:accepted(0), game.table())
+  game.choose(move("", ""))
   game.wait(2s)
   expect game.news() == "h8-h6 back -"
 }

@@ -2,17 +2,17 @@
 import patientboard { Settings, Squares }
 import random
 import ../helpers { move }
-import ./dozing { chess_after }
 import ./hands { Hands }
 import ./model { set_of }
 import ./program { Program }
+import ./pushed_pawn { advance_or_capture, push_pawn, two_pawns }
 import ./rig { prompt }
 import ./world { World, wander }
 
 const slow = Settings { settle_time: 3s }
 
 fn asked_after(touches: Str) -> Program {
-  var game = chess_after("", slow)
+  var game = Program.chess_after("", slow)
   game.play(touches, 4s)
   expect game.prompt.kind == :confirm
   Program { ..game, events: [], tones: [] }
@@ -124,10 +124,8 @@ test "the first runs have many questions to tap" {
 }
 
 test "a slow second tap doesn't end the question that the first has answered" {
-  table = [move("e4", "e5"), move("e4", "d5", captured: "d5")]
-  var game = Program.scripted("e4 d5", [table])
-  game.play("e4 d5 e5 d5", 250ms)
-  game.wait(2s)
+  var game = Program.scripted(two_pawns, [advance_or_capture])
+  push_pawn(edit game)
   game.play("tap:e5", 600ms)
   expect game.prompt == prompt(:confirm, lift: "e5", place: "e4")
   game.play("tap:e5")

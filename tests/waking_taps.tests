@@ -1,11 +1,13 @@
 // A tap on a dozing board only wakes it, since nobody could see the question.
 import ../helpers { at, move }
-import ./dozing { chess_after, leave, left_for_an_hour, ten_minutes }
 import ./hands { Hands }
-import ./program { Program }
+import ./program { Program, dozes_in_ten_minutes }
+import ./pushed_pawn { advance_or_capture, push_pawn, two_pawns }
 import ./rig { prompt }
 
-fn dozing_pawn() -> Program { left_for_an_hour(chess_after("e2-e3")) }
+fn dozing_pawn() -> Program {
+  Program.chess_after("e2-e3", dozes_in_ten_minutes).left_for_an_hour()
+}
 
 test "a tap on a dozing board accepts nothing, and the next one does" {
   var game = dozing_pawn()
@@ -25,7 +27,8 @@ test "a tap on a dozing board accepts nothing, and the next one does" {
 }
 
 test "so it is with a question about a reply" {
-  var game = left_for_an_hour(chess_after("d2-d4 h7-h6 tap:h6 c1-g5 h6xg5"))
+  var game =
+    Program.chess_after("d2-d4 h7-h6 tap:h6 c1-g5 h6xg5", dozes_in_ten_minutes).left_for_an_hour()
   game.tap("g5", each(300ms, 2s))
   expect game.news() == "" and game.prompt == prompt(:confirm, lift: "g5", place: "h5 h6")
   expect game.pending() == "c1-g5"
@@ -52,15 +55,15 @@ test "it may have settled while the piece was off" {
 test "a waking tap stays one through a bounce or another doze" {
   var game = dozing_pawn()
   game.play("e3")
-  if each(true, false) { game.bounce(each("e3", "g8")) } else { leave(edit game, 1h) }
+  if each(true, false) { game.bounce(each("e3", "g8")) } else { game.leave(1h) }
   game.play("e3")
   expect game.news() == "" and game.prompt.kind == :confirm
 }
 
 test "a tap that began before the doze counts" {
-  var game = chess_after("e2-e3")
+  var game = Program.chess_after("e2-e3", dozes_in_ten_minutes)
   game.change("e3")
-  game = left_for_an_hour(game)
+  game = game.left_for_an_hour()
   if each(true, false) { game.bounce("g8", 300ms) }
   game.play("e3")
   expect game.news() == "e2-e3"
@@ -68,10 +71,10 @@ test "a tap that began before the doze counts" {
 
 // The new piece is asked about because of the repair before it. Lifting it ends that repair.
 fn new_piece() -> Program {
-  var game = Program.scripted("h8", [[move("", "a1")]], ten_minutes)
+  var game = Program.scripted("h8", [[move("", "a1")]], dozes_in_ten_minutes)
   game.play("h8 a1 h8")
   expect game.prompt == prompt(:confirm, lift: "a1")
-  left_for_an_hour(game)
+  game.left_for_an_hour()
 }
 
 test "a waking tap on a new piece doesn't make the move afresh" {
@@ -84,10 +87,9 @@ test "a waking tap on a new piece doesn't make the move afresh" {
 
 // The pawn on e5 may have been pushed there by a capture on d5.
 fn pushed() -> Program {
-  table = [move("e4", "e5"), move("e4", "d5", captured: "d5")]
-  var game = Program.scripted("e4 d5", [table], ten_minutes)
-  game.play("e4 d5 e5 d5", 250ms)
-  left_for_an_hour(game)
+  var game = Program.scripted(two_pawns, [advance_or_capture], dozes_in_ten_minutes)
+  push_pawn(edit game)
+  game.left_for_an_hour()
 }
 
 test "taking off a pushed piece counts as usual, even after a tap in the dark" {
@@ -112,7 +114,7 @@ test "or if a doze and a waking tap come between them" {
   var game = pushed()
   game.bounce("h1")
   game.tap("e5", 2s)
-  game = left_for_an_hour(game)
+  game = game.left_for_an_hour()
   game.tap("e5", each(300ms, 2s))
   expect game.news() == ""
   game.tap("e5", 1m)
