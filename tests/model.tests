@@ -2,6 +2,7 @@
 // history. It calls nothing of the package's.
 import patientboard { Board, Event, Move, PromptKind, Settings, Span, Squares }
 import random
+import ./world { next_board, random_table }
 
 pub type Pieces = Set<Int>
 
@@ -376,38 +377,6 @@ fn cleanly_tapped(scans: [Glance]) -> Pieces {
   if rests.size <= 1 or rests.all(still => still >= 5) { piece } else { Set() }
 }
 
-// The world has five squares, so that moves often overlap and random touches often make one.
-
-fn few_squares(edit rng: random.Rng) -> Squares { u64(rng.below(32) & rng.below(32)) }
-
-pub fn random_table(edit rng: random.Rng, position: Squares) -> List<Move> {
-  List.filled_by(rng.below(5), _ => {
-    from = u64(rng.below(32)) & position
-    captured = few_squares(edit rng) & position & ~from
-    to = few_squares(edit rng) & (~position | from | captured)
-    Move { from, to, captured, via: few_squares(edit rng) & ~position }
-  })
-}
-
-// Going back to a recent board makes taps, repairs and take-backs common.
-pub fn next_board(
-  edit rng: random.Rng,
-  visited: [Squares],
-  position: Squares,
-  table: [Move],
-) -> Squares {
-  match rng.below(8) {
-    0 => u64(rng.below(32))
-    1 => position
-    2 | 3 if not table.is_empty() => {
-      move = table[rng.below(table.size)]
-      (position & ~move.from & ~move.captured) | move.to
-    }
-    4 | 5 => visited.last_items(2 + rng.below(2))[0]
-    else => visited[visited.size - 1] ^ (u64(1) << rng.below(5))
-  }
-}
-
 // Most of the changes are to one square, which is one that can be tapped if there is any.
 fn random_flickers(edit rng: random.Rng, taps: Pieces) -> List<Squares> {
   usual = taps.keys().first() else rng.below(5)
@@ -526,64 +495,3 @@ test "with a long settle time, it has taps that would otherwise be wobbles" {
 // A new piece is tapped, and the table changes meanwhile. The scan that drops the question still
 // goes by the question's evidence.
 test "a run in which a question outlives its move" { _ = compare(8_544_558_534_823_003_239, 60) }
-
-// Returns how many taps on the square it takes to answer the open question, with pauses of any
-// length.
-fn count_taps(
-  take board: Board,
-  table: [Move],
-  scan: Squares,
-  square: Squares,
-  edit rng: random.Rng,
-) -> Int {
-  for taps in 1..=2 {
-    for elapsed in [10ms, [150ms, 999ms, 1s, 1h][rng.below(4)]] {
-      expect board.step(scan ^ square, elapsed, table).event is none | some(:restored)
-    }
-
-    _ = board.step(scan, 10ms, table)
-    report = board.step(scan, 1s, table)
-    if report.event is some(:accepted(index)) {
-      expect (table[index].to & square) != 0
-      return taps
-    }
-
-    expect report.prompt.kind is :confirm | :choose and (report.prompt.lift & square) != 0
-  }
-
-  panic("two taps weren't enough")
-}
-
-// Plays at random, and tries each blinking piece of each question. Returns the taps that each took.
-fn answer_every_question(seed: u64, touches: Int) -> List<Int> {
-  var rng = random.new(seed), counts = List<Int>()
-  var board = Board.new(u64(rng.below(32))), visited: List<Squares> = [board.position()]
-  var table = random_table(edit rng, board.position())
-  for _ in 0..touches {
-    position = board.position()
-    scan = next_board(edit rng, visited, position, table)
-    visited.push(scan)
-    _ = board.step(scan, 10ms, table)
-    if board.position() == position {
-      prompt = board.step(scan, [0s, 200ms, 1s][rng.below(3)], table).prompt
-      if prompt.kind is :confirm | :choose
-          and table.any(move => board.fits(move))
-          and (prompt.lift & ~scan) == 0 {
-        for square in set_of(prompt.lift) {
-          counts.push(count_taps(board, table, scan, u64(1) << square, edit rng))
-        }
-      }
-    }
-
-    if board.position() != position { table = random_table(edit rng, board.position()) }
-  }
-
-  counts
-}
-
-test "two taps answer any question" (seed: u64) { _ = answer_every_question(seed, 100) }
-
-test "many questions take a second tap" {
-  counts = List.filled_by(2000, seed => answer_every_question(u64(seed), 100)).flat_map(run => run)
-  expect counts.count(taps => taps == 2) > 100
-}

@@ -3,10 +3,9 @@
 import patientboard { Board, Event, Move, Squares }
 import random
 import ./model {
-  Found, Model, Pieces, Sleep, captured_landings, is_on_the_way, is_stage_of, next_board, result_of,
-  set_of,
+  Found, Model, Pieces, Sleep, captured_landings, is_on_the_way, is_stage_of, result_of, set_of,
 }
-import ./world { World }
+import ./world { Tapper, World, next_board }
 
 data Waiting { move: Move, opponent: Model, last_asked: Pieces }
 
@@ -329,24 +328,17 @@ fn lowest_of(squares: Pieces) -> Squares {
   if squares.keys().min() is some(square) { u64(1) << square } else { 0 }
 }
 
-// Whether a tap of any length on a dozing board leaves its game as it was, and asks again.
-fn is_only_woken(take world: World, asked: Squares, square: Squares) -> Bool {
-  position = world.board.position()
-  _ = world.hold(asked ^ square, [100ms, 1h][world.rng.below(2)])
-  if world.board.position() != position { return false }
-  _ = world.hold(asked, 300ms)
-  world.board.position() == position and is_answered_by_taps(world, asked, square)
-}
+const tapper = Tapper { holds: [100ms, 1h], rests: [300ms], settle_time: 300ms }
 
-// Whether two taps of any length are enough to bring the game to the board that's asked about.
-fn is_answered_by_taps(take world: World, asked: Squares, square: Squares) -> Bool {
-  for _ in 0..2 {
-    _ = world.hold(asked ^ square, [100ms, 1h][world.rng.below(2)])
-    _ = world.hold(asked, 300ms)
-    if world.board.position() == asked { return true }
+// A tap of any length on a dozing board leaves its game as it was, and two more answer it.
+fn wake_and_answer(take world: World, asked: Squares, square: Squares) {
+  position = world.board.position()
+  for (scan, pause) in [(asked ^ square, tapper.holds[world.rng.below(2)]), (asked, 300ms)] {
+    _ = world.hold(scan, pause)
+    expect world.board.position() == position
   }
 
-  false
+  _ = tapper.answer(world, asked, square)
 }
 
 data Run {
@@ -410,14 +402,14 @@ fn compare(seed: u64, touches: Int, edit run: Run, doze_scans: Int? = none) {
       expect set_of(report.prompt.place) == turns.mover.place
       is_about_reply = turns.pending?.opponent.since_question == [set_of(scan)]
       if count >= 3 and is_about_reply and not report.is_dozing {
-        for square in turns.mover.lift { expect is_answered_by_taps(world, scan, u64(1) << square) }
+        for square in turns.mover.lift { _ = tapper.answer(world, scan, u64(1) << square) }
       }
 
       // The tables may change once it's dozing, so this is tried at the scan that it begins.
       if looks
           and report.is_dozing
           and (is_about_reply or turns.mover.since_question == [set_of(scan)]) {
-        for square in turns.mover.lift { expect is_only_woken(world, scan, u64(1) << square) }
+        for square in turns.mover.lift { wake_and_answer(world, scan, u64(1) << square) }
         if is_about_reply { run.waking_taps += turns.mover.lift.size }
       }
 

@@ -1,5 +1,5 @@
-// Taps that follow each other before the board has settled.
-import patientboard { Settings, Squares }
+// Several taps in a row, whether or not the board settles between them.
+import patientboard { Board, Settings, Squares }
 import random
 import ../helpers { move }
 import ./hands { Hands }
@@ -7,7 +7,7 @@ import ./model { set_of }
 import ./program { Program }
 import ./pushed_pawn { advance_or_capture, push_pawn, two_pawns }
 import ./rig { prompt }
-import ./world { World, wander }
+import ./world { Tapper, World, next_board, random_table, wander }
 
 const slow = Settings { settle_time: 3s }
 
@@ -69,32 +69,14 @@ test "a piece that isn't blinking can't be tapped" {
   expect game.prompt == prompt(:wobbling, lift: "a1")
 }
 
-// Makes two clean taps at any pace, or more with half a second's rest after each. A tap that's slow
-// enough to end its question is followed by a wait for the piece to blink again.
-fn tap_cleanly(take world: World, asked: Squares, square: Squares, settings: Settings) {
-  taps = [2, 2, 3, 8][world.rng.below(4)]
-  times = [
-    settings.notice_time,
-    500ms,
-    2s,
-    settings.settle_time * 9 / 10,
-    settings.settle_time,
-  ].filter(time => time >= settings.notice_time)
-  rests = times.filter(time => taps == 2 or time >= 500ms)
-  for _ in 0..taps {
-    held = times[world.rng.below(times.size)]
-    var reports = world.hold(asked ^ square, held)
-    reports += world.hold(asked, rests[world.rng.below(rests.size)])
-    expect reports.all(report => report.prompt.kind != :wobbling)
-    if held >= settings.settle_time and reports[7].prompt.kind is not :confirm | :choose {
-      _ = world.hold(asked, settings.settle_time)
-    }
-
-    if world.board.position() == asked { return }
-  }
-
-  _ = world.hold(asked, settings.settle_time)
-  expect world.board.position() == asked
+// Returns a player who makes two clean taps at any pace, or more with half a second's rest after
+// each.
+fn clean_tapper(edit rng: random.Rng, settings: Settings) -> Tapper {
+  Settings { notice_time, settle_time, .. } = settings
+  taps = [2, 2, 3, 8][rng.below(4)]
+  holds =
+    [notice_time, 500ms, 2s, settle_time * 9 / 10, settle_time].filter(time => time >= notice_time)
+  Tapper { taps, holds, rests: holds.filter(time => taps == 2 or time >= 500ms), settle_time }
 }
 
 // Returns how many blinking pieces were tried.
@@ -107,7 +89,7 @@ fn tap_every_question(seed: u64) -> Int {
 
   for stop in wander(seed, settings).filter(stop => stop.is_question()) {
     for square in set_of(stop.report.prompt.lift) {
-      tap_cleanly(stop.world, stop.scan, u64(1) << square, settings)
+      _ = clean_tapper(edit rng, settings).answer(stop.world, stop.scan, u64(1) << square)
       tried += 1
     }
   }
@@ -130,4 +112,47 @@ test "a slow second tap doesn't end the question that the first has answered" {
   expect game.prompt == prompt(:confirm, lift: "e5", place: "e4")
   game.play("tap:e5")
   expect game.news() == "e4-e5"
+}
+
+const patient_tapper = Tapper { holds: [150ms, 999ms, 1s, 1h], rests: [1s], settle_time: 1s }
+
+// Plays at random, and tries each blinking piece of each question. Returns the taps that each took.
+fn answer_every_question(seed: u64, touches: Int) -> List<Int> {
+  var rng = random.new(seed), counts = List<Int>()
+  var board = Board.new(u64(rng.below(32))), visited: List<Squares> = [board.position()]
+  var table = random_table(edit rng, board.position())
+  for _ in 0..touches {
+    position = board.position()
+    scan = next_board(edit rng, visited, position, table)
+    visited.push(scan)
+    _ = board.step(scan, 10ms, table)
+    if board.position() == position {
+      prompt = board.step(scan, [0s, 200ms, 1s][rng.below(3)], table).prompt
+      if prompt.kind is :confirm | :choose
+          and table.any(move => board.fits(move))
+          and (prompt.lift & ~scan) == 0 {
+        for square in set_of(prompt.lift) {
+          var world = World {
+            rng: random.new(u64(rng.below(1 << 32))),
+            board,
+            gives_replies: false,
+          }
+
+          world.tables[position] = table
+          counts.push(patient_tapper.answer(world, scan, u64(1) << square))
+        }
+      }
+    }
+
+    if board.position() != position { table = random_table(edit rng, board.position()) }
+  }
+
+  counts
+}
+
+test "two taps answer any question" (seed: u64) { _ = answer_every_question(seed, 100) }
+
+test "many questions take a second tap" {
+  counts = List.filled_by(2000, seed => answer_every_question(u64(seed), 100)).flat_map(run => run)
+  expect counts.count(taps => taps == 2) > 100
 }
