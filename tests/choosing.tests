@@ -1,6 +1,7 @@
 // Answers from a menu or a button.
 import ../helpers { at, move }
 import ./hands { Hands }
+import ./program { Program }
 import ./rig { Rig }
 
 fn promotions() -> Rig {
@@ -97,4 +98,14 @@ test "a move that can't be played isn't on the menu, though the board shows its 
   rig.play("a7 a8")
   rig.table = [move("a6 a7", "a8")]
   expect menu(rig) == []
+}
+
+test "a question that's given back has just its own move on the menu" {
+  var game = Program.chess_after("e2-e3")
+  game.bump("e3 e4")
+  game.play("e4-e3")
+  expect game.table().filter(row => game.board.fits(row)) == [move("e2", "e3")]
+  expect game.choose(move("e2", "e4", via: "e3")) fails :does_not_fit
+  game.choose(move("e2", "e3"))
+  expect game.news() == "e2-e4 back e2-e3" and game.pending() == ""
 }

@@ -102,3 +102,22 @@ test "an event's chime comes before a new prompt's" {
   rig.play("h8", 0s)
   expect rig.report.prompt.kind == :repair and rig.report.tone == 523
 }
+
+test "a chime plays to its end though the board dozes" {
+  var rig = Rig("a1", [move("a1", "a2")], Settings { doze_time: 1100ms })
+  rig.change("a1 a2")
+  for scan in 1..=100 {
+    time = 20ms * scan
+    rig.scan(20ms)
+    expect (rig.report.event == :accepted(0)) == (time == 1s)
+    expect rig.report.is_dozing == (time >= 1100ms)
+    tone: u16? = match time.ms() {
+      1000..=1199 => 523
+      1200..=1399 => 659
+      1400..=1599 => 784
+      else => none
+    }
+
+    expect rig.report.tone == tone
+  }
+}

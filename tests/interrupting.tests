@@ -2,7 +2,7 @@
 import patientboard { Settings, Squares }
 import ./hands { Hands }
 import ./model { is_stage_of, set_of }
-import ./program { Program }
+import ./program { Program, dozes_in_ten_minutes }
 import ./rig { prompt }
 import ./world { Stop, wander }
 
@@ -22,6 +22,15 @@ test "putting the piece back takes the bump's move back, and asks again" {
   game.play(touches, pause)
   game.wait(2s)
   expect game.news() == made
+}
+
+test "so it does if the board has dozed since, and one tap then answers" {
+  var game = pushed_on(dozes_in_ten_minutes).left_for_an_hour()
+  game.play("e4-e3")
+  expect game.news() == "back" and game.pending() == "e2-e3"
+  expect game.prompt == prompt(:confirm, lift: "e3", place: "e2 e4")
+  game.tap("e3")
+  expect game.news() == "e2-e3"
 }
 
 test "the bumped piece needn't be the blinking one" {

@@ -177,3 +177,41 @@ test "a waking tap on a lone new piece can end a repair" {
   game.wait(2s)
   expect game.news() == "restored -h4"
 }
+
+test "a bump that replies during a question about another board leaves the answered move standing" {
+  var game = Program.chess_after("d2-d4 h7-h6")
+  game.tap("h6")
+  game.play("c1-g5 h6xg5")
+  expect game.news() == "h7-h6" and game.prompt.kind == :confirm and game.pending() == "c1-g5"
+  game.bump("h6 g8 f6")
+  expect game.news() == "c1-g5 g8-f6"
+  game.bump("h6 g8 f6")
+  expect game.news() == "back" and game.pending() == "h6xg5"
+  expect game.prompt == prompt(:confirm, lift: "g5", place: "h5 h6")
+  game.tap("g5")
+  expect game.news() == "h6xg5"
+}
+
+test "with no replies after an undo, a repair leads to the position" {
+  var game = Program.chess_after("e2-e4")
+  game = Program { ..game, played: [], board: Board.new(game.start), gives_replies: false }
+  game.wait(2s)
+  expect game.prompt == prompt(:confirm, lift: "e4", place: "e2")
+  game.play("e4-d3")
+  expect game.prompt == prompt(:repair, lift: "d3", place: "e2")
+  game.play("d3-e2")
+  expect game.news() == "restored" and game.prompt.kind == :ready
+}
+
+test "after a slow tap has ended a question, a tap only counts once the piece blinks again" {
+  var game = Program.chess_after("e2-e4 d7-d5")
+  push_pawn(edit game, 260ms - game.scan_period)
+  expect game.prompt.lift == at("e5")
+  game.play("e5")
+  expect game.prompt.kind == :confirm and game.pending() == "e4xd5"
+  game.play("e5", 300ms)
+  game.tap("e5")
+  expect game.news() == "" and game.prompt == prompt(:confirm, lift: "e5", place: "e4")
+  game.tap("e5")
+  expect game.news() == "e4-e5"
+}

@@ -89,6 +89,27 @@ test "if the other move leaves the table, its board is a stage of the reply" {
     and not game.kinds_shown.has(:repair)
 }
 
+test "that move's question keeps the same move pending, even after questions about replies" {
+  drops = [move("", "d5"), move("", "d5 d6")]
+  other = move("f6", "d5")
+  replies = [move("f6", "f3", captured: "f3"), move("f6", "g1")]
+  var game = Program.scripted("f3 f6 h8", [drops + [other], replies])
+  game.play("d5 f6")
+
+  // Either reply could be a pause in this move.
+  longer = move("f6", "a1 d5 g1")
+  game.rules = :script([drops + [longer], replies])
+  game.play("g1")
+  expect game.prompt.kind == :confirm and game.prompt.lift == at("g1")
+  game.bounce("f3")
+  game.play("g1")
+  expect game.prompt.kind == :confirm and game.prompt.lift == at("f3")
+
+  game.rules = :script([drops + [longer, other], replies])
+  game.wait(1s)
+  expect game.prompt.lift == at("d5") and game.pending() == "-d5" and game.news() == ""
+}
+
 test "knocking a piece off isn't a take-back if it could be a stage of a reply" {
   var game = dropped("g1-f3", "g1")
   game.play("f3")

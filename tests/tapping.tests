@@ -63,6 +63,15 @@ test "any other flicker is pointed out, and drops the question" {
   expect game.news() == "" and game.prompt == prompt(:confirm, lift: "e3", place: "e2 e4")
 }
 
+test "another square's flicker drops a tap that the board hasn't settled on" {
+  var game = asked_after("e2-e3")
+  game.tap("e3", 2s)
+  game.play("a1 ".repeat(50), 200ms - game.scan_period)
+  expect game.prompt == prompt(:wobbling, lift: "a1")
+  game.wait(3s)
+  expect game.news() == "" and game.prompt.kind == :confirm and game.pending() == "e2-e3"
+}
+
 test "a piece that isn't blinking can't be tapped" {
   var game = asked_after("e2-e3")
   keep_tapping(edit game, "a1", 2, 2s, 2s)
