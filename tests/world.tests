@@ -99,7 +99,10 @@ pub fn Tapper.answer(self, take world: World, asked: Squares, square: Squares) -
     held = @holds[world.rng.below(@holds.size)]
     rested = @rests[world.rng.below(@rests.size)]
     lifted = world.hold(asked ^ square, held)
+
+    // The game doesn't change while the piece is off, unless that finishes another reply.
     expect lifted.all(report => report.event is none | some(:restored))
+      or (held >= @settle_time and world.played.last()?.is_answered == true)
 
     put_back = world.hold(asked, rested)
     expect (lifted + put_back).all(report => report.prompt.kind != :wobbling)
