@@ -1,10 +1,11 @@
 // A bump that makes a move while a question is open.
 import patientboard { Settings, Squares }
+import random
 import ./hands { Hands }
-import ./model { is_stage_of, set_of }
+import ./model { is_on_the_way, is_stage_of, set_of }
 import ./program { Program, dozes_in_ten_minutes }
 import ./rig { prompt }
-import ./world { Stop, wander }
+import ./world { Stop, World, wander }
 
 fn pushed_on(settings: Settings = Settings {}) -> Program {
   var game = Program { ..Program.chess_after("e2-e3", settings), gives_replies: each(true, false) }
@@ -153,4 +154,77 @@ test "the first runs have many such bumps" {
 
 test "a run in which the bump empties a square that another move would need" {
   _ = bump_every_question(17_440_905_911_052_606_035)
+}
+
+// Puts each square right in turn, in any order and at any pace.
+fn walk(edit world: World, from: Squares, to: Squares) {
+  var scan = from, squares = set_of(from ^ to).keys()
+  world.rng.shuffle(edit squares)
+  for square in squares {
+    scan ^= u64(1) << square
+    _ = world.hold(scan, [0s, 200ms, 1h][world.rng.below(3)])
+  }
+}
+
+// Makes a bump whose way home passes a board that was asked about, which `a_bump_is_undone` leaves
+// out. Returns whether that gave the question back.
+fn pass_question(take world: World, bumped: Squares, asked: Squares) -> Bool {
+  home = world.board.position()
+  played = world.played.map(each => each.move)
+  world.gives_replies = false
+  _ = world.hold(bumped, [0s, 200ms, 1h][world.rng.below(3)])
+  walk(edit world, bumped, asked)
+  is_given_back = world.played.size < played.size and world.board.position() != asked
+  walk(edit world, asked, home)
+  prompt = world.hold(home, 1s)[3].prompt
+
+  // It's the same game, with the law's two exceptions.
+  now = world.played.map(each => each.move)
+  position = world.board.position()
+  if now.size < played.size {
+    last = played[played.size - 1]
+    expect now + [last] == played and world.board.fits(last)
+    expect prompt.kind is :confirm | :choose and (prompt.lift & ~home) == 0
+  } else if now.size > played.size {
+    expect now[..now.size - 1] == played
+    expect (home & ~position) == 0
+      or world.table_for(position).any(move => is_stage_of(move, set_of(position), set_of(home)))
+  } else {
+    expect now == played and position == home and prompt.kind == :ready
+  }
+
+  is_given_back
+}
+
+// Tries every such bump wherever the law's other conditions hold, so with no open question and no
+// answered move to take back. Returns how many gave a question back.
+fn pass_every_question(seed: u64, settings: Settings = Settings {}) -> Int {
+  var question: Stop? = none, last_turn = 0, given_back = 0
+  for stop in wander(seed, settings) {
+    played = stop.world.played
+    is_closed = played.size > last_turn or stop.report.prompt.kind is :moving | :repair
+    last_turn = played.size
+    if stop.is_question() { question = stop }
+    asked = question else continue
+    if not is_closed or played.size != asked.world.played.size + 1 { continue }
+    if played.last_items(2).any(each => each.is_answered) { continue }
+
+    home = set_of(stop.world.board.position())
+    for bumped in List.filled_by(32, board => u64(board)) {
+      if is_on_the_way(set_of(asked.scan), set_of(bumped), home) {
+        world = World { ..stop.world, rng: random.new(seed *% 32 +% bumped) }
+        if pass_question(world, bumped, asked.scan) { given_back += 1 }
+      }
+    }
+  }
+
+  given_back
+}
+
+test "a bump that passes the board of an interrupted question can be put right" (seed: u64) {
+  _ = pass_every_question(seed, each(Settings {}, dozes_in_ten_minutes))
+}
+
+test "the first runs give many questions back on the way" {
+  expect List.filled_by(10_000, seed => pass_every_question(u64(seed))).sum() > 4000
 }
