@@ -7,7 +7,8 @@ pub data Asked {
   // The board that was last asked about, whether for a move or a reply. It's the position if that
   // has shown since.
   board: Squares,
-  // The same, if only questions to the mover are counted.
+  // The same, if only questions to the mover are counted. A flag wouldn't do, since questions about
+  // replies can leave this board and come back to it.
   movers_board: Squares,
   // The squares that have to count as lifted to ask again, for the mover's moves and for replies.
   lifted: Squares,

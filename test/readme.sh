@@ -2,7 +2,9 @@
 # Runs README.md's first program, and checks that it prints what README.md shows.
 set -eu
 
-first_block() { awk -v fence="\`\`\`$1" 'on && /^```/ { exit } on; $0 == fence { on = 1 }' README.md; }
+first_block() {
+  awk -v fence="\`\`\`$1" 'on && /^```/ { exit } on; $0 == fence { on = 1 }' README.md
+}
 
 mkdir -p tmp/readme
 trap 'rm -r tmp/readme' EXIT
