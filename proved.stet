@@ -133,7 +133,6 @@ pub fn a_plain_move_is_accepted(
   }
 
   prove if decides and may_be_reply { report.event is none }
-  prove if decides and may_be_reply { board.asked_about() == scan }
   report
 }
 

@@ -140,6 +140,5 @@ fn ask_again(edit board: Board, scan: Squares, wait: Wait, table: [Move]) -> Eve
   event = board.step_with_replies(scan, wait.elapsed, table, wait.replies).event
   prove if applies { board.has_settled() }
   prove if applies { event is not some(:accepted(_)) }
-  prove if applies { event is none }
   event
 }

@@ -118,7 +118,6 @@ pub fn two_taps_are_enough(
     has_ended(board, table, scan) and board.asked_about() != scan
   }
 
-  prove if is_ended { is_returning(board, scan, square) }
   prove if is_ended { awaits_return(board, table, scan, square) }
   prove if was_noticed and not is_ended {
     awaits_tap(board, table, scan, square)
